@@ -1,0 +1,19 @@
+# Notes
+
+## Open questions
+- SPEC.md names no language. This one is small, has no side effects, and gives every variable a
+  declared type, as a block editor does. So each hole has one known type, and filling it can't
+  change what fits anywhere else. Do the school's lessons need more, such as drawing or fractions?
+- Should a piece of the wrong type be run, to show its value? It isn't, since it might never end,
+  and so stop unrelated results. The holes inside it aren't listed, and it's replaced as a whole.
+
+## Rules that must always hold
+1. Filling a hole and resuming gives me exactly what running my program from the start would: the
+   same results, and the same visits to the holes that are left, in the same order.
+2. A branch that depends on a hole is never guessed. Neither side runs until the choice is known.
+3. A piece that doesn't fit becomes a marked hole, and my other results still appear.
+4. Each visit to a hole shows just the variables that could be seen there, as they were then.
+5. Filling a hole never repeats work that was already done.
+6. No mistake in my program crashes or hangs the editor, or gives me a wrong number.
+
+## Other rules
