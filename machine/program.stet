@@ -1,0 +1,130 @@
+// The language, and the pieces that an editor has built in it.
+import ./numbers { Number }
+
+// The compiler recurses once for each level of a piece, so this keeps it within the stack.
+pub const max_nesting = 1000
+
+pub type Type = number | boolean
+
+pub type Piece = index of Program.pieces
+pub type Variable = index of Program.variables
+
+pub table Unary | symbol: Str | takes: Type | gives: Type {
+  negate        | "-"         | :number     | :number
+  is_not        | "not "      | :boolean    | :boolean
+}
+
+pub table Binary | symbol: Str | takes: Type | gives: Type {
+  add            | "+"         | :number     | :number
+  subtract       | "-"         | :number     | :number
+  multiply       | "*"         | :number     | :number
+  divide         | "/"         | :number     | :number
+  remainder      | "%"         | :number     | :number
+  less           | "<"         | :number     | :boolean
+  at_most        | "<="        | :number     | :boolean
+  equal          | "=="        | :number     | :boolean
+  not_equal      | "!="        | :number     | :boolean
+  at_least       | ">="        | :number     | :boolean
+  greater        | ">"         | :number     | :boolean
+}
+
+// What a piece is made of.
+pub type Form =
+  | hole
+  | number(Number)
+  | boolean(Bool)
+  | get(Variable)
+  | unary(Unary, Piece)
+  | binary(Binary, Piece, Piece)
+  | let(Variable, Piece, Piece)  // The variable, its value, and the piece that can see it.
+  | if_else(Piece, Piece, Piece)
+
+// A mistake in the editor's calls. A mistake in the child's program is never refused.
+pub type Refusal =
+  | unknown_piece(Piece)
+  | unknown_variable(Variable)
+  | already_used(Piece)
+  | nested_too_deeply
+
+Refusal is Shown {
+  fn text(self) -> Text {
+    match self {
+      :unknown_piece(piece) => "there's no piece {Int(piece)}"
+      :unknown_variable(variable) => "there's no variable {Int(variable)}"
+      :already_used(piece) => "piece {Int(piece)} is already in use, and can only be in one place"
+      :nested_too_deeply => "a piece can't be nested more than {max_nesting} deep"
+    }
+  }
+}
+
+pub data Declaration { name: Text, type: Type }
+
+// A piece is used at most once, so that it names one place in the program.
+type Entry { form: Form, height: Int, is_used: Bool = false }
+
+pub type Program { pieces: List<Entry> = [], variables: List<Declaration> = [] }
+
+pub fn Program.new() -> Program { Program {} }
+
+pub fn Program.form(self, piece: Piece) -> read Form { @pieces[piece].form }
+
+pub fn Program.declaration(self, variable: Variable) -> read Declaration { @variables[variable] }
+
+pub fn Program.declare(edit self, name: Str, take type: Type) -> Variable {
+  @variables.push(Declaration { name, type })
+  Variable(@variables.size - 1)
+}
+
+pub fn Program.build(edit self, take form: Form) -> Piece fails Refusal {
+  claim if fails { identical(self, old self) }
+
+  for variable in form.variables() { @check_variable(variable) }
+
+  parts = form.parts()
+  var seen = Set<Piece>(), height = 1
+  for part in parts {
+    @check_unused(part)
+    if not seen.add(part) { fail :already_used(part) }
+    height = max(height, @pieces[part].height + 1)
+  }
+
+  if height > max_nesting { fail :nested_too_deeply }
+
+  for part in parts { @pieces[part].is_used = true }
+  @pieces.push(Entry { form, height })
+  Piece(@pieces.size - 1)
+}
+
+// Reserves a piece for a place that isn't inside another piece.
+pub fn Program.use(edit self, piece: Piece) fails Refusal {
+  claim if fails { identical(self, old self) }
+
+  @check_unused(piece)
+  @pieces[piece].is_used = true
+}
+
+pub fn Program.check_variable(self, variable: Variable) fails Refusal {
+  if Int(variable) >= @variables.size { fail :unknown_variable(variable) }
+}
+
+fn Program.check_unused(self, piece: Piece) fails Refusal {
+  if Int(piece) >= @pieces.size { fail :unknown_piece(piece) }
+  if @pieces[piece].is_used { fail :already_used(piece) }
+}
+
+fn Form.parts(self) -> List<Piece> {
+  match self {
+    :hole | :number(_) | :boolean(_) | :get(_) => []
+    :unary(_, operand) => [operand]
+    :binary(_, left, right) => [left, right]
+    :let(_, value, body) => [value, body]
+    :if_else(condition, yes, no) => [condition, yes, no]
+  }
+}
+
+fn Form.variables(self) -> List<Variable> {
+  match self {
+    :get(variable) | :let(variable, _, _) => [variable]
+    :hole | :number(_) | :boolean(_) | :unary(_, _) | :binary(_, _, _) | :if_else(_, _, _) => []
+  }
+}
