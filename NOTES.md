@@ -17,3 +17,4 @@
 6. No mistake in my program crashes or hangs the editor, or gives me a wrong number.
 
 ## Other rules
+- A variable that's used where it can't be seen is marked, as a piece of the wrong type is.

@@ -103,7 +103,7 @@ pub fn Program.use(edit self, piece: Piece) fails Refusal {
   @pieces[piece].is_used = true
 }
 
-pub fn Program.check_variable(self, variable: Variable) fails Refusal {
+fn Program.check_variable(self, variable: Variable) fails Refusal {
   if Int(variable) >= @variables.size { fail :unknown_variable(variable) }
 }
 

@@ -1,0 +1,44 @@
+// The calls that build a program. A piece can be used in only one place, and nothing is checked
+// for its type or run until it's part of a line.
+part of holes
+
+// Declares a variable for a `let`. Its name is only for showing, so two variables may share one.
+pub fn Machine.variable(edit self, name: Str, take type: Type) -> Variable {
+  @program.declare(name, type)
+}
+
+// A piece that's missing.
+pub fn Machine.hole(edit self) -> Piece fails Refusal { @program.build(:hole) }
+
+pub fn Machine.number(edit self, number: Number) -> Piece fails Refusal {
+  @program.build(:number(number))
+}
+
+pub fn Machine.boolean(edit self, boolean: Bool) -> Piece fails Refusal {
+  @program.build(:boolean(boolean))
+}
+
+// The value of a variable.
+pub fn Machine.get(edit self, variable: Variable) -> Piece fails Refusal {
+  @program.build(:get(variable))
+}
+
+pub fn Machine.unary(edit self, operator: Unary, operand: Piece) -> Piece fails Refusal {
+  @program.build(:unary(operator, operand))
+}
+
+pub fn Machine.binary(edit self, left: Piece, operator: Binary, right: Piece) -> Piece
+    fails Refusal {
+  @program.build(:binary(operator, left, right))
+}
+
+// The value of `body`, in which the variable stands for `value`.
+pub fn Machine.let(edit self, variable: Variable, value: Piece, body: Piece) -> Piece
+    fails Refusal {
+  @program.build(:let(variable, value, body))
+}
+
+// Runs one of `yes` and `no`, once the condition is known.
+pub fn Machine.if_else(edit self, condition: Piece, yes: Piece, no: Piece) -> Piece fails Refusal {
+  @program.build(:if_else(condition, yes, no))
+}

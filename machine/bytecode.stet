@@ -1,0 +1,62 @@
+// The instructions of the machine, which work on the registers of a frame.
+import ./numbers { Number }
+import ./program { Binary, Piece, Unary }
+
+pub type Register = u32
+pub type Address = index of Code.instructions
+pub type RegionId = index of Code.regions
+
+// The lines of a program are numbered from 0.
+pub type LineNumber = u32
+
+pub data Operands { to: Register, left: Register, right: Register }
+
+pub type Instruction =
+  | constant(Register, Number)
+  | move(Register, Register)                 // To the first, from the second.
+  | recall(Register, LineNumber)             // Loads the result of an earlier line.
+  | unary(Unary, Register, Register, Piece)  // To the first, from the second.
+  | binary(Binary, Operands, Piece)
+  | jump(Address)
+  | branch(Register, Address, RegionId)  // Jumps if the register is false.
+  | hole(RegionId)
+  | leave(Register)  // Ends a region, whose result is in the register.
+
+// Code that can be skipped now and run later: a hole, a branch or a whole line. It reads nothing
+// but the first `live` registers, and the only one that it changes for later code is `to`.
+pub data Region {
+  source: Piece,
+  start: Address,
+  end: Address,
+  to: Register,
+  live: Register,
+  // The register that has to be known before a branch can run.
+  subject: Register?,
+}
+
+// Code only grows, so an address stays good while the program is being edited.
+pub data Code {
+  instructions: List<Instruction> = [],
+  regions: List<Region> = [],
+  // No frame has more registers than this.
+  frame_size: Size = 0,
+}
+
+pub fn Code.next_address(self) -> Address { Address(@instructions.size) }
+
+pub fn Code.emit(edit self, instruction: Instruction) -> ignorable Address {
+  @instructions.push(instruction)
+  Address(@instructions.size - 1)
+}
+
+// Leaves room for an instruction whose target isn't known yet.
+pub fn Code.reserve(edit self) -> Address { @emit(:jump(@next_address())) }
+
+pub fn Code.patch(edit self, at: Address, instruction: Instruction) {
+  @instructions[at] = instruction
+}
+
+pub fn Code.add_region(edit self, region: Region) -> RegionId {
+  @regions.push(region)
+  RegionId(@regions.size - 1)
+}

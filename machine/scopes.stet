@@ -1,0 +1,43 @@
+// Which variables can be seen from each place in a program, and where their values are.
+import ./bytecode { LineNumber, Register }
+import ./program { Variable }
+
+type LocalId = index of Scopes.locals
+type Local { variable: Variable, register: Register, outer: LocalId? }
+
+// A scope never changes, so a hole can keep its own for when it's filled.
+pub type Scope { innermost: LocalId?, line_count: Size }
+
+pub type Location = register(Register) | line(LineNumber)
+
+pub type Scopes { locals: List<Local> = [], lines: Map<Variable, LineNumber> = Map() }
+
+pub fn Scopes.new() -> Scopes { Scopes {} }
+
+pub fn Scopes.line_of(self, variable: Variable) -> LineNumber? { try @lines.get(variable) }
+
+// Returns the new line's scope, which has only the lines above it.
+pub fn Scopes.add_line(edit self, variable: Variable) -> Scope {
+  require not @lines.has(variable)
+
+  line_count = @lines.size
+  @lines[variable] = u32(line_count)
+  Scope { innermost: none, line_count }
+}
+
+pub fn Scopes.bind(edit self, scope: Scope, variable: Variable, register: Register) -> Scope {
+  @locals.push(Local { variable, register, outer: scope.innermost })
+  Scope { ..scope, innermost: LocalId(@locals.size - 1) }
+}
+
+pub fn Scopes.find(self, scope: Scope, variable: Variable) -> Location? {
+  var next = scope.innermost
+  while next is some(id) {
+    local = @locals[id]
+    if local.variable == variable { return :register(local.register) }
+    next = local.outer
+  }
+
+  line = try @line_of(variable)
+  if line < scope.line_count { :line(line) } else { none }
+}
