@@ -18,3 +18,4 @@
 
 ## Other rules
 - A variable that's used where it can't be seen is marked, as a piece of the wrong type is.
+- Nothing is assumed about a hole's value, so `0 * ?` stays as it is: the filling may have no answer.

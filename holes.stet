@@ -1,21 +1,26 @@
 // A bytecode machine that runs unfinished programs around their holes.
 //
 // An editor builds pieces with the calls in building.stet, and makes lines of them with `line`.
+// `run` works out all that it can, and `result`, `view` and `describe` read what it found.
 
 pub module
 
-part building
+part building, describing, values
 
 import ./machine/compiler { Compiler }
 import ./machine/numbers
+import ./machine/operations
 import ./machine/program { Program }
+import ./machine/runner { Runner }
 
 pub const max_number = numbers.max_number
 pub const max_nesting = program.max_nesting
 
 pub type Binary = program.Binary
+pub type Fault = operations.Fault
 pub type Mark = compiler.Mark
 pub type Number = numbers.Number
+pub type Operator = operations.Operator
 pub type Piece = program.Piece
 pub type Refusal = program.Refusal
 pub type Type = program.Type
@@ -28,9 +33,11 @@ pub data Hole { piece: Piece, expected: Type, mark: Mark? }
 
 // A program, and all that has been worked out about it so far. Use a handle, such as a Piece, only
 // with the machine that made it, or with a later copy of that machine.
-pub type Machine { program: Program, compiler: Compiler }
+pub type Machine { program: Program, compiler: Compiler, runner: Runner }
 
-pub fn Machine.new() -> Machine { Machine { program: Program.new(), compiler: Compiler.new() } }
+pub fn Machine.new() -> Machine {
+  Machine { program: Program.new(), compiler: Compiler.new(), runner: Runner.new() }
+}
 
 // Adds a line to the end of the program, and returns the variable that the lines below know it by.
 pub fn Machine.line(edit self, name: Str, take type: Type, piece: Piece) -> Variable fails Refusal {
@@ -38,9 +45,12 @@ pub fn Machine.line(edit self, name: Str, take type: Type, piece: Piece) -> Vari
 
   @program.use(piece)
   variable = @program.declare(name, type)
-  _ = @compiler.add_line(@program, variable, piece)
+  @runner.add_line(@compiler.add_line(@program, variable, piece))
   variable
 }
+
+// Works out all that can be worked out.
+pub fn Machine.run(edit self) { @runner.run(@compiler.code) }
 
 // The program's holes, whether or not they've been visited, in the order that they were built.
 pub fn Machine.holes(self) -> List<Hole> {

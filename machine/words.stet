@@ -1,0 +1,23 @@
+// Every value at run time is one word, whose meaning follows from the type of its place. The words
+// below the smallest number stand for values that aren't known yet.
+import ./numbers { Number, max_number }
+
+must not panic
+
+pub type Word = Int
+
+// A cell holds a piece of work, and later the value that it came to.
+pub type CellId = distinct u32
+
+pub fn pending(cell: CellId) -> Word {
+  claim cell_of(result) == cell
+
+  -max_number - 1 - Int(cell)
+}
+
+pub fn cell_of(word: Word) -> CellId? {
+  claim if Number.of(word) is not none { result is none }
+
+  if word >= -max_number { return none }
+  CellId.of(-max_number - 1 - word)
+}
