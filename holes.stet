@@ -49,6 +49,17 @@ pub fn Machine.line(edit self, name: Str, take type: Type, piece: Piece) -> Vari
   variable
 }
 
+// Puts a piece in one of `holes()`, and leaves the work that was waiting for it to the next `run`.
+// The piece may have holes of its own, and if it doesn't fit, it becomes a marked hole.
+pub fn Machine.fill(edit self, hole: Piece, piece: Piece) fails Refusal {
+  claim if fails { identical(self, old self) }
+
+  if not @compiler.holes.has(hole) { fail :not_a_hole(hole) }
+  @program.use(piece)
+  @compiler.fill(@program, hole, piece)
+  @runner.release(hole)
+}
+
 // Works out all that can be worked out.
 pub fn Machine.run(edit self) { @runner.run(@compiler.code) }
 

@@ -39,6 +39,16 @@ pub fn Compiler.add_line(
   @end_region(piece, place, start, none)
 }
 
+// Compiles a piece at the end of the code, and turns the hole into a jump to it. So the code is the
+// same for a visit that was suspended as for one that's still to come.
+pub fn Compiler.fill(edit self, program: Program, hole: Piece, piece: Piece) {
+  filled = @holes.swap_remove(hole) else panic("only an open hole is filled")
+  region = @code.regions[filled.region]
+  @code.patch(region.start, :jump(@code.next_address()))
+  @compile(program, piece, filled.place)
+  @code.emit(:jump(region.end))
+}
+
 // allow(may-not-terminate): a piece's parts are older than it, and at most max_nesting deep.
 fn Compiler.compile(edit self, program: Program, piece: Piece, place: Place) {
   @code.frame_size = max(@code.frame_size, place.free + 1)

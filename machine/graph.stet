@@ -1,7 +1,7 @@
 // The suspended work of a run. Each cell is one small expression, whose operands may be other
 // cells.
 import ./bytecode { Code, LineNumber, RegionId, Register }
-import ./operations { Fault, Operator }
+import ./operations { Fault, Operator, Outcome }
 import ./program { Piece }
 import ./words { CellId, Word, cell_of, pending }
 
@@ -21,13 +21,27 @@ pub type Work =
   // The value may be pending on another cell.
   | done(Word)
 
-type Cell { work: Work }
+type Cell {
+  work: Work,
+  // The cell whose region was running when this one was made. A line's cell has none.
+  parent: CellId?,
+  // A cell waits for one other at a time, so the cells that wait for this one form a chain.
+  first_waiter: CellId? = none,
+  next_waiter: CellId? = none,
+}
 
 pub type Graph {
   cells: List<Cell> = [],
   saved: List<Word> = [],
   lines: List<CellId> = [],
-  agenda: Deque<CellId> = Deque(),
+  // The visits to each hole that's still open.
+  visits: Map<Piece, List<CellId>> = Map(),
+  // Cells that were waiting for one that's now done, and have to be looked at again.
+  woken: List<CellId> = [],
+  // Ready cells are run in the program's order, so that what they read is as finished as it would
+  // be in a run from the start. Any other order gives the same values, but suspends more work.
+  agenda: Heap<CellId> = Heap(),
+  running: CellId? = none,
 }
 
 pub fn Graph.new() -> Graph { Graph {} }
@@ -50,40 +64,129 @@ pub fn Graph.follow(self, word: Word) -> Word {
 pub fn Graph.add_line(edit self, region: RegionId) {
   cell = @add_cell(:ready(Snapshot { region, saved_at: 0 }))
   @lines.push(cell)
-  @agenda.push_back(cell)
+  @schedule(cell)
+}
+
+// Makes the visits to a hole ready, now that it has code.
+pub fn Graph.release(edit self, hole: Piece) {
+  visits = @visits.swap_remove(hole) else return
+  for visit in visits {
+    :suspended(snapshot) = @work(visit) else panic("a visit is suspended until its hole is filled")
+    @cells[Int(visit)].work = :ready(snapshot)
+    @schedule(visit)
+  }
 }
 
 // Returns the answer if there is one yet, and otherwise a cell for it.
 pub fn Graph.calculate(edit self, calculation: Calculation) -> Word {
-  work = @attempt(calculation)
-  if work is :done(word) { word } else { pending(@add_cell(work)) }
+  if @awaited_by(calculation) is some(awaited) {
+    cell = @add_cell(:waiting(calculation))
+    @wait(cell, awaited)
+    return pending(cell)
+  }
+
+  match @apply(calculation) {
+    :value(word) => word
+    :fault(fault) => pending(@add_cell(:stuck(calculation, fault)))
+  }
 }
 
-// Sets a region aside, with a copy of the frame's live registers.
-pub fn Graph.suspend(edit self, code: Code, region: RegionId, frame: [Word]) -> Word {
-  snapshot = Snapshot { region, saved_at: u32(@saved.size) }
-  @saved.extend(frame[..code.regions[region].live])
-  pending(@add_cell(:suspended(snapshot)))
+// Sets a hole or a branch aside, with a copy of the frame's live registers.
+pub fn Graph.suspend(edit self, code: Code, id: RegionId, frame: [Word]) -> Word {
+  region = code.regions[id]
+  cell = @add_cell(:suspended(Snapshot { region: id, saved_at: u32(@saved.size) }))
+  @saved.extend(frame[..region.live])
+  if region.subject is some(subject) {
+    @wait(cell, cell_of(@follow(frame[subject])) else panic("a known branch isn't suspended"))
+  } else {
+    @visits.get_or_insert(region.source, []).push(cell)
+  }
+
+  pending(cell)
 }
 
-pub fn Graph.take_ready(edit self) -> CellId? { @agenda.pop_front() }
+// Looks again at one cell that was woken. Returns false if there's none.
+pub fn Graph.revisit_woken(edit self, code: Code) -> Bool {
+  cell = @woken.pop() else return false
+  match @work(cell) {
+    :waiting(calculation) => match @awaited_by(calculation) {
+      some(awaited) => @wait(cell, awaited)
+      none => match @apply(calculation) {
+        :value(word) => @resolve(cell, word)
+        :fault(fault) => @cells[Int(cell)].work = :stuck(calculation, fault)
+      }
+    }
+    :suspended(snapshot) => {
+      subject = code.regions[snapshot.region].subject else panic("a visit waits for no cell")
+      if cell_of(@follow(@saved_value(snapshot, subject))) is some(awaited) {
+        @wait(cell, awaited)
+      } else {
+        @cells[Int(cell)].work = :ready(snapshot)
+        @schedule(cell)
+      }
+    }
+    :stuck(_, _) | :ready(_) | :done(_) => panic("only a cell that waits can be woken")
+  }
 
-pub fn Graph.finish(edit self, cell: CellId, value: Word) {
-  @cells[Int(cell)].work = :done(@follow(value))
+  true
 }
 
-fn Graph.attempt(self, calculation: Calculation) -> Work {
-  left = @follow(calculation.left)
-  right = @follow(calculation.right)
-  if cell_of(left) is not none or cell_of(right) is not none { return :waiting(calculation) }
+// Takes the first ready cell, which is the parent of each new cell until `finish`.
+pub fn Graph.start_next(edit self) -> CellId? {
+  @running = @agenda.pop((a, b) => comes_first(@cells, a, b))
+  @running
+}
 
-  match operations.apply(calculation.operator, left, right) {
-    :value(word) => :done(word)
-    :fault(fault) => :stuck(calculation, fault)
+pub fn Graph.finish(edit self, value: Word) {
+  cell = @running.take() else panic("no cell was started")
+  @resolve(cell, @follow(value))
+}
+
+// Whether a run from the start would finish with `a` before `b`. A cell's children are made in that
+// order, and are newer than it, so this climbs until the two have the same parent.
+fn comes_first(cells: [Cell], a: CellId, b: CellId) -> Bool {
+  var left = a, right = b
+  loop {
+    left_parent = cells[Int(left)].parent.map(cell => Int(cell)) else -1
+    right_parent = cells[Int(right)].parent.map(cell => Int(cell)) else -1
+    if left_parent == right_parent { return left < right }
+
+    if left_parent > right_parent {
+      left = CellId(left_parent)
+      if left == b { return true }
+    } else {
+      right = CellId(right_parent)
+      if right == a { return false }
+    }
+  }
+}
+
+fn Graph.schedule(edit self, cell: CellId) {
+  @agenda.push(cell, (a, b) => comes_first(@cells, a, b))
+}
+
+fn Graph.awaited_by(self, calculation: Calculation) -> CellId? {
+  cell_of(@follow(calculation.left)) else cell_of(@follow(calculation.right))
+}
+
+fn Graph.apply(self, calculation: Calculation) -> Outcome {
+  operations.apply(calculation.operator, @follow(calculation.left), @follow(calculation.right))
+}
+
+fn Graph.wait(edit self, cell: CellId, awaited: CellId) {
+  @cells[Int(cell)].next_waiter = replace(edit @cells[Int(awaited)].first_waiter, cell)
+}
+
+fn Graph.resolve(edit self, cell: CellId, value: Word) {
+  @cells[Int(cell)].work = :done(value)
+  var next = @cells[Int(cell)].first_waiter.take()
+  while next is some(waiter) {
+    @woken.push(waiter)
+    next = @cells[Int(waiter)].next_waiter
   }
 }
 
 fn Graph.add_cell(edit self, work: Work) -> CellId {
-  @cells.push(Cell { work })
+  @cells.push(Cell { work, parent: @running })
   CellId(@cells.size - 1)
 }

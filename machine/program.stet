@@ -44,6 +44,7 @@ pub type Refusal =
   | unknown_piece(Piece)
   | unknown_variable(Variable)
   | already_used(Piece)
+  | not_a_hole(Piece)
   | nested_too_deeply
 
 Refusal is Shown {
@@ -52,6 +53,7 @@ Refusal is Shown {
       :unknown_piece(piece) => "there's no piece {Int(piece)}"
       :unknown_variable(variable) => "there's no variable {Int(variable)}"
       :already_used(piece) => "piece {Int(piece)} is already in use, and can only be in one place"
+      :not_a_hole(piece) => "piece {Int(piece)} isn't one of the program's holes"
       :nested_too_deeply => "a piece can't be nested more than {max_nesting} deep"
     }
   }

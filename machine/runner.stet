@@ -2,6 +2,7 @@
 import ./bytecode { Code, RegionId }
 import ./graph { Graph }
 import ./interpreter { Thread }
+import ./program { Piece }
 
 pub type Runner { pub readonly graph: Graph = Graph.new(), thread: Thread = Thread.new() }
 
@@ -9,10 +10,14 @@ pub fn Runner.new() -> Runner { Runner {} }
 
 pub fn Runner.add_line(edit self, region: RegionId) { @graph.add_line(region) }
 
+pub fn Runner.release(edit self, hole: Piece) { @graph.release(hole) }
+
 pub fn Runner.run(edit self, code: Code) {
-  while @graph.take_ready() is some(cell) {
+  loop {
+    if @graph.revisit_woken(code) { continue }
+    cell = @graph.start_next() else return
     :ready(snapshot) = @graph.work(cell) else panic("only ready cells are on the agenda")
     @thread.start(code, @graph, snapshot)
-    @graph.finish(cell, @thread.run(code, edit @graph))
+    @graph.finish(@thread.run(code, edit @graph))
   }
 }
