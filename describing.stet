@@ -19,9 +19,9 @@ fn Machine.write(self, edit out: Text, value: Value, depth: Int, width: Size) {
   match @view(value) {
     :number(number) => out.add_int(number)
     :boolean(boolean) => out.add("{boolean}")
-    :hole(piece) => {
-      is_marked = @compiler.holes.get(piece) is some(hole) and hole.mark is not none
-      out.add("{if is_marked { "!" } else { "?" }}{Int(piece)}")
+    :hole(visit) => {
+      is_marked = @open_hole(visit.hole).mark is not none
+      out.add("{if is_marked { "!" } else { "?" }}{Int(visit.hole)}")
     }
     :calculation(calculation) => match calculation.operator {
       :unary(operator) => {

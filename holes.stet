@@ -1,11 +1,13 @@
 // A bytecode machine that runs unfinished programs around their holes.
 //
 // An editor builds pieces with the calls in building.stet, and makes lines of them with `line`.
-// `run` works out all that it can, and `result`, `view` and `describe` read what it found.
+// `run` works out all that it can, and `result`, `view` and `describe` read what it found. `visits`
+// shows what each hole could see, and after `fill`, the next `run` resumes the work that waited for
+// it.
 
 pub module
 
-part building, describing, values
+part building, describing, values, visits
 
 import ./machine/compiler { Compiler }
 import ./machine/numbers

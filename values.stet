@@ -11,8 +11,7 @@ pub type Value { word: Word, pub readonly type: Type }
 pub type View =
   | number(Number)
   | boolean(Bool)
-  // The value of the hole that this piece is.
-  | hole(Piece)
+  | hole(Visit)
   | calculation(Calculation)
   // A piece that can't choose what to run until this value is known.
   | branch(Piece, Value)
@@ -57,7 +56,7 @@ fn view_calculation(calculation: graph.Calculation, fault: Fault?) -> View {
 
 fn Machine.view_suspended(self, snapshot: Snapshot) -> View {
   region = @compiler.code.regions[snapshot.region]
-  subject = region.subject else return :hole(region.source)
+  subject = region.subject else return :hole(@visit(region.source, snapshot))
   word = @runner.graph.saved_value(snapshot, subject)
   :branch(region.source, Value { word, type: :boolean })
 }

@@ -61,6 +61,22 @@ pub fn Graph.follow(self, word: Word) -> Word {
   current
 }
 
+// The visits to an open hole, in the order of a run from the start.
+pub fn Graph.visits_to(self, hole: Piece) -> List<Snapshot> {
+  visits = @visits.get(hole) else return []
+  @in_program_order(visits).map(visit => @visit_snapshot(visit))
+}
+
+fn Graph.visit_snapshot(self, visit: CellId) -> Snapshot {
+  :suspended(snapshot) = @work(visit) else panic("a visit is suspended until its hole is filled")
+  snapshot
+}
+
+fn Graph.in_program_order(self, take cells: List<CellId>) -> List<CellId> {
+  cells.sort_with((a, b) => comes_first(@cells, a, b))
+  cells
+}
+
 pub fn Graph.add_line(edit self, region: RegionId) {
   cell = @add_cell(:ready(Snapshot { region, saved_at: 0 }))
   @lines.push(cell)
@@ -71,8 +87,7 @@ pub fn Graph.add_line(edit self, region: RegionId) {
 pub fn Graph.release(edit self, hole: Piece) {
   visits = @visits.swap_remove(hole) else return
   for visit in visits {
-    :suspended(snapshot) = @work(visit) else panic("a visit is suspended until its hole is filled")
-    @cells[Int(visit)].work = :ready(snapshot)
+    @cells[Int(visit)].work = :ready(@visit_snapshot(visit))
     @schedule(visit)
   }
 }

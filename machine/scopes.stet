@@ -10,7 +10,11 @@ pub type Scope { innermost: LocalId?, line_count: Size }
 
 pub type Location = register(Register) | line(LineNumber)
 
-pub type Scopes { locals: List<Local> = [], lines: Map<Variable, LineNumber> = Map() }
+pub type Scopes {
+  locals: List<Local> = [],
+  line_variables: List<Variable> = [],
+  lines: Map<Variable, LineNumber> = Map(),
+}
 
 pub fn Scopes.new() -> Scopes { Scopes {} }
 
@@ -22,6 +26,7 @@ pub fn Scopes.add_line(edit self, variable: Variable) -> Scope {
 
   line_count = @lines.size
   @lines[variable] = u32(line_count)
+  @line_variables.push(variable)
   Scope { innermost: none, line_count }
 }
 
@@ -40,4 +45,22 @@ pub fn Scopes.find(self, scope: Scope, variable: Variable) -> Location? {
 
   line = try @line_of(variable)
   if line < scope.line_count { :line(line) } else { none }
+}
+
+// Every variable that `find` finds, outermost first.
+pub fn Scopes.visible(self, scope: Scope) -> List<(Variable, Location)> {
+  var found = List<(Variable, Location)>(), seen = Set<Variable>(), next = scope.innermost
+  while next is some(id) {
+    local = @locals[id]
+    if seen.add(local.variable) { found.push((local.variable, :register(local.register))) }
+    next = local.outer
+  }
+
+  for line in reverse 0..scope.line_count {
+    variable = @line_variables[line]
+    if not seen.has(variable) { found.push((variable, :line(u32(line)))) }
+  }
+
+  found.reverse()
+  found
 }
