@@ -2,7 +2,7 @@
 part of holes
 
 import ./machine/graph { Snapshot }
-import ./machine/words { Word, cell_of }
+import ./machine/words { CellId, Word, cell_of }
 
 // Refers to a value in a machine. It stays good as holes are filled, and then shows more.
 pub type Value { word: Word, pub readonly type: Type }
@@ -33,7 +33,7 @@ pub fn Machine.view(self, value: Value) -> View {
   match @runner.graph.work(cell) {
     :waiting(calculation) => view_calculation(calculation, none)
     :stuck(calculation, fault) => view_calculation(calculation, fault)
-    :suspended(snapshot) => @view_suspended(snapshot)
+    :suspended(snapshot) => @view_suspended(cell, snapshot)
     :ready(_) => :running
     :done(_) => panic("follow goes past each cell that's done")
   }
@@ -54,9 +54,9 @@ fn view_calculation(calculation: graph.Calculation, fault: Fault?) -> View {
   :calculation(Calculation { piece: calculation.source, operator, operands, fault })
 }
 
-fn Machine.view_suspended(self, snapshot: Snapshot) -> View {
+fn Machine.view_suspended(self, cell: CellId, snapshot: Snapshot) -> View {
   region = @compiler.code.regions[snapshot.region]
-  subject = region.subject else return :hole(@visit(region.source, snapshot))
+  subject = region.subject else return :hole(@visit(region.source, cell))
   word = @runner.graph.saved_value(snapshot, subject)
   :branch(region.source, Value { word, type: :boolean })
 }

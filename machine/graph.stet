@@ -62,12 +62,12 @@ pub fn Graph.follow(self, word: Word) -> Word {
 }
 
 // The visits to an open hole, in the order of a run from the start.
-pub fn Graph.visits_to(self, hole: Piece) -> List<Snapshot> {
+pub fn Graph.visits_to(self, hole: Piece) -> List<CellId> {
   visits = @visits.get(hole) else return []
-  @in_program_order(visits).map(visit => @visit_snapshot(visit))
+  @in_program_order(visits)
 }
 
-fn Graph.visit_snapshot(self, visit: CellId) -> Snapshot {
+pub fn Graph.visit_snapshot(self, visit: CellId) -> Snapshot {
   :suspended(snapshot) = @work(visit) else panic("a visit is suspended until its hole is filled")
   snapshot
 }

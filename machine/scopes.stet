@@ -8,6 +8,8 @@ type Local { variable: Variable, register: Register, outer: LocalId? }
 // A scope never changes, so a hole can keep its own for when it's filled.
 pub type Scope { innermost: LocalId?, line_count: Size }
 
+Scope is Equal
+
 pub type Location = register(Register) | line(LineNumber)
 
 pub type Scopes {

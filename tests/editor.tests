@@ -1,0 +1,108 @@
+// Enters the model's programs into a real machine, and reads its state back in the model's terms.
+import holes { Machine, Piece, Value, Variable, Visit }
+import ./model { Blank, Report, Seen, Source, Term, compared_depth }
+
+pub type Editor {
+  pub machine: Machine = Machine.new(),
+  pieces: Map<Int, Piece> = Map(),
+  nodes: Map<Piece, Int> = Map(),
+  variables: List<Variable> = [],
+  lines: List<Variable> = [],
+}
+
+pub fn Editor.new(source: Source) -> Editor {
+  var editor = Editor {}
+  for type in source.variables[..source.variables.size - source.lines.size] {
+    editor.variables.push(editor.machine.variable("local", type))
+  }
+
+  editor.add_new_lines(source)
+  editor
+}
+
+pub fn Editor.add_new_lines(edit self, source: Source) {
+  for line in source.lines[@lines.size..] {
+    variable = @machine.line("line", source.variables[line.variable], @build(source, line.node))
+    @variables.push(variable)
+    @lines.push(variable)
+  }
+}
+
+pub fn Editor.fill(edit self, source: Source, hole: Int, filling: Int) {
+  piece = @build(source, filling)
+  @machine.fill(@pieces.get(hole) else panic("the hole was built"), piece)
+}
+
+fn Editor.build(edit self, source: Source, node: Int) -> Piece {
+  piece = match source.nodes[node] {
+    :filled(filling) => return @build(source, filling)
+    :hole => @machine.hole()
+    :number(number) => @machine.number(number)
+    :boolean(boolean) => @machine.boolean(boolean)
+    :get(variable) => {
+      // A line that hasn't been entered yet has no variable, and is as far out of scope as a new
+      // one.
+      known = @variables.get(variable) else @machine.variable("later", source.variables[variable])
+      @machine.get(known)
+    }
+    :unary(operator, operand) => @machine.unary(operator, @build(source, operand))
+    :binary(left, operator, right) => {
+      @machine.binary(@build(source, left), operator, @build(source, right))
+    }
+    :let(variable, value, body) => {
+      @machine.let(@variables[variable], @build(source, value), @build(source, body))
+    }
+    :if_else(condition, yes, no) => {
+      @machine.if_else(@build(source, condition), @build(source, yes), @build(source, no))
+    }
+  }
+
+  @pieces[node] = piece
+  @nodes[piece] = node
+  piece
+}
+
+pub fn Editor.report(self) -> Report {
+  var visit_numbers = Map<Visit, Int>()
+  for hole in @machine.holes() {
+    for number, visit in @machine.visits(hole.piece) { visit_numbers[visit] = number }
+  }
+
+  results = @lines.map(line => {
+    @term(@machine.result(line) else panic("the line has a result"), compared_depth, visit_numbers)
+  })
+
+  blanks = Map.of(@machine.holes(), hole => {
+    visits = @machine.visits(hole.piece).map(visit => @seen_at(visit, visit_numbers))
+    (@node(hole.piece), Blank { expected: hole.expected, mark: hole.mark, visits })
+  })
+
+  Report { results, blanks }
+}
+
+fn Editor.seen_at(self, visit: Visit, visit_numbers: Map<Visit, Int>) -> List<Seen> {
+  @machine.variables_at(visit).map(binding => Seen {
+    variable: @variables.find(binding.variable) else panic("the variable was declared"),
+    term: Frozen.of(@term(binding.value, compared_depth, visit_numbers)),
+  })
+}
+
+fn Editor.term(self, value: Value, depth: Int, visit_numbers: Map<Visit, Int>) -> Term {
+  if depth == 0 { return :clipped }
+  match @machine.view(value) {
+    :number(number) => :number(number)
+    :boolean(boolean) => :boolean(boolean)
+    :hole(visit) => :hole(@node(visit.hole), visit_numbers.get(visit) else panic("it's listed"))
+    :calculation(calculation) => :calculation(
+      @node(calculation.piece),
+      calculation.operands.map(operand => Frozen.of(@term(operand, depth - 1, visit_numbers))),
+      calculation.fault,
+    )
+    :branch(piece, subject) => {
+      :branch(@node(piece), Frozen.of(@term(subject, depth - 1, visit_numbers)))
+    }
+    :running => panic("the run has finished")
+  }
+}
+
+fn Editor.node(self, piece: Piece) -> Int { @nodes.get(piece) else panic("the piece was built") }

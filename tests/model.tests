@@ -1,0 +1,163 @@
+// A plain version of the machine, which walks a program's tree and always runs from the start. It
+// shares only the names of types, operators, faults and marks with the real one.
+import holes { Binary, Fault, Mark, Type, Unary }
+
+// Nodes and variables are named by their positions in a Source.
+pub type Node =
+  | hole
+  | filled(Int)
+  | number(Int)
+  | boolean(Bool)
+  | get(Int)
+  | unary(Unary, Int)
+  | binary(Int, Binary, Int)
+  | let(Int, Int, Int)
+  | if_else(Int, Int, Int)
+
+pub data Line { variable: Int, node: Int }
+pub data Source { nodes: List<Node> = [], variables: List<Type> = [], lines: List<Line> = [] }
+
+pub type Term =
+  | number(Int)
+  | boolean(Bool)
+  | hole(Int, Int)  // The node, and which of its visits this is.
+  | calculation(Int, List<Frozen<Term>>, Fault?)
+  | branch(Int, Frozen<Term>)
+  | clipped
+
+pub data Seen { variable: Int, term: Frozen<Term> }
+pub data Blank { expected: Type, mark: Mark?, visits: List<List<Seen>> }
+
+// All that can be seen of a run. Terms share their parts, so they're compared only to a depth.
+pub data Report { results: List<Term>, blanks: Map<Int, Blank> }
+
+pub const compared_depth = 7
+
+pub fn run(source: Source) -> Report {
+  var blanks = Map<Int, Blank>(), lines = List<Seen>()
+  for line in source.lines {
+    above = lines.map(seen => seen.variable)
+    check(source, line.node, source.variables[line.variable], above, edit blanks)
+    term = evaluate(source, line.node, lines, edit blanks)
+    lines.push(Seen { variable: line.variable, term: Frozen.of(term) })
+  }
+
+  Report { results: lines.map(seen => clip(seen.term, compared_depth)), blanks }
+}
+
+fn clip(term: Term, depth: Int) -> Term {
+  if depth == 0 { return :clipped }
+  match term {
+    :calculation(node, operands, fault) => {
+      :calculation(node, operands.map(operand => Frozen.of(clip(operand, depth - 1))), fault)
+    }
+    :branch(node, subject) => :branch(node, Frozen.of(clip(subject, depth - 1)))
+    else => term
+  }
+}
+
+// Finds the holes, and the pieces that don't fit.
+fn check(source: Source, node: Int, expected: Type, scope: [Int], edit blanks: Map<Int, Blank>) {
+  mark = mark_of(source, node, expected, scope)
+  if mark is not none or source.nodes[node] is :hole {
+    blanks[node] = Blank { expected, mark, visits: [] }
+    return
+  }
+
+  match source.nodes[node] {
+    :filled(filling) => check(source, filling, expected, scope, edit blanks)
+    :unary(_, operand) => check(source, operand, expected, scope, edit blanks)
+    :binary(left, _, right) => {
+      for operand in [left, right] { check(source, operand, :number, scope, edit blanks) }
+    }
+    :let(variable, value, body) => {
+      check(source, value, source.variables[variable], scope, edit blanks)
+      check(source, body, expected, scope + [variable], edit blanks)
+    }
+    :if_else(condition, yes, no) => {
+      check(source, condition, :boolean, scope, edit blanks)
+      for side in [yes, no] { check(source, side, expected, scope, edit blanks) }
+    }
+    :hole | :number(_) | :boolean(_) | :get(_) => {}
+  }
+}
+
+fn mark_of(source: Source, node: Int, expected: Type, scope: [Int]) -> Mark? {
+  found: Type = match source.nodes[node] {
+    :get(variable) if not scope.has(variable) => return :out_of_scope
+    :get(variable) => source.variables[variable]
+    :number(_) | :unary(:negate, _) => :number
+    :binary(_, :add | :subtract | :multiply | :divide | :remainder, _) => :number
+    :boolean(_) | :unary(:is_not, _) | :binary(_, _, _) => :boolean
+    :hole | :filled(_) | :let(_, _, _) | :if_else(_, _, _) => expected
+  }
+
+  if found == expected { none } else { :wrong_type(found) }
+}
+
+fn evaluate(source: Source, node: Int, scope: [Seen], edit blanks: Map<Int, Blank>) -> Term {
+  if edit blanks.get(node) is some(blank) {
+    blank.visits.push(scope.map(seen => {
+      Seen { ..seen, term: Frozen.of(clip(seen.term, compared_depth)) }
+    }))
+
+    return :hole(node, blank.visits.size - 1)
+  }
+
+  match source.nodes[node] {
+    :hole => panic("every hole is among the blanks")
+    :filled(filling) => evaluate(source, filling, scope, edit blanks)
+    :number(number) => :number(number)
+    :boolean(boolean) => :boolean(boolean)
+    :get(variable) => {
+      seen = scope.first_where(each => each.variable == variable) else panic("it isn't marked")
+      seen.term
+    }
+    :unary(_, operand) => match evaluate(source, operand, scope, edit blanks) {
+      :number(number) => :number(-number)
+      :boolean(boolean) => :boolean(not boolean)
+      unknown => :calculation(node, [Frozen.of(unknown)], none)
+    }
+    :binary(left, operator, right) => {
+      first = evaluate(source, left, scope, edit blanks)
+      second = evaluate(source, right, scope, edit blanks)
+      calculate(node, first, operator, second)
+    }
+    :let(variable, value, body) => {
+      term = evaluate(source, value, scope, edit blanks)
+      evaluate(source, body, bind(scope, variable, term), edit blanks)
+    }
+    :if_else(condition, yes, no) => match evaluate(source, condition, scope, edit blanks) {
+      :boolean(is_true) => evaluate(source, if is_true { yes } else { no }, scope, edit blanks)
+      unknown => :branch(node, Frozen.of(unknown))
+    }
+  }
+}
+
+fn bind(scope: [Seen], variable: Int, term: Term) -> List<Seen> {
+  scope.filter(seen => seen.variable != variable) + [Seen { variable, term: Frozen.of(term) }]
+}
+
+fn calculate(node: Int, left: Term, operator: Binary, right: Term) -> Term {
+  operands: List<Frozen<Term>> = [Frozen.of(left), Frozen.of(right)]
+  (:number(a), :number(b)) = (left, right) else return :calculation(node, operands, none)
+  answer: i128 = match operator {
+    :add => i128(a) + b
+    :subtract => i128(a) - b
+    :multiply => i128(a) * b
+    :divide | :remainder if b == 0 => return :calculation(node, operands, :division_by_zero)
+    :divide => rounded_down(a, b)
+    :remainder => a - rounded_down(a, b) * b
+    :less => return :boolean(a < b)
+    :at_most => return :boolean(a <= b)
+    :equal => return :boolean(a == b)
+    :not_equal => return :boolean(a != b)
+    :at_least => return :boolean(a >= b)
+    :greater => return :boolean(a > b)
+  }
+
+  digits = "{answer}".trim_prefix("-").size
+  if digits > 18 { :calculation(node, operands, :number_too_big) } else { :number(Int(answer)) }
+}
+
+fn rounded_down(a: Int, b: Int) -> Int { a / b - Int(a % b != 0 and (a < 0) != (b < 0)) }
