@@ -19,3 +19,5 @@
 ## Other rules
 - A variable that's used where it can't be seen is marked, as a piece of the wrong type is.
 - Nothing is assumed about a hole's value, so `0 * ?` stays as it is: the filling may have no answer.
+- A call with too many or too few arguments is marked as a whole.
+- A function sees only its parameters. If it saw lines too, a filling could make one depend on itself.

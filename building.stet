@@ -2,7 +2,8 @@
 // for its type or run until it's part of a line.
 part of holes
 
-// Declares a variable for a `let`. Its name is only for showing, so two variables may share one.
+// Declares a variable for a `let` or a parameter. Its name is only for showing, so two variables
+// may share one.
 pub fn Machine.variable(edit self, name: Str, take type: Type) -> Variable {
   @program.declare(name, type)
 }
@@ -41,4 +42,23 @@ pub fn Machine.let(edit self, variable: Variable, value: Piece, body: Piece) -> 
 // Runs one of `yes` and `no`, once the condition is known.
 pub fn Machine.if_else(edit self, condition: Piece, yes: Piece, no: Piece) -> Piece fails Refusal {
   @program.build(:if_else(condition, yes, no))
+}
+
+// Adds a function, whose body starts as a hole. It sees only its parameters, and any piece can call
+// it, including its own body.
+pub fn Machine.function(edit self, parameters: [Variable], take result: Type) -> Function
+    fails Refusal {
+  function = @program.add_function(parameters, result)
+  @compiler.add_function(@program, function)
+  function
+}
+
+// The hole to fill with the function's body.
+pub fn Machine.body(self, function: Function) -> Piece fails Refusal {
+  @program.check_function(function)
+  @program.signature(function).body
+}
+
+pub fn Machine.call(edit self, function: Function, arguments: [Piece]) -> Piece fails Refusal {
+  @program.build(:call(function, arguments))
 }

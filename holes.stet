@@ -20,6 +20,7 @@ pub const max_nesting = program.max_nesting
 
 pub type Binary = program.Binary
 pub type Fault = operations.Fault
+pub type Function = program.Function
 pub type Mark = compiler.Mark
 pub type Number = numbers.Number
 pub type Operator = operations.Operator

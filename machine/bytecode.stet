@@ -21,6 +21,10 @@ pub type Instruction =
   | branch(Register, Address, RegionId)  // Jumps if the register is false.
   | hole(RegionId)
   | leave(Register)  // Ends a region, whose result is in the register.
+  // The new frame starts at the register, with the arguments, and the result is left there too.
+  | call(Address, Register)
+  | tail_call(Address, Register, u32)  // The first argument, and how many there are.
+  | give_back(Register)  // Ends the frame, and with it any region that is its last work.
 
 // Code that can be skipped now and run later: a hole, a branch or a whole line. It reads nothing
 // but the first `live` registers, and the only one that it changes for later code is `to`.

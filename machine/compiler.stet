@@ -3,18 +3,26 @@
 // Every place in a program needs a type that follows from the pieces around it, and never from
 // what's in it or beside it. So a piece gets the same code and the same marks whether it was there
 // from the start or filled a hole later.
-import ./bytecode { Address, Code, Operands, Region, RegionId, Register }
-import ./program { Form, Piece, Program, Type, Variable }
+import ./bytecode { Address, Code, Instruction, Operands, Region, RegionId, Register }
+import ./program { Form, Function, Piece, Program, Type, Variable }
 import ./scopes { Scope, Scopes }
 
 // Why a piece doesn't fit.
 pub type Mark =
   | wrong_type(Type)  // The type that it has.
   | out_of_scope
+  | wrong_argument_count
 
 // Registers below `free` belong to the code around a place. `to` may be a variable that the piece
 // reads, or `free` itself, so it's only written once the piece's value is ready.
-pub data Place { expected: Type, scope: Scope, to: Register, free: Register }
+pub data Place {
+  expected: Type,
+  scope: Scope,
+  to: Register,
+  free: Register,
+  // Whether the piece's value is the frame's result.
+  is_tail: Bool,
+}
 
 pub data OpenHole { place: Place, region: RegionId, mark: Mark? }
 
@@ -22,6 +30,8 @@ pub type Compiler {
   pub readonly code: Code = Code {},
   pub readonly scopes: Scopes = Scopes.new(),
   pub readonly holes: Map<Piece, OpenHole> = Map(),
+  // Where each function's code starts.
+  entries: List<Address> = [],
 }
 
 pub fn Compiler.new() -> Compiler { Compiler {} }
@@ -33,10 +43,32 @@ pub fn Compiler.add_line(
   piece: Piece,
 ) -> RegionId {
   scope = @scopes.add_line(variable)
-  place = Place { expected: program.declaration(variable).type, scope, to: 0, free: 0 }
+  place = Place {
+    expected: program.declaration(variable).type,
+    scope,
+    to: 0,
+    free: 0,
+    is_tail: true,
+  }
+
   start = @code.next_address()
   @compile(program, piece, place)
   @end_region(piece, place, start, none)
+}
+
+pub fn Compiler.add_function(edit self, program: Program, function: Function) {
+  require Int(function) == @entries.size
+
+  signature = program.signature(function)
+  var scope = Scope.empty()
+  for register, parameter in signature.parameters {
+    scope = @scopes.bind(scope, parameter, u32(register))
+  }
+
+  free = u32(signature.parameters.size)
+  place = Place { expected: signature.result, scope, to: free, free, is_tail: true }
+  @entries.push(@code.next_address())
+  @compile(program, signature.body, place)
 }
 
 // Compiles a piece at the end of the code, and turns the hole into a jump to it. So the code is the
@@ -58,20 +90,20 @@ fn Compiler.compile(edit self, program: Program, piece: Piece, place: Place) {
 
   match form {
     :hole => @open_hole(piece, place, none)
-    :number(number) => @code.emit(:constant(place.to, number))
-    :boolean(boolean) => @code.emit(:constant(place.to, Int(boolean)))
+    :number(number) => @produce(place, :constant(place.to, number))
+    :boolean(boolean) => @produce(place, :constant(place.to, Int(boolean)))
     :get(variable) => match @scopes.find(place.scope, variable) else panic("it has no mark") {
-      :register(register) => @code.emit(:move(place.to, register))
-      :line(line) => @code.emit(:recall(place.to, line))
+      :register(register) => @deliver(place, register)
+      :line(line) => @produce(place, :recall(place.to, line))
     }
     :unary(operator, operand) => {
       register = @operand(program, operand, place.scratch(operator.takes))
-      @code.emit(:unary(operator, place.to, register, piece))
+      @produce(place, :unary(operator, place.to, register, piece))
     }
     :binary(operator, first, second) => {
       left = @operand(program, first, place.scratch(operator.takes))
       right = @operand(program, second, place.keeping(left).scratch(operator.takes))
-      @code.emit(:binary(operator, Operands { to: place.to, left, right }, piece))
+      @produce(place, :binary(operator, Operands { to: place.to, left, right }, piece))
     }
     :let(variable, value, body) => {
       register = @operand(program, value, place.scratch(program.declaration(variable).type))
@@ -88,6 +120,44 @@ fn Compiler.compile(edit self, program: Program, piece: Piece, place: Place) {
       region = @end_region(piece, place.keeping(subject), start, subject)
       @code.patch(start, :branch(subject, otherwise, region))
     }
+    :call(function, arguments) => @call(program, function, arguments, place)
+  }
+}
+
+fn Compiler.call(
+  edit self,
+  program: Program,
+  function: Function,
+  arguments: [Piece],
+  place: Place,
+) {
+  for index, parameter in program.signature(function).parameters {
+    free = place.free + u32(index)
+    expected = program.declaration(parameter).type
+    @compile(program, arguments[index], Place { ..place, free }.scratch(expected))
+  }
+
+  entry = @entries[Int(function)]
+  if place.is_tail {
+    @code.emit(:tail_call(entry, place.free, u32(arguments.size)))
+  } else {
+    @code.emit(:call(entry, place.free))
+    @deliver(place, place.free)
+  }
+}
+
+// Ends a piece with an instruction that sets its place's register.
+fn Compiler.produce(edit self, place: Place, instruction: Instruction) {
+  @code.emit(instruction)
+  @deliver(place, place.to)
+}
+
+// Ends a piece whose value is in a register.
+fn Compiler.deliver(edit self, place: Place, register: Register) {
+  if place.is_tail {
+    @code.emit(:give_back(register))
+  } else if register != place.to {
+    @code.emit(:move(place.to, register))
   }
 }
 
@@ -114,6 +184,11 @@ fn Compiler.mark(self, program: Program, form: Form, place: Place) -> Mark? {
     }
     :unary(operator, _) => operator.gives
     :binary(operator, _, _) => operator.gives
+    :call(function, arguments) => {
+      signature = program.signature(function)
+      if arguments.size != signature.parameters.size { return :wrong_argument_count }
+      signature.result
+    }
   }
 
   if found == place.expected { none } else { :wrong_type(found) }
@@ -133,7 +208,7 @@ fn Compiler.end_region(
   start: Address,
   subject: Register?,
 ) -> RegionId {
-  end = @code.emit(:leave(place.to))
+  end = @code.emit(if place.is_tail { :give_back(place.to) } else { :leave(place.to) })
   @code.add_region(Region { source, start, end, to: place.to, live: place.free, subject })
 }
 
@@ -142,7 +217,9 @@ fn Compiler.bind(edit self, place: Place, variable: Variable, register: Register
 }
 
 // The place for a part whose value goes in the first free register.
-fn Place.scratch(self, expected: Type) -> Place { Place { ..self, expected, to: @free } }
+fn Place.scratch(self, expected: Type) -> Place {
+  Place { ..self, expected, to: @free, is_tail: false }
+}
 
 // The same place, where a register that was just set must be left alone.
 fn Place.keeping(self, register: Register) -> Place {

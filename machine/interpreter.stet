@@ -1,10 +1,15 @@
 // Runs one region of bytecode, and suspends the parts of it that need a value that isn't known.
-import ./bytecode { Address, Code, RegionId }
+import ./bytecode { Address, Code, RegionId, Register }
 import ./graph { Calculation, Graph, Snapshot }
 import ./words { Word, cell_of }
 
+type Caller { next: Address, base: u32 }
+
 pub type Thread {
+  // The frames lie end to end, and the newest one starts at `base`.
   registers: List<Word> = [],
+  base: u32 = 0,
+  callers: List<Caller> = [],
   next: Address = Address(0),
   // The end of the region that the thread was started on.
   last: Address = Address(0),
@@ -25,12 +30,12 @@ pub fn Thread.run(edit self, code: Code, edit graph: Graph) -> Word {
     at = @next
     @next = Address(Int(at) + 1)
     match code.instructions[at] {
-      :constant(to, word) => @registers[to] = word
-      :move(to, from) => @registers[to] = @registers[from]
-      :recall(to, line) => @registers[to] = graph.line_value(line)
+      :constant(to, word) => @register(to) = word
+      :move(to, from) => @register(to) = @register(from)
+      :recall(to, line) => @register(to) = graph.line_value(line)
       :unary(operator, to, from, source) => {
-        operand = @registers[from]
-        @registers[to] = graph.calculate(Calculation {
+        operand = @register(from)
+        @register(to) = graph.calculate(Calculation {
           operator: :unary(operator),
           source,
           left: operand,
@@ -38,14 +43,14 @@ pub fn Thread.run(edit self, code: Code, edit graph: Graph) -> Word {
         })
       }
       :binary(operator, operands, source) => {
-        left = @registers[operands.left]
-        right = @registers[operands.right]
-        @registers[operands.to] =
+        left = @register(operands.left)
+        right = @register(operands.right)
+        @register(operands.to) =
           graph.calculate(Calculation { operator: :binary(operator), source, left, right })
       }
       :jump(target) => @next = target
       :branch(subject, otherwise, region) => {
-        condition = graph.follow(@registers[subject])
+        condition = graph.follow(@register(subject))
         if cell_of(condition) is not none {
           @skip(code, edit graph, region)
         } else if condition == 0 {
@@ -53,7 +58,23 @@ pub fn Thread.run(edit self, code: Code, edit graph: Graph) -> Word {
         }
       }
       :hole(region) => @skip(code, edit graph, region)
-      :leave(result) => if at == @last { return @registers[result] }
+      :leave(result) => if at == @last and @callers.is_empty() { return @register(result) }
+      :call(entry, first) => {
+        @callers.push(Caller { next: @next, base: @base })
+        @base += first
+        @registers.grow_to(@base + code.frame_size, 0)
+        @next = entry
+      }
+      :tail_call(entry, first, count) => {
+        for index in 0..count { @register(index) = @register(first + index) }
+        @next = entry
+      }
+      :give_back(result) => {
+        caller = @callers.pop() else return @register(result)
+        @register(0) = @register(result)
+        @base = caller.base
+        @next = caller.next
+      }
     }
   }
 }
@@ -61,6 +82,8 @@ pub fn Thread.run(edit self, code: Code, edit graph: Graph) -> Word {
 // Suspends a region, and goes on from its end with a value that's pending.
 fn Thread.skip(edit self, code: Code, edit graph: Graph, id: RegionId) {
   region = code.regions[id]
-  @registers[region.to] = graph.suspend(code, id, @registers)
+  @register(region.to) = graph.suspend(code, id, @registers[@base..])
   @next = region.end
 }
+
+fn Thread.register(self, register: Register) -> edit Word { @registers[@base + register] }

@@ -8,6 +8,7 @@ pub type Type = number | boolean
 
 pub type Piece = index of Program.pieces
 pub type Variable = index of Program.variables
+pub type Function = index of Program.functions
 
 pub table Unary | symbol: Str | takes: Type | gives: Type {
   negate        | "-"         | :number     | :number
@@ -38,11 +39,13 @@ pub type Form =
   | binary(Binary, Piece, Piece)
   | let(Variable, Piece, Piece)  // The variable, its value, and the piece that can see it.
   | if_else(Piece, Piece, Piece)
+  | call(Function, List<Piece>)
 
 // A mistake in the editor's calls. A mistake in the child's program is never refused.
 pub type Refusal =
   | unknown_piece(Piece)
   | unknown_variable(Variable)
+  | unknown_function(Function)
   | already_used(Piece)
   | not_a_hole(Piece)
   | nested_too_deeply
@@ -52,6 +55,7 @@ Refusal is Shown {
     match self {
       :unknown_piece(piece) => "there's no piece {Int(piece)}"
       :unknown_variable(variable) => "there's no variable {Int(variable)}"
+      :unknown_function(function) => "there's no function {Int(function)}"
       :already_used(piece) => "piece {Int(piece)} is already in use, and can only be in one place"
       :not_a_hole(piece) => "piece {Int(piece)} isn't one of the program's holes"
       :nested_too_deeply => "a piece can't be nested more than {max_nesting} deep"
@@ -60,17 +64,35 @@ Refusal is Shown {
 }
 
 pub data Declaration { name: Text, type: Type }
+pub data Signature { parameters: List<Variable>, result: Type, body: Piece }
 
 // A piece is used at most once, so that it names one place in the program.
 type Entry { form: Form, height: Int, is_used: Bool = false }
 
-pub type Program { pieces: List<Entry> = [], variables: List<Declaration> = [] }
+pub type Program {
+  pieces: List<Entry> = [],
+  variables: List<Declaration> = [],
+  functions: List<Signature> = [],
+}
 
 pub fn Program.new() -> Program { Program {} }
 
 pub fn Program.form(self, piece: Piece) -> read Form { @pieces[piece].form }
 
 pub fn Program.declaration(self, variable: Variable) -> read Declaration { @variables[variable] }
+
+pub fn Program.signature(self, function: Function) -> read Signature { @functions[function] }
+
+// The function's body starts as a hole.
+pub fn Program.add_function(edit self, parameters: [Variable], take result: Type) -> Function
+    fails Refusal {
+  claim if fails { identical(self, old self) }
+
+  for parameter in parameters { @check_variable(parameter) }
+  @pieces.push(Entry { form: :hole, height: 1, is_used: true })
+  @functions.push(Signature { parameters, result, body: Piece(@pieces.size - 1) })
+  Function(@functions.size - 1)
+}
 
 pub fn Program.declare(edit self, name: Str, take type: Type) -> Variable {
   @variables.push(Declaration { name, type })
@@ -81,6 +103,7 @@ pub fn Program.build(edit self, take form: Form) -> Piece fails Refusal {
   claim if fails { identical(self, old self) }
 
   for variable in form.variables() { @check_variable(variable) }
+  if form is :call(function, _) { @check_function(function) }
 
   parts = form.parts()
   var seen = Set<Piece>(), height = 1
@@ -109,6 +132,10 @@ fn Program.check_variable(self, variable: Variable) fails Refusal {
   if Int(variable) >= @variables.size { fail :unknown_variable(variable) }
 }
 
+pub fn Program.check_function(self, function: Function) fails Refusal {
+  if Int(function) >= @functions.size { fail :unknown_function(function) }
+}
+
 fn Program.check_unused(self, piece: Piece) fails Refusal {
   if Int(piece) >= @pieces.size { fail :unknown_piece(piece) }
   if @pieces[piece].is_used { fail :already_used(piece) }
@@ -121,12 +148,14 @@ fn Form.parts(self) -> List<Piece> {
     :binary(_, left, right) => [left, right]
     :let(_, value, body) => [value, body]
     :if_else(condition, yes, no) => [condition, yes, no]
+    :call(_, arguments) => arguments
   }
 }
 
 fn Form.variables(self) -> List<Variable> {
   match self {
     :get(variable) | :let(variable, _, _) => [variable]
-    :hole | :number(_) | :boolean(_) | :unary(_, _) | :binary(_, _, _) | :if_else(_, _, _) => []
+    :hole | :number(_) | :boolean(_) | :unary(_, _) | :binary(_, _, _) => []
+    :if_else(_, _, _) | :call(_, _) => []
   }
 }

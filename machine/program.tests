@@ -11,10 +11,11 @@ test "a piece can only be in one place" {
   expect program.use(negated) fails :already_used(_)
 }
 
-test "a piece or a variable that was never made is refused" {
+test "a piece, a variable or a function that was never made is refused" {
   var program = Program.new()
   expect program.build(:unary(:negate, Piece(0))) fails :unknown_piece(_)
   expect program.build(:get(Variable(0))) fails :unknown_variable(_)
+  expect program.build(:call(Function(0), [])) fails :unknown_function(_)
 }
 
 test "nesting stops at its limit" {

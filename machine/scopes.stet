@@ -18,6 +18,8 @@ pub type Scopes {
   lines: Map<Variable, LineNumber> = Map(),
 }
 
+pub fn Scope.empty() -> Scope { Scope { innermost: none, line_count: 0 } }
+
 pub fn Scopes.new() -> Scopes { Scopes {} }
 
 pub fn Scopes.line_of(self, variable: Variable) -> LineNumber? { try @lines.get(variable) }

@@ -1,5 +1,5 @@
 // Enters the model's programs into a real machine, and reads its state back in the model's terms.
-import holes { Machine, Piece, Value, Variable, Visit }
+import holes { Function, Machine, Piece, Value, Variable, Visit }
 import ./model { Blank, Report, Seen, Source, Term, compared_depth }
 
 pub type Editor {
@@ -7,6 +7,7 @@ pub type Editor {
   pieces: Map<Int, Piece> = Map(),
   nodes: Map<Piece, Int> = Map(),
   variables: List<Variable> = [],
+  functions: List<Function> = [],
   lines: List<Variable> = [],
 }
 
@@ -14,6 +15,16 @@ pub fn Editor.new(source: Source) -> Editor {
   var editor = Editor {}
   for type in source.variables[..source.variables.size - source.lines.size] {
     editor.variables.push(editor.machine.variable("local", type))
+  }
+
+  for routine in source.functions {
+    parameters = routine.parameters.map(parameter => editor.variables[parameter])
+    editor.functions.push(editor.machine.function(parameters, routine.result))
+  }
+
+  for index, routine in source.functions {
+    body = editor.build(source, routine.body)
+    editor.machine.fill(editor.machine.body(editor.functions[index]), body)
   }
 
   editor.add_new_lines(source)
@@ -54,6 +65,10 @@ fn Editor.build(edit self, source: Source, node: Int) -> Piece {
     }
     :if_else(condition, yes, no) => {
       @machine.if_else(@build(source, condition), @build(source, yes), @build(source, no))
+    }
+    :call(function, arguments) => {
+      parts = arguments.map(argument => @build(source, argument))
+      @machine.call(@functions[function], parts)
     }
   }
 

@@ -1,10 +1,13 @@
 // Makes random programs that mostly fit together, and random fillings for their holes.
 import holes { Binary, Type, max_number }
 import random
-import ./model { Line, Node, Source }
+import ./model { Line, Node, Routine, Source }
 
 // What a piece in some place should be like.
-data Context { type: Type, scope: List<Int> }
+data Context { type: Type, scope: List<Int>, calls: Calls }
+
+// Every run has to end, so each function's first parameter counts down to 0, where calls stop.
+type Calls = from_line | counting_down | forbidden
 
 pub type Generator {
   pub readonly source: Source,
@@ -16,18 +19,39 @@ const types: List<Type> = [:number, :number, :boolean]
 
 // There are two variables of each type for lets to use, so that they often hide each other.
 const local_count = 2 * types.size
+const countdown = local_count
 
 const arithmetic: List<Binary> = [:add, :add, :subtract, :multiply, :divide, :remainder]
 const comparisons: List<Binary> = [:less, :at_most, :equal, :not_equal, :at_least, :greater]
 const large_numbers: List<Int> = [max_number, -max_number, 1 << 31, -(1 << 31), 1 << 40]
 
 pub fn Generator.new(seed: Int) -> Generator {
-  Generator { source: Source { variables: types + types }, rng: random.new(seed) }
+  variables = types + types + [Type.number]
+  var generator = Generator { source: Source { variables }, rng: random.new(seed) }
+  generator.add_functions()
+  generator
+}
+
+fn Generator.add_functions(edit self) {
+  for _ in 0..2 {
+    parameters = [countdown] + List.filled_by(@rng.below(3), _ => @rng.below(local_count))
+    body = @add(:hole)
+    @source.functions.push(Routine { parameters, result: @pick(types), body })
+  }
+
+  for function in copy @source.functions {
+    context = Context { type: function.result, scope: function.parameters, calls: :forbidden }
+    is_last = @add(:binary(@add(:get(countdown)), :at_most, @add(:number(0))))
+    last = @piece(context, 1)
+    other = @piece(Context { ..context, calls: :counting_down }, 3)
+    @source.nodes[function.body] = :filled(@add(:if_else(is_last, last, other)))
+  }
 }
 
 pub fn Generator.add_line(edit self) {
   type = @pick(types)
-  node = @piece(Context { type, scope: @source.lines.map(line => line.variable) }, 4)
+  scope = @source.lines.map(line => line.variable)
+  node = @piece(Context { type, scope, calls: :from_line }, 4)
   @source.lines.push(Line { variable: @source.variables.size, node })
   @source.variables.push(type)
 }
@@ -63,15 +87,40 @@ fn Generator.leaf(edit self, context: Context) -> Node {
 }
 
 fn Generator.compound(edit self, context: Context, depth: Int) -> Node {
-  match @rng.below(4) {
+  match @rng.below(5) {
     0 => {
       variable = @rng.below(local_count)
       value = @part(context, copy @source.variables[variable], depth)
       :let(variable, value, @piece(context.seeing([variable]), depth))
     }
     1 => :if_else(@part(context, :boolean, depth), @piece(context, depth), @piece(context, depth))
+    2 if context.calls != :forbidden => @call(context, depth)
     else => @operation(context, depth)
   }
+}
+
+fn Generator.call(edit self, context: Context, depth: Int) -> Node {
+  fitting = @source.functions.find_where(function => function.result == context.type)
+  function = fitting else return @operation(context, depth)
+  count = if context.calls == :from_line {
+    @small_number(context, depth)
+  } else {
+    @add(:binary(@add(:get(countdown)), :subtract, @add(:number(1))))
+  }
+
+  var arguments: List<Int> = [count]
+  for parameter in copy @source.functions[function].parameters[1..] {
+    arguments.push(@part(context, copy @source.variables[parameter], depth))
+  }
+
+  if @rng.chance(0.03) { arguments.push(@add(:hole)) }
+  :call(function, arguments)
+}
+
+// A piece that comes to 0, 1, 2 or 3, whatever fills its holes.
+fn Generator.small_number(edit self, context: Context, depth: Int) -> Int {
+  if @rng.chance(0.6) { return @add(:number(@rng.below(4))) }
+  @add(:binary(@part(context, :number, depth), :remainder, @add(:number(4))))
 }
 
 fn Generator.operation(edit self, context: Context, depth: Int) -> Node {

@@ -13,9 +13,17 @@ pub type Node =
   | binary(Int, Binary, Int)
   | let(Int, Int, Int)
   | if_else(Int, Int, Int)
+  | call(Int, List<Int>)
 
 pub data Line { variable: Int, node: Int }
-pub data Source { nodes: List<Node> = [], variables: List<Type> = [], lines: List<Line> = [] }
+pub data Routine { parameters: List<Int>, result: Type, body: Int }
+
+pub data Source {
+  nodes: List<Node> = [],
+  variables: List<Type> = [],
+  functions: List<Routine> = [],
+  lines: List<Line> = [],
+}
 
 pub type Term =
   | number(Int)
@@ -35,6 +43,10 @@ pub const compared_depth = 7
 
 pub fn run(source: Source) -> Report {
   var blanks = Map<Int, Blank>(), lines = List<Seen>()
+  for function in source.functions {
+    check(source, function.body, function.result, function.parameters, edit blanks)
+  }
+
   for line in source.lines {
     above = lines.map(seen => seen.variable)
     check(source, line.node, source.variables[line.variable], above, edit blanks)
@@ -78,6 +90,9 @@ fn check(source: Source, node: Int, expected: Type, scope: [Int], edit blanks: M
       check(source, condition, :boolean, scope, edit blanks)
       for side in [yes, no] { check(source, side, expected, scope, edit blanks) }
     }
+    :call(function, arguments) => for index, parameter in source.functions[function].parameters {
+      check(source, arguments[index], source.variables[parameter], scope, edit blanks)
+    }
     :hole | :number(_) | :boolean(_) | :get(_) => {}
   }
 }
@@ -86,6 +101,11 @@ fn mark_of(source: Source, node: Int, expected: Type, scope: [Int]) -> Mark? {
   found: Type = match source.nodes[node] {
     :get(variable) if not scope.has(variable) => return :out_of_scope
     :get(variable) => source.variables[variable]
+    :call(function, arguments) => {
+      routine = source.functions[function]
+      if arguments.size != routine.parameters.size { return :wrong_argument_count }
+      routine.result
+    }
     :number(_) | :unary(:negate, _) => :number
     :binary(_, :add | :subtract | :multiply | :divide | :remainder, _) => :number
     :boolean(_) | :unary(:is_not, _) | :binary(_, _, _) => :boolean
@@ -130,6 +150,14 @@ fn evaluate(source: Source, node: Int, scope: [Seen], edit blanks: Map<Int, Blan
     :if_else(condition, yes, no) => match evaluate(source, condition, scope, edit blanks) {
       :boolean(is_true) => evaluate(source, if is_true { yes } else { no }, scope, edit blanks)
       unknown => :branch(node, Frozen.of(unknown))
+    }
+    :call(function, arguments) => {
+      var inner = List<Seen>()
+      for index, parameter in source.functions[function].parameters {
+        inner = bind(inner, parameter, evaluate(source, arguments[index], scope, edit blanks))
+      }
+
+      evaluate(source, source.functions[function].body, inner, edit blanks)
     }
   }
 }
