@@ -6,6 +6,9 @@
   change what fits anywhere else. Do the school's lessons need more, such as drawing or fractions?
 - Should a piece of the wrong type be run, to show its value? It isn't, since it might never end,
   and so stop unrelated results. The holes inside it aren't listed, and it's replaced as a whole.
+- What is "the result" of a program that never ends? Here, results are final only once a run has
+  finished. Until then a resumed run may show more than a fresh one, but nothing different. For
+  example, `let x = ? in 5` still shows 5 after its hole is filled with an endless loop.
 
 ## Rules that must always hold
 1. Filling a hole and resuming gives me exactly what running my program from the start would: the

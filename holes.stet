@@ -25,6 +25,7 @@ pub type Mark = compiler.Mark
 pub type Number = numbers.Number
 pub type Operator = operations.Operator
 pub type Piece = program.Piece
+pub type Progress = runner.Progress
 pub type Refusal = program.Refusal
 pub type Type = program.Type
 pub type Unary = program.Unary
@@ -63,8 +64,14 @@ pub fn Machine.fill(edit self, hole: Piece, piece: Piece) fails Refusal {
   @runner.release(hole)
 }
 
-// Works out all that can be worked out.
-pub fn Machine.run(edit self) { @runner.run(@compiler.code) }
+// Works out all that it can in about this many steps, so a program that never ends can't hang the
+// editor. The program can be read and edited between runs, whether or not they've finished.
+pub fn Machine.run(edit self, steps: Size = 10_000_000) -> ignorable Progress {
+  @runner.run(@compiler.code, steps)
+}
+
+// The steps that all runs have taken so far. A step is about one instruction.
+pub fn Machine.steps(self) -> Int { @runner.graph.steps }
 
 // The program's holes, whether or not they've been visited, in the order that they were built.
 pub fn Machine.holes(self) -> List<Hole> {

@@ -42,6 +42,8 @@ pub type Graph {
   // be in a run from the start. Any other order gives the same values, but suspends more work.
   agenda: Heap<CellId> = Heap(),
   running: CellId? = none,
+  // One for each instruction, each cell that's looked at again, and each word that's saved.
+  pub steps: Int = 0,
 }
 
 pub fn Graph.new() -> Graph { Graph {} }
@@ -78,6 +80,7 @@ fn Graph.in_program_order(self, take cells: List<CellId>) -> List<CellId> {
 }
 
 pub fn Graph.add_line(edit self, region: RegionId) {
+  @running = none
   cell = @add_cell(:ready(Snapshot { region, saved_at: 0 }))
   @lines.push(cell)
   @schedule(cell)
@@ -111,6 +114,7 @@ pub fn Graph.suspend(edit self, code: Code, id: RegionId, frame: [Word]) -> Word
   region = code.regions[id]
   cell = @add_cell(:suspended(Snapshot { region: id, saved_at: u32(@saved.size) }))
   @saved.extend(frame[..region.live])
+  @steps += region.live
   if region.subject is some(subject) {
     @wait(cell, cell_of(@follow(frame[subject])) else panic("a known branch isn't suspended"))
   } else {
@@ -120,9 +124,12 @@ pub fn Graph.suspend(edit self, code: Code, id: RegionId, frame: [Word]) -> Word
   pending(cell)
 }
 
+pub fn Graph.has_work(self) -> Bool { not @woken.is_empty() or not @agenda.is_empty() }
+
 // Looks again at one cell that was woken. Returns false if there's none.
 pub fn Graph.revisit_woken(edit self, code: Code) -> Bool {
   cell = @woken.pop() else return false
+  @steps += 1
   match @work(cell) {
     :waiting(calculation) => match @awaited_by(calculation) {
       some(awaited) => @wait(cell, awaited)
@@ -146,14 +153,15 @@ pub fn Graph.revisit_woken(edit self, code: Code) -> Bool {
   true
 }
 
-// Takes the first ready cell, which is the parent of each new cell until `finish`.
-pub fn Graph.start_next(edit self) -> CellId? {
-  @running = @agenda.pop((a, b) => comes_first(@cells, a, b))
-  @running
+// Chooses the first ready cell as the one that's running. It stays on the agenda until `finish`.
+pub fn Graph.start_next(edit self) -> CellId {
+  cell = @agenda.peek() else panic("there's work to do")
+  @running = cell
+  cell
 }
 
 pub fn Graph.finish(edit self, value: Word) {
-  cell = @running.take() else panic("no cell was started")
+  cell = @agenda.pop((a, b) => comes_first(@cells, a, b)) else panic("a cell was started")
   @resolve(cell, @follow(value))
 }
 

@@ -3,6 +3,8 @@ import ./bytecode { Address, Code, RegionId, Register }
 import ./graph { Calculation, Graph, Snapshot }
 import ./words { Word, cell_of }
 
+pub type Stop = finished(Word) | paused
+
 type Caller { next: Address, base: u32 }
 
 pub type Thread {
@@ -25,8 +27,12 @@ pub fn Thread.start(edit self, code: Code, graph: Graph, snapshot: Snapshot) {
   @last = region.end
 }
 
-pub fn Thread.run(edit self, code: Code, edit graph: Graph) -> Word {
-  loop {
+// Runs until the region is finished, or the graph's steps reach `until`.
+pub fn Thread.run(edit self, code: Code, edit graph: Graph, until: Int) -> Stop {
+  // A filling may have made the frames larger since the thread was paused.
+  @registers.grow_to(@base + code.frame_size, 0)
+  while graph.steps < until {
+    graph.steps += 1
     at = @next
     @next = Address(Int(at) + 1)
     match code.instructions[at] {
@@ -58,7 +64,9 @@ pub fn Thread.run(edit self, code: Code, edit graph: Graph) -> Word {
         }
       }
       :hole(region) => @skip(code, edit graph, region)
-      :leave(result) => if at == @last and @callers.is_empty() { return @register(result) }
+      :leave(result) => if at == @last and @callers.is_empty() {
+        return :finished(@register(result))
+      }
       :call(entry, first) => {
         @callers.push(Caller { next: @next, base: @base })
         @base += first
@@ -70,13 +78,15 @@ pub fn Thread.run(edit self, code: Code, edit graph: Graph) -> Word {
         @next = entry
       }
       :give_back(result) => {
-        caller = @callers.pop() else return @register(result)
+        caller = @callers.pop() else return :finished(@register(result))
         @register(0) = @register(result)
         @base = caller.base
         @next = caller.next
       }
     }
   }
+
+  :paused
 }
 
 // Suspends a region, and goes on from its end with a value that's pending.

@@ -1,10 +1,22 @@
-// Does the work that's ready.
+// Does the work that's ready, a limited number of steps at a time.
 import ./bytecode { Code, RegionId }
 import ./graph { Graph }
 import ./interpreter { Thread }
 import ./program { Piece }
+import ./words { CellId }
 
-pub type Runner { pub readonly graph: Graph = Graph.new(), thread: Thread = Thread.new() }
+pub type Progress =
+  // All that's left is waiting for a hole or stuck on a fault.
+  | finished
+  // The steps ran out. Another run carries on from here.
+  | paused
+
+pub type Runner {
+  pub readonly graph: Graph = Graph.new(),
+  // Most regions finish without a pause, so they all reuse this thread's memory.
+  thread: Thread = Thread.new(),
+  paused: Map<CellId, Thread> = Map(),
+}
 
 pub fn Runner.new() -> Runner { Runner {} }
 
@@ -12,12 +24,27 @@ pub fn Runner.add_line(edit self, region: RegionId) { @graph.add_line(region) }
 
 pub fn Runner.release(edit self, hole: Piece) { @graph.release(hole) }
 
-pub fn Runner.run(edit self, code: Code) {
-  loop {
-    if @graph.revisit_woken(code) { continue }
-    cell = @graph.start_next() else return
+pub fn Runner.run(edit self, code: Code, steps: Size) -> Progress {
+  until = @graph.steps + steps
+  while @graph.has_work() {
+    if @graph.steps >= until { return :paused }
+    if not @graph.revisit_woken(code) { @run_next(code, until) }
+  }
+
+  :finished
+}
+
+fn Runner.run_next(edit self, code: Code, until: Int) {
+  cell = @graph.start_next()
+  if @paused.swap_remove(cell) is some(thread) {
+    @thread = thread
+  } else {
     :ready(snapshot) = @graph.work(cell) else panic("only ready cells are on the agenda")
     @thread.start(code, @graph, snapshot)
-    @graph.finish(@thread.run(code, edit @graph))
+  }
+
+  match @thread.run(code, edit @graph, until) {
+    :finished(value) => @graph.finish(value)
+    :paused => @paused[cell] = replace(edit @thread, Thread.new())
   }
 }

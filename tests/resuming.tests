@@ -12,11 +12,12 @@ fn check_session(seed: Int) {
   for _ in 0..14 {
     expected = model.run(generator.source)
 
-    // Sometimes several edits are made before the run catches up.
-    if rng.chance(0.7) {
+    // A run is often interrupted, and sometimes several edits are made before it catches up.
+    for _ in 0..rng.below(4) { editor.machine.run(rng.below(30)) }
+    if rng.chance(0.6) {
       var fresh = Editor.new(generator.source)
-      fresh.machine.run()
-      editor.machine.run()
+      expect fresh.machine.run() == :finished
+      expect editor.machine.run() == :finished
       expect fresh.report() == expected
       expect editor.report() == expected
     }

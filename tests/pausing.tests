@@ -1,0 +1,48 @@
+import holes { Machine, Number, Piece }
+import ./helpers { shown }
+
+// A piece that comes to 0, after counting down from `start`. From below 0, it practically never
+// ends.
+fn countdown(edit m: Machine, start: Number) -> Piece {
+  n = m.variable("n", :number)
+  f = m.function([n], :number)
+  again = m.call(f, [m.binary(m.get(n), :subtract, m.number(1))])
+  m.fill(m.body(f), m.if_else(m.binary(m.get(n), :equal, m.number(0)), m.number(0), again))
+  m.call(f, [m.number(start)])
+}
+
+test "a program that never ends is paused" {
+  var m = Machine.new()
+  a = m.line("a", :number, countdown(edit m, -1))
+  expect m.run(1000) == :paused and m.steps() == 1000
+  expect m.view(m.result(a) else panic("a is a line")) is :running
+}
+
+test "a run can be taken one step at a time, and repeats none of them" {
+  var m = Machine.new()
+  a = m.line("a", :number, countdown(edit m, 50))
+  var whole = copy m
+  expect whole.run() == :finished and m.run(0) == :paused
+
+  while m.run(1) == :paused {}
+  expect shown(m, a) == "0" and m.steps() == whole.steps()
+}
+
+test "a filling takes the same few steps, however much work is around its hole" {
+  costs = [10, 10_000].map(size => {
+    var m = Machine.new()
+    hole = m.hole()
+    before = m.binary(countdown(edit m, size), :add, hole)
+    a = m.line("a", :number, m.binary(before, :add, countdown(edit m, size)))
+    _ = m.line("other", :number, m.binary(m.hole(), :add, m.number(1)))
+    m.run()
+
+    start = m.steps()
+    m.fill(hole, m.number(7))
+    m.run()
+    expect shown(m, a) == "7"
+    m.steps() - start
+  })
+
+  expect costs[0] == costs[1] and costs[0] < 10
+}
