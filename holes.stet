@@ -12,8 +12,11 @@ part building, describing, values, visits
 import ./machine/compiler { Compiler }
 import ./machine/numbers
 import ./machine/operations
+import ./machine/settings
 import ./machine/program { Program }
 import ./machine/runner { Runner }
+
+pub type StepsPerTurn = settings.StepsPerTurn
 
 pub const max_number = numbers.max_number
 pub const max_nesting = program.max_nesting
@@ -24,6 +27,7 @@ pub type Function = program.Function
 pub type Mark = compiler.Mark
 pub type Number = numbers.Number
 pub type Operator = operations.Operator
+pub type Options = settings.Options
 pub type Piece = program.Piece
 pub type Progress = runner.Progress
 pub type Refusal = program.Refusal
@@ -39,8 +43,8 @@ pub data Hole { piece: Piece, expected: Type, mark: Mark? }
 // with the machine that made it, or with a later copy of that machine.
 pub type Machine { program: Program, compiler: Compiler, runner: Runner }
 
-pub fn Machine.new() -> Machine {
-  Machine { program: Program.new(), compiler: Compiler.new(), runner: Runner.new() }
+pub fn Machine.new(options: Options = Options {}) -> Machine {
+  Machine { program: Program.new(), compiler: Compiler.new(), runner: Runner.new(options) }
 }
 
 // Adds a line to the end of the program, and returns the variable that the lines below know it by.

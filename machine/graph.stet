@@ -1,5 +1,6 @@
 // The suspended work of a run. Each cell is one small expression, whose operands may be other
 // cells.
+import ./agenda { Agenda }
 import ./bytecode { Code, LineNumber, RegionId, Register }
 import ./operations { Fault, Operator, Outcome }
 import ./program { Piece }
@@ -23,6 +24,7 @@ pub type Work =
 
 type Cell {
   work: Work,
+  line: LineNumber,
   // The cell whose region was running when this one was made. A line's cell has none.
   parent: CellId?,
   // A cell waits for one other at a time, so the cells that wait for this one form a chain.
@@ -38,10 +40,9 @@ pub type Graph {
   visits: Map<Piece, List<CellId>> = Map(),
   // Cells that were waiting for one that's now done, and have to be looked at again.
   woken: List<CellId> = [],
-  // Ready cells are run in the program's order, so that what they read is as finished as it would
-  // be in a run from the start. Any other order gives the same values, but suspends more work.
-  agenda: Heap<CellId> = Heap(),
-  running: CellId? = none,
+  agenda: Agenda = Agenda.new(),
+  // The cell whose region is being run, or was run last.
+  running: CellId = CellId(0),
   // One for each instruction, each cell that's looked at again, and each word that's saved.
   pub steps: Int = 0,
 }
@@ -80,9 +81,11 @@ fn Graph.in_program_order(self, take cells: List<CellId>) -> List<CellId> {
 }
 
 pub fn Graph.add_line(edit self, region: RegionId) {
-  @running = none
-  cell = @add_cell(:ready(Snapshot { region, saved_at: 0 }))
+  cell = CellId(@cells.size)
+  work: Work = :ready(Snapshot { region, saved_at: 0 })
+  @cells.push(Cell { work, line: u32(@lines.size), parent: none })
   @lines.push(cell)
+  @agenda.add_line()
   @schedule(cell)
 }
 
@@ -155,15 +158,29 @@ pub fn Graph.revisit_woken(edit self, code: Code) -> Bool {
 
 // Chooses the first ready cell as the one that's running. It stays on the agenda until `finish`.
 pub fn Graph.start_next(edit self) -> CellId {
-  cell = @agenda.peek() else panic("there's work to do")
-  @running = cell
-  cell
+  @running = @agenda.first()
+  @running
 }
 
 pub fn Graph.finish(edit self, value: Word) {
-  cell = @agenda.pop((a, b) => comes_first(@cells, a, b)) else panic("a cell was started")
-  @resolve(cell, @follow(value))
+  @agenda.remove_first((a, b) => comes_first(@cells, a, b))
+  @resolve(@running, @follow(value))
 }
+
+pub fn Graph.next_turn(edit self) { @agenda.next_turn() }
+
+// If another line is still at work on this value, puts the running line to sleep and returns
+// true. That costs nothing, where suspending all the work that needs the value could fill the
+// memory.
+pub fn Graph.sleep_for(edit self, word: Word) -> Bool {
+  cell = cell_of(@follow(word)) else return false
+  line = @line_of(cell)
+  if line == @line_of(@running) or not @agenda.is_busy(line) { return false }
+  @agenda.sleep_on(line)
+  true
+}
+
+fn Graph.line_of(self, cell: CellId) -> LineNumber { @cells[Int(cell)].line }
 
 // Whether a run from the start would finish with `a` before `b`. A cell's children are made in that
 // order, and are newer than it, so this climbs until the two have the same parent.
@@ -185,7 +202,7 @@ fn comes_first(cells: [Cell], a: CellId, b: CellId) -> Bool {
 }
 
 fn Graph.schedule(edit self, cell: CellId) {
-  @agenda.push(cell, (a, b) => comes_first(@cells, a, b))
+  @agenda.add(@line_of(cell), cell, (a, b) => comes_first(@cells, a, b))
 }
 
 fn Graph.awaited_by(self, calculation: Calculation) -> CellId? {
@@ -210,6 +227,6 @@ fn Graph.resolve(edit self, cell: CellId, value: Word) {
 }
 
 fn Graph.add_cell(edit self, work: Work) -> CellId {
-  @cells.push(Cell { work, parent: @running })
+  @cells.push(Cell { work, line: @line_of(@running), parent: @running })
   CellId(@cells.size - 1)
 }

@@ -27,7 +27,7 @@ pub fn Thread.start(edit self, code: Code, graph: Graph, snapshot: Snapshot) {
   @last = region.end
 }
 
-// Runs until the region is finished, or the graph's steps reach `until`.
+// Runs until the region is finished, its line falls asleep, or the graph's steps reach `until`.
 pub fn Thread.run(edit self, code: Code, edit graph: Graph, until: Int) -> Stop {
   // A filling may have made the frames larger since the thread was paused.
   @registers.grow_to(@base + code.frame_size, 0)
@@ -41,6 +41,7 @@ pub fn Thread.run(edit self, code: Code, edit graph: Graph, until: Int) -> Stop 
       :recall(to, line) => @register(to) = graph.line_value(line)
       :unary(operator, to, from, source) => {
         operand = @register(from)
+        if graph.sleep_for(operand) { return @pause_at(at) }
         @register(to) = graph.calculate(Calculation {
           operator: :unary(operator),
           source,
@@ -51,12 +52,14 @@ pub fn Thread.run(edit self, code: Code, edit graph: Graph, until: Int) -> Stop 
       :binary(operator, operands, source) => {
         left = @register(operands.left)
         right = @register(operands.right)
+        if graph.sleep_for(left) or graph.sleep_for(right) { return @pause_at(at) }
         @register(operands.to) =
           graph.calculate(Calculation { operator: :binary(operator), source, left, right })
       }
       :jump(target) => @next = target
       :branch(subject, otherwise, region) => {
         condition = graph.follow(@register(subject))
+        if graph.sleep_for(condition) { return @pause_at(at) }
         if cell_of(condition) is not none {
           @skip(code, edit graph, region)
         } else if condition == 0 {
@@ -86,6 +89,11 @@ pub fn Thread.run(edit self, code: Code, edit graph: Graph, until: Int) -> Stop 
     }
   }
 
+  :paused
+}
+
+fn Thread.pause_at(edit self, at: Address) -> Stop {
+  @next = at
   :paused
 }
 

@@ -2,6 +2,7 @@
 import ./bytecode { Code, RegionId }
 import ./graph { Graph }
 import ./interpreter { Thread }
+import ./settings { Options }
 import ./program { Piece }
 import ./words { CellId }
 
@@ -16,9 +17,13 @@ pub type Runner {
   // Most regions finish without a pause, so they all reuse this thread's memory.
   thread: Thread = Thread.new(),
   paused: Map<CellId, Thread> = Map(),
+  options: Options,
+  turn_ends: Int,
 }
 
-pub fn Runner.new() -> Runner { Runner {} }
+pub fn Runner.new(options: Options) -> Runner {
+  Runner { options, turn_ends: options.steps_per_turn }
+}
 
 pub fn Runner.add_line(edit self, region: RegionId) { @graph.add_line(region) }
 
@@ -28,7 +33,12 @@ pub fn Runner.run(edit self, code: Code, steps: Size) -> Progress {
   until = @graph.steps + steps
   while @graph.has_work() {
     if @graph.steps >= until { return :paused }
-    if not @graph.revisit_woken(code) { @run_next(code, until) }
+    if @graph.steps >= @turn_ends {
+      @graph.next_turn()
+      @turn_ends = @graph.steps + @options.steps_per_turn
+    }
+
+    if not @graph.revisit_woken(code) { @run_next(code, min(until, @turn_ends)) }
   }
 
   :finished

@@ -1,9 +1,9 @@
 // Enters the model's programs into a real machine, and reads its state back in the model's terms.
-import holes { Function, Machine, Piece, Value, Variable, Visit }
+import holes { Function, Machine, Options, Piece, Value, Variable, Visit }
 import ./model { Blank, Report, Seen, Source, Term, compared_depth }
 
 pub type Editor {
-  pub machine: Machine = Machine.new(),
+  pub machine: Machine,
   pieces: Map<Int, Piece> = Map(),
   nodes: Map<Piece, Int> = Map(),
   variables: List<Variable> = [],
@@ -11,8 +11,8 @@ pub type Editor {
   lines: List<Variable> = [],
 }
 
-pub fn Editor.new(source: Source) -> Editor {
-  var editor = Editor {}
+pub fn Editor.new(source: Source, options: Options = Options {}) -> Editor {
+  var editor = Editor { machine: Machine.new(options) }
   for type in source.variables[..source.variables.size - source.lines.size] {
     editor.variables.push(editor.machine.variable("local", type))
   }

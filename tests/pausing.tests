@@ -46,3 +46,26 @@ test "a filling takes the same few steps, however much work is around its hole" 
 
   expect costs[0] == costs[1] and costs[0] < 10
 }
+
+test "a line that never ends holds up only the lines that need it" {
+  var m = Machine.new()
+  endless = m.line("endless", :number, countdown(edit m, -1))
+  needy = m.line("needy", :number, m.binary(m.get(endless), :add, m.number(1)))
+  hole = m.hole()
+  other = m.line("other", :number, m.binary(countdown(edit m, 20_000), :add, hole))
+  expect m.run(1_000_000) == :paused
+
+  m.fill(hole, m.number(3))
+  expect m.run(100_000) == :paused
+  expect [endless, needy, other].map(line => shown(m, line)) == ["…", "…", "3"]
+}
+
+test "lines that wait for a slow one get their results in the end" {
+  var m = Machine.new()
+  var line = m.line("slow", :number, countdown(edit m, 50_000))
+  for _ in 0..100 {
+    line = m.line("next", :number, m.binary(m.get(line), :add, m.number(1)))
+  }
+
+  expect m.run() == :finished and shown(m, line) == "100"
+}

@@ -1,4 +1,5 @@
 // Random editing sessions, in which resuming has to give what a run from the start gives.
+import holes { Options }
 import random
 import ./editor { Editor }
 import ./generator { Generator }
@@ -8,7 +9,8 @@ fn check_session(seed: Int) {
   var generator = Generator.new(seed), rng = random.stream(seed, 1)
   for _ in 0..3 { generator.add_line() }
 
-  var editor = Editor.new(generator.source)
+  // Short turns make the lines interrupt each other.
+  var editor = Editor.new(generator.source, Options { steps_per_turn: 1 << rng.below(10) })
   for _ in 0..14 {
     expected = model.run(generator.source)
 
