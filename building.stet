@@ -44,6 +44,20 @@ pub fn Machine.if_else(edit self, condition: Piece, yes: Piece, no: Piece) -> Pi
   @program.build(:if_else(condition, yes, no))
 }
 
+pub fn Machine.list(edit self, items: [Piece]) -> Piece fails Refusal {
+  @program.build(:list(items))
+}
+
+// A list with one more item at its front.
+pub fn Machine.prepend(edit self, item: Piece, list: Piece) -> Piece fails Refusal {
+  @program.build(:prepend(item, list))
+}
+
+// Takes a list apart, once it's known whether it's empty.
+pub fn Machine.split(edit self, split: Split) -> Piece fails Refusal {
+  @program.build(:split(split))
+}
+
 // Adds a function, whose body starts as a hole. It sees only its parameters, and any piece can call
 // it, including its own body.
 pub fn Machine.function(edit self, parameters: [Variable], take result: Type) -> Function

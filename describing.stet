@@ -19,6 +19,8 @@ fn Machine.write(self, edit out: Text, value: Value, depth: Int, width: Size) {
   match @view(value) {
     :number(number) => out.add_int(number)
     :boolean(boolean) => out.add("{boolean}")
+    :empty_list => out.add("[]")
+    :list(first, rest) => @write_list(edit out, first, rest, depth, width)
     :hole(visit) => {
       is_marked = @open_hole(visit.hole).mark is not none
       out.add("{if is_marked { "!" } else { "?" }}{Int(visit.hole)}")
@@ -34,10 +36,16 @@ fn Machine.write(self, edit out: Text, value: Value, depth: Int, width: Size) {
         @write_operand(edit out, calculation.operands[1], depth, width)
       }
     }
-    :branch(_, subject) => {
-      out.add("if ")
+    :branch(piece, subject) => {
+      (before, after) = match @program.form(piece) {
+        :if_else(_, _, _) => ("if ", " then … else …")
+        :split(_) => ("split ", " into …")
+        else => panic("no other piece branches")
+      }
+
+      out.add(before)
       @write_operand(edit out, subject, depth, width)
-      out.add(" then … else …")
+      out.add(after)
     }
     :running => out.add("…")
   }
@@ -48,4 +56,33 @@ fn Machine.write_operand(self, edit out: Text, operand: Value, depth: Int, width
   if is_compound { out.add("(") }
   @write(edit out, operand, depth + 1, width)
   if is_compound { out.add(")") }
+}
+
+// A rest that isn't known is written after two dots, as in `[1, 2, ..?5]`.
+fn Machine.write_list(
+  self,
+  edit out: Text,
+  first: Value,
+  take rest: Value,
+  depth: Int,
+  width: Size,
+) {
+  out.add("[")
+  @write(edit out, first, depth + 1, width)
+  loop {
+    match @view(rest) {
+      :empty_list => return out.add("]")
+      _ if out.size > width => return out.add(", …]")
+      :list(item, others) => {
+        out.add(", ")
+        @write(edit out, item, depth + 1, width)
+        rest = others
+      }
+      else => {
+        out.add(", ..")
+        @write_operand(edit out, rest, depth, width)
+        return out.add("]")
+      }
+    }
+  }
 }

@@ -16,6 +16,7 @@ import ./machine/settings
 import ./machine/program { Program }
 import ./machine/runner { Runner }
 
+pub type Split = program.Split
 pub type StepsPerTurn = settings.StepsPerTurn
 
 pub const max_number = numbers.max_number

@@ -11,6 +11,8 @@ pub type Value { word: Word, pub readonly type: Type }
 pub type View =
   | number(Number)
   | boolean(Bool)
+  | empty_list
+  | list(Value, Value)  // Its first item, and the rest of it.
   | hole(Visit)
   | calculation(Calculation)
   // A piece that can't choose what to run until this value is known.
@@ -29,7 +31,7 @@ pub fn Machine.result(self, line: Variable) -> Value? {
 
 pub fn Machine.view(self, value: Value) -> View {
   word = @runner.graph.follow(value.word)
-  cell = cell_of(word) else return view_known(word, value.type)
+  cell = cell_of(word) else return @view_known(word, value.type)
   match @runner.graph.work(cell) {
     :waiting(calculation) => view_calculation(calculation, none)
     :stuck(calculation, fault) => view_calculation(calculation, fault)
@@ -39,10 +41,14 @@ pub fn Machine.view(self, value: Value) -> View {
   }
 }
 
-fn view_known(word: Word, type: Type) -> View {
+fn Machine.view_known(self, word: Word, type: Type) -> View {
   match type {
     :number => :number(word)
     :boolean => :boolean(word != 0)
+    :list(item) => {
+      pair = @runner.graph.store.pair(word) else return :empty_list
+      :list(Value { word: pair.first, type: item }, Value { word: pair.rest, type })
+    }
   }
 }
 
@@ -58,5 +64,11 @@ fn Machine.view_suspended(self, cell: CellId, snapshot: Snapshot) -> View {
   region = @compiler.code.regions[snapshot.region]
   subject = region.subject else return :hole(@visit(region.source, cell))
   word = @runner.graph.saved_value(snapshot, subject)
-  :branch(region.source, Value { word, type: :boolean })
+  type: Type = match @program.form(region.source) {
+    :if_else(_, _, _) => :boolean
+    :split(split) => @program.declaration(split.rest).type
+    else => panic("no other piece branches")
+  }
+
+  :branch(region.source, Value { word, type })
 }

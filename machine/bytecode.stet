@@ -11,14 +11,21 @@ pub type LineNumber = u32
 
 pub data Operands { to: Register, left: Register, right: Register }
 
+// Where the two halves of a list go.
+pub data Halves { list: Register, first: Register, rest: Register }
+
 pub type Instruction =
   | constant(Register, Number)
   | move(Register, Register)                 // To the first, from the second.
   | recall(Register, LineNumber)             // Loads the result of an earlier line.
   | unary(Unary, Register, Register, Piece)  // To the first, from the second.
   | binary(Binary, Operands, Piece)
+  | prepend(Operands)
+  // The register and the next two are a list that's being made, its last pair, and an item to add.
+  | append(Register)
   | jump(Address)
   | branch(Register, Address, RegionId)  // Jumps if the register is false.
+  | split(Halves, Address, RegionId)     // Jumps if the list is empty.
   | hole(RegionId)
   | leave(Register)  // Ends a region, whose result is in the register.
   // The new frame starts at the register, with the arguments, and the result is left there too.

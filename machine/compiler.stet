@@ -3,14 +3,18 @@
 // Every place in a program needs a type that follows from the pieces around it, and never from
 // what's in it or beside it. So a piece gets the same code and the same marks whether it was there
 // from the start or filled a hole later.
-import ./bytecode { Address, Code, Instruction, Operands, Region, RegionId, Register }
-import ./program { Form, Function, Piece, Program, Type, Variable }
+import ./bytecode { Address, Code, Halves, Instruction, Operands, Region, RegionId, Register }
+import ./program { Form, Function, Piece, Program, Split, Type, Variable }
 import ./scopes { Scope, Scopes }
+import ./store { empty_list }
 
 // Why a piece doesn't fit.
 pub type Mark =
   | wrong_type(Type)  // The type that it has.
   | out_of_scope
+  | unexpected_list
+  // A variable that the piece sets can't hold what it would be given.
+  | wrong_variable_type
   | wrong_argument_count
 
 // Registers below `free` belong to the code around a place. `to` may be a variable that the piece
@@ -113,14 +117,18 @@ fn Compiler.compile(edit self, program: Program, piece: Piece, place: Place) {
       subject = @operand(program, condition, place.scratch(:boolean))
       start = @code.reserve()
       @compile(program, yes, place)
-      skip = @code.reserve()
-      otherwise = @code.next_address()
-      @compile(program, no, place)
-      @code.patch(skip, :jump(@code.next_address()))
+      otherwise = @other_side(program, no, place)
       region = @end_region(piece, place.keeping(subject), start, subject)
       @code.patch(start, :branch(subject, otherwise, region))
     }
     :call(function, arguments) => @call(program, function, arguments, place)
+    :list(items) => @list(program, items, place)
+    :prepend(item, list) => {
+      left = @operand(program, item, place.scratch(place.item_type()))
+      right = @operand(program, list, place.keeping(left).scratch(place.expected))
+      @produce(place, :prepend(Operands { to: place.to, left, right }))
+    }
+    :split(split) => @split(program, piece, split, place)
   }
 }
 
@@ -144,6 +152,39 @@ fn Compiler.call(
     @code.emit(:call(entry, place.free))
     @deliver(place, place.free)
   }
+}
+
+fn Compiler.list(edit self, program: Program, items: [Piece], place: Place) {
+  list = place.free
+  item_place = place.keeping(list + 1).scratch(place.item_type())
+  @code.emit(:constant(list, empty_list))
+  for item in items {
+    @compile(program, item, item_place)
+    @code.emit(:append(list))
+  }
+
+  @deliver(place, list)
+}
+
+fn Compiler.split(edit self, program: Program, piece: Piece, split: Split, place: Place) {
+  list = @operand(program, split.list, place.scratch(program.declaration(split.rest).type))
+  first = place.keeping(list).free
+  halves = Halves { list, first, rest: first + 1 }
+  start = @code.reserve()
+  inside = @bind(@bind(place, split.first, halves.first), split.rest, halves.rest)
+  @compile(program, split.if_items, inside)
+  otherwise = @other_side(program, split.if_empty, place)
+  region = @end_region(piece, place.keeping(list), start, list)
+  @code.patch(start, :split(halves, otherwise, region))
+}
+
+// Compiles the second side of a branch, which the first side jumps over. Returns where it starts.
+fn Compiler.other_side(edit self, program: Program, piece: Piece, place: Place) -> Address {
+  skip = @code.reserve()
+  start = @code.next_address()
+  @compile(program, piece, place)
+  @code.patch(skip, :jump(@code.next_address()))
+  start
 }
 
 // Ends a piece with an instruction that sets its place's register.
@@ -189,6 +230,15 @@ fn Compiler.mark(self, program: Program, form: Form, place: Place) -> Mark? {
       if arguments.size != signature.parameters.size { return :wrong_argument_count }
       signature.result
     }
+    :list(_) | :prepend(_, _) => return if place.expected is :list(_) {
+      none
+    } else {
+      :unexpected_list
+    }
+    :split(split) => {
+      list: Type = :list(program.declaration(split.first).type)
+      return if program.declaration(split.rest).type == list { none } else { :wrong_variable_type }
+    }
   }
 
   if found == place.expected { none } else { :wrong_type(found) }
@@ -224,4 +274,9 @@ fn Place.scratch(self, expected: Type) -> Place {
 // The same place, where a register that was just set must be left alone.
 fn Place.keeping(self, register: Register) -> Place {
   Place { ..self, free: max(@free, register + 1) }
+}
+
+fn Place.item_type(self) -> Type {
+  :list(item) = @expected else panic("a list in any other place is marked")
+  item
 }

@@ -4,6 +4,7 @@ import ./agenda { Agenda }
 import ./bytecode { Code, LineNumber, RegionId, Register }
 import ./operations { Fault, Operator, Outcome }
 import ./program { Piece }
+import ./store { Store }
 import ./words { CellId, Word, cell_of, pending }
 
 // A unary operator has the same word on both sides.
@@ -33,6 +34,7 @@ type Cell {
 }
 
 pub type Graph {
+  pub store: Store = Store.new(),
   cells: List<Cell> = [],
   saved: List<Word> = [],
   lines: List<CellId> = [],

@@ -1,6 +1,7 @@
 // Runs one region of bytecode, and suspends the parts of it that need a value that isn't known.
 import ./bytecode { Address, Code, RegionId, Register }
 import ./graph { Calculation, Graph, Snapshot }
+import ./store { empty_list }
 import ./words { Word, cell_of }
 
 pub type Stop = finished(Word) | paused
@@ -56,6 +57,16 @@ pub fn Thread.run(edit self, code: Code, edit graph: Graph, until: Int) -> Stop 
         @register(operands.to) =
           graph.calculate(Calculation { operator: :binary(operator), source, left, right })
       }
+      :prepend(operands) => {
+        @register(operands.to) =
+          graph.store.prepend(@register(operands.left), @register(operands.right))
+      }
+      :append(list) => {
+        is_first = @register(list) == empty_list
+        last = if is_first { empty_list } else { @register(list + 1) }
+        @register(list + 1) = graph.store.append(last, @register(list + 2))
+        if is_first { @register(list) = @register(list + 1) }
+      }
       :jump(target) => @next = target
       :branch(subject, otherwise, region) => {
         condition = graph.follow(@register(subject))
@@ -63,6 +74,18 @@ pub fn Thread.run(edit self, code: Code, edit graph: Graph, until: Int) -> Stop 
         if cell_of(condition) is not none {
           @skip(code, edit graph, region)
         } else if condition == 0 {
+          @next = otherwise
+        }
+      }
+      :split(halves, otherwise, region) => {
+        list = graph.follow(@register(halves.list))
+        if graph.sleep_for(list) { return @pause_at(at) }
+        if cell_of(list) is not none {
+          @skip(code, edit graph, region)
+        } else if graph.store.pair(list) is some(pair) {
+          @register(halves.first) = pair.first
+          @register(halves.rest) = pair.rest
+        } else {
           @next = otherwise
         }
       }

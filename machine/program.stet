@@ -4,7 +4,7 @@ import ./numbers { Number }
 // The compiler recurses once for each level of a piece, so this keeps it within the stack.
 pub const max_nesting = 1000
 
-pub type Type = number | boolean
+pub type Type = number | boolean | list(Type)
 
 pub type Piece = index of Program.pieces
 pub type Variable = index of Program.variables
@@ -29,6 +29,10 @@ pub table Binary | symbol: Str | takes: Type | gives: Type {
   greater        | ">"         | :number     | :boolean
 }
 
+// Runs `if_empty` if the list has no items, and otherwise `if_items`, which can see its first item
+// and the rest of it.
+pub data Split { list: Piece, if_empty: Piece, first: Variable, rest: Variable, if_items: Piece }
+
 // What a piece is made of.
 pub type Form =
   | hole
@@ -40,6 +44,9 @@ pub type Form =
   | let(Variable, Piece, Piece)  // The variable, its value, and the piece that can see it.
   | if_else(Piece, Piece, Piece)
   | call(Function, List<Piece>)
+  | list(List<Piece>)
+  | prepend(Piece, Piece)
+  | split(Split)
 
 // A mistake in the editor's calls. A mistake in the child's program is never refused.
 pub type Refusal =
@@ -145,17 +152,19 @@ fn Form.parts(self) -> List<Piece> {
   match self {
     :hole | :number(_) | :boolean(_) | :get(_) => []
     :unary(_, operand) => [operand]
-    :binary(_, left, right) => [left, right]
+    :binary(_, left, right) | :prepend(left, right) => [left, right]
     :let(_, value, body) => [value, body]
     :if_else(condition, yes, no) => [condition, yes, no]
-    :call(_, arguments) => arguments
+    :call(_, parts) | :list(parts) => parts
+    :split(split) => [split.list, split.if_empty, split.if_items]
   }
 }
 
 fn Form.variables(self) -> List<Variable> {
   match self {
     :get(variable) | :let(variable, _, _) => [variable]
+    :split(split) => [split.first, split.rest]
     :hole | :number(_) | :boolean(_) | :unary(_, _) | :binary(_, _, _) => []
-    :if_else(_, _, _) | :call(_, _) => []
+    :if_else(_, _, _) | :call(_, _) | :list(_) | :prepend(_, _) => []
   }
 }

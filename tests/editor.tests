@@ -1,5 +1,5 @@
 // Enters the model's programs into a real machine, and reads its state back in the model's terms.
-import holes { Function, Machine, Options, Piece, Value, Variable, Visit }
+import holes { Function, Machine, Options, Piece, Split, Value, Variable, Visit }
 import ./model { Blank, Report, Seen, Source, Term, compared_depth }
 
 pub type Editor {
@@ -70,6 +70,15 @@ fn Editor.build(edit self, source: Source, node: Int) -> Piece {
       parts = arguments.map(argument => @build(source, argument))
       @machine.call(@functions[function], parts)
     }
+    :list(items) => @machine.list(items.map(item => @build(source, item)))
+    :prepend(item, list) => @machine.prepend(@build(source, item), @build(source, list))
+    :split(cases) => @machine.split(Split {
+      list: @build(source, cases.list),
+      if_empty: @build(source, cases.if_empty),
+      first: @variables[cases.first],
+      rest: @variables[cases.rest],
+      if_items: @build(source, cases.if_items),
+    })
   }
 
   @pieces[node] = piece
@@ -107,6 +116,11 @@ fn Editor.term(self, value: Value, depth: Int, visit_numbers: Map<Visit, Int>) -
   match @machine.view(value) {
     :number(number) => :number(number)
     :boolean(boolean) => :boolean(boolean)
+    :empty_list => :empty_list
+    :list(first, rest) => :list(
+      Frozen.of(@term(first, depth - 1, visit_numbers)),
+      Frozen.of(@term(rest, depth - 1, visit_numbers)),
+    )
     :hole(visit) => :hole(@node(visit.hole), visit_numbers.get(visit) else panic("it's listed"))
     :calculation(calculation) => :calculation(
       @node(calculation.piece),

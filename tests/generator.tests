@@ -1,7 +1,7 @@
 // Makes random programs that mostly fit together, and random fillings for their holes.
 import holes { Binary, Type, max_number }
 import random
-import ./model { Line, Node, Routine, Source }
+import ./model { Cases, Line, Node, Routine, Source }
 
 // What a piece in some place should be like.
 data Context { type: Type, scope: List<Int>, calls: Calls }
@@ -15,7 +15,7 @@ pub type Generator {
   contexts: Map<Int, Context> = Map(),
 }
 
-const types: List<Type> = [:number, :number, :boolean]
+const types: List<Type> = [:number, :number, :boolean, :list(:number), :list(:list(:number))]
 
 // There are two variables of each type for lets to use, so that they often hide each other.
 const local_count = 2 * types.size
@@ -83,11 +83,12 @@ fn Generator.leaf(edit self, context: Context) -> Node {
   match context.type {
     :number => :number(if @rng.chance(0.05) { @pick(large_numbers) } else { @rng.below(9) - 2 })
     :boolean => :boolean(@rng.chance(0.5))
+    :list(item) => :list(List.filled_by(@rng.below(3), _ => @part(context, item, 0)))
   }
 }
 
 fn Generator.compound(edit self, context: Context, depth: Int) -> Node {
-  match @rng.below(5) {
+  match @rng.below(6) {
     0 => {
       variable = @rng.below(local_count)
       value = @part(context, copy @source.variables[variable], depth)
@@ -95,6 +96,14 @@ fn Generator.compound(edit self, context: Context, depth: Int) -> Node {
     }
     1 => :if_else(@part(context, :boolean, depth), @piece(context, depth), @piece(context, depth))
     2 if context.calls != :forbidden => @call(context, depth)
+    3 => {
+      item = @pick([Type.number, :list(:number)])
+      first = @local(item)
+      rest = @local(:list(item))
+      list = @part(context, :list(item), depth)
+      if_items = @piece(context.seeing([first, rest]), depth)
+      :split(Cases { list, if_empty: @piece(context, depth), first, rest, if_items })
+    }
     else => @operation(context, depth)
   }
 }
@@ -129,6 +138,8 @@ fn Generator.operation(edit self, context: Context, depth: Int) -> Node {
     :number => @binary(context, @pick(arithmetic), :number, depth)
     :boolean if @rng.chance(0.1) => :unary(:is_not, @piece(context, depth))
     :boolean => @binary(context, @pick(comparisons), :number, depth)
+    :list(item) if @rng.chance(0.5) => :prepend(@part(context, item, depth), @piece(context, depth))
+    :list(item) => :list(List.filled_by(@rng.below(4), _ => @part(context, item, depth)))
   }
 }
 
@@ -138,6 +149,14 @@ fn Generator.binary(edit self, context: Context, operator: Binary, type: Type, d
 
 fn Generator.part(edit self, context: Context, type: Type, depth: Int) -> Int {
   @piece(Context { ..context, type }, depth)
+}
+
+// A variable that almost always has this type.
+fn Generator.local(edit self, type: Type) -> Int {
+  if @rng.chance(0.02) { return @rng.below(local_count) }
+  @pick(
+    List.filled_by(local_count, index => index).filter(local => @source.variables[local] == type)
+  )
 }
 
 fn Generator.add(edit self, take node: Node) -> Int {

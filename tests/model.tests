@@ -14,7 +14,11 @@ pub type Node =
   | let(Int, Int, Int)
   | if_else(Int, Int, Int)
   | call(Int, List<Int>)
+  | list(List<Int>)
+  | prepend(Int, Int)
+  | split(Cases)
 
+pub data Cases { list: Int, if_empty: Int, first: Int, rest: Int, if_items: Int }
 pub data Line { variable: Int, node: Int }
 pub data Routine { parameters: List<Int>, result: Type, body: Int }
 
@@ -28,6 +32,8 @@ pub data Source {
 pub type Term =
   | number(Int)
   | boolean(Bool)
+  | empty_list
+  | list(Frozen<Term>, Frozen<Term>)
   | hole(Int, Int)  // The node, and which of its visits this is.
   | calculation(Int, List<Frozen<Term>>, Fault?)
   | branch(Int, Frozen<Term>)
@@ -64,6 +70,7 @@ fn clip(term: Term, depth: Int) -> Term {
       :calculation(node, operands.map(operand => Frozen.of(clip(operand, depth - 1))), fault)
     }
     :branch(node, subject) => :branch(node, Frozen.of(clip(subject, depth - 1)))
+    :list(first, rest) => :list(Frozen.of(clip(first, depth - 1)), Frozen.of(clip(rest, depth - 1)))
     else => term
   }
 }
@@ -93,8 +100,23 @@ fn check(source: Source, node: Int, expected: Type, scope: [Int], edit blanks: M
     :call(function, arguments) => for index, parameter in source.functions[function].parameters {
       check(source, arguments[index], source.variables[parameter], scope, edit blanks)
     }
+    :list(items) => for item in items { check(source, item, item_of(expected), scope, edit blanks) }
+    :prepend(item, list) => {
+      check(source, item, item_of(expected), scope, edit blanks)
+      check(source, list, expected, scope, edit blanks)
+    }
+    :split(cases) => {
+      check(source, cases.list, :list(source.variables[cases.first]), scope, edit blanks)
+      check(source, cases.if_empty, expected, scope, edit blanks)
+      check(source, cases.if_items, expected, scope + [cases.first, cases.rest], edit blanks)
+    }
     :hole | :number(_) | :boolean(_) | :get(_) => {}
   }
+}
+
+pub fn item_of(list: Type) -> Type {
+  :list(item) = list else panic("it's the type of a list")
+  item
 }
 
 fn mark_of(source: Source, node: Int, expected: Type, scope: [Int]) -> Mark? {
@@ -109,6 +131,11 @@ fn mark_of(source: Source, node: Int, expected: Type, scope: [Int]) -> Mark? {
     :number(_) | :unary(:negate, _) => :number
     :binary(_, :add | :subtract | :multiply | :divide | :remainder, _) => :number
     :boolean(_) | :unary(:is_not, _) | :binary(_, _, _) => :boolean
+    :list(_) | :prepend(_, _) if expected is not :list(_) => return :unexpected_list
+    :split(cases) if source.variables[cases.rest] != :list(source.variables[cases.first]) => {
+      return :wrong_variable_type
+    }
+    :list(_) | :prepend(_, _) | :split(_) => expected
     :hole | :filled(_) | :let(_, _, _) | :if_else(_, _, _) => expected
   }
 
@@ -158,6 +185,24 @@ fn evaluate(source: Source, node: Int, scope: [Seen], edit blanks: Map<Int, Blan
       }
 
       evaluate(source, source.functions[function].body, inner, edit blanks)
+    }
+    :list(items) => {
+      terms = items.map(item => evaluate(source, item, scope, edit blanks))
+      var list: Term = :empty_list
+      for term in reverse terms { list = :list(Frozen.of(term), Frozen.of(list)) }
+      list
+    }
+    :prepend(item, list) => {
+      first = evaluate(source, item, scope, edit blanks)
+      :list(Frozen.of(first), Frozen.of(evaluate(source, list, scope, edit blanks)))
+    }
+    :split(cases) => match evaluate(source, cases.list, scope, edit blanks) {
+      :empty_list => evaluate(source, cases.if_empty, scope, edit blanks)
+      :list(first, rest) => {
+        inner = bind(bind(scope, cases.first, first), cases.rest, rest)
+        evaluate(source, cases.if_items, inner, edit blanks)
+      }
+      unknown => :branch(node, Frozen.of(unknown))
     }
   }
 }
