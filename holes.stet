@@ -10,6 +10,7 @@ pub module
 part building, describing, values, visits
 
 import ./machine/compiler { Compiler }
+import ./machine/marks
 import ./machine/numbers
 import ./machine/operations
 import ./machine/settings
@@ -25,7 +26,7 @@ pub const max_nesting = program.max_nesting
 pub type Binary = program.Binary
 pub type Fault = operations.Fault
 pub type Function = program.Function
-pub type Mark = compiler.Mark
+pub type Mark = marks.Mark
 pub type Number = numbers.Number
 pub type Operator = operations.Operator
 pub type Options = settings.Options

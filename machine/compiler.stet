@@ -4,18 +4,10 @@
 // what's in it or beside it. So a piece gets the same code and the same marks whether it was there
 // from the start or filled a hole later.
 import ./bytecode { Address, Code, Halves, Instruction, Operands, Region, RegionId, Register }
+import ./marks { Mark }
 import ./program { Form, Function, Piece, Program, Split, Type, Variable }
 import ./scopes { Scope, Scopes }
 import ./store { empty_list }
-
-// Why a piece doesn't fit.
-pub type Mark =
-  | wrong_type(Type)  // The type that it has.
-  | out_of_scope
-  | unexpected_list
-  // A variable that the piece sets can't hold what it would be given.
-  | wrong_variable_type
-  | wrong_argument_count
 
 // Registers below `free` belong to the code around a place. `to` may be a variable that the piece
 // reads, or `free` itself, so it's only written once the piece's value is ready.
@@ -213,35 +205,9 @@ fn Compiler.operand(edit self, program: Program, piece: Piece, place: Place) -> 
   place.to
 }
 
-// A piece that only passes on the value of a part always fits, since the part gets the mark.
 fn Compiler.mark(self, program: Program, form: Form, place: Place) -> Mark? {
-  found: Type = match form {
-    :hole | :let(_, _, _) | :if_else(_, _, _) => return none
-    :number(_) => :number
-    :boolean(_) => :boolean
-    :get(variable) => {
-      if @scopes.find(place.scope, variable) is none { return :out_of_scope }
-      program.declaration(variable).type
-    }
-    :unary(operator, _) => operator.gives
-    :binary(operator, _, _) => operator.gives
-    :call(function, arguments) => {
-      signature = program.signature(function)
-      if arguments.size != signature.parameters.size { return :wrong_argument_count }
-      signature.result
-    }
-    :list(_) | :prepend(_, _) => return if place.expected is :list(_) {
-      none
-    } else {
-      :unexpected_list
-    }
-    :split(split) => {
-      list: Type = :list(program.declaration(split.first).type)
-      return if program.declaration(split.rest).type == list { none } else { :wrong_variable_type }
-    }
-  }
-
-  if found == place.expected { none } else { :wrong_type(found) }
+  if form is :get(variable) and @scopes.find(place.scope, variable) is none { return :out_of_scope }
+  marks.mismatch(program, form, place.expected)
 }
 
 fn Compiler.open_hole(edit self, piece: Piece, place: Place, mark: Mark?) {
