@@ -2,8 +2,8 @@
 // for its type or run until it's part of a line.
 part of holes
 
-// Declares a variable for a `let` or a parameter. Its name is only for showing, so two variables
-// may share one.
+// Declares a variable for a piece or a function to set. Its name is only for showing, so two
+// variables may share one.
 pub fn Machine.variable(edit self, name: Str, take type: Type) -> Variable {
   @program.declare(name, type)
 }
@@ -56,6 +56,16 @@ pub fn Machine.prepend(edit self, item: Piece, list: Piece) -> Piece fails Refus
 // Takes a list apart, once it's known whether it's empty.
 pub fn Machine.split(edit self, split: Split) -> Piece fails Refusal {
   @program.build(:split(split))
+}
+
+// A loop whose variable counts from 1 to the number `over`. It makes no passes if that's below 1.
+pub fn Machine.repeat(edit self, cycle: Loop) -> Piece fails Refusal {
+  @program.build(:repeat(cycle))
+}
+
+// A loop whose variable is each item of the list `over` in turn.
+pub fn Machine.for_each(edit self, cycle: Loop) -> Piece fails Refusal {
+  @program.build(:for_each(cycle))
 }
 
 // Adds a function, whose body starts as a hole. It sees only its parameters, and any piece can call

@@ -37,9 +37,11 @@ fn Machine.write(self, edit out: Text, value: Value, depth: Int, width: Size) {
       }
     }
     :branch(piece, subject) => {
-      (before, after) = match @program.form(piece) {
+      (before, after): (Text, Str) = match @program.form(piece) {
         :if_else(_, _, _) => ("if ", " then … else …")
         :split(_) => ("split ", " into …")
+        :repeat(_) => ("repeat ", " times …")
+        :for_each(cycle) => ("for each {@program.declaration(cycle.each).name} in ", " …")
         else => panic("no other piece branches")
       }
 

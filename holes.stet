@@ -26,6 +26,7 @@ pub const max_nesting = program.max_nesting
 pub type Binary = program.Binary
 pub type Fault = operations.Fault
 pub type Function = program.Function
+pub type Loop = program.Loop
 pub type Mark = marks.Mark
 pub type Number = numbers.Number
 pub type Operator = operations.Operator

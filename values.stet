@@ -64,11 +64,5 @@ fn Machine.view_suspended(self, cell: CellId, snapshot: Snapshot) -> View {
   region = @compiler.code.regions[snapshot.region]
   subject = region.subject else return :hole(@visit(region.source, cell))
   word = @runner.graph.saved_value(snapshot, subject)
-  type: Type = match @program.form(region.source) {
-    :if_else(_, _, _) => :boolean
-    :split(split) => @program.declaration(split.rest).type
-    else => panic("no other piece branches")
-  }
-
-  :branch(region.source, Value { word, type })
+  :branch(region.source, Value { word, type: @program.subject_type(region.source) })
 }

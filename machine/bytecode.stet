@@ -26,6 +26,8 @@ pub type Instruction =
   | jump(Address)
   | branch(Register, Address, RegionId)  // Jumps if the register is false.
   | split(Halves, Address, RegionId)     // Jumps if the list is empty.
+  // Adds 1 to the first register, or jumps if that has reached the second.
+  | count(Register, Register, Address, RegionId)
   | hole(RegionId)
   | leave(Register)  // Ends a region, whose result is in the register.
   // The new frame starts at the register, with the arguments, and the result is left there too.
@@ -33,8 +35,9 @@ pub type Instruction =
   | tail_call(Address, Register, u32)  // The first argument, and how many there are.
   | give_back(Register)  // Ends the frame, and with it any region that is its last work.
 
-// Code that can be skipped now and run later: a hole, a branch or a whole line. It reads nothing
-// but the first `live` registers, and the only one that it changes for later code is `to`.
+// Code that can be skipped now and run later: a hole, a branch, the rest of a loop or a whole line.
+// It reads nothing but the first `live` registers, and the only one that it changes for later code
+// is `to`.
 pub data Region {
   source: Piece,
   start: Address,

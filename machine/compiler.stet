@@ -5,7 +5,7 @@
 // from the start or filled a hole later.
 import ./bytecode { Address, Code, Halves, Instruction, Operands, Region, RegionId, Register }
 import ./marks { Mark }
-import ./program { Form, Function, Piece, Program, Split, Type, Variable }
+import ./program { Form, Function, Loop, Piece, Program, Split, Type, Variable }
 import ./scopes { Scope, Scopes }
 import ./store { empty_list }
 
@@ -121,6 +121,7 @@ fn Compiler.compile(edit self, program: Program, piece: Piece, place: Place) {
       @produce(place, :prepend(Operands { to: place.to, left, right }))
     }
     :split(split) => @split(program, piece, split, place)
+    :repeat(cycle) | :for_each(cycle) => @cycle(program, piece, cycle, place)
   }
 }
 
@@ -159,7 +160,7 @@ fn Compiler.list(edit self, program: Program, items: [Piece], place: Place) {
 }
 
 fn Compiler.split(edit self, program: Program, piece: Piece, split: Split, place: Place) {
-  list = @operand(program, split.list, place.scratch(program.declaration(split.rest).type))
+  list = @operand(program, split.list, place.scratch(program.subject_type(piece)))
   first = place.keeping(list).free
   halves = Halves { list, first, rest: first + 1 }
   start = @code.reserve()
@@ -168,6 +169,32 @@ fn Compiler.split(edit self, program: Program, piece: Piece, split: Split, place
   otherwise = @other_side(program, split.if_empty, place)
   region = @end_region(piece, place.keeping(list), start, list)
   @code.patch(start, :split(halves, otherwise, region))
+}
+
+// The region starts at the loop's test, so a loop that reaches a part of its list that isn't known
+// suspends only the passes that are left.
+fn Compiler.cycle(edit self, program: Program, piece: Piece, cycle: Loop, place: Place) {
+  over = place.free
+  so_far = over + 1
+  each = over + 2
+  is_counted = program.form(piece) is :repeat(_)
+  @compile(program, cycle.over, place.scratch(program.subject_type(piece)))
+  @compile(program, cycle.start, place.keeping(over).scratch(place.expected))
+  @code.emit(:constant(each, 0))
+
+  start = @code.reserve()
+  inside = @bind(@bind(place, cycle.so_far, so_far), cycle.each, each)
+  @compile(program, cycle.body, Place { ..inside, to: so_far, is_tail: false })
+  @code.emit(:jump(start))
+
+  exit = @code.next_address()
+  @deliver(place, so_far)
+  region = @end_region(piece, place.keeping(each), start, over)
+  if is_counted {
+    @code.patch(start, :count(each, over, exit, region))
+  } else {
+    @code.patch(start, :split(Halves { list: over, first: each, rest: over }, exit, region))
+  }
 }
 
 // Compiles the second side of a branch, which the first side jumps over. Returns where it starts.

@@ -89,6 +89,17 @@ pub fn Thread.run(edit self, code: Code, edit graph: Graph, until: Int) -> Stop 
           @next = otherwise
         }
       }
+      :count(counter, limit, exit, region) => {
+        times = graph.follow(@register(limit))
+        if graph.sleep_for(times) { return @pause_at(at) }
+        if cell_of(times) is not none {
+          @skip(code, edit graph, region)
+        } else if @register(counter) < times {
+          @register(counter) += 1
+        } else {
+          @next = exit
+        }
+      }
       :hole(region) => @skip(code, edit graph, region)
       :leave(result) => if at == @last and @callers.is_empty() {
         return :finished(@register(result))

@@ -25,6 +25,8 @@ pub fn mismatch(program: Program, form: Form, expected: Type) -> Mark? {
       signature.result
     }
     :list(_) | :prepend(_, _) => return if expected is :list(_) { none } else { :unexpected_list }
+    :repeat(cycle) if program.declaration(cycle.each).type != :number => return :wrong_variable_type
+    :repeat(cycle) | :for_each(cycle) => program.declaration(cycle.so_far).type
     :split(split) => {
       list: Type = :list(program.declaration(split.first).type)
       return if program.declaration(split.rest).type == list { none } else { :wrong_variable_type }

@@ -33,6 +33,10 @@ pub table Binary | symbol: Str | takes: Type | gives: Type {
 // and the rest of it.
 pub data Split { list: Piece, if_empty: Piece, first: Variable, rest: Variable, if_items: Piece }
 
+// Runs `body` once for each value of `each`. The variable `so_far` is `start` at first, and then
+// what the body last came to. Its final value is the loop's.
+pub data Loop { each: Variable, over: Piece, so_far: Variable, start: Piece, body: Piece }
+
 // What a piece is made of.
 pub type Form =
   | hole
@@ -47,6 +51,8 @@ pub type Form =
   | list(List<Piece>)
   | prepend(Piece, Piece)
   | split(Split)
+  | repeat(Loop)
+  | for_each(Loop)
 
 // A mistake in the editor's calls. A mistake in the child's program is never refused.
 pub type Refusal =
@@ -148,6 +154,17 @@ fn Program.check_unused(self, piece: Piece) fails Refusal {
   if @pieces[piece].is_used { fail :already_used(piece) }
 }
 
+// The type of the value that a piece needs before it can choose what to run.
+pub fn Program.subject_type(self, piece: Piece) -> Type {
+  match @form(piece) {
+    :if_else(_, _, _) => :boolean
+    :split(split) => :list(@declaration(split.first).type)
+    :repeat(_) => :number
+    :for_each(cycle) => :list(@declaration(cycle.each).type)
+    else => panic("no other piece branches")
+  }
+}
+
 fn Form.parts(self) -> List<Piece> {
   match self {
     :hole | :number(_) | :boolean(_) | :get(_) => []
@@ -157,6 +174,7 @@ fn Form.parts(self) -> List<Piece> {
     :if_else(condition, yes, no) => [condition, yes, no]
     :call(_, parts) | :list(parts) => parts
     :split(split) => [split.list, split.if_empty, split.if_items]
+    :repeat(cycle) | :for_each(cycle) => [cycle.over, cycle.start, cycle.body]
   }
 }
 
@@ -164,6 +182,7 @@ fn Form.variables(self) -> List<Variable> {
   match self {
     :get(variable) | :let(variable, _, _) => [variable]
     :split(split) => [split.first, split.rest]
+    :repeat(cycle) | :for_each(cycle) => [cycle.each, cycle.so_far]
     :hole | :number(_) | :boolean(_) | :unary(_, _) | :binary(_, _, _) => []
     :if_else(_, _, _) | :call(_, _) | :list(_) | :prepend(_, _) => []
   }

@@ -1,6 +1,6 @@
 // Enters the model's programs into a real machine, and reads its state back in the model's terms.
-import holes { Function, Machine, Options, Piece, Split, Value, Variable, Visit }
-import ./model { Blank, Report, Seen, Source, Term, compared_depth }
+import holes { Function, Loop, Machine, Options, Piece, Split, Value, Variable, Visit }
+import ./model { Blank, Passes, Report, Seen, Source, Term, compared_depth }
 
 pub type Editor {
   pub machine: Machine,
@@ -72,6 +72,8 @@ fn Editor.build(edit self, source: Source, node: Int) -> Piece {
     }
     :list(items) => @machine.list(items.map(item => @build(source, item)))
     :prepend(item, list) => @machine.prepend(@build(source, item), @build(source, list))
+    :repeat(passes) => @machine.repeat(@cycle(source, passes))
+    :for_each(passes) => @machine.for_each(@cycle(source, passes))
     :split(cases) => @machine.split(Split {
       list: @build(source, cases.list),
       if_empty: @build(source, cases.if_empty),
@@ -84,6 +86,16 @@ fn Editor.build(edit self, source: Source, node: Int) -> Piece {
   @pieces[node] = piece
   @nodes[piece] = node
   piece
+}
+
+fn Editor.cycle(edit self, source: Source, passes: Passes) -> Loop {
+  Loop {
+    each: @variables[passes.each],
+    over: @build(source, passes.over),
+    so_far: @variables[passes.so_far],
+    start: @build(source, passes.start),
+    body: @build(source, passes.body),
+  }
 }
 
 pub fn Editor.report(self) -> Report {

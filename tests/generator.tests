@@ -1,7 +1,7 @@
 // Makes random programs that mostly fit together, and random fillings for their holes.
 import holes { Binary, Type, max_number }
 import random
-import ./model { Cases, Line, Node, Routine, Source }
+import ./model { Cases, Line, Node, Passes, Routine, Source }
 
 // What a piece in some place should be like.
 data Context { type: Type, scope: List<Int>, calls: Calls }
@@ -88,7 +88,7 @@ fn Generator.leaf(edit self, context: Context) -> Node {
 }
 
 fn Generator.compound(edit self, context: Context, depth: Int) -> Node {
-  match @rng.below(6) {
+  match @rng.below(8) {
     0 => {
       variable = @rng.below(local_count)
       value = @part(context, copy @source.variables[variable], depth)
@@ -104,8 +104,20 @@ fn Generator.compound(edit self, context: Context, depth: Int) -> Node {
       if_items = @piece(context.seeing([first, rest]), depth)
       :split(Cases { list, if_empty: @piece(context, depth), first, rest, if_items })
     }
+    4 => :repeat(@passes(context, :number, @small_number(context, depth), depth))
+    5 => {
+      item = @pick([Type.number, :list(:number)])
+      :for_each(@passes(context, item, @part(context, :list(item), min(depth, 1)), depth))
+    }
     else => @operation(context, depth)
   }
+}
+
+fn Generator.passes(edit self, context: Context, item: Type, over: Int, depth: Int) -> Passes {
+  each = @local(item)
+  so_far = @local(context.type)
+  body = @piece(context.seeing([so_far, each]), depth)
+  Passes { each, over, so_far, start: @piece(context, depth), body }
 }
 
 fn Generator.call(edit self, context: Context, depth: Int) -> Node {

@@ -17,8 +17,11 @@ pub type Node =
   | list(List<Int>)
   | prepend(Int, Int)
   | split(Cases)
+  | repeat(Passes)
+  | for_each(Passes)
 
 pub data Cases { list: Int, if_empty: Int, first: Int, rest: Int, if_items: Int }
+pub data Passes { each: Int, over: Int, so_far: Int, start: Int, body: Int }
 pub data Line { variable: Int, node: Int }
 pub data Routine { parameters: List<Int>, result: Type, body: Int }
 
@@ -110,6 +113,13 @@ fn check(source: Source, node: Int, expected: Type, scope: [Int], edit blanks: M
       check(source, cases.if_empty, expected, scope, edit blanks)
       check(source, cases.if_items, expected, scope + [cases.first, cases.rest], edit blanks)
     }
+    :repeat(passes) | :for_each(passes) => {
+      each = source.variables[passes.each]
+      over: Type = if source.nodes[node] is :repeat(_) { :number } else { :list(each) }
+      check(source, passes.over, over, scope, edit blanks)
+      check(source, passes.start, expected, scope, edit blanks)
+      check(source, passes.body, expected, scope + [passes.so_far, passes.each], edit blanks)
+    }
     :hole | :number(_) | :boolean(_) | :get(_) => {}
   }
 }
@@ -135,6 +145,8 @@ fn mark_of(source: Source, node: Int, expected: Type, scope: [Int]) -> Mark? {
     :split(cases) if source.variables[cases.rest] != :list(source.variables[cases.first]) => {
       return :wrong_variable_type
     }
+    :repeat(passes) if source.variables[passes.each] != :number => return :wrong_variable_type
+    :repeat(passes) | :for_each(passes) => source.variables[passes.so_far]
     :list(_) | :prepend(_, _) | :split(_) => expected
     :hole | :filled(_) | :let(_, _, _) | :if_else(_, _, _) => expected
   }
@@ -195,6 +207,23 @@ fn evaluate(source: Source, node: Int, scope: [Seen], edit blanks: Map<Int, Blan
     :prepend(item, list) => {
       first = evaluate(source, item, scope, edit blanks)
       :list(Frozen.of(first), Frozen.of(evaluate(source, list, scope, edit blanks)))
+    }
+    :repeat(passes) | :for_each(passes) => {
+      var over = evaluate(source, passes.over, scope, edit blanks)
+      var so_far = evaluate(source, passes.start, scope, edit blanks), count = 0
+      loop {
+        count += 1
+        (each, left): (Term, Term) = match over {
+          :number(times) if count <= times => (:number(count), over)
+          :list(first, rest) => (first, rest)
+          :number(_) | :empty_list => return so_far
+          unknown => return :branch(node, Frozen.of(unknown))
+        }
+
+        inner = bind(bind(scope, passes.so_far, so_far), passes.each, each)
+        so_far = evaluate(source, passes.body, inner, edit blanks)
+        over = left
+      }
     }
     :split(cases) => match evaluate(source, cases.list, scope, edit blanks) {
       :empty_list => evaluate(source, cases.if_empty, scope, edit blanks)
