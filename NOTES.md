@@ -24,3 +24,4 @@
 - Nothing is assumed about a hole's value, so `0 * ?` stays as it is: the filling may have no answer.
 - A call with too many or too few arguments is marked as a whole.
 - A function sees only its parameters. If it saw lines too, a filling could make one depend on itself.
+- A text's length counts Unicode code points, and two texts are the same only if those all are.

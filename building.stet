@@ -19,6 +19,10 @@ pub fn Machine.boolean(edit self, boolean: Bool) -> Piece fails Refusal {
   @program.build(:boolean(boolean))
 }
 
+pub fn Machine.text(edit self, text: Str) -> Piece fails Refusal {
+  @program.build(:text(@runner.add_text(text)))
+}
+
 // The value of a variable.
 pub fn Machine.get(edit self, variable: Variable) -> Piece fails Refusal {
   @program.build(:get(variable))

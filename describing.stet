@@ -19,6 +19,7 @@ fn Machine.write(self, edit out: Text, value: Value, depth: Int, width: Size) {
   match @view(value) {
     :number(number) => out.add_int(number)
     :boolean(boolean) => out.add("{boolean}")
+    :text(text) => write_text(edit out, text, width)
     :empty_list => out.add("[]")
     :list(first, rest) => @write_list(edit out, first, rest, depth, width)
     :hole(visit) => {
@@ -87,4 +88,10 @@ fn Machine.write_list(
       }
     }
   }
+}
+
+fn write_text(edit out: Text, text: Str, width: Size) {
+  start = text.first_bytes(width - out.size)
+  escaped = start.replace("\\", "\\\\").replace("\"", "\\\"").replace("\n", "\\n")
+  out.add("\"{escaped}{if start.size < text.size { "…" } else { "" }}\"")
 }

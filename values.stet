@@ -11,6 +11,7 @@ pub type Value { word: Word, pub readonly type: Type }
 pub type View =
   | number(Number)
   | boolean(Bool)
+  | text(Text)
   | empty_list
   | list(Value, Value)  // Its first item, and the rest of it.
   | hole(Visit)
@@ -45,6 +46,7 @@ fn Machine.view_known(self, word: Word, type: Type) -> View {
   match type {
     :number => :number(word)
     :boolean => :boolean(word != 0)
+    :text => :text(@runner.graph.store.text(word))
     :list(item) => {
       pair = @runner.graph.store.pair(word) else return :empty_list
       :list(Value { word: pair.first, type: item }, Value { word: pair.rest, type })

@@ -1,6 +1,6 @@
 // The instructions of the machine, which work on the registers of a frame.
-import ./numbers { Number }
 import ./program { Binary, Piece, Unary }
+import ./words { Word }
 
 pub type Register = u32
 pub type Address = index of Code.instructions
@@ -15,7 +15,7 @@ pub data Operands { to: Register, left: Register, right: Register }
 pub data Halves { list: Register, first: Register, rest: Register }
 
 pub type Instruction =
-  | constant(Register, Number)
+  | constant(Register, Word)
   | move(Register, Register)                 // To the first, from the second.
   | recall(Register, LineNumber)             // Loads the result of an earlier line.
   | unary(Unary, Register, Register, Piece)  // To the first, from the second.

@@ -88,6 +88,7 @@ fn Compiler.compile(edit self, program: Program, piece: Piece, place: Place) {
     :hole => @open_hole(piece, place, none)
     :number(number) => @produce(place, :constant(place.to, number))
     :boolean(boolean) => @produce(place, :constant(place.to, Int(boolean)))
+    :text(word) => @produce(place, :constant(place.to, word))
     :get(variable) => match @scopes.find(place.scope, variable) else panic("it has no mark") {
       :register(register) => @deliver(place, register)
       :line(line) => @produce(place, :recall(place.to, line))

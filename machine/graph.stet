@@ -34,6 +34,7 @@ type Cell {
 }
 
 pub type Graph {
+  max_text_length: Size,
   pub store: Store = Store.new(),
   cells: List<Cell> = [],
   saved: List<Word> = [],
@@ -45,11 +46,11 @@ pub type Graph {
   agenda: Agenda = Agenda.new(),
   // The cell whose region is being run, or was run last.
   running: CellId = CellId(0),
-  // One for each instruction, each cell that's looked at again, and each word that's saved.
+  // Counts instructions, cells that are looked at again, saved words and compared characters.
   pub steps: Int = 0,
 }
 
-pub fn Graph.new() -> Graph { Graph {} }
+pub fn Graph.new(max_text_length: Size) -> Graph { Graph { max_text_length } }
 
 pub fn Graph.work(self, cell: CellId) -> Work { @cells[Int(cell)].work }
 
@@ -211,8 +212,11 @@ fn Graph.awaited_by(self, calculation: Calculation) -> CellId? {
   cell_of(@follow(calculation.left)) else cell_of(@follow(calculation.right))
 }
 
-fn Graph.apply(self, calculation: Calculation) -> Outcome {
-  operations.apply(calculation.operator, @follow(calculation.left), @follow(calculation.right))
+fn Graph.apply(edit self, calculation: Calculation) -> Outcome {
+  left = @follow(calculation.left)
+  right = @follow(calculation.right)
+  @steps += operations.extra_steps(calculation.operator, left, right, @store)
+  operations.apply(calculation.operator, left, right, edit @store, @max_text_length)
 }
 
 fn Graph.wait(edit self, cell: CellId, awaited: CellId) {

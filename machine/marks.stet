@@ -16,6 +16,7 @@ pub fn mismatch(program: Program, form: Form, expected: Type) -> Mark? {
     :hole | :let(_, _, _) | :if_else(_, _, _) => return none
     :number(_) => :number
     :boolean(_) => :boolean
+    :text(_) => :text
     :get(variable) => program.declaration(variable).type
     :unary(operator, _) => operator.gives
     :binary(operator, _, _) => operator.gives

@@ -1,18 +1,21 @@
 // The language, and the pieces that an editor has built in it.
 import ./numbers { Number }
+import ./words { Word }
 
 // The compiler recurses once for each level of a piece, so this keeps it within the stack.
 pub const max_nesting = 1000
 
-pub type Type = number | boolean | list(Type)
+pub type Type = number | boolean | text | list(Type)
 
 pub type Piece = index of Program.pieces
 pub type Variable = index of Program.variables
 pub type Function = index of Program.functions
 
-pub table Unary | symbol: Str | takes: Type | gives: Type {
-  negate        | "-"         | :number     | :number
-  is_not        | "not "      | :boolean    | :boolean
+pub table Unary | symbol: Str  | takes: Type | gives: Type {
+  negate        | "-"          | :number     | :number
+  is_not        | "not "       | :boolean    | :boolean
+  length        | "length of " | :text       | :number
+  as_text       | "text of "   | :number     | :text
 }
 
 pub table Binary | symbol: Str | takes: Type | gives: Type {
@@ -27,6 +30,8 @@ pub table Binary | symbol: Str | takes: Type | gives: Type {
   not_equal      | "!="        | :number     | :boolean
   at_least       | ">="        | :number     | :boolean
   greater        | ">"         | :number     | :boolean
+  join           | "++"        | :text       | :text
+  same_text      | "=="        | :text       | :boolean
 }
 
 // Runs `if_empty` if the list has no items, and otherwise `if_items`, which can see its first item
@@ -42,6 +47,7 @@ pub type Form =
   | hole
   | number(Number)
   | boolean(Bool)
+  | text(Word)  // Where it is in the store.
   | get(Variable)
   | unary(Unary, Piece)
   | binary(Binary, Piece, Piece)
@@ -167,7 +173,7 @@ pub fn Program.subject_type(self, piece: Piece) -> Type {
 
 fn Form.parts(self) -> List<Piece> {
   match self {
-    :hole | :number(_) | :boolean(_) | :get(_) => []
+    :hole | :number(_) | :boolean(_) | :text(_) | :get(_) => []
     :unary(_, operand) => [operand]
     :binary(_, left, right) | :prepend(left, right) => [left, right]
     :let(_, value, body) => [value, body]
@@ -183,7 +189,7 @@ fn Form.variables(self) -> List<Variable> {
     :get(variable) | :let(variable, _, _) => [variable]
     :split(split) => [split.first, split.rest]
     :repeat(cycle) | :for_each(cycle) => [cycle.each, cycle.so_far]
-    :hole | :number(_) | :boolean(_) | :unary(_, _) | :binary(_, _, _) => []
+    :hole | :number(_) | :boolean(_) | :text(_) | :unary(_, _) | :binary(_, _, _) => []
     :if_else(_, _, _) | :call(_, _) | :list(_) | :prepend(_, _) => []
   }
 }

@@ -4,7 +4,7 @@ import ./graph { Graph }
 import ./interpreter { Thread }
 import ./settings { Options }
 import ./program { Piece }
-import ./words { CellId }
+import ./words { CellId, Word }
 
 pub type Progress =
   // All that's left is waiting for a hole or stuck on a fault.
@@ -13,7 +13,7 @@ pub type Progress =
   | paused
 
 pub type Runner {
-  pub readonly graph: Graph = Graph.new(),
+  pub readonly graph: Graph,
   // Most regions finish without a pause, so they all reuse this thread's memory.
   thread: Thread = Thread.new(),
   paused: Map<CellId, Thread> = Map(),
@@ -22,8 +22,10 @@ pub type Runner {
 }
 
 pub fn Runner.new(options: Options) -> Runner {
-  Runner { options, turn_ends: options.steps_per_turn }
+  Runner { graph: Graph.new(options.max_text_length), options, turn_ends: options.steps_per_turn }
 }
+
+pub fn Runner.add_text(edit self, take text: Text) -> Word { @graph.store.add_text(text) }
 
 pub fn Runner.add_line(edit self, region: RegionId) { @graph.add_line(region) }
 

@@ -1,6 +1,6 @@
 // Enters the model's programs into a real machine, and reads its state back in the model's terms.
 import holes { Function, Loop, Machine, Options, Piece, Split, Value, Variable, Visit }
-import ./model { Blank, Passes, Report, Seen, Source, Term, compared_depth }
+import ./model { Blank, Passes, Report, Seen, Source, Term, compared_depth, max_text_length }
 
 pub type Editor {
   pub machine: Machine,
@@ -11,8 +11,8 @@ pub type Editor {
   lines: List<Variable> = [],
 }
 
-pub fn Editor.new(source: Source, options: Options = Options {}) -> Editor {
-  var editor = Editor { machine: Machine.new(options) }
+pub fn Editor.new(source: Source, steps_per_turn: Int = 1000) -> Editor {
+  var editor = Editor { machine: Machine.new(Options { max_text_length, steps_per_turn }) }
   for type in source.variables[..source.variables.size - source.lines.size] {
     editor.variables.push(editor.machine.variable("local", type))
   }
@@ -50,6 +50,7 @@ fn Editor.build(edit self, source: Source, node: Int) -> Piece {
     :hole => @machine.hole()
     :number(number) => @machine.number(number)
     :boolean(boolean) => @machine.boolean(boolean)
+    :text(text) => @machine.text(text)
     :get(variable) => {
       // A line that hasn't been entered yet has no variable, and is as far out of scope as a new
       // one.
@@ -128,6 +129,7 @@ fn Editor.term(self, value: Value, depth: Int, visit_numbers: Map<Visit, Int>) -
   match @machine.view(value) {
     :number(number) => :number(number)
     :boolean(boolean) => :boolean(boolean)
+    :text(text) => :text(text)
     :empty_list => :empty_list
     :list(first, rest) => :list(
       Frozen.of(@term(first, depth - 1, visit_numbers)),

@@ -15,7 +15,7 @@ pub type Generator {
   contexts: Map<Int, Context> = Map(),
 }
 
-const types: List<Type> = [:number, :number, :boolean, :list(:number), :list(:list(:number))]
+const types: List<Type> = [:number, :number, :boolean, :text, :list(:number), :list(:list(:number))]
 
 // There are two variables of each type for lets to use, so that they often hide each other.
 const local_count = 2 * types.size
@@ -23,6 +23,7 @@ const countdown = local_count
 
 const arithmetic: List<Binary> = [:add, :add, :subtract, :multiply, :divide, :remainder]
 const comparisons: List<Binary> = [:less, :at_most, :equal, :not_equal, :at_least, :greater]
+const texts: List<Text> = ["", "1", "é", "1é", "-1", "abcd"]
 const large_numbers: List<Int> = [max_number, -max_number, 1 << 31, -(1 << 31), 1 << 40]
 
 pub fn Generator.new(seed: Int) -> Generator {
@@ -83,6 +84,7 @@ fn Generator.leaf(edit self, context: Context) -> Node {
   match context.type {
     :number => :number(if @rng.chance(0.05) { @pick(large_numbers) } else { @rng.below(9) - 2 })
     :boolean => :boolean(@rng.chance(0.5))
+    :text => :text(@pick(texts))
     :list(item) => :list(List.filled_by(@rng.below(3), _ => @part(context, item, 0)))
   }
 }
@@ -147,9 +149,13 @@ fn Generator.small_number(edit self, context: Context, depth: Int) -> Int {
 fn Generator.operation(edit self, context: Context, depth: Int) -> Node {
   match context.type {
     :number if @rng.chance(0.1) => :unary(:negate, @piece(context, depth))
+    :number if @rng.chance(0.1) => :unary(:length, @part(context, :text, depth))
     :number => @binary(context, @pick(arithmetic), :number, depth)
     :boolean if @rng.chance(0.1) => :unary(:is_not, @piece(context, depth))
+    :boolean if @rng.chance(0.2) => @binary(context, :same_text, :text, depth)
     :boolean => @binary(context, @pick(comparisons), :number, depth)
+    :text if @rng.chance(0.3) => :unary(:as_text, @part(context, :number, depth))
+    :text => @binary(context, :join, :text, depth)
     :list(item) if @rng.chance(0.5) => :prepend(@part(context, item, depth), @piece(context, depth))
     :list(item) => :list(List.filled_by(@rng.below(4), _ => @part(context, item, depth)))
   }

@@ -8,6 +8,7 @@ pub type Node =
   | filled(Int)
   | number(Int)
   | boolean(Bool)
+  | text(Text)
   | get(Int)
   | unary(Unary, Int)
   | binary(Int, Binary, Int)
@@ -35,6 +36,7 @@ pub data Source {
 pub type Term =
   | number(Int)
   | boolean(Bool)
+  | text(Text)
   | empty_list
   | list(Frozen<Term>, Frozen<Term>)
   | hole(Int, Int)  // The node, and which of its visits this is.
@@ -49,6 +51,7 @@ pub data Blank { expected: Type, mark: Mark?, visits: List<List<Seen>> }
 pub data Report { results: List<Term>, blanks: Map<Int, Blank> }
 
 pub const compared_depth = 7
+pub const max_text_length = 6
 
 pub fn run(source: Source) -> Report {
   var blanks = Map<Int, Blank>(), lines = List<Seen>()
@@ -88,9 +91,12 @@ fn check(source: Source, node: Int, expected: Type, scope: [Int], edit blanks: M
 
   match source.nodes[node] {
     :filled(filling) => check(source, filling, expected, scope, edit blanks)
-    :unary(_, operand) => check(source, operand, expected, scope, edit blanks)
-    :binary(left, _, right) => {
-      for operand in [left, right] { check(source, operand, :number, scope, edit blanks) }
+    :unary(:negate | :as_text, operand) => check(source, operand, :number, scope, edit blanks)
+    :unary(:is_not, operand) => check(source, operand, :boolean, scope, edit blanks)
+    :unary(:length, operand) => check(source, operand, :text, scope, edit blanks)
+    :binary(left, operator, right) => {
+      type: Type = if operator is :join | :same_text { :text } else { :number }
+      for operand in [left, right] { check(source, operand, type, scope, edit blanks) }
     }
     :let(variable, value, body) => {
       check(source, value, source.variables[variable], scope, edit blanks)
@@ -120,7 +126,7 @@ fn check(source: Source, node: Int, expected: Type, scope: [Int], edit blanks: M
       check(source, passes.start, expected, scope, edit blanks)
       check(source, passes.body, expected, scope + [passes.so_far, passes.each], edit blanks)
     }
-    :hole | :number(_) | :boolean(_) | :get(_) => {}
+    :hole | :number(_) | :boolean(_) | :text(_) | :get(_) => {}
   }
 }
 
@@ -138,7 +144,8 @@ fn mark_of(source: Source, node: Int, expected: Type, scope: [Int]) -> Mark? {
       if arguments.size != routine.parameters.size { return :wrong_argument_count }
       routine.result
     }
-    :number(_) | :unary(:negate, _) => :number
+    :number(_) | :unary(:negate | :length, _) => :number
+    :text(_) | :unary(:as_text, _) | :binary(_, :join, _) => :text
     :binary(_, :add | :subtract | :multiply | :divide | :remainder, _) => :number
     :boolean(_) | :unary(:is_not, _) | :binary(_, _, _) => :boolean
     :list(_) | :prepend(_, _) if expected is not :list(_) => return :unexpected_list
@@ -168,12 +175,14 @@ fn evaluate(source: Source, node: Int, scope: [Seen], edit blanks: Map<Int, Blan
     :filled(filling) => evaluate(source, filling, scope, edit blanks)
     :number(number) => :number(number)
     :boolean(boolean) => :boolean(boolean)
+    :text(text) => :text(text)
     :get(variable) => {
       seen = scope.first_where(each => each.variable == variable) else panic("it isn't marked")
       seen.term
     }
-    :unary(_, operand) => match evaluate(source, operand, scope, edit blanks) {
-      :number(number) => :number(-number)
+    :unary(operator, operand) => match evaluate(source, operand, scope, edit blanks) {
+      :number(number) => if operator == :negate { :number(-number) } else { :text("{number}") }
+      :text(text) => :number(text.char_list().size)
       :boolean(boolean) => :boolean(not boolean)
       unknown => :calculation(node, [Frozen.of(unknown)], none)
     }
@@ -242,6 +251,13 @@ fn bind(scope: [Seen], variable: Int, term: Term) -> List<Seen> {
 
 fn calculate(node: Int, left: Term, operator: Binary, right: Term) -> Term {
   operands: List<Frozen<Term>> = [Frozen.of(left), Frozen.of(right)]
+  if (left, right) is (:text(first), :text(second)) {
+    if operator == :same_text { return :boolean(first == second) }
+    joined = first + second
+    if joined.char_list().size <= max_text_length { return :text(joined) }
+    return :calculation(node, operands, :text_too_long)
+  }
+
   (:number(a), :number(b)) = (left, right) else return :calculation(node, operands, none)
   answer: i128 = match operator {
     :add => i128(a) + b
@@ -256,6 +272,7 @@ fn calculate(node: Int, left: Term, operator: Binary, right: Term) -> Term {
     :not_equal => return :boolean(a != b)
     :at_least => return :boolean(a >= b)
     :greater => return :boolean(a > b)
+    :join | :same_text => panic("numbers would have been marked")
   }
 
   digits = "{answer}".trim_prefix("-").size

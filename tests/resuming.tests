@@ -1,5 +1,4 @@
 // Random editing sessions, in which resuming has to give what a run from the start gives.
-import holes { Options }
 import random
 import ./editor { Editor }
 import ./generator { Generator }
@@ -10,7 +9,7 @@ fn check_session(seed: Int) {
   for _ in 0..3 { generator.add_line() }
 
   // Short turns make the lines interrupt each other.
-  var editor = Editor.new(generator.source, Options { steps_per_turn: 1 << rng.below(10) })
+  var editor = Editor.new(generator.source, steps_per_turn: 1 << rng.below(10))
   for _ in 0..14 {
     expected = model.run(generator.source)
 
