@@ -48,6 +48,16 @@ pub fn Machine.if_else(edit self, condition: Piece, yes: Piece, no: Piece) -> Pi
   @program.build(:if_else(condition, yes, no))
 }
 
+// "and", which runs `right` only once `left` is known to be true.
+pub fn Machine.both(edit self, left: Piece, right: Piece) -> Piece fails Refusal {
+  @program.build(:both(left, right))
+}
+
+// "or", which runs `right` only once `left` is known to be false.
+pub fn Machine.either(edit self, left: Piece, right: Piece) -> Piece fails Refusal {
+  @program.build(:either(left, right))
+}
+
 pub fn Machine.list(edit self, items: [Piece]) -> Piece fails Refusal {
   @program.build(:list(items))
 }

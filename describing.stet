@@ -40,6 +40,8 @@ fn Machine.write(self, edit out: Text, value: Value, depth: Int, width: Size) {
     :branch(piece, subject) => {
       (before, after): (Text, Str) = match @program.form(piece) {
         :if_else(_, _, _) => ("if ", " then … else …")
+        :both(_, _) => ("", " and …")
+        :either(_, _) => ("", " or …")
         :split(_) => ("split ", " into …")
         :repeat(_) => ("repeat ", " times …")
         :for_each(cycle) => ("for each {@program.declaration(cycle.each).name} in ", " …")

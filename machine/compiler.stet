@@ -22,6 +22,9 @@ pub data Place {
 
 pub data OpenHole { place: Place, region: RegionId, mark: Mark? }
 
+// What one side of a branch comes to.
+type Side = piece(Piece) | boolean(Bool)
+
 pub type Compiler {
   pub readonly code: Code = Code {},
   pub readonly scopes: Scopes = Scopes.new(),
@@ -106,14 +109,10 @@ fn Compiler.compile(edit self, program: Program, piece: Piece, place: Place) {
       register = @operand(program, value, place.scratch(program.declaration(variable).type))
       @compile(program, body, @bind(place, variable, register))
     }
-    :if_else(condition, yes, no) => {
-      subject = @operand(program, condition, place.scratch(:boolean))
-      start = @code.reserve()
-      @compile(program, yes, place)
-      otherwise = @other_side(program, no, place)
-      region = @end_region(piece, place.keeping(subject), start, subject)
-      @code.patch(start, :branch(subject, otherwise, region))
-    }
+    :if_else(condition, yes, no) =>
+      @branch(program, piece, condition, :piece(yes), :piece(no), place)
+    :both(left, right) => @branch(program, piece, left, :piece(right), :boolean(false), place)
+    :either(left, right) => @branch(program, piece, left, :boolean(true), :piece(right), place)
     :call(function, arguments) => @call(program, function, arguments, place)
     :list(items) => @list(program, items, place)
     :prepend(item, list) => {
@@ -160,14 +159,29 @@ fn Compiler.list(edit self, program: Program, items: [Piece], place: Place) {
   @deliver(place, list)
 }
 
+fn Compiler.branch(
+  edit self,
+  program: Program,
+  piece: Piece,
+  condition: Piece,
+  yes: Side,
+  no: Side,
+  place: Place,
+) {
+  subject = @operand(program, condition, place.scratch(:boolean))
+  start = @code.reserve()
+  otherwise = @sides(program, yes, place, no, place)
+  region = @end_region(piece, place.keeping(subject), start, subject)
+  @code.patch(start, :branch(subject, otherwise, region))
+}
+
 fn Compiler.split(edit self, program: Program, piece: Piece, split: Split, place: Place) {
   list = @operand(program, split.list, place.scratch(program.subject_type(piece)))
   first = place.keeping(list).free
   halves = Halves { list, first, rest: first + 1 }
   start = @code.reserve()
   inside = @bind(@bind(place, split.first, halves.first), split.rest, halves.rest)
-  @compile(program, split.if_items, inside)
-  otherwise = @other_side(program, split.if_empty, place)
+  otherwise = @sides(program, :piece(split.if_items), inside, :piece(split.if_empty), place)
   region = @end_region(piece, place.keeping(list), start, list)
   @code.patch(start, :split(halves, otherwise, region))
 }
@@ -198,13 +212,28 @@ fn Compiler.cycle(edit self, program: Program, piece: Piece, cycle: Loop, place:
   }
 }
 
-// Compiles the second side of a branch, which the first side jumps over. Returns where it starts.
-fn Compiler.other_side(edit self, program: Program, piece: Piece, place: Place) -> Address {
+// Compiles the two sides of a branch, and returns where the second starts.
+fn Compiler.sides(
+  edit self,
+  program: Program,
+  first: Side,
+  first_place: Place,
+  second: Side,
+  second_place: Place,
+) -> Address {
+  @side(program, first, first_place)
   skip = @code.reserve()
   start = @code.next_address()
-  @compile(program, piece, place)
+  @side(program, second, second_place)
   @code.patch(skip, :jump(@code.next_address()))
   start
+}
+
+fn Compiler.side(edit self, program: Program, side: Side, place: Place) {
+  match side {
+    :piece(piece) => @compile(program, piece, place)
+    :boolean(boolean) => @produce(place, :constant(place.to, Int(boolean)))
+  }
 }
 
 // Ends a piece with an instruction that sets its place's register.

@@ -15,7 +15,7 @@ pub fn mismatch(program: Program, form: Form, expected: Type) -> Mark? {
   found: Type = match form {
     :hole | :let(_, _, _) | :if_else(_, _, _) => return none
     :number(_) => :number
-    :boolean(_) => :boolean
+    :boolean(_) | :both(_, _) | :either(_, _) => :boolean
     :text(_) => :text
     :get(variable) => program.declaration(variable).type
     :unary(operator, _) => operator.gives

@@ -53,6 +53,8 @@ pub type Form =
   | binary(Binary, Piece, Piece)
   | let(Variable, Piece, Piece)  // The variable, its value, and the piece that can see it.
   | if_else(Piece, Piece, Piece)
+  | both(Piece, Piece)
+  | either(Piece, Piece)
   | call(Function, List<Piece>)
   | list(List<Piece>)
   | prepend(Piece, Piece)
@@ -163,7 +165,7 @@ fn Program.check_unused(self, piece: Piece) fails Refusal {
 // The type of the value that a piece needs before it can choose what to run.
 pub fn Program.subject_type(self, piece: Piece) -> Type {
   match @form(piece) {
-    :if_else(_, _, _) => :boolean
+    :if_else(_, _, _) | :both(_, _) | :either(_, _) => :boolean
     :split(split) => :list(@declaration(split.first).type)
     :repeat(_) => :number
     :for_each(cycle) => :list(@declaration(cycle.each).type)
@@ -178,6 +180,7 @@ fn Form.parts(self) -> List<Piece> {
     :binary(_, left, right) | :prepend(left, right) => [left, right]
     :let(_, value, body) => [value, body]
     :if_else(condition, yes, no) => [condition, yes, no]
+    :both(left, right) | :either(left, right) => [left, right]
     :call(_, parts) | :list(parts) => parts
     :split(split) => [split.list, split.if_empty, split.if_items]
     :repeat(cycle) | :for_each(cycle) => [cycle.over, cycle.start, cycle.body]
@@ -190,6 +193,7 @@ fn Form.variables(self) -> List<Variable> {
     :split(split) => [split.first, split.rest]
     :repeat(cycle) | :for_each(cycle) => [cycle.each, cycle.so_far]
     :hole | :number(_) | :boolean(_) | :text(_) | :unary(_, _) | :binary(_, _, _) => []
-    :if_else(_, _, _) | :call(_, _) | :list(_) | :prepend(_, _) => []
+    :if_else(_, _, _) | :both(_, _) | :either(_, _) => []
+    :call(_, _) | :list(_) | :prepend(_, _) => []
   }
 }

@@ -67,6 +67,8 @@ fn Editor.build(edit self, source: Source, node: Int) -> Piece {
     :if_else(condition, yes, no) => {
       @machine.if_else(@build(source, condition), @build(source, yes), @build(source, no))
     }
+    :both(left, right) => @machine.both(@build(source, left), @build(source, right))
+    :either(left, right) => @machine.either(@build(source, left), @build(source, right))
     :call(function, arguments) => {
       parts = arguments.map(argument => @build(source, argument))
       @machine.call(@functions[function], parts)

@@ -153,6 +153,8 @@ fn Generator.operation(edit self, context: Context, depth: Int) -> Node {
     :number => @binary(context, @pick(arithmetic), :number, depth)
     :boolean if @rng.chance(0.1) => :unary(:is_not, @piece(context, depth))
     :boolean if @rng.chance(0.2) => @binary(context, :same_text, :text, depth)
+    :boolean if @rng.chance(0.15) => :both(@piece(context, depth), @piece(context, depth))
+    :boolean if @rng.chance(0.15) => :either(@piece(context, depth), @piece(context, depth))
     :boolean => @binary(context, @pick(comparisons), :number, depth)
     :text if @rng.chance(0.3) => :unary(:as_text, @part(context, :number, depth))
     :text => @binary(context, :join, :text, depth)

@@ -14,6 +14,8 @@ pub type Node =
   | binary(Int, Binary, Int)
   | let(Int, Int, Int)
   | if_else(Int, Int, Int)
+  | both(Int, Int)
+  | either(Int, Int)
   | call(Int, List<Int>)
   | list(List<Int>)
   | prepend(Int, Int)
@@ -106,6 +108,9 @@ fn check(source: Source, node: Int, expected: Type, scope: [Int], edit blanks: M
       check(source, condition, :boolean, scope, edit blanks)
       for side in [yes, no] { check(source, side, expected, scope, edit blanks) }
     }
+    :both(left, right) | :either(left, right) => {
+      for side in [left, right] { check(source, side, :boolean, scope, edit blanks) }
+    }
     :call(function, arguments) => for index, parameter in source.functions[function].parameters {
       check(source, arguments[index], source.variables[parameter], scope, edit blanks)
     }
@@ -147,7 +152,7 @@ fn mark_of(source: Source, node: Int, expected: Type, scope: [Int]) -> Mark? {
     :number(_) | :unary(:negate | :length, _) => :number
     :text(_) | :unary(:as_text, _) | :binary(_, :join, _) => :text
     :binary(_, :add | :subtract | :multiply | :divide | :remainder, _) => :number
-    :boolean(_) | :unary(:is_not, _) | :binary(_, _, _) => :boolean
+    :boolean(_) | :unary(:is_not, _) | :binary(_, _, _) | :both(_, _) | :either(_, _) => :boolean
     :list(_) | :prepend(_, _) if expected is not :list(_) => return :unexpected_list
     :split(cases) if source.variables[cases.rest] != :list(source.variables[cases.first]) => {
       return :wrong_variable_type
@@ -197,6 +202,11 @@ fn evaluate(source: Source, node: Int, scope: [Seen], edit blanks: Map<Int, Blan
     }
     :if_else(condition, yes, no) => match evaluate(source, condition, scope, edit blanks) {
       :boolean(is_true) => evaluate(source, if is_true { yes } else { no }, scope, edit blanks)
+      unknown => :branch(node, Frozen.of(unknown))
+    }
+    :both(left, right) | :either(left, right) => match evaluate(source, left, scope, edit blanks) {
+      :boolean(first) if first == (source.nodes[node] is :either(_, _)) => :boolean(first)
+      :boolean(_) => evaluate(source, right, scope, edit blanks)
       unknown => :branch(node, Frozen.of(unknown))
     }
     :call(function, arguments) => {

@@ -29,6 +29,17 @@ test "a branch isn't guessed, even if its sides are the same" {
   expect shown(m, a) == "if (not {blank(hole)}) then … else …"
 }
 
+test "and and or skip a hole that they don't need, but don't look past one" {
+  var m = Machine.new()
+  skipped = m.hole()
+  needed = m.hole()
+  a = m.line("a", :boolean, m.both(m.boolean(false), skipped))
+  b = m.line("b", :boolean, m.either(needed, m.boolean(true)))
+  m.run()
+  expect shown(m, a) == "false" and m.visits(skipped).is_empty()
+  expect shown(m, b) == "{blank(needed)} or …"
+}
+
 test "a piece of the wrong type doesn't stop other results" {
   var m = Machine.new()
   wrong = m.boolean(true)
