@@ -34,12 +34,21 @@ pub fn Machine.view(self, value: Value) -> View {
   word = @runner.graph.follow(value.word)
   cell = cell_of(word) else return @view_known(word, value.type)
   match @runner.graph.work(cell) {
-    :waiting(calculation) => view_calculation(calculation, none)
-    :stuck(calculation, fault) => view_calculation(calculation, fault)
+    :waiting(calculation) => :calculation(view_calculation(calculation, none))
+    :stuck(calculation, fault) => :calculation(view_calculation(calculation, fault))
     :suspended(snapshot) => @view_suspended(cell, snapshot)
     :ready(_) => :running
     :done(_) => panic("follow goes past each cell that's done")
   }
+}
+
+// Each calculation that has no answer, in the order that a run from the start meets them. A result
+// may hold one too deep to be worth showing, so this is how to tell the child where it went wrong.
+pub fn Machine.faults(self) -> List<Calculation> {
+  @runner.graph.faults().map(cell => {
+    :stuck(calculation, fault) = @runner.graph.work(cell) else panic("a stuck cell stays stuck")
+    view_calculation(calculation, fault)
+  })
 }
 
 fn Machine.view_known(self, word: Word, type: Type) -> View {
@@ -54,12 +63,12 @@ fn Machine.view_known(self, word: Word, type: Type) -> View {
   }
 }
 
-fn view_calculation(calculation: graph.Calculation, fault: Fault?) -> View {
+fn view_calculation(calculation: graph.Calculation, fault: Fault?) -> Calculation {
   operator = calculation.operator
   left = Value { word: calculation.left, type: operator.takes() }
   right = Value { word: calculation.right, type: operator.takes() }
   operands: List<Value> = if operator is :unary(_) { [left] } else { [left, right] }
-  :calculation(Calculation { piece: calculation.source, operator, operands, fault })
+  Calculation { piece: calculation.source, operator, operands, fault }
 }
 
 fn Machine.view_suspended(self, cell: CellId, snapshot: Snapshot) -> View {

@@ -41,6 +41,7 @@ pub type Graph {
   lines: List<CellId> = [],
   // The visits to each hole that's still open.
   visits: Map<Piece, List<CellId>> = Map(),
+  stuck: List<CellId> = [],
   // Cells that were waiting for one that's now done, and have to be looked at again.
   woken: List<CellId> = [],
   agenda: Agenda = Agenda.new(),
@@ -72,6 +73,9 @@ pub fn Graph.visits_to(self, hole: Piece) -> List<CellId> {
   visits = @visits.get(hole) else return []
   @in_program_order(visits)
 }
+
+// The cells that are stuck on a fault, in the same order.
+pub fn Graph.faults(self) -> List<CellId> { @in_program_order(@stuck) }
 
 pub fn Graph.visit_snapshot(self, visit: CellId) -> Snapshot {
   :suspended(snapshot) = @work(visit) else panic("a visit is suspended until its hole is filled")
@@ -111,7 +115,11 @@ pub fn Graph.calculate(edit self, calculation: Calculation) -> Word {
 
   match @apply(calculation) {
     :value(word) => word
-    :fault(fault) => pending(@add_cell(:stuck(calculation, fault)))
+    :fault(fault) => {
+      cell = @add_cell(:stuck(calculation, fault))
+      @stuck.push(cell)
+      pending(cell)
+    }
   }
 }
 
@@ -141,7 +149,10 @@ pub fn Graph.revisit_woken(edit self, code: Code) -> Bool {
       some(awaited) => @wait(cell, awaited)
       none => match @apply(calculation) {
         :value(word) => @resolve(cell, word)
-        :fault(fault) => @cells[Int(cell)].work = :stuck(calculation, fault)
+        :fault(fault) => {
+          @cells[Int(cell)].work = :stuck(calculation, fault)
+          @stuck.push(cell)
+        }
       }
     }
     :suspended(snapshot) => {

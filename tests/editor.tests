@@ -1,5 +1,5 @@
 // Enters the model's programs into a real machine, and reads its state back in the model's terms.
-import holes { Function, Loop, Machine, Options, Piece, Split, Value, Variable, Visit }
+import holes { Calculation, Function, Loop, Machine, Options, Piece, Split, Value, Variable, Visit }
 import ./model { Blank, Passes, Report, Seen, Source, Term, compared_depth, max_text_length }
 
 pub type Editor {
@@ -116,7 +116,8 @@ pub fn Editor.report(self) -> Report {
     (@node(hole.piece), Blank { expected: hole.expected, mark: hole.mark, visits })
   })
 
-  Report { results, blanks }
+  faults = @machine.faults().map(fault => @calculation(fault, compared_depth, visit_numbers))
+  Report { results, blanks, faults }
 }
 
 fn Editor.seen_at(self, visit: Visit, visit_numbers: Map<Visit, Int>) -> List<Seen> {
@@ -138,16 +139,23 @@ fn Editor.term(self, value: Value, depth: Int, visit_numbers: Map<Visit, Int>) -
       Frozen.of(@term(rest, depth - 1, visit_numbers)),
     )
     :hole(visit) => :hole(@node(visit.hole), visit_numbers.get(visit) else panic("it's listed"))
-    :calculation(calculation) => :calculation(
-      @node(calculation.piece),
-      calculation.operands.map(operand => Frozen.of(@term(operand, depth - 1, visit_numbers))),
-      calculation.fault,
-    )
+    :calculation(calculation) => @calculation(calculation, depth, visit_numbers)
     :branch(piece, subject) => {
       :branch(@node(piece), Frozen.of(@term(subject, depth - 1, visit_numbers)))
     }
     :running => panic("the run has finished")
   }
+}
+
+fn Editor.calculation(
+  self,
+  calculation: Calculation,
+  depth: Int,
+  visit_numbers: Map<Visit, Int>,
+) -> Term {
+  operands =
+    calculation.operands.map(operand => Frozen.of(@term(operand, depth - 1, visit_numbers)))
+  :calculation(@node(calculation.piece), operands, calculation.fault)
 }
 
 fn Editor.node(self, piece: Piece) -> Int { @nodes.get(piece) else panic("the piece was built") }

@@ -96,3 +96,17 @@ test "a copy of the machine undoes a filling" {
   earlier.run()
   expect shown(m, a) == "1" and shown(earlier, a) == "2"
 }
+
+test "a fault that a filling causes is listed in its place" {
+  var m = Machine.new()
+  hole = m.hole()
+  first = m.binary(m.number(1), :divide, hole)
+  second = m.binary(m.number(1), :remainder, m.number(0))
+  _ = m.line("a", :number, m.binary(first, :add, second))
+  m.run()
+  expect m.faults().map(fault => fault.piece) == [second]
+
+  m.fill(hole, m.number(0))
+  m.run()
+  expect m.faults().map(fault => fault.piece) == [first, second]
+}

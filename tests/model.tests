@@ -50,25 +50,26 @@ pub data Seen { variable: Int, term: Frozen<Term> }
 pub data Blank { expected: Type, mark: Mark?, visits: List<List<Seen>> }
 
 // All that can be seen of a run. Terms share their parts, so they're compared only to a depth.
-pub data Report { results: List<Term>, blanks: Map<Int, Blank> }
+pub data Report { results: List<Term>, blanks: Map<Int, Blank>, faults: List<Term> }
 
 pub const compared_depth = 7
 pub const max_text_length = 6
 
 pub fn run(source: Source) -> Report {
-  var blanks = Map<Int, Blank>(), lines = List<Seen>()
+  var report = Report { results: [], blanks: Map(), faults: [] }, lines = List<Seen>()
   for function in source.functions {
-    check(source, function.body, function.result, function.parameters, edit blanks)
+    check(source, function.body, function.result, function.parameters, edit report.blanks)
   }
 
   for line in source.lines {
     above = lines.map(seen => seen.variable)
-    check(source, line.node, source.variables[line.variable], above, edit blanks)
-    term = evaluate(source, line.node, lines, edit blanks)
+    check(source, line.node, source.variables[line.variable], above, edit report.blanks)
+    term = evaluate(source, line.node, lines, edit report)
+    report.results.push(clip(term, compared_depth))
     lines.push(Seen { variable: line.variable, term: Frozen.of(term) })
   }
 
-  Report { results: lines.map(seen => clip(seen.term, compared_depth)), blanks }
+  report
 }
 
 fn clip(term: Term, depth: Int) -> Term {
@@ -166,8 +167,8 @@ fn mark_of(source: Source, node: Int, expected: Type, scope: [Int]) -> Mark? {
   if found == expected { none } else { :wrong_type(found) }
 }
 
-fn evaluate(source: Source, node: Int, scope: [Seen], edit blanks: Map<Int, Blank>) -> Term {
-  if edit blanks.get(node) is some(blank) {
+fn evaluate(source: Source, node: Int, scope: [Seen], edit report: Report) -> Term {
+  if edit report.blanks.get(node) is some(blank) {
     blank.visits.push(scope.map(seen => {
       Seen { ..seen, term: Frozen.of(clip(seen.term, compared_depth)) }
     }))
@@ -177,7 +178,7 @@ fn evaluate(source: Source, node: Int, scope: [Seen], edit blanks: Map<Int, Blan
 
   match source.nodes[node] {
     :hole => panic("every hole is among the blanks")
-    :filled(filling) => evaluate(source, filling, scope, edit blanks)
+    :filled(filling) => evaluate(source, filling, scope, edit report)
     :number(number) => :number(number)
     :boolean(boolean) => :boolean(boolean)
     :text(text) => :text(text)
@@ -185,51 +186,53 @@ fn evaluate(source: Source, node: Int, scope: [Seen], edit blanks: Map<Int, Blan
       seen = scope.first_where(each => each.variable == variable) else panic("it isn't marked")
       seen.term
     }
-    :unary(operator, operand) => match evaluate(source, operand, scope, edit blanks) {
+    :unary(operator, operand) => match evaluate(source, operand, scope, edit report) {
       :number(number) => if operator == :negate { :number(-number) } else { :text("{number}") }
       :text(text) => :number(text.char_list().size)
       :boolean(boolean) => :boolean(not boolean)
       unknown => :calculation(node, [Frozen.of(unknown)], none)
     }
     :binary(left, operator, right) => {
-      first = evaluate(source, left, scope, edit blanks)
-      second = evaluate(source, right, scope, edit blanks)
-      calculate(node, first, operator, second)
+      first = evaluate(source, left, scope, edit report)
+      second = evaluate(source, right, scope, edit report)
+      term = calculate(node, first, operator, second)
+      if term is :calculation(_, _, some(_)) { report.faults.push(term) }
+      term
     }
     :let(variable, value, body) => {
-      term = evaluate(source, value, scope, edit blanks)
-      evaluate(source, body, bind(scope, variable, term), edit blanks)
+      term = evaluate(source, value, scope, edit report)
+      evaluate(source, body, bind(scope, variable, term), edit report)
     }
-    :if_else(condition, yes, no) => match evaluate(source, condition, scope, edit blanks) {
-      :boolean(is_true) => evaluate(source, if is_true { yes } else { no }, scope, edit blanks)
+    :if_else(condition, yes, no) => match evaluate(source, condition, scope, edit report) {
+      :boolean(is_true) => evaluate(source, if is_true { yes } else { no }, scope, edit report)
       unknown => :branch(node, Frozen.of(unknown))
     }
-    :both(left, right) | :either(left, right) => match evaluate(source, left, scope, edit blanks) {
+    :both(left, right) | :either(left, right) => match evaluate(source, left, scope, edit report) {
       :boolean(first) if first == (source.nodes[node] is :either(_, _)) => :boolean(first)
-      :boolean(_) => evaluate(source, right, scope, edit blanks)
+      :boolean(_) => evaluate(source, right, scope, edit report)
       unknown => :branch(node, Frozen.of(unknown))
     }
     :call(function, arguments) => {
       var inner = List<Seen>()
       for index, parameter in source.functions[function].parameters {
-        inner = bind(inner, parameter, evaluate(source, arguments[index], scope, edit blanks))
+        inner = bind(inner, parameter, evaluate(source, arguments[index], scope, edit report))
       }
 
-      evaluate(source, source.functions[function].body, inner, edit blanks)
+      evaluate(source, source.functions[function].body, inner, edit report)
     }
     :list(items) => {
-      terms = items.map(item => evaluate(source, item, scope, edit blanks))
+      terms = items.map(item => evaluate(source, item, scope, edit report))
       var list: Term = :empty_list
       for term in reverse terms { list = :list(Frozen.of(term), Frozen.of(list)) }
       list
     }
     :prepend(item, list) => {
-      first = evaluate(source, item, scope, edit blanks)
-      :list(Frozen.of(first), Frozen.of(evaluate(source, list, scope, edit blanks)))
+      first = evaluate(source, item, scope, edit report)
+      :list(Frozen.of(first), Frozen.of(evaluate(source, list, scope, edit report)))
     }
     :repeat(passes) | :for_each(passes) => {
-      var over = evaluate(source, passes.over, scope, edit blanks)
-      var so_far = evaluate(source, passes.start, scope, edit blanks), count = 0
+      var over = evaluate(source, passes.over, scope, edit report)
+      var so_far = evaluate(source, passes.start, scope, edit report), count = 0
       loop {
         count += 1
         (each, left): (Term, Term) = match over {
@@ -240,15 +243,15 @@ fn evaluate(source: Source, node: Int, scope: [Seen], edit blanks: Map<Int, Blan
         }
 
         inner = bind(bind(scope, passes.so_far, so_far), passes.each, each)
-        so_far = evaluate(source, passes.body, inner, edit blanks)
+        so_far = evaluate(source, passes.body, inner, edit report)
         over = left
       }
     }
-    :split(cases) => match evaluate(source, cases.list, scope, edit blanks) {
-      :empty_list => evaluate(source, cases.if_empty, scope, edit blanks)
+    :split(cases) => match evaluate(source, cases.list, scope, edit report) {
+      :empty_list => evaluate(source, cases.if_empty, scope, edit report)
       :list(first, rest) => {
         inner = bind(bind(scope, cases.first, first), cases.rest, rest)
-        evaluate(source, cases.if_items, inner, edit blanks)
+        evaluate(source, cases.if_items, inner, edit report)
       }
       unknown => :branch(node, Frozen.of(unknown))
     }
