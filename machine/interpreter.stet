@@ -1,12 +1,18 @@
 // Runs one region of bytecode, and suspends the parts of it that need a value that isn't known.
+import hint
 import ./bytecode { Address, Code, RegionId, Register }
 import ./graph { Calculation, Graph, Snapshot }
-import ./store { empty_list }
+import ./numbers { Number }
+import ./operations { on_numbers }
+import ./store { Store, empty_list }
 import ./words { Word, cell_of }
 
 pub type Stop = finished(Word) | paused
 
-type Caller { next: Address, base: u32 }
+// Why the hot loop stopped.
+type Exit = finished(Word) | out_of_steps | out_of_room | unusual
+
+type Caller { call: Address, base: u32 }
 
 pub type Thread {
   // The frames lie end to end, and the newest one starts at `base`.
@@ -30,112 +36,173 @@ pub fn Thread.start(edit self, code: Code, graph: Graph, snapshot: Snapshot) {
 
 // Runs until the region is finished, its line falls asleep, or the graph's steps reach `until`.
 pub fn Thread.run(edit self, code: Code, edit graph: Graph, until: Int) -> Stop {
-  // A filling may have made the frames larger since the thread was paused.
-  @registers.grow_to(@base + code.frame_size, 0)
-  while graph.steps < until {
-    graph.steps += 1
-    at = @next
-    @next = Address(Int(at) + 1)
-    match code.instructions[at] {
-      :constant(to, word) => @register(to) = word
-      :move(to, from) => @register(to) = @register(from)
-      :recall(to, line) => @register(to) = graph.line_value(line)
-      :unary(operator, to, from, source) => {
-        operand = @register(from)
-        if graph.sleep_for(operand) { return @pause_at(at) }
-        @register(to) = graph.calculate(Calculation {
-          operator: :unary(operator),
-          source,
-          left: operand,
-          right: operand,
-        })
-      }
-      :binary(operator, operands, source) => {
-        left = @register(operands.left)
-        right = @register(operands.right)
-        if graph.sleep_for(left) or graph.sleep_for(right) { return @pause_at(at) }
-        @register(operands.to) =
-          graph.calculate(Calculation { operator: :binary(operator), source, left, right })
-      }
-      :prepend(operands) => {
-        @register(operands.to) =
-          graph.store.prepend(@register(operands.left), @register(operands.right))
-      }
-      :append(list) => {
-        is_first = @register(list) == empty_list
-        last = if is_first { empty_list } else { @register(list + 1) }
-        @register(list + 1) = graph.store.append(last, @register(list + 2))
-        if is_first { @register(list) = @register(list + 1) }
-      }
-      :jump(target) => @next = target
-      :branch(subject, otherwise, region) => {
-        condition = graph.follow(@register(subject))
-        if graph.sleep_for(condition) { return @pause_at(at) }
-        if cell_of(condition) is not none {
-          @skip(code, edit graph, region)
-        } else if condition == 0 {
-          @next = otherwise
-        }
-      }
-      :split(halves, otherwise, region) => {
-        list = graph.follow(@register(halves.list))
-        if graph.sleep_for(list) { return @pause_at(at) }
-        if cell_of(list) is not none {
-          @skip(code, edit graph, region)
-        } else if graph.store.pair(list) is some(pair) {
-          @register(halves.first) = pair.first
-          @register(halves.rest) = pair.rest
-        } else {
-          @next = otherwise
-        }
-      }
-      :count(counter, limit, exit, region) => {
-        times = graph.follow(@register(limit))
-        if graph.sleep_for(times) { return @pause_at(at) }
-        if cell_of(times) is not none {
-          @skip(code, edit graph, region)
-        } else if @register(counter) < times {
-          @register(counter) += 1
-        } else {
-          @next = exit
-        }
-      }
-      :hole(region) => @skip(code, edit graph, region)
-      :leave(result) => if at == @last and @callers.is_empty() {
-        return :finished(@register(result))
-      }
-      :call(entry, first) => {
-        @callers.push(Caller { next: @next, base: @base })
-        @base += first
-        @registers.grow_to(@base + code.frame_size, 0)
-        @next = entry
-      }
-      :tail_call(entry, first, count) => {
-        for index in 0..count { @register(index) = @register(first + index) }
-        @next = entry
-      }
-      :give_back(result) => {
-        caller = @callers.pop() else return :finished(@register(result))
-        @register(0) = @register(result)
-        @base = caller.base
-        @next = caller.next
-      }
+  loop {
+    // A call needs room for its frame, and a filling may have made frames larger since a pause.
+    @registers.grow_to(@base + code.frame_size, 0)
+    (exit, steps_left) = @run_known(code, edit graph.store, until - graph.steps)
+    graph.steps = until - steps_left
+    match exit {
+      :finished(value) => return :finished(value)
+      :out_of_steps => return :paused
+      :out_of_room => {}
+      :unusual => if not @run_unusual(code, edit graph) { return :paused }
     }
   }
-
-  :paused
 }
 
-fn Thread.pause_at(edit self, at: Address) -> Stop {
-  @next = at
-  :paused
+// The hot loop, which runs instructions whose operands are known and that go as usual. It stops at
+// any other, having counted its step. Returns why it stopped, and how many steps are left.
+fn Thread.run_known(edit self, code: Code, edit store: Store, steps: Int) -> (Exit, Int) {
+  hint.no_inline()
+  instructions = code.instructions[..]
+  edit registers = @registers[..]
+  var at = Int(@next), base = Int(@base), steps_left = steps, exit = Exit.unusual
+  loop {
+    if steps_left <= 0 {
+      exit = :out_of_steps
+      break
+    }
+
+    steps_left -= 1
+    match instructions[at] {
+      :constant(to, word) => registers[base + to] = word
+      :move(to, from) => registers[base + to] = registers[base + from]
+      :binary(operator, operands, _) => {
+        left = Number.of(registers[base + operands.left]) else break
+        right = Number.of(registers[base + operands.right]) else break
+        registers[base + operands.to] = on_numbers(operator, left, right) else break
+      }
+      :prepend(operands) => {
+        list = store.prepend(registers[base + operands.left], registers[base + operands.right])
+        registers[base + operands.to] = list
+      }
+      :append(register) => {
+        list = base + register
+        is_first = registers[list] == empty_list
+        last = if is_first { empty_list } else { registers[list + 1] }
+        registers[list + 1] = store.append(last, registers[list + 2])
+        if is_first { registers[list] = registers[list + 1] }
+      }
+      :jump(target) => {
+        at = Int(target)
+        continue
+      }
+      :branch(subject, otherwise, _) => {
+        condition = Number.of(registers[base + subject]) else break
+        if condition == 0 {
+          at = Int(otherwise)
+          continue
+        }
+      }
+      :split(halves, otherwise, _) => {
+        list = Number.of(registers[base + halves.list]) else break
+        pair = store.pair(list) else {
+          at = Int(otherwise)
+          continue
+        }
+
+        registers[base + halves.first] = pair.first
+        registers[base + halves.rest] = pair.rest
+      }
+      :count(counter, limit, otherwise, _) => {
+        times = Number.of(registers[base + limit]) else break
+        if registers[base + counter] >= times {
+          at = Int(otherwise)
+          continue
+        }
+
+        registers[base + counter] += 1
+      }
+      :leave(result) => if at == Int(@last) and @callers.is_empty() {
+        exit = :finished(registers[base + result])
+        break
+      }
+      :call(entry, first) => {
+        @callers.push(Caller { call: Address(at), base: u32(base) })
+        base += first
+        at = Int(entry)
+        if base + code.frame_size <= registers.size { continue }
+        exit = :out_of_room
+        break
+      }
+      :tail_call(entry, first, count) => {
+        for index in base..base + count { registers[index] = registers[index + first] }
+        at = Int(entry)
+        continue
+      }
+      :give_back(result) => {
+        caller = @callers.pop() else {
+          exit = :finished(registers[base + result])
+          break
+        }
+
+        registers[base] = registers[base + result]
+        base = caller.base
+        at = Int(caller.call)
+      }
+      :recall(_, _) | :unary(_, _, _, _) | :hole(_) => break
+    }
+
+    at += 1
+  }
+
+  @next = Address(at)
+  @base = u32(base)
+  (exit, steps_left)
+}
+
+// Runs the instruction that the hot loop stopped at. Returns false if the line fell asleep instead.
+fn Thread.run_unusual(edit self, code: Code, edit graph: Graph) -> Bool {
+  match code.instructions[@next] {
+    :recall(to, line) => @set(to, graph.line_value(line))
+    :unary(operator, to, from, source) => {
+      operand = @refresh(edit graph, from) else return false
+      calculation = Calculation {
+        operator: :unary(operator),
+        source,
+        left: operand,
+        right: operand,
+      }
+
+      @set(to, graph.calculate(calculation))
+    }
+    :binary(operator, operands, source) => {
+      left = @refresh(edit graph, operands.left) else return false
+      right = @refresh(edit graph, operands.right) else return false
+      calculation = Calculation { operator: :binary(operator), source, left, right }
+      @set(operands.to, graph.calculate(calculation))
+    }
+    :branch(_, _, region) | :split(_, _, region) | :count(_, _, _, region) => {
+      subject = code.regions[region].subject else panic("a branch has a subject")
+      word = @refresh(edit graph, subject) else return false
+
+      // If it's known after all, the hot loop tries again.
+      if cell_of(word) is not none { @skip(code, edit graph, region) }
+    }
+    :hole(region) => @skip(code, edit graph, region)
+    else => panic("the hot loop runs every other instruction")
+  }
+
+  true
+}
+
+// A register may refer to a cell that's since been done, so this brings it up to date. Returns its
+// value, or none if the line fell asleep to wait for it.
+fn Thread.refresh(edit self, edit graph: Graph, register: Register) -> Word? {
+  word = graph.follow(@registers[@base + register])
+  @registers[@base + register] = word
+  if graph.sleep_for(word) { none } else { word }
+}
+
+// Ends an instruction by storing its result.
+fn Thread.set(edit self, register: Register, word: Word) {
+  @registers[@base + register] = word
+  @next = Address(Int(@next) + 1)
 }
 
 // Suspends a region, and goes on from its end with a value that's pending.
 fn Thread.skip(edit self, code: Code, edit graph: Graph, id: RegionId) {
   region = code.regions[id]
-  @register(region.to) = graph.suspend(code, id, @registers[@base..])
+  @registers[@base + region.to] = graph.suspend(code, id, @registers[@base..])
   @next = region.end
 }
-
-fn Thread.register(self, register: Register) -> edit Word { @registers[@base + register] }

@@ -53,7 +53,7 @@ pub fn extra_steps(operator: Operator, left: Word, right: Word, store: Store) ->
 }
 
 // False is 0, and true is 1. Returns none for a fault, or an operator that isn't for numbers.
-pub fn on_numbers(operator: Binary, left: Number, right: Number) -> Number? {
+pub inline fn on_numbers(operator: Binary, left: Number, right: Number) -> Number? {
   match operator {
     :add => numbers.add(left, right)
     :subtract => numbers.subtract(left, right)
