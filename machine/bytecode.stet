@@ -1,4 +1,5 @@
 // The instructions of the machine, which work on the registers of a frame.
+import ./numbers { Number }
 import ./program { Binary, Piece, Unary }
 import ./words { Word }
 
@@ -11,6 +12,12 @@ pub type LineNumber = u32
 
 pub data Operands { to: Register, left: Register, right: Register }
 
+// A bit for each way that two numbers can compare: 1 for less, 2 for equal and 4 for greater.
+pub type Orderings = u8
+
+// A test, with the comparison and the branch that it stands for.
+pub const test_size = 3
+
 // Where the two halves of a list go.
 pub data Halves { list: Register, first: Register, rest: Register }
 
@@ -20,6 +27,7 @@ pub type Instruction =
   | recall(Register, LineNumber)             // Loads the result of an earlier line.
   | unary(Unary, Register, Register, Piece)  // To the first, from the second.
   | binary(Binary, Operands, Piece)
+  | binary_constant(Binary, Register, Register, Piece, Number)  // To the first, from the second.
   | prepend(Operands)
   // The register and the next two are a list that's being made, its last pair, and an item to add.
   | append(Register)
@@ -28,6 +36,12 @@ pub type Instruction =
   | split(Halves, Address, RegionId)     // Jumps if the list is empty.
   // Adds 1 to the first register, or jumps if that has reached the second.
   | count(Register, Register, Address, RegionId)
+  // A shortcut for the end of a pass, which counts and jumps back unless the pass was the last.
+  | count_again(Register, Register, Address)
+  // Shortcuts for the comparison and the branch that follow, which run only if an operand is
+  // pending.
+  | test(Orderings, Register, Register, Address)
+  | test_constant(Orderings, Register, Address, Number)
   | hole(RegionId)
   | leave(Register)  // Ends a region, whose result is in the register.
   // The new frame starts at the register, with the arguments, and the result is left there too.
@@ -54,6 +68,21 @@ pub data Code {
   regions: List<Region> = [],
   // No frame has more registers than this.
   frame_size: Size = 0,
+}
+
+// The orderings for which a comparison of numbers is true.
+pub table orderings_of(operator: Binary) -> Orderings? {
+  :less      => 1
+  :equal     => 2
+  :at_most   => 3
+  :greater   => 4
+  :not_equal => 5
+  :at_least  => 6
+  else       => none
+}
+
+pub fn is_among(orderings: Orderings, left: Number, right: Number) -> Bool {
+  (orderings >> (Int(left >= right) + Int(left > right))) & 1 == 1
 }
 
 pub fn Code.next_address(self) -> Address { Address(@instructions.size) }

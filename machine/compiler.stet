@@ -3,9 +3,11 @@
 // Every place in a program needs a type that follows from the pieces around it, and never from
 // what's in it or beside it. So a piece gets the same code and the same marks whether it was there
 // from the start or filled a hole later.
-import ./bytecode { Address, Code, Halves, Instruction, Operands, Region, RegionId, Register }
+import ./bytecode {
+  Address, Code, Halves, Instruction, Operands, Region, RegionId, Register, orderings_of,
+}
 import ./marks { Mark }
-import ./program { Form, Function, Loop, Piece, Program, Split, Type, Variable }
+import ./program { Binary, Form, Function, Loop, Piece, Program, Split, Type, Variable }
 import ./scopes { Scope, Scopes }
 import ./store { empty_list }
 
@@ -101,9 +103,7 @@ fn Compiler.compile(edit self, program: Program, piece: Piece, place: Place) {
       @produce(place, :unary(operator, place.to, register, piece))
     }
     :binary(operator, first, second) => {
-      left = @operand(program, first, place.scratch(operator.takes))
-      right = @operand(program, second, place.keeping(left).scratch(operator.takes))
-      @produce(place, :binary(operator, Operands { to: place.to, left, right }, piece))
+      @produce(place, @binary(program, piece, operator, first, second, place))
     }
     :let(variable, value, body) => {
       register = @operand(program, value, place.scratch(program.declaration(variable).type))
@@ -125,6 +125,25 @@ fn Compiler.compile(edit self, program: Program, piece: Piece, place: Place) {
   }
 }
 
+// Compiles the operands, and returns the instruction that's left to emit.
+fn Compiler.binary(
+  edit self,
+  program: Program,
+  piece: Piece,
+  operator: Binary,
+  first: Piece,
+  second: Piece,
+  place: Place,
+) -> Instruction {
+  left = @operand(program, first, place.scratch(operator.takes))
+  if operator.takes == :number and program.form(second) is :number(number) {
+    return :binary_constant(operator, place.to, left, piece, number)
+  }
+
+  right = @operand(program, second, place.keeping(left).scratch(operator.takes))
+  :binary(operator, Operands { to: place.to, left, right }, piece)
+}
+
 fn Compiler.call(
   edit self,
   program: Program,
@@ -138,7 +157,9 @@ fn Compiler.call(
     @compile(program, arguments[index], Place { ..place, free }.scratch(expected))
   }
 
-  entry = @entries[Int(function)]
+  // Once the body has been filled, its hole is only a jump.
+  hole = @entries[Int(function)]
+  entry = if @code.instructions[hole] is :jump(body) { body } else { hole }
   if place.is_tail {
     @code.emit(:tail_call(entry, place.free, u32(arguments.size)))
   } else {
@@ -168,11 +189,44 @@ fn Compiler.branch(
   no: Side,
   place: Place,
 ) {
-  subject = @operand(program, condition, place.scratch(:boolean))
+  (subject, shortcut) = @condition(program, condition, place.scratch(:boolean))
   start = @code.reserve()
   otherwise = @sides(program, yes, place, no, place)
   region = @end_region(piece, place.keeping(subject), start, subject)
   @code.patch(start, :branch(subject, otherwise, region))
+  if shortcut is some(at) {
+    @code.patch(at, test_for(@code.instructions[Address(Int(at) + 1)], otherwise))
+  }
+}
+
+// Returns the condition's register and, if it compares numbers, the room for a shortcut.
+fn Compiler.condition(
+  edit self,
+  program: Program,
+  piece: Piece,
+  place: Place,
+) -> (Register, Address?) {
+  if program.form(piece) is :binary(operator, first, second)
+      and orderings_of(operator) is not none {
+    comparison = @binary(program, piece, operator, first, second, place)
+    shortcut = @code.reserve()
+    @code.emit(comparison)
+    return (place.to, shortcut)
+  }
+
+  (@operand(program, piece, place), none)
+}
+
+fn test_for(comparison: Instruction, otherwise: Address) -> Instruction {
+  match comparison {
+    :binary(operator, operands, _) if orderings_of(operator) is some(orderings) => {
+      :test(orderings, operands.left, operands.right, otherwise)
+    }
+    :binary_constant(operator, _, left, _, right) if orderings_of(operator) is some(orderings) => {
+      :test_constant(orderings, left, otherwise, right)
+    }
+    else => panic("a shortcut comes before a comparison")
+  }
 }
 
 fn Compiler.split(edit self, program: Program, piece: Piece, split: Split, place: Place) {
@@ -200,7 +254,9 @@ fn Compiler.cycle(edit self, program: Program, piece: Piece, cycle: Loop, place:
   start = @code.reserve()
   inside = @bind(@bind(place, cycle.so_far, so_far), cycle.each, each)
   @compile(program, cycle.body, Place { ..inside, to: so_far, is_tail: false })
-  @code.emit(:jump(start))
+  @code.emit(
+    if is_counted { :count_again(each, over, Address(Int(start) + 1)) } else { :jump(start) }
+  )
 
   exit = @code.next_address()
   @deliver(place, so_far)

@@ -1,6 +1,6 @@
 // Runs one region of bytecode, and suspends the parts of it that need a value that isn't known.
 import hint
-import ./bytecode { Address, Code, RegionId, Register }
+import ./bytecode { Address, Code, RegionId, Register, is_among, test_size }
 import ./graph { Calculation, Graph, Snapshot }
 import ./numbers { Number }
 import ./operations { on_numbers }
@@ -72,6 +72,10 @@ fn Thread.run_known(edit self, code: Code, edit store: Store, steps: Int) -> (Ex
         right = Number.of(registers[base + operands.right]) else break
         registers[base + operands.to] = on_numbers(operator, left, right) else break
       }
+      :binary_constant(operator, to, from, _, right) => {
+        left = Number.of(registers[base + from]) else break
+        registers[base + to] = on_numbers(operator, left, right) else break
+      }
       :prepend(operands) => {
         list = store.prepend(registers[base + operands.left], registers[base + operands.right])
         registers[base + operands.to] = list
@@ -112,6 +116,24 @@ fn Thread.run_known(edit self, code: Code, edit store: Store, steps: Int) -> (Ex
         }
 
         registers[base + counter] += 1
+      }
+      :count_again(counter, limit, body) => if registers[base + counter] < registers[base + limit] {
+        registers[base + counter] += 1
+        at = Int(body)
+        continue
+      }
+      :test(orderings, first, second, otherwise) => {
+        if Number.of(registers[base + first]) is some(left)
+            and Number.of(registers[base + second]) is some(right) {
+          at = if is_among(orderings, left, right) { at + test_size } else { Int(otherwise) }
+          continue
+        }
+      }
+      :test_constant(orderings, first, otherwise, right) => {
+        if Number.of(registers[base + first]) is some(left) {
+          at = if is_among(orderings, left, right) { at + test_size } else { Int(otherwise) }
+          continue
+        }
       }
       :leave(result) => if at == Int(@last) and @callers.is_empty() {
         exit = :finished(registers[base + result])
@@ -171,6 +193,10 @@ fn Thread.run_unusual(edit self, code: Code, edit graph: Graph) -> Bool {
       right = @refresh(edit graph, operands.right) else return false
       calculation = Calculation { operator: :binary(operator), source, left, right }
       @set(operands.to, graph.calculate(calculation))
+    }
+    :binary_constant(operator, to, from, source, right) => {
+      left = @refresh(edit graph, from) else return false
+      @set(to, graph.calculate(Calculation { operator: :binary(operator), source, left, right }))
     }
     :branch(_, _, region) | :split(_, _, region) | :count(_, _, _, region) => {
       subject = code.regions[region].subject else panic("a branch has a subject")
