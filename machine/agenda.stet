@@ -7,7 +7,9 @@ import ./bytecode { LineNumber }
 import ./words { CellId }
 
 type Line {
-  ready: Heap<CellId> = Heap(),
+  // A hole's visits mostly arrive in order, so the heap is only for cells that come too early.
+  in_order: Deque<CellId> = Deque(),
+  early: Heap<CellId> = Heap(),
   // The lines that need a value from this one, and take no turns while it's busy. They're all below
   // it, so the first busy line is always awake.
   sleepers: List<LineNumber> = [],
@@ -20,23 +22,31 @@ pub fn Agenda.new() -> Agenda { Agenda {} }
 
 pub fn Agenda.is_empty(self) -> Bool { @turns.is_empty() }
 
-pub fn Agenda.is_busy(self, line: LineNumber) -> Bool { not @lines[line].ready.is_empty() }
+pub fn Agenda.is_busy(self, line: LineNumber) -> Bool { @lines[line].is_busy() }
 
 pub fn Agenda.add_line(edit self) { @lines.push(Line {}) }
 
 pub fn Agenda.add(edit self, line: LineNumber, cell: CellId, before: fn(CellId, CellId) -> Bool) {
   if not @is_busy(line) { @turns.push_back(line) }
-  @lines[line].ready.push(cell, before)
+  edit own = @lines[line]
+  if own.in_order.last() is some(last) and before(cell, last) {
+    own.early.push(cell, before)
+  } else {
+    own.in_order.push_back(cell)
+  }
 }
 
-pub fn Agenda.first(self) -> CellId {
-  @lines[@turns[0]].ready.peek() else panic("a line that takes turns has a ready cell")
+pub fn Agenda.first(self, before: fn(CellId, CellId) -> Bool) -> CellId {
+  line = @lines[@turns[0]]
+  first = line.in_order[0]
+  if line.early.peek() is some(early) and before(early, first) { early } else { first }
 }
 
 pub fn Agenda.remove_first(edit self, before: fn(CellId, CellId) -> Bool) {
+  first = @first(before)
   edit line = @lines[@turns[0]]
-  line.ready.pop(before)
-  if not line.ready.is_empty() { return }
+  if first == line.in_order[0] { line.in_order.pop_front() } else { line.early.pop(before) }
+  if line.is_busy() { return }
 
   @turns.pop_front()
   for sleeper in line.sleepers { @turns.push_back(sleeper) }
@@ -53,3 +63,6 @@ pub fn Agenda.sleep_on(edit self, busy: LineNumber) {
 
   @lines[busy].sleepers.push(@turns.pop_front() else panic("it's some line's turn"))
 }
+
+// Each early cell comes before the last one in order, so it's removed before that one is.
+fn Line.is_busy(self) -> Bool { not @in_order.is_empty() }

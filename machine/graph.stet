@@ -99,7 +99,7 @@ pub fn Graph.add_line(edit self, region: RegionId) {
 // Makes the visits to a hole ready, now that it has code.
 pub fn Graph.release(edit self, hole: Piece) {
   visits = @visits.swap_remove(hole) else return
-  for visit in visits {
+  for visit in @in_program_order(visits) {
     @cells[Int(visit)].work = :ready(@visit_snapshot(visit))
     @schedule(visit)
   }
@@ -172,7 +172,7 @@ pub fn Graph.revisit_woken(edit self, code: Code) -> Bool {
 
 // Chooses the first ready cell as the one that's running. It stays on the agenda until `finish`.
 pub fn Graph.start_next(edit self) -> CellId {
-  @running = @agenda.first()
+  @running = @agenda.first((a, b) => comes_first(@cells, a, b))
   @running
 }
 
