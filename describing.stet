@@ -53,6 +53,7 @@ fn Machine.write(self, edit out: Text, value: Value, depth: Int, width: Size) {
       out.add(after)
     }
     :running => out.add("…")
+    :abandoned => out.add("(out of memory)")
   }
 }
 

@@ -28,6 +28,7 @@ pub type Fault = operations.Fault
 pub type Function = program.Function
 pub type Loop = program.Loop
 pub type Mark = marks.Mark
+pub type MemoryLimit = settings.MemoryLimit
 pub type Number = numbers.Number
 pub type Operator = operations.Operator
 pub type Options = settings.Options

@@ -20,6 +20,8 @@ pub type View =
   | branch(Piece, Value)
   // Nothing is missing, but the machine hasn't got to the end of it.
   | running
+  // Its calls went too deep for `max_memory`.
+  | abandoned
 
 // An operator that's waiting for an operand or, if it has a fault, that will never have an answer.
 pub data Calculation { piece: Piece, operator: Operator, operands: List<Value>, fault: Fault? }
@@ -38,6 +40,7 @@ pub fn Machine.view(self, value: Value) -> View {
     :stuck(calculation, fault) => :calculation(view_calculation(calculation, fault))
     :suspended(snapshot) => @view_suspended(cell, snapshot)
     :ready(_) => :running
+    :abandoned => :abandoned
     :done(_) => panic("follow goes past each cell that's done")
   }
 }

@@ -11,11 +11,11 @@ type Line {
   in_order: Deque<CellId> = Deque(),
   early: Heap<CellId> = Heap(),
   // The lines that need a value from this one, and take no turns while it's busy. They're all below
-  // it, so the first busy line is always awake.
+  // it, so lines never wait for each other in a circle.
   sleepers: List<LineNumber> = [],
 }
 
-// Each line that has a ready cell is either in `turns` or asleep. It's the turn of the front one.
+// Each line that has a ready cell is in `turns`, asleep or halted. It's the turn of the front one.
 pub type Agenda { lines: List<Line> = [], turns: Deque<LineNumber> = Deque() }
 
 pub fn Agenda.new() -> Agenda { Agenda {} }
@@ -56,6 +56,9 @@ pub fn Agenda.remove_first(edit self, before: fn(CellId, CellId) -> Bool) {
 pub fn Agenda.next_turn(edit self) {
   if @turns.pop_front() is some(line) { @turns.push_back(line) }
 }
+
+// Ends the current line's turns for good. It stays busy.
+pub fn Agenda.halt(edit self) { @turns.pop_front() }
 
 // Ends the current line's turns until another line has no ready cells left.
 pub fn Agenda.sleep_on(edit self, busy: LineNumber) {

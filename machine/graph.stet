@@ -20,6 +20,8 @@ pub type Work =
   // A visit to a hole, or a branch whose subject isn't known.
   | suspended(Snapshot)
   | ready(Snapshot)
+  // Its calls went too deep for the memory, so its line goes no further.
+  | abandoned
   // The value may be pending on another cell.
   | done(Word)
 
@@ -52,6 +54,9 @@ pub type Graph {
 }
 
 pub fn Graph.new(max_text_length: Size) -> Graph { Graph { max_text_length } }
+
+// An estimate of the memory that the run's values and suspended work take.
+pub fn Graph.bytes(self) -> Int { 64 * @cells.size + 8 * @saved.size + @store.bytes() }
 
 pub fn Graph.work(self, cell: CellId) -> Work { @cells[Int(cell)].work }
 
@@ -164,7 +169,7 @@ pub fn Graph.revisit_woken(edit self, code: Code) -> Bool {
         @schedule(cell)
       }
     }
-    :stuck(_, _) | :ready(_) | :done(_) => panic("only a cell that waits can be woken")
+    :stuck(_, _) | :ready(_) | :abandoned | :done(_) => panic("only a cell that waits can be woken")
   }
 
   true
@@ -182,6 +187,10 @@ pub fn Graph.finish(edit self, value: Word) {
 }
 
 pub fn Graph.next_turn(edit self) { @agenda.next_turn() }
+
+pub fn Graph.abandon(edit self, cell: CellId) { @cells[Int(cell)].work = :abandoned }
+
+pub fn Graph.halt_line(edit self) { @agenda.halt() }
 
 // If another line is still at work on this value, puts the running line to sleep and returns
 // true. That costs nothing, where suspending all the work that needs the value could fill the

@@ -26,6 +26,8 @@ pub type Thread {
 
 pub fn Thread.new() -> Thread { Thread {} }
 
+pub fn Thread.bytes(self) -> Int { 8 * (@registers.size + @callers.size) }
+
 pub fn Thread.start(edit self, code: Code, graph: Graph, snapshot: Snapshot) {
   region = code.regions[snapshot.region]
   @registers.grow_to(code.frame_size, 0)

@@ -2,7 +2,12 @@
 
 pub type StepsPerTurn = Int where 1 <= it <= 1 << 20
 
+// The upper limit lets cells, saved words and registers have 32-bit positions.
+pub type MemoryLimit = Int where 0 <= it <= 16 << 30
+
 pub data Options {
+  // About how many bytes a run's values, suspended work and calls may take.
+  max_memory: MemoryLimit = 256 << 20,
   // A join that would make more characters than this is a fault. Doubling a text soon gets here.
   max_text_length: Size = 1_000_000,
   // How long one line runs before the next has its turn. It doesn't change any result.

@@ -16,6 +16,9 @@ pub type Store { pairs: List<Pair> = [], texts: List<StoredText> = [] }
 
 pub fn Store.new() -> Store { Store {} }
 
+// An estimate, which allows for the digits of a number but not for a long text in the program.
+pub fn Store.bytes(self) -> Int { 16 * @pairs.size + 64 * @texts.size }
+
 pub fn Store.pair(self, list: Word) -> Pair? {
   if list == empty_list { none } else { @pairs[list - 1] }
 }

@@ -143,7 +143,7 @@ fn Editor.term(self, value: Value, depth: Int, visit_numbers: Map<Visit, Int>) -
     :branch(piece, subject) => {
       :branch(@node(piece), Frozen.of(@term(subject, depth - 1, visit_numbers)))
     }
-    :running => panic("the run has finished")
+    :running | :abandoned => panic("the run has finished")
   }
 }
 

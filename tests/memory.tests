@@ -1,0 +1,69 @@
+import holes { Loop, Machine, Number, Options, Piece }
+import ./helpers { shown }
+
+fn small_machine() -> Machine {
+  Machine.new(Options { max_memory: 200_000, steps_per_turn: 100 })
+}
+
+// Adds `term` to 0, this many times.
+fn sum(edit m: Machine, times: Number, term: Piece) -> Piece {
+  so_far = m.variable("total", :number)
+  each = m.variable("i", :number)
+  body = m.binary(m.get(so_far), :add, term)
+  m.repeat(Loop { each, over: m.number(times), so_far, start: m.number(0), body })
+}
+
+test "recursions with no way out are given up, and other lines can still be edited" {
+  var m = small_machine()
+  f = m.function([], :number)
+  m.fill(m.body(f), m.binary(m.number(1), :add, m.call(f, [])))
+  endless = List.filled_by(3, _ => m.line("endless", :number, m.call(f, [])))
+  hole = m.hole()
+  other = m.line("other", :number, m.binary(hole, :add, m.number(1)))
+  expect m.run() == :out_of_memory
+  expect endless.all(line => shown(m, line) == "(out of memory)")
+
+  m.fill(hole, sum(edit m, 1000, m.number(2)))
+  expect m.run() == :out_of_memory and shown(m, other) == "2001"
+}
+
+test "a call that's its function's last work takes no memory" {
+  var m = small_machine()
+  f = m.function([], :number)
+  m.fill(m.body(f), m.call(f, []))
+  _ = m.line("endless", :number, m.call(f, []))
+  expect m.run(200_000) == :paused
+}
+
+test "too much suspended work stops the run, and what was worked out can still be read" {
+  var m = small_machine()
+  hole = m.hole()
+  _ = m.line("long", :number, sum(edit m, 1_000_000, hole))
+  other = m.line("other", :number, m.number(1))
+  expect m.run() == :out_of_memory and m.run() == :out_of_memory
+  expect shown(m, other) == "1" and 1000 < m.visits(hole).size < 2000
+}
+
+test "work isn't suspended on a value that another line is about to have" {
+  var m = small_machine()
+  slow = m.line("slow", :number, sum(edit m, 10_000, m.number(1)))
+  a = m.line("a", :number, sum(edit m, 10_000, m.get(slow)))
+  expect m.run() == :finished and shown(m, a) == "100000000"
+}
+
+test "resumed work isn't suspended on a value that an earlier part of its line is about to have" {
+  var m = small_machine()
+  x = m.variable("x", :number)
+  outer = m.hole()
+  inner = m.hole()
+  later = m.hole()
+  a = m.line("a", :number, m.let(x, outer, later))
+  m.run()
+  m.fill(outer, m.binary(inner, :add, m.number(1)))
+  m.run()
+
+  // The visit to `inner` is the newer one, and is filled last, but has to run first.
+  m.fill(later, sum(edit m, 10_000, m.get(x)))
+  m.fill(inner, m.number(1))
+  expect m.run() == :finished and shown(m, a) == "20000"
+}
