@@ -1,5 +1,4 @@
 // Runs one region of bytecode, and suspends the parts of it that need a value that isn't known.
-import hint
 import ./bytecode { Address, Code, RegionId, Register, is_among, test_size }
 import ./graph { Calculation, Graph, Snapshot }
 import ./numbers { Number }
@@ -55,7 +54,6 @@ pub fn Thread.run(edit self, code: Code, edit graph: Graph, until: Int) -> Stop 
 // The hot loop, which runs instructions whose operands are known and that go as usual. It stops at
 // any other, having counted its step. Returns why it stopped, and how many steps are left.
 fn Thread.run_known(edit self, code: Code, edit store: Store, steps: Int) -> (Exit, Int) {
-  hint.no_inline()
   instructions = code.instructions[..]
   edit registers = @registers[..]
   var at = Int(@next), base = Int(@base), steps_left = steps, exit = Exit.unusual
