@@ -2,7 +2,7 @@
 part of holes
 
 // Suspended work can be millions of cells deep, and only its last few steps are worth reading.
-const shown_depth = 8
+const shown_depth = 6
 
 // Writes a value, as in `(6 * ?3) + 1`. A hole is `?` and its piece's number, or `!` if it's
 // marked. What's nested deeply, or comes after about `width` bytes, is written as `…`.
@@ -14,9 +14,13 @@ pub fn Machine.describe(self, value: Value, width: Size = 200) -> Text {
 
 // allow(may-not-terminate): each call is one level deeper, up to shown_depth.
 fn Machine.write(self, edit out: Text, value: Value, depth: Int, width: Size) {
-  if depth > shown_depth or out.size > width { return out.add("…") }
+  if out.size > width { return out.add("…") }
+  view = @view(value)
+  if depth > shown_depth and view is :list(_, _) | :calculation(_) | :branch(_, _) {
+    return out.add("…")
+  }
 
-  match @view(value) {
+  match view {
     :number(number) => out.add_int(number)
     :boolean(boolean) => out.add("{boolean}")
     :text(text) => write_text(edit out, text, width)

@@ -13,12 +13,9 @@ import ./machine/compiler { Compiler }
 import ./machine/marks
 import ./machine/numbers
 import ./machine/operations
-import ./machine/settings
 import ./machine/program { Program }
 import ./machine/runner { Runner }
-
-pub type Split = program.Split
-pub type StepsPerTurn = settings.StepsPerTurn
+import ./machine/settings
 
 pub const max_number = numbers.max_number
 pub const max_nesting = program.max_nesting
@@ -35,6 +32,8 @@ pub type Options = settings.Options
 pub type Piece = program.Piece
 pub type Progress = runner.Progress
 pub type Refusal = program.Refusal
+pub type Split = program.Split
+pub type StepsPerTurn = settings.StepsPerTurn
 pub type Type = program.Type
 pub type Unary = program.Unary
 pub type Variable = program.Variable

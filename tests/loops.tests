@@ -59,3 +59,11 @@ test "a hole can be filled while its loop is paused" {
   m.fill(hole, m.get(i))
   expect m.run() == :finished and shown(m, a) == "500500"
 }
+
+test "a long chain of suspended work is described by its last steps" {
+  var m = Machine.new()
+  hole = m.hole()
+  a = m.line("a", :number, m.repeat(summing(edit m, m.variable("i", :number), m.number(99), hole)))
+  m.run()
+  expect shown(m, a) == "((((((… + ?) + ?) + ?) + ?) + ?) + ?) + ?".replace("?", blank(hole))
+}
