@@ -1,0 +1,52 @@
+// Sizes that the random sessions never reach.
+import holes { Loop, Machine, max_nesting }
+import ./helpers { shown }
+
+test "the deepest piece that can be built is run, and its hole can take another as deep" {
+  var m = Machine.new()
+  holes = [m.hole(), m.hole()]
+  pieces = holes.map(hole => {
+    var piece = hole
+    for _ in 1..max_nesting { piece = m.if_else(m.boolean(true), piece, m.number(0)) }
+    piece
+  })
+
+  a = m.line("a", :number, pieces[0])
+  m.run()
+  m.fill(holes[0], pieces[1])
+  m.run()
+  m.fill(holes[1], m.number(7))
+  expect m.run() == :finished and shown(m, a) == "7"
+}
+
+test "a list of many holes takes a few steps for each" {
+  var m = Machine.new()
+  holes = List.filled_by(5000, _ => m.hole())
+  so_far = m.variable("total", :number)
+  each = m.variable("x", :number)
+  body = m.binary(m.get(so_far), :add, m.get(each))
+  adding = Loop { each, over: m.list(holes), so_far, start: m.number(0), body }
+  a = m.line("a", :number, m.for_each(adding))
+  m.run()
+  for hole in reverse holes {
+    m.fill(hole, m.number(2))
+    m.run()
+  }
+
+  expect shown(m, a) == "10000" and m.steps() < 20 * holes.size
+}
+
+test "a hole can be filled with another again and again" {
+  var m = Machine.new()
+  var hole = m.hole()
+  a = m.line("a", :number, hole)
+  for _ in 0..5000 {
+    next = m.hole()
+    m.fill(hole, m.binary(m.number(1), :add, next))
+    m.run()
+    hole = next
+  }
+
+  m.fill(hole, m.number(0))
+  expect m.run() == :finished and shown(m, a) == "5000"
+}
