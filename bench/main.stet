@@ -1,5 +1,5 @@
 // Times the machine on programs that are far larger than a child's. Build it with optimization.
-import holes { Loop, Machine, Number, Piece, Variable }
+import holes { Loop, Machine, Number, Piece, Variable, max_number }
 
 const passes = 1_000_000
 
@@ -9,6 +9,8 @@ fn main() {
   many_visits()
   one_visit()
   many_lines()
+  endless_recursion()
+  endless_visits()
 }
 
 fn fibonacci() {
@@ -61,6 +63,19 @@ fn many_lines() {
   time("  resuming them", edit m, line)
 }
 
+fn endless_recursion() {
+  var m = Machine.new()
+  f = m.function([], :number)
+  m.fill(m.body(f), m.binary(m.number(1), :add, m.call(f, [])))
+  time("filling the memory with calls", edit m, m.line("a", :number, m.call(f, [])))
+}
+
+fn endless_visits() {
+  var m = Machine.new()
+  line = m.line("a", :number, sum(edit m, m.variable("i", :number), max_number, m.hole()))
+  time("filling the memory with visits", edit m, line)
+}
+
 // if i % 3 == 0 then i * 2 else i - 1
 fn term(edit m: Machine, i: Variable) -> Piece {
   is_third = m.binary(m.binary(m.get(i), :remainder, m.number(3)), :equal, m.number(0))
@@ -79,7 +94,7 @@ fn time(title: Str, edit m: Machine, line: Variable) {
   start = Clock.monotonic()
   while m.run() == :paused {}
   took = "{Clock.monotonic() - start}"
-  result = m.describe(m.result(line) else panic("it's a line"), 20)
+  result = m.describe(m.result(line) else panic("it's a line"), 50)
   Console.print(
     "{title.pad_end(34)}{took.pad_start(14)}{"{m.steps() - steps}".pad_start(11)} steps  {result}"
   )
