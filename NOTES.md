@@ -6,9 +6,10 @@
   change what fits anywhere else. Do the school's lessons need more, such as drawing or fractions?
 - Should a piece of the wrong type be run, to show its value? It isn't, since it might never end,
   and so stop unrelated results. The holes inside it aren't listed, and it's replaced as a whole.
-- What is "the result" of a program that never ends? Here, results are final only once a run has
-  finished. Until then a resumed run may show more than a fresh one, but nothing different. For
-  example, `let x = ? in 5` still shows 5 after its hole is filled with an endless loop.
+- What is "the result" of a program that never ends, or runs out of memory? Here, rule 1 is about
+  runs that finish. Until then, a resumed run and a fresh one may have got to different points. For
+  example, `let x = ? in 5` still shows 5 after its hole is filled with an endless loop. And saved
+  visits take memory, so a resumed run can run out where a fresh one wouldn't.
 
 ## Rules that must always hold
 1. Filling a hole and resuming gives me exactly what running my program from the start would: the
@@ -25,3 +26,6 @@
 - A call with too many or too few arguments is marked as a whole.
 - A function sees only its parameters. If it saw lines too, a filling could make one depend on itself.
 - A text's length counts Unicode code points, and two texts are the same only if those all are.
+- A calculation with a fault never gets a value, so a branch that needs it is never taken.
+- A piece is marked even if no run reaches it. If one side of a branch doesn't fit, only that side is.
+- Everything is worked out in order from left to right, even a variable that's never used.

@@ -1,3 +1,95 @@
 # holes
 
-A bytecode machine that runs unfinished programs around their holes. SPEC.md describes it.
+A bytecode machine that runs children's unfinished programs. An editor builds a program by calls,
+with holes where pieces are missing or don't fit. The machine works out all that it can, keeps the
+rest as small suspended expressions, and saves the variables that each visit to a hole could see.
+Filling a hole resumes only the work that waited for it.
+
+Add it to a Stet project with `stet add PATH school/holes`.
+
+```stet
+import school/holes { Machine }
+
+fn main() {
+  var m = Machine.new()
+
+  // area = let width = 2 * 3 in width * ___
+  width = m.variable("width", :number)
+  blank = m.hole()
+  six = m.binary(m.number(2), :multiply, m.number(3))
+  area = m.line("area", :number, m.let(width, six, m.binary(m.get(width), :multiply, blank)))
+
+  while m.run() == :paused {}  // An editor would redraw here, and may stop or edit.
+  result = m.result(area) else panic("area is a line")
+  Console.print(m.describe(result))  // 6 * ?0
+
+  for visit in m.visits(blank) {
+    for seen in m.variables_at(visit) {
+      Console.print("{seen.name} = {m.describe(seen.value)}")  // width = 6
+    }
+  }
+
+  m.fill(blank, m.get(width))
+  while m.run() == :paused {}
+  Console.print(m.describe(result))  // 36
+}
+```
+
+[demo/main.stet](demo/main.stet) is a longer session, with a loop, a branch and a marked hole. Build
+it with `stet build demo/main.stet -o tmp/demo`.
+
+## The language
+
+A program is a list of named lines, each of which sees the lines above it, and functions that any
+piece can call. A type is `:number`, `:boolean`, `:text` or `:list(T)`. Numbers are whole and have up
+to 18 digits, and division rounds down. [building.stet](building.stet) explains each piece.
+
+| To | Call |
+|-|-|
+| Make a simple piece | `hole`, `number`, `boolean`, `text`, `list`, `get` |
+| Calculate | `prepend`; `unary` with `:negate`, `:is_not`, `:length` or `:as_text`; `binary` with `:add`, `:subtract`, `:multiply`, `:divide`, `:remainder`, `:less`, `:at_most`, `:equal`, `:not_equal`, `:at_least`, `:greater`, `:join` or `:same_text` |
+| Choose and loop | `if_else`, `both`, `either`, `split`, `repeat`, `for_each` |
+| Name things | `variable`, `let`, `function` (then fill its `body`), `call`, `line` |
+| Run and edit | `run`, `fill`, `steps` |
+| Read results | `result`, then `view` for one layer as data, or `describe` for text; `faults` |
+| Read holes | `holes`, `visits`, `variables_at` |
+
+- **A child's mistake is never refused.** A piece that doesn't fit becomes a marked hole, which is
+  visited and filled like any other. A calculation such as `1 / 0` stays as it is, and `faults` says
+  why. Only the editor's mistakes fail, such as using one piece twice, or building one that's nested
+  more than 1,000 deep.
+- **`run` takes a number of steps,** and returns `:finished`, `:paused` or `:out_of_memory`. Lines
+  take turns, so an endless loop holds up only its own line and those that need it.
+- **Memory isn't freed until the machine is.** `Options` sets the limit, which is about 256 MiB, or
+  two million visits to a hole in a loop. A recursion that reaches it stops only its own line and
+  those that need it. If values and visits reach it, the whole machine stops.
+- **To undo a filling,** keep a `copy` of the machine from before it. For any other edit, build a new
+  machine.
+
+## Speed
+
+[bench/main.stet](bench/main.stet) gave about these times on one core of a shared x86-64 machine.
+
+| Program | First run | After filling its hole |
+|-|-:|-:|
+| Fibonacci of 35, by recursion | 240 ms | |
+| A loop of 20 million passes, with a hole beside it | 230 ms | 0.002 ms |
+| A loop that visits a hole a million times | 100 ms | 60 ms |
+| 100,000 lines that all need one hole | 16 ms | 1.2 ms |
+
+## What's proved, and what's tested
+
+Proved:
+- The functions that add, subtract and multiply give the exact answer, or none just when it has more
+  than 18 digits. Division and remainder are exact, and have no answer only for 0. That each operator
+  uses the right one is only tested.
+- The encoding of a suspended value is never that of a number.
+- If `line` or `fill` is refused, the machine is unchanged.
+
+Only tested:
+- Resuming gives what a run from the start gives, no branch is guessed, the right pieces are marked,
+  and visits show the right variables in the right order. Random editing sessions, with pauses, are
+  compared with a fresh machine and with a plain interpreter ([tests/model.tests](tests/model.tests)).
+- That a filling repeats no work, and the limits on steps and memory, have example tests.
+
+The compiler and the interpreter aren't proved not to panic. Their indexes are checked as they run.
