@@ -4,6 +4,8 @@ part of holes
 // Suspended work can be millions of cells deep, and only its last few steps are worth reading.
 const shown_depth = 6
 
+const escaped = ascii_set("\\\"\n")
+
 // Writes a value, as in `(6 * ?3) + 1`. A hole is `?` and its piece's number, or `!` if it's
 // marked. What's nested deeply, or comes after about `width` bytes, is written as `…`.
 pub fn Machine.describe(self, value: Value, width: Size = 200) -> Text {
@@ -15,6 +17,9 @@ pub fn Machine.describe(self, value: Value, width: Size = 200) -> Text {
 // allow(may-not-terminate): each call is one level deeper, up to shown_depth.
 fn Machine.write(self, edit out: Text, value: Value, depth: Int, width: Size) {
   if out.size > width { return out.add("…") }
+  word = @runner.graph.follow(value.word)
+  if value.type is :text and cell_of(word) is none { return @write_text(edit out, word, width) }
+
   view = @view(value)
   if depth > shown_depth and view is :list(_, _) | :calculation(_) | :branch(_, _) {
     return out.add("…")
@@ -23,7 +28,7 @@ fn Machine.write(self, edit out: Text, value: Value, depth: Int, width: Size) {
   match view {
     :number(number) => out.add_int(number)
     :boolean(boolean) => out.add("{boolean}")
-    :text(text) => write_text(edit out, text, width)
+    :text(_) => panic("a text has been written already")
     :empty_list => out.add("[]")
     :list(first, rest) => @write_list(edit out, first, rest, depth, width)
     :hole(visit) => {
@@ -97,8 +102,21 @@ fn Machine.write_list(
   }
 }
 
-fn write_text(edit out: Text, text: Str, width: Size) {
-  start = text.first_bytes(width - out.size)
-  escaped = start.replace("\\", "\\\\").replace("\"", "\\\"").replace("\n", "\\n")
-  out.add("\"{escaped}{if start.size < text.size { "…" } else { "" }}\"")
+fn Machine.write_text(self, edit out: Text, text: Word, width: Size) {
+  room = width - out.size
+  out.push('"')
+  is_whole = @runner.graph.store.read_start(text, room, letters => write_escaped(edit out, letters))
+  out.add(if is_whole { "\"" } else { "…\"" })
+}
+
+fn write_escaped(edit out: Text, letters: Str) {
+  var rest = letters
+  while rest.find_in(escaped) is some(at) {
+    out.add(rest[..at])
+    out.push('\\')
+    out.add(if rest[at] == '\n' { "n" } else { rest[at..at + 1] })
+    rest = rest[at + 1..]
+  }
+
+  out.add(rest)
 }

@@ -30,7 +30,7 @@ pub fn apply(
     :unary(:negate) => :value(-left)
     :unary(:is_not) => :value(1 - left)
     :unary(:length) => :value(store.length(left))
-    :unary(:as_text) => :value(store.add_text("{left}"))
+    :unary(:as_text) => :value(store.add_digits(left))
     :binary(:join) if store.length(left) + store.length(right) > max_text_length =>
       :fault(:text_too_long)
     :binary(:join) => :value(store.join(left, right))

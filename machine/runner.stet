@@ -29,7 +29,7 @@ pub fn Runner.new(options: Options) -> Runner {
   Runner { graph: Graph.new(options.max_text_length), options, turn_ends: options.steps_per_turn }
 }
 
-pub fn Runner.add_text(edit self, take text: Text) -> Word { @graph.store.add_text(text) }
+pub fn Runner.add_text(edit self, text: Str) -> Word { @graph.store.add_text(text) }
 
 pub fn Runner.add_line(edit self, region: RegionId) { @graph.add_line(region) }
 

@@ -2,43 +2,77 @@
 // freed, since any saved variable may refer to it.
 import ./words { Word }
 
+// Above this a list is one of the small pairs, and below it one of the large ones.
 pub const empty_list: Word = 0
+
+// This many bytes at the start of a text can be read without going through all its joins.
+const opening_size = 256
 
 // Either half may be pending, so a list can be used before all of it is known.
 pub data Pair { first: Word, rest: Word }
 
+data SmallPair { first: i32, rest: i32 }
+
 // Joining two texts copies neither, so a loop that builds one takes memory only for its passes.
 // Neither half is empty, so a text has fewer joins than characters.
-type Rope = letters(Text) | joined(Word, Word)
-type StoredText { length: Int, rope: Rope }
+type Rope =
+  | letters(Size, Size)  // Where they start and end.
+  | joined(u32, u32)
 
-pub type Store { pairs: List<Pair> = [], texts: List<StoredText> = [] }
+// `opening` is a text with the same first `opening_size` bytes, and may be this one.
+type StoredText { length: Int, opening: u32, rope: Rope }
+
+pub type Store {
+  small_pairs: List<SmallPair> = [],
+  large_pairs: List<Pair> = [],
+  texts: List<StoredText> = [],
+  letters: Text = "",
+}
 
 pub fn Store.new() -> Store { Store {} }
 
 // An estimate, which allows for the digits of a number but not for a long text in the program.
-pub fn Store.bytes(self) -> Int { 16 * @pairs.size + 64 * @texts.size }
-
-pub fn Store.pair(self, list: Word) -> Pair? {
-  if list == empty_list { none } else { @pairs[list - 1] }
+pub fn Store.bytes(self) -> Int {
+  16 * (@small_pairs.size + @large_pairs.size) + 64 * @texts.size
 }
 
-pub fn Store.prepend(edit self, first: Word, rest: Word) -> Word {
-  @pairs.push(Pair { first, rest })
-  @pairs.size
+pub inline fn Store.pair(self, list: Word) -> Pair? {
+  if list > empty_list {
+    small = @small_pairs[list - 1]
+    return Pair { first: small.first, rest: small.rest }
+  }
+
+  if list == empty_list { none } else { @large_pairs[-1 - list] }
+}
+
+pub inline fn Store.prepend(edit self, first: Word, rest: Word) -> Word {
+  if i32.of(first) is some(small_first) and i32.of(rest) is some(small_rest) {
+    @small_pairs.push(SmallPair { first: small_first, rest: small_rest })
+    return @small_pairs.size
+  }
+
+  @large_pairs.push(Pair { first, rest })
+  -@large_pairs.size
 }
 
 // Adds an item after the last pair of a list that's still being made, which nothing else can see
 // yet. Returns the new last pair.
 pub fn Store.append(edit self, last: Word, item: Word) -> Word {
-  added = @prepend(item, empty_list)
-  if last != empty_list { @pairs[last - 1].rest = added }
-  added
+  @large_pairs.push(Pair { first: item, rest: empty_list })
+  if last != empty_list { @large_pairs[-1 - last].rest = -@large_pairs.size }
+  -@large_pairs.size
 }
 
-pub fn Store.add_text(edit self, take text: Text) -> Word {
-  @texts.push(StoredText { length: text.char_count(), rope: :letters(text) })
-  @texts.size - 1
+pub fn Store.add_text(edit self, text: Str) -> Word {
+  start = @letters.size
+  @letters.add(text)
+  @add_rope(text.char_count(), :letters(start, @letters.size))
+}
+
+pub fn Store.add_digits(edit self, number: Int) -> Word {
+  start = @letters.size
+  @letters.add_int(number)
+  @add_rope(@letters.size - start, :letters(start, @letters.size))
 }
 
 // In characters.
@@ -47,18 +81,51 @@ pub fn Store.length(self, text: Word) -> Int { @texts[text].length }
 pub fn Store.join(edit self, left: Word, right: Word) -> Word {
   if @length(left) == 0 { return right }
   if @length(right) == 0 { return left }
-  @texts.push(StoredText { length: @length(left) + @length(right), rope: :joined(left, right) })
-  @texts.size - 1
+  joined = @add_rope(@length(left) + @length(right), :joined(u32(left), u32(right)))
+  if @length(left) >= opening_size { @texts[joined].opening = @texts[left].opening }
+  joined
 }
 
 pub fn Store.text(self, text: Word) -> Text {
-  var out = "", left_to_write: List<Word> = [text]
-  while left_to_write.pop() is some(next) {
-    match @texts[next].rope {
-      :letters(letters) => out.add(letters)
-      :joined(left, right) => left_to_write.extend([right, left])
-    }
-  }
+  var out = ""
+  @read(text, letters => {
+    out.add(letters)
+    true
+  })
 
   out
+}
+
+// Passes on as many whole characters from the start of a text as fit in `size` bytes, some at a
+// time. Returns whether that was all of it.
+pub fn Store.read_start(self, text: Word, size: Size, use: fn(Str)) -> Bool {
+  var room = size
+  @read(if size < opening_size { @texts[text].opening } else { text }, letters => {
+    fitting = letters.first_bytes(room)
+    use(fitting)
+    room -= fitting.size
+    fitting.size == letters.size
+  })
+}
+
+// Passes on each run of a text's letters, and returns false as soon as `wants_more` does.
+fn Store.read(self, text: Word, wants_more: fn(Str) -> Bool) -> ignorable Bool {
+  var next = u32(text), later = List<u32>()
+  loop {
+    match @texts[next].rope {
+      :letters(start, end) => {
+        if not wants_more(@letters[start..end]) { return false }
+        next = later.pop() else return true
+      }
+      :joined(left, right) => {
+        later.push(right)
+        next = left
+      }
+    }
+  }
+}
+
+fn Store.add_rope(edit self, length: Int, rope: Rope) -> Word {
+  @texts.push(StoredText { length, opening: u32(@texts.size), rope })
+  @texts.size - 1
 }

@@ -1,0 +1,27 @@
+import random
+
+test "a pair of any size is read back as it was made" (halves: List<(Int, Int)>) {
+  var store = Store.new()
+  lists = halves.map(((first, rest)) => store.prepend(first, rest))
+  for index, (first, rest) in halves { expect store.pair(lists[index]) == Pair { first, rest } }
+}
+
+test "the start of a text is the same however it was joined" (seed: Int) {
+  var store = Store.new(), rng = random.new(seed)
+  var texts: List<Text> = ["", "a", "é€", "b".repeat(opening_size - 1), "c".repeat(opening_size)]
+  var words = texts.map(text => store.add_text(text))
+  for _ in 0..12 {
+    (left, right) = (rng.below(texts.size), rng.below(texts.size))
+    texts.push(texts[left] + texts[right])
+    words.push(store.join(words[left], words[right]))
+  }
+
+  for index, text in texts {
+    expect store.text(words[index]) == text
+    for size in [0, 3, opening_size - 1, opening_size, opening_size + 1, text.size] {
+      var start = ""
+      is_whole = store.read_start(words[index], size, letters => start.add(letters))
+      expect start == text.first_bytes(size) and is_whole == (text.size <= size)
+    }
+  }
+}
