@@ -6,6 +6,10 @@ must not panic
 
 pub type Word = Int
 
+// The lowest few words aren't values, but notes that say why there's none. This is the first.
+pub const unset: Word = -(1 << 62)
+pub const note_count = 8
+
 // A cell holds a piece of work, and later the value that it came to.
 pub type CellId = distinct u32
 

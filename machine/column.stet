@@ -1,0 +1,161 @@
+// A list of words that takes only the room that its words need. The values that a loop saves mostly
+// stay the same or go up in equal steps, and then they take none.
+import ./words { Word, note_count, unset }
+
+// In a narrow column, the lowest codes are the notes, and the other negative ones are the window.
+const lowest_code = -(1 << 31)
+const lowest_in_window = lowest_code + note_count
+
+// A column is scattered once it would have more than this many positions for each write.
+const max_spread = 16
+
+// A loop's first value is often unlike the rest, so it needn't be in step.
+data Steps { first: Word = unset, last: Word = unset, step: Int = 0 }
+
+// Holds small numbers, notes, and a window of other words that ends at `window_end`. That's enough
+// for the cells of one node, or for negative numbers.
+data Narrow { codes: List<i32> = [], window_end: Word = unset }
+
+type Layout = steps(Steps) | narrow(Narrow) | wide(List<Word>) | scattered(Box<Map<u32, Word>>)
+
+pub type Column { pub readonly size: u32 = 0, writes: u32 = 0, layout: Layout = :steps(Steps {}) }
+
+pub fn Column.new() -> Column { Column {} }
+
+// A position that was never set has `unset`.
+pub inline fn Column.get(self, at: u32) -> Word {
+  if at >= @size { return unset }
+  if @layout is :narrow(narrow) { return narrow.decode(narrow.codes[at]) }
+  if @layout is :steps(steps) {
+    return if at == 0 { steps.first } else { steps.last - steps.step * (@size - 1 - at) }
+  }
+
+  @get_large(at)
+}
+
+pub inline fn Column.push(edit self, word: Word) { @set(@size, word) }
+
+pub inline fn Column.set(edit self, at: u32, word: Word) {
+  @writes += 1
+  if edit @layout is :narrow(narrow) {
+    if at <= @size and narrow.encode(word) is some(code) {
+      if at < @size {
+        narrow.codes[at] = code
+      } else {
+        narrow.codes.push(code)
+        @size += 1
+      }
+
+      return
+    }
+  } else if edit @layout is :steps(steps) {
+    if at == @size and at > 2 and word - steps.last == steps.step {
+      steps.last = word
+      @size += 1
+      return
+    }
+  }
+
+  @set_slowly(at, word)
+}
+
+// If each word is one more than the one before, this is the first. It may miss a column that was
+// written out of order.
+pub fn Column.counts_from(self) -> Word? {
+  :steps(steps) = @layout else return none
+  is_counting = steps.last - steps.first == Int(@size) - 1 and (@size <= 2 or steps.step == 1)
+  if is_counting { steps.first } else { none }
+}
+
+// Makes something of each word, in a column whose words are all from 0 to 2^31.
+pub inline fn Column.map_small<T>(self, make: fn(u32) -> T) -> List<T> {
+  if @layout is :narrow(narrow) { return narrow.codes.map(code => make(u32(code))) }
+  if @counts_from() is some(first) { return List.filled_by(@size, at => make(u32(first + at))) }
+  List.filled_by(@size, at => make(u32(@get(u32(at)))))
+}
+
+fn Column.get_large(self, at: u32) -> Word {
+  match @layout {
+    :wide(all) => all[at]
+    :scattered(map) => map.value.get(at) else unset
+    :steps(_) | :narrow(_) => panic("get reads these itself")
+  }
+}
+
+fn Column.set_slowly(edit self, at: u32, word: Word) {
+  size = max(@size, at + 1)
+  room = max_spread * (Int(@writes) + 4)
+  if @layout is :scattered(_) {
+    if 2 * Int(size) <= room { @make_dense() }
+  } else if size > room {
+    @scatter()
+  }
+
+  if edit @layout is :steps(steps) {
+    if at == @size and at <= 2 {
+      steps = Steps {
+        first: if at == 0 { word } else { steps.first },
+        last: word,
+        step: word - steps.last,
+      }
+    } else if at == 0 {
+      steps.first = word
+      if size == 1 { steps.last = word }
+    } else {
+      @make_dense()
+    }
+  }
+
+  @layout.put(at, word)
+  @size = size
+}
+
+fn Column.make_dense(edit self) {
+  var dense: Layout = :narrow(Narrow { codes: List.filled(@size, i32(lowest_code)) })
+  for at in 0..@size { dense.put(at, @get(at)) }
+  @layout = dense
+}
+
+fn Column.scatter(edit self) {
+  var map = Map<u32, Word>()
+  for at in 0..@size {
+    if @get(at) != unset { map[at] = @get(at) }
+  }
+
+  @layout = :scattered(Box.of(map))
+}
+
+// Stores a word in any layout but `steps`.
+inline fn Layout.put(edit self, at: u32, word: Word) {
+  if edit self is :narrow(narrow) {
+    if narrow.window_end == unset and narrow.encode(word) is none {
+      narrow.window_end = word + (1 << 30)
+    }
+
+    if narrow.encode(word) is some(code) {
+      narrow.codes.grow_to(Int(at) + 1, i32(lowest_code))
+      narrow.codes[at] = code
+      return
+    }
+
+    self = :wide(narrow.codes.map(code => narrow.decode(code)))
+  }
+
+  if edit self is :wide(all) {
+    all.grow_to(Int(at) + 1, unset)
+    all[at] = word
+  } else if edit self is :scattered(map) {
+    map.value[at] = word
+  }
+}
+
+inline fn Narrow.encode(self, word: Word) -> i32? {
+  if 0 <= word < 1 << 31 { return i32(word) }
+  if word < unset + note_count { return i32(word - unset + lowest_code) }
+  if lowest_in_window <= word - @window_end < 0 { i32(word - @window_end) } else { none }
+}
+
+inline fn Narrow.decode(self, code: i32) -> Word {
+  if code >= 0 { return code }
+  if code < lowest_in_window { unset + (Int(code) - lowest_code) } else { @window_end + code }
+}
