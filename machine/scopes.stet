@@ -6,7 +6,7 @@ type LocalId = index of Scopes.locals
 type Local { variable: Variable, register: Register, outer: LocalId? }
 
 // A scope never changes, so a hole can keep its own for when it's filled.
-pub type Scope { innermost: LocalId?, line_count: Size }
+pub type Scope { innermost: LocalId?, line_count: u32, pub readonly slots: u32 = 0 }
 
 Scope is Equal
 
@@ -28,15 +28,15 @@ pub fn Scopes.line_of(self, variable: Variable) -> LineNumber? { try @lines.get(
 pub fn Scopes.add_line(edit self, variable: Variable) -> Scope {
   require not @lines.has(variable)
 
-  line_count = @lines.size
-  @lines[variable] = u32(line_count)
+  line_count = u32(@lines.size)
+  @lines[variable] = line_count
   @line_variables.push(variable)
   Scope { innermost: none, line_count }
 }
 
 pub fn Scopes.bind(edit self, scope: Scope, variable: Variable, register: Register) -> Scope {
   @locals.push(Local { variable, register, outer: scope.innermost })
-  Scope { ..scope, innermost: LocalId(@locals.size - 1) }
+  Scope { ..scope, innermost: LocalId(@locals.size - 1), slots: scope.slots + 1 }
 }
 
 pub fn Scopes.find(self, scope: Scope, variable: Variable) -> Location? {

@@ -10,6 +10,10 @@ pub type Word = Int
 pub const unset: Word = -(1 << 62)
 pub const note_count = 8
 
+// The lines of a program are numbered from 0, and so are the nodes of its tree.
+pub type LineNumber = u32
+pub type NodeId = u32
+
 // A cell holds a piece of work, and later the value that it came to.
 pub type CellId = distinct u32
 
