@@ -29,3 +29,26 @@ pub fn cell_of(word: Word) -> CellId? {
   if word >= -max_number { return none }
   CellId.of(-max_number - 1 - word)
 }
+
+// MemoryLimit keeps a node's rows below this.
+const row_limit = 1 << 29
+const lowest_pending = unset + note_count
+
+pub type RowNumber = u32 where it < row_limit
+
+// One time that a run reached a node and couldn't finish it, and later the value that it came to.
+pub data Cell { node: NodeId, row: RowNumber }
+
+pub fn pending_on(cell: Cell) -> Word {
+  tested claim cell_in(result) == cell
+
+  lowest_pending + Int(cell.node) * row_limit + Int(cell.row)
+}
+
+pub fn cell_in(word: Word) -> Cell? {
+  tested claim if Number.of(word) is not none { result is none }
+
+  if not lowest_pending <= word < lowest_pending + (1 << 32) * row_limit { return none }
+  position = word - lowest_pending
+  Cell { node: u32(position / row_limit), row: RowNumber(position % row_limit) }
+}

@@ -1,0 +1,182 @@
+// What was saved each time that a run set some work aside.
+//
+// The interpreter saves one row for a whole unfinished expression, in a table that belongs to the
+// expression's top node. Every node under that one, including those that fillings add later, shares
+// the row and knows it by the same number. So a filling copies no variables. A node numbers its own
+// rows after those that it inherits.
+import ./column { Column }
+import ./tree { Tree }
+import ./words { Cell, LineNumber, NodeId, RowNumber, Word, cell_in, pending_on, unset }
+
+type TableId = u32
+
+// Every chain of tables ends with this one, which stays empty.
+const no_table: TableId = 0
+const no_number: u32 = u32.max_value()
+
+const stamps_per_line = 1 << 30
+
+type Table {
+  owner: NodeId,
+  // The number of the first row. Lower numbers are in `outer`, which has stopped growing.
+  first: u32,
+  outer: TableId,
+  // The rows with lower numbers than this are in the order of a run from the start.
+  ordered_end: u32,
+  saved: List<Column>,
+  // The cell whose code was running. A line's first row has none.
+  origins: Column = Column.new(),
+  // The row's line, and then how many rows were saved before it.
+  stamps: Column = Column.new(),
+}
+
+type Numbering {
+  // The nearest table of rows that were saved on reaching this node, or one around it.
+  reached: TableId = no_table,
+  own_from: u32 = no_number,
+  // The rows that were saved when its code had the operands, but one was pending.
+  stalled: TableId = no_table,
+  stalled_from: u32 = no_number,
+}
+
+// What's running as a row is saved.
+pub data Origin { word: Word, line: LineNumber }
+
+pub type Rows { tables: List<Table>, nodes: List<Numbering> = [], count: Int = 0 }
+
+pub fn Rows.new() -> Rows {
+  empty = Table { owner: no_number, first: 0, outer: no_table, ordered_end: 0, saved: [] }
+  Rows { tables: [empty] }
+}
+
+pub fn Rows.make_room(edit self, tree: Tree) { @nodes.grow_to(tree.size(), Numbering {}) }
+
+// Whether the cell is a part of its parent's cell of the same number.
+pub inline fn Rows.is_inherited(self, cell: Cell) -> Bool { cell.row < @nodes[cell.node].own_from }
+
+pub fn Rows.has_own(self, node: NodeId) -> Bool { @nodes[node].own_from != no_number }
+
+pub inline fn Rows.is_stalled(self, cell: Cell) -> Bool {
+  cell.row >= @nodes[cell.node].stalled_from
+}
+
+// A row has a word for each variable in scope. A stalled one has its operands after those, or
+// alone if it's a calculation's.
+pub inline fn Rows.saved(self, cell: Cell, index: u32) -> Word {
+  table = @table_of(cell)
+  table.saved[index].get(cell.row - table.first)
+}
+
+pub fn Rows.line_of(self, cell: Cell) -> LineNumber { u32(@stamp(cell) / stamps_per_line) }
+
+// Saves a row at a node, and returns the node's cell for it.
+pub inline fn Rows.add(
+  edit self,
+  tree: Tree,
+  node: NodeId,
+  is_stalled: Bool,
+  origin: Origin,
+  saved: [Word],
+) -> Cell {
+  var id = if is_stalled { @nodes[node].stalled } else { @nodes[node].reached }
+  if @tables[id].owner != node { id = @add_table(tree, node, is_stalled, saved.size) }
+
+  row = @tables[id].end()
+  if @tables[id].ordered_end == row and @follows_last(tree, @tables[id], origin.word) {
+    @tables[id].ordered_end += 1
+  }
+
+  edit table = @tables[id]
+  for index, word in saved { table.saved[index].push(word) }
+  table.origins.push(origin.word)
+  table.stamps.push(Int(origin.line) * stamps_per_line + @count)
+  @count += 1
+  Cell { node, row: RowNumber(row) }
+}
+
+// Lets the nodes under this one read its rows. That stops at any part that only code can reach.
+pub fn Rows.share(edit self, tree: Tree, node: NodeId) {
+  reached = @nodes[node].reached
+  var left: List<NodeId> = [node]
+  while left.pop() is some(next) {
+    @nodes[next].reached = reached
+    content = tree.node(next).content
+    count = if content.kind is :branch { content.part_count } else { content.operand_count() }
+    for index in 0..count { left.push(content.first_part + index) }
+  }
+}
+
+// Whether these rows of a node, and all between them, are known to be in order.
+pub inline fn Rows.is_in_order(self, node: NodeId, low: RowNumber, high: RowNumber) -> Bool {
+  table = @table_of(Cell { node, row: high })
+  table.first <= low <= high < table.ordered_end
+}
+
+// Whether a run from the start would finish with `a` before `b`. The rows of one origin are saved
+// in that order, and are newer than its own, so this climbs until the two have the same origin.
+pub fn Rows.comes_first(self, tree: Tree, a: Cell, b: Cell) -> Bool {
+  var left = a, right = b
+  loop {
+    (left_id, right_id) = (@table_id(left), @table_id(right))
+    if left_id == right_id {
+      if left == right { return left != a }
+      if left.row == right.row { return tree.comes_first(left.node, right.node) }
+      if max(left.row, right.row) < @tables[left_id].ordered_end { return left.row < right.row }
+    }
+
+    left_origin = @tables[left_id].origin(left)
+    right_origin = @tables[right_id].origin(right)
+    if left_origin == right_origin { return @stamp(left) < @stamp(right) }
+
+    match (cell_in(left_origin), cell_in(right_origin)) {
+      (some(outer), none) => left = outer
+      (some(outer), some(other)) if @stamp(outer) > @stamp(other) => left = outer
+      (_, other) => right = other else panic("the origins differ")
+    }
+  }
+}
+
+inline fn Rows.follows_last(self, tree: Tree, table: Table, origin: Word) -> Bool {
+  if table.origins.size == 0 { return true }
+  last = table.origins.get(table.origins.size - 1)
+  last == origin
+    or (cell_in(last) is some(a) and cell_in(origin) is some(b) and @comes_first(tree, a, b))
+}
+
+fn Rows.add_table(edit self, tree: Tree, node: NodeId, is_stalled: Bool, width: Size) -> TableId {
+  id = u32(@tables.size)
+  edit numbering = @nodes[node]
+  outer = numbering.reached
+  first = @tables[outer].end()
+  saved = List.filled(width, Column.new())
+  @tables.push(Table { owner: node, first, outer, ordered_end: first, saved })
+
+  numbering.own_from = min(numbering.own_from, first)
+  if is_stalled {
+    (numbering.stalled, numbering.stalled_from) = (id, first)
+  } else {
+    numbering.reached = id
+    @share(tree, node)
+  }
+
+  id
+}
+
+inline fn Rows.stamp(self, cell: Cell) -> Int {
+  table = @table_of(cell)
+  table.stamps.get(cell.row - table.first)
+}
+
+inline fn Rows.table_of(self, cell: Cell) -> read Table { @tables[@table_id(cell)] }
+
+inline fn Rows.table_id(self, cell: Cell) -> TableId {
+  numbering = @nodes[cell.node]
+  if cell.row >= numbering.stalled_from { return numbering.stalled }
+  var id = numbering.reached
+  while cell.row < @tables[id].first { id = @tables[id].outer }
+  id
+}
+
+fn Table.end(self) -> u32 { @first + @stamps.size }
+
+inline fn Table.origin(self, cell: Cell) -> Word { @origins.get(cell.row - @first) }
