@@ -87,7 +87,8 @@ pub fn Machine.for_each(edit self, cycle: Loop) -> Piece fails Refusal {
 pub fn Machine.function(edit self, parameters: [Variable], take result: Type) -> Function
     fails Refusal {
   function = @program.add_function(parameters, result)
-  @compiler.add_function(@program, function)
+  @checker.add_function(@program, edit @tree, function)
+  @make_room()
   function
 }
 

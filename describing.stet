@@ -17,7 +17,7 @@ pub fn Machine.describe(self, value: Value, width: Size = 200) -> Text {
 // allow(may-not-terminate): each call is one level deeper, up to shown_depth.
 fn Machine.write(self, edit out: Text, value: Value, depth: Int, width: Size) {
   if out.size > width { return out.add("…") }
-  word = @runner.graph.follow(value.word)
+  word = @runner.graph.shown(@tree, value.word)
   if value.type is :text and cell_of(word) is none { return @write_text(edit out, word, width) }
 
   view = @view(value)
@@ -32,7 +32,7 @@ fn Machine.write(self, edit out: Text, value: Value, depth: Int, width: Size) {
     :empty_list => out.add("[]")
     :list(first, rest) => @write_list(edit out, first, rest, depth, width)
     :hole(visit) => {
-      is_marked = @open_hole(visit.hole).mark is not none
+      is_marked = @checker.blank(visit.hole).mark is not none
       out.add("{if is_marked { "!" } else { "?" }}{Int(visit.hole)}")
     }
     :calculation(calculation) => match calculation.operator {

@@ -9,13 +9,14 @@ pub module
 
 part building, describing, values, visits
 
-import ./machine/compiler { Compiler }
+import ./machine/checker { Checker }
 import ./machine/marks
 import ./machine/numbers
 import ./machine/operations
 import ./machine/program { Program }
 import ./machine/runner { Runner }
 import ./machine/settings
+import ./machine/tree { Tree }
 
 pub const max_number = numbers.max_number
 pub const max_nesting = program.max_nesting
@@ -44,10 +45,15 @@ pub data Hole { piece: Piece, expected: Type, mark: Mark? }
 
 // A program, and all that has been worked out about it so far. Use a handle, such as a Piece, only
 // with the machine that made it, or with a later copy of that machine.
-pub type Machine { program: Program, compiler: Compiler, runner: Runner }
+pub type Machine { program: Program, checker: Checker, tree: Tree, runner: Runner }
 
 pub fn Machine.new(options: Options = Options {}) -> Machine {
-  Machine { program: Program.new(), compiler: Compiler.new(), runner: Runner.new(options) }
+  Machine {
+    program: Program.new(),
+    checker: Checker.new(),
+    tree: Tree.new(),
+    runner: Runner.new(options),
+  }
 }
 
 // Adds a line to the end of the program, and returns the variable that the lines below know it by.
@@ -56,7 +62,9 @@ pub fn Machine.line(edit self, name: Str, take type: Type, piece: Piece) -> Vari
 
   @program.use(piece)
   variable = @program.declare(name, type)
-  @runner.add_line(@compiler.add_line(@program, variable, piece))
+  root = @checker.add_line(@program, edit @tree, variable, piece)
+  @make_room()
+  @runner.add_line(@tree, root)
   variable
 }
 
@@ -65,16 +73,17 @@ pub fn Machine.line(edit self, name: Str, take type: Type, piece: Piece) -> Vari
 pub fn Machine.fill(edit self, hole: Piece, piece: Piece) fails Refusal {
   claim if fails { identical(self, old self) }
 
-  if not @compiler.holes.has(hole) { fail :not_a_hole(hole) }
+  id = @checker.open.get(hole) else fail :not_a_hole(hole)
   @program.use(piece)
-  @compiler.fill(@program, hole, piece)
-  @runner.release(hole)
+  content = @checker.fill(@program, edit @tree, id, piece)
+  @make_room()
+  @runner.fill(id, @checker.blanks[id].node, content)
 }
 
 // Works out all that it can in about this many steps, so a program that never ends can't hang the
 // editor. The program can be read and edited between runs, whether or not they've finished.
 pub fn Machine.run(edit self, steps: Size = 10_000_000) -> ignorable Progress {
-  @runner.run(@compiler.code, steps)
+  @runner.run(edit @tree, steps)
 }
 
 // The steps that all runs have taken so far. A step is about one instruction.
@@ -82,10 +91,17 @@ pub fn Machine.steps(self) -> Int { @runner.graph.steps }
 
 // The program's holes, whether or not they've been visited, in the order that they were built.
 pub fn Machine.holes(self) -> List<Hole> {
-  var holes = @compiler.holes.map((piece, hole) => {
-    Hole { piece, expected: hole.place.expected, mark: hole.mark }
+  var holes = @checker.open.map((piece, id) => {
+    blank = @checker.blanks[id]
+    Hole { piece, expected: blank.expected, mark: blank.mark }
   })
 
   holes.sort_by(hole => Int(hole.piece))
   holes
+}
+
+// Tells the runner of the nodes and holes that the checker has just added.
+fn Machine.make_room(edit self) {
+  new_holes = @checker.blanks[@runner.graph.visits.hole_count()..].map(blank => blank.node)
+  @runner.make_room(@tree, new_holes)
 }

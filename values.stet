@@ -1,8 +1,8 @@
 // Reading the values of a run, which may be unfinished.
 part of holes
 
-import ./machine/graph { Snapshot }
-import ./machine/words { CellId, Word, cell_of }
+import ./machine/graph
+import ./machine/words { Cell, Word, cell_of }
 
 // Refers to a value in a machine. It stays good as holes are filled, and then shows more.
 pub type Value { word: Word, pub readonly type: Type }
@@ -28,30 +28,41 @@ pub data Calculation { piece: Piece, operator: Operator, operands: List<Value>, 
 
 // The value of a line. Returns none for a variable that isn't a line's.
 pub fn Machine.result(self, line: Variable) -> Value? {
-  word = @runner.graph.line_value(try @compiler.scopes.line_of(line))
+  word = @runner.graph.line_value(try @checker.scopes.line_of(line))
   Value { word, type: @program.declaration(line).type }
 }
 
 pub fn Machine.view(self, value: Value) -> View {
-  word = @runner.graph.follow(value.word)
+  word = @runner.graph.shown(@tree, value.word)
   cell = cell_of(word) else return @view_known(word, value.type)
-  match @runner.graph.work(cell) {
-    :waiting(calculation) => :calculation(view_calculation(calculation, none))
-    :stuck(calculation, fault) => :calculation(view_calculation(calculation, fault))
-    :suspended(snapshot) => @view_suspended(cell, snapshot)
-    :ready(_) => :running
+  piece = @tree.node(cell.node).content.piece
+  match @work(cell) {
+    :visit(_) => :hole(Visit { hole: piece, row: cell.row })
+    :waiting(operator) => :calculation(@view_calculation(cell, operator, false))
+    :stuck(operator) => :calculation(@view_calculation(cell, operator, true))
+    :branch => :branch(piece, Value { word: @operand(cell, 0), type: @program.subject_type(piece) })
+    :running => :running
     :abandoned => :abandoned
-    :done(_) => panic("follow goes past each cell that's done")
   }
 }
 
 // Each calculation that has no answer, in the order that a run from the start meets them. A result
 // may hold one too deep to be worth showing, so this is how to tell the child where it went wrong.
 pub fn Machine.faults(self) -> List<Calculation> {
-  @runner.graph.faults().map(cell => {
-    :stuck(calculation, fault) = @runner.graph.work(cell) else panic("a stuck cell stays stuck")
-    view_calculation(calculation, fault)
+  @runner.graph.faults(@tree).map(cell => {
+    :stuck(operator) = @work(cell) else panic("a stuck cell stays stuck")
+    @view_calculation(cell, operator, true)
   })
+}
+
+// A hole stays in the tree until a run takes up its filling.
+fn Machine.work(self, cell: Cell) -> graph.Work {
+  work = @runner.graph.work(@tree, cell)
+  if work is :visit(hole) and @checker.blanks[hole].is_filled { :running } else { work }
+}
+
+fn Machine.operand(self, cell: Cell, index: u32) -> Word {
+  @runner.graph.operand(@tree, cell, index)
 }
 
 fn Machine.view_known(self, word: Word, type: Type) -> View {
@@ -66,17 +77,12 @@ fn Machine.view_known(self, word: Word, type: Type) -> View {
   }
 }
 
-fn view_calculation(calculation: graph.Calculation, fault: Fault?) -> Calculation {
-  operator = calculation.operator
-  left = Value { word: calculation.left, type: operator.takes() }
-  right = Value { word: calculation.right, type: operator.takes() }
-  operands: List<Value> = if operator is :unary(_) { [left] } else { [left, right] }
-  Calculation { piece: calculation.source, operator, operands, fault }
-}
+fn Machine.view_calculation(self, cell: Cell, operator: Operator, is_stuck: Bool) -> Calculation {
+  content = @tree.node(cell.node).content
+  operands = List.filled_by(content.part_count, index => {
+    Value { word: @operand(cell, u32(index)), type: operator.takes() }
+  })
 
-fn Machine.view_suspended(self, cell: CellId, snapshot: Snapshot) -> View {
-  region = @compiler.code.regions[snapshot.region]
-  subject = region.subject else return :hole(@visit(region.source, cell))
-  word = @runner.graph.saved_value(snapshot, subject)
-  :branch(region.source, Value { word, type: @program.subject_type(region.source) })
+  fault = if is_stuck { some(operations.fault_of(operator, operands[1].word)) } else { none }
+  Calculation { piece: content.piece, operator, operands, fault }
 }

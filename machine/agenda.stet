@@ -3,13 +3,12 @@
 //
 // Within a line, cells run in the program's order, so that what they read is as finished as it
 // would be in a run from the start. Any other order gives the same values, but suspends more work.
-import ./bytecode { LineNumber }
-import ./words { CellId }
+import ./words { Cell, LineNumber }
 
 type Line {
   // A hole's visits mostly arrive in order, so the heap is only for cells that come too early.
-  in_order: Deque<CellId> = Deque(),
-  early: Heap<CellId> = Heap(),
+  in_order: Deque<Cell> = Deque(),
+  early: Heap<Cell> = Heap(),
   // The lines that need a value from this one, and take no turns while it's busy. They're all below
   // it, so lines never wait for each other in a circle.
   sleepers: List<LineNumber> = [],
@@ -24,9 +23,11 @@ pub fn Agenda.is_empty(self) -> Bool { @turns.is_empty() }
 
 pub fn Agenda.is_busy(self, line: LineNumber) -> Bool { @lines[line].is_busy() }
 
+pub fn Agenda.current_line(self) -> LineNumber { @turns[0] }
+
 pub fn Agenda.add_line(edit self) { @lines.push(Line {}) }
 
-pub fn Agenda.add(edit self, line: LineNumber, cell: CellId, before: fn(CellId, CellId) -> Bool) {
+pub fn Agenda.add(edit self, line: LineNumber, cell: Cell, before: fn(Cell, Cell) -> Bool) {
   if not @is_busy(line) { @turns.push_back(line) }
   edit own = @lines[line]
   if own.in_order.last() is some(last) and before(cell, last) {
@@ -36,14 +37,13 @@ pub fn Agenda.add(edit self, line: LineNumber, cell: CellId, before: fn(CellId, 
   }
 }
 
-pub fn Agenda.first(self, before: fn(CellId, CellId) -> Bool) -> CellId {
+pub fn Agenda.first(self, before: fn(Cell, Cell) -> Bool) -> Cell {
   line = @lines[@turns[0]]
   first = line.in_order[0]
   if line.early.peek() is some(early) and before(early, first) { early } else { first }
 }
 
-pub fn Agenda.remove_first(edit self, before: fn(CellId, CellId) -> Bool) {
-  first = @first(before)
+pub fn Agenda.remove_first(edit self, first: Cell, before: fn(Cell, Cell) -> Bool) {
   edit line = @lines[@turns[0]]
   if first == line.in_order[0] { line.in_order.pop_front() } else { line.early.pop(before) }
   if line.is_busy() { return }

@@ -1,71 +1,89 @@
 // The instructions of the machine, which work on the registers of a frame.
+//
+// An instruction only covers the usual case, where its operands are known and it has an answer. For
+// any other, it has a site, which says what it stands for in the tree.
 import ./numbers { Number }
-import ./program { Binary, Piece, Unary }
-import ./words { Word }
+import ./program { Binary }
+import ./tree { Slot }
+import ./words { LineNumber, NodeId, Word }
 
 pub type Register = u32
-pub type Address = index of Code.instructions
-pub type RegionId = index of Code.regions
-
-// The lines of a program are numbered from 0.
-pub type LineNumber = u32
+pub type Address = u32
 
 pub data Operands { to: Register, left: Register, right: Register }
 
 // A bit for each way that two numbers can compare: 1 for less, 2 for equal and 4 for greater.
 pub type Orderings = u8
 
-// A test, with the comparison and the branch that it stands for.
-pub const test_size = 3
-
 // Where the two halves of a list go.
 pub data Halves { list: Register, first: Register, rest: Register }
 
+// An instruction that sets a register names that one first.
 pub type Instruction =
   | constant(Register, Word)
-  | move(Register, Register)                 // To the first, from the second.
-  | recall(Register, LineNumber)             // Loads the result of an earlier line.
-  | unary(Unary, Register, Register, Piece)  // To the first, from the second.
-  | binary(Binary, Operands, Piece)
-  | binary_constant(Binary, Register, Register, Piece, Number)  // To the first, from the second.
+  | move(Register, Register)
+  | recall(Register, LineNumber)  // Loads the result of an earlier line.
+  | add(Operands)
+  | subtract(Operands)
+  | multiply(Operands)
+  | divide(Operands)
+  | remainder(Operands)
+  | compare(Orderings, Operands)
+  | calculate  // Any other calculation, which is left to its site.
   | prepend(Operands)
   // The register and the next two are a list that's being made, its last pair, and an item to add.
   | append(Register)
   | jump(Address)
-  | branch(Register, Address, RegionId)  // Jumps if the register is false.
-  | split(Halves, Address, RegionId)     // Jumps if the list is empty.
+  // Each test goes on if it holds, and otherwise jumps.
+  | if_true(Register, Address)
+  | split(Halves, Address)  // Jumps if the list is empty.
   // Adds 1 to the first register, or jumps if that has reached the second.
-  | count(Register, Register, Address, RegionId)
-  // A shortcut for the end of a pass, which counts and jumps back unless the pass was the last.
+  | count(Register, Register, Address)
+  // The end of a pass, which counts and jumps back unless the pass was the last.
   | count_again(Register, Register, Address)
-  // Shortcuts for the comparison and the branch that follow, which run only if an operand is
-  // pending.
-  | test(Orderings, Register, Register, Address)
-  | test_constant(Orderings, Register, Address, Number)
-  | hole(RegionId)
-  | leave(Register)  // Ends a region, whose result is in the register.
-  // The new frame starts at the register, with the arguments, and the result is left there too.
-  | call(Address, Register)
-  | tail_call(Address, Register, u32)  // The first argument, and how many there are.
-  | give_back(Register)  // Ends the frame, and with it any region that is its last work.
+  // A node that has no code yet. It's suspended while it's inert, and then becomes a jump.
+  | defer
+  // The result goes in the register, and the new frame starts after it, with the arguments.
+  | call(Register, Address)
+  // Becomes a call to this body when it's first run, or a jump if it's its frame's last work.
+  | link(Register, NodeId)
+  | give_back(Register)
+  | finish  // Where a thread's first frame returns to.
 
-// Code that can be skipped now and run later: a hole, a branch, the rest of a loop or a whole line.
-// It reads nothing but the first `live` registers, and the only one that it changes for later code
-// is `to`.
-pub data Region {
-  source: Piece,
-  start: Address,
-  end: Address,
-  to: Register,
-  live: Register,
-  // The register that has to be known before a branch can run.
-  subject: Register?,
+pub const finish_address: Address = 0
+
+type LocalId = index of Code.locals
+type Local { slot: Slot, register: Register, outer: Locals }
+
+// Where the variables in scope are. One that isn't listed is in the register of its slot's number.
+pub data Locals { innermost: LocalId? = none }
+
+// Registers below `free` belong to the code around a place. `to` may be a variable that the node
+// reads, or `free` itself, so it's only written once the node's value is ready.
+pub data Place {
+  locals: Locals = Locals {},
+  to: Register = 0,
+  free: Register = 0,
+  // Whether the node's value is the frame's result.
+  is_tail: Bool = true,
 }
 
-// Code only grows, so an address stays good while the program is being edited.
+// A node whose value an instruction reads from a register.
+pub data Input { node: NodeId = 0, register: Register = 0 }
+
+pub data Site {
+  node: NodeId = 0,
+  place: Place = Place {},
+  // An instruction with one input has it twice.
+  inputs: [Input; 2] = [Input {}; 2],
+  // Where to go on from, once the node's value is in the place's register.
+  end: Address = 0,
+}
+
 pub data Code {
-  instructions: List<Instruction> = [],
-  regions: List<Region> = [],
+  instructions: List<Instruction> = [:finish],
+  sites: List<Site> = [Site {}],
+  locals: List<Local> = [],
   // No frame has more registers than this.
   frame_size: Size = 0,
 }
@@ -85,21 +103,45 @@ pub fn is_among(orderings: Orderings, left: Number, right: Number) -> Bool {
   (orderings >> (Int(left >= right) + Int(left > right))) & 1 == 1
 }
 
-pub fn Code.next_address(self) -> Address { Address(@instructions.size) }
+pub fn Code.next_address(self) -> Address { u32(@instructions.size) }
 
-pub fn Code.emit(edit self, instruction: Instruction) -> ignorable Address {
+pub fn Code.emit(edit self, instruction: Instruction, site: Site = Site {}) -> ignorable Address {
   @instructions.push(instruction)
-  Address(@instructions.size - 1)
+  @sites.push(Site { ..site, end: @next_address() })
+  @next_address() - 1
 }
 
 // Leaves room for an instruction whose target isn't known yet.
-pub fn Code.reserve(edit self) -> Address { @emit(:jump(@next_address())) }
+pub fn Code.reserve(edit self, site: Site = Site {}) -> Address { @emit(:finish, site) }
 
-pub fn Code.patch(edit self, at: Address, instruction: Instruction) {
-  @instructions[at] = instruction
+pub fn Code.bind(edit self, place: Place, slot: Slot, register: Register) -> Place {
+  @locals.push(Local { slot, register, outer: place.locals })
+  Place { ..place.keeping(register), locals: Locals { innermost: LocalId(@locals.size - 1) } }
 }
 
-pub fn Code.add_region(edit self, region: Region) -> RegionId {
-  @regions.push(region)
-  RegionId(@regions.size - 1)
+// Passes on each variable that's listed, innermost first.
+pub fn Code.each_local(self, locals: Locals, use: fn(Slot, Register)) {
+  var next = locals
+  while next.innermost is some(id) {
+    use(@locals[id].slot, @locals[id].register)
+    next = @locals[id].outer
+  }
+}
+
+pub fn Code.register_of(self, locals: Locals, slot: Slot) -> Register {
+  var next = locals
+  while next.innermost is some(id) {
+    if @locals[id].slot == slot { return @locals[id].register }
+    next = @locals[id].outer
+  }
+
+  slot
+}
+
+// The place for a part whose value goes in the first free register.
+pub fn Place.scratch(self) -> Place { Place { ..self, to: @free, is_tail: false } }
+
+// The same place, where a register that was just set must be left alone.
+pub fn Place.keeping(self, register: Register) -> Place {
+  Place { ..self, free: max(@free, register + 1) }
 }

@@ -10,7 +10,14 @@ import ./store { empty_list }
 import ./tree { Content, HoleId, Kind, Tree }
 import ./words { NodeId }
 
-pub data Blank { piece: Piece, node: NodeId, expected: Type, scope: Scope, mark: Mark? }
+pub data Blank {
+  piece: Piece,
+  node: NodeId,
+  expected: Type,
+  scope: Scope,
+  mark: Mark?,
+  is_filled: Bool = false,
+}
 
 // A piece in its place. The side of an "and" or an "or" that isn't written has an `answer` instead.
 data Part { piece: Piece, expected: Type, scope: Scope, answer: Bool? = none }
@@ -59,6 +66,7 @@ pub fn Checker.fill(
   hole: HoleId,
   piece: Piece,
 ) -> Content {
+  @blanks[hole].is_filled = true
   blank = @blanks[hole]
   @filled[blank.piece] = @open.swap_remove(blank.piece) else panic("only an open hole is filled")
   @check(program, edit tree, blank.node, Part {
@@ -117,7 +125,7 @@ fn Checker.kind(self, form: Form, scope: Scope) -> Kind {
     :boolean(boolean) => :constant(Int(boolean))
     :text(word) => :constant(word)
     :get(variable) => match @scopes.find(scope, variable) else panic("it has no mark") {
-      :register(slot) => :local(slot)
+      :local(slot) => :local(slot)
       :line(line) => :line(line)
     }
     :unary(operator, _) => :unary(operator)
@@ -175,7 +183,7 @@ fn Checker.inside(edit self, whole: Part, piece: Piece, variables: [Variable]) -
 
 fn Checker.seeing(edit self, outer: Scope, variables: [Variable]) -> Scope {
   var scope = outer
-  for variable in variables { scope = @scopes.bind(scope, variable, scope.slots) }
+  for variable in variables { scope = @scopes.bind(scope, variable) }
   scope
 }
 

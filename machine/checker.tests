@@ -13,7 +13,7 @@ test "a piece is inert until one of its calculations has no hole left" {
     for j, second in in_order { expect tree.comes_first(first, second) == (i < j) }
   }
 
-  expect tree.holes_under(root).size == 3
+  expect tree.unfinished_under(root).size == 5
   var statuses = List<Status>()
   for hole in 0..2 {
     two = program.build(:number(2))

@@ -1,258 +1,317 @@
-// The suspended work of a run. Each cell is one small expression, whose operands may be other
-// cells.
+// The suspended work of a run. Each cell is one small expression: a node of the tree, with a row of
+// saved values. Its operands are the cells of its parts, or else they're in the row.
+part resuming
+
 import ./agenda { Agenda }
-import ./bytecode { Code, LineNumber, RegionId, Register }
-import ./operations { Fault, Operator, Outcome }
-import ./program { Piece }
+import ./column { Column }
+import ./operations { Operator }
+import ./rows { Origin, Rows }
 import ./store { Store }
-import ./words { CellId, Word, cell_of, pending }
+import ./tree { Content, HoleId, Node, Tree }
+import ./visit_lists { VisitLists }
+import ./words { Cell, LineNumber, NodeId, Word, cell_of, is_known, is_note, pending, unset }
 
-// A unary operator has the same word on both sides.
-pub data Calculation { operator: Operator, source: Piece, left: Word, right: Word }
+// A cell's result is one of these notes until it has a value, which may be pending on another cell.
+// While it's `unset`, the cell is a visit or is waiting for an operand.
 
-// A region to run, and where its live registers were saved.
-pub data Snapshot { region: RegionId, saved_at: u32 }
+// A branch is waiting for its part of this number: 1 for yes, and 2 for no.
+const chose_yes = unset + 1
+const chose_no = unset + 2
 
-pub type Work =
-  | waiting(Calculation)
-  // This never gets a value, so whatever needs it stays suspended.
-  | stuck(Calculation, Fault)
-  // A visit to a hole, or a branch whose subject isn't known.
-  | suspended(Snapshot)
-  | ready(Snapshot)
-  // Its calls went too deep for the memory, so its line goes no further.
-  | abandoned
-  // The value may be pending on another cell.
-  | done(Word)
+// On the agenda, to run all its code, or just what comes after its operands.
+const starting = unset + 3
+const resuming = unset + 4
 
-type Cell {
-  work: Work,
-  line: LineNumber,
-  // The cell whose region was running when this one was made. A line's cell has none.
-  parent: CellId?,
-  // A cell waits for one other at a time, so the cells that wait for this one form a chain.
-  first_waiter: CellId? = none,
-  next_waiter: CellId? = none,
+// A calculation with a fault never gets a value, so whatever needs it stays suspended.
+const stuck = unset + 5
+
+// Its calls went too deep for the memory, so its line goes no further.
+const abandoned = unset + 6
+
+// What's counted against the memory limit. Regular values take far less, but only until a filling
+// gives each cell a result of its own, or an editor lists the visits.
+const row_bytes = 40
+const saved_bytes = 8
+const cell_bytes = 24
+
+// What can be seen of a cell that has no value.
+pub type Work = visit(HoleId) | waiting(Operator) | stuck(Operator) | branch | running | abandoned
+
+// The cells of one node, by row.
+type Cells {
+  results: Column = Column.new(),
+  // Where each one's chain of waiters starts. A parent needn't wait, since its parts always tell
+  // it.
+  first_waiters: Column = Column.new(),
+  waiter_count: u32 = 0,
+  // Whether the cells that are `unset` are about to start.
+  is_starting: Bool = false,
 }
+
+data Waiter { cell: Cell, next: u32 }
+
+const no_waiter: u32 = u32.max_value()
 
 pub type Graph {
   max_text_length: Size,
   pub store: Store = Store.new(),
-  cells: List<Cell> = [],
-  saved: List<Word> = [],
-  lines: List<CellId> = [],
-  // The visits to each hole that's still open.
-  visits: Map<Piece, List<CellId>> = Map(),
-  stuck: List<CellId> = [],
+  pub readonly rows: Rows = Rows.new(),
+  pub readonly visits: VisitLists = VisitLists.new(),
+  nodes: List<Cells> = [],
+  lines: List<Cell> = [],
+  faulty: List<Cell> = [],
+  waiters: List<Waiter> = [],
+  free_waiter: u32 = no_waiter,
   // Cells that were waiting for one that's now done, and have to be looked at again.
-  woken: List<CellId> = [],
+  woken: List<Cell> = [],
+  sweeps: Deque<Sweep> = Deque(),
+  reaches: Reaches = Reaches {},
   agenda: Agenda = Agenda.new(),
-  // The cell whose region is being run, or was run last.
-  running: CellId = CellId(0),
-  // Counts instructions, cells that are looked at again, saved words and compared characters.
+  // The cell whose code is being run, or was run last.
+  running: Origin = Origin { word: unset, line: 0 },
+  suspended_bytes: Int = 0,
+  // Counts instructions, cells that are looked at, saved words and compared characters.
   pub steps: Int = 0,
 }
 
 pub fn Graph.new(max_text_length: Size) -> Graph { Graph { max_text_length } }
 
-// An estimate of the memory that the run's values and suspended work take.
-pub fn Graph.bytes(self) -> Int { 64 * @cells.size + 8 * @saved.size + @store.bytes() }
+// An estimate of the memory that the run's values and suspended work can take.
+pub fn Graph.bytes(self) -> Int { @suspended_bytes + @store.bytes() }
 
-pub fn Graph.work(self, cell: CellId) -> Work { @cells[Int(cell)].work }
+// Makes room for the nodes and holes that were just added to the tree.
+pub fn Graph.make_room(edit self, tree: Tree, new_holes: [NodeId]) {
+  @nodes.grow_to(tree.size(), Cells {})
+  @rows.make_room(tree)
+  @reaches.positions.grow_to(tree.size(), 0)
+  for node in new_holes { @visits.add_hole(node) }
+}
+
+// The line is shown as running until it's started.
+pub fn Graph.add_line(edit self, tree: Tree, root: NodeId) -> Cell {
+  cell = @rows.add(tree, root, false, Origin { word: unset, line: u32(@lines.size) }, [])
+  @suspended_bytes += row_bytes
+  @nodes[root].is_starting = true
+  @lines.push(cell)
+  @agenda.add_line()
+  cell
+}
 
 pub fn Graph.line_value(self, line: LineNumber) -> Word { @follow(pending(@lines[line])) }
 
-pub fn Graph.saved_value(self, snapshot: Snapshot, register: Register) -> Word {
-  @saved[Int(snapshot.saved_at) + register]
-}
-
 // Returns a known value, or else a cell that isn't done.
-pub fn Graph.follow(self, word: Word) -> Word {
+pub inline fn Graph.follow(self, word: Word) -> Word {
   var current = word
-  while cell_of(current) is some(cell) and @work(cell) is :done(next) { current = next }
+  while cell_of(current) is some(cell) {
+    next = @result(cell)
+    if is_note(next) { break }
+    current = next
+  }
+
   current
 }
 
-// The visits to an open hole, in the order of a run from the start.
-pub fn Graph.visits_to(self, hole: Piece) -> List<CellId> {
-  visits = @visits.get(hole) else return []
-  @in_program_order(visits)
+// Follows a word for a reader, who may hold a cell whose value is only passed on to its parent.
+pub fn Graph.shown(self, tree: Tree, word: Word) -> Word {
+  var current = word
+  while cell_of(current) is some(cell) {
+    result = @result(cell)
+    node = tree.node(cell.node)
+    if not is_note(result) {
+      current = result
+    } else if result == chose_yes or result == chose_no {
+      current = pending(chosen_side(cell, node, result))
+    } else if node.status == :leaf {
+      current = @part_value(tree, cell)
+    } else {
+      break
+    }
+  }
+
+  current
 }
 
-// The cells that are stuck on a fault, in the same order.
-pub fn Graph.faults(self) -> List<CellId> { @in_program_order(@stuck) }
+// Takes a cell that `shown` stopped at.
+pub fn Graph.work(self, tree: Tree, cell: Cell) -> Work {
+  note = @result(cell)
+  if note == abandoned { return :abandoned }
+  if note != stuck and (note != unset or @nodes[cell.node].is_starting) { return :running }
+  operator: Operator = match tree.node(cell.node).content.kind {
+    :hole(hole) => return :visit(hole)
+    :unary(unary) => :unary(unary)
+    :binary(binary) => :binary(binary)
+    :branch | :split | :repeat | :for_each => return :branch
+    :constant(_) | :local(_) | :line(_) | :call(_) | :list | :prepend | :let => return :running
+  }
 
-pub fn Graph.visit_snapshot(self, visit: CellId) -> Snapshot {
-  :suspended(snapshot) = @work(visit) else panic("a visit is suspended until its hole is filled")
-  snapshot
+  if note == stuck { :stuck(operator) } else { :waiting(operator) }
 }
 
-fn Graph.in_program_order(self, take cells: List<CellId>) -> List<CellId> {
-  cells.sort_with((a, b) => comes_first(@cells, a, b))
+pub inline fn Graph.operand(self, tree: Tree, cell: Cell, index: u32) -> Word {
+  node = tree.node(cell.node)
+  if @rows.is_stalled(cell) {
+    variables = if node.content.kind is :unary(_) | :binary(_) { 0 } else { node.slots }
+    return @follow(@rows.saved(cell, variables + index))
+  }
+
+  @part_value(tree, part_of(cell, node, index))
+}
+
+// The cells that are stuck on a fault, in the order of a run from the start.
+pub fn Graph.faults(self, tree: Tree) -> List<Cell> {
+  var cells = copy @faulty
+  cells.sort_with((a, b) => @rows.comes_first(tree, a, b))
   cells
 }
 
-pub fn Graph.add_line(edit self, region: RegionId) {
-  cell = CellId(@cells.size)
-  work: Work = :ready(Snapshot { region, saved_at: 0 })
-  @cells.push(Cell { work, line: u32(@lines.size), parent: none })
-  @lines.push(cell)
-  @agenda.add_line()
-  @schedule(cell)
+pub fn Graph.order_visits(edit self, tree: Tree) { @visits.put_in_order(tree, @rows) }
+
+// Sets aside an inert node that the interpreter has reached, with the variables in its scope.
+pub fn Graph.suspend(edit self, tree: Tree, node: NodeId, variables: [Word]) -> Word {
+  cell = @add_row(tree, node, false, variables)
+  @visit_holes(tree, cell)
+  pending(cell)
 }
 
-// Makes the visits to a hole ready, now that it has code.
-pub fn Graph.release(edit self, hole: Piece) {
-  visits = @visits.swap_remove(hole) else return
-  for visit in @in_program_order(visits) {
-    @cells[Int(visit)].work = :ready(@visit_snapshot(visit))
-    @schedule(visit)
-  }
+// Sets aside a branch whose subject isn't known. `saved` is its variables, and then its operands.
+pub fn Graph.stall(edit self, tree: Tree, node: NodeId, saved: [Word]) -> Word {
+  cell = @add_row(tree, node, true, saved)
+  @suspended_bytes += cell_bytes
+  @wait(cell, saved[tree.node(node).slots])
+  pending(cell)
 }
 
-// Returns the answer if there is one yet, and otherwise a cell for it.
-pub fn Graph.calculate(edit self, calculation: Calculation) -> Word {
-  if @awaited_by(calculation) is some(awaited) {
-    cell = @add_cell(:waiting(calculation))
-    @wait(cell, awaited)
-    return pending(cell)
-  }
+// Returns the answer if there is one yet, and otherwise a cell for it. The operands have been
+// followed, and a unary operator has the same one on both sides.
+pub fn Graph.calculate(edit self, tree: Tree, node: NodeId, left: Word, right: Word) -> Word {
+  is_ready = is_known(left) and is_known(right)
+  if is_ready and @apply(tree.node(node), left, right) is some(answer) { return answer }
 
-  match @apply(calculation) {
-    :value(word) => word
-    :fault(fault) => {
-      cell = @add_cell(:stuck(calculation, fault))
-      @stuck.push(cell)
-      pending(cell)
-    }
-  }
-}
-
-// Sets a hole or a branch aside, with a copy of the frame's live registers.
-pub fn Graph.suspend(edit self, code: Code, id: RegionId, frame: [Word]) -> Word {
-  region = code.regions[id]
-  cell = @add_cell(:suspended(Snapshot { region: id, saved_at: u32(@saved.size) }))
-  @saved.extend(frame[..region.live])
-  @steps += region.live
-  if region.subject is some(subject) {
-    @wait(cell, cell_of(@follow(frame[subject])) else panic("a known branch isn't suspended"))
+  cell = @add_row(tree, node, true, [left, right])
+  @suspended_bytes += cell_bytes
+  if is_ready {
+    @add_fault(cell)
   } else {
-    @visits.get_or_insert(region.source, []).push(cell)
+    @wait(cell, if is_known(left) { right } else { left })
   }
 
   pending(cell)
 }
 
-pub fn Graph.has_work(self) -> Bool { not @woken.is_empty() or not @agenda.is_empty() }
-
-// Looks again at one cell that was woken. Returns false if there's none.
-pub fn Graph.revisit_woken(edit self, code: Code) -> Bool {
-  cell = @woken.pop() else return false
-  @steps += 1
-  match @work(cell) {
-    :waiting(calculation) => match @awaited_by(calculation) {
-      some(awaited) => @wait(cell, awaited)
-      none => match @apply(calculation) {
-        :value(word) => @resolve(cell, word)
-        :fault(fault) => {
-          @cells[Int(cell)].work = :stuck(calculation, fault)
-          @stuck.push(cell)
-        }
-      }
-    }
-    :suspended(snapshot) => {
-      subject = code.regions[snapshot.region].subject else panic("a visit waits for no cell")
-      if cell_of(@follow(@saved_value(snapshot, subject))) is some(awaited) {
-        @wait(cell, awaited)
-      } else {
-        @cells[Int(cell)].work = :ready(snapshot)
-        @schedule(cell)
-      }
-    }
-    :stuck(_, _) | :ready(_) | :abandoned | :done(_) => panic("only a cell that waits can be woken")
-  }
-
-  true
-}
+pub fn Graph.has_work(self) -> Bool { @has_light_work() or not @agenda.is_empty() }
 
 // Chooses the first ready cell as the one that's running. It stays on the agenda until `finish`.
-pub fn Graph.start_next(edit self) -> CellId {
-  @running = @agenda.first((a, b) => comes_first(@cells, a, b))
-  @running
+pub fn Graph.start_next(edit self, tree: Tree) -> Cell {
+  cell = @agenda.first((a, b) => @rows.comes_first(tree, a, b))
+  @running = Origin { word: pending(cell), line: @agenda.current_line() }
+  cell
 }
 
-pub fn Graph.finish(edit self, value: Word) {
-  @agenda.remove_first((a, b) => comes_first(@cells, a, b))
-  @resolve(@running, @follow(value))
+pub fn Graph.has_operands(self, ready: Cell) -> Bool { @result(ready) == resuming }
+
+pub fn Graph.is_abandoned(self, cell: Cell) -> Bool { @result(cell) == abandoned }
+
+pub fn Graph.finish(edit self, tree: Tree, running: Cell, value: Word) {
+  @agenda.remove_first(running, (a, b) => @rows.comes_first(tree, a, b))
+  @resolve(running, @follow(value))
+  if @rows.is_inherited(running) {
+    @advance(tree, Cell { ..running, node: tree.node(running.node).parent })
+  }
 }
 
 pub fn Graph.next_turn(edit self) { @agenda.next_turn() }
 
-pub fn Graph.abandon(edit self, cell: CellId) { @cells[Int(cell)].work = :abandoned }
+pub fn Graph.abandon(edit self, cell: Cell) { @note(cell, abandoned) }
 
 pub fn Graph.halt_line(edit self) { @agenda.halt() }
 
-// If another line is still at work on this value, puts the running line to sleep and returns
-// true. That costs nothing, where suspending all the work that needs the value could fill the
-// memory.
+// If another line is still at work on this value, which has been followed, puts the running line to
+// sleep and returns true. That costs nothing, where suspending all the work that needs the value
+// could fill the memory.
 pub fn Graph.sleep_for(edit self, word: Word) -> Bool {
-  cell = cell_of(@follow(word)) else return false
-  line = @line_of(cell)
-  if line == @line_of(@running) or not @agenda.is_busy(line) { return false }
+  line = @rows.line_of(cell_of(word) else return false)
+  if line == @running.line or not @agenda.is_busy(line) { return false }
   @agenda.sleep_on(line)
   true
 }
 
-fn Graph.line_of(self, cell: CellId) -> LineNumber { @cells[Int(cell)].line }
+inline fn Graph.result(self, cell: Cell) -> Word { @nodes[cell.node].results.get(cell.row) }
 
-// Whether a run from the start would finish with `a` before `b`. A cell's children are made in that
-// order, and are newer than it, so this climbs until the two have the same parent.
-fn comes_first(cells: [Cell], a: CellId, b: CellId) -> Bool {
-  var left = a, right = b
-  loop {
-    left_parent = cells[Int(left)].parent.map(cell => Int(cell)) else -1
-    right_parent = cells[Int(right)].parent.map(cell => Int(cell)) else -1
-    if left_parent == right_parent { return left < right }
+fn Graph.note(edit self, cell: Cell, note: Word) { @nodes[cell.node].results.set(cell.row, note) }
 
-    if left_parent > right_parent {
-      left = CellId(left_parent)
-      if left == b { return true }
-    } else {
-      right = CellId(right_parent)
-      if right == a { return false }
+// A part's value, as its parent sees it. One that has no result yet is pending on itself.
+inline fn Graph.part_value(self, tree: Tree, part: Cell) -> Word {
+  word = match tree.node(part.node).content.kind {
+    :constant(constant) => return constant
+    :local(slot) => @rows.saved(part, slot)
+    :line(line) => pending(@lines[line])
+    else => @result(part)
+  }
+
+  if is_known(word) { word } else if is_note(word) { pending(part) } else { @follow(word) }
+}
+
+fn Graph.add_row(edit self, tree: Tree, node: NodeId, is_stalled: Bool, saved: [Word]) -> Cell {
+  @steps += saved.size
+  @suspended_bytes += row_bytes + saved_bytes * saved.size
+  @rows.add(tree, node, is_stalled, @running, saved)
+}
+
+inline fn Graph.apply(edit self, node: Node, left: Word, right: Word) -> Word? {
+  match node.content.kind {
+    :unary(operator) => operations.unary(operator, left, edit @store)
+    :binary(operator) => {
+      @steps += operations.extra_steps(operator, left, right, @store)
+      operations.binary(operator, left, right, edit @store, @max_text_length)
     }
+    else => panic("no other node is a calculation")
   }
 }
 
-fn Graph.schedule(edit self, cell: CellId) {
-  @agenda.add(@line_of(cell), cell, (a, b) => comes_first(@cells, a, b))
+fn Graph.add_fault(edit self, cell: Cell) {
+  @note(cell, stuck)
+  @faulty.push(cell)
 }
 
-fn Graph.awaited_by(self, calculation: Calculation) -> CellId? {
-  cell_of(@follow(calculation.left)) else cell_of(@follow(calculation.right))
-}
-
-fn Graph.apply(edit self, calculation: Calculation) -> Outcome {
-  left = @follow(calculation.left)
-  right = @follow(calculation.right)
-  @steps += operations.extra_steps(calculation.operator, left, right, @store)
-  operations.apply(calculation.operator, left, right, edit @store, @max_text_length)
-}
-
-fn Graph.wait(edit self, cell: CellId, awaited: CellId) {
-  @cells[Int(cell)].next_waiter = replace(edit @cells[Int(awaited)].first_waiter, cell)
-}
-
-fn Graph.resolve(edit self, cell: CellId, value: Word) {
-  @cells[Int(cell)].work = :done(value)
-  var next = @cells[Int(cell)].first_waiter.take()
-  while next is some(waiter) {
-    @woken.push(waiter)
-    next = @cells[Int(waiter)].next_waiter
+fn Graph.wait(edit self, cell: Cell, word: Word) {
+  awaited = cell_of(word) else panic("nothing waits for a known value")
+  edit cells = @nodes[awaited.node]
+  waiter = Waiter { cell, next: u32.of(cells.first_waiters.get(awaited.row)) else no_waiter }
+  var id = @free_waiter
+  if id == no_waiter {
+    id = u32(@waiters.size)
+    @waiters.push(waiter)
+  } else {
+    @free_waiter = replace(edit @waiters[id], waiter).next
   }
+
+  cells.first_waiters.set(awaited.row, id)
+  cells.waiter_count += 1
 }
 
-fn Graph.add_cell(edit self, work: Work) -> CellId {
-  @cells.push(Cell { work, line: @line_of(@running), parent: @running })
-  CellId(@cells.size - 1)
+inline fn Graph.resolve(edit self, cell: Cell, value: Word) {
+  @nodes[cell.node].results.set(cell.row, value)
+  if @nodes[cell.node].waiter_count > 0 { @wake(cell) }
+}
+
+// A cell is resolved only once, so the start of its chain needn't be cleared.
+fn Graph.wake(edit self, done: Cell) {
+  edit cells = @nodes[done.node]
+  var id = u32.of(cells.first_waiters.get(done.row)) else return
+  while id != no_waiter {
+    @woken.push(@waiters[id].cell)
+    next = replace(edit @waiters[id].next, @free_waiter)
+    (@free_waiter, id) = (id, next)
+    cells.waiter_count -= 1
+  }
+
+  if cells.waiter_count == 0 { cells.first_waiters = Column.new() }
+}
+
+fn part_of(cell: Cell, node: Node, index: u32) -> Cell {
+  Cell { ..cell, node: node.content.first_part + index }
+}
+
+fn chosen_side(branch: Cell, node: Node, note: Word) -> Cell {
+  part_of(branch, node, u32(note - unset))
 }

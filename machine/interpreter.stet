@@ -1,234 +1,166 @@
-// Runs one region of bytecode, and suspends the parts of it that need a value that isn't known.
-import ./bytecode { Address, Code, RegionId, Register, is_among, test_size }
-import ./graph { Calculation, Graph, Snapshot }
-import ./numbers { Number }
-import ./operations { on_numbers }
-import ./store { Store, empty_list }
-import ./words { Word, cell_of }
+// Runs one cell's bytecode, and suspends the parts of it that need a value that isn't known.
+part hot_loop
+
+import ./bytecode { Address, Code, Register, Site, finish_address }
+import ./compiler { Compiler, Entry }
+import ./graph { Graph }
+import ./tree { Tree }
+import ./words { Cell, NodeId, Word, is_known }
 
 pub type Stop = finished(Word) | paused
 
-// Why the hot loop stopped.
-type Exit = finished(Word) | out_of_steps | out_of_room | unusual
-
-type Caller { call: Address, base: u32 }
-
 pub type Thread {
-  // The frames lie end to end, and the newest one starts at `base`.
+  // The frames lie end to end, each after a word that says where it returns to. The newest one
+  // starts at `base`.
   registers: List<Word> = [],
   base: u32 = 0,
-  callers: List<Caller> = [],
-  next: Address = Address(0),
-  // The end of the region that the thread was started on.
-  last: Address = Address(0),
+  next: Address = 0,
+  // Where a row is put together.
+  row: List<Word> = [],
 }
 
 pub fn Thread.new() -> Thread { Thread {} }
 
-pub fn Thread.bytes(self) -> Int { 8 * (@registers.size + @callers.size) }
+pub fn Thread.bytes(self) -> Int { 8 * @registers.size }
 
-pub fn Thread.start(edit self, code: Code, graph: Graph, snapshot: Snapshot) {
-  region = code.regions[snapshot.region]
-  @registers.grow_to(code.frame_size, 0)
-  for register in 0..region.live { @registers[register] = graph.saved_value(snapshot, register) }
-  @next = region.start
-  @last = region.end
+pub fn Thread.start(edit self, tree: Tree, edit compiler: Compiler, graph: Graph, cell: Cell) {
+  node = tree.node(cell.node)
+  has_operands = graph.has_operands(cell)
+  @next = compiler.address_of(tree, Entry { node: cell.node, has_operands })
+  @base = 1
+  @make_room(compiler.code)
+  @registers[0] = return_link(finish_address, 0)
+  for slot in 0..node.slots {
+    @registers[1 + slot] = graph.follow(graph.rows.saved(cell, slot))
+  }
+
+  if not has_operands { return }
+
+  for index in 0..node.content.operand_count() {
+    @registers[1 + node.slots + index] = graph.operand(tree, cell, index)
+  }
 }
 
-// Runs until the region is finished, its line falls asleep, or the graph's steps reach `until`.
-pub fn Thread.run(edit self, code: Code, edit graph: Graph, until: Int) -> Stop {
+// Runs until the cell is finished, its line falls asleep, or the graph's steps reach `until`.
+pub fn Thread.run(
+  edit self,
+  tree: Tree,
+  edit compiler: Compiler,
+  edit graph: Graph,
+  until: Int,
+) -> Stop {
   loop {
-    // A call needs room for its frame, and a filling may have made frames larger since a pause.
-    @registers.grow_to(@base + code.frame_size, 0)
-    (exit, steps_left) = @run_known(code, edit graph.store, until - graph.steps)
+    @make_room(compiler.code)
+    (exit, steps_left) = @run_known(compiler.code, edit graph.store, until - graph.steps)
     graph.steps = until - steps_left
     match exit {
-      :finished(value) => return :finished(value)
+      :finished => return :finished(@registers[0])
       :out_of_steps => return :paused
       :out_of_room => {}
-      :unusual => if not @run_unusual(code, edit graph) { return :paused }
+      :unusual => if not @run_unusual(tree, edit compiler, edit graph) { return :paused }
     }
   }
 }
 
-// The hot loop, which runs instructions whose operands are known and that go as usual. It stops at
-// any other, having counted its step. Returns why it stopped, and how many steps are left.
-fn Thread.run_known(edit self, code: Code, edit store: Store, steps: Int) -> (Exit, Int) {
-  instructions = code.instructions[..]
-  edit registers = @registers[..]
-  var at = Int(@next), base = Int(@base), steps_left = steps, exit = Exit.unusual
-  loop {
-    if steps_left <= 0 {
-      exit = :out_of_steps
-      break
-    }
-
-    steps_left -= 1
-    match instructions[at] {
-      :constant(to, word) => registers[base + to] = word
-      :move(to, from) => registers[base + to] = registers[base + from]
-      :binary(operator, operands, _) => {
-        left = Number.of(registers[base + operands.left]) else break
-        right = Number.of(registers[base + operands.right]) else break
-        registers[base + operands.to] = on_numbers(operator, left, right) else break
-      }
-      :binary_constant(operator, to, from, _, right) => {
-        left = Number.of(registers[base + from]) else break
-        registers[base + to] = on_numbers(operator, left, right) else break
-      }
-      :prepend(operands) => {
-        list = store.prepend(registers[base + operands.left], registers[base + operands.right])
-        registers[base + operands.to] = list
-      }
-      :append(register) => {
-        list = base + register
-        is_first = registers[list] == empty_list
-        last = if is_first { empty_list } else { registers[list + 1] }
-        registers[list + 1] = store.append(last, registers[list + 2])
-        if is_first { registers[list] = registers[list + 1] }
-      }
-      :jump(target) => {
-        at = Int(target)
-        continue
-      }
-      :branch(subject, otherwise, _) => {
-        condition = Number.of(registers[base + subject]) else break
-        if condition == 0 {
-          at = Int(otherwise)
-          continue
-        }
-      }
-      :split(halves, otherwise, _) => {
-        list = Number.of(registers[base + halves.list]) else break
-        pair = store.pair(list) else {
-          at = Int(otherwise)
-          continue
-        }
-
-        registers[base + halves.first] = pair.first
-        registers[base + halves.rest] = pair.rest
-      }
-      :count(counter, limit, otherwise, _) => {
-        times = Number.of(registers[base + limit]) else break
-        if registers[base + counter] >= times {
-          at = Int(otherwise)
-          continue
-        }
-
-        registers[base + counter] += 1
-      }
-      :count_again(counter, limit, body) => if registers[base + counter] < registers[base + limit] {
-        registers[base + counter] += 1
-        at = Int(body)
-        continue
-      }
-      :test(orderings, first, second, otherwise) => {
-        if Number.of(registers[base + first]) is some(left)
-            and Number.of(registers[base + second]) is some(right) {
-          at = if is_among(orderings, left, right) { at + test_size } else { Int(otherwise) }
-          continue
-        }
-      }
-      :test_constant(orderings, first, otherwise, right) => {
-        if Number.of(registers[base + first]) is some(left) {
-          at = if is_among(orderings, left, right) { at + test_size } else { Int(otherwise) }
-          continue
-        }
-      }
-      :leave(result) => if at == Int(@last) and @callers.is_empty() {
-        exit = :finished(registers[base + result])
-        break
-      }
-      :call(entry, first) => {
-        @callers.push(Caller { call: Address(at), base: u32(base) })
-        base += first
-        at = Int(entry)
-        if base + code.frame_size <= registers.size { continue }
-        exit = :out_of_room
-        break
-      }
-      :tail_call(entry, first, count) => {
-        for index in base..base + count { registers[index] = registers[index + first] }
-        at = Int(entry)
-        continue
-      }
-      :give_back(result) => {
-        caller = @callers.pop() else {
-          exit = :finished(registers[base + result])
-          break
-        }
-
-        registers[base] = registers[base + result]
-        base = caller.base
-        at = Int(caller.call)
-      }
-      :recall(_, _) | :unary(_, _, _, _) | :hole(_) => break
-    }
-
-    at += 1
-  }
-
-  @next = Address(at)
-  @base = u32(base)
-  (exit, steps_left)
+// A call needs room for its frame, and new code may have larger ones. The spare room lets a deep
+// recursion stay in the hot loop.
+inline fn Thread.make_room(edit self, code: Code) {
+  needed = @base + code.frame_size
+  if needed > @registers.size { @registers.grow_to(needed + min(@base / 16, 1024), 0) }
 }
 
-// Runs the instruction that the hot loop stopped at. Returns false if the line fell asleep instead.
-fn Thread.run_unusual(edit self, code: Code, edit graph: Graph) -> Bool {
-  match code.instructions[@next] {
-    :recall(to, line) => @set(to, graph.line_value(line))
-    :unary(operator, to, from, source) => {
-      operand = @refresh(edit graph, from) else return false
-      calculation = Calculation {
-        operator: :unary(operator),
-        source,
-        left: operand,
-        right: operand,
-      }
-
-      @set(to, graph.calculate(calculation))
+// Runs the instruction that the hot loop stopped at, or makes it ready to be tried again. Returns
+// false if the line fell asleep instead.
+fn Thread.run_unusual(edit self, tree: Tree, edit compiler: Compiler, edit graph: Graph) -> Bool {
+  match compiler.code.instructions[@next] {
+    :recall(to, line) => {
+      word = graph.line_value(line)
+      if is_known(word) { compiler.patch(@next, :constant(to, word)) }
+      @set(to, word, @next + 1)
     }
-    :binary(operator, operands, source) => {
-      left = @refresh(edit graph, operands.left) else return false
-      right = @refresh(edit graph, operands.right) else return false
-      calculation = Calculation { operator: :binary(operator), source, left, right }
-      @set(operands.to, graph.calculate(calculation))
+    :link(to, body) => {
+      entry = compiler.address_of(tree, Entry { node: body })
+      is_tail = compiler.code.sites[@next].place.is_tail
+      compiler.patch(@next, if is_tail { :jump(entry) } else { :call(to, entry) })
     }
-    :binary_constant(operator, to, from, source, right) => {
-      left = @refresh(edit graph, from) else return false
-      @set(to, graph.calculate(Calculation { operator: :binary(operator), source, left, right }))
+    :defer if tree.node(compiler.code.sites[@next].node).status != :inert => {
+      compiler.expand(tree, @next)
     }
-    :branch(_, _, region) | :split(_, _, region) | :count(_, _, _, region) => {
-      subject = code.regions[region].subject else panic("a branch has a subject")
-      word = @refresh(edit graph, subject) else return false
-
-      // If it's known after all, the hot loop tries again.
-      if cell_of(word) is not none { @skip(code, edit graph, region) }
+    :defer => {
+      site = compiler.code.sites[@next]
+      @save_variables(tree, compiler.code, site)
+      @set(site.place.to, graph.suspend(tree, site.node, @row), site.end)
     }
-    :hole(region) => @skip(code, edit graph, region)
-    else => panic("the hot loop runs every other instruction")
+    else => return @run_site(tree, compiler.code, edit graph)
   }
 
   true
 }
 
-// A register may refer to a cell that's since been done, so this brings it up to date. Returns its
-// value, or none if the line fell asleep to wait for it.
-fn Thread.refresh(edit self, edit graph: Graph, register: Register) -> Word? {
-  word = graph.follow(@registers[@base + register])
-  @registers[@base + register] = word
-  if graph.sleep_for(word) { none } else { word }
+// Does what a calculation or a test stands for, when an input is pending or there's a fault.
+fn Thread.run_site(edit self, tree: Tree, code: Code, edit graph: Graph) -> Bool {
+  site = code.sites[@next]
+  for input in site.inputs {
+    // A register may refer to a cell that's since been done. If so, the hot loop tries again.
+    stale = @registers[@base + input.register]
+    if is_known(stale) { continue }
+    word = graph.follow(stale)
+    @registers[@base + input.register] = word
+    if is_known(word) { return true }
+    if graph.sleep_for(word) { return false }
+
+    // A loop doesn't need its value so far.
+    if site.inputs[1] == input or tree.node(site.node).content.kind is :repeat | :for_each { break }
+  }
+
+  content = tree.node(site.node).content
+  if content.kind is :unary(_) | :binary(_) {
+    @set(site.place.to, @work_out(tree, edit graph, site, site.node), site.end)
+    return true
+  }
+
+  @save_variables(tree, code, site)
+  for index in 0..content.operand_count() {
+    operand = @value_at(tree, edit graph, site, content.first_part + index)
+    @row.push(operand)
+  }
+
+  @set(site.place.to, graph.stall(tree, site.node, @row), site.end)
+  true
+}
+
+// The value of one of the nodes that an instruction stands for.
+fn Thread.value_at(self, tree: Tree, edit graph: Graph, site: Site, id: NodeId) -> Word {
+  for input in site.inputs {
+    if input.node == id { return @registers[@base + input.register] }
+  }
+
+  if tree.node(id).content.kind is :constant(word) {
+    word
+  } else {
+    @work_out(tree, edit graph, site, id)
+  }
+}
+
+// allow(may-not-terminate): an instruction stands for at most two calculations.
+fn Thread.work_out(self, tree: Tree, edit graph: Graph, site: Site, id: NodeId) -> Word {
+  content = tree.node(id).content
+  left = @value_at(tree, edit graph, site, content.first_part)
+  if content.kind is :unary(_) { return graph.calculate(tree, id, left, left) }
+  right = @value_at(tree, edit graph, site, content.first_part + 1)
+  graph.calculate(tree, id, left, right)
+}
+
+inline fn Thread.save_variables(edit self, tree: Tree, code: Code, site: Site) {
+  @row.clear()
+  for slot in 0..tree.node(site.node).slots { @row.push(@registers[@base + slot]) }
+  code.each_local(site.place.locals, (slot, register) => {
+    @row[slot] = @registers[@base + register]
+  })
 }
 
 // Ends an instruction by storing its result.
-fn Thread.set(edit self, register: Register, word: Word) {
+fn Thread.set(edit self, register: Register, word: Word, next: Address) {
   @registers[@base + register] = word
-  @next = Address(Int(@next) + 1)
-}
-
-// Suspends a region, and goes on from its end with a value that's pending.
-fn Thread.skip(edit self, code: Code, edit graph: Graph, id: RegionId) {
-  region = code.regions[id]
-  @registers[@base + region.to] = graph.suspend(code, id, @registers[@base..])
-  @next = region.end
+  @next = next
 }

@@ -9,8 +9,6 @@ pub type Operator = unary(Unary) | binary(Binary)
 // Why a calculation has no answer.
 pub type Fault = division_by_zero | number_too_big | text_too_long
 
-pub type Outcome = value(Word) | fault(Fault)
-
 pub fn Operator.takes(self) -> Type {
   match self {
     :unary(operator) => operator.takes
@@ -18,38 +16,45 @@ pub fn Operator.takes(self) -> Type {
   }
 }
 
-// A unary operator ignores `right`.
-pub fn apply(
-  operator: Operator,
+pub fn unary(operator: Unary, operand: Word, edit store: Store) -> Word {
+  match operator {
+    :negate => -operand
+    :is_not => 1 - operand
+    :length => store.length(operand)
+    :as_text => store.add_digits(operand)
+  }
+}
+
+// Returns none for a fault.
+pub inline fn binary(
+  operator: Binary,
   left: Word,
   right: Word,
   edit store: Store,
   max_text_length: Size,
-) -> Outcome {
+) -> Word? {
   match operator {
-    :unary(:negate) => :value(-left)
-    :unary(:is_not) => :value(1 - left)
-    :unary(:length) => :value(store.length(left))
-    :unary(:as_text) => :value(store.add_digits(left))
-    :binary(:join) if store.length(left) + store.length(right) > max_text_length =>
-      :fault(:text_too_long)
-    :binary(:join) => :value(store.join(left, right))
-    :binary(:same_text) => {
-      :value(
-        Int(store.length(left) == store.length(right) and store.text(left) == store.text(right))
-      )
-    }
-    :binary(binary) => match on_numbers(binary, Number(left), Number(right)) {
-      some(answer) => :value(answer)
-      none => :fault(if right == 0 { :division_by_zero } else { :number_too_big })
-    }
+    :join if store.length(left) + store.length(right) > max_text_length => none
+    :join => store.join(left, right)
+    :same_text => Int(is_same_text(left, right, store))
+    else => Int(try on_numbers(operator, Number(left), Number(right)))
   }
 }
 
-// The steps that `apply` takes beyond the first.
-pub fn extra_steps(operator: Operator, left: Word, right: Word, store: Store) -> Int {
-  is_compared = operator is :binary(:same_text) and store.length(left) == store.length(right)
+// Why a calculation that has no answer has none.
+pub fn fault_of(operator: Operator, right: Word) -> Fault {
+  if operator is :binary(:join) { return :text_too_long }
+  if right == 0 { :division_by_zero } else { :number_too_big }
+}
+
+// The steps that `binary` takes beyond the first.
+pub fn extra_steps(operator: Binary, left: Word, right: Word, store: Store) -> Int {
+  is_compared = operator == :same_text and store.length(left) == store.length(right)
   if is_compared { store.length(left) } else { 0 }
+}
+
+fn is_same_text(left: Word, right: Word, store: Store) -> Bool {
+  store.length(left) == store.length(right) and store.text(left) == store.text(right)
 }
 
 // False is 0, and true is 1. Returns none for a fault, or an operator that isn't for numbers.

@@ -6,7 +6,7 @@
 // rows after those that it inherits.
 import ./column { Column }
 import ./tree { Tree }
-import ./words { Cell, LineNumber, NodeId, RowNumber, Word, cell_in, pending_on, unset }
+import ./words { Cell, LineNumber, NodeId, RowNumber, Word, cell_of, pending, unset }
 
 type TableId = u32
 
@@ -128,7 +128,7 @@ pub fn Rows.comes_first(self, tree: Tree, a: Cell, b: Cell) -> Bool {
     right_origin = @tables[right_id].origin(right)
     if left_origin == right_origin { return @stamp(left) < @stamp(right) }
 
-    match (cell_in(left_origin), cell_in(right_origin)) {
+    match (cell_of(left_origin), cell_of(right_origin)) {
       (some(outer), none) => left = outer
       (some(outer), some(other)) if @stamp(outer) > @stamp(other) => left = outer
       (_, other) => right = other else panic("the origins differ")
@@ -140,7 +140,7 @@ inline fn Rows.follows_last(self, tree: Tree, table: Table, origin: Word) -> Boo
   if table.origins.size == 0 { return true }
   last = table.origins.get(table.origins.size - 1)
   last == origin
-    or (cell_in(last) is some(a) and cell_in(origin) is some(b) and @comes_first(tree, a, b))
+    or (cell_of(last) is some(a) and cell_of(origin) is some(b) and @comes_first(tree, a, b))
 }
 
 fn Rows.add_table(edit self, tree: Tree, node: NodeId, is_stalled: Bool, width: Size) -> TableId {

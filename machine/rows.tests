@@ -1,6 +1,6 @@
 import ./program { Piece }
 import ./tree { Content }
-import ./words { pending_on, unset }
+import ./words { pending, unset }
 
 type Picks = List<(u8, u8)> where it.size <= 12
 
@@ -27,7 +27,7 @@ test "cells are ordered by their paths from the top" (picks: Picks) {
   rows.make_room(tree)
   for index, (parent, site) in picks {
     outer = cells.get(Int(parent) % (cells.size + 1))
-    origin = Origin { word: outer.map(((cell, _)) => pending_on(cell)) else unset, line: 0 }
+    origin = Origin { word: outer.map(((cell, _)) => pending(cell)) else unset, line: 0 }
     path = (outer.map(((_, steps)) => copy steps) else []) + [index]
     sum = rows.add(tree, 3 * u32(site % 2), false, origin, [index])
     cells.push((sum, path))

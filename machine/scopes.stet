@@ -1,16 +1,17 @@
 // Which variables can be seen from each place in a program, and where their values are.
-import ./bytecode { LineNumber, Register }
 import ./program { Variable }
+import ./tree { Slot }
+import ./words { LineNumber }
 
 type LocalId = index of Scopes.locals
-type Local { variable: Variable, register: Register, outer: LocalId? }
+type Local { variable: Variable, slot: Slot, outer: LocalId? }
 
 // A scope never changes, so a hole can keep its own for when it's filled.
 pub type Scope { innermost: LocalId?, line_count: u32, pub readonly slots: u32 = 0 }
 
 Scope is Equal
 
-pub type Location = register(Register) | line(LineNumber)
+pub type Location = local(Slot) | line(LineNumber)
 
 pub type Scopes {
   locals: List<Local> = [],
@@ -34,8 +35,8 @@ pub fn Scopes.add_line(edit self, variable: Variable) -> Scope {
   Scope { innermost: none, line_count }
 }
 
-pub fn Scopes.bind(edit self, scope: Scope, variable: Variable, register: Register) -> Scope {
-  @locals.push(Local { variable, register, outer: scope.innermost })
+pub fn Scopes.bind(edit self, scope: Scope, variable: Variable) -> Scope {
+  @locals.push(Local { variable, slot: scope.slots, outer: scope.innermost })
   Scope { ..scope, innermost: LocalId(@locals.size - 1), slots: scope.slots + 1 }
 }
 
@@ -43,7 +44,7 @@ pub fn Scopes.find(self, scope: Scope, variable: Variable) -> Location? {
   var next = scope.innermost
   while next is some(id) {
     local = @locals[id]
-    if local.variable == variable { return :register(local.register) }
+    if local.variable == variable { return :local(local.slot) }
     next = local.outer
   }
 
@@ -56,7 +57,7 @@ pub fn Scopes.visible(self, scope: Scope) -> List<(Variable, Location)> {
   var found = List<(Variable, Location)>(), seen = Set<Variable>(), next = scope.innermost
   while next is some(id) {
     local = @locals[id]
-    if seen.add(local.variable) { found.push((local.variable, :register(local.register))) }
+    if seen.add(local.variable) { found.push((local.variable, :local(local.slot))) }
     next = local.outer
   }
 

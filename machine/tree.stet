@@ -95,16 +95,16 @@ pub fn Tree.is_operand(self, id: NodeId) -> Bool {
   parent.first_part <= id < parent.first_part + parent.operand_count()
 }
 
-// The holes that are visited when a shallow node is reached.
-pub fn Tree.holes_under(self, id: NodeId) -> List<HoleId> {
-  var holes = List<HoleId>(), left: List<NodeId> = [id]
+// The nodes that get a cell when a shallow one is reached: it and its operands, but no leaves.
+pub fn Tree.unfinished_under(self, id: NodeId) -> List<NodeId> {
+  var found = List<NodeId>(), left: List<NodeId> = [id]
   while left.pop() is some(next) {
-    content = @nodes[next].content
-    if content.kind is :hole(hole) { holes.push(hole) }
-    for index in 0..content.operand_count() { left.push(content.first_part + index) }
+    node = @nodes[next]
+    if node.status != :leaf { found.push(next) }
+    for index in 0..node.content.operand_count() { left.push(node.content.first_part + index) }
   }
 
-  holes
+  found
 }
 
 // Whether a run finishes with `a` before `b`, when one pass through the tree reaches both.

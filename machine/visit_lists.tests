@@ -1,6 +1,6 @@
 import ./program { Piece }
 import ./rows { Origin }
-import ./words { pending_on, unset }
+import ./words { pending, unset }
 
 test "visits that lines make in any order are listed by line" (arrivals: List<(u8, Bool)>) {
   var tree = Tree.new(), rows = Rows.new(), lists = VisitLists.new()
@@ -12,7 +12,7 @@ test "visits that lines make in any order are listed by line" (arrivals: List<(u
 
   for (pick, ends_run) in arrivals {
     line = lines[pick % 5]
-    origin = Origin { word: pending_on(line), line: line.node }
+    origin = Origin { word: pending(line), line: line.node }
     lists.add(0, rows.add(tree, hole, false, origin, []).row)
     if ends_run and pick > 100 { lists.put_in_order(tree, rows) }
   }

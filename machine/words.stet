@@ -14,22 +14,6 @@ pub const note_count = 8
 pub type LineNumber = u32
 pub type NodeId = u32
 
-// A cell holds a piece of work, and later the value that it came to.
-pub type CellId = distinct u32
-
-pub fn pending(cell: CellId) -> Word {
-  claim cell_of(result) == cell
-
-  -max_number - 1 - Int(cell)
-}
-
-pub fn cell_of(word: Word) -> CellId? {
-  claim if Number.of(word) is not none { result is none }
-
-  if word >= -max_number { return none }
-  CellId.of(-max_number - 1 - word)
-}
-
 // MemoryLimit keeps a node's rows below this.
 const row_limit = 1 << 29
 const lowest_pending = unset + note_count
@@ -39,16 +23,20 @@ pub type RowNumber = u32 where it < row_limit
 // One time that a run reached a node and couldn't finish it, and later the value that it came to.
 pub data Cell { node: NodeId, row: RowNumber }
 
-pub fn pending_on(cell: Cell) -> Word {
-  tested claim cell_in(result) == cell
+pub fn pending(cell: Cell) -> Word {
+  tested claim cell_of(result) == cell
 
   lowest_pending + Int(cell.node) * row_limit + Int(cell.row)
 }
 
-pub fn cell_in(word: Word) -> Cell? {
+pub fn cell_of(word: Word) -> Cell? {
   tested claim if Number.of(word) is not none { result is none }
 
   if not lowest_pending <= word < lowest_pending + (1 << 32) * row_limit { return none }
   position = word - lowest_pending
   Cell { node: u32(position / row_limit), row: RowNumber(position % row_limit) }
 }
+
+pub fn is_known(word: Word) -> Bool { word >= -max_number }
+
+pub fn is_note(word: Word) -> Bool { word < lowest_pending }

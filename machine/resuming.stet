@@ -1,0 +1,230 @@
+// Takes cells further after an edit. A calculation, a choice of side or a pair is light work, which
+// is done here at once and in any order. Anything that might not end goes on the agenda.
+part of graph
+
+import ./store { empty_list }
+import ./words { RowNumber }
+
+// The cells that a filling has left to be looked at.
+type Sweep { node: NodeId, rows: Column, next: u32 = 0, starts_code: Bool }
+
+// What reaching a shallow node comes to: the holes that it visits, and how many cells it makes.
+type Reach { node: NodeId, holes: List<HoleId>, cells: Size }
+
+// The reaches that have been worked out since the last filling. Other nodes' positions are stale.
+type Reaches { positions: List<u32> = [], known: List<Reach> = [] }
+
+pub fn Graph.start_line(edit self, tree: Tree, line: Cell) {
+  @nodes[line.node].is_starting = false
+  if @enter(tree, line) { @advance(tree, line) }
+}
+
+// Hands a hole's visits on to the filling that has just replaced it in the tree. Returns false, and
+// leaves them as if they were running, if that would take more than `room` bytes.
+pub fn Graph.release(edit self, tree: Tree, hole: HoleId, id: NodeId, room: Int) -> Bool {
+  @rows.share(tree, id)
+  @reaches.known.clear()
+  visits = @visits.close(tree, @rows, hole)
+  if visits.size == 0 { return true }
+
+  @steps += 1
+  node = tree.node(id)
+  if not node.is_shallow {
+    @nodes[id].is_starting = true
+    @sweeps.push_back(Sweep { node: id, rows: visits, starts_code: true })
+    return true
+  }
+
+  // The filling's own cells are the hole's.
+  reach = reach_of(tree, id)
+  bytes = cell_bytes * visits.size * max(reach.cells - 1, 0)
+  @suspended_bytes += bytes
+  if bytes > room {
+    @nodes[id].is_starting = true
+    return false
+  }
+
+  for inner in reach.holes { @visits.inherit(inner, visits) }
+  if @first_to_advance(tree, id) is some(first) {
+    @sweeps.push_back(Sweep { node: first, rows: visits, starts_code: false })
+  }
+
+  true
+}
+
+pub fn Graph.has_light_work(self) -> Bool { not @woken.is_empty() or not @sweeps.is_empty() }
+
+// Goes on until there's none left, or the steps reach `until`.
+pub fn Graph.do_light_work(edit self, tree: Tree, until: Int) {
+  while @steps < until {
+    if @woken.pop() is some(cell) {
+      @advance(tree, cell)
+      continue
+    }
+
+    var sweep = @sweeps.pop_front() else return
+    @sweep(tree, edit sweep, until)
+    if sweep.next < sweep.rows.size {
+      @sweeps.push_front(sweep)
+    } else if sweep.starts_code {
+      @nodes[sweep.node].is_starting = false
+    }
+  }
+}
+
+fn Graph.sweep(edit self, tree: Tree, edit sweep: Sweep, until: Int) {
+  while sweep.next < sweep.rows.size and @steps < until {
+    cell = Cell { node: sweep.node, row: RowNumber(sweep.rows.get(sweep.next)) }
+    sweep.next += 1
+    if sweep.starts_code { @schedule(tree, cell, starting) } else { @advance(tree, cell) }
+    while @steps < until and @woken.pop() is some(waiter) { @advance(tree, waiter) }
+  }
+}
+
+// The node whose cells may get further now that this one has been filled, if there is one.
+fn Graph.first_to_advance(self, tree: Tree, filled: NodeId) -> NodeId? {
+  node = tree.node(filled)
+  parent = tree.node(node.parent)
+  if node.status == :inert { return none }
+  if node.status == :active or @rows.has_own(filled) or not parent.content.kind.is_strict() {
+    return filled
+  }
+
+  if parent.inert_operands > 0 { return none }
+  if parent.content.kind is :binary(_) {
+    other = parent.content.first_part + u32(filled == parent.content.first_part)
+    if tree.node(other).status == :active and @nodes[other].results.size == 0 { return none }
+  }
+
+  node.parent
+}
+
+// Reaches a cell for the first time. Returns false if its code has to run instead.
+inline fn Graph.enter(edit self, tree: Tree, cell: Cell) -> Bool {
+  is_shallow = tree.node(cell.node).is_shallow
+  if is_shallow { @visit_holes(tree, cell) } else { @schedule(tree, cell, starting) }
+  is_shallow
+}
+
+inline fn Graph.visit_holes(edit self, tree: Tree, cell: Cell) {
+  position = @reaches.find(tree, cell.node)
+  reach = @reaches.known[position]
+  for hole in reach.holes { @visits.add(hole, cell.row) }
+  @steps += reach.holes.size
+  @suspended_bytes += cell_bytes * reach.cells
+}
+
+// Takes a cell as far as it can go, and then those that it's a part of. It does no harm to look at
+// a cell twice.
+fn Graph.advance(edit self, tree: Tree, start: Cell) {
+  var cell = start
+  loop {
+    @steps += 1
+    node = tree.node(cell.node)
+    note = @result(cell)
+    var value = unset
+    if note == chose_yes or note == chose_no {
+      side = chosen_side(cell, node, note)
+      value = @part_value(tree, side)
+      if value == pending(side) { return }
+    } else if note != unset {
+      return
+    } else if node.content.kind is :unary(_) | :binary(_) {
+      value = @answer(tree, cell, node) else return
+    } else if node.content.kind is :branch and not @rows.is_stalled(cell) {
+      condition = @subject(tree, cell, node) else return
+      choice = if condition == 0 { chose_no } else { chose_yes }
+      side = chosen_side(cell, node, choice)
+      if tree.node(side.node).status != :leaf {
+        @note(cell, choice)
+        if not @enter(tree, side) or tree.node(side.node).status == :inert { return }
+        cell.node = side.node
+        continue
+      }
+
+      value = @part_value(tree, side)
+    } else {
+      value = @other_value(tree, cell, node) else return
+    }
+
+    @resolve(cell, value)
+    if not @rows.is_inherited(cell) { return }
+    cell.node = node.parent
+  }
+}
+
+inline fn Graph.answer(edit self, tree: Tree, cell: Cell, node: Node) -> Word? {
+  last = node.content.part_count - 1
+  (left, right) = (@operand(tree, cell, 0), @operand(tree, cell, last))
+  if is_known(left) and is_known(right) {
+    answer = @apply(node, left, right)
+    if answer is none { @add_fault(cell) }
+    return answer
+  }
+
+  if not @is_own_part(cell, node, 0, left) and not @is_own_part(cell, node, last, right) {
+    @wait(cell, if is_known(left) { right } else { left })
+  }
+
+  none
+}
+
+// The first operand, if it's known. Otherwise the cell waits for it.
+inline fn Graph.subject(edit self, tree: Tree, cell: Cell, node: Node) -> Word? {
+  subject = @operand(tree, cell, 0)
+  if is_known(subject) { return subject }
+  if not @is_own_part(cell, node, 0, subject) { @wait(cell, subject) }
+  none
+}
+
+fn Graph.other_value(edit self, tree: Tree, cell: Cell, node: Node) -> Word? {
+  match node.content.kind {
+    :constant(_) | :local(_) | :line(_) => return @part_value(tree, cell)
+    :prepend => return @store.prepend(@operand(tree, cell, 0), @operand(tree, cell, 1))
+    :list => {
+      var list = empty_list
+      for index in reverse 0..node.content.part_count {
+        list = @store.prepend(@operand(tree, cell, index), list)
+      }
+
+      @steps += node.content.part_count
+      return list
+    }
+    :call(_) | :let => @schedule(tree, cell, resuming)
+    :branch | :split | :repeat | :for_each => {
+      if @subject(tree, cell, node) is not none { @schedule(tree, cell, resuming) }
+    }
+    :hole(_) => {}
+    :unary(_) | :binary(_) => panic("advance does calculations itself")
+  }
+
+  none
+}
+
+// Whether an operand is a part that has no result yet, and will advance this cell when it has.
+inline fn Graph.is_own_part(self, cell: Cell, node: Node, index: u32, operand: Word) -> Bool {
+  operand == pending(part_of(cell, node, index)) and not @rows.is_stalled(cell)
+}
+
+fn Graph.schedule(edit self, tree: Tree, cell: Cell, note: Word) {
+  @steps += 1
+  @note(cell, note)
+  @agenda.add(@rows.line_of(cell), cell, (a, b) => @rows.comes_first(tree, a, b))
+}
+
+inline fn Reaches.find(edit self, tree: Tree, node: NodeId) -> u32 {
+  position = @positions[node]
+  if position < @known.size and @known[position].node == node { return position }
+  @positions[node] = u32(@known.size)
+  @known.push(reach_of(tree, node))
+  @positions[node]
+}
+
+fn reach_of(tree: Tree, node: NodeId) -> Reach {
+  unfinished = tree.unfinished_under(node)
+  holes = unfinished.filter_map(id => {
+    if tree.node(id).content.kind is :hole(hole) { some(hole) } else { none }
+  })
+
+  Reach { node, holes, cells: unfinished.size }
+}
