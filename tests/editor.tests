@@ -1,5 +1,6 @@
 // Enters the model's programs into a real machine, and reads its state back in the model's terms.
 import holes { Calculation, Function, Loop, Machine, Options, Piece, Split, Value, Variable, Visit }
+import ./describer { Describer }
 import ./model { Blank, Passes, Report, Seen, Source, Term, compared_depth, max_text_length }
 
 pub type Editor {
@@ -118,6 +119,39 @@ pub fn Editor.report(self) -> Report {
 
   faults = @machine.faults().map(fault => @calculation(fault, compared_depth, visit_numbers))
   Report { results, blanks, faults }
+}
+
+// The values of the lines, and of the variables at each hole's last visit.
+pub fn Editor.values(self) -> List<Value> {
+  var values = @lines.filter_map(line => @machine.result(line))
+  for hole in @machine.holes() {
+    for visit in @machine.visits(hole.piece).last_items(1) {
+      values.append(@machine.variables_at(visit).map(binding => binding.value))
+    }
+  }
+
+  values
+}
+
+pub fn Editor.check_descriptions(self, source: Source, width: Size) {
+  var phrases = Map<Piece, (Text, Text)>()
+  for piece, node in @nodes {
+    phrases[piece] = match source.nodes[node] {
+      :if_else(_, _, _) => ("if ", " then … else …")
+      :both(_, _) => ("", " and …")
+      :either(_, _) => ("", " or …")
+      :split(_) => ("split ", " into …")
+      :repeat(_) => ("repeat ", " times …")
+      :for_each(_) => ("for each local in ", " …")
+      else => continue
+    }
+  }
+
+  marked = @machine.holes().filter_map(hole => hole.mark.map(_ => hole.piece))
+  plain = Describer { machine: @machine, phrases, marked, width }
+  for value in @values() {
+    expect @machine.describe(value, width) == plain.describe(value)
+  }
 }
 
 fn Editor.seen_at(self, visit: Visit, visit_numbers: Map<Visit, Int>) -> List<Seen> {

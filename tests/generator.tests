@@ -13,6 +13,7 @@ pub type Generator {
   pub readonly source: Source,
   rng: random.Rng,
   contexts: Map<Int, Context> = Map(),
+  hole_chance: F64 = 0.2,
 }
 
 const types: List<Type> = [:number, :number, :boolean, :text, :list(:number), :list(:list(:number))]
@@ -57,6 +58,32 @@ pub fn Generator.add_line(edit self) {
   @source.variables.push(type)
 }
 
+// Adds a loop whose body is a hole. From then on, most parts of a new piece are holes too.
+pub fn Generator.add_empty_loop(edit self) {
+  @hole_chance = 0.75
+  type = @pick(types)
+  context = Context { type, scope: @source.lines.map(line => line.variable), calls: :from_line }
+  node = @add(:repeat(@passes(context, :number, @add(:number(5)), 0)))
+  @contexts[node] = context
+  @source.lines.push(Line { variable: @source.variables.size, node })
+  @source.variables.push(type)
+}
+
+// Fills a hole with one block, and returns its node.
+pub fn Generator.fill_with_block(edit self, hole: Int, is_leaf: Bool) -> Int {
+  context = copy @contexts.get(hole) else panic("only a random piece can be a hole")
+  @hole_chance = if is_leaf { 0.0 } else { 0.75 }
+  filling = if is_leaf or @rng.chance(0.6) {
+    @piece(context, Int(not is_leaf))
+  } else {
+    @add(@operation(context, 0))
+  }
+
+  @contexts[filling] = context
+  @source.nodes[hole] = :filled(filling)
+  filling
+}
+
 // Returns the node that now fills the hole.
 pub fn Generator.fill(edit self, hole: Int) -> Int {
   context = copy @contexts.get(hole) else panic("only a random piece can be a hole")
@@ -75,7 +102,7 @@ fn Generator.piece(edit self, context: Context, depth: Int) -> Int {
 }
 
 fn Generator.leaf(edit self, context: Context) -> Node {
-  if @rng.chance(0.2) { return :hole }
+  if @rng.chance(@hole_chance) { return :hole }
   if @rng.chance(0.02) { return :get(@rng.below(@source.variables.size)) }
 
   fitting = context.scope.filter(variable => @source.variables[variable] == context.type)

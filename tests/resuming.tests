@@ -1,4 +1,5 @@
 // Random editing sessions, in which resuming has to give what a run from the start gives.
+import holes { Machine, Value }
 import random
 import ./editor { Editor }
 import ./generator { Generator }
@@ -23,6 +24,8 @@ fn check_session(seed: Int) {
       expect editor.report() == expected
     }
 
+    editor.check_descriptions(generator.source, if rng.chance(0.5) { 200 } else { rng.below(30) })
+
     // Holes that have been visited are the likeliest to be filled.
     visited = expected.blanks.filter_map((node, blank) => blank.visits.first().map(_ => node))
     choices = if rng.chance(0.8) { visited } else { expected.blanks.keys() }
@@ -39,3 +42,52 @@ fn check_session(seed: Int) {
 test "resuming, a fresh run and the model agree after each edit" (seed: Int) { check_session(seed) }
 
 test "they agree on a fixed set of sessions" { check_session(each(0..100)) }
+
+// Builds loops from the top down, so each filling takes over several visits.
+fn check_blocks(seed: Int) {
+  var generator = Generator.new(seed), rng = random.stream(seed, 1)
+  for _ in 0..2 { generator.add_empty_loop() }
+
+  var editor = Editor.new(generator.source, steps_per_turn: 1 << rng.below(10))
+  var kept = List<(Value, List<Value>)>()
+  for edits in 0..30 {
+    expected = model.run(generator.source)
+    editor.machine.run(rng.below(20))
+    if rng.chance(0.6) {
+      expect editor.machine.run() == :finished
+      expect editor.report() == expected
+      for value in editor.values() {
+        operands = operands_of(editor.machine, value)
+        if not operands.is_empty() { kept.push((value, operands)) }
+      }
+    }
+
+    visited = expected.blanks.filter_map((node, blank) => blank.visits.first().map(_ => node))
+    hole = rng.choice(if rng.chance(0.8) { visited } else { expected.blanks.keys() }) else break
+    filling = generator.fill_with_block(hole, rng.below(20) < min(edits, 16))
+    editor.fill(generator.source, hole, filling)
+    if rng.chance(0.3) { editor.check_descriptions(generator.source, 200) }
+  }
+
+  // An operand that was read long ago shows what its calculation now shows, or else has a value.
+  expect editor.machine.run() == :finished
+  m = editor.machine
+  for (value, before) in kept {
+    now = operands_of(m, value)
+    if now.is_empty() {
+      expect before.all(operand => m.view(operand) is :number(_) | :boolean(_) | :text(_))
+    } else {
+      expect before.map(operand => m.describe(operand)) == now.map(operand => m.describe(operand))
+    }
+  }
+}
+
+fn operands_of(machine: Machine, value: Value) -> List<Value> {
+  if machine.view(value) is :calculation(calculation) { calculation.operands } else { [] }
+}
+
+test "a program that's built a block at a time agrees with the model" (seed: Int) {
+  check_blocks(seed)
+}
+
+test "it agrees on a fixed set of sessions too" { check_blocks(each(0..50)) }

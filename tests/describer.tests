@@ -1,0 +1,86 @@
+// A plain version of `describe`, which reads a value only through `view`.
+import holes { Machine, Piece, Value }
+
+const shown_depth = 6
+
+// `phrases` has what's written before and after the subject of each piece that branches.
+pub data Describer {
+  machine: read Machine,
+  phrases: Map<Piece, (Text, Text)>,
+  marked: List<Piece>,
+  width: Size,
+}
+
+pub fn Describer.describe(self, value: Value) -> Text {
+  var out = ""
+  @write(edit out, value, 0)
+  out
+}
+
+fn Describer.write(self, edit out: Text, value: Value, depth: Int) {
+  if out.size > @width { return out.add("…") }
+  view = @machine.view(value)
+  if depth > shown_depth and view is :list(_, _) | :calculation(_) | :branch(_, _) {
+    return out.add("…")
+  }
+
+  match view {
+    :number(number) => out.add_int(number)
+    :boolean(boolean) => out.add("{boolean}")
+    :text(text) => {
+      start = text.first_bytes(@width - out.size)
+      escaped = start.replace("\\", "\\\\").replace("\"", "\\\"").replace("\n", "\\n")
+      out.add("\"{escaped}{if start.size < text.size { "…" } else { "" }}\"")
+    }
+    :empty_list => out.add("[]")
+    :list(first, rest) => @write_list(edit out, first, rest, depth)
+    :hole(visit) => out.add("{if @marked.has(visit.hole) { "!" } else { "?" }}{Int(visit.hole)}")
+    :calculation(calculation) => match calculation.operator {
+      :unary(operator) => {
+        out.add(operator.symbol)
+        @write_operand(edit out, calculation.operands[0], depth)
+      }
+      :binary(operator) => {
+        @write_operand(edit out, calculation.operands[0], depth)
+        out.add(" {operator.symbol} ")
+        @write_operand(edit out, calculation.operands[1], depth)
+      }
+    }
+    :branch(piece, subject) => {
+      (before, after) = @phrases.get(piece) else panic("the piece branches")
+      out.add(before)
+      @write_operand(edit out, subject, depth)
+      out.add(after)
+    }
+    :running => out.add("…")
+    :abandoned => out.add("(out of memory)")
+  }
+}
+
+fn Describer.write_operand(self, edit out: Text, operand: Value, depth: Int) {
+  is_compound = depth < shown_depth and @machine.view(operand) is :calculation(_) | :branch(_, _)
+  if is_compound { out.add("(") }
+  @write(edit out, operand, depth + 1)
+  if is_compound { out.add(")") }
+}
+
+fn Describer.write_list(self, edit out: Text, first: Value, take rest: Value, depth: Int) {
+  out.add("[")
+  @write(edit out, first, depth + 1)
+  loop {
+    match @machine.view(rest) {
+      :empty_list => return out.add("]")
+      _ if out.size > @width => return out.add(", …]")
+      :list(item, others) => {
+        out.add(", ")
+        @write(edit out, item, depth + 1)
+        rest = others
+      }
+      else => {
+        out.add(", ..")
+        @write_operand(edit out, rest, depth)
+        return out.add("]")
+      }
+    }
+  }
+}
