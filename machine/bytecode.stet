@@ -9,6 +9,7 @@ import ./words { LineNumber, NodeId, Word }
 
 pub type Register = u32
 pub type Address = u32
+pub type Bits = u8 where it < 63
 
 pub data Operands { to: Register, left: Register, right: Register }
 
@@ -29,14 +30,27 @@ pub type Instruction =
   | divide(Operands)
   | remainder(Operands)
   | compare(Orderings, Operands)
-  | calculate  // Any other calculation, which is left to its site.
+  | add_constant(Register, Register, Number)
+  | multiply_constant(Register, Register, Number)
+  | divide_constant(Register, Register, Number)
+  | remainder_constant(Register, Register, Number)
+  | multiply_add(Register, Register, i32, Number)
+  | shift(Register, Register, Bits)  // Divides by a power of two.
+  | calculate                        // Any other calculation, which is left to its site.
   | prepend(Operands)
   // The register and the next two are a list that's being made, its last pair, and an item to add.
   | append(Register)
   | jump(Address)
   // Each test goes on if it holds, and otherwise jumps.
-  | if_true(Register, Address)
-  | split(Halves, Address)  // Jumps if the list is empty.
+  | if_less(Address, Register, Register)
+  | if_equal(Address, Register, Register)
+  | if_less_constant(Address, Register, Int)
+  | if_equal_constant(Address, Register, Number)
+  // These hold if the remainder is the i32.
+  | if_remainder(Address, Register, Register, i32)
+  | if_remainder_constant(Address, Register, i32, Number)
+  | if_low_bits(Address, Register, i32, Int)  // The mask is one less than a power of two.
+  | split(Halves, Address)                    // Jumps if the list is empty.
   // Adds 1 to the first register, or jumps if that has reached the second.
   | count(Register, Register, Address)
   // The end of a pass, which counts and jumps back unless the pass was the last.

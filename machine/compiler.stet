@@ -1,8 +1,8 @@
 // Turns nodes into bytecode when a run first needs them. Code is cheap to make again, so it's
 // thrown away after an edit, and a program that was built a block at a time runs as fast as any.
-import ./bytecode {
-  Address, Code, Halves, Input, Instruction, Operands, Place, Register, Site, orderings_of,
-}
+part selecting
+
+import ./bytecode { Address, Code, Halves, Input, Instruction, Place, Register, Site }
 import ./store { empty_list }
 import ./tree { Kind, Tree }
 import ./words { NodeId }
@@ -94,7 +94,7 @@ fn Compiler.compile(edit self, tree: Tree, id: NodeId, place: Place) {
     :call(body) => @call(tree, id, body, place)
     :list => @list(tree, id, place)
     :prepend => {
-      [left, right] = @inputs(tree, first, first + 1, place)
+      [left, right] = @inputs(tree, id, place)
       @produce(place, :prepend(Operands {
         to: place.to,
         left: left.register,
@@ -111,23 +111,6 @@ fn Compiler.compile(edit self, tree: Tree, id: NodeId, place: Place) {
   }
 
   @batch.depth -= 1
-}
-
-fn Compiler.calculation(edit self, tree: Tree, id: NodeId, place: Place) {
-  content = tree.node(id).content
-  inputs = @inputs(tree, content.first_part, content.first_part + content.part_count - 1, place)
-  operands = Operands { to: place.to, left: inputs[0].register, right: inputs[1].register }
-  instruction: Instruction = match content.kind {
-    :binary(:add) => :add(operands)
-    :binary(:subtract) => :subtract(operands)
-    :binary(:multiply) => :multiply(operands)
-    :binary(:divide) => :divide(operands)
-    :binary(:remainder) => :remainder(operands)
-    :binary(operator) if orderings_of(operator) is some(orderings) => :compare(orderings, operands)
-    else => :calculate
-  }
-
-  @produce(place, instruction, Site { node: id, place, inputs })
 }
 
 fn Compiler.call(edit self, tree: Tree, id: NodeId, body: NodeId, place: Place) {
@@ -158,10 +141,10 @@ fn Compiler.list(edit self, tree: Tree, id: NodeId, place: Place) {
 
 fn Compiler.branch(edit self, tree: Tree, id: NodeId, place: Place) {
   first = tree.node(id).content.first_part
-  condition = @input(tree, first, place)
-  start = @code.reserve(Site { node: id, place, inputs: [condition; 2] })
-  otherwise = @sides(tree, first + 1, place, first + 2, place)
-  @close(start, :if_true(condition.register, otherwise))
+  test = @test(tree, first, place)
+  start = @code.reserve(Site { node: id, place, inputs: test.inputs })
+  (near, far) = if test.is_reversed { (first + 2, first + 1) } else { (first + 1, first + 2) }
+  @close(start, test.aimed_at(@sides(tree, near, place, far, place)))
 }
 
 fn Compiler.split(edit self, tree: Tree, id: NodeId, place: Place) {
@@ -257,14 +240,10 @@ fn Compiler.input(edit self, tree: Tree, node: NodeId, place: Place) -> Input {
   Input { node, register: place.free }
 }
 
-// Works out two operands, or one if they're the same.
-fn Compiler.inputs(
-  edit self,
-  tree: Tree,
-  first: NodeId,
-  second: NodeId,
-  place: Place,
-) -> [Input; 2] {
-  left = @input(tree, first, place)
-  [left, if second == first { left } else { @input(tree, second, place.keeping(left.register)) }]
+// Works out the operands of a node that has one or two.
+fn Compiler.inputs(edit self, tree: Tree, id: NodeId, place: Place) -> [Input; 2] {
+  content = tree.node(id).content
+  left = @input(tree, content.first_part, place)
+  if content.part_count == 1 { return [left; 2] }
+  [left, @input(tree, content.first_part + 1, place.keeping(left.register))]
 }

@@ -25,9 +25,8 @@ fn Thread.run_known(edit self, code: Code, edit store: Store, steps: Int) -> (Ex
       :constant(to, word) => registers[base + to] = word
       :move(to, from) => registers[base + to] = registers[base + from]
       :add(o) => {
-        left = Number.of(registers[base + o.left]) else break
-        right = Number.of(registers[base + o.right]) else break
-        registers[base + o.to] = numbers.add(left, right) else break
+        registers[base + o.to] =
+          words.add(registers[base + o.left], registers[base + o.right]) else break
       }
       :subtract(o) => {
         left = Number.of(registers[base + o.left]) else break
@@ -54,6 +53,31 @@ fn Thread.run_known(edit self, code: Code, edit store: Store, steps: Int) -> (Ex
         right = Number.of(registers[base + o.right]) else break
         registers[base + o.to] = Int(is_among(orderings, left, right))
       }
+      :add_constant(to, from, constant) => {
+        registers[base + to] = words.add(registers[base + from], constant) else break
+      }
+      :multiply_constant(to, from, right) => {
+        left = Number.of(registers[base + from]) else break
+        registers[base + to] = numbers.multiply(left, right) else break
+      }
+      :divide_constant(to, from, right) => {
+        left = Number.of(registers[base + from]) else break
+        registers[base + to] = numbers.divide(left, right) else break
+      }
+      :remainder_constant(to, from, right) => {
+        left = Number.of(registers[base + from]) else break
+        registers[base + to] = numbers.remainder(left, right) else break
+      }
+      :multiply_add(to, from, factor, addend) => {
+        left = Number.of(registers[base + from]) else break
+        product = numbers.multiply(left, factor) else break
+        registers[base + to] = numbers.add(product, addend) else break
+      }
+      :shift(to, from, bits) => {
+        left = registers[base + from]
+        if not is_known(left) { break }
+        registers[base + to] = left >> bits
+      }
       :prepend(o) => {
         registers[base + o.to] = store.prepend(registers[base + o.left], registers[base + o.right])
       }
@@ -68,10 +92,57 @@ fn Thread.run_known(edit self, code: Code, edit store: Store, steps: Int) -> (Ex
         at = target
         continue
       }
-      :if_true(subject, otherwise) => {
-        condition = registers[base + subject]
-        if condition != 1 {
-          if condition != 0 { break }
+      :if_less(otherwise, first, second) => {
+        (left, right) = (registers[base + first], registers[base + second])
+        if not is_known(left) or not is_known(right) { break }
+        if left >= right {
+          at = otherwise
+          continue
+        }
+      }
+      :if_equal(otherwise, first, second) => {
+        (left, right) = (registers[base + first], registers[base + second])
+        if not is_known(left) or not is_known(right) { break }
+        if left != right {
+          at = otherwise
+          continue
+        }
+      }
+      :if_less_constant(otherwise, first, right) => {
+        left = registers[base + first]
+        if not is_known(left) { break }
+        if left >= right {
+          at = otherwise
+          continue
+        }
+      }
+      :if_equal_constant(otherwise, first, right) => {
+        left = registers[base + first]
+        if not is_known(left) { break }
+        if left != right {
+          at = otherwise
+          continue
+        }
+      }
+      :if_remainder(otherwise, first, second, wanted) => {
+        left = Number.of(registers[base + first]) else break
+        right = Number.of(registers[base + second]) else break
+        if (numbers.remainder(left, right) else break) != wanted {
+          at = otherwise
+          continue
+        }
+      }
+      :if_remainder_constant(otherwise, first, wanted, right) => {
+        left = Number.of(registers[base + first]) else break
+        if (numbers.remainder(left, right) else break) != wanted {
+          at = otherwise
+          continue
+        }
+      }
+      :if_low_bits(otherwise, first, wanted, mask) => {
+        left = registers[base + first]
+        if not is_known(left) { break }
+        if left & mask != wanted {
           at = otherwise
           continue
         }

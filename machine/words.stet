@@ -40,3 +40,14 @@ pub fn cell_of(word: Word) -> Cell? {
 pub fn is_known(word: Word) -> Bool { word >= -max_number }
 
 pub fn is_note(word: Word) -> Bool { word < lowest_pending }
+
+// Returns none if either is pending. Those words are so low that one test of the sum finds them.
+pub fn add(a: Word, b: Word) -> Number? {
+  tested claim if Number.of(a) is some(x) and Number.of(b) is some(y) {
+    result == numbers.add(x, y)
+  }
+
+  tested claim if cell_of(min(a, b)) is not none and max(a, b) <= max_number { result is none }
+
+  Number.of(a + b)
+}
