@@ -60,9 +60,15 @@ pub type Instruction =
   // The result goes in the register, and the new frame starts after it, with the arguments.
   | call(Register, Address)
   // Becomes a call to this body when it's first run, or a jump if it's its frame's last work.
-  | link(Register, NodeId)
+  | link(NodeId)
   | give_back(Register)
   | finish  // Where a thread's first frame returns to.
+  // Each of these does the work of the next instruction too. That one stays, for other ways in.
+  | add_and_jump(Register, Register, i32, Address)
+  | add_and_call(Register, Register, i32, Register, Address)
+  | move_and_call(Register, Register, Register, Address)
+  | give_back_sum(Register, Register)
+  | give_back_pair(Register, Register)
 
 pub const finish_address: Address = 0
 

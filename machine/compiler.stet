@@ -2,9 +2,10 @@
 // thrown away after an edit, and a program that was built a block at a time runs as fast as any.
 part selecting
 
-import ./bytecode { Address, Code, Halves, Input, Instruction, Place, Register, Site }
+import ./bytecode { Address, Code, Halves, Input, Instruction, Locals, Place, Register, Site }
+import ./peephole
 import ./store { empty_list }
-import ./tree { Kind, Tree }
+import ./tree { Content, Kind, Tree }
 import ./words { NodeId }
 
 // Fillings can nest without limit, so what's deeper than this is deferred until it's reached.
@@ -13,6 +14,9 @@ const max_depth = 64
 // So is a side or a body after this many instructions, so an edit doesn't pay for code that it
 // doesn't run.
 const max_batch = 256
+
+// About how many nodes of a call's arguments are searched for a variable.
+const max_search = 16
 
 // A node uses at most this many free registers, apart from those of its parts.
 const own_registers = 4
@@ -47,6 +51,13 @@ pub fn Compiler.expand(edit self, tree: Tree, at: Address) {
   @code.instructions[at] = :jump(@batch.start)
   @compile(tree, site.node, site.place)
   @code.emit(:jump(site.end))
+  peephole.tighten(edit @code, @batch.start)
+}
+
+// Turns a link into a call, now that it's been reached.
+pub fn Compiler.link(edit self, tree: Tree, at: Address, body: NodeId) {
+  entry = @address_of(tree, Entry { node: body })
+  @patch(at, call_at(@code.sites[at].place, entry))
 }
 
 pub fn Compiler.patch(edit self, at: Address, instruction: Instruction) {
@@ -60,6 +71,7 @@ fn Compiler.compile_entry(edit self, tree: Tree, entry: Entry) -> Address {
   @batch = Batch { start: @code.next_address(), given }
   @entries[entry] = @batch.start
   @compile(tree, entry.node, Place { to: free, free })
+  peephole.tighten(edit @code, @batch.start)
   @batch.start
 }
 
@@ -115,16 +127,66 @@ fn Compiler.compile(edit self, tree: Tree, id: NodeId, place: Place) {
 
 fn Compiler.call(edit self, tree: Tree, id: NodeId, body: NodeId, place: Place) {
   content = tree.node(id).content
-  for index in 0..content.part_count {
-    @compile(tree, content.first_part + index, place.keeping(place.free + index).scratch())
-  }
-
   if place.is_tail {
-    for index in 0..content.part_count { @code.emit(:move(index, place.free + 1 + index)) }
+    @replace_frame(tree, content, Place { ..place, free: max(place.free, content.part_count) })
+  } else {
+    for index in 0..content.part_count {
+      @compile(tree, content.first_part + index, place.keeping(place.free + index).scratch())
+    }
   }
 
-  @code.emit(:link(place.free, body), Site { node: id, place })
+  instruction = @entries.get(Entry { node: body }).map(entry => call_at(place, entry))
+  @code.emit(instruction else :link(body), Site { node: id, place })
   if not place.is_tail { @deliver(place, place.free) }
+}
+
+fn call_at(place: Place, entry: Address) -> Instruction {
+  if place.is_tail { :jump(entry) } else { :call(place.free, entry) }
+}
+
+// Puts a call's arguments in the frame's first registers. Each goes straight there, unless a later
+// one may still need what's there now.
+fn Compiler.replace_frame(edit self, tree: Tree, call: Content, place: Place) {
+  var free = place.free, moves = List<Instruction>()
+  for index in 0..call.part_count {
+    argument = call.first_part + index
+    if @may_read(tree, argument + 1, call.first_part + call.part_count, place.locals, index) {
+      @compile(tree, argument, Place { ..place, free }.scratch())
+      moves.push(:move(index, free))
+      free += 1
+    } else {
+      @compile(tree, argument, Place { ..place, to: index, free, is_tail: false })
+    }
+  }
+
+  for move in moves { @code.emit(move) }
+}
+
+// Returns false only if these nodes are a few calculations that don't read the register.
+fn Compiler.may_read(
+  self,
+  tree: Tree,
+  first: NodeId,
+  end: NodeId,
+  locals: Locals,
+  register: Register,
+) -> Bool {
+  if end - first > max_search { return true }
+  var nodes = List.filled_by(end - first, index => first + u32(index)), searched = 0
+  while nodes.pop() is some(id) {
+    searched += 1
+    content = tree.node(id).content
+    match @kind(tree, id) {
+      :constant(_) => {}
+      :local(slot) => if @code.register_of(locals, slot) == register { return true }
+      :unary(_) | :binary(_) if searched < max_search => {
+        for index in 0..content.part_count { nodes.push(content.first_part + index) }
+      }
+      else => return true
+    }
+  }
+
+  false
 }
 
 fn Compiler.list(edit self, tree: Tree, id: NodeId, place: Place) {

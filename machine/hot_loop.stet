@@ -184,11 +184,44 @@ fn Thread.run_known(edit self, code: Code, edit store: Store, steps: Int) -> (Ex
         (at, base) = give_back(edit registers, base, registers[base + result])
         continue
       }
+      :add_and_jump(to, from, constant, target) => {
+        registers[base + to] = words.add(registers[base + from], constant) else break
+        at = target
+        continue
+      }
+      :add_and_call(to, from, constant, link, entry) => {
+        registers[base + to] = words.add(registers[base + from], constant) else break
+        registers[base + link] = return_link(at + 2, link)
+        base += Int(link) + 1
+        at = entry
+        if base + code.frame_size <= registers.size { continue }
+        exit = :out_of_room
+        break
+      }
+      :move_and_call(to, from, link, entry) => {
+        registers[base + to] = registers[base + from]
+        registers[base + link] = return_link(at + 2, link)
+        base += Int(link) + 1
+        at = entry
+        if base + code.frame_size <= registers.size { continue }
+        exit = :out_of_room
+        break
+      }
+      :give_back_sum(left, right) => {
+        sum = words.add(registers[base + left], registers[base + right]) else break
+        (at, base) = give_back(edit registers, base, sum)
+        continue
+      }
+      :give_back_pair(first, rest) => {
+        list = store.prepend(registers[base + first], registers[base + rest])
+        (at, base) = give_back(edit registers, base, list)
+        continue
+      }
       :finish => {
         exit = :finished
         break
       }
-      :recall(_, _) | :calculate | :defer | :link(_, _) => break
+      :recall(_, _) | :calculate | :defer | :link(_) => break
     }
 
     at += 1

@@ -78,11 +78,7 @@ fn Thread.run_unusual(edit self, tree: Tree, edit compiler: Compiler, edit graph
       if is_known(word) { compiler.patch(@next, :constant(to, word)) }
       @set(to, word, @next + 1)
     }
-    :link(to, body) => {
-      entry = compiler.address_of(tree, Entry { node: body })
-      is_tail = compiler.code.sites[@next].place.is_tail
-      compiler.patch(@next, if is_tail { :jump(entry) } else { :call(to, entry) })
-    }
+    :link(body) => compiler.link(tree, @next, body)
     :defer if tree.node(compiler.code.sites[@next].node).status != :inert => {
       compiler.expand(tree, @next)
     }

@@ -63,3 +63,16 @@ test "a call with the wrong number of arguments is marked" {
   _ = m.line("a", :number, call)
   expect m.holes().has(Hole { piece: call, expected: :number, mark: :wrong_argument_count })
 }
+
+test "a call that's its function's last work can pass its parameters in any order" {
+  var m = Machine.new()
+  parameters = ["a", "b", "c"].map(name => m.variable(name, :number))
+  shown_at = m.function(parameters, :number)
+  passing = m.function(parameters[..2], :number)
+  picks = [each(0, 1), each(0, 1), each(0, 1)]
+  arguments = picks.map(pick => m.binary(m.get(parameters[pick]), :add, m.number(10)))
+  m.fill(m.body(passing), m.call(shown_at, arguments))
+  _ = m.line("line", :number, m.call(passing, [m.number(0), m.number(1)]))
+  m.run()
+  expect seen(m, m.body(shown_at)) == ["a=1{picks[0]} b=1{picks[1]} c=1{picks[2]}"]
+}
