@@ -56,7 +56,7 @@ pub fn Thread.run(
     match exit {
       :finished => return :finished(@registers[0])
       :out_of_steps => return :paused
-      :out_of_room => {}
+      :out_of_room | :new_frame => {}
       :unusual => if not @run_unusual(tree, edit compiler, edit graph) { return :paused }
     }
   }
