@@ -1,112 +1,163 @@
 // Writing a value as text for a child to read.
 part of holes
 
+import ./machine/store { Pair, empty_list }
+
 // Suspended work can be millions of cells deep, and only its last few steps are worth reading.
 const shown_depth = 6
 
+const usual_width = 200
+
+// Every visit sees the lines above its hole, so an editor asks for the same few again and again.
+// This many are described ahead, when a run ends.
+const prepared_lines = 16
+
 const escaped = ascii_set("\\\"\n")
+
+type Description { out: Text = "", width: Size }
 
 // Writes a value, as in `(6 * ?3) + 1`. A hole is `?` and its piece's number, or `!` if it's
 // marked. What's nested deeply, or comes after about `width` bytes, is written as `…`.
-pub fn Machine.describe(self, value: Value, width: Size = 200) -> Text {
-  var out = ""
-  @write(edit out, value, 0, width)
-  out
+pub fn Machine.describe(self, value: Value, width: Size = usual_width) -> Text {
+  if width == usual_width and value.line is some(line) and line < @prepared.size {
+    return @prepared[line]
+  }
+
+  var description = Description { width }
+  word = @shown(value.word)
+  if value.type is :text | :list(_) or cell_of(word) is not none { description.out.reserve(96) }
+  @write(edit description, word, value.type, 0)
+  take description.out
 }
 
+fn Machine.prepare_descriptions(edit self) {
+  if @checker.open.is_empty() { return }
+
+  // No hole sees the last line.
+  lines = @checker.scopes.line_variables
+  for index in 0..min(lines.size - 1, prepared_lines) {
+    text = @describe(@result(lines[index]) else panic("it's a line"))
+    @prepared.push(text)
+  }
+}
+
+// Takes a word that `shown` has followed. An operand that has parts is put in brackets.
 // allow(may-not-terminate): each call is one level deeper, up to shown_depth.
-fn Machine.write(self, edit out: Text, value: Value, depth: Int, width: Size) {
-  if out.size > width { return out.add("…") }
-  word = @runner.graph.shown(@tree, value.word)
-  if value.type is :text and cell_of(word) is none { return @write_text(edit out, word, width) }
-
-  view = @view(value)
-  if depth > shown_depth and view is :list(_, _) | :calculation(_) | :branch(_, _) {
-    return out.add("…")
-  }
-
-  match view {
-    :number(number) => out.add_int(number)
-    :boolean(boolean) => out.add("{boolean}")
-    :text(_) => panic("a text has been written already")
-    :empty_list => out.add("[]")
-    :list(first, rest) => @write_list(edit out, first, rest, depth, width)
-    :hole(visit) => {
-      is_marked = @checker.blank(visit.hole).mark is not none
-      out.add("{if is_marked { "!" } else { "?" }}{Int(visit.hole)}")
+fn Machine.write(
+  self,
+  edit to: Description,
+  word: Word,
+  type: Type,
+  depth: Int,
+  is_operand: Bool = false,
+) {
+  if cell_of(word) is some(cell) { return @write_cell(edit to, cell, depth, is_operand) }
+  if to.is_full() { return to.out.add("…") }
+  match type {
+    :number => to.out.add_int(word)
+    :boolean => to.out.add(if word == 0 { "false" } else { "true" })
+    :text => @write_text(edit to, word)
+    :list(item) => match @runner.graph.store.pair(word) {
+      none => to.out.add("[]")
+      some(_) if depth > shown_depth => to.out.add("…")
+      some(pair) => @write_list(edit to, pair, item, depth)
     }
-    :calculation(calculation) => match calculation.operator {
-      :unary(operator) => {
-        out.add(operator.symbol)
-        @write_operand(edit out, calculation.operands[0], depth, width)
-      }
-      :binary(operator) => {
-        @write_operand(edit out, calculation.operands[0], depth, width)
-        out.add(" {operator.symbol} ")
-        @write_operand(edit out, calculation.operands[1], depth, width)
-      }
-    }
-    :branch(piece, subject) => {
-      (before, after): (Text, Str) = match @program.form(piece) {
-        :if_else(_, _, _) => ("if ", " then … else …")
-        :both(_, _) => ("", " and …")
-        :either(_, _) => ("", " or …")
-        :split(_) => ("split ", " into …")
-        :repeat(_) => ("repeat ", " times …")
-        :for_each(cycle) => ("for each {@program.declaration(cycle.each).name} in ", " …")
-        else => panic("no other piece branches")
-      }
-
-      out.add(before)
-      @write_operand(edit out, subject, depth, width)
-      out.add(after)
-    }
-    :running => out.add("…")
-    :abandoned => out.add("(out of memory)")
   }
 }
 
-fn Machine.write_operand(self, edit out: Text, operand: Value, depth: Int, width: Size) {
-  is_compound = depth < shown_depth and @view(operand) is :calculation(_) | :branch(_, _)
-  if is_compound { out.add("(") }
-  @write(edit out, operand, depth + 1, width)
-  if is_compound { out.add(")") }
+fn Machine.write_cell(self, edit to: Description, cell: Cell, depth: Int, is_operand: Bool) {
+  work = @work(cell)
+  has_parts = work is :waiting(_) | :stuck(_) | :branch
+  if has_parts and depth > shown_depth { return to.out.add("…") }
+  if has_parts and is_operand { to.out.push('(') }
+  match work {
+    _ if to.is_full() => to.out.add("…")
+    :visit(hole) => {
+      blank = @checker.blanks[hole]
+      to.out.push(if blank.mark is none { '?' } else { '!' })
+      to.out.add_int(Int(blank.piece))
+    }
+    :waiting(operator) | :stuck(operator) => match operator {
+      :unary(unary) => {
+        to.out.add(unary.symbol)
+        @write_operand(edit to, cell, 0, unary.takes, depth)
+      }
+      :binary(binary) => {
+        takes = binary.takes
+        @write_operand(edit to, cell, 0, takes, depth)
+        to.out.add(" {binary.symbol} ")
+        @write_operand(edit to, cell, 1, takes, depth)
+      }
+    }
+    :branch => @write_branch(edit to, cell, depth)
+    :running => to.out.add("…")
+    :abandoned => to.out.add("(out of memory)")
+  }
+
+  if has_parts and is_operand { to.out.push(')') }
+}
+
+fn Machine.write_branch(self, edit to: Description, cell: Cell, depth: Int) {
+  piece = @tree.node(cell.node).content.piece
+  form = @program.form(piece)
+  if form is :for_each(cycle) {
+    to.out.add("for each {@program.declaration(cycle.each).name}")
+  }
+
+  (before, after): (Str, Str) = match form {
+    :if_else(_, _, _) => ("if ", " then … else …")
+    :both(_, _) => ("", " and …")
+    :either(_, _) => ("", " or …")
+    :split(_) => ("split ", " into …")
+    :repeat(_) => ("repeat ", " times …")
+    :for_each(_) => (" in ", " …")
+    else => panic("no other piece branches")
+  }
+
+  to.out.add(before)
+  @write_operand(edit to, cell, 0, @program.subject_type(piece), depth)
+  to.out.add(after)
+}
+
+inline fn Machine.write_operand(
+  self,
+  edit to: Description,
+  cell: Cell,
+  index: u32,
+  type: Type,
+  depth: Int,
+) {
+  @write(edit to, @shown(@operand(cell, index)), type, depth + 1, is_operand: true)
 }
 
 // A rest that isn't known is written after two dots, as in `[1, 2, ..?5]`.
-fn Machine.write_list(
-  self,
-  edit out: Text,
-  first: Value,
-  take rest: Value,
-  depth: Int,
-  width: Size,
-) {
-  out.add("[")
-  @write(edit out, first, depth + 1, width)
+fn Machine.write_list(self, edit to: Description, first: Pair, item: Type, depth: Int) {
+  var pair = first
+  to.out.push('[')
   loop {
-    match @view(rest) {
-      :empty_list => return out.add("]")
-      _ if out.size > width => return out.add(", …]")
-      :list(item, others) => {
-        out.add(", ")
-        @write(edit out, item, depth + 1, width)
-        rest = others
-      }
-      else => {
-        out.add(", ..")
-        @write_operand(edit out, rest, depth, width)
-        return out.add("]")
-      }
+    @write(edit to, @shown(pair.first), item, depth + 1)
+    rest = @shown(pair.rest)
+    if rest == empty_list { break }
+    if to.is_full() { return to.out.add(", …]") }
+    to.out.add(", ")
+    if cell_of(rest) is some(cell) {
+      to.out.add("..")
+      @write_cell(edit to, cell, depth + 1, true)
+      break
     }
+
+    pair = @runner.graph.store.pair(rest) else panic("the rest isn't empty")
   }
+
+  to.out.push(']')
 }
 
-fn Machine.write_text(self, edit out: Text, text: Word, width: Size) {
-  room = width - out.size
-  out.push('"')
-  is_whole = @runner.graph.store.read_start(text, room, letters => write_escaped(edit out, letters))
-  out.add(if is_whole { "\"" } else { "…\"" })
+fn Machine.write_text(self, edit to: Description, text: Word) {
+  room = to.width - to.out.size
+  to.out.push('"')
+  is_whole =
+    @runner.graph.store.read_start(text, room, letters => write_escaped(edit to.out, letters))
+  to.out.add(if is_whole { "\"" } else { "…\"" })
 }
 
 fn write_escaped(edit out: Text, letters: Str) {
@@ -120,3 +171,5 @@ fn write_escaped(edit out: Text, letters: Str) {
 
   out.add(rest)
 }
+
+fn Description.is_full(self) -> Bool { @out.size > @width }

@@ -45,7 +45,14 @@ pub data Hole { piece: Piece, expected: Type, mark: Mark? }
 
 // A program, and all that has been worked out about it so far. Use a handle, such as a Piece, only
 // with the machine that made it, or with a later copy of that machine.
-pub type Machine { program: Program, checker: Checker, tree: Tree, runner: Runner }
+pub type Machine {
+  program: Program,
+  checker: Checker,
+  tree: Tree,
+  runner: Runner,
+  // The descriptions of the first few lines, until anything changes.
+  prepared: List<Text> = [],
+}
 
 pub fn Machine.new(options: Options = Options {}) -> Machine {
   Machine {
@@ -78,12 +85,16 @@ pub fn Machine.fill(edit self, hole: Piece, piece: Piece) fails Refusal {
   content = @checker.fill(@program, edit @tree, id, piece)
   @make_room()
   @runner.fill(id, @checker.blanks[id].node, content)
+  @prepared.clear()
 }
 
 // Works out all that it can in about this many steps, so a program that never ends can't hang the
 // editor. The program can be read and edited between runs, whether or not they've finished.
 pub fn Machine.run(edit self, steps: Size = 10_000_000) -> ignorable Progress {
-  @runner.run(edit @tree, steps)
+  @prepared.clear()
+  progress = @runner.run(edit @tree, steps)
+  if progress != :paused { @prepare_descriptions() }
+  progress
 }
 
 // The steps that all runs have taken so far. A step is about one instruction.

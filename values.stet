@@ -2,10 +2,15 @@
 part of holes
 
 import ./machine/graph
-import ./machine/words { Cell, Word, cell_of }
+import ./machine/words { Cell, LineNumber, Word, cell_of, is_known }
 
 // Refers to a value in a machine. It stays good as holes are filled, and then shows more.
-pub type Value { word: Word, pub readonly type: Type }
+pub type Value {
+  word: Word,
+  pub readonly type: Type,
+  // Set if it was read as a line's result.
+  line: LineNumber? = none,
+}
 
 // The outermost layer of a value.
 pub type View =
@@ -28,12 +33,16 @@ pub data Calculation { piece: Piece, operator: Operator, operands: List<Value>, 
 
 // The value of a line. Returns none for a variable that isn't a line's.
 pub fn Machine.result(self, line: Variable) -> Value? {
-  word = @runner.graph.line_value(try @checker.scopes.line_of(line))
-  Value { word, type: @program.declaration(line).type }
+  number = try @checker.scopes.line_of(line)
+  Value {
+    word: @runner.graph.line_word(number),
+    type: @program.declaration(line).type,
+    line: number,
+  }
 }
 
 pub fn Machine.view(self, value: Value) -> View {
-  word = @runner.graph.shown(@tree, value.word)
+  word = @shown(value.word)
   cell = cell_of(word) else return @view_known(word, value.type)
   piece = @tree.node(cell.node).content.piece
   match @work(cell) {
@@ -55,8 +64,12 @@ pub fn Machine.faults(self) -> List<Calculation> {
   })
 }
 
+inline fn Machine.shown(self, word: Word) -> Word {
+  if is_known(word) { word } else { @runner.graph.shown(@tree, word) }
+}
+
 // A hole stays in the tree until a run takes up its filling.
-fn Machine.work(self, cell: Cell) -> graph.Work {
+inline fn Machine.work(self, cell: Cell) -> graph.Work {
   work = @runner.graph.work(@tree, cell)
   if work is :visit(hole) and @checker.blanks[hole].is_filled { :running } else { work }
 }

@@ -22,13 +22,13 @@ pub fn Machine.visits(self, hole: Piece) -> List<Visit> {
 pub fn Machine.variables_at(self, visit: Visit) -> List<Binding> {
   blank = @checker.blank(visit.hole)
   cell = Cell { node: blank.node, row: RowNumber(visit.row) }
-  @checker.scopes.visible(blank.scope).map(((variable, location)) => {
-    word = match location {
-      :local(slot) => @runner.graph.rows.saved(cell, slot)
-      :line(line) => @runner.graph.line_value(line)
+  @checker.scopes.map_visible(blank.scope, (variable, location) => {
+    declaration = @program.declaration(variable)
+    value = match location {
+      :local(slot) => Value { word: @runner.graph.rows.saved(cell, slot), type: declaration.type }
+      :line(line) => Value { word: @runner.graph.line_word(line), type: declaration.type, line }
     }
 
-    declaration = @program.declaration(variable)
-    Binding { variable, name: declaration.name, value: Value { word, type: declaration.type } }
+    Binding { variable, name: declaration.name, value }
   })
 }

@@ -97,7 +97,7 @@ pub fn Graph.add_line(edit self, tree: Tree, root: NodeId) -> Cell {
   cell
 }
 
-pub fn Graph.line_value(self, line: LineNumber) -> Word { @follow(pending(@lines[line])) }
+pub fn Graph.line_word(self, line: LineNumber) -> Word { pending(@lines[line]) }
 
 // Returns a known value, or else a cell that isn't done.
 pub inline fn Graph.follow(self, word: Word) -> Word {
@@ -244,7 +244,7 @@ inline fn Graph.part_value(self, tree: Tree, part: Cell) -> Word {
   word = match tree.node(part.node).content.kind {
     :constant(constant) => return constant
     :local(slot) => @rows.saved(part, slot)
-    :line(line) => pending(@lines[line])
+    :line(line) => @line_word(line)
     else => @result(part)
   }
 

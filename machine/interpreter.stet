@@ -74,7 +74,7 @@ inline fn Thread.make_room(edit self, code: Code) {
 fn Thread.run_unusual(edit self, tree: Tree, edit compiler: Compiler, edit graph: Graph) -> Bool {
   match compiler.code.instructions[@next] {
     :recall(to, line) => {
-      word = graph.line_value(line)
+      word = graph.follow(graph.line_word(line))
       if is_known(word) { compiler.patch(@next, :constant(to, word)) }
       @set(to, word, @next + 1)
     }

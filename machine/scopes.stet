@@ -7,15 +7,22 @@ type LocalId = index of Scopes.locals
 type Local { variable: Variable, slot: Slot, outer: LocalId? }
 
 // A scope never changes, so a hole can keep its own for when it's filled.
-pub type Scope { innermost: LocalId?, line_count: u32, pub readonly slots: u32 = 0 }
+pub type Scope {
+  innermost: LocalId?,
+  line_count: u32,
+  pub readonly slots: u32 = 0,
+  // False only if no variable hides another.
+  may_hide: Bool = false,
+}
 
-Scope is Equal
+// A scope with more locals than this isn't searched for one that's hidden.
+const searched_slots = 32
 
 pub type Location = local(Slot) | line(LineNumber)
 
 pub type Scopes {
   locals: List<Local> = [],
-  line_variables: List<Variable> = [],
+  pub readonly line_variables: List<Variable> = [],
   lines: Map<Variable, LineNumber> = Map(),
 }
 
@@ -36,8 +43,9 @@ pub fn Scopes.add_line(edit self, variable: Variable) -> Scope {
 }
 
 pub fn Scopes.bind(edit self, scope: Scope, variable: Variable) -> Scope {
+  may_hide = scope.may_hide or scope.slots > searched_slots or @find(scope, variable) is not none
   @locals.push(Local { variable, slot: scope.slots, outer: scope.innermost })
-  Scope { ..scope, innermost: LocalId(@locals.size - 1), slots: scope.slots + 1 }
+  Scope { ..scope, innermost: LocalId(@locals.size - 1), slots: scope.slots + 1, may_hide }
 }
 
 pub fn Scopes.find(self, scope: Scope, variable: Variable) -> Location? {
@@ -52,18 +60,26 @@ pub fn Scopes.find(self, scope: Scope, variable: Variable) -> Location? {
   if line < scope.line_count { :line(line) } else { none }
 }
 
-// Every variable that `find` finds, outermost first.
-pub fn Scopes.visible(self, scope: Scope) -> List<(Variable, Location)> {
-  var found = List<(Variable, Location)>(), seen = Set<Variable>(), next = scope.innermost
+// Makes something of every variable that `find` finds, outermost first.
+pub inline fn Scopes.map_visible<T: Owned>(
+  self,
+  scope: Scope,
+  make: fn(Variable, Location) -> T,
+) -> List<T> {
+  var found = List<T>(), seen = Set<Variable>(), next = scope.innermost
+  found.reserve_exact(Int(scope.slots) + scope.line_count)
   while next is some(id) {
     local = @locals[id]
-    if seen.add(local.variable) { found.push((local.variable, :local(local.slot))) }
+    if not scope.may_hide or seen.add(local.variable) {
+      found.push(make(local.variable, :local(local.slot)))
+    }
+
     next = local.outer
   }
 
   for line in reverse 0..scope.line_count {
     variable = @line_variables[line]
-    if not seen.has(variable) { found.push((variable, :line(u32(line)))) }
+    if not scope.may_hide or not seen.has(variable) { found.push(make(variable, :line(line))) }
   }
 
   found.reverse()

@@ -55,3 +55,16 @@ test "a suspended result leads to its visit, which outlasts the hole" {
   expect visit.hole == hole
   expect m.variables_at(visit).map(binding => m.describe(binding.value)) == ["3"]
 }
+
+test "a line is shown as running from a filling until the next run" {
+  var m = Machine.new()
+  (first, second) = (m.hole(), m.hole())
+  _ = m.line("a", :number, m.binary(first, :add, m.number(1)))
+  _ = m.line("b", :number, second)
+  m.run()
+  expect seen(m, second) == ["a={blank(first)} + 1"]
+
+  m.fill(first, m.number(1))
+  expect seen(m, second) == ["a=… + 1"] and m.run(0) == :paused
+  expect m.run() == :finished and seen(m, second) == ["a=2"]
+}
