@@ -15,7 +15,11 @@ type Line {
 }
 
 // Each line that has a ready cell is in `turns`, asleep or halted. It's the turn of the front one.
-pub type Agenda { lines: List<Line> = [], turns: Deque<LineNumber> = Deque() }
+pub type Agenda {
+  lines: List<Line> = [],
+  turns: Deque<LineNumber> = Deque(),
+  pub readonly busy_lines: Int = 0,
+}
 
 pub fn Agenda.new() -> Agenda { Agenda {} }
 
@@ -28,7 +32,11 @@ pub fn Agenda.current_line(self) -> LineNumber { @turns[0] }
 pub fn Agenda.add_line(edit self) { @lines.push(Line {}) }
 
 pub fn Agenda.add(edit self, line: LineNumber, cell: Cell, before: fn(Cell, Cell) -> Bool) {
-  if not @is_busy(line) { @turns.push_back(line) }
+  if not @is_busy(line) {
+    @turns.push_back(line)
+    @busy_lines += 1
+  }
+
   edit own = @lines[line]
   if own.in_order.last() is some(last) and before(cell, last) {
     own.early.push(cell, before)
@@ -49,6 +57,7 @@ pub fn Agenda.remove_first(edit self, first: Cell, before: fn(Cell, Cell) -> Boo
   if line.is_busy() { return }
 
   @turns.pop_front()
+  @busy_lines -= 1
   for sleeper in line.sleepers { @turns.push_back(sleeper) }
   line.sleepers.clear()
 }

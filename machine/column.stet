@@ -59,6 +59,58 @@ pub inline fn Column.set(edit self, at: u32, word: Word) {
   @set_slowly(at, word)
 }
 
+// Reads the word at each position, less `offset`.
+pub fn Column.get_all(self, positions: [u32], offset: u32, edit found: [Word]) {
+  require found.size == positions.size
+
+  if @size == 0 { return found.fill(unset) }
+  match @layout {
+    :narrow(narrow) => {
+      codes = narrow.codes[..]
+      for index, at in positions {
+        found[index] = if codes.get(Int(at) - offset) is some(code) {
+          narrow.decode(code)
+        } else {
+          unset
+        }
+      }
+    }
+    else => for index, at in positions { found[index] = @get(at - offset) }
+  }
+}
+
+// Sets each position to its word, if that's one to keep.
+pub inline fn Column.set_all(edit self, positions: [u32], all: [Word], keeps: fn(Word) -> Bool) {
+  require all.size == positions.size
+
+  var bits = 0, last = u32(0)
+  for index, word in all { (bits, last) = (bits | word, max(last, positions[index])) }
+  is_plain = 0 <= bits < 1 << 31 and last < max_spread * Int(@writes)
+  if is_plain and all.all(word => keeps(word)) {
+    if edit @layout is :narrow(narrow) {
+      narrow.codes.grow_to(Int(last) + 1, i32(lowest_code))
+      edit codes = narrow.codes[..]
+      for index, word in all { codes[positions[index]] = i32(word) }
+      @size = max(@size, last + 1)
+      @writes += u32(all.size)
+      return
+    }
+  }
+
+  for index, word in all {
+    if keeps(word) { @set(positions[index], word) }
+  }
+}
+
+// Reads the words from `start` on, in a column whose words are all from 0 to 2^31.
+pub fn Column.read_small(self, start: u32, edit found: [u32]) {
+  if @counts_from() is some(first) {
+    for index in 0..found.size { found[index] = u32(first + start + index) }
+  } else {
+    for index in 0..found.size { found[index] = u32(@get(start + u32(index))) }
+  }
+}
+
 // If each word is one more than the one before, this is the first. It may miss a column that was
 // written out of order.
 pub fn Column.counts_from(self) -> Word? {

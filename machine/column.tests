@@ -35,6 +35,17 @@ test "a column reads as a plain list does, however it's written" (seed: Int) {
     }
   }
 
+  positions = List.filled_by(rng.below(9), _ => u32(rng.below(plain.size + 9)))
+  var block = positions.map(_ => if rng.chance(odd) { choices[0] } else { rng.below(9) })
+  column.set_all(positions, block, word => word != 3)
+  for index, word in block {
+    if word == 3 { continue }
+    plain.grow_to(Int(positions[index]) + 1, unset)
+    plain[positions[index]] = word
+  }
+
+  column.get_all(positions.map(at => at + 2), 2, edit block)
+  expect block == positions.map(at => plain.get(at) else unset)
   expect List.filled_by(column.size, at => column.get(u32(at))) == plain
   expect column.get(column.size) == unset
   if plain.all(word => 0 <= word < 1 << 31) { expect column.map_small(word => Int(word)) == plain }

@@ -1,6 +1,6 @@
 // The suspended work of a run. Each cell is one small expression: a node of the tree, with a row of
 // saved values. Its operands are the cells of its parts, or else they're in the row.
-part resuming
+part blocks, resuming
 
 import ./agenda { Agenda }
 import ./column { Column }
@@ -62,6 +62,8 @@ pub type Graph {
   faulty: List<Cell> = [],
   waiters: List<Waiter> = [],
   free_waiter: u32 = no_waiter,
+  // Cells that have just got their values, and may have waiters to wake.
+  done: List<Cell> = [],
   // Cells that were waiting for one that's now done, and have to be looked at again.
   woken: List<Cell> = [],
   sweeps: Deque<Sweep> = Deque(),
@@ -189,11 +191,7 @@ pub fn Graph.calculate(edit self, tree: Tree, node: NodeId, left: Word, right: W
 
   cell = @add_row(tree, node, true, [left, right])
   @suspended_bytes += cell_bytes
-  if is_ready {
-    @add_fault(cell)
-  } else {
-    @wait(cell, if is_known(left) { right } else { left })
-  }
+  if is_ready { @add_fault(cell) } else { @wait(cell, awaited_of(left, right)) }
 
   pending(cell)
 }
@@ -229,6 +227,7 @@ pub fn Graph.halt_line(edit self) { @agenda.halt() }
 // sleep and returns true. That costs nothing, where suspending all the work that needs the value
 // could fill the memory.
 pub fn Graph.sleep_for(edit self, word: Word) -> Bool {
+  if @agenda.busy_lines < 2 { return false }
   line = @rows.line_of(cell_of(word) else return false)
   if line == @running.line or not @agenda.is_busy(line) { return false }
   @agenda.sleep_on(line)
@@ -291,7 +290,7 @@ fn Graph.wait(edit self, cell: Cell, word: Word) {
 
 inline fn Graph.resolve(edit self, cell: Cell, value: Word) {
   @nodes[cell.node].results.set(cell.row, value)
-  if @nodes[cell.node].waiter_count > 0 { @wake(cell) }
+  if @nodes[cell.node].waiter_count > 0 { @done.push(cell) }
 }
 
 // A cell is resolved only once, so the start of its chain needn't be cleared.
@@ -306,6 +305,11 @@ fn Graph.wake(edit self, done: Cell) {
   }
 
   if cells.waiter_count == 0 { cells.first_waiters = Column.new() }
+}
+
+// The right operand usually gets its value last, so waiting for that one saves a second wait.
+fn awaited_of(left: Word, right: Word) -> Word {
+  if is_known(right) { left } else { right }
 }
 
 fn part_of(cell: Cell, node: Node, index: u32) -> Cell {

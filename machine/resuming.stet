@@ -52,18 +52,20 @@ pub fn Graph.release(edit self, tree: Tree, hole: HoleId, id: NodeId, room: Int)
   true
 }
 
-pub fn Graph.has_light_work(self) -> Bool { not @woken.is_empty() or not @sweeps.is_empty() }
+pub fn Graph.has_light_work(self) -> Bool { @done.size + @woken.size + @sweeps.size > 0 }
 
 // Goes on until there's none left, or the steps reach `until`.
 pub fn Graph.do_light_work(edit self, tree: Tree, until: Int) {
   while @steps < until {
+    if @done.pop() is some(cell) { @wake(cell) }
     if @woken.pop() is some(cell) {
       @advance(tree, cell)
       continue
     }
 
+    if not @done.is_empty() { continue }
     var sweep = @sweeps.pop_front() else return
-    @sweep(tree, edit sweep, until)
+    @sweep(tree, edit sweep)
     if sweep.next < sweep.rows.size {
       @sweeps.push_front(sweep)
     } else if sweep.starts_code {
@@ -72,12 +74,19 @@ pub fn Graph.do_light_work(edit self, tree: Tree, until: Int) {
   }
 }
 
-fn Graph.sweep(edit self, tree: Tree, edit sweep: Sweep, until: Int) {
-  while sweep.next < sweep.rows.size and @steps < until {
-    cell = Cell { node: sweep.node, row: RowNumber(sweep.rows.get(sweep.next)) }
-    sweep.next += 1
-    if sweep.starts_code { @schedule(tree, cell, starting) } else { @advance(tree, cell) }
-    while @steps < until and @woken.pop() is some(waiter) { @advance(tree, waiter) }
+// Takes the next block of cells.
+fn Graph.sweep(edit self, tree: Tree, edit sweep: Sweep) {
+  var block = [u32(0); block_size]
+  edit rows = block[..min(sweep.rows.size - sweep.next, block_size)]
+  sweep.rows.read_small(sweep.next, edit rows)
+  sweep.next += u32(rows.size)
+  if sweep.starts_code {
+    for row in rows {
+      @schedule(tree, Cell { node: sweep.node, row: RowNumber(row) }, starting)
+    }
+  } else {
+    @advance_block(tree, sweep.node, edit rows)
+    @done.reverse()  // So the first row's waiters go first.
   }
 }
 
@@ -163,7 +172,7 @@ inline fn Graph.answer(edit self, tree: Tree, cell: Cell, node: Node) -> Word? {
   }
 
   if not @is_own_part(cell, node, 0, left) and not @is_own_part(cell, node, last, right) {
-    @wait(cell, if is_known(left) { right } else { left })
+    @wait(cell, awaited_of(left, right))
   }
 
   none

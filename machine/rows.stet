@@ -54,6 +54,8 @@ pub fn Rows.make_room(edit self, tree: Tree) { @nodes.grow_to(tree.size(), Numbe
 // Whether the cell is a part of its parent's cell of the same number.
 pub inline fn Rows.is_inherited(self, cell: Cell) -> Bool { cell.row < @nodes[cell.node].own_from }
 
+pub fn Rows.own_from(self, node: NodeId) -> u32 { @nodes[node].own_from }
+
 pub fn Rows.has_own(self, node: NodeId) -> Bool { @nodes[node].own_from != no_number }
 
 pub inline fn Rows.is_stalled(self, cell: Cell) -> Bool {
@@ -65,6 +67,19 @@ pub inline fn Rows.is_stalled(self, cell: Cell) -> Bool {
 pub inline fn Rows.saved(self, cell: Cell, index: u32) -> Word {
   table = @table_of(cell)
   table.saved[index].get(cell.row - table.first)
+}
+
+// Reads one variable from each of a node's rows.
+pub fn Rows.all_saved(self, node: NodeId, rows: [u32], index: u32, edit values: [Word]) {
+  table = @table_of(Cell { node, row: RowNumber(rows.first() else return) })
+  (first, end) = (table.first, table.end())
+  if rows.count(row => (first <= row) & (row < end)) == rows.size {
+    return table.saved[index].get_all(rows, first, edit values)
+  }
+
+  for at, row in rows {
+    values[at] = @saved(Cell { node, row: RowNumber(row) }, index)
+  }
 }
 
 pub fn Rows.line_of(self, cell: Cell) -> LineNumber { u32(@stamp(cell) / stamps_per_line) }

@@ -1,0 +1,203 @@
+// Advances many cells of one node at a time, so that what depends only on the node is done once.
+// This covers calculations on numbers and choices of side, and leaves the rest to `advance`.
+part of graph
+
+import ./numbers { Number }
+import ./program { Binary }
+
+const block_size = 256
+
+// Fewer cells than this are quicker one at a time.
+const min_block = 4
+
+// Stands for a cell that's left to `advance`, and is never stored.
+const unusual = unset + 7
+
+// Does what `advance` would for each of these rows, none of which is stalled.
+fn Graph.advance_block(edit self, tree: Tree, start: NodeId, edit rows: [u32]) {
+  var id = start, count = rows.size, outcomes = [unset; block_size]
+  while count >= min_block and @find_outcomes(tree, id, rows[..count], edit outcomes[..count]) {
+    @steps += count
+    @store_outcomes(tree, id, rows[..count], outcomes[..count])
+
+    // Going on one at a time keeps the rows in order, which spares waiting and sorting.
+    is_mixed = outcomes[..count].has(unusual)
+    parent = tree.node(id).parent
+    own_from = @rows.own_from(id)
+    var kept = 0
+    for index in 0..count {
+      row = rows[index]
+      goes_up = is_known(outcomes[index]) & (row < own_from)
+      if not is_mixed {
+        rows[kept] = row
+        kept += Int(goes_up)
+      } else if goes_up or outcomes[index] == unusual {
+        @advance(tree, Cell { node: if goes_up { parent } else { id }, row: RowNumber(row) })
+      }
+    }
+
+    (id, count) = (parent, kept)
+  }
+
+  for row in rows[..count] { @advance(tree, Cell { node: id, row: RowNumber(row) }) }
+}
+
+// Each outcome is a known value, a side to wait for, `unusual`, or `unset` if a part isn't done.
+// Returns false if these cells can't be taken together.
+fn Graph.find_outcomes(self, tree: Tree, id: NodeId, rows: [u32], edit outcomes: [Word]) -> Bool {
+  content = tree.node(id).content
+  operator = operator_on_numbers(content)
+  if operator is none and content.kind is not :branch { return false }
+
+  @nodes[id].results.get_all(rows, 0, edit outcomes)
+  note = outcomes[0]
+  if outcomes.count(other => other == note) < rows.size { return false }
+
+  if note == chose_yes or note == chose_no {
+    @read_parts(tree, content.first_part + u32(note - unset), rows, edit outcomes)
+    for edit outcome in outcomes { outcome = outcome_of(outcome) }
+  } else if note != unset {
+    return false
+  } else if operator is some(binary) {
+    @calculate_block(tree, id, binary, rows, edit outcomes)
+  } else {
+    @read_parts(tree, content.first_part, rows, edit outcomes)
+    for edit outcome in outcomes {
+      outcome = if is_known(outcome) { chose_no - outcome } else { outcome_of(outcome) }
+    }
+
+    @take_side(tree, content.first_part + 1, chose_yes, rows, edit outcomes)
+    @take_side(tree, content.first_part + 2, chose_no, rows, edit outcomes)
+  }
+
+  true
+}
+
+// Works out a side for the rows that chose it, unless it's inert. Nobody has seen its cells, so
+// their values go straight to the branch.
+fn Graph.take_side(
+  self,
+  tree: Tree,
+  side: NodeId,
+  choice: Word,
+  rows: [u32],
+  edit outcomes: [Word],
+) {
+  node = tree.node(side)
+  if node.status == :inert { return }
+
+  var chosen = [u32(0); block_size], places = [u16(0); block_size], count = 0
+  for index, outcome in outcomes {
+    (chosen[count], places[count]) = (rows[index], u16(index))
+    count += Int(outcome == choice)
+  }
+
+  var values = [unusual; block_size]
+  if node.status == :leaf {
+    @read_parts(tree, side, chosen[..count], edit values[..count])
+  } else if node.is_shallow
+      and node.inert_operands == 0
+      and operator_on_numbers(node.content) is some(operator) {
+    @calculate_block(tree, side, operator, chosen[..count], edit values[..count])
+  }
+
+  for index, value in values[..count] {
+    outcomes[places[index]] = if is_known(value) { value } else { unusual }
+  }
+}
+
+fn Graph.calculate_block(
+  self,
+  tree: Tree,
+  id: NodeId,
+  operator: Binary,
+  rows: [u32],
+  edit outcomes: [Word],
+) {
+  first = tree.node(id).content.first_part
+  var second = [unset; block_size]
+  @read_parts(tree, first, rows, edit outcomes)
+  @read_parts(tree, first + 1, rows, edit second[..rows.size])
+
+  // The commonest operators each get their own copy of the loop.
+  rights = second[..rows.size]
+  match operator {
+    :add => @combine(id, :add, rows, edit outcomes, rights)
+    :subtract => @combine(id, :subtract, rows, edit outcomes, rights)
+    :remainder => @combine(id, :remainder, rows, edit outcomes, rights)
+    :equal => @combine(id, :equal, rows, edit outcomes, rights)
+    else => @combine(id, operator, rows, edit outcomes, rights)
+  }
+}
+
+// Replaces each left operand with its calculation's outcome.
+inline fn Graph.combine(
+  self,
+  id: NodeId,
+  operator: Binary,
+  rows: [u32],
+  edit lefts: [Word],
+  rights: [Word],
+) {
+  require lefts.size == rows.size, rights.size == rows.size
+
+  for index in 0..rows.size {
+    var left = lefts[index], right = rights[index]
+    if not is_known(left) { left = @follow_in_block(left, id, rows[..index], lefts) }
+    if not is_known(right) { right = @follow_in_block(right, id, rows[..index], lefts) }
+    lefts[index] = if Number.of(left) is some(a) and Number.of(right) is some(b) {
+      operations.on_numbers(operator, a, b).map(answer => Int(answer)) else unusual
+    } else {
+      outcome_of(min(left, right))
+    }
+  }
+}
+
+// A loop's total so far is the cell just before, whose outcome hasn't been stored yet.
+inline fn Graph.follow_in_block(
+  self,
+  word: Word,
+  id: NodeId,
+  earlier: [u32],
+  outcomes: [Word],
+) -> Word {
+  last = earlier.size - 1
+  is_last = last >= 0 and word == pending(Cell { node: id, row: RowNumber(earlier[last]) })
+  if is_last and is_known(outcomes[last]) { outcomes[last] } else { @follow(word) }
+}
+
+// Reads a part's values or notes, without following them.
+fn Graph.read_parts(self, tree: Tree, part: NodeId, rows: [u32], edit values: [Word]) {
+  match tree.node(part).content.kind {
+    :constant(constant) => values.fill(constant)
+    :line(line) => values.fill(@follow(@line_word(line)))
+    :local(slot) => @rows.all_saved(part, rows, slot, edit values)
+    else => @nodes[part].results.get_all(rows, 0, edit values)
+  }
+}
+
+fn Graph.store_outcomes(edit self, tree: Tree, id: NodeId, rows: [u32], outcomes: [Word]) {
+  @nodes[id].results.set_all(rows, outcomes, outcome => outcome != unset and outcome != unusual)
+  node = tree.node(id)
+  if node.content.kind is :branch {
+    for index, outcome in outcomes {
+      if outcome != chose_yes and outcome != chose_no { continue }
+      @visit_holes(tree, chosen_side(Cell { node: id, row: RowNumber(rows[index]) }, node, outcome))
+    }
+  }
+
+  for index, outcome in outcomes {
+    if @nodes[id].waiter_count == 0 { break }
+    if is_known(outcome) { @done.push(Cell { node: id, row: RowNumber(rows[index]) }) }
+  }
+}
+
+// What an operand means for the cell that needs it.
+fn outcome_of(operand: Word) -> Word {
+  if is_known(operand) { operand } else if is_note(operand) { unset } else { unusual }
+}
+
+fn operator_on_numbers(content: Content) -> Binary? {
+  :binary(operator) = content.kind else return none
+  if operator is :join | :same_text { none } else { operator }
+}
