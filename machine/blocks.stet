@@ -10,6 +10,9 @@ const block_size = 256
 // Fewer cells than this are quicker one at a time.
 const min_block = 4
 
+// A block isn't paused, so a row's waiters get only this many steps before the next row.
+const steps_for_waiters = 32
+
 // Stands for a cell that's left to `advance`, and is never stored.
 const unusual = unset + 7
 
@@ -20,26 +23,38 @@ fn Graph.advance_block(edit self, tree: Tree, start: NodeId, edit rows: [u32]) {
     @steps += count
     @store_outcomes(tree, id, rows[..count], outcomes[..count])
 
-    // Going on one at a time keeps the rows in order, which spares waiting and sorting.
-    is_mixed = outcomes[..count].has(unusual)
-    parent = tree.node(id).parent
-    own_from = @rows.own_from(id)
-    var kept = 0
-    for index in 0..count {
-      row = rows[index]
-      goes_up = is_known(outcomes[index]) & (row < own_from)
-      if not is_mixed {
-        rows[kept] = row
-        kept += Int(goes_up)
-      } else if goes_up or outcomes[index] == unusual {
-        @advance(tree, Cell { node: if goes_up { parent } else { id }, row: RowNumber(row) })
-      }
+    if @nodes[id].waiter_count > 0 or outcomes[..count].count(outcome => outcome == unusual) > 0 {
+      return @go_on_singly(tree, id, rows[..count], outcomes[..count])
     }
 
-    (id, count) = (parent, kept)
+    own_from = @rows.own_from(id)
+    var kept = 0
+    for index, outcome in outcomes[..count] {
+      row = rows[index]
+      rows[kept] = row
+      kept += Int(is_known(outcome) & (row < own_from))
+    }
+
+    (id, count) = (tree.node(id).parent, kept)
   }
 
-  for row in rows[..count] { @advance(tree, Cell { node: id, row: RowNumber(row) }) }
+  outcomes[..count].fill(unusual)
+  @go_on_singly(tree, id, rows[..count], outcomes[..count])
+}
+
+// Takes each row and its waiters before the next. That keeps the work that they lead to in order,
+// so that it needs no sorting.
+fn Graph.go_on_singly(edit self, tree: Tree, id: NodeId, rows: [u32], outcomes: [Word]) {
+  for index, outcome in outcomes {
+    cell = Cell { node: id, row: RowNumber(rows[index]) }
+    if outcome == unusual {
+      @advance(tree, cell)
+    } else if is_known(outcome) {
+      @pass_on(tree, cell)
+    }
+
+    if not @done.is_empty() { @advance_waiters(tree, @steps + steps_for_waiters) }
+  }
 }
 
 // Each outcome is a known value, a side to wait for, `unusual`, or `unset` if a part isn't done.
@@ -184,11 +199,6 @@ fn Graph.store_outcomes(edit self, tree: Tree, id: NodeId, rows: [u32], outcomes
       if outcome != chose_yes and outcome != chose_no { continue }
       @visit_holes(tree, chosen_side(Cell { node: id, row: RowNumber(rows[index]) }, node, outcome))
     }
-  }
-
-  for index, outcome in outcomes {
-    if @nodes[id].waiter_count == 0 { break }
-    if is_known(outcome) { @done.push(Cell { node: id, row: RowNumber(rows[index]) }) }
   }
 }
 

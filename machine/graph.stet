@@ -211,15 +211,13 @@ pub fn Graph.is_abandoned(self, cell: Cell) -> Bool { @result(cell) == abandoned
 
 pub fn Graph.finish(edit self, tree: Tree, running: Cell, value: Word) {
   @agenda.remove_first(running, (a, b) => @rows.comes_first(tree, a, b))
-  @resolve(running, @follow(value))
-  if @rows.is_inherited(running) {
-    @advance(tree, Cell { ..running, node: tree.node(running.node).parent })
-  }
+  @set_result(running, @follow(value))
+  @pass_on(tree, running)
 }
 
 pub fn Graph.next_turn(edit self) { @agenda.next_turn() }
 
-pub fn Graph.abandon(edit self, cell: Cell) { @note(cell, abandoned) }
+pub fn Graph.abandon(edit self, cell: Cell) { @set_result(cell, abandoned) }
 
 pub fn Graph.halt_line(edit self) { @agenda.halt() }
 
@@ -236,7 +234,9 @@ pub fn Graph.sleep_for(edit self, word: Word) -> Bool {
 
 inline fn Graph.result(self, cell: Cell) -> Word { @nodes[cell.node].results.get(cell.row) }
 
-fn Graph.note(edit self, cell: Cell, note: Word) { @nodes[cell.node].results.set(cell.row, note) }
+inline fn Graph.set_result(edit self, cell: Cell, word: Word) {
+  @nodes[cell.node].results.set(cell.row, word)
+}
 
 // A part's value, as its parent sees it. One that has no result yet is pending on itself.
 inline fn Graph.part_value(self, tree: Tree, part: Cell) -> Word {
@@ -268,7 +268,7 @@ inline fn Graph.apply(edit self, node: Node, left: Word, right: Word) -> Word? {
 }
 
 fn Graph.add_fault(edit self, cell: Cell) {
-  @note(cell, stuck)
+  @set_result(cell, stuck)
   @faulty.push(cell)
 }
 
@@ -288,12 +288,19 @@ fn Graph.wait(edit self, cell: Cell, word: Word) {
   cells.waiter_count += 1
 }
 
-inline fn Graph.resolve(edit self, cell: Cell, value: Word) {
-  @nodes[cell.node].results.set(cell.row, value)
+// Tells a cell's waiters and its parent that it has its value.
+fn Graph.pass_on(edit self, tree: Tree, cell: Cell) {
+  @tell_waiters(cell)
+  if @rows.is_inherited(cell) {
+    @advance(tree, Cell { ..cell, node: tree.node(cell.node).parent })
+  }
+}
+
+inline fn Graph.tell_waiters(edit self, cell: Cell) {
   if @nodes[cell.node].waiter_count > 0 { @done.push(cell) }
 }
 
-// A cell is resolved only once, so the start of its chain needn't be cleared.
+// A cell gets its value only once, so the start of its chain needn't be cleared.
 fn Graph.wake(edit self, done: Cell) {
   edit cells = @nodes[done.node]
   var id = u32.of(cells.first_waiters.get(done.row)) else return

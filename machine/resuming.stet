@@ -56,14 +56,10 @@ pub fn Graph.has_light_work(self) -> Bool { @done.size + @woken.size + @sweeps.s
 
 // Goes on until there's none left, or the steps reach `until`.
 pub fn Graph.do_light_work(edit self, tree: Tree, until: Int) {
-  while @steps < until {
-    if @done.pop() is some(cell) { @wake(cell) }
-    if @woken.pop() is some(cell) {
-      @advance(tree, cell)
-      continue
-    }
+  loop {
+    @advance_waiters(tree, until)
+    if @steps >= until { return }
 
-    if not @done.is_empty() { continue }
     var sweep = @sweeps.pop_front() else return
     @sweep(tree, edit sweep)
     if sweep.next < sweep.rows.size {
@@ -71,6 +67,13 @@ pub fn Graph.do_light_work(edit self, tree: Tree, until: Int) {
     } else if sweep.starts_code {
       @nodes[sweep.node].is_starting = false
     }
+  }
+}
+
+fn Graph.advance_waiters(edit self, tree: Tree, until: Int) {
+  while @steps < until {
+    if @done.pop() is some(cell) { @wake(cell) }
+    if @woken.pop() is some(cell) { @advance(tree, cell) } else if @done.is_empty() { return }
   }
 }
 
@@ -86,7 +89,6 @@ fn Graph.sweep(edit self, tree: Tree, edit sweep: Sweep) {
     }
   } else {
     @advance_block(tree, sweep.node, edit rows)
-    @done.reverse()  // So the first row's waiters go first.
   }
 }
 
@@ -145,7 +147,7 @@ fn Graph.advance(edit self, tree: Tree, start: Cell) {
       choice = if condition == 0 { chose_no } else { chose_yes }
       side = chosen_side(cell, node, choice)
       if tree.node(side.node).status != :leaf {
-        @note(cell, choice)
+        @set_result(cell, choice)
         if not @enter(tree, side) or tree.node(side.node).status == :inert { return }
         cell.node = side.node
         continue
@@ -156,7 +158,8 @@ fn Graph.advance(edit self, tree: Tree, start: Cell) {
       value = @other_value(tree, cell, node) else return
     }
 
-    @resolve(cell, value)
+    @set_result(cell, value)
+    @tell_waiters(cell)
     if not @rows.is_inherited(cell) { return }
     cell.node = node.parent
   }
@@ -217,7 +220,7 @@ inline fn Graph.is_own_part(self, cell: Cell, node: Node, index: u32, operand: W
 
 fn Graph.schedule(edit self, tree: Tree, cell: Cell, note: Word) {
   @steps += 1
-  @note(cell, note)
+  @set_result(cell, note)
   @agenda.add(@rows.line_of(cell), cell, (a, b) => @rows.comes_first(tree, a, b))
 }
 
