@@ -59,6 +59,24 @@ pub inline fn Column.set(edit self, at: u32, word: Word) {
   @set_slowly(at, word)
 }
 
+// Adds words that go on from the last one in equal steps.
+pub fn Column.extend_by(edit self, step: Int, count: u32) {
+  var word = @get(@size - 1)
+  for left in reverse 1..=count {
+    if edit @layout is :steps(steps) {
+      if @size > 2 and steps.step == step {
+        steps.last += step * left
+        @size += left
+        @writes += left
+        return
+      }
+    }
+
+    word += step
+    @push(word)
+  }
+}
+
 // Reads the word at each position, less `offset`.
 pub fn Column.get_all(self, positions: [u32], offset: u32, edit found: [Word]) {
   require found.size == positions.size

@@ -35,6 +35,12 @@ test "a column reads as a plain list does, however it's written" (seed: Int) {
     }
   }
 
+  if plain.last() is some(last) and unset + 9 < last < max_number - 9 {
+    more = List.filled_by(rng.below(5), index => last + step * (index + 1))
+    column.extend_by(step, u32(more.size))
+    plain.append(more)
+  }
+
   positions = List.filled_by(rng.below(9), _ => u32(rng.below(plain.size + 9)))
   var block = positions.map(_ => if rng.chance(odd) { choices[0] } else { rng.below(9) })
   column.set_all(positions, block, word => word != 3)

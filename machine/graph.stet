@@ -175,6 +175,31 @@ pub fn Graph.suspend(edit self, tree: Tree, node: NodeId, variables: [Word]) -> 
   pending(cell)
 }
 
+// Suspends one pass of a counted loop whose body is inert, and with it as many of those that are
+// left as there are steps for. Returns the last one's value, and how many more there were.
+pub fn Graph.suspend_passes(
+  edit self,
+  tree: Tree,
+  body: NodeId,
+  variables: [Word],
+  left: Int,
+  until: Int,
+) -> (Word, u32) {
+  (steps, bytes) = (@steps, @suspended_bytes)
+  word = @suspend(tree, body, variables)
+  if variables[variables.size - 2] != word - 1 { return (word, 0) }
+
+  // Each pass costs what it would have by itself, with its two instructions.
+  steps_each = @steps - steps + 2
+  count = u32(min(left, max(until - @steps, 0) / steps_each))
+  @rows.add_passes(body, count)
+  position = @reaches.find(tree, body)
+  for hole in @reaches.known[position].holes { @visits.add_more(hole, count) }
+  @steps += steps_each * count
+  @suspended_bytes += (@suspended_bytes - bytes) * count
+  (word + count, count)
+}
+
 // Sets aside a branch whose subject isn't known. `saved` is its variables, and then its operands.
 pub fn Graph.stall(edit self, tree: Tree, node: NodeId, saved: [Word]) -> Word {
   cell = @add_row(tree, node, true, saved)

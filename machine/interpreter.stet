@@ -57,7 +57,7 @@ pub fn Thread.run(
       :finished => return :finished(@registers[0])
       :out_of_steps => return :paused
       :out_of_room | :new_frame => {}
-      :unusual => if not @run_unusual(tree, edit compiler, edit graph) { return :paused }
+      :unusual => if not @run_unusual(tree, edit compiler, edit graph, until) { return :paused }
     }
   }
 }
@@ -71,7 +71,13 @@ inline fn Thread.make_room(edit self, code: Code) {
 
 // Runs the instruction that the hot loop stopped at, or makes it ready to be tried again. Returns
 // false if the line fell asleep instead.
-fn Thread.run_unusual(edit self, tree: Tree, edit compiler: Compiler, edit graph: Graph) -> Bool {
+fn Thread.run_unusual(
+  edit self,
+  tree: Tree,
+  edit compiler: Compiler,
+  edit graph: Graph,
+  until: Int,
+) -> Bool {
   match compiler.code.instructions[@next] {
     :recall(to, line) => {
       word = graph.follow(graph.line_word(line))
@@ -82,15 +88,26 @@ fn Thread.run_unusual(edit self, tree: Tree, edit compiler: Compiler, edit graph
     :defer if tree.node(compiler.code.sites[@next].node).status != :inert => {
       compiler.expand(tree, @next)
     }
-    :defer => {
-      site = compiler.code.sites[@next]
-      @save_variables(tree, compiler.code, site)
-      @set(site.place.to, graph.suspend(tree, site.node, @row), site.end)
-    }
+    :defer => @suspend(tree, compiler.code, edit graph, until)
     else => return @run_site(tree, compiler.code, edit graph)
   }
 
   true
+}
+
+// Sets aside the inert node that the run has reached.
+fn Thread.suspend(edit self, tree: Tree, code: Code, edit graph: Graph, until: Int) {
+  site = code.sites[@next]
+  @save_variables(tree, code, site)
+  if code.instructions[site.end] is :count_again(counter, limit, _)
+      and tree.is_counted_body(site.node) {
+    left = @registers[@base + limit] - @registers[@base + counter]
+    (word, passes) = graph.suspend_passes(tree, site.node, @row, left, until)
+    @registers[@base + counter] += passes
+    return @set(site.place.to, word, site.end)
+  }
+
+  @set(site.place.to, graph.suspend(tree, site.node, @row), site.end)
 }
 
 // Does what a calculation or a test stands for, when an input is pending or there's a fault.

@@ -109,6 +109,18 @@ pub inline fn Rows.add(
   Cell { node, row: RowNumber(row) }
 }
 
+// Saves more passes of a loop whose body is this inert node, going on from its last row. The last
+// two variables are the cell of the pass before and the count, so each goes up by one.
+pub fn Rows.add_passes(edit self, node: NodeId, count: u32) {
+  edit table = @tables[@nodes[node].reached]
+  if table.ordered_end == table.end() { table.ordered_end += count }
+  outer_slots = table.saved.size - 2
+  for slot, edit column in table.saved { column.extend_by(Int(slot >= outer_slots), count) }
+  table.origins.extend_by(0, count)
+  table.stamps.extend_by(1, count)
+  @count += count
+}
+
 // Lets the nodes under this one read its rows. That stops at any part that only code can reach.
 pub fn Rows.share(edit self, tree: Tree, node: NodeId) {
   reached = @nodes[node].reached

@@ -95,6 +95,11 @@ pub fn Tree.is_operand(self, id: NodeId) -> Bool {
   parent.first_part <= id < parent.first_part + parent.operand_count()
 }
 
+pub fn Tree.is_counted_body(self, id: NodeId) -> Bool {
+  parent = @nodes[@nodes[id].parent].content
+  parent.kind is :repeat and id == parent.first_part + 2
+}
+
 // The nodes that get a cell when a shallow one is reached: it and its operands, but no leaves.
 pub fn Tree.unfinished_under(self, id: NodeId) -> List<NodeId> {
   var found = List<NodeId>(), left: List<NodeId> = [id]

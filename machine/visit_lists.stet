@@ -24,6 +24,11 @@ pub inline fn VisitLists.add(edit self, hole: HoleId, row: RowNumber) {
   list.rows.push(row)
 }
 
+// Adds the rows that follow the one that was just added.
+pub fn VisitLists.add_more(edit self, hole: HoleId, count: u32) {
+  @lists[hole].rows.extend_by(1, count)
+}
+
 // Gives a new hole all the visits of the one that it's in, which are in order.
 pub fn VisitLists.inherit(edit self, hole: HoleId, visits: Column) {
   edit list = @lists[hole]

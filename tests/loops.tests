@@ -67,3 +67,18 @@ test "a long chain of suspended work is described by its last steps" {
   m.run()
   expect shown(m, a) == "((((((… + ?) + ?) + ?) + ?) + ?) + ?) + ?".replace("?", blank(hole))
 }
+
+test "passes that are suspended together are as they would be one step at a time" {
+  var m = Machine.new()
+  (i, j) = (m.variable("i", :number), m.variable("j", :number))
+  hole = m.hole()
+  inner = m.repeat(summing(edit m, j, m.number(6), hole))
+  a = m.line("a", :number, m.repeat(summing(edit m, i, m.number(100), inner)))
+  var slow = copy m
+  m.run()
+  while slow.run(1) == :paused {}
+  expect seen(m, hole) == seen(slow, hole) and m.steps() == slow.steps()
+
+  m.fill(hole, m.binary(m.get(i), :multiply, m.get(j)))
+  expect m.run() == :finished and shown(m, a) == "{5050 * 21}"
+}
