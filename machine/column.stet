@@ -140,7 +140,10 @@ pub fn Column.counts_from(self) -> Word? {
 // Makes something of each word, in a column whose words are all from 0 to 2^31.
 pub inline fn Column.map_small<T>(self, make: fn(u32) -> T) -> List<T> {
   if @layout is :narrow(narrow) { return narrow.codes.map(code => make(u32(code))) }
-  if @counts_from() is some(first) { return List.filled_by(@size, at => make(u32(first + at))) }
+  if @counts_from() is some(first) and 0 <= first <= (1 << 31) - Int(@size) {
+    return List.filled_by(@size, at => make(u32(first + at)))
+  }
+
   List.filled_by(@size, at => make(u32(@get(u32(at)))))
 }
 
