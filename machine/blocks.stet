@@ -23,7 +23,7 @@ fn Graph.advance_block(edit self, tree: Tree, start: NodeId, edit rows: [u32]) {
     @steps += count
     @store_outcomes(tree, id, rows[..count], outcomes[..count])
 
-    if @nodes[id].waiter_count > 0 or outcomes[..count].count(outcome => outcome == unusual) > 0 {
+    if @nodes[id].awaited_count > 0 or outcomes[..count].count(outcome => outcome == unusual) > 0 {
       return @go_on_singly(tree, id, rows[..count], outcomes[..count])
     }
 

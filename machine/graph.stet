@@ -40,17 +40,16 @@ pub type Work = visit(HoleId) | waiting(Operator) | stuck(Operator) | branch | r
 // The cells of one node, by row.
 type Cells {
   results: Column = Column.new(),
-  // Where each one's chain of waiters starts. A parent needn't wait, since its parts always tell
-  // it.
-  first_waiters: Column = Column.new(),
-  waiter_count: u32 = 0,
+  // What's waiting for each one: a cell, or the position of a Waiter. A parent needn't wait, since
+  // its parts always tell it.
+  waiting: Column = Column.new(),
+  awaited_count: u32 = 0,
   // Whether the cells that are `unset` are about to start.
   is_starting: Bool = false,
 }
 
-data Waiter { cell: Cell, next: u32 }
-
-const no_waiter: u32 = u32.max_value()
+// Only a cell's second and later waiters need one of these. `earlier` is what was waiting before.
+data Waiter { cell: Cell, earlier: Word }
 
 pub type Graph {
   max_text_length: Size,
@@ -61,7 +60,8 @@ pub type Graph {
   lines: List<Cell> = [],
   faulty: List<Cell> = [],
   waiters: List<Waiter> = [],
-  free_waiter: u32 = no_waiter,
+  // The start of a chain of those that can be used again.
+  free_waiter: Word = unset,
   // Cells that have just got their values, and may have waiters to wake.
   done: List<Cell> = [],
   // Cells that were waiting for one that's now done, and have to be looked at again.
@@ -300,17 +300,19 @@ fn Graph.add_fault(edit self, cell: Cell) {
 fn Graph.wait(edit self, cell: Cell, word: Word) {
   awaited = cell_of(word) else panic("nothing waits for a known value")
   edit cells = @nodes[awaited.node]
-  waiter = Waiter { cell, next: u32.of(cells.first_waiters.get(awaited.row)) else no_waiter }
-  var id = @free_waiter
-  if id == no_waiter {
-    id = u32(@waiters.size)
-    @waiters.push(waiter)
+  earlier = cells.waiting.get(awaited.row)
+  var entry = pending(cell)
+  if earlier == unset {
+    cells.awaited_count += 1
+  } else if @free_waiter == unset {
+    entry = @waiters.size
+    @waiters.push(Waiter { cell, earlier })
   } else {
-    @free_waiter = replace(edit @waiters[id], waiter).next
+    entry = @free_waiter
+    @free_waiter = replace(edit @waiters[entry], Waiter { cell, earlier }).earlier
   }
 
-  cells.first_waiters.set(awaited.row, id)
-  cells.waiter_count += 1
+  cells.waiting.set(awaited.row, entry)
 }
 
 // Tells a cell's waiters and its parent that it has its value.
@@ -322,21 +324,22 @@ fn Graph.pass_on(edit self, tree: Tree, cell: Cell) {
 }
 
 inline fn Graph.tell_waiters(edit self, cell: Cell) {
-  if @nodes[cell.node].waiter_count > 0 { @done.push(cell) }
+  if @nodes[cell.node].awaited_count > 0 { @done.push(cell) }
 }
 
-// A cell gets its value only once, so the start of its chain needn't be cleared.
-fn Graph.wake(edit self, done: Cell) {
+// A cell gets its value only once, so its entry needn't be cleared.
+inline fn Graph.wake(edit self, done: Cell) {
   edit cells = @nodes[done.node]
-  var id = u32.of(cells.first_waiters.get(done.row)) else return
-  while id != no_waiter {
-    @woken.push(@waiters[id].cell)
-    next = replace(edit @waiters[id].next, @free_waiter)
-    (@free_waiter, id) = (id, next)
-    cells.waiter_count -= 1
+  var entry = cells.waiting.get(done.row)
+  while entry >= 0 {
+    @woken.push(@waiters[entry].cell)
+    earlier = replace(edit @waiters[entry].earlier, @free_waiter)
+    (@free_waiter, entry) = (entry, earlier)
   }
 
-  if cells.waiter_count == 0 { cells.first_waiters = Column.new() }
+  @woken.push(cell_of(entry) else return)
+  cells.awaited_count -= 1
+  if cells.awaited_count == 0 { cells.waiting = Column.new() }
 }
 
 // The right operand usually gets its value last, so waiting for that one saves a second wait.
