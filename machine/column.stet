@@ -1,5 +1,6 @@
 // A list of words that takes only the room that its words need. The values that a loop saves mostly
 // stay the same or go up in equal steps, and then they take none.
+import ./steps { Steps }
 import ./words { Word, note_count, unset }
 
 // In a narrow column, the lowest codes are the notes, and the other negative ones are the window.
@@ -9,16 +10,17 @@ const lowest_in_window = lowest_code + note_count
 // A column is scattered once it would have more than this many positions for each write.
 const max_spread = 16
 
-// A loop's first value is often unlike the rest, so it needn't be in step.
-data Steps { first: Word = unset, last: Word = unset, step: Int = 0 }
-
 // Holds small numbers, notes, and a window of other words that ends at `window_end`. That's enough
 // for the cells of one node, or for negative numbers.
 data Narrow { codes: List<i32> = [], window_end: Word = unset }
 
 type Layout = steps(Steps) | narrow(Narrow) | wide(List<Word>) | scattered(Box<Map<u32, Word>>)
 
-pub type Column { pub readonly size: u32 = 0, writes: u32 = 0, layout: Layout = :steps(Steps {}) }
+pub type Column {
+  pub readonly size: u32 = 0,
+  writes: u32 = 0,
+  layout: Layout = :steps(Steps.new()),
+}
 
 pub fn Column.new() -> Column { Column {} }
 
@@ -26,10 +28,7 @@ pub fn Column.new() -> Column { Column {} }
 pub inline fn Column.get(self, at: u32) -> Word {
   if at >= @size { return unset }
   if @layout is :narrow(narrow) { return narrow.decode(narrow.codes[at]) }
-  if @layout is :steps(steps) {
-    return if at == 0 { steps.first } else { steps.last - steps.step * (@size - 1 - at) }
-  }
-
+  if @layout is :steps(steps) { return steps.get(at) }
   @get_large(at)
 }
 
@@ -49,8 +48,7 @@ pub inline fn Column.set(edit self, at: u32, word: Word) {
       return
     }
   } else if edit @layout is :steps(steps) {
-    if at == @size and at > 2 and word - steps.last == steps.step {
-      steps.last = word
+    if at == @size and steps.goes_on_with(at, word) {
       @size += 1
       return
     }
@@ -63,16 +61,13 @@ pub inline fn Column.set(edit self, at: u32, word: Word) {
 pub fn Column.extend_by(edit self, step: Int, count: u32) {
   var word = @get(@size - 1)
   for left in reverse 1..=count {
-    if edit @layout is :steps(steps) {
-      if @size > 2 and steps.step == step {
-        steps.last += step * left
-        @size += left
-        @writes += left
-        return
-      }
+    word += step
+    if @layout is :steps(steps) and steps.goes_on_with(@size, word) and steps.step() == step {
+      @size += left
+      @writes += left
+      return
     }
 
-    word += step
     @push(word)
   }
 }
@@ -92,6 +87,9 @@ pub fn Column.get_all(self, positions: [u32], offset: u32, edit found: [Word]) {
           unset
         }
       }
+    }
+    :steps(steps) => for index, at in positions {
+      found[index] = if at - offset < @size { steps.get(at - offset) } else { unset }
     }
     else => for index, at in positions { found[index] = @get(at - offset) }
   }
@@ -133,8 +131,7 @@ pub fn Column.read_small(self, start: u32, edit found: [u32]) {
 // written out of order.
 pub fn Column.counts_from(self) -> Word? {
   :steps(steps) = @layout else return none
-  is_counting = steps.last - steps.first == Int(@size) - 1 and (@size <= 2 or steps.step == 1)
-  if is_counting { steps.first } else { none }
+  steps.counts_from(@size)
 }
 
 // Makes something of each word, in a column whose words are all from 0 to 2^31.
@@ -165,18 +162,7 @@ fn Column.set_slowly(edit self, at: u32, word: Word) {
   }
 
   if edit @layout is :steps(steps) {
-    if at == @size and at <= 2 {
-      steps = Steps {
-        first: if at == 0 { word } else { steps.first },
-        last: word,
-        step: word - steps.last,
-      }
-    } else if at == 0 {
-      steps.first = word
-      if size == 1 { steps.last = word }
-    } else {
-      @make_dense()
-    }
+    if not steps.put(@size, at, word) { @make_dense() }
   }
 
   @layout.put(at, word)

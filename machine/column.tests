@@ -64,3 +64,14 @@ test "a loop's values take no room, and a few that are far apart take little" {
   for bit in 0..20 { rare.set(u32(1 << bit), bit) }
   expect counted.layout is :steps(_) and rare.layout is :scattered(_)
 }
+
+test "runs of any lengths are read back, and long ones take little room" (lengths: List<u8>) {
+  var column = Column.new(), plain = List<Word>()
+  for run, length in lengths {
+    for pass in 0..length { plain.push(run % 3 * pass) }
+  }
+
+  for word in plain { column.push(word) }
+  expect List.filled_by(column.size, at => column.get(u32(at))) == plain
+  expect column.layout is :steps(_) or lengths.any(length => length < 40)
+}
