@@ -21,8 +21,11 @@ type Table {
   // The number of the first row. Lower numbers are in `outer`, which has stopped growing.
   first: u32,
   outer: TableId,
-  // The rows with lower numbers than this are in the order of a run from the start.
-  ordered_end: u32,
+  // The rows below `ordered_end` are in the order of a run from the start, and so are those from
+  // `ordered_from` on.
+  ordered_end: u32 = no_number,
+  ordered_from: u32 = 0,
+  last_origin: Word = unset,
   saved: List<Column>,
   // The cell whose code was running. A line's first row has none.
   origins: Column = Column.new(),
@@ -45,7 +48,7 @@ pub data Origin { word: Word, line: LineNumber }
 pub type Rows { tables: List<Table>, nodes: List<Numbering> = [], count: Int = 0 }
 
 pub fn Rows.new() -> Rows {
-  empty = Table { owner: no_number, first: 0, outer: no_table, ordered_end: 0, saved: [] }
+  empty = Table { owner: no_number, first: 0, outer: no_table, saved: [] }
   Rows { tables: [empty] }
 }
 
@@ -97,9 +100,7 @@ pub inline fn Rows.add(
   if @tables[id].owner != node { id = @add_table(tree, node, is_stalled, saved.size) }
 
   row = @tables[id].end()
-  if @tables[id].ordered_end == row and @follows_last(tree, @tables[id], origin.word) {
-    @tables[id].ordered_end += 1
-  }
+  if @tables[id].last_origin != origin.word { @change_origin(tree, id, origin.word) }
 
   edit table = @tables[id]
   for index, word in saved { table.saved[index].push(word) }
@@ -113,7 +114,6 @@ pub inline fn Rows.add(
 // two variables are the cell of the pass before and the count, so each goes up by one.
 pub fn Rows.add_passes(edit self, node: NodeId, count: u32) {
   edit table = @tables[@nodes[node].reached]
-  if table.ordered_end == table.end() { table.ordered_end += count }
   outer_slots = table.saved.size - 2
   for slot, edit column in table.saved { column.extend_by(Int(slot >= outer_slots), count) }
   table.origins.extend_by(0, count)
@@ -136,7 +136,7 @@ pub fn Rows.share(edit self, tree: Tree, node: NodeId) {
 // Whether these rows of a node, and all between them, are known to be in order.
 pub inline fn Rows.is_in_order(self, node: NodeId, low: RowNumber, high: RowNumber) -> Bool {
   table = @table_of(Cell { node, row: high })
-  table.first <= low <= high < table.ordered_end
+  table.first <= low <= high and table.is_ordered(low, high)
 }
 
 // Whether a run from the start would finish with `a` before `b`. The rows of one origin are saved
@@ -148,7 +148,9 @@ pub fn Rows.comes_first(self, tree: Tree, a: Cell, b: Cell) -> Bool {
     if left_id == right_id {
       if left == right { return left != a }
       if left.row == right.row { return tree.comes_first(left.node, right.node) }
-      if max(left.row, right.row) < @tables[left_id].ordered_end { return left.row < right.row }
+      if @tables[left_id].is_ordered(min(left.row, right.row), max(left.row, right.row)) {
+        return left.row < right.row
+      }
     }
 
     left_origin = @tables[left_id].origin(left)
@@ -163,11 +165,15 @@ pub fn Rows.comes_first(self, tree: Tree, a: Cell, b: Cell) -> Bool {
   }
 }
 
-inline fn Rows.follows_last(self, tree: Tree, table: Table, origin: Word) -> Bool {
-  if table.origins.size == 0 { return true }
-  last = table.origins.get(table.origins.size - 1)
-  last == origin
-    or (cell_of(last) is some(a) and cell_of(origin) is some(b) and @comes_first(tree, a, b))
+// One origin's rows are in order, so only a new origin can break a table's order.
+fn Rows.change_origin(edit self, tree: Tree, id: TableId, origin: Word) {
+  last = cell_of(replace(edit @tables[id].last_origin, origin))
+  if @tables[id].stamps.size == 0 { return }
+  if last is some(a) and cell_of(origin) is some(b) and @comes_first(tree, a, b) { return }
+
+  edit table = @tables[id]
+  table.ordered_from = table.end()
+  table.ordered_end = min(table.ordered_end, table.end())
 }
 
 fn Rows.add_table(edit self, tree: Tree, node: NodeId, is_stalled: Bool, width: Size) -> TableId {
@@ -176,7 +182,7 @@ fn Rows.add_table(edit self, tree: Tree, node: NodeId, is_stalled: Bool, width: 
   outer = numbering.reached
   first = @tables[outer].end()
   saved = List.filled(width, Column.new())
-  @tables.push(Table { owner: node, first, outer, ordered_end: first, saved })
+  @tables.push(Table { owner: node, first, outer, saved })
 
   numbering.own_from = min(numbering.own_from, first)
   if is_stalled {
@@ -202,6 +208,10 @@ inline fn Rows.table_id(self, cell: Cell) -> TableId {
   var id = numbering.reached
   while cell.row < @tables[id].first { id = @tables[id].outer }
   id
+}
+
+fn Table.is_ordered(self, low: u32, high: u32) -> Bool {
+  high < @ordered_end or low >= @ordered_from
 }
 
 fn Table.end(self) -> u32 { @first + @stamps.size }

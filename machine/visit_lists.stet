@@ -69,29 +69,34 @@ fn VisitList.reordered(self, tree: Tree, rows: Rows) -> Column? {
   in_order = @count_in_order(tree, rows)
   if in_order == @rows.size { return none }
 
-  var all = @rows.map_small(row => Cell { node: @node, row: RowNumber(row) })
-  all[in_order..].sort_with((a, b) => rows.comes_first(tree, a, b))
+  var all = @rows.map_small(row => RowNumber(row))
+  all[in_order..].sort_with((a, b) => @comes_first(tree, rows, a, b))
 
   // A comparison can be slow, so each late visit looks for its place in strides that double.
   var merged = Column.new(), left = all[..in_order]
   for late in all[in_order..] {
     var stride = 1
-    while stride <= left.size and rows.comes_first(tree, left[stride - 1], late) { stride *= 2 }
+    while stride <= left.size and @comes_first(tree, rows, left[stride - 1], late) { stride *= 2 }
     unsure = left.first_items(stride - 1)[stride / 2..]
-    earlier = stride / 2 + unsure.partition_point(cell => rows.comes_first(tree, cell, late))
-    for cell in left[..earlier] { merged.push(cell.row) }
-    merged.push(late.row)
+    earlier = stride / 2 + unsure.partition_point(row => @comes_first(tree, rows, row, late))
+    for row in left[..earlier] { merged.push(row) }
+    merged.push(late)
     left = left[earlier..]
   }
 
-  for cell in left { merged.push(cell.row) }
+  for row in left { merged.push(row) }
   merged
+}
+
+fn VisitList.comes_first(self, tree: Tree, rows: Rows, a: RowNumber, b: RowNumber) -> Bool {
+  if rows.is_in_order(@node, min(a, b), max(a, b)) { return a < b }
+  rows.comes_first(tree, Cell { node: @node, row: a }, Cell { node: @node, row: b })
 }
 
 fn VisitList.count_in_order(self, tree: Tree, rows: Rows) -> u32 {
   size = @rows.size
   if @checked == size { return size }
-  if @rows.counts_from() is not none and rows.is_in_order(@node, @at(0).row, @at(size - 1).row) {
+  if @rows.counts_from() is not none and rows.is_in_order(@node, @at(0), @at(size - 1)) {
     return size
   }
 
@@ -99,9 +104,7 @@ fn VisitList.count_in_order(self, tree: Tree, rows: Rows) -> u32 {
   var last = @at(start - 1)
   for index in start..size {
     next = @at(index)
-    if not (rows.is_in_order(@node, last.row, next.row) or rows.comes_first(tree, last, next)) {
-      return index
-    }
+    if not @comes_first(tree, rows, last, next) { return index }
 
     last = next
   }
@@ -109,6 +112,4 @@ fn VisitList.count_in_order(self, tree: Tree, rows: Rows) -> u32 {
   size
 }
 
-inline fn VisitList.at(self, index: u32) -> Cell {
-  Cell { node: @node, row: RowNumber(@rows.get(index)) }
-}
+inline fn VisitList.at(self, index: u32) -> RowNumber { RowNumber(@rows.get(index)) }
