@@ -10,6 +10,10 @@ const lowest_in_window = lowest_code + note_count
 // A column is scattered once it would have more than this many positions for each write.
 const max_spread = 16
 
+// A column may turn regular after a ragged start, so it's tried in steps again whenever it has
+// doubled, from this size on.
+const retry_size = 1 << 16
+
 // Holds small numbers, notes, and a window of other words that ends at `window_end`. That's enough
 // for the cells of one node, or for negative numbers.
 data Narrow { codes: List<i32> = [], window_end: Word = unset }
@@ -37,7 +41,7 @@ pub inline fn Column.push(edit self, word: Word) { @set(@size, word) }
 pub inline fn Column.set(edit self, at: u32, word: Word) {
   @writes += 1
   if edit @layout is :narrow(narrow) {
-    if at <= @size and narrow.encode(word) is some(code) {
+    if at <= @size and at % retry_size != 0 and narrow.encode(word) is some(code) {
       if at < @size {
         narrow.codes[at] = code
       } else {
@@ -159,6 +163,8 @@ fn Column.set_slowly(edit self, at: u32, word: Word) {
     if 2 * Int(size) <= room { @make_dense() }
   } else if size > room {
     @scatter()
+  } else if at == @size and at >= retry_size and at.is_power_of_two() and @layout is not :steps(_) {
+    if Steps.of(@size, earlier => @get(earlier)) is some(steps) { @layout = :steps(steps) }
   }
 
   if edit @layout is :steps(steps) {

@@ -75,3 +75,10 @@ test "runs of any lengths are read back, and long ones take little room" (length
   expect List.filled_by(column.size, at => column.get(u32(at))) == plain
   expect column.layout is :steps(_) or lengths.any(length => length < 40)
 }
+
+test "a long column goes back to steps after a ragged start" {
+  var column = Column.new()
+  plain = List.filled_by(retry_size + 9, at => if at < 1000 { at * at % 7 } else { at })
+  for word in plain { column.push(word) }
+  expect column.layout is :steps(_) and column.map_small(word => Int(word)) == plain
+}

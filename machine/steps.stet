@@ -18,6 +18,16 @@ pub type Steps { last: Run = Run {}, earlier: Box<Earlier>? = none }
 
 pub fn Steps.new() -> Steps { Steps {} }
 
+// Returns none if the words have too many runs.
+pub fn Steps.of(size: u32, word_at: fn(u32) -> Word) -> Steps? {
+  var steps = Steps {}
+  for at in 0..size {
+    if not steps.push(at, word_at(at), size) { return none }
+  }
+
+  steps
+}
+
 pub fn Steps.step(self) -> Int { @last.step }
 
 pub inline fn Steps.get(self, at: u32) -> Word {
@@ -36,7 +46,7 @@ pub fn Steps.put(edit self, size: u32, at: u32, word: Word) -> Bool {
     return true
   }
 
-  (at == size or (at == size + 1 and @push(size, unset))) and @push(at, word)
+  (at == size or (at == size + 1 and @push(size, unset, at))) and @push(at, word, at)
 }
 
 pub fn Steps.counts_from(self, size: u32) -> Word? {
@@ -44,22 +54,23 @@ pub fn Steps.counts_from(self, size: u32) -> Word? {
   if @last.start == 0 and is_counting { @last.first } else { none }
 }
 
-fn Steps.push(edit self, size: u32, word: Word) -> Bool {
+// `planned` is the size that the number of runs has to suit.
+fn Steps.push(edit self, size: u32, word: Word, planned: u32) -> Bool {
   match size - @last.start {
     0 => @last.first = word
     1 => @last.second = word
     2 => @last.step = word - @last.second
-    else => return @goes_on_with(size, word) or @start_run(size, word)
+    else => return @goes_on_with(size, word) or @start_run(size, word, planned)
   }
 
   true
 }
 
-fn Steps.start_run(edit self, start: u32, first: Word) -> Bool {
+fn Steps.start_run(edit self, start: u32, first: Word, planned: u32) -> Bool {
   if @earlier is none { @earlier = Box.of(Earlier {}) }
   edit box = @earlier else panic("it was just made")
   edit earlier = box.value
-  if earlier.runs.size >= free_runs + start / min_run { return false }
+  if earlier.runs.size >= free_runs + planned / min_run { return false }
 
   earlier.landmarks.grow_to(Int(start).ceil_div(stride), u32(earlier.runs.size))
   earlier.runs.push(replace(edit @last, Run { start, first }))
