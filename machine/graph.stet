@@ -187,7 +187,7 @@ pub fn Graph.suspend_passes(
 ) -> (Word, u32) {
   (steps, bytes) = (@steps, @suspended_bytes)
   word = @suspend(tree, body, variables)
-  if variables[variables.size - 2] != word - 1 { return (word, 0) }
+  if variables[variables.size - 2] != word - 1 or not @rows.has_columns(body) { return (word, 0) }
 
   // Each pass costs what it would have by itself, with its two instructions.
   steps_each = @steps - steps + 2

@@ -16,6 +16,9 @@ const no_number: u32 = u32.max_value()
 
 const stamps_per_line = 1 << 30
 
+// With no more rows than this, a column would take more room than its words.
+const few_rows = 4
+
 type Table {
   owner: NodeId,
   // The number of the first row. Lower numbers are in `outer`, which has stopped growing.
@@ -26,7 +29,10 @@ type Table {
   ordered_end: u32 = no_number,
   ordered_from: u32 = 0,
   last_origin: Word = unset,
-  saved: List<Column>,
+  width: u32,
+  // A table's words lie end to end while it has few rows, and then move to columns.
+  few: List<Word> = [],
+  saved: List<Column> = [],
   // The cell whose code was running. A line's first row has none.
   origins: Column = Column.new(),
   // The row's line, and then how many rows were saved before it.
@@ -48,7 +54,7 @@ pub data Origin { word: Word, line: LineNumber }
 pub type Rows { tables: List<Table>, nodes: List<Numbering> = [], count: Int = 0 }
 
 pub fn Rows.new() -> Rows {
-  empty = Table { owner: no_number, first: 0, outer: no_table, saved: [] }
+  empty = Table { owner: no_number, first: 0, outer: no_table, width: 0 }
   Rows { tables: [empty] }
 }
 
@@ -69,14 +75,16 @@ pub inline fn Rows.is_stalled(self, cell: Cell) -> Bool {
 // alone if it's a calculation's.
 pub inline fn Rows.saved(self, cell: Cell, index: u32) -> Word {
   table = @table_of(cell)
-  table.saved[index].get(cell.row - table.first)
+  at = cell.row - table.first
+  if table.saved.get(index) is some(column) { return column.get(at) }
+  table.few[Int(at) * table.width + index]
 }
 
 // Reads one variable from each of a node's rows.
 pub fn Rows.all_saved(self, node: NodeId, rows: [u32], index: u32, edit values: [Word]) {
   table = @table_of(Cell { node, row: RowNumber(rows.first() else return) })
   (first, end) = (table.first, table.end())
-  if rows.count(row => (first <= row) & (row < end)) == rows.size {
+  if not table.saved.is_empty() and rows.count(row => (first <= row) & (row < end)) == rows.size {
     return table.saved[index].get_all(rows, first, edit values)
   }
 
@@ -103,16 +111,27 @@ pub inline fn Rows.add(
   if @tables[id].last_origin != origin.word { @change_origin(tree, id, origin.word) }
 
   edit table = @tables[id]
-  for index, word in saved { table.saved[index].push(word) }
+  if table.saved.size == saved.size {
+    for index, edit column in table.saved { column.push(saved[index]) }
+  } else {
+    table.add_to_few(saved)
+  }
+
   table.origins.push(origin.word)
   table.stamps.push(Int(origin.line) * stamps_per_line + @count)
   @count += 1
   Cell { node, row: RowNumber(row) }
 }
 
+pub fn Rows.has_columns(self, node: NodeId) -> Bool {
+  not @tables[@nodes[node].reached].saved.is_empty()
+}
+
 // Saves more passes of a loop whose body is this inert node, going on from its last row. The last
 // two variables are the cell of the pass before and the count, so each goes up by one.
 pub fn Rows.add_passes(edit self, node: NodeId, count: u32) {
+  require @has_columns(node)
+
   edit table = @tables[@nodes[node].reached]
   outer_slots = table.saved.size - 2
   for slot, edit column in table.saved { column.extend_by(Int(slot >= outer_slots), count) }
@@ -181,8 +200,7 @@ fn Rows.add_table(edit self, tree: Tree, node: NodeId, is_stalled: Bool, width: 
   edit numbering = @nodes[node]
   outer = numbering.reached
   first = @tables[outer].end()
-  saved = List.filled(width, Column.new())
-  @tables.push(Table { owner: node, first, outer, saved })
+  @tables.push(Table { owner: node, first, outer, width: u32(width) })
 
   numbering.own_from = min(numbering.own_from, first)
   if is_stalled {
@@ -208,6 +226,14 @@ inline fn Rows.table_id(self, cell: Cell) -> TableId {
   var id = numbering.reached
   while cell.row < @tables[id].first { id = @tables[id].outer }
   id
+}
+
+fn Table.add_to_few(edit self, row: [Word]) {
+  @few.extend(row)
+  if @stamps.size < few_rows { return }
+
+  @saved = List.filled(@width, Column.new())
+  for index, word in @few.take() { @saved[index % @width].push(word) }
 }
 
 fn Table.is_ordered(self, low: u32, high: u32) -> Bool {
