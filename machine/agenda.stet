@@ -6,8 +6,9 @@
 import ./words { Cell, LineNumber }
 
 type Line {
-  // A hole's visits mostly arrive in order, so the heap is only for cells that come too early.
+  // Cells mostly arrive in order, or in two waves that each are. The heap is for the rest.
   in_order: Deque<Cell> = Deque(),
+  second_wave: Deque<Cell> = Deque(),
   early: Heap<Cell> = Heap(),
   // The lines that need a value from this one, and take no turns while it's busy. They're all below
   // it, so lines never wait for each other in a circle.
@@ -38,22 +39,32 @@ pub fn Agenda.add(edit self, line: LineNumber, cell: Cell, before: fn(Cell, Cell
   }
 
   edit own = @lines[line]
-  if own.in_order.last() is some(last) and before(cell, last) {
+  if own.in_order.is_empty() or not before(cell, own.in_order[own.in_order.size - 1]) {
+    own.in_order.push_back(cell)
+  } else if own.second_wave.last() is some(last) and before(cell, last) {
     own.early.push(cell, before)
   } else {
-    own.in_order.push_back(cell)
+    own.second_wave.push_back(cell)
   }
 }
 
 pub fn Agenda.first(self, before: fn(Cell, Cell) -> Bool) -> Cell {
   line = @lines[@turns[0]]
-  first = line.in_order[0]
+  var first = line.in_order[0]
+  if line.second_wave.first() is some(second) and before(second, first) { first = second }
   if line.early.peek() is some(early) and before(early, first) { early } else { first }
 }
 
 pub fn Agenda.remove_first(edit self, first: Cell, before: fn(Cell, Cell) -> Bool) {
   edit line = @lines[@turns[0]]
-  if first == line.in_order[0] { line.in_order.pop_front() } else { line.early.pop(before) }
+  if first == line.in_order[0] {
+    line.in_order.pop_front()
+  } else if first == line.second_wave[0] {
+    line.second_wave.pop_front()
+  } else {
+    line.early.pop(before)
+  }
+
   if line.is_busy() { return }
 
   @turns.pop_front()
@@ -76,5 +87,5 @@ pub fn Agenda.sleep_on(edit self, busy: LineNumber) {
   @lines[busy].sleepers.push(@turns.pop_front() else panic("it's some line's turn"))
 }
 
-// Each early cell comes before the last one in order, so it's removed before that one is.
+// An early cell comes before the last of the second wave, and that before the last one in order.
 fn Line.is_busy(self) -> Bool { not @in_order.is_empty() }

@@ -52,7 +52,7 @@ pub inline fn Column.set(edit self, at: u32, word: Word) {
       return
     }
   } else if edit @layout is :steps(steps) {
-    if at == @size and steps.goes_on_with(at, word) {
+    if at == @size and steps.go_on(at, word) {
       @size += 1
       return
     }
@@ -65,13 +65,15 @@ pub inline fn Column.set(edit self, at: u32, word: Word) {
 pub fn Column.extend_by(edit self, step: Int, count: u32) {
   var word = @get(@size - 1)
   for left in reverse 1..=count {
-    word += step
-    if @layout is :steps(steps) and steps.goes_on_with(@size, word) and steps.step() == step {
-      @size += left
-      @writes += left
-      return
+    if edit @layout is :steps(steps) {
+      if steps.go_on_by(@size, step, left) {
+        @size += left
+        @writes += left
+        return
+      }
     }
 
+    word += step
     @push(word)
   }
 }

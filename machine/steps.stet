@@ -14,7 +14,7 @@ data Run { start: u32 = 0, first: Word = unset, second: Word = unset, step: Int 
 data Earlier { runs: List<Run> = [], landmarks: List<u32> = [] }
 
 // The last run has no end, so its owner keeps count of the words.
-pub type Steps { last: Run = Run {}, earlier: Box<Earlier>? = none }
+pub type Steps { last: Run = Run {}, latest: Word = unset, earlier: Box<Earlier>? = none }
 
 pub fn Steps.new() -> Steps { Steps {} }
 
@@ -28,15 +28,22 @@ pub fn Steps.of(size: u32, word_at: fn(u32) -> Word) -> Steps? {
   steps
 }
 
-pub fn Steps.step(self) -> Int { @last.step }
-
 pub inline fn Steps.get(self, at: u32) -> Word {
   if at >= @last.start { @last.get(at) } else { @get_earlier(at) }
 }
 
-// Whether the word is what the last run would have next, so that it needn't be stored.
-pub inline fn Steps.goes_on_with(self, size: u32, word: Word) -> Bool {
-  Int(size) - @last.start > 2 and word - @last.get(size - 1) == @last.step
+// Adds a word at the end, if it's what the last run would have next.
+pub inline fn Steps.go_on(edit self, size: u32, word: Word) -> Bool {
+  is_next = word - @latest == @last.step and Int(size) - @last.start > 2
+  if is_next { @latest = word }
+  is_next
+}
+
+// Adds words that go on in steps of this size, if the last run does.
+pub fn Steps.go_on_by(edit self, size: u32, step: Int, count: u32) -> Bool {
+  is_next = step == @last.step and Int(size) - @last.start > 2
+  if is_next { @latest += step * count }
+  is_next
 }
 
 // Returns false if the word can't be stored in steps. The first `size` words are then as they were.
@@ -59,8 +66,8 @@ fn Steps.push(edit self, size: u32, word: Word, planned: u32) -> Bool {
   match size - @last.start {
     0 => @last.first = word
     1 => @last.second = word
-    2 => @last.step = word - @last.second
-    else => return @goes_on_with(size, word) or @start_run(size, word, planned)
+    2 => (@last.step, @latest) = (word - @last.second, word)
+    else => return @go_on(size, word) or @start_run(size, word, planned)
   }
 
   true

@@ -72,15 +72,17 @@ fn VisitList.reordered(self, tree: Tree, rows: Rows) -> Column? {
   var all = @rows.map_small(row => RowNumber(row))
   all[in_order..].sort_with((a, b) => @comes_first(tree, rows, a, b))
 
-  // A comparison can be slow, so each late visit looks for its place in strides that double.
-  var merged = Column.new(), left = all[..in_order]
-  for late in all[in_order..] {
+  // A comparison can be slow, so the shorter half's visits find their places in strides that
+  // double.
+  var merged = Column.new(), left = all[..in_order], shorter = all[in_order..]
+  if shorter.size > left.size { (left, shorter) = (shorter, left) }
+  for placed in shorter {
     var stride = 1
-    while stride <= left.size and @comes_first(tree, rows, left[stride - 1], late) { stride *= 2 }
+    while stride <= left.size and @comes_first(tree, rows, left[stride - 1], placed) { stride *= 2 }
     unsure = left.first_items(stride - 1)[stride / 2..]
-    earlier = stride / 2 + unsure.partition_point(row => @comes_first(tree, rows, row, late))
+    earlier = stride / 2 + unsure.partition_point(row => @comes_first(tree, rows, row, placed))
     for row in left[..earlier] { merged.push(row) }
-    merged.push(late)
+    merged.push(placed)
     left = left[earlier..]
   }
 
