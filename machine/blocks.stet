@@ -10,16 +10,20 @@ const block_size = 256
 // Fewer cells than this are quicker one at a time.
 const min_block = 4
 
-// A block isn't paused, so a row's waiters get only this many steps before the next row.
-const steps_for_waiters = 32
+// A block can't be paused, so it gets about this many steps for each row, and leaves what's still
+// to do with the cells that have been woken.
+const steps_per_row = 32
 
 // Stands for a cell that's left to `advance`, and is never stored.
 const unusual = unset + 7
 
 // Does what `advance` would for each of these rows, none of which is stalled.
 fn Graph.advance_block(edit self, tree: Tree, start: NodeId, edit rows: [u32]) {
+  until = @steps + steps_per_row * rows.size
   var id = start, count = rows.size, outcomes = [unset; block_size]
-  while count >= min_block and @find_outcomes(tree, id, rows[..count], edit outcomes[..count]) {
+  while count >= min_block
+      and @steps < until
+      and @find_outcomes(tree, id, rows[..count], edit outcomes[..count]) {
     @steps += count
     @store_outcomes(tree, id, rows[..count], outcomes[..count])
 
@@ -45,15 +49,27 @@ fn Graph.advance_block(edit self, tree: Tree, start: NodeId, edit rows: [u32]) {
 // Takes each row and its waiters before the next. That keeps the work that they lead to in order,
 // so that it needs no sorting.
 fn Graph.go_on_singly(edit self, tree: Tree, id: NodeId, rows: [u32], outcomes: [Word]) {
+  until = @steps + steps_per_row * rows.size
   for index, outcome in outcomes {
     cell = Cell { node: id, row: RowNumber(rows[index]) }
-    if outcome == unusual {
+    if @steps >= until {
+      @put_off(tree, cell, outcome)
+    } else if outcome == unusual {
       @advance(tree, cell)
     } else if is_known(outcome) {
       @pass_on(tree, cell)
     }
 
-    if not @done.is_empty() { @advance_waiters(tree, @steps + steps_for_waiters) }
+    if not @done.is_empty() { @advance_waiters(tree, @steps + steps_per_row) }
+  }
+}
+
+fn Graph.put_off(edit self, tree: Tree, cell: Cell, outcome: Word) {
+  if outcome == unusual { @woken.push(cell) }
+  if not is_known(outcome) { return }
+  @tell_waiters(cell)
+  if @rows.is_inherited(cell) {
+    @woken.push(Cell { ..cell, node: tree.node(cell.node).parent })
   }
 }
 

@@ -39,7 +39,7 @@ pub inline fn Column.get(self, at: u32) -> Word {
 pub inline fn Column.push(edit self, word: Word) { @set(@size, word) }
 
 pub inline fn Column.set(edit self, at: u32, word: Word) {
-  @writes += 1
+  @writes += u32(@writes <= @size)  // More writes than that can't be to new positions.
   if edit @layout is :narrow(narrow) {
     if at <= @size and at % retry_size != 0 and narrow.encode(word) is some(code) {
       if at < @size {

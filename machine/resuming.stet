@@ -61,7 +61,7 @@ pub fn Graph.do_light_work(edit self, tree: Tree, until: Int) {
     if @steps >= until { return }
 
     var sweep = @sweeps.pop_front() else return
-    @sweep(tree, edit sweep)
+    @sweep(tree, edit sweep, min(until - @steps, block_size))
     if sweep.next < sweep.rows.size {
       @sweeps.push_front(sweep)
     } else if sweep.starts_code {
@@ -78,9 +78,9 @@ fn Graph.advance_waiters(edit self, tree: Tree, until: Int) {
 }
 
 // Takes the next block of cells.
-fn Graph.sweep(edit self, tree: Tree, edit sweep: Sweep) {
+fn Graph.sweep(edit self, tree: Tree, edit sweep: Sweep, most: Size) {
   var block = [u32(0); block_size]
-  edit rows = block[..min(sweep.rows.size - sweep.next, block_size)]
+  edit rows = block[..min(Int(sweep.rows.size - sweep.next), most)]
   sweep.rows.read_small(sweep.next, edit rows)
   sweep.next += u32(rows.size)
   if sweep.starts_code {

@@ -67,3 +67,17 @@ test "resumed work isn't suspended on a value that an earlier part of its line i
   m.fill(inner, m.number(1))
   expect m.run() == :finished and shown(m, a) == "20000"
 }
+
+test "a filling that would multiply the visits past the limit stops the run" {
+  var m = small_machine()
+  hole = m.hole()
+  a = m.line("a", :number, sum(edit m, 1000, hole))
+  expect m.run() == :finished
+
+  inner = m.hole()
+  var filling = inner
+  for _ in 0..20 { filling = m.binary(filling, :add, m.hole()) }
+  m.fill(hole, filling)
+  expect m.run() == :out_of_memory and m.run() == :out_of_memory
+  expect shown(m, a).ends_with(") + …") and m.visits(inner).is_empty()
+}

@@ -1,4 +1,4 @@
-import holes { Machine, Number, Piece }
+import holes { Loop, Machine, Number, Piece }
 import ./helpers { shown }
 
 // A piece that comes to 0, after counting down from `start`. From below 0, it practically never
@@ -68,4 +68,23 @@ test "lines that wait for a slow one get their results in the end" {
   }
 
   expect m.run() == :finished and shown(m, line) == "100"
+}
+
+test "a filling that's slow at each of many visits is paused between them" {
+  var m = Machine.new()
+  (each, so_far) = (m.variable("i", :number), m.variable("all", :list(:boolean)))
+  hole = m.hole()
+  long = "a".repeat(1000)
+  text = m.binary(m.text(long), :join, m.unary(:as_text, m.binary(hole, :remainder, m.number(2))))
+  body = m.prepend(m.binary(text, :same_text, m.text("{long}0")), m.get(so_far))
+  cycle = Loop { each, over: m.number(300), so_far, start: m.list([]), body }
+  a = m.line("a", :list(:boolean), m.repeat(cycle))
+  m.run()
+
+  m.fill(hole, m.get(each))
+  start = m.steps()
+  expect m.run(5000) == :paused and m.steps() - start < 12_000
+  expect m.run() == :finished
+  expected = List.filled_by(300, index => "{index % 2 == 0}").join(", ")
+  expect m.describe(m.result(a) else panic("a is a line"), 5000) == "[{expected}]"
 }
