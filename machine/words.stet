@@ -24,13 +24,14 @@ pub type RowNumber = u32 where it < row_limit
 pub data Cell { node: NodeId, row: RowNumber }
 
 pub fn pending(cell: Cell) -> Word {
-  tested claim cell_of(result) == cell
+  claim cell_of(result) == cell
+  claim not is_known(result) and not is_note(result)
 
   lowest_pending + Int(cell.node) * row_limit + Int(cell.row)
 }
 
 pub fn cell_of(word: Word) -> Cell? {
-  tested claim if Number.of(word) is not none { result is none }
+  claim if Number.of(word) is not none { result is none }
 
   if not lowest_pending <= word < lowest_pending + (1 << 32) * row_limit { return none }
   position = word - lowest_pending
@@ -43,11 +44,9 @@ pub fn is_note(word: Word) -> Bool { word < lowest_pending }
 
 // Returns none if either is pending. Those words are so low that one test of the sum finds them.
 pub fn add(a: Word, b: Word) -> Number? {
-  tested claim if Number.of(a) is some(x) and Number.of(b) is some(y) {
-    result == numbers.add(x, y)
-  }
+  claim if Number.of(a) is some(x) and Number.of(b) is some(y) { result == numbers.add(x, y) }
 
-  tested claim if cell_of(min(a, b)) is not none and max(a, b) <= max_number { result is none }
+  claim if cell_of(min(a, b)) is not none and max(a, b) <= max_number { result is none }
 
-  Number.of(a + b)
+  Number.of(try a.checked_add(b))
 }
