@@ -14,6 +14,9 @@ const min_block = 4
 // to do with the cells that have been woken.
 const steps_per_row = 32
 
+// A new expression that's deeper than this is left to the interpreter.
+const max_new_depth = 4
+
 // Stands for a cell that's left to `advance`, and is never stored.
 const unusual = unset + 7
 
@@ -77,8 +80,7 @@ fn Graph.put_off(edit self, tree: Tree, cell: Cell, outcome: Word) {
 // Returns false if these cells can't be taken together.
 fn Graph.find_outcomes(self, tree: Tree, id: NodeId, rows: [u32], edit outcomes: [Word]) -> Bool {
   content = tree.node(id).content
-  operator = operator_on_numbers(content)
-  if operator is none and content.kind is not :branch { return false }
+  if operator_on_numbers(content) is none and content.kind is not :branch { return false }
 
   @nodes[id].results.get_all(rows, 0, edit outcomes)
   note = outcomes[0]
@@ -89,33 +91,61 @@ fn Graph.find_outcomes(self, tree: Tree, id: NodeId, rows: [u32], edit outcomes:
     for edit outcome in outcomes { outcome = outcome_of(outcome) }
   } else if note != unset {
     return false
-  } else if operator is some(binary) {
-    @calculate_block(tree, id, binary, rows, edit outcomes)
+  } else if @nodes[id].is_starting {
+    @work_out(tree, id, 1, rows, edit outcomes)
+    for edit outcome in outcomes { outcome = known_or_unusual(outcome) }
   } else {
-    @read_parts(tree, content.first_part, rows, edit outcomes)
-    for edit outcome in outcomes {
-      outcome = if is_known(outcome) { chose_no - outcome } else { outcome_of(outcome) }
-    }
-
-    @take_side(tree, content.first_part + 1, chose_yes, rows, edit outcomes)
-    @take_side(tree, content.first_part + 2, chose_no, rows, edit outcomes)
+    @work_out(tree, id, 0, rows, edit outcomes)
   }
 
   true
 }
 
-// Works out a side for the rows that chose it, unless it's inert. Nobody has seen its cells, so
-// their values go straight to the branch.
+// At depth 0, the node's operands have cells, and this finds outcomes. Any deeper, the node is new
+// to these rows. Nobody has seen it, so nothing is stored, and only a known value is of any use.
+// allow(may-not-terminate): each call is one level deeper, up to max_new_depth.
+fn Graph.work_out(self, tree: Tree, id: NodeId, depth: Int, rows: [u32], edit values: [Word]) {
+  node = tree.node(id)
+  first = node.content.first_part
+  if node.status == :leaf { return @read_parts(tree, id, rows, edit values) }
+  if node.status == :inert or depth > max_new_depth { return values.fill(unset) }
+  if operator_on_numbers(node.content) is some(operator) {
+    return @calculate_block(tree, id, operator, depth, rows, edit values)
+  }
+
+  if node.content.kind is not :branch { return values.fill(unusual) }
+  @find_operands(tree, first, depth, rows, edit values)
+  for edit value in values {
+    value = if is_known(value) { chose_no - value } else { outcome_of(value) }
+  }
+
+  @take_side(tree, first + 1, chose_yes, depth + 1, rows, edit values)
+  @take_side(tree, first + 2, chose_no, depth + 1, rows, edit values)
+}
+
+fn Graph.find_operands(
+  self,
+  tree: Tree,
+  part: NodeId,
+  depth: Int,
+  rows: [u32],
+  edit values: [Word],
+) {
+  if depth == 0 { return @read_parts(tree, part, rows, edit values) }
+  @work_out(tree, part, depth + 1, rows, edit values)
+}
+
+// Works out a side for the rows that chose it, unless it's inert.
 fn Graph.take_side(
   self,
   tree: Tree,
   side: NodeId,
   choice: Word,
+  depth: Int,
   rows: [u32],
   edit outcomes: [Word],
 ) {
-  node = tree.node(side)
-  if node.status == :inert { return }
+  if tree.node(side).status == :inert { return }
 
   var chosen = [u32(0); block_size], places = [u16(0); block_size], count = 0
   for index, outcome in outcomes {
@@ -123,18 +153,9 @@ fn Graph.take_side(
     count += Int(outcome == choice)
   }
 
-  var values = [unusual; block_size]
-  if node.status == :leaf {
-    @read_parts(tree, side, chosen[..count], edit values[..count])
-  } else if node.is_shallow
-      and node.inert_operands == 0
-      and operator_on_numbers(node.content) is some(operator) {
-    @calculate_block(tree, side, operator, chosen[..count], edit values[..count])
-  }
-
-  for index, value in values[..count] {
-    outcomes[places[index]] = if is_known(value) { value } else { unusual }
-  }
+  var values = [unset; block_size]
+  @work_out(tree, side, depth, chosen[..count], edit values[..count])
+  for index, value in values[..count] { outcomes[places[index]] = known_or_unusual(value) }
 }
 
 fn Graph.calculate_block(
@@ -142,13 +163,14 @@ fn Graph.calculate_block(
   tree: Tree,
   id: NodeId,
   operator: Binary,
+  depth: Int,
   rows: [u32],
   edit outcomes: [Word],
 ) {
   first = tree.node(id).content.first_part
   var second = [unset; block_size]
-  @read_parts(tree, first, rows, edit outcomes)
-  @read_parts(tree, first + 1, rows, edit second[..rows.size])
+  @find_operands(tree, first, depth, rows, edit outcomes)
+  @find_operands(tree, first + 1, depth, rows, edit second[..rows.size])
 
   // The commonest operators each get their own copy of the loop.
   rights = second[..rows.size]
@@ -221,6 +243,10 @@ fn Graph.store_outcomes(edit self, tree: Tree, id: NodeId, rows: [u32], outcomes
 // What an operand means for the cell that needs it.
 fn outcome_of(operand: Word) -> Word {
   if is_known(operand) { operand } else if is_note(operand) { unset } else { unusual }
+}
+
+fn known_or_unusual(value: Word) -> Word {
+  if is_known(value) { value } else { unusual }
 }
 
 fn operator_on_numbers(content: Content) -> Binary? {

@@ -60,9 +60,11 @@ pub fn Graph.do_light_work(edit self, tree: Tree, until: Int) {
     @advance_waiters(tree, until)
     if @steps >= until { return }
 
+    // A sweep is over only when the cells that it put off have been looked at too.
     var sweep = @sweeps.pop_front() else return
-    @sweep(tree, edit sweep, min(until - @steps, block_size))
-    if sweep.next < sweep.rows.size {
+    if sweep.next < sweep.rows.size { @sweep(tree, edit sweep, min(until - @steps, block_size)) }
+
+    if sweep.next < sweep.rows.size or not @woken.is_empty() {
       @sweeps.push_front(sweep)
     } else if sweep.starts_code {
       @nodes[sweep.node].is_starting = false
@@ -83,13 +85,7 @@ fn Graph.sweep(edit self, tree: Tree, edit sweep: Sweep, most: Size) {
   edit rows = block[..min(Int(sweep.rows.size - sweep.next), most)]
   sweep.rows.read_small(sweep.next, edit rows)
   sweep.next += u32(rows.size)
-  if sweep.starts_code {
-    for row in rows {
-      @schedule(tree, Cell { node: sweep.node, row: RowNumber(row) }, starting)
-    }
-  } else {
-    @advance_block(tree, sweep.node, edit rows)
-  }
+  @advance_block(tree, sweep.node, edit rows)
 }
 
 // The node whose cells may get further now that this one has been filled, if there is one.
@@ -140,6 +136,8 @@ fn Graph.advance(edit self, tree: Tree, start: Cell) {
       if value == pending(side) { return }
     } else if note != unset {
       return
+    } else if not node.is_shallow and @nodes[cell.node].is_starting {
+      return @schedule(tree, cell, starting)
     } else if node.content.kind is :unary(_) | :binary(_) {
       value = @answer(tree, cell, node) else return
     } else if node.content.kind is :branch and not @rows.is_stalled(cell) {

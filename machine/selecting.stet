@@ -9,8 +9,7 @@ import ./program { Binary }
 // A calculation on numbers, with the constant on its right.
 data WithConstant { operand: NodeId, operator: Binary, constant: Number }
 
-// An instruction that still needs its target. If it's reversed, it goes on when the condition
-// fails.
+// An instruction that still needs its target. If it's reversed, it jumps when the condition holds.
 data Test { instruction: Instruction, inputs: [Input; 2], is_reversed: Bool = false }
 
 // The operator that gives the same answer with its operands swapped.

@@ -72,8 +72,7 @@ fn VisitList.reordered(self, tree: Tree, rows: Rows) -> Column? {
   var all = @rows.map_small(row => RowNumber(row))
   all[in_order..].sort_with((a, b) => @comes_first(tree, rows, a, b))
 
-  // A comparison can be slow, so the shorter half's visits find their places in strides that
-  // double.
+  // Comparing can be slow, so the shorter half's visits find their places in strides that double.
   var merged = Column.new(), left = all[..in_order], shorter = all[in_order..]
   if shorter.size > left.size { (left, shorter) = (shorter, left) }
   for placed in shorter {
