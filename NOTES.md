@@ -29,3 +29,7 @@
 - A calculation with a fault never gets a value, so a branch that needs it is never taken.
 - A piece is marked even if no run reaches it. If one side of a branch doesn't fit, only that side is.
 - Everything is worked out in order from left to right, even a variable that's never used.
+- A run may go a little over the steps that it was given. The count of steps is only a measure of
+  work, and can differ with how a run was paused.
+- While a run is paused, or a line is out of memory, small calculations later in that line may already
+  show their answers.

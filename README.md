@@ -61,35 +61,59 @@ to 18 digits, and division rounds down. [building.stet](building.stet) explains 
 - **`run` takes a number of steps,** and returns `:finished`, `:paused` or `:out_of_memory`. Lines
   take turns, so an endless loop holds up only its own line and those that need it.
 - **Memory isn't freed until the machine is.** `Options` sets the limit, which is about 256 MiB, or
-  two million visits to a hole in a loop. A recursion that reaches it stops only its own line and
+  two and a half million visits to a hole in a loop. It counts what suspended work could come to
+  take, which is often far more than it does. A recursion that reaches it stops only its own line and
   those that need it. If values and visits reach it, the whole machine stops.
 - **To undo a filling,** keep a `copy` of the machine from before it. For any other edit, build a new
   machine.
 
+## How it works
+
+A filling takes over its hole's node in a [tree](machine/tree.stet), which is
+[compiled](machine/compiler.stet) to bytecode as a run needs it. When the interpreter reaches an
+unfinished expression, it saves one [row](machine/rows.stet) of variables, which all the pieces that
+are later put there share. A suspended expression is just a node and a row, so filling a hole with
+more holes costs next to nothing for each visit. Rows and results are kept in
+[columns](machine/column.stet), which take no room for values that go up in equal steps, and are
+[resumed](machine/resuming.stet) many at a time.
+
 ## Speed
 
-[bench/main.stet](bench/main.stet) gave about these times on one core of a shared x86-64 machine.
+These are rough times on one core of a shared x86-64 machine.
+[bench/sessions.stet](bench/sessions.stet) builds a seven-line lesson by about 160 edits, 20 times
+over. After each edit it runs to the end, and shows every line, hole and fault, and the first visits.
+
+| The lesson's lines are built | Time | Peak memory |
+|-|-:|-:|
+| All together | 0.9 s | 17 MB |
+| One after another | 0.85 s | 23 MB |
+
+[bench/main.stet](bench/main.stet) has larger programs. Build either with `stet build`.
 
 | Program | First run | After filling its hole |
 |-|-:|-:|
-| Fibonacci of 35, by recursion | 240 ms | |
-| A loop of 20 million passes, with a hole beside it | 230 ms | 0.002 ms |
-| A loop that visits a hole a million times | 100 ms | 60 ms |
-| 100,000 lines that all need one hole | 16 ms | 1.2 ms |
+| Fibonacci of 35, by recursion | 210 ms | |
+| A loop of 20 million passes, with a hole beside it | 145 ms | 0.01 ms |
+| A loop that visits a hole a million times | 0.06 ms | 30 ms |
+| 100,000 lines that all need one hole | 80 ms | 9 ms |
 
 ## What's proved, and what's tested
 
 Proved:
 - The functions that add, subtract and multiply give the exact answer, or none just when it has more
   than 18 digits. Division and remainder are exact, and have no answer only for 0. That each operator
-  uses the right one is only tested.
-- The encoding of a suspended value is never that of a number.
+  uses the right one is only tested, and so are the shortcuts for dividing by a power of two.
+- The encoding of a suspended value is never that of a number, and the interpreter's addition never
+  makes a number from one.
 - If `line` or `fill` is refused, the machine is unchanged.
 
 Only tested:
 - Resuming gives what a run from the start gives, no branch is guessed, the right pieces are marked,
   and visits show the right variables in the right order. Random editing sessions, with pauses, are
   compared with a fresh machine and with a plain interpreter ([tests/model.tests](tests/model.tests)).
+- `describe` is compared with a plain version in those sessions, and the lesson is among them at a
+  small size. At its full size, all that it shows is checked against what the machine showed before
+  it was tuned ([test/sessions.sh](test/sessions.sh)).
 - That a filling repeats no work, and the limits on steps and memory, have example tests.
 
 The compiler and the interpreter aren't proved not to panic. Their indexes are checked as they run.

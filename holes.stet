@@ -97,7 +97,7 @@ pub fn Machine.run(edit self, steps: Size = 10_000_000) -> ignorable Progress {
   progress
 }
 
-// The steps that all runs have taken so far. A step is about one instruction.
+// The steps that all runs have taken so far. A step is about one instruction, or one resumed piece.
 pub fn Machine.steps(self) -> Int { @runner.graph.steps }
 
 // The program's holes, whether or not they've been visited, in the order that they were built.

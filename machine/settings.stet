@@ -2,7 +2,7 @@
 
 pub type StepsPerTurn = Int where 1 <= it <= 1 << 20
 
-// The upper limit lets cells, saved words and registers have 32-bit positions.
+// The upper limit lets rows, texts and registers have 32-bit positions.
 pub type MemoryLimit = Int where 0 <= it <= 16 << 30
 
 pub data Options {
