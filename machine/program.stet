@@ -7,6 +7,18 @@ pub const max_nesting = 1000
 
 pub type Type = number | boolean | text | list(Type)
 
+// Without this, another package couldn't print a Type, or a Mark or a Hole that has one.
+pub Type is Shown {
+  fn text(self) -> Text {
+    match self {
+      :number => "number"
+      :boolean => "boolean"
+      :text => "text"
+      :list(item) => "list({item})"
+    }
+  }
+}
+
 pub type Piece = index of Program.pieces
 pub type Variable = index of Program.variables
 pub type Function = index of Program.functions
