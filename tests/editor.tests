@@ -12,8 +12,13 @@ pub type Editor {
   lines: List<Variable> = [],
 }
 
-pub fn Editor.new(source: Source, steps_per_turn: Int = 1000) -> Editor {
-  var editor = Editor { machine: Machine.new(Options { max_text_length, steps_per_turn }) }
+pub fn Editor.new(
+  source: Source,
+  steps_per_turn: Int = 1000,
+  max_memory: Int = Options {}.max_memory,
+) -> Editor {
+  options = Options { max_memory, max_text_length, steps_per_turn }
+  var editor = Editor { machine: Machine.new(options) }
   for type in source.variables[..source.variables.size - source.lines.size] {
     editor.variables.push(editor.machine.variable("local", type))
   }
@@ -177,7 +182,7 @@ fn Editor.term(self, value: Value, depth: Int, visit_numbers: Map<Visit, Int>) -
     :branch(piece, subject) => {
       :branch(@node(piece), Frozen.of(@term(subject, depth - 1, visit_numbers)))
     }
-    :running | :abandoned => panic("the run has finished")
+    :running | :abandoned => :running
   }
 }
 

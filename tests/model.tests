@@ -45,6 +45,7 @@ pub type Term =
   | calculation(Int, List<Frozen<Term>>, Fault?)
   | branch(Int, Frozen<Term>)
   | clipped
+  | running  // Only a machine that has stopped early shows this.
 
 pub data Seen { variable: Int, term: Frozen<Term> }
 pub data Blank { expected: Type, mark: Mark?, visits: List<List<Seen>> }

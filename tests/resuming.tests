@@ -4,6 +4,7 @@ import random
 import ./editor { Editor }
 import ./generator { Generator }
 import ./model
+import ./partial { check_so_far }
 
 fn check_session(seed: Int) {
   var generator = Generator.new(seed), rng = random.stream(seed, 1)
@@ -16,6 +17,7 @@ fn check_session(seed: Int) {
 
     // A run is often interrupted, and sometimes several edits are made before it catches up.
     for _ in 0..rng.below(4) { editor.machine.run(rng.below(30)) }
+    check_so_far(editor.report(), expected)
     if rng.chance(0.6) {
       var fresh = Editor.new(generator.source)
       expect fresh.machine.run() == :finished
@@ -53,6 +55,7 @@ fn check_blocks(seed: Int) {
   for edits in 0..30 {
     expected = model.run(generator.source)
     editor.machine.run(rng.below(20))
+    check_so_far(editor.report(), expected)
     if rng.chance(0.6) {
       expect editor.machine.run() == :finished
       expect editor.report() == expected
