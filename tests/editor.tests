@@ -50,6 +50,16 @@ pub fn Editor.fill(edit self, source: Source, hole: Int, filling: Int) {
   @machine.fill(@pieces.get(hole) else panic("the hole was built"), piece)
 }
 
+// Adds a last line that the model doesn't have, whose function calls itself without end. If the
+// calls are nested they fill the memory, and otherwise they take none.
+pub fn Editor.add_endless_line(edit self, is_nested: Bool) -> Variable {
+  function = @machine.function([], :number)
+  again = @machine.call(function, [])
+  body = if is_nested { @machine.unary(:negate, again) } else { again }
+  @machine.fill(@machine.body(function), body)
+  @machine.line("endless", :number, @machine.call(function, []))
+}
+
 fn Editor.build(edit self, source: Source, node: Int) -> Piece {
   piece = match source.nodes[node] {
     :filled(filling) => return @build(source, filling)

@@ -1,7 +1,7 @@
 // Makes random programs that mostly fit together, and random fillings for their holes.
 import holes { Binary, Type, max_number }
 import random
-import ./model { Cases, Line, Node, Passes, Routine, Source }
+import ./model { Cases, Line, Node, Passes, Report, Routine, Source }
 
 // What a piece in some place should be like.
 data Context { type: Type, scope: List<Int>, calls: Calls }
@@ -26,6 +26,12 @@ const arithmetic: List<Binary> = [:add, :add, :subtract, :multiply, :divide, :re
 const comparisons: List<Binary> = [:less, :at_most, :equal, :not_equal, :at_least, :greater]
 const texts: List<Text> = ["", "1", "é", "1é", "-1", "abcd"]
 const large_numbers: List<Int> = [max_number, -max_number, 1 << 31, -(1 << 31), 1 << 40]
+
+// Holes that have been visited are the likeliest to be filled.
+pub fn pick_hole(edit rng: random.Rng, report: Report) -> Int? {
+  visited = report.blanks.filter_map((node, blank) => blank.visits.first().map(_ => node))
+  rng.choice(if rng.chance(0.8) { visited } else { report.blanks.keys() })
+}
 
 pub fn Generator.new(seed: Int) -> Generator {
   variables = types + types + [Type.number]
@@ -59,11 +65,11 @@ pub fn Generator.add_line(edit self) {
 }
 
 // Adds a loop whose body is a hole. From then on, most parts of a new piece are holes too.
-pub fn Generator.add_empty_loop(edit self) {
+pub fn Generator.add_empty_loop(edit self, passes: Int = 5) {
   @hole_chance = 0.75
   type = @pick(types)
   context = Context { type, scope: @source.lines.map(line => line.variable), calls: :from_line }
-  node = @add(:repeat(@passes(context, :number, @add(:number(5)), 0)))
+  node = @add(:repeat(@passes(context, :number, @add(:number(passes)), 0)))
   @contexts[node] = context
   @source.lines.push(Line { variable: @source.variables.size, node })
   @source.variables.push(type)

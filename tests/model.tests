@@ -53,6 +53,8 @@ pub data Blank { expected: Type, mark: Mark?, visits: List<List<Seen>> }
 // All that can be seen of a run. Terms share their parts, so they're compared only to a depth.
 pub data Report { results: List<Term>, blanks: Map<Int, Blank>, faults: List<Term> }
 
+pub fn Report.visit_count(self) -> Int { @blanks.values().sum(blank => blank.visits.size) }
+
 pub const compared_depth = 7
 pub const max_text_length = 6
 

@@ -4,9 +4,7 @@ import ./model { Report, Seen, Term }
 
 pub fn check_so_far(shown: Report, final: Report) {
   expect shown.results.size == final.results.size
-  for line, result in shown.results {
-    expect leads_to(result, final.results[line])
-  }
+  for line, result in shown.results { expect leads_to(result, final.results[line]) }
 
   expect is_selection(shown.faults, final.faults, leads_to)
 

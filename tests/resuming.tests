@@ -2,7 +2,7 @@
 import holes { Machine, Value }
 import random
 import ./editor { Editor }
-import ./generator { Generator }
+import ./generator { Generator, pick_hole }
 import ./model
 import ./partial { check_so_far }
 
@@ -28,10 +28,7 @@ fn check_session(seed: Int) {
 
     editor.check_descriptions(generator.source, if rng.chance(0.5) { 200 } else { rng.below(30) })
 
-    // Holes that have been visited are the likeliest to be filled.
-    visited = expected.blanks.filter_map((node, blank) => blank.visits.first().map(_ => node))
-    choices = if rng.chance(0.8) { visited } else { expected.blanks.keys() }
-    if rng.choice(choices) is some(hole) {
+    if pick_hole(edit rng, expected) is some(hole) {
       filling = generator.fill(hole)
       editor.fill(generator.source, hole, filling)
     } else {
@@ -65,8 +62,7 @@ fn check_blocks(seed: Int) {
       }
     }
 
-    visited = expected.blanks.filter_map((node, blank) => blank.visits.first().map(_ => node))
-    hole = rng.choice(if rng.chance(0.8) { visited } else { expected.blanks.keys() }) else break
+    hole = pick_hole(edit rng, expected) else break
     filling = generator.fill_with_block(hole, rng.below(20) < min(edits, 16))
     editor.fill(generator.source, hole, filling)
     if rng.chance(0.3) { editor.check_descriptions(generator.source, 200) }

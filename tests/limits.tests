@@ -1,0 +1,97 @@
+// Random editing sessions that run out of memory, or have a line that never ends.
+import holes { Progress }
+import random
+import ./editor { Editor }
+import ./generator { Generator, pick_hole }
+import ./helpers { shown }
+import ./model
+import ./partial { check_so_far }
+
+// Nested loops multiply visits, so a session ends once the model would be slow.
+const most_visits = 2000
+
+fn starting_program(seed: Int, edit rng: random.Rng) -> Generator {
+  var generator = Generator.new(seed)
+  for _ in 0..rng.below(3) { generator.add_line() }
+  for _ in 0..2 { generator.add_empty_loop(1 + rng.below(20)) }
+  generator
+}
+
+fn fill(edit generator: Generator, edit editor: Editor, edit rng: random.Rng, hole: Int) {
+  filling = if rng.chance(0.3) {
+    generator.fill(hole)
+  } else {
+    generator.fill_with_block(hole, rng.chance(0.4))
+  }
+
+  editor.fill(generator.source, hole, filling)
+}
+
+// Returns how each run ended.
+fn check_small_memory(seed: Int) -> List<Progress> {
+  var rng = random.stream(seed, 1), endings = List<Progress>()
+  var generator = starting_program(seed, edit rng)
+  max_memory = rng.below(4000 << rng.below(4))
+  var editor = Editor.new(generator.source, 1 << rng.below(8), max_memory)
+  for _ in 0..20 {
+    expected = model.run(generator.source)
+    editor.machine.run(rng.below(20))
+    if rng.chance(0.8) { endings.push(editor.machine.run()) } else { endings.push(:paused) }
+
+    report = editor.report()
+    if endings.last() == :finished { expect report == expected }
+    check_so_far(report, expected)
+    editor.check_descriptions(generator.source, 200)
+    if expected.visit_count() > most_visits { break }
+
+    if pick_hole(edit rng, expected) is some(hole) {
+      fill(edit generator, edit editor, edit rng, hole)
+    } else {
+      generator.add_line()
+      editor.add_new_lines(generator.source)
+    }
+  }
+
+  // No later edit hides that some work was given up.
+  if endings.find(:out_of_memory) is some(first) { expect not endings[first..].has(:finished) }
+  endings
+}
+
+test "a machine with little memory shows nothing wrong, at its limit or after" (seed: Int) {
+  _ = check_small_memory(seed)
+}
+
+test "a fixed set of such sessions has many that reach the limit midway, and many that never do" {
+  set_time_limit(120s)
+  sessions = List.filled_by(100, seed => check_small_memory(seed))
+  expect sessions.count(endings => endings.has(:finished) and endings.has(:out_of_memory)) > 15
+  expect sessions.count(endings => not endings.has(:out_of_memory)) > 15
+}
+
+// The endless line is paused at every edit, so the other lines go on with code from before it.
+test "a line that never ends changes nothing that the others show" (seed: Int, is_nested: Bool) {
+  var rng = random.stream(seed, 1)
+  var generator = starting_program(seed, edit rng)
+  var editor = Editor.new(generator.source, 1 << rng.below(8), 1 << 20)
+  var without = copy editor
+  endless = editor.add_endless_line(is_nested)
+  for _ in 0..10 {
+    expected = model.run(generator.source)
+    start = without.machine.steps()
+    if without.machine.run() != :finished { return }
+
+    // It gets at most every second turn.
+    expect editor.machine.run(4 * (without.machine.steps() - start) + 1000) != :finished
+    expect editor.report() == expected
+
+    if expected.visit_count() > most_visits { break }
+    hole = pick_hole(edit rng, expected) else break
+    var same_generator = copy generator, same_rng = copy rng
+    fill(edit same_generator, edit without, edit same_rng, hole)
+    fill(edit generator, edit editor, edit rng, hole)
+  }
+
+  expect editor.machine.run(200_000) == if is_nested { :out_of_memory } else { :paused }
+  expect shown(editor.machine, endless) == if is_nested { "(out of memory)" } else { "…" }
+  expect editor.report() == model.run(generator.source)
+}
