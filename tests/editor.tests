@@ -117,23 +117,29 @@ fn Editor.cycle(edit self, source: Source, passes: Passes) -> Loop {
   }
 }
 
-pub fn Editor.report(self) -> Report {
+pub fn Editor.report(self, depth: Int = compared_depth) -> Report {
   var visit_numbers = Map<Visit, Int>()
   for hole in @machine.holes() {
     for number, visit in @machine.visits(hole.piece) { visit_numbers[visit] = number }
   }
 
   results = @lines.map(line => {
-    @term(@machine.result(line) else panic("the line has a result"), compared_depth, visit_numbers)
+    @term(@machine.result(line) else panic("the line has a result"), depth, visit_numbers)
   })
 
   blanks = Map.of(@machine.holes(), hole => {
-    visits = @machine.visits(hole.piece).map(visit => @seen_at(visit, visit_numbers))
+    visits = @machine.visits(hole.piece).map(visit => @seen_at(visit, depth, visit_numbers))
     (@node(hole.piece), Blank { expected: hole.expected, mark: hole.mark, visits })
   })
 
-  faults = @machine.faults().map(fault => @calculation(fault, compared_depth, visit_numbers))
-  Report { results, blanks, faults }
+  faults = @machine.faults().map(fault => @calculation(fault, depth, visit_numbers))
+  Report { depth, results, blanks, faults }
+}
+
+// The node of each hole that has been visited, and how many times.
+pub fn Editor.visit_counts(self) -> List<(Int, Int)> {
+  counts = @machine.holes().map(hole => (@node(hole.piece), @machine.visits(hole.piece).size))
+  counts.filter(((_, count)) => count > 0)
 }
 
 // The values of the lines, and of the variables at each hole's last visit.
@@ -169,10 +175,10 @@ pub fn Editor.check_descriptions(self, source: Source, width: Size) {
   }
 }
 
-fn Editor.seen_at(self, visit: Visit, visit_numbers: Map<Visit, Int>) -> List<Seen> {
+fn Editor.seen_at(self, visit: Visit, depth: Int, visit_numbers: Map<Visit, Int>) -> List<Seen> {
   @machine.variables_at(visit).map(binding => Seen {
     variable: @variables.find(binding.variable) else panic("the variable was declared"),
-    term: Frozen.of(@term(binding.value, compared_depth, visit_numbers)),
+    term: Frozen.of(@term(binding.value, depth, visit_numbers)),
   })
 }
 

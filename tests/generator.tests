@@ -14,6 +14,8 @@ pub type Generator {
   rng: random.Rng,
   contexts: Map<Int, Context> = Map(),
   hole_chance: F64 = 0.2,
+  // How many passes the last long loop has, if there is one.
+  long_passes: Int? = none,
 }
 
 const types: List<Type> = [:number, :number, :boolean, :text, :list(:number), :list(:list(:number))]
@@ -21,6 +23,7 @@ const types: List<Type> = [:number, :number, :boolean, :text, :list(:number), :l
 // There are two variables of each type for lets to use, so that they often hide each other.
 const local_count = 2 * types.size
 const countdown = local_count
+const counter = countdown
 
 const arithmetic: List<Binary> = [:add, :add, :subtract, :multiply, :divide, :remainder]
 const comparisons: List<Binary> = [:less, :at_most, :equal, :not_equal, :at_least, :greater]
@@ -73,6 +76,101 @@ pub fn Generator.add_empty_loop(edit self, passes: Int = 5) {
   @contexts[node] = context
   @source.lines.push(Line { variable: @source.variables.size, node })
   @source.variables.push(type)
+}
+
+// Adds a loop of this many passes around a hole. No other piece of a line sets `counter`, so all of
+// the body can read it.
+pub fn Generator.add_long_loop(edit self, passes: Int, may_call: Bool) {
+  @long_passes = passes
+  type = if @rng.chance(0.7) { Type.number } else { @pick(types) }
+  scope = @source.lines.map(line => line.variable)
+  context = Context { type, scope, calls: if may_call { :from_line } else { :forbidden } }
+  so_far = @local_of(type)
+  @hole_chance = 0.1
+  start = @piece(context, 0)
+  hole = @add(:hole)
+  @contexts[hole] = context.seeing([so_far, counter])
+
+  // Each pass's value has to show somewhere: in a total, or at a hole that's never filled.
+  body = if type == :number and @rng.chance(0.5) {
+    @add(:binary(@add(:get(so_far)), :add, hole))
+  } else if @rng.chance(0.8) {
+    @add(:let(@local_of(if type == :text { :boolean } else { :text }), @add(:hole), hole))
+  } else {
+    hole
+  }
+
+  over = @add(:number(passes))
+  node = @add(:repeat(Passes { each: counter, over, so_far, start, body }))
+  @source.lines.push(Line { variable: @source.variables.size, node })
+  @source.variables.push(type)
+}
+
+pub fn Generator.can_fill(self, hole: Int) -> Bool { @contexts.has(hole) }
+
+// Fills a hole in a long loop. It's often with a number or a condition that changes from pass to
+// pass, or with a block that saves such a number or chooses by such a condition.
+pub fn Generator.fill_in_long_loop(edit self, hole: Int, is_leaf: Bool) -> Int {
+  context = copy @contexts.get(hole) else panic("only a random piece can be a hole")
+  if not context.scope.has(counter) or @rng.chance(0.35) { return @fill_with_block(hole, is_leaf) }
+
+  @hole_chance = 0.75
+  first_new = @source.nodes.size
+  filling = match context.type {
+    :number if is_leaf => @changing_number()
+    :boolean => @changing_condition()
+    _ if is_leaf => return @fill_with_block(hole, true)
+    :number if @rng.chance(0.4) => @add(@binary(context, @pick(arithmetic), :number, 0))
+    _ if @rng.chance(0.4) => {
+      variable = @local_of(:number)
+      value = if @rng.chance(0.6) { @changing_number() } else { @part(context, :number, 0) }
+      @add(:let(variable, value, @piece(context.seeing([variable]), 0)))
+    }
+    else => {
+      condition = if @rng.chance(0.4) { @changing_condition() } else { @part(context, :boolean, 0) }
+      @add(:if_else(condition, @piece(context, 0), @piece(context, 0)))
+    }
+  }
+
+  // In a place that was meant for another type, the sides of a choice are marked.
+  for node in first_new..=filling { _ = @contexts.get_or_insert(node, context) }
+  @source.nodes[hole] = :filled(filling)
+  filling
+}
+
+// Between them, these need each of a column's layouts, and make it change them partway.
+fn Generator.changing_number(edit self) -> Int {
+  count = @add(:get(counter))
+  match @rng.below(6) {
+    0 => @with_number(count, :multiply, @pick([-1, 3, 1 << 23, -(1 << 23), 1 << 50]))
+    1 => @with_number(count, @pick([Binary.remainder, :divide]), @pick([2, 7, 17, 64, 100]))
+    2 => @add(:binary(count, :multiply, @add(:get(counter))))
+    3 => @add(:binary(@add(:number(9999)), :divide, @with_number(count, :subtract, @some_pass())))
+    4 => {
+      square = @add(:binary(count, :multiply, @add(:get(counter))))
+      ragged = @with_number(square, :remainder, 7)
+      is_early = @with_number(@add(:get(counter)), :less, @pick([150, 1000]))
+      @add(:if_else(is_early, ragged, @add(:get(counter))))
+    }
+    else => @add(:if_else(@changing_condition(), @changing_number(), count))
+  }
+}
+
+fn Generator.changing_condition(edit self) -> Int {
+  count = @add(:get(counter))
+  if @rng.chance(0.5) { return @with_number(count, @pick(comparisons), @some_pass()) }
+  left_over = @with_number(count, :remainder, @pick([2, 3, 19, 64, 97]))
+  @with_number(left_over, @pick(comparisons), @rng.below(2))
+}
+
+// It's often next to the end of a block or of the loop.
+fn Generator.some_pass(edit self) -> Int {
+  passes = @long_passes else panic("a long loop was added")
+  @pick([@rng.below(passes), 256, passes - passes % 256, passes]) + @rng.below(3) - 1
+}
+
+fn Generator.with_number(edit self, left: Int, operator: Binary, right: Int) -> Int {
+  @add(:binary(left, operator, @add(:number(right))))
 }
 
 // Fills a hole with one block, and returns its node.
@@ -207,6 +305,10 @@ fn Generator.part(edit self, context: Context, type: Type, depth: Int) -> Int {
 // A variable that almost always has this type.
 fn Generator.local(edit self, type: Type) -> Int {
   if @rng.chance(0.02) { return @rng.below(local_count) }
+  @local_of(type)
+}
+
+fn Generator.local_of(edit self, type: Type) -> Int {
   @pick(
     List.filled_by(local_count, index => index).filter(local => @source.variables[local] == type)
   )

@@ -51,15 +51,15 @@ pub data Seen { variable: Int, term: Frozen<Term> }
 pub data Blank { expected: Type, mark: Mark?, visits: List<List<Seen>> }
 
 // All that can be seen of a run. Terms share their parts, so they're compared only to a depth.
-pub data Report { results: List<Term>, blanks: Map<Int, Blank>, faults: List<Term> }
+pub data Report { depth: Int, results: List<Term>, blanks: Map<Int, Blank>, faults: List<Term> }
 
 pub fn Report.visit_count(self) -> Int { @blanks.values().sum(blank => blank.visits.size) }
 
 pub const compared_depth = 7
 pub const max_text_length = 6
 
-pub fn run(source: Source) -> Report {
-  var report = Report { results: [], blanks: Map(), faults: [] }, lines = List<Seen>()
+pub fn run(source: Source, depth: Int = compared_depth) -> Report {
+  var report = Report { depth, results: [], blanks: Map(), faults: [] }, lines = List<Seen>()
   for function in source.functions {
     check(source, function.body, function.result, function.parameters, edit report.blanks)
   }
@@ -68,7 +68,7 @@ pub fn run(source: Source) -> Report {
     above = lines.map(seen => seen.variable)
     check(source, line.node, source.variables[line.variable], above, edit report.blanks)
     term = evaluate(source, line.node, lines, edit report)
-    report.results.push(clip(term, compared_depth))
+    report.results.push(clip(term, depth))
     lines.push(Seen { variable: line.variable, term: Frozen.of(term) })
   }
 
@@ -171,9 +171,10 @@ fn mark_of(source: Source, node: Int, expected: Type, scope: [Int]) -> Mark? {
 }
 
 fn evaluate(source: Source, node: Int, scope: [Seen], edit report: Report) -> Term {
+  depth = report.depth
   if edit report.blanks.get(node) is some(blank) {
     blank.visits.push(scope.map(seen => {
-      Seen { ..seen, term: Frozen.of(clip(seen.term, compared_depth)) }
+      Seen { ..seen, term: Frozen.of(clip(seen.term, depth)) }
     }))
 
     return :hole(node, blank.visits.size - 1)
@@ -199,7 +200,7 @@ fn evaluate(source: Source, node: Int, scope: [Seen], edit report: Report) -> Te
       first = evaluate(source, left, scope, edit report)
       second = evaluate(source, right, scope, edit report)
       term = calculate(node, first, operator, second)
-      if term is :calculation(_, _, some(_)) { report.faults.push(term) }
+      if term is :calculation(_, _, some(_)) { report.faults.push(clip(term, depth)) }
       term
     }
     :let(variable, value, body) => {
