@@ -55,24 +55,36 @@ pub data Report { depth: Int, results: List<Term>, blanks: Map<Int, Blank>, faul
 
 pub fn Report.visit_count(self) -> Int { @blanks.values().sum(blank => blank.visits.size) }
 
+// How many times a run reached a piece, and how many of those had to wait for an operand.
+pub data Work { reached: Int = 0, waiting: Int = 0 }
+
+pub fn Work.finished(self) -> Int { @reached - @waiting }
+
+pub data Run { report: Report, work: Work = Work {} }
+
 pub const compared_depth = 7
 pub const max_text_length = 6
 
 pub fn run(source: Source, depth: Int = compared_depth) -> Report {
-  var report = Report { depth, results: [], blanks: Map(), faults: [] }, lines = List<Seen>()
+  run_counting(source, depth).report
+}
+
+pub fn run_counting(source: Source, depth: Int) -> Run {
+  var state = Run { report: Report { depth, results: [], blanks: Map(), faults: [] } }
+  var lines = List<Seen>()
   for function in source.functions {
-    check(source, function.body, function.result, function.parameters, edit report.blanks)
+    check(source, function.body, function.result, function.parameters, edit state.report.blanks)
   }
 
   for line in source.lines {
     above = lines.map(seen => seen.variable)
-    check(source, line.node, source.variables[line.variable], above, edit report.blanks)
-    term = evaluate(source, line.node, lines, edit report)
-    report.results.push(clip(term, depth))
+    check(source, line.node, source.variables[line.variable], above, edit state.report.blanks)
+    term = evaluate(source, line.node, lines, edit state)
+    state.report.results.push(clip(term, depth))
     lines.push(Seen { variable: line.variable, term: Frozen.of(term) })
   }
 
-  report
+  state
 }
 
 fn clip(term: Term, depth: Int) -> Term {
@@ -170,9 +182,19 @@ fn mark_of(source: Source, node: Int, expected: Type, scope: [Int]) -> Mark? {
   if found == expected { none } else { :wrong_type(found) }
 }
 
-fn evaluate(source: Source, node: Int, scope: [Seen], edit report: Report) -> Term {
-  depth = report.depth
-  if edit report.blanks.get(node) is some(blank) {
+fn evaluate(source: Source, node: Int, scope: [Seen], edit state: Run) -> Term {
+  term = value_of(source, node, scope, edit state)
+  state.work.reached += 1
+  if term is :calculation(own, _, none) | :branch(own, _) and own == node {
+    state.work.waiting += 1
+  }
+
+  term
+}
+
+fn value_of(source: Source, node: Int, scope: [Seen], edit state: Run) -> Term {
+  depth = state.report.depth
+  if edit state.report.blanks.get(node) is some(blank) {
     blank.visits.push(scope.map(seen => {
       Seen { ..seen, term: Frozen.of(clip(seen.term, depth)) }
     }))
@@ -182,7 +204,7 @@ fn evaluate(source: Source, node: Int, scope: [Seen], edit report: Report) -> Te
 
   match source.nodes[node] {
     :hole => panic("every hole is among the blanks")
-    :filled(filling) => evaluate(source, filling, scope, edit report)
+    :filled(filling) => evaluate(source, filling, scope, edit state)
     :number(number) => :number(number)
     :boolean(boolean) => :boolean(boolean)
     :text(text) => :text(text)
@@ -190,53 +212,53 @@ fn evaluate(source: Source, node: Int, scope: [Seen], edit report: Report) -> Te
       seen = scope.first_where(each => each.variable == variable) else panic("it isn't marked")
       seen.term
     }
-    :unary(operator, operand) => match evaluate(source, operand, scope, edit report) {
+    :unary(operator, operand) => match evaluate(source, operand, scope, edit state) {
       :number(number) => if operator == :negate { :number(-number) } else { :text("{number}") }
       :text(text) => :number(text.char_list().size)
       :boolean(boolean) => :boolean(not boolean)
       unknown => :calculation(node, [Frozen.of(unknown)], none)
     }
     :binary(left, operator, right) => {
-      first = evaluate(source, left, scope, edit report)
-      second = evaluate(source, right, scope, edit report)
+      first = evaluate(source, left, scope, edit state)
+      second = evaluate(source, right, scope, edit state)
       term = calculate(node, first, operator, second)
-      if term is :calculation(_, _, some(_)) { report.faults.push(clip(term, depth)) }
+      if term is :calculation(_, _, some(_)) { state.report.faults.push(clip(term, depth)) }
       term
     }
     :let(variable, value, body) => {
-      term = evaluate(source, value, scope, edit report)
-      evaluate(source, body, bind(scope, variable, term), edit report)
+      term = evaluate(source, value, scope, edit state)
+      evaluate(source, body, bind(scope, variable, term), edit state)
     }
-    :if_else(condition, yes, no) => match evaluate(source, condition, scope, edit report) {
-      :boolean(is_true) => evaluate(source, if is_true { yes } else { no }, scope, edit report)
+    :if_else(condition, yes, no) => match evaluate(source, condition, scope, edit state) {
+      :boolean(is_true) => evaluate(source, if is_true { yes } else { no }, scope, edit state)
       unknown => :branch(node, Frozen.of(unknown))
     }
-    :both(left, right) | :either(left, right) => match evaluate(source, left, scope, edit report) {
+    :both(left, right) | :either(left, right) => match evaluate(source, left, scope, edit state) {
       :boolean(first) if first == (source.nodes[node] is :either(_, _)) => :boolean(first)
-      :boolean(_) => evaluate(source, right, scope, edit report)
+      :boolean(_) => evaluate(source, right, scope, edit state)
       unknown => :branch(node, Frozen.of(unknown))
     }
     :call(function, arguments) => {
       var inner = List<Seen>()
       for index, parameter in source.functions[function].parameters {
-        inner = bind(inner, parameter, evaluate(source, arguments[index], scope, edit report))
+        inner = bind(inner, parameter, evaluate(source, arguments[index], scope, edit state))
       }
 
-      evaluate(source, source.functions[function].body, inner, edit report)
+      evaluate(source, source.functions[function].body, inner, edit state)
     }
     :list(items) => {
-      terms = items.map(item => evaluate(source, item, scope, edit report))
+      terms = items.map(item => evaluate(source, item, scope, edit state))
       var list: Term = :empty_list
       for term in reverse terms { list = :list(Frozen.of(term), Frozen.of(list)) }
       list
     }
     :prepend(item, list) => {
-      first = evaluate(source, item, scope, edit report)
-      :list(Frozen.of(first), Frozen.of(evaluate(source, list, scope, edit report)))
+      first = evaluate(source, item, scope, edit state)
+      :list(Frozen.of(first), Frozen.of(evaluate(source, list, scope, edit state)))
     }
     :repeat(passes) | :for_each(passes) => {
-      var over = evaluate(source, passes.over, scope, edit report)
-      var so_far = evaluate(source, passes.start, scope, edit report), count = 0
+      var over = evaluate(source, passes.over, scope, edit state)
+      var so_far = evaluate(source, passes.start, scope, edit state), count = 0
       loop {
         count += 1
         (each, left): (Term, Term) = match over {
@@ -247,15 +269,15 @@ fn evaluate(source: Source, node: Int, scope: [Seen], edit report: Report) -> Te
         }
 
         inner = bind(bind(scope, passes.so_far, so_far), passes.each, each)
-        so_far = evaluate(source, passes.body, inner, edit report)
+        so_far = evaluate(source, passes.body, inner, edit state)
         over = left
       }
     }
-    :split(cases) => match evaluate(source, cases.list, scope, edit report) {
-      :empty_list => evaluate(source, cases.if_empty, scope, edit report)
+    :split(cases) => match evaluate(source, cases.list, scope, edit state) {
+      :empty_list => evaluate(source, cases.if_empty, scope, edit state)
       :list(first, rest) => {
         inner = bind(bind(scope, cases.first, first), cases.rest, rest)
-        evaluate(source, cases.if_items, inner, edit report)
+        evaluate(source, cases.if_items, inner, edit state)
       }
       unknown => :branch(node, Frozen.of(unknown))
     }

@@ -1,0 +1,61 @@
+// Random sessions in which a filling has to repeat no work. This file can see the machine's store.
+import random
+import ./tests/editor { Editor }
+import ./tests/generator { Generator, pick_hole }
+import ./tests/model { Work }
+
+// Runs the machine, and returns the size of the pairs and texts that it made. None is ever freed or
+// shared, so this counts the times that it built a list or a text.
+fn Machine.made_in(edit self, steps: Size) -> Int {
+  before = @runner.graph.store.bytes()
+  @run(steps)
+  @runner.graph.store.bytes() - before
+}
+
+test "a session builds just the lists and texts that one run from the start builds" (seed: Int) {
+  var generator = Generator.new(seed), rng = random.stream(seed, 1), made = 0
+  for _ in 0..2 { generator.add_line() }
+  generator.add_empty_loop()
+
+  var editor = Editor.new(generator.source, steps_per_turn: 1 << rng.below(10))
+  for _ in 0..20 {
+    made += editor.machine.made_in(rng.below(30))
+    if rng.chance(0.6) {
+      var fresh = Editor.new(generator.source)
+      made += editor.machine.made_in(1 << 30)
+      expect made == fresh.machine.made_in(1 << 30)
+    }
+
+    hole = pick_hole(edit rng, model.run(generator.source, 0)) else break
+    is_block = rng.chance(0.5)
+    filling = if is_block { generator.fill_with_block(hole, false) } else { generator.fill(hole) }
+    editor.fill(generator.source, hole, filling)
+  }
+}
+
+test "a filling's steps are for new and waiting work, and not for what was finished" (seed: Int) {
+  var generator = Generator.new(seed), rng = random.stream(seed, 1)
+  generator.add_line()
+  generator.add_long_loop(300, true)
+  generator.add_line()
+
+  var editor = Editor.new(generator.source, steps_per_turn: 1 << rng.below(15))
+  var before = Work {}
+  for _ in 0..14 {
+    start = editor.machine.steps()
+    expect editor.machine.run(1 << 30) == :finished
+    after = model.run_counting(generator.source, 0)
+
+    // Reaching a piece or finishing it takes a few steps, and a piece that goes on waiting may be
+    // looked at for each operand.
+    new = (after.work.reached - before.reached) + (after.work.finished() - before.finished())
+    expect editor.machine.steps() - start <= 8 * new + 2 * after.work.waiting
+    if after.work.reached > 20_000 { break }
+
+    before = after.work
+    hole = pick_hole(edit rng, after.report) else break
+    if not generator.can_fill(hole) { break }
+    filling = generator.fill_in_long_loop(hole, rng.chance(0.6))
+    editor.fill(generator.source, hole, filling)
+  }
+}
