@@ -171,16 +171,7 @@ fn Graph.calculate_block(
   var second = [unset; block_size]
   @find_operands(tree, first, depth, rows, edit outcomes)
   @find_operands(tree, first + 1, depth, rows, edit second[..rows.size])
-
-  // The commonest operators each get their own copy of the loop.
-  rights = second[..rows.size]
-  match operator {
-    :add => @combine(id, :add, rows, edit outcomes, rights)
-    :subtract => @combine(id, :subtract, rows, edit outcomes, rights)
-    :remainder => @combine(id, :remainder, rows, edit outcomes, rights)
-    :equal => @combine(id, :equal, rows, edit outcomes, rights)
-    else => @combine(id, operator, rows, edit outcomes, rights)
-  }
+  @combine(id, operator, rows, edit outcomes, second[..rows.size])
 }
 
 // Replaces each left operand with its calculation's outcome.
@@ -192,9 +183,75 @@ inline fn Graph.combine(
   edit lefts: [Word],
   rights: [Word],
 ) {
+  claim every index in 0..rows.size {
+    @is_outcome(id, operator, rows, index, (old lefts)[index], rights[index], lefts)
+  }
+
+  // The commonest operators each get their own copy of the loop.
+  match operator {
+    :add => @combine_by(id, :add, rows, edit lefts, rights)
+    :subtract => @combine_by(id, :subtract, rows, edit lefts, rights)
+    :remainder => @combine_by(id, :remainder, rows, edit lefts, rights)
+    :equal => @combine_by(id, :equal, rows, edit lefts, rights)
+    else => @combine_by(id, operator, rows, edit lefts, rights)
+  }
+}
+
+// A row's outcome is its answer if it has one. A fault is left to `advance`, and nothing is made of
+// an operand that isn't known.
+spec fn Graph.is_outcome(
+  self,
+  id: NodeId,
+  operator: Binary,
+  rows: [u32],
+  index: Int,
+  left: Word,
+  right: Word,
+  outcomes: [Word],
+) -> Bool {
+  a = @value_in_block(left, id, rows, index, outcomes)
+  b = @value_in_block(right, id, rows, index, outcomes)
+  if is_number(a) and is_number(b) {
+    return outcomes[index] == (arithmetic.answer(operator, a, b) else unusual)
+  }
+
+  (is_known(a) and is_known(b)) or not is_known(outcomes[index])
+}
+
+spec fn Graph.value_in_block(
+  self,
+  word: Word,
+  id: NodeId,
+  rows: [u32],
+  index: Int,
+  outcomes: [Word],
+) -> Word {
+  if is_known(word) { return word }
+  is_last =
+    index > 0 and cell_of(word) is some(cell) and cell.node == id and cell.row == rows[index - 1]
+  if is_last and is_known(outcomes[index - 1]) { outcomes[index - 1] } else { @follow(word) }
+}
+
+inline fn Graph.combine_by(
+  self,
+  id: NodeId,
+  operator: Binary,
+  rows: [u32],
+  edit lefts: [Word],
+  rights: [Word],
+) {
   require lefts.size == rows.size, rights.size == rows.size
+  claim lefts.size == rows.size
+  claim every index in 0..rows.size {
+    @is_outcome(id, operator, rows, index, (old lefts)[index], rights[index], lefts)
+  }
 
   for index in 0..rows.size {
+    invariant every later in index..rows.size { lefts[later] == (old lefts)[later] }
+    invariant every done in 0..index {
+      @is_outcome(id, operator, rows, done, (old lefts)[done], rights[done], lefts)
+    }
+
     var left = lefts[index], right = rights[index]
     if not is_known(left) { left = @follow_in_block(left, id, rows[..index], lefts) }
     if not is_known(right) { right = @follow_in_block(right, id, rows[..index], lefts) }

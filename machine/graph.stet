@@ -3,6 +3,7 @@
 part blocks, resuming
 
 import ./agenda { Agenda }
+import ./arithmetic { is_number, is_on_numbers }
 import ./column { Column }
 import ./operations { Operator }
 import ./rows { Origin, Rows }
@@ -211,6 +212,14 @@ pub fn Graph.stall(edit self, tree: Tree, node: NodeId, saved: [Word]) -> Word {
 // Returns the answer if there is one yet, and otherwise a cell for it. The operands have been
 // followed, and a unary operator has the same one on both sides.
 pub fn Graph.calculate(edit self, tree: Tree, node: NodeId, left: Word, right: Word) -> Word {
+  claim if tree.node(node).content.kind is :binary(operator) and is_on_numbers(operator) {
+    if arithmetic.answer(operator, left, right) is some(answer) {
+      result == answer
+    } else {
+      not is_known(result)
+    }
+  }
+
   is_ready = is_known(left) and is_known(right)
   if is_ready and @apply(tree.node(node), left, right) is some(answer) { return answer }
 

@@ -1,4 +1,5 @@
 // What each operator makes of operands that are known.
+import ./arithmetic { answer, is_on_numbers }
 import ./numbers { Number }
 import ./program { Binary, Type, Unary }
 import ./store { Store }
@@ -17,6 +18,9 @@ pub fn Operator.takes(self) -> Type {
 }
 
 pub fn unary(operator: Unary, operand: Word, edit store: Store) -> Word {
+  claim if operator == :negate { result == -operand }
+  claim if operator == :is_not and 0 <= operand <= 1 { result == Int(operand == 0) }
+
   match operator {
     :negate => -operand
     :is_not => 1 - operand
@@ -33,6 +37,8 @@ pub inline fn binary(
   edit store: Store,
   max_text_length: Size,
 ) -> Word? {
+  claim if is_on_numbers(operator) { result == answer(operator, left, right) }
+
   match operator {
     :join if store.length(left) + store.length(right) > max_text_length => none
     :join => store.join(left, right)
@@ -59,6 +65,8 @@ fn is_same_text(left: Word, right: Word, store: Store) -> Bool {
 
 // False is 0, and true is 1. Returns none for a fault, or an operator that isn't for numbers.
 pub inline fn on_numbers(operator: Binary, left: Number, right: Number) -> Number? {
+  claim result == answer(operator, left, right)
+
   match operator {
     :add => numbers.add(left, right)
     :subtract => numbers.subtract(left, right)

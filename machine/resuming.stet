@@ -164,6 +164,16 @@ fn Graph.advance(edit self, tree: Tree, start: Cell) {
 }
 
 inline fn Graph.answer(edit self, tree: Tree, cell: Cell, node: Node) -> Word? {
+  claim if node.content.kind is :binary(operator)
+      and is_on_numbers(operator)
+      and node.content.part_count == 2 {
+    result == arithmetic.answer(
+      operator,
+      (old self).operand(tree, cell, 0),
+      (old self).operand(tree, cell, 1),
+    )
+  }
+
   last = node.content.part_count - 1
   (left, right) = (@operand(tree, cell, 0), @operand(tree, cell, last))
   if is_known(left) and is_known(right) {
@@ -181,6 +191,10 @@ inline fn Graph.answer(edit self, tree: Tree, cell: Cell, node: Node) -> Word? {
 
 // The first operand, if it's known. Otherwise the cell waits for it.
 inline fn Graph.subject(edit self, tree: Tree, cell: Cell, node: Node) -> Word? {
+  spec first = (old self).operand(tree, cell, 0)
+
+  claim if result is some(known) { known == first and is_known(first) } else { not is_known(first) }
+
   subject = @operand(tree, cell, 0)
   if is_known(subject) { return subject }
   if not @is_own_part(cell, node, 0, subject) { @wait(cell, subject) }
