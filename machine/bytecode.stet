@@ -120,6 +120,8 @@ pub table orderings_of(operator: Binary) -> Orderings? {
 }
 
 pub fn is_among(orderings: Orderings, left: Number, right: Number) -> Bool {
+  claim result == (orderings & (if left < right { 1 } else if left == right { 2 } else { 4 }) != 0)
+
   (orderings >> (Int(left >= right) + Int(left > right))) & 1 == 1
 }
 

@@ -2,6 +2,7 @@
 part of interpreter
 
 import ./bytecode { is_among }
+import ./effects { Effect, Write, effect_of, written }
 import ./numbers { Number }
 import ./store { Store, empty_list }
 
@@ -18,12 +19,26 @@ fn Thread.run_known(edit self, code: Code, edit store: Store, steps: Int) -> (Ex
   while exit == :new_frame {
     edit frame = registers[base..]
     exit = :unusual
+
+    // The last instruction that was tried in this frame, and how things were before it.
+    spec start = base
+    spec var effect = Effect.other
+    spec var before = frame
+    spec var before_at = at
     loop {
+      invariant exit == :unusual and base == start
+      invariant went_on(effect, before, frame, at)
+
+      holds(proof_only(went_on(effect, before, frame, at)))
       if steps_left <= 0 {
         exit = :out_of_steps
         break
       }
 
+      spec instruction = instructions.get(at) else :finish
+      spec effect = effect_of(instruction, at, frame)
+      spec before = frame
+      spec before_at = at
       steps_left -= 1
       match instructions[at] {
         :constant(to, word) => frame[to] = word
@@ -227,12 +242,42 @@ fn Thread.run_known(edit self, code: Code, edit store: Store, steps: Int) -> (Ex
       }
 
       at += 1
+      prove went_on(effect, before, frame, at) by { cases instruction }
     }
+
+    spec after = registers[start..]
+    spec is_unchanged = at == before_at and base == start and after == before
+    holds(proof_only(if effect is :goes_to(_, _) { exit == :out_of_steps }))
+    holds(proof_only(if effect is :stops { exit == :unusual and is_unchanged }))
+    holds(proof_only(if effect is :gives_back(word) { registers.get(start - 1) == word }))
+    holds(proof_only(called(effect, before, after, at, base - start)))
   }
 
   @next = u32(at)
   @base = u32(base)
   (exit, steps_left)
+}
+
+// Whether an instruction that didn't end the inner loop had the effect that it's meant to.
+spec fn went_on(effect: Effect, before: [Word], after: [Word], at: Int) -> Bool {
+  if effect is :goes_to(next, write) {
+    at == next and after == written(before, write)
+  } else {
+    effect is :other
+  }
+}
+
+// Whether an instruction that's meant to make a call did, with a frame this far after the caller's.
+spec fn called(effect: Effect, before: [Word], after: [Word], at: Int, offset: Int) -> Bool {
+  :calls(entry, link, back, write) = effect else return true
+  at == entry
+    and offset == link + 1
+    and after == written(written(before, write), Write { to: link, word: back | (Int(link) << 32) })
+}
+
+// Makes a claim of a fact at the place where it's called.
+inline fn holds(fact: ProofOnly<Bool>) {
+  proved require fact
 }
 
 // Where a frame returns to, and which of its caller's registers holds this word.
