@@ -294,6 +294,8 @@ fn Compiler.deliver(edit self, place: Place, register: Register) {
 
 // Works out an operand of the node at this place. A variable that's in a register isn't copied.
 fn Compiler.input(edit self, tree: Tree, node: NodeId, place: Place) -> Input {
+  claim result.node == node
+
   if @kind(tree, node) is :local(slot) {
     return Input { node, register: @code.register_of(place.locals, slot) }
   }
@@ -304,6 +306,11 @@ fn Compiler.input(edit self, tree: Tree, node: NodeId, place: Place) -> Input {
 
 // Works out the operands of a node that has one or two.
 fn Compiler.inputs(edit self, tree: Tree, id: NodeId, place: Place) -> [Input; 2] {
+  spec parts = tree.node(id).content
+
+  claim result[0].node == parts.first_part
+  claim result[1].node == parts.first_part + Int(parts.part_count != 1)
+
   content = tree.node(id).content
   left = @input(tree, content.first_part, place)
   if content.part_count == 1 { return [left; 2] }

@@ -127,7 +127,7 @@ pub spec fn written(frame: [Int], write: Write?) -> [Int] {
 }
 
 // The machine would panic at a register outside its frame.
-pub spec fn word_in(frame: [Word], register: Register) -> Word { frame.get(register) else unset }
+pub spec fn word_in(frame: [Word], register: Int) -> Word { frame.get(register) else unset }
 
 spec fn known_in(frame: [Word], register: Register) -> Word? {
   if is_known(word_in(frame, register)) { word_in(frame, register) } else { none }

@@ -40,6 +40,11 @@ pub fn cell_of(word: Word) -> Cell? {
 
 pub fn is_known(word: Word) -> Bool { word >= -max_number }
 
+// Whether a word is known or pending, or a note.
+pub spec fn is_value(word: Int) -> Bool {
+  -max_number <= word <= max_number or unset <= word < lowest_pending + (1 << 32) * row_limit
+}
+
 pub fn is_note(word: Word) -> Bool { word < lowest_pending }
 
 // Returns none if either is pending. Those words are so low that one test of the sum finds them.
