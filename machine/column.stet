@@ -25,20 +25,34 @@ pub type Column {
   writes: u32 = 0,
   layout: Layout = :steps(Steps.new()),
 }
+  claim @layout.is_readable(@size)
+  claim if @layout is :steps(steps) { steps.ends_at(@size) }
 
 pub fn Column.new() -> Column { Column {} }
 
+pub spec fn Column.word_at(self, at: Int) -> Int {
+  if 0 <= at < @size { @layout.word_at(at) } else { unset }
+}
+
+// Whether it's the earlier column with this one word set.
+spec fn Column.is_set(self, before: Column, at: u32, word: Word) -> Bool {
+  @size == max(before.size, at + 1) and every other in 0..@size {
+    @word_at(other) == if other == at { word } else { before.word_at(other) }
+  }
+}
+
 // A position that was never set has `unset`.
 pub inline fn Column.get(self, at: u32) -> Word {
-  if at >= @size { return unset }
-  if @layout is :narrow(narrow) { return narrow.decode(narrow.codes[at]) }
-  if @layout is :steps(steps) { return steps.get(at) }
-  @get_large(at)
+  claim result == @word_at(at)
+
+  if at >= @size { unset } else { @layout.get(at) }
 }
 
 pub inline fn Column.push(edit self, word: Word) { @set(@size, word) }
 
 pub inline fn Column.set(edit self, at: u32, word: Word) {
+  claim @is_set(old self, at, word)
+
   @writes += u32(@writes <= @size)  // More writes than that can't be to new positions.
   if edit @layout is :narrow(narrow) {
     if at <= @size and at % retry_size != 0 and narrow.encode(word) is some(code) {
@@ -63,8 +77,13 @@ pub inline fn Column.set(edit self, at: u32, word: Word) {
 
 // Adds words that go on from the last one in equal steps.
 pub fn Column.extend_by(edit self, step: Int, count: u32) {
+  claim @size == old @size + count and @goes_on_from(old self, step)
+
   var word = @get(@size - 1)
   for left in reverse 1..=count {
+    invariant @size == old @size + count - left and @goes_on_from(old self, step)
+    invariant word == @word_at(@size - 1)
+
     if edit @layout is :steps(steps) {
       if steps.go_on_by(@size, step, left) {
         @size += left
@@ -78,9 +97,16 @@ pub fn Column.extend_by(edit self, step: Int, count: u32) {
   }
 }
 
+spec fn Column.goes_on_from(self, before: Column, step: Int) -> Bool {
+  every at in 0..@size {
+    @word_at(at) == if at < before.size { before.word_at(at) } else { @word_at(at - 1) + step }
+  }
+}
+
 // Reads the word at each position, less `offset`.
 pub fn Column.get_all(self, positions: [u32], offset: u32, edit found: [Word]) {
   require found.size == positions.size
+  claim every index, at in positions { found[index] == @word_at(at - offset) }
 
   if @size == 0 { return found.fill(unset) }
   match @layout {
@@ -104,15 +130,34 @@ pub fn Column.get_all(self, positions: [u32], offset: u32, edit found: [Word]) {
 // Sets each position to its word, if that's one to keep.
 pub inline fn Column.set_all(edit self, positions: [u32], all: [Word], keeps: fn(Word) -> Bool) {
   require all.size == positions.size
+  claim every at: u32 {
+    @word_at(at) == (last_write(positions, all, keeps, all.size, at) else (old self).word_at(at))
+  }
 
   var bits = 0, last = u32(0)
-  for index, word in all { (bits, last) = (bits | word, max(last, positions[index])) }
+  for index, word in all {
+    invariant every done in 0..index { positions[done] <= last and (bits < 0 or all[done] >= 0) }
+
+    (bits, last) = (bits | word, max(last, positions[index]))
+  }
+
   is_plain = 0 <= bits < 1 << 31 and last < max_spread * Int(@writes)
   if is_plain and all.all(word => keeps(word)) {
     if edit @layout is :narrow(narrow) {
       narrow.codes.grow_to(Int(last) + 1, i32(lowest_code))
+      spec window_end = narrow.window_end
       edit codes = narrow.codes[..]
-      for index, word in all { codes[positions[index]] = i32(word) }
+      for index, word in all {
+        invariant codes.size == max(old @size, last + 1)
+        invariant every at, code in codes {
+          decoded(code, window_end)
+              == (last_write(positions, all, keeps, index, at) else (old self).word_at(at))
+            and is_code(code, window_end)
+        }
+
+        codes[positions[index]] = i32(word)
+      }
+
       @size = max(@size, last + 1)
       @writes += u32(all.size)
       return
@@ -120,12 +165,36 @@ pub inline fn Column.set_all(edit self, positions: [u32], all: [Word], keeps: fn
   }
 
   for index, word in all {
+    invariant every at: u32 {
+      @word_at(at) == (last_write(positions, all, keeps, index, at) else (old self).word_at(at))
+    }
+
     if keeps(word) { @set(positions[index], word) }
   }
 }
 
+// The last word for this position that's kept, among the first `count`.
+spec fn last_write(
+  positions: [u32],
+  all: [Word],
+  keeps: fn(Word) -> Bool,
+  count: Int,
+  at: Int,
+) -> Word? {
+  claim if result is not none {
+    any index in 0..count { positions[index] == at }
+  }
+
+  if not 0 < count <= min(positions.size, all.size) { return none }
+  if positions[count - 1] == at and keeps(all[count - 1]) { return all[count - 1] }
+  last_write(positions, all, keeps, count - 1, at)
+}
+
 // Reads the words from `start` on, in a column whose words are all from 0 to 2^31.
 pub fn Column.read_small(self, start: u32, edit found: [u32]) {
+  require start + found.size <= @size
+  claim every index, word in found { word == @word_at(start + index) }
+
   if @counts_from() is some(first) {
     for index in 0..found.size { found[index] = u32(first + start + index) }
   } else {
@@ -136,12 +205,21 @@ pub fn Column.read_small(self, start: u32, edit found: [u32]) {
 // If each word is one more than the one before, this is the first. It may miss a column that was
 // written out of order.
 pub fn Column.counts_from(self) -> Word? {
+  claim if result is some(first) {
+    every at in 0..@size { @word_at(at) == first + at }
+  }
+
   :steps(steps) = @layout else return none
   steps.counts_from(@size)
 }
 
 // Makes something of each word, in a column whose words are all from 0 to 2^31.
 pub inline fn Column.map_small<T>(self, make: fn(u32) -> T) -> List<T> {
+  claim result.size == @size
+  claim every at, made in result {
+    u32.of(@word_at(at)) is some(word) and identical(made, make(word))
+  }
+
   if @layout is :narrow(narrow) { return narrow.codes.map(code => make(u32(code))) }
   if @counts_from() is some(first) and 0 <= first <= (1 << 31) - Int(@size) {
     return List.filled_by(@size, at => make(u32(first + at)))
@@ -150,50 +228,80 @@ pub inline fn Column.map_small<T>(self, make: fn(u32) -> T) -> List<T> {
   List.filled_by(@size, at => make(u32(@get(u32(at)))))
 }
 
-fn Column.get_large(self, at: u32) -> Word {
-  match @layout {
+fn Column.set_slowly(edit self, at: u32, word: Word) {
+  claim @is_set(old self, at, word)
+
+  size = max(@size, at + 1)
+  room = max_spread * (Int(@writes) + 4)
+  if @layout is :scattered(_) {
+    if 2 * Int(size) <= room { @layout.make_dense(@size) }
+  } else if size > room {
+    @layout.scatter(@size)
+  } else if at == @size and at >= retry_size and at.is_power_of_two() and @layout is not :steps(_) {
+    if Steps.of(@size, earlier => @get(earlier)) is some(steps) { @layout = :steps(steps) }
+  }
+
+  if edit @layout is :steps(steps) {
+    if not steps.put(@size, at, word) { @layout.make_dense(@size) }
+  }
+
+  @layout.put(at, word, proof_only(@size))
+  @size = size
+}
+
+inline fn Layout.get(self, at: u32) -> Word {
+  claim result == @word_at(at)
+
+  if self is :narrow(narrow) { return narrow.decode(narrow.codes[at]) }
+  if self is :steps(steps) { return steps.get(at) }
+  @get_large(at)
+}
+
+fn Layout.get_large(self, at: u32) -> Word {
+  match self {
     :wide(all) => all[at]
     :scattered(map) => map.value.get(at) else unset
     :steps(_) | :narrow(_) => panic("get reads these itself")
   }
 }
 
-fn Column.set_slowly(edit self, at: u32, word: Word) {
-  size = max(@size, at + 1)
-  room = max_spread * (Int(@writes) + 4)
-  if @layout is :scattered(_) {
-    if 2 * Int(size) <= room { @make_dense() }
-  } else if size > room {
-    @scatter()
-  } else if at == @size and at >= retry_size and at.is_power_of_two() and @layout is not :steps(_) {
-    if Steps.of(@size, earlier => @get(earlier)) is some(steps) { @layout = :steps(steps) }
+fn Layout.make_dense(edit self, size: u32) {
+  claim self is not :steps(_) and @is_copy(old self, size)
+
+  var dense: Layout = :narrow(Narrow { codes: List.filled(size, i32(lowest_code)) })
+  for at in 0..size {
+    invariant dense is not :steps(_) and dense.is_readable(size)
+    invariant every done in 0..at { dense.word_at(done) == @word_at(done) }
+
+    dense.put(at, @get(at), proof_only(size))
   }
 
-  if edit @layout is :steps(steps) {
-    if not steps.put(@size, at, word) { @make_dense() }
-  }
-
-  @layout.put(at, word)
-  @size = size
+  self = dense
 }
 
-fn Column.make_dense(edit self) {
-  var dense: Layout = :narrow(Narrow { codes: List.filled(@size, i32(lowest_code)) })
-  for at in 0..@size { dense.put(at, @get(at)) }
-  @layout = dense
-}
+fn Layout.scatter(edit self, size: u32) {
+  claim self is not :steps(_) and @is_copy(old self, size)
 
-fn Column.scatter(edit self) {
   var map = Map<u32, Word>()
-  for at in 0..@size {
+  for at in 0..size {
+    invariant every key, _ in map { key < at }
+    invariant every done in 0..at { (map.get(done) else unset) == @word_at(done) }
+
     if @get(at) != unset { map[at] = @get(at) }
   }
 
-  @layout = :scattered(Box.of(map))
+  self = :scattered(Box.of(map))
 }
 
 // Stores a word in any layout but `steps`.
-inline fn Layout.put(edit self, at: u32, word: Word) {
+inline fn Layout.put(edit self, at: u32, word: Word, size: ProofOnly<u32>) {
+  proved require @is_readable(size)
+  claim @is_readable(max(size, at + 1))
+  claim if old self is :steps(_) { identical(self, old self) } else { self is not :steps(_) }
+  claim self is :steps(_) or every other: u32 {
+    @word_at(other) == if other == at { word } else { (old self).word_at(other) }
+  }
+
   if edit self is :narrow(narrow) {
     if narrow.window_end == unset and narrow.encode(word) is none {
       narrow.window_end = word + (1 << 30)
@@ -225,4 +333,38 @@ inline fn Narrow.encode(self, word: Word) -> i32? {
 inline fn Narrow.decode(self, code: i32) -> Word {
   if code >= 0 { return code }
   if code < lowest_in_window { unset + (Int(code) - lowest_code) } else { @window_end + code }
+}
+
+spec fn Layout.word_at(self, at: Int) -> Int {
+  match self {
+    :steps(steps) => steps.word_at(at)
+    :narrow(narrow) => decoded(narrow.codes.get(at) else i32(lowest_code), narrow.window_end)
+    :wide(all) => all.get(at) else unset
+    :scattered(map) => if u32.of(at) is some(key) { map.value.get(key) else unset } else { unset }
+  }
+}
+
+spec fn Layout.is_readable(self, size: Int) -> Bool {
+  match self {
+    :steps(_) => true
+    :narrow(narrow) => {
+      narrow.codes.size == size and every code in narrow.codes { is_code(code, narrow.window_end) }
+    }
+    :wide(all) => all.size == size
+    :scattered(map) => every at, _ in map.value { at < size }
+  }
+}
+
+spec fn Layout.is_copy(self, other: Layout, size: Int) -> Bool {
+  @is_readable(size) and every at in 0..size { @word_at(at) == other.word_at(at) }
+}
+
+// No code is in the window until that's been placed.
+spec fn is_code(code: Int, window_end: Int) -> Bool {
+  window_end != unset or not lowest_in_window <= code < 0
+}
+
+spec fn decoded(code: Int, window_end: Int) -> Int {
+  if code >= 0 { return code }
+  if code < lowest_in_window { unset + code - lowest_code } else { window_end + code }
 }
