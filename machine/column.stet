@@ -31,7 +31,19 @@ pub type Column {
 pub fn Column.new() -> Column { Column {} }
 
 pub spec fn Column.word_at(self, at: Int) -> Int {
+  opaque
+
   if 0 <= at < @size { @layout.word_at(at) } else { unset }
+}
+
+// The words of a column that holds the numbers of rows.
+pub spec fn Column.small_words(self) -> [u32] {
+  opaque
+
+  claim result.size == @size
+  claim every at, word in result { word == (u32.of(@word_at(at)) else 0) }
+
+  range_list(0, @size).map(at => u32.of(@word_at(at)) else 0)
 }
 
 // Whether it's the earlier column with this one word set.
@@ -48,7 +60,11 @@ pub inline fn Column.get(self, at: u32) -> Word {
   if at >= @size { unset } else { @layout.get(at) }
 }
 
-pub inline fn Column.push(edit self, word: Word) { @set(@size, word) }
+pub inline fn Column.push(edit self, word: Word) {
+  claim if u32.of(word) is some(small) { @small_words() == (old self).small_words() + [small] }
+
+  @set(@size, word)
+}
 
 pub inline fn Column.set(edit self, at: u32, word: Word) {
   claim @is_set(old self, at, word)

@@ -1,6 +1,7 @@
 // Which rows have reached each open hole. They mostly arrive in order, so that's checked once when
 // a run ends, and not each time that they're read.
 import ./column { Column }
+import ./ordering
 import ./rows { Rows }
 import ./tree { HoleId, Tree }
 import ./words { Cell, NodeId, RowNumber }
@@ -19,6 +20,8 @@ pub fn VisitLists.add_hole(edit self, node: NodeId) { @lists.push(VisitList { no
 pub fn VisitLists.count(self, hole: HoleId) -> u32 { @lists[hole].rows.size }
 
 pub inline fn VisitLists.add(edit self, hole: HoleId, row: RowNumber) {
+  claim @lists[hole].visits() == (old self).lists[hole].visits() + [u32(row)]
+
   edit list = @lists[hole]
   if list.checked == list.rows.size { @unchecked.push(hole) }
   list.rows.push(row)
@@ -37,14 +40,29 @@ pub fn VisitLists.inherit(edit self, hole: HoleId, visits: Column) {
 
 // Removes a hole's visits, and returns them in order.
 pub fn VisitLists.close(edit self, tree: Tree, rows: Rows, hole: HoleId) -> Column {
+  claim is_permutation(result.small_words(), (old self).lists[hole].visits())
+
   edit list = @lists[hole]
   list.put_in_order(tree, rows)
   replace(edit list, VisitList {}).rows
 }
 
 pub fn VisitLists.put_in_order(edit self, tree: Tree, rows: Rows) {
-  while @unchecked.pop() is some(hole) { @lists[hole].put_in_order(tree, rows) }
+  claim @has_same_visits(old self)
+
+  while @unchecked.pop() is some(hole) {
+    invariant @has_same_visits(old self)
+
+    @lists[hole].put_in_order(tree, rows)
+  }
 }
+
+spec fn VisitLists.has_same_visits(self, other: VisitLists) -> Bool {
+  @lists.size == other.lists.size
+    and every hole, list in @lists { is_permutation(list.visits(), other.lists[hole].visits()) }
+}
+
+spec fn VisitList.visits(self) -> [u32] { @rows.small_words() }
 
 // Makes something of each visit to a hole, in order.
 pub inline fn VisitLists.map<T: Owned>(
@@ -66,51 +84,21 @@ fn VisitList.put_in_order(edit self, tree: Tree, rows: Rows) {
 
 // Returns none if the visits are in order already.
 fn VisitList.reordered(self, tree: Tree, rows: Rows) -> Column? {
-  in_order = @count_in_order(tree, rows)
-  if in_order == @rows.size { return none }
+  claim if result is some(sorted) { is_permutation(sorted.small_words(), @visits()) }
 
-  var all = @rows.map_small(row => RowNumber(row))
-  all[in_order..].sort_with((a, b) => @comes_first(tree, rows, a, b))
-
-  // Comparing can be slow, so the shorter half's visits find their places in strides that double.
-  var merged = Column.new(), left = all[..in_order], shorter = all[in_order..]
-  if shorter.size > left.size { (left, shorter) = (shorter, left) }
-  for placed in shorter {
-    var stride = 1
-    while stride <= left.size and @comes_first(tree, rows, left[stride - 1], placed) { stride *= 2 }
-    unsure = left.first_items(stride - 1)[stride / 2..]
-    earlier = stride / 2 + unsure.partition_point(row => @comes_first(tree, rows, row, placed))
-    for row in left[..earlier] { merged.push(row) }
-    merged.push(placed)
-    left = left[earlier..]
-  }
-
-  for row in left { merged.push(row) }
-  merged
-}
-
-fn VisitList.comes_first(self, tree: Tree, rows: Rows, a: RowNumber, b: RowNumber) -> Bool {
-  if rows.is_in_order(@node, min(a, b), max(a, b)) { return a < b }
-  rows.comes_first(tree, Cell { node: @node, row: a }, Cell { node: @node, row: b })
-}
-
-fn VisitList.count_in_order(self, tree: Tree, rows: Rows) -> u32 {
   size = @rows.size
-  if @checked == size { return size }
+  if @checked == size { return none }
   if @rows.counts_from() is not none and rows.is_in_order(@node, @at(0), @at(size - 1)) {
-    return size
+    return none
   }
 
-  start = max(@checked, 1)
-  var last = @at(start - 1)
-  for index in start..size {
-    next = @at(index)
-    if not @comes_first(tree, rows, last, next) { return index }
+  ordering.reordered(@rows, @checked, (a, b) => comes_first(tree, rows, @node, a, b))
+}
 
-    last = next
-  }
-
-  size
+fn comes_first(tree: Tree, rows: Rows, node: NodeId, left: u32, right: u32) -> Bool {
+  (a, b) = (RowNumber(left), RowNumber(right))
+  if rows.is_in_order(node, min(a, b), max(a, b)) { return a < b }
+  rows.comes_first(tree, Cell { node, row: a }, Cell { node, row: b })
 }
 
 inline fn VisitList.at(self, index: u32) -> RowNumber { RowNumber(@rows.get(index)) }
