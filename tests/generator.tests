@@ -67,6 +67,16 @@ pub fn Generator.add_line(edit self) {
   @source.variables.push(type)
 }
 
+// Puts the last line's piece inside some lets, each of which makes a list of this many items.
+pub fn Generator.bury_last_line(edit self, lets: Int, items: Int) {
+  last = @source.lines.size - 1
+  for _ in 0..lets {
+    list = @add(:list(List.filled_by(items, item => @add(:number(item)))))
+    node = @add(:let(@local_of(:list(:number)), list, @source.lines[last].node))
+    @source.lines[last].node = node
+  }
+}
+
 // Adds a loop whose body is a hole. From then on, most parts of a new piece are holes too.
 pub fn Generator.add_empty_loop(edit self, passes: Int = 5) {
   @hole_chance = 0.75
