@@ -79,6 +79,13 @@ fn Graph.put_off(edit self, tree: Tree, cell: Cell, outcome: Word) {
 // Each outcome is a known value, a side to wait for, `unusual`, or `unset` if a part isn't done.
 // Returns false if these cells can't be taken together.
 fn Graph.find_outcomes(self, tree: Tree, id: NodeId, rows: [u32], edit outcomes: [Word]) -> Bool {
+  // No row is taken down a side just because another row chose it.
+  claim if result {
+    every row in rows {
+      @nodes[id].results.word_at(row) == @nodes[id].results.word_at(rows[0])
+    }
+  }
+
   content = tree.node(id).content
   if operator_on_numbers(content) is none and content.kind is not :branch { return false }
 

@@ -46,6 +46,13 @@ pub inline fn Store.pair(self, list: Word) -> Pair? {
 }
 
 pub inline fn Store.prepend(edit self, first: Word, rest: Word) -> Word {
+  claim @pair(result) == Pair { first, rest }
+
+  // A list that a visit saved stays as it was.
+  claim every list in -(old @large_pairs.size)..=old @small_pairs.size {
+    @pair(list) == (old self).pair(list)
+  }
+
   if i32.of(first) is some(small_first) and i32.of(rest) is some(small_rest) {
     @small_pairs.push(SmallPair { first: small_first, rest: small_rest })
     return @small_pairs.size
