@@ -255,9 +255,6 @@ inline fn Graph.combine_by(
 
   for index in 0..rows.size {
     invariant every later in index..rows.size { lefts[later] == (old lefts)[later] }
-    invariant every done in 0..index {
-      @is_outcome(id, operator, rows, done, (old lefts)[done], rights[done], lefts)
-    }
 
     var left = lefts[index], right = rights[index]
     if not is_known(left) { left = @follow_in_block(left, id, rows[..index], lefts) }

@@ -161,15 +161,9 @@ pub inline fn Column.set_all(edit self, positions: [u32], all: [Word], keeps: fn
   if is_plain and all.all(word => keeps(word)) {
     if edit @layout is :narrow(narrow) {
       narrow.codes.grow_to(Int(last) + 1, i32(lowest_code))
-      spec window_end = narrow.window_end
       edit codes = narrow.codes[..]
       for index, word in all {
         invariant codes.size == max(old @size, last + 1)
-        invariant every at, code in codes {
-          decoded(code, window_end)
-              == (last_write(positions, all, keeps, index, at) else (old self).word_at(at))
-            and is_code(code, window_end)
-        }
 
         codes[positions[index]] = i32(word)
       }
@@ -285,12 +279,7 @@ fn Layout.make_dense(edit self, size: u32) {
   claim self is not :steps(_) and @is_copy(old self, size)
 
   var dense: Layout = :narrow(Narrow { codes: List.filled(size, i32(lowest_code)) })
-  for at in 0..size {
-    invariant dense is not :steps(_) and dense.is_readable(size)
-    invariant every done in 0..at { dense.word_at(done) == @word_at(done) }
-
-    dense.put(at, @get(at), proof_only(size))
-  }
+  for at in 0..size { dense.put(at, @get(at), proof_only(size)) }
 
   self = dense
 }
@@ -300,9 +289,6 @@ fn Layout.scatter(edit self, size: u32) {
 
   var map = Map<u32, Word>()
   for at in 0..size {
-    invariant every key, _ in map { key < at }
-    invariant every done in 0..at { (map.get(done) else unset) == @word_at(done) }
-
     if @get(at) != unset { map[at] = @get(at) }
   }
 

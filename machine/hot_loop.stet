@@ -242,7 +242,7 @@ fn Thread.run_known(edit self, code: Code, edit store: Store, steps: Int) -> (Ex
       }
 
       at += 1
-      prove went_on(effect, before, frame, at) by { cases instruction }
+      prove went_on(effect, before, frame, at)
     }
 
     spec after = registers[start..]

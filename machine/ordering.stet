@@ -20,10 +20,8 @@ pub fn reordered(column: Column, checked: u32, before: fn(u32, u32) -> Bool) -> 
 
   var all = column.map_small(word => word)
   prove all == words
-  prove if can_sort { is_strict_weak_order(all[in_order..], before) }
   all[in_order..].sort_with(before)
   (head, tail) = (all[..in_order], all[in_order..])
-  prove if can_sort { head.sorted(before) and tail.sorted(before) }
   prove is_permutation(head + tail, words)
   prove is_permutation(tail + head, words)
   prove if can_sort { is_strict_weak_order(head + tail, before) }
@@ -127,9 +125,6 @@ proof fn splits(longer: [u32], shorter: [u32], index: Int, before: fn(u32, u32) 
   require 0 <= index < shorter.size
   require is_strict_weak_order(longer + shorter, before), longer.sorted(before)
   claim is_split(longer, shorter[index], before)
-
-  prove every at, word in longer { (longer + shorter)[at] == word }
-  prove (longer + shorter)[longer.size + index] == shorter[index]
 }
 
 // Words that are in order stay so while each next one comes after its neighbor.

@@ -286,5 +286,5 @@ spec fn known(values: [Word], id: NodeId) -> Int? {
 }
 
 proof fn low_bits_are_remainder(n: Number, bits: bytecode.Bits) {
-  claim n & ((1 << bits) - 1) == Int(n).floor_mod(1 << bits) by { cases bits }
+  claim n & ((1 << bits) - 1) == Int(n).floor_mod(1 << bits)
 }

@@ -47,8 +47,6 @@ pub fn Steps.of(size: u32, word_at: fn(u32) -> Word) -> Steps? {
 
   var steps = Steps {}
   for at in 0..size {
-    invariant steps.ends_at(at) and every done in 0..at { steps.word_at(done) == word_at(done) }
-
     if not steps.push(at, word_at(at), size) { return none }
   }
 
@@ -149,11 +147,7 @@ fn Steps.get_earlier(self, at: u32) -> Word {
 
   earlier = (@earlier else panic("the first run starts at 0")).value
   var run = Int(earlier.landmarks[at / stride])
-  while earlier.runs.get(run + 1) is some(next) and next.start <= at {
-    invariant 0 <= run < earlier.runs.size and earlier.runs[run].start <= at
-
-    run += 1
-  }
+  while earlier.runs.get(run + 1) is some(next) and next.start <= at { run += 1 }
 
   proof is_in_run(earlier.runs, run, at)
   earlier.runs[run].get(at)

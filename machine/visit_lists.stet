@@ -50,11 +50,7 @@ pub fn VisitLists.close(edit self, tree: Tree, rows: Rows, hole: HoleId) -> Colu
 pub fn VisitLists.put_in_order(edit self, tree: Tree, rows: Rows) {
   claim @has_same_visits(old self)
 
-  while @unchecked.pop() is some(hole) {
-    invariant @has_same_visits(old self)
-
-    @lists[hole].put_in_order(tree, rows)
-  }
+  while @unchecked.pop() is some(hole) { @lists[hole].put_in_order(tree, rows) }
 }
 
 spec fn VisitLists.has_same_visits(self, other: VisitLists) -> Bool {
