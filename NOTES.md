@@ -33,3 +33,4 @@
   work, and can differ with how a run was paused.
 - While a run is paused, or a line is out of memory, small calculations later in that line may already
   show their answers.
+- Once a run has returned `:out_of_memory`, no later one returns `:finished`, whatever is edited.

@@ -99,21 +99,36 @@ over. After each edit it runs to the end, and shows every line, hole and fault, 
 
 ## What's proved, and what's tested
 
-Proved:
-- The functions that add, subtract and multiply give the exact answer, or none just when it has more
-  than 18 digits. Division and remainder are exact, and have no answer only for 0. That each operator
-  uses the right one is only tested, and so are the shortcuts for dividing by a power of two.
-- The encoding of a suspended value is never that of a number, and the interpreter's addition never
-  makes a number from one.
-- If `line` or `fill` is refused, the machine is unchanged.
+Each proof is about one part of the machine, and about calls that return. None covers a whole run, so
+the six rules in [NOTES.md](NOTES.md) rest on the tests below as well. Apart from its arithmetic and
+its encoding of values, the machine isn't proved not to panic or hang. Indexes are checked as it runs.
 
-Only tested:
-- Resuming gives what a run from the start gives, no branch is guessed, the right pieces are marked,
-  and visits show the right variables in the right order. Random editing sessions, with pauses, are
-  compared with a fresh machine and with a plain interpreter ([tests/model.tests](tests/model.tests)).
-- `describe` is compared with a plain version in those sessions, and the lesson is among them at a
-  small size. At its full size, all that it shows is checked against what the machine showed before
-  it was tuned ([test/sessions.sh](test/sessions.sh)).
-- That a filling repeats no work, and the limits on steps and memory, have example tests.
+| Proved | Where the proof stops, and tests take over |
+|-|-|
+| Adding, subtracting and multiplying give the exact answer, or none just when it has more than 18 digits. Division and remainder have no answer only for 0. | Operations on texts. |
+| Each operator on two numbers gives [the same answer](machine/arithmetic.stet) in the interpreter, in one resumed cell and in a block of them. None gives an answer from an operand that isn't known. | Fetching the right operands, and storing the answer in the right cell. |
+| The instruction that's chosen for a calculation or a condition gives that answer, even with a constant, a shortcut for a power of two, or two calculations in one. | That the operands are in the registers that it reads, and that a branch's sides are laid out the right way round. |
+| The hot loop [does what's defined](machine/effects.stet) for calculations, tests, jumps and calls, and a joined instruction does what its two halves would. | Instructions that make or split lists or count passes, and the return to a caller's frame. |
+| In the hot loop, a test, a split or the start of a loop whose operand isn't known stops, and changes nothing. | Suspending that branch, and taking the right side when it's resumed. |
+| A column gives back what was put in it, at any size and in every layout. So does the pair that's made by putting an item on the front of a list, which changes no other list. | That a visit saves the right variables, and reads them from the right row. |
+| Sorting a hole's visits loses and repeats none. It leaves them in order, if the comparison is consistent and those that were sorted before are still in order. | Both of those conditions, that the comparison gives the order of a run from the start, and the shortcuts that skip the sort. |
+| The encoding of a suspended value is never that of a number. | |
+| If `line` or `fill` is refused, the machine is unchanged. | When they're refused. |
 
-The compiler and the interpreter aren't proved not to panic. Their indexes are checked as they run.
+Random editing sessions, with pauses, are compared with a [plain interpreter](tests/model.tests) that
+always runs from the start. They compare results, marks, faults, and the variables and order of visits.
+- [Small programs](tests/resuming.tests) use the whole language. They're also compared with a fresh
+  machine, and while they're paused. `describe` is compared with a plain version.
+- Others cross the sizes at which the machine changes its ways: [loops](tests/long_loops.tests) of
+  hundreds of passes and of over 65,536, [passes](tests/heavy_loops.tests) that take many steps, and
+  [deep or long lines](tests/large_pieces.tests).
+- [Some](tests/limits.tests) run out of memory, or have a line that never ends. All that they show,
+  at the limit and after it, has to be right.
+- [Two kinds](holes.tests) check that no work is repeated. A session has to build just as many lists
+  and texts as a fresh run, and a filling's steps are limited by the work that's new or waiting. That
+  limit allows eight steps for a piece, so it would miss a little repeated arithmetic.
+
+The lesson is compared with the plain interpreter at a small size. At its full size, all that it shows
+is checked against what the machine showed before it was tuned ([test/sessions.sh](test/sessions.sh)).
+[test/outside.sh](test/outside.sh) runs the example above and the demo from another project. How far a
+run can go over its steps or its memory has only example tests.
