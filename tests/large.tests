@@ -50,3 +50,42 @@ test "a hole can be filled with another again and again" {
   m.fill(hole, m.number(0))
   expect m.run() == :finished and shown(m, a) == "5000"
 }
+
+test "filling the items of a list that's counted takes a few steps for each" {
+  var m = Machine.new()
+  size = 1000
+  (i, total) = (m.variable("i", :number), m.variable("total", :number))
+  so_far = m.variable("items", :list(:number))
+  (item, compared) = (m.hole(), m.hole())
+
+  // Each item goes on the front, so the count meets them in the opposite order to their visits.
+  body = m.prepend(item, m.get(so_far))
+  making = Loop { each: i, over: m.number(size), so_far, start: m.list([]), body }
+  items = m.line("items", :list(:number), m.repeat(making))
+
+  one_more = m.binary(m.get(total), :add, m.number(1))
+  count = m.line("count", :number, m.for_each(Loop {
+    each: i,
+    over: m.get(items),
+    so_far: total,
+    start: m.number(0),
+    body: m.if_else(m.binary(compared, :equal, m.number(size)), one_more, m.get(total)),
+  }))
+
+  sum = m.line("sum", :number, m.repeat(Loop {
+    each: i,
+    over: m.number(size),
+    so_far: total,
+    start: m.number(0),
+    body: m.binary(m.get(total), :add, m.get(count)),
+  }))
+
+  m.run()
+  m.fill(compared, m.get(i))
+  m.run()
+
+  start = m.steps()
+  m.fill(item, m.get(i))
+  expect m.run() == :finished and shown(m, sum) == "{size}"
+  expect m.steps() - start < 10 * size
+}
