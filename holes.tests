@@ -3,6 +3,7 @@ import random
 import ./tests/editor { Editor }
 import ./tests/generator { Generator, pick_hole }
 import ./tests/model { Work }
+import ./tests/tally { Tally }
 
 // Runs the machine, and returns the size of the pairs and texts that it made. None is ever freed or
 // shared, so this counts the times that it built a list or a text.
@@ -59,3 +60,32 @@ test "a filling's steps are for new and waiting work, and not for what was finis
     editor.fill(generator.source, hole, filling)
   }
 }
+
+fn check_tally(seed: Int) {
+  size = 300
+  var tally = Tally.new(seed, size), rng = random.stream(seed, 1)
+  var editor = Editor.new(tally.source, steps_per_turn: 1 << rng.below(15))
+  editor.machine.run()
+  run_chance = [1.0, 0.3, 0.01][rng.below(3)]
+  for index, (hole, filling) in copy tally.fillings {
+    tally.source.nodes[hole] = :filled(filling)
+    editor.fill(tally.source, hole, filling)
+    if rng.chance(run_chance) { editor.machine.run(1 << rng.below(20)) }
+    if index % 100 != 0 and index < tally.fillings.size - 2 { continue }
+
+    expect editor.machine.run() == :finished
+    expect editor.report(2) == model.run(tally.source, 2)
+
+    // There are under 2^11 cells.
+    expect graph.longest_chain(editor.machine.runner.graph) <= 12
+  }
+
+  // The whole session takes a few steps for each piece that a run from the start reaches.
+  expect editor.machine.steps() <= 4 * model.run_counting(tally.source, 0).work.reached
+}
+
+test "values that are passed on stay quick to resume and to read, in any order" (seed: Int) {
+  check_tally(seed)
+}
+
+test "they do in a fixed set of sessions too" { check_tally(each(0..40)) }
