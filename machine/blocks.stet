@@ -60,7 +60,8 @@ fn Graph.go_on_singly(edit self, tree: Tree, id: NodeId, rows: [u32], outcomes: 
     } else if outcome == unusual {
       @advance(tree, cell)
     } else if is_known(outcome) {
-      @pass_on(tree, cell)
+      @tell_waiters(cell)
+      @tell_parent(tree, cell)
     }
 
     if not @done.is_empty() { @advance_waiters(tree, @steps + steps_per_row) }

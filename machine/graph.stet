@@ -1,6 +1,6 @@
 // The suspended work of a run. Each cell is one small expression: a node of the tree, with a row of
 // saved values. Its operands are the cells of its parts, or else they're in the row.
-part blocks, resuming
+part blocks, forwarding, resuming
 
 import ./agenda { Agenda }
 import ./arithmetic { is_number, is_on_numbers }
@@ -45,6 +45,8 @@ type Cells {
   // its parts always tell it.
   waiting: Column = Column.new(),
   awaited_count: u32 = 0,
+  // For an unfinished cell, the root of those that are forwarded to it. For a root, its rank.
+  forwarded: Column = Column.new(),
   // Whether the cells that are `unset` are about to start.
   is_starting: Bool = false,
 }
@@ -63,7 +65,7 @@ pub type Graph {
   waiters: List<Waiter> = [],
   // The start of a chain of those that can be used again.
   free_waiter: Word = unset,
-  // Cells that have just got their values, and may have waiters to wake.
+  // Cells whose values have just become known, and may have waiters to wake.
   done: List<Cell> = [],
   // Cells that were waiting for one that's now done, and have to be looked at again.
   woken: List<Cell> = [],
@@ -245,8 +247,8 @@ pub fn Graph.is_abandoned(self, cell: Cell) -> Bool { @result(cell) == abandoned
 
 pub fn Graph.finish(edit self, tree: Tree, running: Cell, value: Word) {
   @agenda.remove_first(running, (a, b) => @rows.comes_first(tree, a, b))
-  @set_result(running, @follow(value))
-  @pass_on(tree, running)
+  @set_value(running, @follow(value))
+  @tell_parent(tree, running)
 }
 
 pub fn Graph.next_turn(edit self) { @agenda.next_turn() }
@@ -324,9 +326,14 @@ fn Graph.wait(edit self, cell: Cell, word: Word) {
   cells.waiting.set(awaited.row, entry)
 }
 
-// Tells a cell's waiters and its parent that it has its value.
-fn Graph.pass_on(edit self, tree: Tree, cell: Cell) {
+// Takes a value that has been followed. The cell's parent still has to be told.
+inline fn Graph.set_value(edit self, cell: Cell, value: Word) {
+  if not is_known(value) { return @forward(cell, value) }
+  @set_result(cell, value)
   @tell_waiters(cell)
+}
+
+fn Graph.tell_parent(edit self, tree: Tree, cell: Cell) {
   if @rows.is_inherited(cell) {
     @advance(tree, Cell { ..cell, node: tree.node(cell.node).parent })
   }
@@ -336,7 +343,7 @@ inline fn Graph.tell_waiters(edit self, cell: Cell) {
   if @nodes[cell.node].awaited_count > 0 { @done.push(cell) }
 }
 
-// A cell gets its value only once, so its entry needn't be cleared.
+// A cell's value becomes known only once, so its entry needn't be cleared.
 inline fn Graph.wake(edit self, done: Cell) {
   edit cells = @nodes[done.node]
   var entry = cells.waiting.get(done.row)

@@ -135,6 +135,7 @@ fn Graph.advance(edit self, tree: Tree, start: Cell) {
       value = @part_value(tree, side)
       if value == pending(side) { return }
     } else if note != unset {
+      if cell_of(note) is not none { @catch_up(cell) }
       return
     } else if not node.is_shallow and @nodes[cell.node].is_starting {
       return @schedule(tree, cell, starting)
@@ -156,8 +157,7 @@ fn Graph.advance(edit self, tree: Tree, start: Cell) {
       value = @other_value(tree, cell, node) else return
     }
 
-    @set_result(cell, value)
-    @tell_waiters(cell)
+    @set_value(cell, value)
     if not @rows.is_inherited(cell) { return }
     cell.node = node.parent
   }
