@@ -81,3 +81,30 @@ test "a filling that would multiply the visits past the limit stops the run" {
   expect m.run() == :out_of_memory and m.run() == :out_of_memory
   expect shown(m, a).ends_with(") + …") and m.visits(inner).is_empty()
 }
+
+test "work isn't suspended on a value that's waiting for a slow line" {
+  var m = small_machine()
+  hole = m.hole()
+  slow = m.line("slow", :number, hole)
+  next = m.line("next", :number, m.binary(m.get(slow), :add, m.number(1)))
+  m.run()
+
+  m.fill(hole, sum(edit m, 10_000, m.number(1)))
+  a = m.line("a", :number, sum(edit m, 10_000, m.get(next)))
+  expect m.run() == :finished and shown(m, a) == "100010000"
+}
+
+test "a recursion with no way out doesn't stop the machine through the lines that need it" {
+  var m = small_machine()
+  f = m.function([], :number)
+  endless = m.line("endless", :number, m.call(f, []))
+  next = m.line("next", :number, m.binary(m.get(endless), :add, m.number(1)))
+  m.run()
+
+  m.fill(m.body(f), m.binary(m.number(1), :add, m.call(f, [])))
+  _ = m.line("a", :number, sum(edit m, 10_000, m.get(next)))
+  m.run()
+
+  other = m.line("other", :number, sum(edit m, 1000, m.number(2)))
+  expect m.run() == :out_of_memory and shown(m, other) == "2000"
+}
