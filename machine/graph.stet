@@ -5,6 +5,7 @@ part blocks, forwarding, resuming
 import ./agenda { Agenda }
 import ./arithmetic { is_number, is_on_numbers }
 import ./column { Column }
+import ./needs { Needs }
 import ./operations { Operator }
 import ./rows { Origin, Rows }
 import ./store { Store }
@@ -72,6 +73,7 @@ pub type Graph {
   sweeps: Deque<Sweep> = Deque(),
   reaches: Reaches = Reaches {},
   agenda: Agenda = Agenda.new(),
+  needs: Needs = Needs.new(),
   // The cell whose code is being run, or was run last.
   running: Origin = Origin { word: unset, line: 0 },
   suspended_bytes: Int = 0,
@@ -99,6 +101,7 @@ pub fn Graph.add_line(edit self, tree: Tree, root: NodeId) -> Cell {
   @nodes[root].is_starting = true
   @lines.push(cell)
   @agenda.add_line()
+  @needs.add_line()
   cell
 }
 
@@ -257,14 +260,19 @@ pub fn Graph.abandon(edit self, cell: Cell) { @set_result(cell, abandoned) }
 
 pub fn Graph.halt_line(edit self) { @agenda.halt() }
 
-// If another line is still at work on this value, which has been followed, puts the running line to
-// sleep and returns true. That costs nothing, where suspending all the work that needs the value
-// could fill the memory.
+// If another line is still at work on this value, which has been followed, or on what it may be
+// waiting for, puts the running line to sleep and returns true. That costs nothing, where
+// suspending all the work that needs the value could fill the memory.
 pub fn Graph.sleep_for(edit self, word: Word) -> Bool {
   if @agenda.busy_lines < 2 { return false }
   line = @rows.line_of(cell_of(word) else return false)
-  if line == @running.line or not @agenda.is_busy(line) { return false }
-  @agenda.sleep_on(line)
+  busy = if line != @running.line and @agenda.is_busy(line) {
+    line
+  } else {
+    @needs.find_busy(line, needed => @agenda.is_busy(needed)) else return false
+  }
+
+  @agenda.sleep_on(busy)
   true
 }
 
@@ -310,6 +318,8 @@ fn Graph.add_fault(edit self, cell: Cell) {
 
 fn Graph.wait(edit self, cell: Cell, word: Word) {
   awaited = cell_of(word) else panic("nothing waits for a known value")
+  @needs.add(@rows.line_of(cell), @rows.line_of(awaited))
+
   edit cells = @nodes[awaited.node]
   earlier = cells.waiting.get(awaited.row)
   var entry = pending(cell)

@@ -24,6 +24,7 @@ pub fn Graph.start_line(edit self, tree: Tree, line: Cell) {
 pub fn Graph.release(edit self, tree: Tree, hole: HoleId, id: NodeId, room: Int) -> Bool {
   @rows.share(tree, id)
   @reaches.known.clear()
+  @needs.count_filling()
   visits = @visits.close(tree, @rows, hole)
   if visits.size == 0 { return true }
 
