@@ -108,3 +108,18 @@ test "a recursion with no way out doesn't stop the machine through the lines tha
   other = m.line("other", :number, sum(edit m, 1000, m.number(2)))
   expect m.run() == :out_of_memory and shown(m, other) == "2000"
 }
+
+test "a deep recursion that has ended doesn't get a later line given up" {
+  var m = small_machine()
+  n = m.variable("n", :number)
+  f = m.function([n], :number)
+  again = m.binary(m.number(1), :add, m.call(f, [m.binary(m.get(n), :subtract, m.number(1))]))
+  m.fill(m.body(f), m.if_else(m.binary(m.get(n), :equal, m.number(0)), m.number(0), again))
+  deep = m.line("deep", :number, m.call(f, [m.number(8000)]))
+  expect m.run() == :finished and shown(m, deep) == "8000"
+
+  plain = m.line("plain", :number, sum(edit m, 50_000, m.number(1)))
+  endless = m.line("endless", :number, m.call(f, [m.number(-1)]))
+  expect m.run() == :out_of_memory and shown(m, endless) == "(out of memory)"
+  expect shown(m, plain) == "50000"
+}
