@@ -49,6 +49,10 @@ pub fn Thread.run(
   edit graph: Graph,
   until: Int,
 ) -> Stop {
+  // The largest paused thread is given up when memory runs out, so its size has to be for the calls
+  // that it's in now.
+  claim if result is :paused { @bytes() <= 10 * (@base + compiler.code.frame_size) }
+
   loop {
     @make_room(compiler.code)
     (exit, steps_left) = @run_known(compiler.code, edit graph.store, until - graph.steps)
