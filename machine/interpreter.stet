@@ -59,11 +59,14 @@ pub fn Thread.run(
     graph.steps = until - steps_left
     match exit {
       :finished => return :finished(@registers[0])
-      :out_of_steps => return :paused
+      :out_of_steps => break
       :out_of_room | :new_frame => {}
-      :unusual => if not @run_unusual(tree, edit compiler, edit graph, until) { return :paused }
+      :unusual => if not @run_unusual(tree, edit compiler, edit graph, until) { break }
     }
   }
+
+  @trim(compiler.code)
+  :paused
 }
 
 // A call needs room for its frame, and new code may have larger ones. The spare room lets a deep
@@ -71,6 +74,14 @@ pub fn Thread.run(
 inline fn Thread.make_room(edit self, code: Code) {
   needed = @base + code.frame_size
   if needed > @registers.size { @registers.grow_to(needed + min(@base / 16, 1024), 0) }
+}
+
+// Frees what's left from deeper calls that have returned, in this cell or an earlier one.
+fn Thread.trim(edit self, code: Code) {
+  needed = @base + code.frame_size
+  if @registers.size <= needed + needed / 4 { return }
+  @registers.truncate(needed)
+  @registers.shrink_to_fit()
 }
 
 // Runs the instruction that the hot loop stopped at, or makes it ready to be tried again. Returns
