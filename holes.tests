@@ -89,3 +89,32 @@ test "values that are passed on stay quick to resume and to read, in any order" 
 }
 
 test "they do in a fixed set of sessions too" { check_tally(each(0..40)) }
+
+// Adds a loop with a branch that only one pass in `gap` takes. Returns the hole on that side, and
+// the loop's counter.
+fn Machine.add_rare_side(edit self, passes: Number, gap: Number) -> (Piece, Variable) {
+  (each, so_far) = (@variable("i", :number), @variable("total", :number))
+  (condition, side) = (@hole(), @hole())
+  body = @if_else(condition, side, @number(0))
+  cycle = Loop { each, over: @number(passes), so_far, start: @number(0), body }
+  _ = @line("line", :number, @repeat(cycle))
+  @run()
+
+  @fill(condition, @binary(@binary(@get(each), :remainder, @number(gap)), :equal, @number(0)))
+  @run()
+  (side, each)
+}
+
+test "a long sum on a side that few passes take stays near the memory's limit" {
+  var m = Machine.new(Options { max_memory: 1_000_000, steps_per_turn: 100 })
+  (side, each) = m.add_rare_side(3000, 15)
+  hole = m.hole()
+  var sum = hole
+  for _ in 0..100 { sum = m.binary(sum, :add, m.number(1)) }
+  m.fill(side, sum)
+  expect m.run() == :finished
+
+  m.fill(hole, m.binary(m.get(each), :multiply, m.number(1 << 40)))
+  m.run()
+  expect graph.room_taken(m.runner.graph) < 1_100_000
+}

@@ -13,3 +13,12 @@ pub fn longest_chain(graph: Graph) -> Int {
 
   longest
 }
+
+// The least room that the cells can be taking now.
+pub fn room_taken(graph: Graph) -> Int {
+  graph.nodes.sum(cells => {
+    column.room_taken(cells.results)
+      + column.room_taken(cells.waiting)
+      + column.room_taken(cells.forwarded)
+  })
+}
