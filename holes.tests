@@ -118,3 +118,40 @@ test "a long sum on a side that few passes take stays near the memory's limit" {
   m.run()
   expect graph.room_taken(m.runner.graph) < 1_100_000
 }
+
+fn check_counted_memory(seed: Int) {
+  var m = Machine.new(Options { steps_per_turn: 50 }), rng = random.new(seed)
+  gap = Number(1 + rng.below(1 << (2 + rng.below(5))))
+  (side, each) = m.add_rare_side(100 * gap, gap)
+  x = m.variable("x", :number)
+  same = m.function([x], :number)
+  m.fill(m.body(same), m.get(x))
+
+  var hole = side
+  for left in reverse 0..100 {
+    inner = if left > 0 {
+      m.hole()
+    } else {
+      m.binary(m.get(each), :multiply, m.number(1 << rng.below(40)))
+    }
+
+    m.fill(hole, match rng.below(4) {
+      0 => m.call(same, [inner])
+      1 => m.let(x, inner, m.unary(:negate, m.get(x)))
+      2 => m.if_else(m.boolean(true), inner, m.number(0))
+      else => m.binary(inner, :add, m.number(1))
+    })
+
+    hole = inner
+    expect m.run() == :finished
+
+    // It's only measured now and then, so the count may be a little behind.
+    expect graph.room_taken(m.runner.graph) <= m.runner.graph.bytes() * 5 / 4
+  }
+}
+
+test "the memory that's counted covers what cells take, however far apart" (seed: Int) {
+  check_counted_memory(seed)
+}
+
+test "it covers them in a fixed set of sessions" { check_counted_memory(each(0..20)) }
