@@ -10,6 +10,9 @@ const lowest_in_window = lowest_code + note_count
 // A column is scattered once it would have more than this many positions for each write.
 const max_spread = 16
 
+// What a map takes for each word, with its spare room.
+const scattered_bytes = 48
+
 // A column may turn regular after a ragged start, so it's tried in steps again whenever it has
 // doubled, from this size on.
 const retry_size = 1 << 16
@@ -29,6 +32,16 @@ pub type Column {
   claim if @layout is :steps(steps) { steps.ends_at(@size) }
 
 pub fn Column.new() -> Column { Column {} }
+
+// About how much room its words take, with the gaps between them.
+pub fn Column.bytes(self) -> Int {
+  match @layout {
+    :steps(_) => 0
+    :narrow(_) => 4 * Int(@size)
+    :wide(_) => 8 * Int(@size)
+    :scattered(map) => scattered_bytes * map.value.size
+  }
+}
 
 pub spec fn Column.word_at(self, at: Int) -> Int {
   opaque

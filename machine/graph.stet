@@ -36,6 +36,10 @@ const row_bytes = 40
 const saved_bytes = 8
 const cell_bytes = 24
 
+// Cells whose rows are far apart take more than that, so their columns are measured too. That's
+// done once in this many steps for each node.
+const steps_per_measure = 16
+
 // What can be seen of a cell that has no value.
 pub type Work = visit(HoleId) | waiting(Operator) | stuck(Operator) | branch | running | abandoned
 
@@ -76,7 +80,9 @@ pub type Graph {
   needs: Needs = Needs.new(),
   // The cell whose code is being run, or was run last.
   running: Origin = Origin { word: unset, line: 0 },
-  suspended_bytes: Int = 0,
+  bytes_in_rows: Int = 0,
+  bytes_in_cells: Int = 0,
+  measured_at: Int = 0,
   // Counts instructions, cells that are looked at, saved words and compared characters.
   pub steps: Int = 0,
 }
@@ -84,7 +90,16 @@ pub type Graph {
 pub fn Graph.new(max_text_length: Size) -> Graph { Graph { max_text_length } }
 
 // An estimate of the memory that the run's values and suspended work can take.
-pub fn Graph.bytes(self) -> Int { @suspended_bytes + @store.bytes() }
+pub fn Graph.bytes(self) -> Int { @bytes_in_rows + @bytes_in_cells + @store.bytes() }
+
+// Raises the estimate if the cells have outgrown it.
+pub fn Graph.measure_cells(edit self) {
+  if @steps < @measured_at + steps_per_measure * @nodes.size { return }
+  @measured_at = @steps
+  taken =
+    @nodes.sum(cells => cells.results.bytes() + cells.waiting.bytes() + cells.forwarded.bytes())
+  @bytes_in_cells = max(@bytes_in_cells, taken)
+}
 
 // Makes room for the nodes and holes that were just added to the tree.
 pub fn Graph.make_room(edit self, tree: Tree, new_holes: [NodeId]) {
@@ -97,7 +112,7 @@ pub fn Graph.make_room(edit self, tree: Tree, new_holes: [NodeId]) {
 // The line is shown as running until it's started.
 pub fn Graph.add_line(edit self, tree: Tree, root: NodeId) -> Cell {
   cell = @rows.add(tree, root, false, Origin { word: unset, line: u32(@lines.size) }, [])
-  @suspended_bytes += row_bytes
+  @bytes_in_rows += row_bytes
   @nodes[root].is_starting = true
   @lines.push(cell)
   @agenda.add_line()
@@ -191,7 +206,7 @@ pub fn Graph.suspend_passes(
   left: Int,
   until: Int,
 ) -> (Word, u32) {
-  (steps, bytes) = (@steps, @suspended_bytes)
+  (steps, in_rows, in_cells) = (@steps, @bytes_in_rows, @bytes_in_cells)
   word = @suspend(tree, body, variables)
   if variables[variables.size - 2] != word - 1 or not @rows.has_columns(body) { return (word, 0) }
 
@@ -202,14 +217,15 @@ pub fn Graph.suspend_passes(
   position = @reaches.find(tree, body)
   for hole in @reaches.known[position].holes { @visits.add_more(hole, count) }
   @steps += steps_each * count
-  @suspended_bytes += (@suspended_bytes - bytes) * count
+  @bytes_in_rows += (@bytes_in_rows - in_rows) * count
+  @bytes_in_cells += (@bytes_in_cells - in_cells) * count
   (word + count, count)
 }
 
 // Sets aside a branch whose subject isn't known. `saved` is its variables, and then its operands.
 pub fn Graph.stall(edit self, tree: Tree, node: NodeId, saved: [Word]) -> Word {
   cell = @add_row(tree, node, true, saved)
-  @suspended_bytes += cell_bytes
+  @bytes_in_cells += cell_bytes
   @wait(cell, saved[tree.node(node).slots])
   pending(cell)
 }
@@ -229,7 +245,7 @@ pub fn Graph.calculate(edit self, tree: Tree, node: NodeId, left: Word, right: W
   if is_ready and @apply(tree.node(node), left, right) is some(answer) { return answer }
 
   cell = @add_row(tree, node, true, [left, right])
-  @suspended_bytes += cell_bytes
+  @bytes_in_cells += cell_bytes
   if is_ready { @add_fault(cell) } else { @wait(cell, awaited_of(left, right)) }
 
   pending(cell)
@@ -296,7 +312,7 @@ inline fn Graph.part_value(self, tree: Tree, part: Cell) -> Word {
 
 fn Graph.add_row(edit self, tree: Tree, node: NodeId, is_stalled: Bool, saved: [Word]) -> Cell {
   @steps += saved.size
-  @suspended_bytes += row_bytes + saved_bytes * saved.size
+  @bytes_in_rows += row_bytes + saved_bytes * saved.size
   @rows.add(tree, node, is_stalled, @running, saved)
 }
 

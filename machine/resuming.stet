@@ -39,7 +39,7 @@ pub fn Graph.release(edit self, tree: Tree, hole: HoleId, id: NodeId, room: Int)
   // The filling's own cells are the hole's.
   reach = reach_of(tree, id)
   bytes = cell_bytes * visits.size * max(reach.cells - 1, 0)
-  @suspended_bytes += bytes
+  @bytes_in_cells += bytes
   if bytes > room {
     @nodes[id].is_starting = true
     return false
@@ -119,7 +119,7 @@ inline fn Graph.visit_holes(edit self, tree: Tree, cell: Cell) {
   reach = @reaches.known[position]
   for hole in reach.holes { @visits.add(hole, cell.row) }
   @steps += reach.holes.size
-  @suspended_bytes += cell_bytes * reach.cells
+  @bytes_in_cells += cell_bytes * reach.cells
 }
 
 // Takes a cell as far as it can go, and then those that it's a part of. It does no harm to look at

@@ -117,6 +117,7 @@ fn Runner.unpause(edit self, cell: Cell) -> Thread {
 // A recursion with no way out is a common mistake, so the deepest calls are given up to let other
 // lines go on. Values can't be freed, so the machine is full once they alone are over the limit.
 fn Runner.end_turn(edit self) {
+  @graph.measure_cells()
   @is_full = @graph.bytes() > @options.max_memory
   if @is_full { return }
 
