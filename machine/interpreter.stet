@@ -51,7 +51,7 @@ pub fn Thread.run(
 ) -> Stop {
   // The largest paused thread is given up when memory runs out, so its size has to be for the calls
   // that it's in now.
-  claim if result is :paused { @bytes() <= 10 * (@base + compiler.code.frame_size) }
+  claim if result is :paused { @bytes() <= 32 * (@base + compiler.code.frame_size) }
 
   loop {
     @make_room(compiler.code)
@@ -76,10 +76,11 @@ inline fn Thread.make_room(edit self, code: Code) {
   if needed > @registers.size { @registers.grow_to(needed + min(@base / 16, 1024), 0) }
 }
 
-// Frees what's left from deeper calls that have returned, in this cell or an earlier one.
+// Frees what's left from deeper calls that have returned, in this cell or an earlier one. That
+// copies the rest, so it waits until most can go.
 fn Thread.trim(edit self, code: Code) {
   needed = @base + code.frame_size
-  if @registers.size <= needed + needed / 4 { return }
+  if @registers.size <= 4 * needed { return }
   @registers.truncate(needed)
   @registers.shrink_to_fit()
 }
