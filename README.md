@@ -59,11 +59,13 @@ to 18 digits, and division rounds down. [building.stet](building.stet) explains 
   why. Only the editor's mistakes fail, such as using one piece twice, or building one that's nested
   more than 1,000 deep.
 - **`run` takes a number of steps,** and returns `:finished`, `:paused` or `:out_of_memory`. Lines
-  take turns, so an endless loop holds up only its own line and those that need it.
+  take turns, so an endless loop holds up only its own line and those that need it, unless it fills
+  the memory.
 - **Memory isn't freed until the machine is.** `Options` sets the limit, which is about 256 MiB, or
   two and a half million visits to a hole in a loop. It counts what suspended work could come to
-  take, which is often far more than it does. A recursion that reaches it stops only its own line and
-  those that need it. If values and visits reach it, the whole machine stops.
+  take, which is often far more than it does. If calls reach it, the deepest recursion is given up,
+  which stops its line and those that need it. If values and visits reach it, the whole machine stops,
+  as it does for an endless loop with a hole in it.
 - **To undo a filling,** keep a `copy` of the machine from before it. For any other edit, build a new
   machine.
 
@@ -105,13 +107,14 @@ its encoding of values, the machine isn't proved not to panic or hang. Indexes a
 
 | Proved | Where the proof stops, and tests take over |
 |-|-|
-| Adding, subtracting and multiplying give the exact answer, or none just when it has more than 18 digits. Division and remainder have no answer only for 0. | Operations on texts. |
+| Adding, subtracting and multiplying give the exact answer, or none just when it has more than 18 digits. Division and remainder have no answer only for 0. | Operations on texts, and which fault is reported. |
 | Each operator on two numbers gives [the same answer](machine/arithmetic.stet) in the interpreter, in one resumed cell and in a block of them. None gives an answer from an operand that isn't known. | Fetching the right operands, and storing the answer in the right cell. |
 | The instruction that's chosen for a calculation or a condition gives that answer, even with a constant, a shortcut for a power of two, or two calculations in one. | That the operands are in the registers that it reads, and that a branch's sides are laid out the right way round. |
 | The hot loop [does what's defined](machine/effects.stet) for calculations, tests, jumps and calls, and a joined instruction does what its two halves would. | Instructions that make or split lists or count passes, and the return to a caller's frame. |
 | In the hot loop, a test, a split or the start of a loop whose operand isn't known stops, and changes nothing. | Suspending that branch, and taking the right side when it's resumed. |
 | A column gives back what was put in it, at any size and in every layout. So does the pair that's made by putting an item on the front of a list, which changes no other list. | That a visit saves the right variables, and reads them from the right row. |
 | Sorting a hole's visits loses and repeats none. It leaves them in order, if the comparison is consistent and those that were sorted before are still in order. | Both of those conditions, that the comparison gives the order of a run from the start, and the shortcuts that skip the sort. |
+| A paused line keeps at most four times the memory that its unfinished calls need. | Which line is given up when memory runs out. |
 | The encoding of a suspended value is never that of a number. | |
 | If `line` or `fill` is refused, the machine is unchanged. | When they're refused. |
 
@@ -123,12 +126,16 @@ always runs from the start. They compare results, marks, faults, and the variabl
   hundreds of passes and of over 65,536, [passes](tests/heavy_loops.tests) that take many steps, and
   [deep or long lines](tests/large_pieces.tests).
 - [Some](tests/limits.tests) run out of memory, or have a line that never ends. All that they show,
-  at the limit and after it, has to be right.
+  at the limit and after it, has to be right. [Others](tests/relays.tests) have a long loop that
+  needs a slow or endless line, and mustn't fill the memory while it waits.
+- [Counts of a list](tests/tally.tests) have their items filled in many orders, and have to stay quick
+  to resume and to read.
 - [Two kinds](holes.tests) check that no work is repeated. A session has to build just as many lists
   and texts as a fresh run, and a filling's steps are limited by the work that's new or waiting. That
   limit allows eight steps for a piece, so it would miss a little repeated arithmetic.
 
 The lesson is compared with the plain interpreter at a small size. At its full size, all that it shows
 is checked against what the machine showed before it was tuned ([test/sessions.sh](test/sessions.sh)).
-[test/outside.sh](test/outside.sh) runs the example above and the demo from another project. How far a
-run can go over its steps or its memory has only example tests.
+[test/outside.sh](test/outside.sh) runs the example above and the demo from another project. Random
+sessions check that the memory that's counted covers what suspended results take. How far a run can go
+over its steps or its memory has only example tests.
