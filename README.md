@@ -114,7 +114,7 @@ its encoding of values, the machine isn't proved not to panic or hang. Indexes a
 | In the hot loop, a test, a split or the start of a loop whose operand isn't known stops, and changes nothing. | Suspending that branch, and taking the right side when it's resumed. |
 | A column gives back what was put in it, at any size and in every layout. So does the pair that's made by putting an item on the front of a list, which changes no other list. | That a visit saves the right variables, and reads them from the right row. |
 | Sorting a hole's visits loses and repeats none. It leaves them in order, if the comparison is consistent and those that were sorted before are still in order. | Both of those conditions, that the comparison gives the order of a run from the start, and the shortcuts that skip the sort. |
-| A paused line keeps at most four times the memory that its unfinished calls need. | Which line is given up when memory runs out. |
+| A paused line's calls count against the limit as at most four times the memory that the unfinished ones need. | Which line is given up when memory runs out. |
 | The encoding of a suspended value is never that of a number. | |
 | If `line` or `fill` is refused, the machine is unchanged. | When they're refused. |
 
