@@ -1,0 +1,32 @@
+// Pieces that take much memory, and a way to run them.
+import holes { Loop, Machine, Number, Piece, Progress, Variable }
+
+// Runs until it's no longer paused, as an editor does after each edit.
+pub fn settle(edit m: Machine, steps: Size = 10_000_000) -> Progress {
+  loop {
+    progress = m.run(steps)
+    if progress != :paused { return progress }
+  }
+}
+
+// Adds `term` to `sum`, which starts at 0, for each `i` from 1 to `passes`.
+pub fn sum(edit m: Machine, i: Variable, passes: Number, term: Piece) -> Piece {
+  so_far = m.variable("sum", :number)
+  body = m.binary(m.get(so_far), :add, term)
+  m.repeat(Loop { each: i, over: m.number(passes), so_far, start: m.number(0), body })
+}
+
+// Calls a new `f(n) = f(hole)`, which fills the memory with visits.
+pub fn endless_visits(edit m: Machine, argument: Piece, hole: Piece) -> Piece {
+  f = m.function([m.variable("n", :number)], :number)
+  m.fill(m.body(f), m.call(f, [hole]))
+  m.call(f, [argument])
+}
+
+// Calls a new `g(list) = g(prepend(1, list))`, which fills it with values.
+pub fn endless_list(edit m: Machine) -> Piece {
+  list = m.variable("list", :list(:number))
+  g = m.function([list], :number)
+  m.fill(m.body(g), m.call(g, [m.prepend(m.number(1), m.get(list))]))
+  m.call(g, [m.list([])])
+}
