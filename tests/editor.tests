@@ -10,6 +10,9 @@ pub type Editor {
   variables: List<Variable> = [],
   functions: List<Function> = [],
   lines: List<Variable> = [],
+  // What the model doesn't have, and reports leave out.
+  extra_lines: List<Variable> = [],
+  extra_holes: Set<Piece> = Set(),
 }
 
 pub fn Editor.new(
@@ -58,6 +61,17 @@ pub fn Editor.add_endless_line(edit self, is_nested: Bool) -> Variable {
   body = if is_nested { @machine.unary(:negate, again) } else { again }
   @machine.fill(@machine.body(function), body)
   @machine.line("endless", :number, @machine.call(function, []))
+}
+
+// Adds a line that the model doesn't have, and that none of its lines needs.
+pub fn Editor.add_extra_line(edit self, piece: Piece) -> Variable {
+  line = @machine.line("extra", :number, piece)
+  @extra_lines.push(line)
+  for hole in @machine.holes() {
+    if not @nodes.has(hole.piece) { @extra_holes.add(hole.piece) }
+  }
+
+  line
 }
 
 fn Editor.build(edit self, source: Source, node: Int) -> Piece {
@@ -127,7 +141,8 @@ pub fn Editor.report(self, depth: Int = compared_depth) -> Report {
     @term(@machine.result(line) else panic("the line has a result"), depth, visit_numbers)
   })
 
-  blanks = Map.of(@machine.holes(), hole => {
+  holes = @machine.holes().filter(hole => not @extra_holes.has(hole.piece))
+  blanks = Map.of(holes, hole => {
     visits = @machine.visits(hole.piece).map(visit => @seen_at(visit, depth, visit_numbers))
     (@node(hole.piece), Blank { expected: hole.expected, mark: hole.mark, visits })
   })
@@ -176,7 +191,8 @@ pub fn Editor.check_descriptions(self, source: Source, width: Size) {
 }
 
 fn Editor.seen_at(self, visit: Visit, depth: Int, visit_numbers: Map<Visit, Int>) -> List<Seen> {
-  @machine.variables_at(visit).map(binding => Seen {
+  bindings = @machine.variables_at(visit).filter(binding => not @extra_lines.has(binding.variable))
+  bindings.map(binding => Seen {
     variable: @variables.find(binding.variable) else panic("the variable was declared"),
     term: Frozen.of(@term(binding.value, depth, visit_numbers)),
   })

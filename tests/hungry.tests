@@ -1,5 +1,8 @@
 // Pieces that take much memory, and a way to run them.
-import holes { Loop, Machine, Number, Piece, Progress, Variable }
+import holes { Loop, Machine, Number, Piece, Progress, Variable, max_number }
+
+// Each fills any memory, in its own way.
+pub type Hunger = calls | visits | passes | branches | pairs | texts | calls_and_visits
 
 // Runs until it's no longer paused, as an editor does after each edit.
 pub fn settle(edit m: Machine, steps: Size = 10_000_000) -> Progress {
@@ -29,4 +32,25 @@ pub fn endless_list(edit m: Machine) -> Piece {
   g = m.function([list], :number)
   m.fill(m.body(g), m.call(g, [m.prepend(m.number(1), m.get(list))]))
   m.call(g, [m.list([])])
+}
+
+pub fn hungry_piece(edit m: Machine, hunger: Hunger) -> Piece {
+  i = m.variable("i", :number)
+  match hunger {
+    :visits => endless_visits(edit m, m.number(1), m.hole())
+    :pairs => endless_list(edit m)
+    :passes => sum(edit m, i, max_number, m.hole())
+    :texts => sum(edit m, i, max_number, m.unary(:length, m.unary(:as_text, m.get(i))))
+    :branches => {
+      condition = m.variable("condition", :boolean)
+      choice = m.if_else(m.get(condition), m.get(i), m.number(0))
+      m.let(condition, m.hole(), sum(edit m, i, max_number, choice))
+    }
+    :calls | :calls_and_visits => {
+      f = m.function([], :number)
+      term = if hunger == :calls { m.number(1) } else { m.hole() }
+      m.fill(m.body(f), m.binary(term, :add, m.call(f, [])))
+      m.call(f, [])
+    }
+  }
 }

@@ -1,9 +1,10 @@
 // Random editing sessions that run out of memory, or have a line that never ends.
-import holes { Progress }
+import holes { Progress, Variable }
 import random
 import ./editor { Editor }
 import ./generator { Generator, pick_hole }
 import ./helpers { shown }
+import ./hungry { Hunger, hungry_piece, settle }
 import ./model
 import ./partial { check_so_far }
 
@@ -94,4 +95,50 @@ test "a line that never ends changes nothing that the others show" (seed: Int, i
   expect editor.machine.run(200_000) == if is_nested { :out_of_memory } else { :paused }
   expect shown(editor.machine, endless) == if is_nested { "(out of memory)" } else { "…" }
   expect editor.report() == model.run(generator.source)
+}
+
+// Returns how many lines were given up. They come at any time, even several at once.
+fn check_hungry_lines(seed: Int) -> Int {
+  max_memory = 200_000
+  var rng = random.stream(seed, 1), given_up = List<Variable>()
+  var generator = starting_program(seed, edit rng)
+  var editor = Editor.new(generator.source, 1 << rng.below(8), max_memory)
+  for _ in 0..8 {
+    expected = model.run(generator.source)
+    var fresh = Editor.new(generator.source, 1, max_memory / 8)
+    if fresh.machine.run() != :finished { break }
+
+    for _ in 0..[0, 0, 1, 3][rng.below(4)] {
+      piece = hungry_piece(edit editor.machine, Hunger.all[rng.below(Hunger.all.size)])
+      given_up.push(editor.add_extra_line(piece))
+    }
+
+    editor.machine.run(rng.below(1 << rng.below(16)))
+    check_so_far(editor.report(), expected)
+    if rng.chance(0.7) {
+      ending = settle(edit editor.machine)
+      expect ending == if given_up.is_empty() { :finished } else { :out_of_memory }
+      expect editor.report() == expected
+      expect given_up.all(line => shown(editor.machine, line) == "(out of memory)")
+    }
+
+    if rng.chance(0.7) and pick_hole(edit rng, expected) is some(hole) {
+      fill(edit generator, edit editor, edit rng, hole)
+    } else {
+      generator.add_line()
+      editor.add_new_lines(generator.source)
+    }
+  }
+
+  given_up.size
+}
+
+test "lines that fill the memory in any way change nothing that the others show" (seed: Int) {
+  set_time_limit(120s)
+  _ = check_hungry_lines(seed)
+}
+
+test "they change nothing in a fixed set of sessions" {
+  set_time_limit(120s)
+  expect List.filled_by(30, seed => check_hungry_lines(seed)).sum() > 100
 }
