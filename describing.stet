@@ -24,7 +24,7 @@ pub fn Machine.describe(self, value: Value, width: Size = usual_width) -> Text {
   }
 
   var description = Description { width }
-  word = @shown(value.word)
+  word = @word_of(value)
   if value.type is :text | :list(_) or cell_of(word) is not none { description.out.reserve(96) }
   @write(edit description, word, value.type, 0)
   take description.out
@@ -98,7 +98,7 @@ fn Machine.write_cell(self, edit to: Description, cell: Cell, depth: Int, is_ope
 }
 
 fn Machine.write_branch(self, edit to: Description, cell: Cell, depth: Int) {
-  piece = @tree.node(cell.node).content.piece
+  piece = @piece_of(cell)
   form = @program.form(piece)
   if form is :for_each(cycle) {
     to.out.add("for each {@program.declaration(cycle.each).name}")

@@ -2,12 +2,14 @@
 part of holes
 
 import ./machine/graph
-import ./machine/words { Cell, LineNumber, Word, cell_of, is_known }
+import ./machine/words { Cell, LineNumber, Word, cell_of, is_known, pending }
 
-// Refers to a value in a machine. It stays good as holes are filled, and then shows more.
+// Refers to a value in a machine. It stays good as holes are filled, and then shows more. But once
+// the memory has filled, one that isn't a line's result may show only that it was dropped.
 pub type Value {
   word: Word,
   pub readonly type: Type,
+  era: u32,
   // Set if it was read as a line's result.
   line: LineNumber? = none,
 }
@@ -25,7 +27,7 @@ pub type View =
   | branch(Piece, Value)
   // Nothing is missing, but the machine hasn't got to the end of it.
   | running
-  // Its calls went too deep for `max_memory`.
+  // Its line didn't fit in `max_memory`, or it was dropped to make room.
   | abandoned
 
 // An operator that's waiting for an operand or, if it has a fault, that will never have an answer.
@@ -34,22 +36,20 @@ pub data Calculation { piece: Piece, operator: Operator, operands: List<Value>, 
 // The value of a line. Returns none for a variable that isn't a line's.
 pub fn Machine.result(self, line: Variable) -> Value? {
   number = try @checker.scopes.line_of(line)
-  Value {
-    word: @runner.graph.line_word(number),
-    type: @program.declaration(line).type,
-    line: number,
-  }
+  @line_value(number, @program.declaration(line).type)
 }
 
 pub fn Machine.view(self, value: Value) -> View {
-  word = @shown(value.word)
+  word = @word_of(value)
   cell = cell_of(word) else return @view_known(word, value.type)
-  piece = @tree.node(cell.node).content.piece
   match @work(cell) {
-    :visit(_) => :hole(Visit { hole: piece, row: cell.row })
+    :visit(_) => :hole(Visit { hole: @piece_of(cell), row: cell.row, era: @runner.era })
     :waiting(operator) => :calculation(@view_calculation(cell, operator, false))
     :stuck(operator) => :calculation(@view_calculation(cell, operator, true))
-    :branch => :branch(piece, Value { word: @operand(cell, 0), type: @program.subject_type(piece) })
+    :branch => {
+      piece = @piece_of(cell)
+      :branch(piece, @value(@operand(cell, 0), @program.subject_type(piece)))
+    }
     :running => :running
     :abandoned => :abandoned
   }
@@ -64,8 +64,29 @@ pub fn Machine.faults(self) -> List<Calculation> {
   })
 }
 
+inline fn Machine.value(self, word: Word, take type: Type) -> Value {
+  Value { word, type, era: @runner.era }
+}
+
+inline fn Machine.line_value(self, line: LineNumber, take type: Type) -> Value {
+  Value { word: @runner.graph.line_word(line), type, era: @runner.era, line }
+}
+
+// Follows a value that an editor holds. Most words mean something else in a later era.
+inline fn Machine.word_of(self, value: Value) -> Word {
+  is_plain = is_known(value.word) and value.type is :number | :boolean
+  if value.era != @runner.era and value.line is none and not is_plain { return pending(graph.lost) }
+  @shown(value.word)
+}
+
+fn Machine.piece_of(self, cell: Cell) -> Piece { @tree.node(cell.node).content.piece }
+
 inline fn Machine.shown(self, word: Word) -> Word {
-  if is_known(word) { word } else { @runner.graph.shown(@tree, word) }
+  if is_known(word) or word == pending(graph.lost) {
+    word
+  } else {
+    @runner.graph.shown(@tree, word)
+  }
 }
 
 // A hole stays in the tree until a run takes up its filling.
@@ -85,7 +106,7 @@ fn Machine.view_known(self, word: Word, type: Type) -> View {
     :text => :text(@runner.graph.store.text(word))
     :list(item) => {
       pair = @runner.graph.store.pair(word) else return :empty_list
-      :list(Value { word: pair.first, type: item }, Value { word: pair.rest, type })
+      :list(@value(pair.first, item), @value(pair.rest, type))
     }
   }
 }
@@ -93,7 +114,7 @@ fn Machine.view_known(self, word: Word, type: Type) -> View {
 fn Machine.view_calculation(self, cell: Cell, operator: Operator, is_stuck: Bool) -> Calculation {
   content = @tree.node(cell.node).content
   operands = List.filled_by(content.part_count, index => {
-    Value { word: @operand(cell, u32(index)), type: operator.takes() }
+    @value(@operand(cell, u32(index)), operator.takes())
   })
 
   fault = if is_stuck { some(operations.fault_of(operator, operands[1].word)) } else { none }

@@ -3,8 +3,9 @@ part of holes
 
 import ./machine/words { RowNumber }
 
-// One time that the run reached a hole. It can still be read after the hole is filled.
-pub type Visit { pub readonly hole: Piece, row: u32 }
+// One time that the run reached a hole. It can still be read after the hole is filled. But once
+// the memory has filled, it may show only that its local variables were dropped.
+pub type Visit { pub readonly hole: Piece, row: u32, era: u32 }
 
 Visit is Equal
 
@@ -14,7 +15,8 @@ pub data Binding { variable: Variable, name: Text, value: Value }
 // piece has none.
 pub fn Machine.visits(self, hole: Piece) -> List<Visit> {
   id = @checker.open.get(hole) else return []
-  @runner.graph.visits.map(@tree, @runner.graph.rows, id, row => Visit { hole, row })
+  era = @runner.era
+  @runner.graph.visits.map(@tree, @runner.graph.rows, id, row => Visit { hole, row, era })
 }
 
 // The variables that a filling could read at this visit, outermost first. A value that depended on
@@ -25,8 +27,9 @@ pub fn Machine.variables_at(self, visit: Visit) -> List<Binding> {
   @checker.scopes.map_visible(blank.scope, (variable, location) => {
     declaration = @program.declaration(variable)
     value = match location {
-      :local(slot) => Value { word: @runner.graph.rows.saved(cell, slot), type: declaration.type }
-      :line(line) => Value { word: @runner.graph.line_word(line), type: declaration.type, line }
+      :local(_) if visit.era != @runner.era => @value(pending(graph.lost), declaration.type)
+      :local(slot) => @value(@runner.graph.rows.saved(cell, slot), declaration.type)
+      :line(line) => @line_value(line, declaration.type)
     }
 
     Binding { variable, name: declaration.name, value }

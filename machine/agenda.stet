@@ -13,9 +13,11 @@ type Line {
   // The lines that need a value from this one, and take no turns while it's busy. They're all below
   // it, so lines never wait for each other in a circle.
   sleepers: List<LineNumber> = [],
+  // A halted line has no ready cells, but is busy, so those that need it sleep.
+  is_halted: Bool = false,
 }
 
-// Each line that has a ready cell is in `turns`, asleep or halted. It's the turn of the front one.
+// Each line that has a ready cell is in `turns`, or asleep. It's the turn of the front one.
 pub type Agenda {
   lines: List<Line> = [],
   turns: Deque<LineNumber> = Deque(),
@@ -77,8 +79,18 @@ pub fn Agenda.next_turn(edit self) {
   if @turns.pop_front() is some(line) { @turns.push_back(line) }
 }
 
-// Ends the current line's turns for good. It stays busy.
-pub fn Agenda.halt(edit self) { @turns.pop_front() }
+// Drops a line's ready cells, and ends its turns.
+pub fn Agenda.halt(edit self, line: LineNumber) {
+  if @is_busy(line) {
+    @turns.retain(other => other != line)
+    for edit other in @lines { other.sleepers.retain(sleeper => sleeper != line) }
+  } else {
+    @busy_lines += 1
+  }
+
+  edit own = @lines[line]
+  own = Line { sleepers: own.sleepers.take(), is_halted: true }
+}
 
 // Ends the current line's turns until another line has no ready cells left.
 pub fn Agenda.sleep_on(edit self, busy: LineNumber) {
@@ -88,4 +100,4 @@ pub fn Agenda.sleep_on(edit self, busy: LineNumber) {
 }
 
 // An early cell comes before the last of the second wave, and that before the last one in order.
-fn Line.is_busy(self) -> Bool { not @in_order.is_empty() }
+fn Line.is_busy(self) -> Bool { not @in_order.is_empty() or @is_halted }

@@ -27,8 +27,11 @@ const resuming = unset + 4
 // A calculation with a fault never gets a value, so whatever needs it stays suspended.
 const stuck = unset + 5
 
-// Its calls went too deep for the memory, so its line goes no further.
+// The root of a line that has been given up.
 const abandoned = unset + 6
+
+// Stands for a value that was dropped when the run started over. No node has this number.
+pub const lost = Cell { node: u32.max_value(), row: 0 }
 
 // What's counted against the memory limit. Regular values take far less, but only until a filling
 // gives each cell a result of its own, or an editor lists the visits.
@@ -79,7 +82,7 @@ pub type Graph {
   agenda: Agenda = Agenda.new(),
   needs: Needs = Needs.new(),
   // The cell whose code is being run, or was run last.
-  running: Origin = Origin { word: unset, line: 0 },
+  pub readonly running: Origin = Origin { word: unset, line: 0 },
   bytes_in_rows: Int = 0,
   bytes_in_cells: Int = 0,
   measured_at: Int = 0,
@@ -88,6 +91,21 @@ pub type Graph {
 }
 
 pub fn Graph.new(max_text_length: Size) -> Graph { Graph { max_text_length } }
+
+// A graph for another run of the same program, in which no line has been started.
+pub fn Graph.emptied(self, tree: Tree) -> Graph {
+  var graph = Graph {
+    max_text_length: @max_text_length,
+    store: @store.emptied(),
+    visits: @visits.emptied(),
+    measured_at: @steps,
+    steps: @steps,
+  }
+
+  graph.make_room(tree, [])
+  for root in @lines { _ = graph.add_line(tree, root.node) }
+  graph
+}
 
 // An estimate of the memory that the run's values and suspended work can take.
 pub fn Graph.bytes(self) -> Int { @bytes_in_rows + @bytes_in_cells + @store.bytes() }
@@ -109,16 +127,19 @@ pub fn Graph.make_room(edit self, tree: Tree, new_holes: [NodeId]) {
   for node in new_holes { @visits.add_hole(node) }
 }
 
-// The line is shown as running until it's started.
-pub fn Graph.add_line(edit self, tree: Tree, root: NodeId) -> Cell {
-  cell = @rows.add(tree, root, false, Origin { word: unset, line: u32(@lines.size) }, [])
-  @bytes_in_rows += row_bytes
+// The line is shown as running until it's started. Its root's cell is the same in every run, and
+// isn't counted against the limit, any more than its nodes are.
+pub fn Graph.add_line(edit self, tree: Tree, root: NodeId) -> LineNumber {
+  line = u32(@lines.size)
+  cell = @rows.add(tree, root, false, Origin { word: unset, line }, [])
   @nodes[root].is_starting = true
   @lines.push(cell)
   @agenda.add_line()
   @needs.add_line()
-  cell
+  line
 }
+
+pub fn Graph.line_node(self, line: LineNumber) -> NodeId { @lines[line].node }
 
 pub fn Graph.line_word(self, line: LineNumber) -> Word { pending(@lines[line]) }
 
@@ -156,6 +177,7 @@ pub fn Graph.shown(self, tree: Tree, word: Word) -> Word {
 
 // Takes a cell that `shown` stopped at.
 pub fn Graph.work(self, tree: Tree, cell: Cell) -> Work {
+  if cell == lost { return :abandoned }
   note = @result(cell)
   if note == abandoned { return :abandoned }
   if note != stuck and (note != unset or @nodes[cell.node].is_starting) { return :running }
@@ -262,8 +284,6 @@ pub fn Graph.start_next(edit self, tree: Tree) -> Cell {
 
 pub fn Graph.has_operands(self, ready: Cell) -> Bool { @result(ready) == resuming }
 
-pub fn Graph.is_abandoned(self, cell: Cell) -> Bool { @result(cell) == abandoned }
-
 pub fn Graph.finish(edit self, tree: Tree, running: Cell, value: Word) {
   @agenda.remove_first(running, (a, b) => @rows.comes_first(tree, a, b))
   @set_value(running, @follow(value))
@@ -272,9 +292,11 @@ pub fn Graph.finish(edit self, tree: Tree, running: Cell, value: Word) {
 
 pub fn Graph.next_turn(edit self) { @agenda.next_turn() }
 
-pub fn Graph.abandon(edit self, cell: Cell) { @set_result(cell, abandoned) }
-
-pub fn Graph.halt_line(edit self) { @agenda.halt() }
+// Takes a line that has added nothing to the graph.
+pub fn Graph.give_up(edit self, line: LineNumber) {
+  @set_result(@lines[line], abandoned)
+  @agenda.halt(line)
+}
 
 // If another line is still at work on this value, which has been followed, or on what it may be
 // waiting for, puts the running line to sleep and returns true. That costs nothing, where

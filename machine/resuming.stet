@@ -14,9 +14,14 @@ type Reach { node: NodeId, holes: List<HoleId>, cells: Size }
 // The reaches that have been worked out since the last filling. Other nodes' positions are stale.
 type Reaches { positions: List<u32> = [], known: List<Reach> = [] }
 
-pub fn Graph.start_line(edit self, tree: Tree, line: Cell) {
-  @nodes[line.node].is_starting = false
-  if @enter(tree, line) { @advance(tree, line) }
+pub fn Graph.start_line(edit self, tree: Tree, line: LineNumber) {
+  root = @lines[line]
+  @nodes[root.node].is_starting = false
+  if not @enter(tree, root) { return }
+
+  // Entering the root has counted its cell.
+  if tree.node(root.node).status != :leaf { @bytes_in_cells -= cell_bytes }
+  @advance(tree, root)
 }
 
 // Hands a hole's visits on to the filling that has just replaced it in the tree. Returns false, and

@@ -1,16 +1,17 @@
 // Does the work that's ready, a limited number of steps at a time.
+part recovery
+
 import ./compiler { Compiler }
 import ./graph { Graph }
 import ./interpreter { Thread }
 import ./settings { Options }
 import ./tree { Content, HoleId, Tree }
-import ./words { Cell, NodeId, Word }
+import ./words { Cell, LineNumber, NodeId, Word }
 
 // An edit changes no value until the next run takes it up.
-type Edit = line(Cell) | filling(HoleId, NodeId, Content)
+type Edit = line(LineNumber) | filling(HoleId, NodeId, Content)
 
-// The memory is checked between turns, so a run can go over its limit by about this much for each
-// step of one. A filling is allowed the same.
+// About the most memory that a step takes.
 const bytes_per_step = 64
 
 pub type Progress =
@@ -18,7 +19,7 @@ pub type Progress =
   | finished
   // The steps ran out. Another run carries on from here.
   | paused
-  // Some work can't be done within `max_memory`. What has been worked out is still right.
+  // As :finished, but some line has been given up, since it didn't fit in `max_memory`.
   | out_of_memory
 
 pub type Runner {
@@ -29,9 +30,13 @@ pub type Runner {
   thread: Thread = Thread.new(),
   paused: Map<Cell, Thread> = Map(),
   paused_bytes: Int = 0,
-  has_abandoned: Bool = false,
-  // Whether values and suspended work have filled the memory, which stops the machine for good.
-  is_full: Bool = false,
+  // For each line, the bytes that starting it and running its code have added to the graph.
+  taken: List<Int> = [],
+  // The nodes that were filled after this run had reached them, or perhaps compiled them.
+  resumed: Set<NodeId> = Set(),
+  given_up: Set<LineNumber> = Set(),
+  // How many times the run has started over. Cells, lists and texts belong to one era.
+  pub readonly era: u32 = 0,
   options: Options,
   turn_ends: Int,
 }
@@ -48,6 +53,7 @@ pub fn Runner.make_room(edit self, tree: Tree, new_holes: [NodeId]) {
 
 pub fn Runner.add_line(edit self, tree: Tree, root: NodeId) {
   @edits.push_back(:line(@graph.add_line(tree, root)))
+  @taken.push(0)
 }
 
 pub fn Runner.fill(edit self, hole: HoleId, node: NodeId, content: Content) {
@@ -56,43 +62,53 @@ pub fn Runner.fill(edit self, hole: HoleId, node: NodeId, content: Content) {
 
 pub fn Runner.run(edit self, edit tree: Tree, steps: Size) -> Progress {
   until = @graph.steps + steps
-  while not @edits.is_empty() or @graph.has_work() {
+  while @has_work() {
     // Filling a hole that nothing has reached takes no steps.
     is_free = @edits.first() is some(:filling(hole, _, _)) and @graph.visits.count(hole) == 0
-    if @graph.steps >= until and (@is_full or not is_free) { return :paused }
-    if @graph.steps >= @turn_ends and not is_free { @end_turn() }
-    if @is_full { break }
+    if @graph.steps >= until and not is_free { return :paused }
 
-    if @edits.pop_front() is some(next) {
+    if @graph.steps >= @turn_ends and not is_free {
+      @end_turn()
+      @keep_to_limit(tree)
+    } else if @edits.pop_front() is some(next) {
       @take_up(edit tree, next)
     } else if @graph.has_light_work() {
       @graph.do_light_work(tree, min(until, @turn_ends))
     } else {
       @run_next(tree, min(until, @turn_ends))
     }
+
+    if not @has_work() { @keep_to_limit(tree) }
   }
 
   @graph.order_visits(tree)
-  if @is_full or @has_abandoned { :out_of_memory } else { :finished }
+  if @given_up.is_empty() { :finished } else { :out_of_memory }
 }
 
+fn Runner.has_work(self) -> Bool { not @edits.is_empty() or @graph.has_work() }
+
 fn Runner.take_up(edit self, edit tree: Tree, next: Edit) {
+  before = @graph.bytes()
   match next {
-    :line(cell) => @graph.start_line(tree, cell)
+    :line(line) => {
+      @graph.start_line(tree, line)
+      @taken[line] += @graph.bytes() - before
+    }
     :filling(hole, node, content) => {
       tree.fill(node, content)
+      if @graph.visits.count(hole) > 0 or not @paused.is_empty() { @resumed.add(node) }
 
       // Old code is still right, and a paused thread needs it.
       if @paused.is_empty() { @compiler = Compiler.new() }
-      room = @options.max_memory + bytes_per_step * @options.steps_per_turn - @graph.bytes()
-      @is_full = not @graph.release(tree, hole, node, room)
+      room = @options.max_memory + @overshoot() - before
+      if not @graph.release(tree, hole, node, room) { @start_over(tree) }
     }
   }
 }
 
 fn Runner.run_next(edit self, tree: Tree, until: Int) {
   cell = @graph.start_next(tree)
-  if @has_abandoned and @graph.is_abandoned(cell) { return @graph.halt_line() }
+  before = @graph.bytes()
   if not @paused.is_empty() and @paused.has(cell) {
     @thread = @unpause(cell)
   } else {
@@ -106,6 +122,8 @@ fn Runner.run_next(edit self, tree: Tree, until: Int) {
       @paused[cell] = replace(edit @thread, Thread.new())
     }
   }
+
+  @taken[@graph.running.line] += @graph.bytes() - before
 }
 
 fn Runner.unpause(edit self, cell: Cell) -> Thread {
@@ -114,23 +132,7 @@ fn Runner.unpause(edit self, cell: Cell) -> Thread {
   thread
 }
 
-// A recursion with no way out is a common mistake, so the deepest calls are given up to let other
-// lines go on. Values can't be freed, so the machine is full once they alone are over the limit.
 fn Runner.end_turn(edit self) {
-  @graph.measure_cells()
-  @is_full = @graph.bytes() > @options.max_memory
-  if @is_full { return }
-
-  while @graph.bytes() + @paused_bytes > @options.max_memory {
-    decreases @paused.size
-
-    sizes = @paused.map((cell, thread) => (thread.bytes(), cell))
-    (_, deepest) = sizes.max_by(((bytes, _)) => bytes) else panic("paused threads take up the rest")
-    _ = @unpause(deepest)
-    @graph.abandon(deepest)
-    @has_abandoned = true
-  }
-
   @graph.next_turn()
   @turn_ends = @graph.steps + @options.steps_per_turn
 }

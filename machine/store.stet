@@ -1,5 +1,5 @@
-// The lists and texts of a run. A word of one of those types is a position here. Nothing is ever
-// freed, since any saved variable may refer to it.
+// The lists and texts of a run. A word of one of those types is a position here. Nothing is freed
+// while the run lasts, since any saved variable may refer to it.
 import ./words { Word }
 
 // Above this a list is one of the small pairs, and below it one of the large ones.
@@ -22,18 +22,27 @@ type Rope =
 // `opening` is a text with the same first `opening_size` bytes, and may be this one.
 type StoredText { length: Int, opening: u32, rope: Rope }
 
+type Shelf { texts: List<StoredText> = [], letters: Text = "" }
+
+// The texts that are written in the program outlast a run, so they're apart from those that it
+// makes. The lowest bit of a text's word says which shelf it's on.
+const written = 0
+const made = 1
+
 pub type Store {
   small_pairs: List<SmallPair> = [],
   large_pairs: List<Pair> = [],
-  texts: List<StoredText> = [],
-  letters: Text = "",
+  shelves: [Shelf; 2] = [Shelf {}, Shelf {}],
 }
 
 pub fn Store.new() -> Store { Store {} }
 
-// An estimate, which allows for the digits of a number but not for a long text in the program.
+// A store for another run of the same program.
+pub fn Store.emptied(self) -> Store { Store { shelves: [@shelves[written], Shelf {}] } }
+
+// An estimate of what the run has made, which allows for the digits of a number.
 pub fn Store.bytes(self) -> Int {
-  16 * (@small_pairs.size + @large_pairs.size) + 64 * @texts.size
+  16 * (@small_pairs.size + @large_pairs.size) + 64 * @shelves[made].texts.size
 }
 
 pub inline fn Store.pair(self, list: Word) -> Pair? {
@@ -70,26 +79,33 @@ pub fn Store.append(edit self, last: Word, item: Word) -> Word {
   -@large_pairs.size
 }
 
+// Adds a text that's written in the program.
 pub fn Store.add_text(edit self, text: Str) -> Word {
-  start = @letters.size
-  @letters.add(text)
-  @add_rope(text.char_count(), :letters(start, @letters.size))
+  edit letters = @shelves[written].letters
+  start = letters.size
+  letters.add(text)
+  @add_rope(written, text.char_count(), :letters(start, start + text.size))
 }
 
 pub fn Store.add_digits(edit self, number: Int) -> Word {
-  start = @letters.size
-  @letters.add_int(number)
-  @add_rope(@letters.size - start, :letters(start, @letters.size))
+  edit letters = @shelves[made].letters
+  start = letters.size
+  letters.add_int(number)
+  end = letters.size
+  @add_rope(made, end - start, :letters(start, end))
 }
 
 // In characters.
-pub fn Store.length(self, text: Word) -> Int { @texts[text].length }
+pub fn Store.length(self, text: Word) -> Int { @stored(text).length }
 
 pub fn Store.join(edit self, left: Word, right: Word) -> Word {
   if @length(left) == 0 { return right }
   if @length(right) == 0 { return left }
-  joined = @add_rope(@length(left) + @length(right), :joined(u32(left), u32(right)))
-  if @length(left) >= opening_size { @texts[joined].opening = @texts[left].opening }
+  joined = @add_rope(made, @length(left) + @length(right), :joined(u32(left), u32(right)))
+  if @length(left) >= opening_size {
+    @shelves[made].texts[joined >> 1].opening = @stored(left).opening
+  }
+
   joined
 }
 
@@ -107,7 +123,7 @@ pub fn Store.text(self, text: Word) -> Text {
 // time. Returns whether that was all of it.
 pub fn Store.read_start(self, text: Word, size: Size, use: fn(Str)) -> Bool {
   var room = size
-  @read(if size < opening_size { @texts[text].opening } else { text }, letters => {
+  @read(if size < opening_size { @stored(text).opening } else { text }, letters => {
     fitting = letters.first_bytes(room)
     use(fitting)
     room -= fitting.size
@@ -119,9 +135,9 @@ pub fn Store.read_start(self, text: Word, size: Size, use: fn(Str)) -> Bool {
 fn Store.read(self, text: Word, wants_more: fn(Str) -> Bool) -> ignorable Bool {
   var next = u32(text), later = List<u32>()
   loop {
-    match @texts[next].rope {
+    match @stored(next).rope {
       :letters(start, end) => {
-        if not wants_more(@letters[start..end]) { return false }
+        if not wants_more(@shelves[next & 1].letters[start..end]) { return false }
         next = later.pop() else return true
       }
       :joined(left, right) => {
@@ -132,7 +148,11 @@ fn Store.read(self, text: Word, wants_more: fn(Str) -> Bool) -> ignorable Bool {
   }
 }
 
-fn Store.add_rope(edit self, length: Int, rope: Rope) -> Word {
-  @texts.push(StoredText { length, opening: u32(@texts.size), rope })
-  @texts.size - 1
+inline fn Store.stored(self, text: Word) -> read StoredText { @shelves[text & 1].texts[text >> 1] }
+
+fn Store.add_rope(edit self, shelf: Int, length: Int, rope: Rope) -> Word {
+  edit texts = @shelves[shelf].texts
+  word = 2 * texts.size + shelf
+  texts.push(StoredText { length, opening: u32(word), rope })
+  word
 }

@@ -25,3 +25,15 @@ test "the start of a text is the same however it was joined" (seed: Int) {
     }
   }
 }
+
+test "an emptied store has the program's texts, and nothing that a run made" (texts: List<Text>) {
+  var store = Store.new()
+  words = texts.map(text => {
+    word = store.add_text(text)
+    _ = store.prepend(store.join(word, store.add_digits(7)), empty_list)
+    word
+  })
+
+  emptied = store.emptied()
+  expect words.map(word => emptied.text(word)) == texts and emptied.bytes() == 0
+}

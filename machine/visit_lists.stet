@@ -13,6 +13,11 @@ pub type VisitLists { lists: List<VisitList> = [], unchecked: List<HoleId> = [] 
 
 pub fn VisitLists.new() -> VisitLists { VisitLists {} }
 
+// The same holes, with no visits.
+pub fn VisitLists.emptied(self) -> VisitLists {
+  VisitLists { lists: @lists.map(list => VisitList { node: list.node }) }
+}
+
 pub fn VisitLists.hole_count(self) -> Size { @lists.size }
 
 pub fn VisitLists.add_hole(edit self, node: NodeId) { @lists.push(VisitList { node }) }

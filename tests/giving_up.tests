@@ -1,7 +1,7 @@
 // A line that fills the memory is given up, and the others go on.
-import holes { Machine }
+import holes { Machine, Options }
 import ./helpers { seen, shown }
-import ./hungry { endless_list, endless_visits, settle, sum }
+import ./hungry { Hunger, endless_list, endless_visits, hungry_piece, settle, sum }
 
 test "a line that fills the memory with visits stops no line above or below it" {
   set_time_limit(120s)
@@ -48,4 +48,61 @@ test "a list that grows without end stops only its own line" {
 
   later = m.line("later", :number, m.binary(m.number(1), :add, m.number(1)))
   expect settle(edit m) == :out_of_memory and shown(m, later) == "2"
+}
+
+fn small_machine() -> Machine {
+  Machine.new(Options { max_memory: 200_000, steps_per_turn: 100 })
+}
+
+test "the line that takes the most is given up, and not the one that takes the last byte" {
+  var m = small_machine()
+  i = m.variable("i", :number)
+  (many, few) = (m.hole(), m.hole())
+  large = m.line("large", :number, sum(edit m, i, 1500, many))
+  expect m.run() == :finished
+
+  _ = m.line("small", :number, sum(edit m, i, 500, few))
+  expect m.run() == :out_of_memory
+  expect shown(m, large) == "(out of memory)" and m.visits(few).size == 500
+}
+
+test "a line that needs one that was given up waits, and its holes before that are visited" {
+  var m = small_machine()
+  a = m.line("a", :number, hungry_piece(edit m, each(Hunger.all)))
+  (before, after) = (m.hole(), m.hole())
+  doubled = m.binary(m.get(a), :multiply, m.number(2))
+  b = m.line("b", :list(:number), m.list([before, doubled, after]))
+  expect m.run() == :out_of_memory and shown(m, b) == "…"
+  expect seen(m, before) == ["a=(out of memory)"] and m.visits(after).is_empty()
+}
+
+test "what the editor kept from before the memory filled shows nothing untrue" {
+  var m = small_machine()
+  (k, name) = (m.variable("k", :number), m.variable("name", :text))
+  hole = m.hole()
+  joined = m.binary(m.text("a"), :join, m.text("b"))
+  line = m.line("line", :number, m.let(k, m.number(7), m.let(name, joined, hole)))
+  m.run()
+  result = m.result(line) else panic("it's a line")
+  visit = m.visits(hole)[0]
+  values = m.variables_at(visit).map(binding => binding.value)
+
+  _ = m.line("hungry", :number, hungry_piece(edit m, :texts))
+  expect m.run() == :out_of_memory and seen(m, hole) == ["k=7 name=\"ab\""]
+  expect values.map(value => m.describe(value)) == ["7", "(out of memory)"]
+  expect m.variables_at(visit).all(binding => m.view(binding.value) is :abandoned)
+
+  m.fill(hole, m.get(k))
+  expect m.run() == :out_of_memory and m.describe(result) == "7"
+}
+
+test "giving up a recursion repeats no other line's work" {
+  var m = small_machine()
+  i = m.variable("i", :number)
+  _ = m.line("long", :number, sum(edit m, i, 1_000_000, m.get(i)))
+  m.run()
+
+  start = m.steps()
+  _ = m.line("endless", :number, hungry_piece(edit m, :calls))
+  expect m.run() == :out_of_memory and m.steps() - start < 50_000
 }

@@ -32,7 +32,7 @@ fn fill(edit generator: Generator, edit editor: Editor, edit rng: random.Rng, ho
 fn check_small_memory(seed: Int) -> List<Progress> {
   var rng = random.stream(seed, 1), endings = List<Progress>()
   var generator = starting_program(seed, edit rng)
-  max_memory = rng.below(4000 << rng.below(4))
+  max_memory = rng.below(2000 << rng.below(5))
   var editor = Editor.new(generator.source, 1 << rng.below(8), max_memory)
   for _ in 0..20 {
     expected = model.run(generator.source)

@@ -35,13 +35,13 @@ test "a call that's its function's last work takes no memory" {
   expect m.run(200_000) == :paused
 }
 
-test "too much suspended work stops the run, and what was worked out can still be read" {
+test "a line with too much suspended work is given up" {
   var m = small_machine()
   hole = m.hole()
-  _ = m.line("long", :number, sum(edit m, 1_000_000, hole))
+  long = m.line("long", :number, sum(edit m, 1_000_000, hole))
   other = m.line("other", :number, m.number(1))
   expect m.run() == :out_of_memory and m.run() == :out_of_memory
-  expect shown(m, other) == "1" and 1000 < m.visits(hole).size < 2000
+  expect shown(m, other) == "1" and shown(m, long) == "(out of memory)"
 }
 
 test "work isn't suspended on a value that another line is about to have" {
@@ -68,7 +68,7 @@ test "resumed work isn't suspended on a value that an earlier part of its line i
   expect m.run() == :finished and shown(m, a) == "20000"
 }
 
-test "a filling that would multiply the visits past the limit stops the run" {
+test "a filling that would multiply the visits past the limit gets its line given up" {
   var m = small_machine()
   hole = m.hole()
   a = m.line("a", :number, sum(edit m, 1000, hole))
@@ -79,7 +79,7 @@ test "a filling that would multiply the visits past the limit stops the run" {
   for _ in 0..20 { filling = m.binary(filling, :add, m.hole()) }
   m.fill(hole, filling)
   expect m.run() == :out_of_memory and m.run() == :out_of_memory
-  expect shown(m, a).ends_with(") + …") and m.visits(inner).is_empty()
+  expect shown(m, a) == "(out of memory)"
 }
 
 test "work isn't suspended on a value that's waiting for a slow line" {
