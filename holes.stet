@@ -10,6 +10,7 @@ pub module
 part building, describing, values, visits
 
 import ./machine/checker { Checker }
+import ./machine/graph { Types }
 import ./machine/marks
 import ./machine/numbers
 import ./machine/operations
@@ -92,7 +93,7 @@ pub fn Machine.fill(edit self, hole: Piece, piece: Piece) fails Refusal {
 // editor. The program can be read and edited between runs, whether or not they've finished.
 pub fn Machine.run(edit self, steps: Size = 10_000_000) -> ignorable Progress {
   @prepared.clear()
-  progress = @runner.run(edit @tree, steps)
+  progress = @runner.run(edit @tree, Types { program: @program, checker: @checker }, steps)
   if progress != :paused { @prepare_descriptions() }
   progress
 }

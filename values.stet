@@ -2,6 +2,7 @@
 part of holes
 
 import ./machine/graph
+import ./machine/tree { Content }
 import ./machine/words { Cell, LineNumber, Word, cell_of, is_known, pending }
 
 // Refers to a value in a machine. It stays good as holes are filled, and then shows more. But once
@@ -43,7 +44,7 @@ pub fn Machine.view(self, value: Value) -> View {
   word = @word_of(value)
   cell = cell_of(word) else return @view_known(word, value.type)
   match @work(cell) {
-    :visit(_) => :hole(Visit { hole: @piece_of(cell), row: cell.row, era: @runner.era })
+    :visit(_) => :hole(@visit_at(cell))
     :waiting(operator) => :calculation(@view_calculation(cell, operator, false))
     :stuck(operator) => :calculation(@view_calculation(cell, operator, true))
     :branch => {
@@ -79,14 +80,14 @@ inline fn Machine.word_of(self, value: Value) -> Word {
   @shown(value.word)
 }
 
-fn Machine.piece_of(self, cell: Cell) -> Piece { @tree.node(cell.node).content.piece }
+fn Machine.content_of(self, cell: Cell) -> read Content {
+  @tree.node(@runner.graph.node_of(cell)).content
+}
+
+fn Machine.piece_of(self, cell: Cell) -> Piece { @content_of(cell).piece }
 
 inline fn Machine.shown(self, word: Word) -> Word {
-  if is_known(word) or word == pending(graph.lost) {
-    word
-  } else {
-    @runner.graph.shown(@tree, word)
-  }
+  if is_known(word) { word } else { @runner.graph.shown(@tree, word) }
 }
 
 // A hole stays in the tree until a run takes up its filling.
@@ -96,7 +97,7 @@ inline fn Machine.work(self, cell: Cell) -> graph.Work {
 }
 
 fn Machine.operand(self, cell: Cell, index: u32) -> Word {
-  @runner.graph.operand(@tree, cell, index)
+  @runner.graph.shown_operand(@tree, cell, index)
 }
 
 fn Machine.view_known(self, word: Word, type: Type) -> View {
@@ -112,7 +113,7 @@ fn Machine.view_known(self, word: Word, type: Type) -> View {
 }
 
 fn Machine.view_calculation(self, cell: Cell, operator: Operator, is_stuck: Bool) -> Calculation {
-  content = @tree.node(cell.node).content
+  content = @content_of(cell)
   operands = List.filled_by(content.part_count, index => {
     @value(@operand(cell, u32(index)), operator.takes())
   })

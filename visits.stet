@@ -1,7 +1,7 @@
 // What each hole could see, each time that the run reached it.
 part of holes
 
-import ./machine/words { RowNumber }
+import ./machine/words { NodeId, RowNumber }
 
 // One time that the run reached a hole. It can still be read after the hole is filled. But once
 // the memory has filled, it may show only that its local variables were dropped.
@@ -9,29 +9,60 @@ pub type Visit { pub readonly hole: Piece, row: u32, era: u32 }
 
 Visit is Equal
 
+// A visit that was kept from an earlier run is a copy, and its row is counted from here.
+const first_kept_row: u32 = 1 << 31
+
 pub data Binding { variable: Variable, name: Text, value: Value }
 
 // The visits to one of `holes()`, in the order that a run from the start makes them. Any other
-// piece has none.
+// piece has none. Of the visits by a line that has been given up, only the earliest is listed.
 pub fn Machine.visits(self, hole: Piece) -> List<Visit> {
   id = @checker.open.get(hole) else return []
   era = @runner.era
-  @runner.graph.visits.map(@tree, @runner.graph.rows, id, row => Visit { hole, row, era })
+  visits = @runner.graph.visits.map(@tree, @runner.graph.rows, id, row => Visit { hole, row, era })
+  kept = @runner.graph.kept_visits(id)
+  if kept.is_empty() { visits } else { @merged(visits, kept) }
 }
 
 // The variables that a filling could read at this visit, outermost first. A value that depended on
 // another hole shows more once that one is filled.
 pub fn Machine.variables_at(self, visit: Visit) -> List<Binding> {
   blank = @checker.blank(visit.hole)
-  cell = Cell { node: blank.node, row: RowNumber(visit.row) }
+  cell = cell_at(blank.node, visit)
   @checker.scopes.map_visible(blank.scope, (variable, location) => {
     declaration = @program.declaration(variable)
     value = match location {
       :local(_) if visit.era != @runner.era => @value(pending(graph.lost), declaration.type)
-      :local(slot) => @value(@runner.graph.rows.saved(cell, slot), declaration.type)
+      :local(slot) => @value(@runner.graph.local_at(cell, slot), declaration.type)
       :line(line) => @line_value(line, declaration.type)
     }
 
     Binding { variable, name: declaration.name, value }
   })
+}
+
+// Puts each kept visit after those of the lines above its own.
+fn Machine.merged(self, visits: [Visit], kept: [Cell]) -> List<Visit> {
+  run = @runner.graph
+  var all = List<Visit>(), rest = visits
+  for cell in kept {
+    (node, line) = (run.node_of(cell), run.line_of(cell))
+    above = rest.partition_point(visit => run.line_of(cell_at(node, visit)) < line)
+    all.extend(rest[..above])
+    all.push(@visit_at(cell))
+    rest = rest[above..]
+  }
+
+  all.extend(rest)
+  all
+}
+
+fn Machine.visit_at(self, cell: Cell) -> Visit {
+  row = if cell.node == graph.copy_node { first_kept_row + cell.row } else { u32(cell.row) }
+  Visit { hole: @piece_of(cell), row, era: @runner.era }
+}
+
+fn cell_at(node: NodeId, visit: Visit) -> Cell {
+  if visit.row < first_kept_row { return Cell { node, row: RowNumber(visit.row) } }
+  Cell { node: graph.copy_node, row: RowNumber(visit.row - first_kept_row) }
 }

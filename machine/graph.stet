@@ -1,6 +1,6 @@
 // The suspended work of a run. Each cell is one small expression: a node of the tree, with a row of
 // saved values. Its operands are the cells of its parts, or else they're in the row.
-part blocks, forwarding, resuming
+part blocks, forwarding, keeping, resuming
 
 import ./agenda { Agenda }
 import ./arithmetic { is_number, is_on_numbers }
@@ -29,9 +29,6 @@ const stuck = unset + 5
 
 // The root of a line that has been given up.
 const abandoned = unset + 6
-
-// Stands for a value that was dropped when the run started over. No node has this number.
-pub const lost = Cell { node: u32.max_value(), row: 0 }
 
 // What's counted against the memory limit. Regular values take far less, but only until a filling
 // gives each cell a result of its own, or an editor lists the visits.
@@ -81,6 +78,7 @@ pub type Graph {
   reaches: Reaches = Reaches {},
   agenda: Agenda = Agenda.new(),
   needs: Needs = Needs.new(),
+  kept: Kept = Kept {},
   // The cell whose code is being run, or was run last.
   pub readonly running: Origin = Origin { word: unset, line: 0 },
   bytes_in_rows: Int = 0,
@@ -92,23 +90,28 @@ pub type Graph {
 
 pub fn Graph.new(max_text_length: Size) -> Graph { Graph { max_text_length } }
 
-// A graph for another run of the same program, in which no line has been started.
-pub fn Graph.emptied(self, tree: Tree) -> Graph {
+// A graph for another run of the same program, in which no line has been started. What it keeps of
+// the earlier one takes about `room` bytes.
+pub fn Graph.after(earlier: Earlier, room: Int) -> Graph {
+  last = earlier.graph
   var graph = Graph {
-    max_text_length: @max_text_length,
-    store: @store.emptied(),
-    visits: @visits.emptied(),
-    measured_at: @steps,
-    steps: @steps,
+    max_text_length: last.max_text_length,
+    store: last.store.emptied(),
+    visits: last.visits.emptied(),
+    measured_at: last.steps,
+    steps: last.steps,
   }
 
-  graph.make_room(tree, [])
-  for root in @lines { _ = graph.add_line(tree, root.node) }
+  graph.make_room(earlier.tree, [])
+  for root in last.lines { _ = graph.add_line(earlier.tree, root.node) }
+  graph.keep(earlier, room)
   graph
 }
 
 // An estimate of the memory that the run's values and suspended work can take.
-pub fn Graph.bytes(self) -> Int { @bytes_in_rows + @bytes_in_cells + @store.bytes() }
+pub fn Graph.bytes(self) -> Int {
+  @bytes_in_rows + @bytes_in_cells + @store.bytes() - @kept.bytes
+}
 
 // Raises the estimate if the cells have outgrown it.
 pub fn Graph.measure_cells(edit self) {
@@ -158,7 +161,7 @@ pub inline fn Graph.follow(self, word: Word) -> Word {
 // Follows a word for a reader, who may hold a cell whose value is only passed on to its parent.
 pub fn Graph.shown(self, tree: Tree, word: Word) -> Word {
   var current = word
-  while cell_of(current) is some(cell) {
+  while cell_of(current) is some(cell) and cell.node != copy_node {
     result = @result(cell)
     node = tree.node(cell.node)
     if not is_note(result) {
@@ -177,7 +180,7 @@ pub fn Graph.shown(self, tree: Tree, word: Word) -> Word {
 
 // Takes a cell that `shown` stopped at.
 pub fn Graph.work(self, tree: Tree, cell: Cell) -> Work {
-  if cell == lost { return :abandoned }
+  if cell.node == copy_node { return @kept.copies[cell.row].work }
   note = @result(cell)
   if note == abandoned { return :abandoned }
   if note != stuck and (note != unset or @nodes[cell.node].is_starting) { return :running }
@@ -206,7 +209,8 @@ pub inline fn Graph.operand(self, tree: Tree, cell: Cell, index: u32) -> Word {
 pub fn Graph.faults(self, tree: Tree) -> List<Cell> {
   var cells = copy @faulty
   cells.sort_with((a, b) => @rows.comes_first(tree, a, b))
-  cells
+  kept = @kept_faults()
+  if kept.is_empty() { cells } else { (cells + kept).sorted_by(cell => @line_of(cell)) }
 }
 
 pub fn Graph.order_visits(edit self, tree: Tree) { @visits.put_in_order(tree, @rows) }
@@ -297,6 +301,8 @@ pub fn Graph.give_up(edit self, line: LineNumber) {
   @set_result(@lines[line], abandoned)
   @agenda.halt(line)
 }
+
+fn Graph.is_given_up(self, line: LineNumber) -> Bool { @result(@lines[line]) == abandoned }
 
 // If another line is still at work on this value, which has been followed, or on what it may be
 // waiting for, puts the running line to sleep and returns true. That costs nothing, where

@@ -2,6 +2,9 @@
 // be freed. Instead the run starts over, without the line that took the most.
 part of runner
 
+// What's kept from an earlier run may take this fraction of the limit, on top of it.
+const kept_share = 32
+
 // What a line takes, in bytes.
 data Usage { line: LineNumber, values: Int, calls: Int = 0 }
 
@@ -16,18 +19,18 @@ fn Runner.excess(self) -> Int {
   @graph.bytes() + max(@paused_bytes - @overshoot(), 0) - @options.max_memory
 }
 
-fn Runner.keep_to_limit(edit self, tree: Tree) {
+fn Runner.keep_to_limit(edit self, tree: Tree, types: Types) {
   @graph.measure_cells()
-  while @excess() > 0 { @free_memory(tree) }
+  while @excess() > 0 { @free_memory(tree, types) }
 }
 
-fn Runner.free_memory(edit self, tree: Tree) {
+fn Runner.free_memory(edit self, tree: Tree, types: Types) {
   usages = @usages()
 
   // A filling frees nothing, so a line that's been resumed may take far more than it needs.
   is_fresh = @resumed.is_empty()
   if not is_fresh and not (usages.first() is some(largest) and @is_to_blame(tree, largest)) {
-    return @start_over(tree)
+    return @start_over(tree, types)
   }
 
   count = if is_fresh {
@@ -38,7 +41,7 @@ fn Runner.free_memory(edit self, tree: Tree) {
 
   chosen = usages[..count else usages.size]
   for usage in chosen { @given_up.add(usage.line) }
-  if chosen.any(usage => usage.values > 0) { return @start_over(tree) }
+  if chosen.any(usage => usage.values > 0) { return @start_over(tree, types) }
 
   // Calls can be freed by themselves, so the other lines needn't notice.
   for usage in chosen { @graph.give_up(usage.line) }
@@ -72,9 +75,9 @@ fn count_over(sizes: [Int], amount: Int) -> Size? {
   none
 }
 
-// Drops all that has been worked out, and leaves the lines to be started as on a fresh machine.
-fn Runner.start_over(edit self, tree: Tree) {
-  @graph = @graph.emptied(tree)
+// Drops what has been worked out, and leaves the lines to be started as on a fresh machine.
+fn Runner.start_over(edit self, tree: Tree, types: Types) {
+  @graph = Graph.after(Earlier { graph: @graph, tree, types }, @options.max_memory / kept_share)
   (@compiler, @thread) = (Compiler.new(), Thread.new())
   (@paused, @paused_bytes) = (Map(), 0)
   @taken.fill(0)

@@ -2,7 +2,7 @@
 part recovery
 
 import ./compiler { Compiler }
-import ./graph { Graph }
+import ./graph { Earlier, Graph, Types }
 import ./interpreter { Thread }
 import ./settings { Options }
 import ./tree { Content, HoleId, Tree }
@@ -60,7 +60,7 @@ pub fn Runner.fill(edit self, hole: HoleId, node: NodeId, content: Content) {
   @edits.push_back(:filling(hole, node, content))
 }
 
-pub fn Runner.run(edit self, edit tree: Tree, steps: Size) -> Progress {
+pub fn Runner.run(edit self, edit tree: Tree, types: Types, steps: Size) -> Progress {
   until = @graph.steps + steps
   while @has_work() {
     // Filling a hole that nothing has reached takes no steps.
@@ -69,16 +69,16 @@ pub fn Runner.run(edit self, edit tree: Tree, steps: Size) -> Progress {
 
     if @graph.steps >= @turn_ends and not is_free {
       @end_turn()
-      @keep_to_limit(tree)
+      @keep_to_limit(tree, types)
     } else if @edits.pop_front() is some(next) {
-      @take_up(edit tree, next)
+      @take_up(edit tree, types, next)
     } else if @graph.has_light_work() {
       @graph.do_light_work(tree, min(until, @turn_ends))
     } else {
       @run_next(tree, min(until, @turn_ends))
     }
 
-    if not @has_work() { @keep_to_limit(tree) }
+    if not @has_work() { @keep_to_limit(tree, types) }
   }
 
   @graph.order_visits(tree)
@@ -87,7 +87,7 @@ pub fn Runner.run(edit self, edit tree: Tree, steps: Size) -> Progress {
 
 fn Runner.has_work(self) -> Bool { not @edits.is_empty() or @graph.has_work() }
 
-fn Runner.take_up(edit self, edit tree: Tree, next: Edit) {
+fn Runner.take_up(edit self, edit tree: Tree, types: Types, next: Edit) {
   before = @graph.bytes()
   match next {
     :line(line) => {
@@ -101,7 +101,7 @@ fn Runner.take_up(edit self, edit tree: Tree, next: Edit) {
       // Old code is still right, and a paused thread needs it.
       if @paused.is_empty() { @compiler = Compiler.new() }
       room = @options.max_memory + @overshoot() - before
-      if not @graph.release(tree, hole, node, room) { @start_over(tree) }
+      if not @graph.release(tree, hole, node, room) { @start_over(tree, types) }
     }
   }
 }

@@ -60,6 +60,17 @@ pub fn Scopes.find(self, scope: Scope, variable: Variable) -> Location? {
   if line < scope.line_count { :line(line) } else { none }
 }
 
+// The variable in each slot, even one that's hidden.
+pub fn Scopes.locals_in(self, scope: Scope) -> List<Variable> {
+  var found = List<Variable>(), next = scope.innermost
+  while next is some(id) {
+    found.push(@locals[id].variable)
+    next = @locals[id].outer
+  }
+
+  found.reversed()
+}
+
 // Makes something of every variable that `find` finds, outermost first.
 pub inline fn Scopes.map_visible<T: Owned>(
   self,

@@ -8,6 +8,8 @@ pub const empty_list: Word = 0
 // This many bytes at the start of a text can be read without going through all its joins.
 const opening_size = 256
 
+const text_bytes = 64
+
 // Either half may be pending, so a list can be used before all of it is known.
 pub data Pair { first: Word, rest: Word }
 
@@ -42,7 +44,7 @@ pub fn Store.emptied(self) -> Store { Store { shelves: [@shelves[written], Shelf
 
 // An estimate of what the run has made, which allows for the digits of a number.
 pub fn Store.bytes(self) -> Int {
-  16 * (@small_pairs.size + @large_pairs.size) + 64 * @shelves[made].texts.size
+  16 * (@small_pairs.size + @large_pairs.size) + text_bytes * @shelves[made].texts.size
 }
 
 pub inline fn Store.pair(self, list: Word) -> Pair? {
@@ -80,11 +82,15 @@ pub fn Store.append(edit self, last: Word, item: Word) -> Word {
 }
 
 // Adds a text that's written in the program.
-pub fn Store.add_text(edit self, text: Str) -> Word {
-  edit letters = @shelves[written].letters
-  start = letters.size
-  letters.add(text)
-  @add_rope(written, text.char_count(), :letters(start, start + text.size))
+pub fn Store.add_text(edit self, text: Str) -> Word { @add_letters(written, text) }
+
+// Copies a text from the store that this one was emptied from, if it fits in what's left of `room`.
+pub fn Store.copy_text(edit self, from: Store, text: Word, edit room: Int) -> Word? {
+  if text & 1 == written { return text }
+  if text_bytes + from.length(text) > room { return none }
+  letters = from.text(text)
+  room -= text_bytes + letters.size
+  @add_letters(made, letters)
 }
 
 pub fn Store.add_digits(edit self, number: Int) -> Word {
@@ -149,6 +155,12 @@ fn Store.read(self, text: Word, wants_more: fn(Str) -> Bool) -> ignorable Bool {
 }
 
 inline fn Store.stored(self, text: Word) -> read StoredText { @shelves[text & 1].texts[text >> 1] }
+
+fn Store.add_letters(edit self, shelf: Int, text: Str) -> Word {
+  start = @shelves[shelf].letters.size
+  @shelves[shelf].letters.add(text)
+  @add_rope(shelf, text.char_count(), :letters(start, start + text.size))
+}
 
 fn Store.add_rope(edit self, shelf: Int, length: Int, rope: Rope) -> Word {
   edit texts = @shelves[shelf].texts

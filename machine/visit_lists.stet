@@ -4,7 +4,7 @@ import ./column { Column }
 import ./ordering
 import ./rows { Rows }
 import ./tree { HoleId, Tree }
-import ./words { Cell, NodeId, RowNumber }
+import ./words { Cell, LineNumber, NodeId, RowNumber }
 
 // The first `checked` rows are known to be in the order of a run from the start.
 type VisitList { node: NodeId = 0, rows: Column = Column.new(), checked: u32 = 0 }
@@ -76,6 +76,27 @@ pub inline fn VisitLists.map<T: Owned>(
   list = @lists[hole]
   if list.reordered(tree, rows) is some(reordered) { return reordered.map_small(make) }
   list.rows.map_small(make)
+}
+
+// Each line's earliest visit to each hole. This doesn't sort them, which could take far longer.
+pub fn VisitLists.firsts(self, tree: Tree, rows: Rows) -> List<Cell> {
+  @lists.flat_map(list => list.firsts(tree, rows))
+}
+
+fn VisitList.firsts(self, tree: Tree, rows: Rows) -> List<Cell> {
+  var found = Map<LineNumber, Cell>(), last: (LineNumber, RowNumber)? = none
+  for index in 0..@rows.size {
+    cell = Cell { node: @node, row: @at(index) }
+    line = rows.line_of(cell)
+    is_later = last is some((same, row)) and same == line and rows.is_in_order(@node, row, cell.row)
+    last = (line, cell.row)
+    if is_later { continue }
+
+    edit first = found.get_or_insert(line, cell)
+    if rows.comes_first(tree, cell, first) { first = cell }
+  }
+
+  found.values()
 }
 
 fn VisitList.put_in_order(edit self, tree: Tree, rows: Rows) {

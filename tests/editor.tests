@@ -67,11 +67,23 @@ pub fn Editor.add_endless_line(edit self, is_nested: Bool) -> Variable {
 pub fn Editor.add_extra_line(edit self, piece: Piece) -> Variable {
   line = @machine.line("extra", :number, piece)
   @extra_lines.push(line)
+  @note_extra_holes()
+  line
+}
+
+// Adds the source's last line, which goes on to a number that the model doesn't have.
+pub fn Editor.add_line_before(edit self, source: Source, extra: Piece) {
+  last = source.lines[@lines.size]
+  unused = @machine.variable("unused", source.variables[last.variable])
+  piece = @machine.let(unused, @build(source, last.node), extra)
+  @lines.push(@machine.line("line", :number, piece))
+  @note_extra_holes()
+}
+
+fn Editor.note_extra_holes(edit self) {
   for hole in @machine.holes() {
     if not @nodes.has(hole.piece) { @extra_holes.add(hole.piece) }
   }
-
-  line
 }
 
 fn Editor.build(edit self, source: Source, node: Int) -> Piece {

@@ -8,9 +8,11 @@ test "a line that fills the memory with visits stops no line above or below it" 
   var m = Machine.new()
   i = m.variable("i", :number)
   long = m.line("long", :number, sum(edit m, i, 20_000_000, m.get(i)))
-  a = m.line("a", :number, endless_visits(edit m, m.number(1), m.hole()))
+  hole = m.hole()
+  a = m.line("a", :number, endless_visits(edit m, m.number(1), hole))
   expect settle(edit m) == :out_of_memory
   expect shown(m, long) == "200000010000000" and shown(m, a) == "(out of memory)"
+  expect seen(m, hole) == ["n=1"]
 
   start = m.steps()
   (k, blank) = (m.variable("k", :number), m.hole())
@@ -26,8 +28,9 @@ test "a line that fills the memory with visits stops no line above or below it" 
 test "lines go on however many have been given up" {
   set_time_limit(120s)
   var m = Machine.new()
+  hole = m.hole()
   f = m.function([m.variable("n", :number)], :number)
-  m.fill(m.body(f), m.call(f, [m.hole()]))
+  m.fill(m.body(f), m.call(f, [hole]))
   lines = List.filled_by(10, n => {
     call = m.line("call", :number, m.call(f, [m.number(n)]))
     two = m.line("two", :number, m.binary(m.number(1), :add, m.number(1)))
@@ -35,6 +38,7 @@ test "lines go on however many have been given up" {
     (call, two)
   })
 
+  expect seen(m, hole) == List.filled_by(10, n => "n={n}")
   for (call, two) in lines {
     expect shown(m, call) == "(out of memory)" and shown(m, two) == "2"
   }

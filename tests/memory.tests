@@ -1,5 +1,5 @@
 import holes { Loop, Machine, Number, Options, Piece }
-import ./helpers { shown }
+import ./helpers { seen, shown }
 
 fn small_machine() -> Machine {
   Machine.new(Options { max_memory: 200_000, steps_per_turn: 100 })
@@ -42,6 +42,7 @@ test "a line with too much suspended work is given up" {
   other = m.line("other", :number, m.number(1))
   expect m.run() == :out_of_memory and m.run() == :out_of_memory
   expect shown(m, other) == "1" and shown(m, long) == "(out of memory)"
+  expect seen(m, hole) == ["total=0 i=1"]
 }
 
 test "work isn't suspended on a value that another line is about to have" {
@@ -79,7 +80,7 @@ test "a filling that would multiply the visits past the limit gets its line give
   for _ in 0..20 { filling = m.binary(filling, :add, m.hole()) }
   m.fill(hole, filling)
   expect m.run() == :out_of_memory and m.run() == :out_of_memory
-  expect shown(m, a) == "(out of memory)"
+  expect shown(m, a) == "(out of memory)" and seen(m, inner) == ["total=0 i=1"]
 }
 
 test "work isn't suspended on a value that's waiting for a slow line" {
