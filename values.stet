@@ -75,8 +75,15 @@ inline fn Machine.line_value(self, line: LineNumber, take type: Type) -> Value {
 
 // Follows a value that an editor holds. Most words mean something else in a later era.
 inline fn Machine.word_of(self, value: Value) -> Word {
-  is_plain = is_known(value.word) and value.type is :number | :boolean
-  if value.era != @runner.era and value.line is none and not is_plain { return pending(graph.lost) }
+  if value.era == @runner.era and is_known(value.word) { return value.word }
+
+  is_plain = value.type is :number | :boolean
+  if value.line is some(line) {
+    if is_plain and @runner.graph.kept_result(line) is some(result) { return result }
+  } else if value.era != @runner.era and not (is_plain and is_known(value.word)) {
+    return pending(graph.lost)
+  }
+
   @shown(value.word)
 }
 

@@ -104,7 +104,8 @@ pub fn Graph.after(earlier: Earlier, room: Int) -> Graph {
 
   graph.make_room(earlier.tree, [])
   for root in last.lines { _ = graph.add_line(earlier.tree, root.node) }
-  graph.keep(earlier, room)
+  graph.keep_firsts(earlier, room)
+  graph.keep_results(earlier)
   graph
 }
 

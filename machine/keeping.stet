@@ -26,6 +26,8 @@ type Kept {
   // Each of these lists is in the order of a run from the start.
   firsts: List<Cell> = [],
   visits: Map<HoleId, List<Cell>> = Map(),
+  // The results that were known. Only those that are numbers or booleans still mean anything.
+  results: Map<LineNumber, Word> = Map(),
   // What the copies take in the store, which isn't counted against the limit.
   bytes: Int = 0,
 }
@@ -59,6 +61,11 @@ pub inline fn Graph.local_at(self, visit: Cell, slot: u32) -> Word {
   @rows.saved(visit, slot)
 }
 
+// The result that a line of numbers or booleans had, if it's being worked out again.
+pub fn Graph.kept_result(self, line: LineNumber) -> Word? {
+  if @is_given_up(line) { none } else { try @kept.results.get(line) }
+}
+
 // The visits to a hole by lines that have been given up, which have no others.
 pub fn Graph.kept_visits(self, hole: HoleId) -> List<Cell> {
   (@kept.visits.get(hole) else return []).filter(cell => @is_given_up(@line_of(cell)))
@@ -85,7 +92,7 @@ pub fn Graph.firsts(self, tree: Tree) -> List<Cell> {
 
 // Copies the firsts of every line in about `room` bytes. A line that's given up may not have got as
 // far as it did in a run before, so those that were kept then are copied again.
-fn Graph.keep(edit self, earlier: Earlier, room: Int) {
+fn Graph.keep_firsts(edit self, earlier: Earlier, room: Int) {
   graph = earlier.graph
   var firsts = graph.firsts(earlier.tree) + graph.kept.firsts, seen = Set<(LineNumber, NodeId)>()
   firsts.retain(cell => {
@@ -107,6 +114,14 @@ fn Graph.keep(edit self, earlier: Earlier, room: Int) {
   }
 
   @kept.bytes = @store.bytes()
+}
+
+fn Graph.keep_results(edit self, earlier: Earlier) {
+  for line in 0..u32(@lines.size) {
+    word = earlier.graph.shown(earlier.tree, @line_word(line))
+    known = if is_known(word) { some(word) } else { earlier.graph.kept_result(line) }
+    if known is some(result) { @kept.results[line] = result }
+  }
 }
 
 fn Graph.add_copy(edit self, earlier: Earlier, cell: Cell, take parts: List<Word>) -> Cell {

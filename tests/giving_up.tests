@@ -110,3 +110,13 @@ test "giving up a recursion repeats no other line's work" {
   _ = m.line("endless", :number, hungry_piece(edit m, :calls))
   expect m.run() == :out_of_memory and m.steps() - start < 50_000
 }
+
+test "a number that was worked out stays on show while the run starts over" {
+  var m = small_machine()
+  i = m.variable("i", :number)
+  long = m.line("long", :number, sum(edit m, i, 100_000, m.get(i)))
+  m.run()
+
+  for hunger in Hunger.all { _ = m.line("hungry", :number, hungry_piece(edit m, hunger)) }
+  while m.run(500) == :paused { expect shown(m, long) == "5000050000" }
+}
