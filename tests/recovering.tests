@@ -1,0 +1,75 @@
+// An edit that makes the program fit brings the answers, whatever ran out of memory before.
+import holes { Machine, Piece, Variable }
+import ./helpers { seen, shown }
+import ./hungry { settle, sum }
+
+test "a long loop gets its answer once its marked piece is replaced" {
+  set_time_limit(120s)
+  var m = Machine.new()
+  (i, marked) = (m.variable("i", :number), m.text("x"))
+  total = m.line("total", :number, sum(edit m, i, 3_000_000, marked))
+  twice = m.line("twice", :number, m.binary(m.get(total), :multiply, m.number(2)))
+  results = [total, twice].map(line => m.result(line) else panic("it's a line"))
+  expect settle(edit m) == :out_of_memory
+
+  later = m.line("later", :number, m.binary(m.number(1), :add, m.number(1)))
+  expect settle(edit m) == :out_of_memory and shown(m, later) == "2"
+  expect seen(m, marked) == ["sum=0 i=1"]
+
+  m.fill(marked, m.get(i))
+  expect settle(edit m) == :finished
+  expect shown(m, total) == "4500001500000" and shown(m, twice) == "9000003000000"
+  expect results.map(result => m.describe(result)) == ["4500001500000", "9000003000000"]
+}
+
+// Adds a line for Fibonacci of 32, whose base case is this hole.
+fn add_fibonacci(edit m: Machine, n: Variable, hole: Piece) -> Variable {
+  fib = m.function([n], :number)
+  calls = [1, 2].map(back => m.call(fib, [m.binary(m.get(n), :subtract, m.number(back))]))
+  is_small = m.binary(m.get(n), :less, m.number(2))
+  m.fill(m.body(fib), m.if_else(is_small, hole, m.binary(calls[0], :add, calls[1])))
+  m.line("a", :number, m.call(fib, [m.number(32)]))
+}
+
+test "Fibonacci gets its answer once its base case is filled, in long runs or short ones" {
+  set_time_limit(120s)
+  steps = each(10_000_000, 100_000)
+  var m = Machine.new()
+  (n, hole) = (m.variable("n", :number), m.hole())
+  a = add_fibonacci(edit m, n, hole)
+  expect settle(edit m, steps) == :out_of_memory
+
+  m.fill(hole, m.get(n))
+  expect settle(edit m, steps) == :finished and shown(m, a) == "2178309"
+}
+
+test "a loop whose body is built an operator at a time gets its answer" {
+  set_time_limit(120s)
+  var m = Machine.new()
+  i = m.variable("i", :number)
+  var hole = m.hole()
+  total = m.line("total", :number, sum(edit m, i, 1_000_000, hole))
+  _ = settle(edit m)
+  for _ in 0..8 {
+    next = m.hole()
+    m.fill(hole, m.binary(m.get(i), :add, next))
+    _ = settle(edit m)
+    hole = next
+  }
+
+  m.fill(hole, m.number(1))
+  expect settle(edit m) == :finished and shown(m, total) == "4000005000000"
+}
+
+test "another line's hole has just one visit after that, which sees the answer" {
+  set_time_limit(120s)
+  var m = Machine.new()
+  (n, hole) = (m.variable("n", :number), m.hole())
+  _ = add_fibonacci(edit m, n, hole)
+  (k, other) = (m.variable("k", :number), m.hole())
+  _ = m.line("b", :number, m.let(k, m.number(7), m.binary(m.get(k), :add, other)))
+  expect settle(edit m) == :out_of_memory
+
+  m.fill(hole, m.get(n))
+  expect settle(edit m) == :finished and seen(m, other) == ["a=2178309 k=7"]
+}
