@@ -163,6 +163,10 @@ pub fn Editor.report(self, depth: Int = compared_depth) -> Report {
   Report { depth, results, blanks, faults }
 }
 
+pub fn Editor.has_given_up(self) -> Bool {
+  @lines.any(line => @machine.view(@machine.result(line) else panic("it's a line")) is :abandoned)
+}
+
 // The node of each hole that has been visited, and how many times.
 pub fn Editor.visit_counts(self) -> List<(Int, Int)> {
   counts = @machine.holes().map(hole => (@node(hole.piece), @machine.visits(hole.piece).size))

@@ -33,7 +33,8 @@ fn check_small_memory(seed: Int) -> List<Progress> {
   var rng = random.stream(seed, 1), endings = List<Progress>()
   var generator = starting_program(seed, edit rng)
   max_memory = rng.below(2000 << rng.below(5))
-  var editor = Editor.new(generator.source, 1 << rng.below(8), max_memory)
+  steps_per_turn = 1 << rng.below(8)
+  var editor = Editor.new(generator.source, steps_per_turn, max_memory)
   for _ in 0..20 {
     expected = model.run(generator.source)
     editor.machine.run(rng.below(20))
@@ -41,6 +42,11 @@ fn check_small_memory(seed: Int) -> List<Progress> {
 
     report = editor.report()
     if endings.last() == :finished { expect report == expected }
+    if endings.last() == :out_of_memory {
+      var half = Editor.new(generator.source, steps_per_turn, max_memory / 2)
+      expect editor.has_given_up() and half.machine.run() == :out_of_memory
+    }
+
     check_so_far(report, expected)
     editor.check_descriptions(generator.source, 200)
     if expected.visit_count() > most_visits { break }
@@ -53,8 +59,6 @@ fn check_small_memory(seed: Int) -> List<Progress> {
     }
   }
 
-  // No later edit hides that some work was given up.
-  if endings.find(:out_of_memory) is some(first) { expect not endings[first..].has(:finished) }
   endings
 }
 

@@ -1,0 +1,154 @@
+// Random sessions whose lines each take a good part of the memory, until their holes are filled.
+import holes { Progress, Type }
+import random
+import ./editor { Editor }
+import ./hungry { settle }
+import ./model { Line, Node, Passes, Routine, Source }
+import ./partial { check_so_far }
+
+const max_memory = 30_000
+
+// The local variables.
+const each_pass = 0
+const so_far = 1
+const items = 2
+const depth = 3
+const unused = 4
+
+type Crowd { source: Source, rng: random.Rng, holes: List<Int> = [] }
+
+// Function 0 recurses as deep as its argument. Function 1 is a hole that any line may visit.
+fn Crowd.new(seed: Int) -> Crowd {
+  variables: List<Type> = [:number, :number, :list(:number), :number, :number]
+  var crowd = Crowd { source: Source { variables }, rng: random.new(seed) }
+  less = crowd.add(:binary(crowd.add(:get(depth)), :subtract, crowd.add(:number(1))))
+  deeper = crowd.add(:unary(:negate, crowd.add(:call(0, [less]))))
+  is_last = crowd.add(:binary(crowd.add(:get(depth)), :at_most, crowd.add(:number(0))))
+  recursion = crowd.add(:if_else(is_last, crowd.add(:number(1)), deeper))
+  for body in [recursion, crowd.hole()] {
+    crowd.source.functions.push(Routine { parameters: [depth], result: :number, body })
+  }
+
+  crowd
+}
+
+fn Crowd.add_line(edit self) {
+  var node = @load()
+  if @rng.chance(0.3) { node = @add(:binary(@above(), :add, node)) }
+  if @rng.chance(0.2) { node = @add(:let(unused, node, @add(:number(5)))) }
+  if @rng.chance(0.2) {
+    node = @add(:let(unused, @sum(@rng.below(2000), @add(:number(1))), node))
+  }
+
+  @source.lines.push(Line { variable: @source.variables.size, node })
+  @source.variables.push(:number)
+}
+
+// A piece that takes up to a little over all the memory.
+fn Crowd.load(edit self) -> Int {
+  bytes = max_memory * [1, 10, 20, 30, 45, 60, 120][@rng.below(7)] / 100
+  match @rng.below(8) {
+    0 | 1 => @add(:call(0, [@add(:number(bytes / 16))]))
+    2 => @sum(bytes / 80, @above())
+    3 => @sum(bytes / 150, @add(:call(1, [@add(:get(each_pass))])))
+    4 if bytes < max_memory / 4 => {
+      body = @add(:prepend(@add(:get(each_pass)), @add(:get(items))))
+      (over, start) = (@add(:number(bytes / 16)), @add(:list([])))
+      list = @add(:repeat(Passes { each: each_pass, over, so_far: items, start, body }))
+      @add(:let(items, list, @add(:number(1))))
+    }
+    else => @sum(bytes / 104, @hole())
+  }
+}
+
+fn Crowd.sum(edit self, passes: Int, term: Int) -> Int {
+  body = @add(:binary(@add(:get(so_far)), :add, term))
+  (over, start) = (@add(:number(passes)), @add(:number(0)))
+  @add(:repeat(Passes { each: each_pass, over, so_far, start, body }))
+}
+
+fn Crowd.above(edit self) -> Int {
+  line = @rng.choice(@source.lines) else return @hole()
+  @add(:binary(@add(:get(line.variable)), :remainder, @add(:number(7))))
+}
+
+// Most fillings are a number, and the rest have a hole of their own.
+fn Crowd.fill(edit self, edit editor: Editor) {
+  hole = @holes.swap_remove(@rng.below(@holes.size))
+  number = @add(:number(@rng.below(5)))
+  filling = if @rng.chance(0.7) { number } else { @add(:binary(number, :add, @hole())) }
+  @source.nodes[hole] = :filled(filling)
+  editor.fill(@source, hole, filling)
+}
+
+fn Crowd.hole(edit self) -> Int {
+  @holes.push(@add(:hole))
+  @source.nodes.size - 1
+}
+
+fn Crowd.add(edit self, take node: Node) -> Int {
+  @source.nodes.push(node)
+  @source.nodes.size - 1
+}
+
+// Returns how each run ended.
+fn check_crowd(seed: Int) -> List<Progress> {
+  var crowd = Crowd.new(seed), rng = random.stream(seed, 1), endings = List<Progress>()
+  steps_per_turn = 1 << rng.below(9)
+  var editor = Editor.new(crowd.source, steps_per_turn, max_memory), lines_left = 2 + rng.below(5)
+  while lines_left > 0 or not crowd.holes.is_empty() {
+    if crowd.holes.is_empty() or (lines_left > 0 and rng.chance(0.7)) {
+      crowd.add_line()
+      editor.add_new_lines(crowd.source)
+      lines_left -= 1
+    } else {
+      crowd.fill(edit editor)
+    }
+
+    (start, steps) = (editor.machine.steps(), rng.below(1 << rng.below(14)))
+    editor.machine.run(steps)
+
+    // A block of resumed cells can't be paused, but is no longer than a turn.
+    expect editor.machine.steps() - start <= steps + 20 * min(steps, steps_per_turn) + 20
+    if rng.chance(0.7) {
+      endings.push(settle(edit editor.machine, 1 << (6 + rng.below(12))))
+    }
+
+    var roomy = Editor.new(crowd.source)
+    expect roomy.machine.run() == :finished
+    check_so_far(editor.report(2), roomy.report(2))
+    if editor.machine.run(0) != :paused { check_ending(editor, crowd.source, steps_per_turn) }
+  }
+
+  endings
+}
+
+fn check_ending(take editor: Editor, source: Source, steps_per_turn: Int) {
+  ending = editor.machine.run(0)
+  expect (ending == :out_of_memory) == editor.has_given_up()
+
+  var half = Editor.new(source, steps_per_turn, max_memory / 2)
+  if half.machine.run() == :finished {
+    expect ending == :finished
+    expect editor.report(2) == half.report(2)
+  }
+
+  // Neither a new line nor a hole that nothing has reached gets a given-up line run again.
+  edit m = editor.machine
+  (start, hole) = (m.steps(), m.hole())
+  _ = m.line("two", :number, m.if_else(m.boolean(true), m.number(2), hole))
+  expect m.run() == ending
+  m.fill(hole, m.number(3))
+  expect m.run() == ending and m.steps() - start < 5
+}
+
+test "a program that fits in half the memory finishes, whatever ran out on the way" (seed: Int) {
+  set_time_limit(120s)
+  _ = check_crowd(seed)
+}
+
+test "a fixed set of such sessions has many that finish after running out" {
+  set_time_limit(120s)
+  sessions = List.filled_by(60, seed => check_crowd(seed))
+  expect sessions.count(endings => endings.has(:out_of_memory) and endings.last() == :finished) > 15
+}
