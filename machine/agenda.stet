@@ -69,7 +69,13 @@ pub fn Agenda.remove_first(edit self, first: Cell, before: fn(Cell, Cell) -> Boo
 
   if line.is_busy() { return }
 
-  @turns.pop_front()
+  @release(@turns.pop_front() else panic("it was this line's turn"))
+}
+
+// Wakes those that were waiting for a line that's halted, or has just run its last ready cell.
+pub inline fn Agenda.release(edit self, number: LineNumber) {
+  edit line = @lines[number]
+  line.is_halted = false
   @busy_lines -= 1
   for sleeper in line.sleepers { @turns.push_back(sleeper) }
   line.sleepers.clear()
@@ -79,7 +85,7 @@ pub fn Agenda.next_turn(edit self) {
   if @turns.pop_front() is some(line) { @turns.push_back(line) }
 }
 
-// Drops a line's ready cells, and ends its turns.
+// Drops a line's ready cells, and ends its turns until it's released.
 pub fn Agenda.halt(edit self, line: LineNumber) {
   if @is_busy(line) {
     @turns.retain(other => other != line)

@@ -303,6 +303,23 @@ pub fn Graph.give_up(edit self, line: LineNumber) {
   @agenda.halt(line)
 }
 
+// Makes a line that was given up ready to be started.
+pub fn Graph.take_back(edit self, line: LineNumber) {
+  @set_result(@lines[line], unset)
+  @nodes[@lines[line].node].is_starting = true
+  @agenda.release(line)
+}
+
+// The holes that these lines have visited, or that the lines they need have. Filling any other
+// changes nothing that they've done so far.
+pub fn Graph.holes_behind(self, tree: Tree, lines: [LineNumber]) -> Set<HoleId> {
+  needed = @needs.with_needed(lines)
+  Set.of(@visits.firsts(tree, @rows).filter_map(cell => {
+    :hole(hole) = tree.node(cell.node).content.kind else panic("only a hole is visited")
+    if needed.has(@rows.line_of(cell)) { some(hole) } else { none }
+  }))
+}
+
 fn Graph.is_given_up(self, line: LineNumber) -> Bool { @result(@lines[line]) == abandoned }
 
 // If another line is still at work on this value, which has been followed, or on what it may be

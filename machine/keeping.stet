@@ -78,7 +78,7 @@ fn Graph.kept_faults(self) -> List<Cell> {
 }
 
 // The firsts of this run, in its order.
-pub fn Graph.firsts(self, tree: Tree) -> List<Cell> {
+fn Graph.firsts(self, tree: Tree) -> List<Cell> {
   var cells = @visits.firsts(tree, @rows), faults = Map<(LineNumber, NodeId), Cell>()
   for cell in @faulty {
     edit first = faults.get_or_insert((@rows.line_of(cell), cell.node), cell)

@@ -23,6 +23,16 @@ pub inline fn Needs.add(edit self, line: LineNumber, needed: LineNumber) {
   if @pairs.add((line, needed)) { @lines[line].needs.push(needed) }
 }
 
+// These lines, and all that they need, themselves or through others.
+pub fn Needs.with_needed(self, lines: [LineNumber]) -> Set<LineNumber> {
+  var found = Set<LineNumber>(), left = copy lines
+  while left.pop() is some(line) {
+    if found.add(line) { left.extend(@lines[line].needs) }
+  }
+
+  found
+}
+
 // A busy line that this one needs, itself or through others.
 pub fn Needs.find_busy(
   edit self,

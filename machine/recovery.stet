@@ -1,9 +1,15 @@
 // What happens when the memory fills. Lines share their rows and their lists, so one line's can't
 // be freed. Instead the run starts over, without the line that took the most.
+//
+// That line is started again when a hole is filled that's to blame. Until one is, the lines that
+// were blamed would take over half the memory on a fresh machine too.
 part of runner
 
 // What's kept from an earlier run may take this fraction of the limit, on top of it.
 const kept_share = 32
+
+// What it takes for a line that has been given up to be tried again.
+data Wait { holes: Frozen<Set<HoleId>> }
 
 // What a line takes, in bytes.
 data Usage { line: LineNumber, values: Int, calls: Int = 0 }
@@ -26,27 +32,48 @@ fn Runner.keep_to_limit(edit self, tree: Tree, types: Types) {
 
 fn Runner.free_memory(edit self, tree: Tree, types: Types) {
   usages = @usages()
+  if @resumed.is_empty() {
+    count = count_over(usages.map(usage => usage.total()), @excess() - 1) else usages.size
+    return @give_up(tree, types, usages, count)
+  }
 
   // A filling frees nothing, so a line that's been resumed may take far more than it needs.
-  is_fresh = @resumed.is_empty()
-  if not is_fresh and not (usages.first() is some(largest) and @is_to_blame(tree, largest)) {
-    return @start_over(tree, types)
-  }
+  is_certain = usages.first() is some(largest)
+    and @is_over_half(largest)
+    and not tree.may_reach(largest.line, line => @graph.line_node(line), @resumed)
 
-  count = if is_fresh {
-    count_over(usages.map(usage => usage.total()), @excess() - 1)
-  } else {
-    1
-  }
+  if is_certain { @give_up(tree, types, usages, 1) } else { @start_over(tree, types) }
+}
 
-  chosen = usages[..count else usages.size]
-  for usage in chosen { @given_up.add(usage.line) }
+// Gives up this many of the largest lines.
+fn Runner.give_up(edit self, tree: Tree, types: Types, usages: [Usage], count: Size) {
+  // Lines' calls don't add up as their values do, since they may come at different times.
+  values = usages.map(usage => usage.values)
+  enough = if @is_over_half(usages[0]) { some(1) } else { count_over(values, @half()) }
+  blamed = usages[..max(count, enough else usages.size)].map(usage => usage.line)
+  holes = Frozen.of(@graph.holes_behind(tree, blamed))
+
+  chosen = usages[..count]
+  for usage in chosen { @given_up[usage.line] = Wait { holes } }
   if chosen.any(usage => usage.values > 0) { return @start_over(tree, types) }
 
   // Calls can be freed by themselves, so the other lines needn't notice.
   for usage in chosen { @graph.give_up(usage.line) }
   @paused.retain((cell, _) => not @given_up.has(@graph.rows.line_of(cell)))
   @paused_bytes = @paused.map((_, thread) => thread.bytes()).sum()
+}
+
+// Starts the lines that filling this hole may have helped.
+fn Runner.retry_after(edit self, hole: HoleId) {
+  helped =
+    @given_up.filter_map((line, wait) => if wait.holes.has(hole) { some(line) } else { none })
+  for line in helped { @retry(line) }
+}
+
+fn Runner.retry(edit self, line: LineNumber) {
+  _ = @given_up.swap_remove(line)
+  @graph.take_back(line)
+  @edits.push_back(:line(line))
 }
 
 // The lines that take any memory, largest first.
@@ -58,10 +85,11 @@ fn Runner.usages(self) -> List<Usage> {
   usages
 }
 
-// Whether the line takes over half the memory, and would in a run from the start.
-fn Runner.is_to_blame(self, tree: Tree, usage: Usage) -> Bool {
-  usage.total() > @options.max_memory / 2 + @overshoot()
-    and not tree.may_reach(usage.line, line => @graph.line_node(line), @resumed)
+fn Runner.half(self) -> Int { @options.max_memory / 2 }
+
+// Whether the line alone would fill a machine with half the limit.
+fn Runner.is_over_half(self, usage: Usage) -> Bool {
+  usage.values + max(usage.calls - @overshoot(), 0) > @half()
 }
 
 // How many of the first sizes it takes to come to more than `amount`, if they ever do.

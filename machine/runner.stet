@@ -34,7 +34,7 @@ pub type Runner {
   taken: List<Int> = [],
   // The nodes that were filled after this run had reached them, or perhaps compiled them.
   resumed: Set<NodeId> = Set(),
-  given_up: Set<LineNumber> = Set(),
+  given_up: Map<LineNumber, Wait> = Map(),
   // How many times the run has started over. Cells, lists and texts belong to one era.
   pub readonly era: u32 = 0,
   options: Options,
@@ -97,6 +97,7 @@ fn Runner.take_up(edit self, edit tree: Tree, types: Types, next: Edit) {
     :filling(hole, node, content) => {
       tree.fill(node, content)
       if @graph.visits.count(hole) > 0 or not @paused.is_empty() { @resumed.add(node) }
+      @retry_after(hole)
 
       // Old code is still right, and a paused thread needs it.
       if @paused.is_empty() { @compiler = Compiler.new() }

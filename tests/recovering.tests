@@ -1,7 +1,7 @@
 // An edit that makes the program fit brings the answers, whatever ran out of memory before.
-import holes { Machine, Piece, Variable }
+import holes { Machine, Options, Piece, Variable }
 import ./helpers { seen, shown }
-import ./hungry { settle, sum }
+import ./hungry { Hunger, hungry_piece, settle, sum }
 
 test "a long loop gets its answer once its marked piece is replaced" {
   set_time_limit(120s)
@@ -72,4 +72,47 @@ test "another line's hole has just one visit after that, which sees the answer" 
 
   m.fill(hole, m.get(n))
   expect settle(edit m) == :finished and seen(m, other) == ["a=2178309 k=7"]
+}
+
+fn small_machine() -> Machine {
+  Machine.new(Options { max_memory: 200_000, steps_per_turn: 100 })
+}
+
+test "filling another line's hole brings the answer of a loop that needed it" {
+  var m = small_machine()
+  hole = m.hole()
+  source = m.line("source", :number, hole)
+  relay = m.line("relay", :number, m.binary(m.get(source), :add, m.number(1)))
+  total = m.line("total", :number, sum(edit m, m.variable("i", :number), 10_000, m.get(relay)))
+  expect m.run() == :out_of_memory
+
+  m.fill(hole, m.number(2))
+  expect m.run() == :finished and shown(m, total) == "30000"
+}
+
+test "a line that others crowded out comes back once their holes are filled" {
+  var m = small_machine()
+  i = m.variable("i", :number)
+  holes = List.filled_by(4, _ => m.hole())
+  for index, passes in [700, 500, 500, 500] {
+    _ = m.line("line", :number, sum(edit m, i, passes, holes[index]))
+    m.run()
+  }
+
+  expect m.run() == :out_of_memory and m.visits(holes[0]).size == 1
+
+  for hole in holes[1..] { m.fill(hole, m.number(1)) }
+  expect m.run() == :finished and m.visits(holes[0]).size == 700
+}
+
+test "filling a hole that a given-up line never reached doesn't run it again" {
+  var m = small_machine()
+  (earlier, unreached) = (m.hole(), m.hole())
+  _ = m.line("earlier", :number, earlier)
+  _ = m.line("a", :number, m.binary(hungry_piece(edit m, each(Hunger.all)), :add, unreached))
+  expect m.run() == :out_of_memory
+
+  start = m.steps()
+  for hole in [earlier, unreached] { m.fill(hole, m.number(1)) }
+  expect m.run() == :out_of_memory and m.steps() - start < 5
 }
