@@ -2,14 +2,20 @@
 // be freed. Instead the run starts over, without the line that took the most.
 //
 // That line is started again when a hole is filled that's to blame. Until one is, the lines that
-// were blamed would take over half the memory on a fresh machine too.
+// were blamed would take over half the memory on a fresh machine too. It also gets one more
+// chance when the others are done, since they may only have crowded it out for a while.
 part of runner
 
 // What's kept from an earlier run may take this fraction of the limit, on top of it.
 const kept_share = 32
 
+// A second chance needs this fraction of the limit on top of what the line took, or it would mostly
+// fail, or just push out another line.
+const spare_share = 16
+
 // What it takes for a line that has been given up to be tried again.
-data Wait { holes: Frozen<Set<HoleId>> }
+// That's a filling for one of these holes, or else this much free memory.
+data Wait { holes: Frozen<Set<HoleId>>, room: Int? }
 
 // What a line takes, in bytes.
 data Usage { line: LineNumber, values: Int, calls: Int = 0 }
@@ -54,7 +60,12 @@ fn Runner.give_up(edit self, tree: Tree, types: Types, usages: [Usage], count: S
   holes = Frozen.of(@graph.holes_behind(tree, blamed))
 
   chosen = usages[..count]
-  for usage in chosen { @given_up[usage.line] = Wait { holes } }
+  for usage in chosen {
+    // If nothing shows that the program needs over half, the line has to be tried by itself.
+    room = if enough is none { 0 } else { usage.total() + @options.max_memory / spare_share }
+    @given_up[usage.line] = Wait { holes, room: if @retried.has(usage.line) { none } else { room } }
+  }
+
   if chosen.any(usage => usage.values > 0) { return @start_over(tree, types) }
 
   // Calls can be freed by themselves, so the other lines needn't notice.
@@ -68,6 +79,16 @@ fn Runner.retry_after(edit self, hole: HoleId) {
   helped =
     @given_up.filter_map((line, wait) => if wait.holes.has(hole) { some(line) } else { none })
   for line in helped { @retry(line) }
+}
+
+// Gives a second chance to a line that there's now room for. The smallest goes first, so that one
+// that turns out to be endless is the largest by the time that it fills the memory.
+fn Runner.retry_smallest(edit self) {
+  chances = @given_up.filter_map((line, wait) => wait.room.map(room => (room, line)))
+  (room, line) = chances.min() else return
+  if room > -@excess() { return }
+  @retried.add(line)
+  @retry(line)
 }
 
 fn Runner.retry(edit self, line: LineNumber) {

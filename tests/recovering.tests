@@ -1,5 +1,5 @@
 // An edit that makes the program fit brings the answers, whatever ran out of memory before.
-import holes { Machine, Options, Piece, Variable }
+import holes { Function, Machine, Options, Piece, Variable }
 import ./helpers { seen, shown }
 import ./hungry { Hunger, hungry_piece, settle, sum }
 
@@ -115,4 +115,73 @@ test "filling a hole that a given-up line never reached doesn't run it again" {
   start = m.steps()
   for hole in [earlier, unreached] { m.fill(hole, m.number(1)) }
   expect m.run() == :out_of_memory and m.steps() - start < 5
+}
+
+test "a line that fits comes back once those that crowded it out have been given up" {
+  var m = small_machine()
+  holes = [m.hole(), m.hole()]
+  for index, passes in [770, 580] {
+    _ = m.line("fits", :number, sum(edit m, m.variable("i", :number), passes, holes[index]))
+  }
+
+  expect m.run() == :finished
+
+  hunger = each(Hunger.all)
+  hungry = List.filled_by(10, _ => m.line("hungry", :number, hungry_piece(edit m, hunger)))
+  expect m.run() == :out_of_memory and hungry.all(line => shown(m, line) == "(out of memory)")
+  expect holes.map(hole => m.visits(hole).size) == [770, 580]
+}
+
+// Recurses as deep as its argument, and takes 5,000 passes of a loop there.
+fn add_recursion(edit m: Machine) -> Function {
+  n = m.variable("n", :number)
+  f = m.function([n], :number)
+  again = m.binary(m.number(1), :add, m.call(f, [m.binary(m.get(n), :subtract, m.number(1))]))
+  bottom = sum(edit m, m.variable("i", :number), 5000, m.number(0))
+  m.fill(m.body(f), m.if_else(m.binary(m.get(n), :equal, m.number(0)), bottom, again))
+  f
+}
+
+test "recursions that fit one after another all end, though a filling starts them together" {
+  var m = small_machine()
+  (f, hole) = (add_recursion(edit m), m.hole())
+  depth = m.line("depth", :number, hole)
+  lines = List.filled_by(4, place => {
+    delay = sum(edit m, m.variable("i", :number), 100_000 * place, m.number(0))
+    is_deep = m.binary(m.binary(delay, :add, m.get(depth)), :greater, m.number(0))
+    m.line("line", :number, m.if_else(is_deep, m.call(f, [m.get(depth)]), m.number(0)))
+  })
+
+  expect m.run() == :finished
+
+  m.fill(hole, m.number(5000))
+  expect m.run() == :finished and lines.all(line => shown(m, line) == "5000")
+}
+
+test "so do those that are added one by one, each while the last is at its deepest" {
+  var m = small_machine()
+  f = add_recursion(edit m)
+  lines = List.filled_by(4, _ => {
+    m.run(5000)
+    m.line("line", :number, m.call(f, [m.number(5000)]))
+  })
+
+  expect m.run() == :finished and lines.all(line => shown(m, line) == "5000")
+}
+
+test "a line isn't tried for ever if it fits only while those that need it wait" {
+  var m = small_machine()
+  (i, x) = (m.variable("i", :number), m.variable("x", :number))
+  a = m.line("a", :number, m.let(x, sum(edit m, i, 800, m.hole()), m.number(1)))
+  holes = [m.hole(), m.hole()]
+  for hole in holes {
+    is_one = m.binary(m.get(a), :equal, m.number(1))
+    _ = m.line("needy", :number, m.if_else(is_one, sum(edit m, i, 650, hole), m.number(0)))
+  }
+
+  expect m.run() == :out_of_memory and shown(m, a) == "(out of memory)"
+
+  // Its line is waiting, and so it has no visits now.
+  m.fill(holes[0], m.number(1))
+  expect m.run() == :finished and m.visits(holes[1]).size == 650
 }
