@@ -1,6 +1,6 @@
 // The suspended work of a run. Each cell is one small expression: a node of the tree, with a row of
 // saved values. Its operands are the cells of its parts, or else they're in the row.
-part blocks, forwarding, keeping, resuming
+part blocks, forwarding, keeping, resuming, survey
 
 import ./agenda { Agenda }
 import ./arithmetic { is_number, is_on_numbers }
@@ -78,6 +78,7 @@ pub type Graph {
   reaches: Reaches = Reaches {},
   agenda: Agenda = Agenda.new(),
   needs: Needs = Needs.new(),
+  survey: Survey = Survey {},
   kept: Kept = Kept {},
   // The cell whose code is being run, or was run last.
   pub readonly running: Origin = Origin { word: unset, line: 0 },
@@ -91,7 +92,7 @@ pub type Graph {
 pub fn Graph.new(max_text_length: Size) -> Graph { Graph { max_text_length } }
 
 // A graph for another run of the same program, in which no line has been started. What it keeps of
-// the earlier one takes about `room` bytes.
+// the earlier one, which has been surveyed, takes about `room` bytes.
 pub fn Graph.after(earlier: Earlier, room: Int) -> Graph {
   last = earlier.graph
   var graph = Graph {
@@ -308,16 +309,6 @@ pub fn Graph.take_back(edit self, line: LineNumber) {
   @set_result(@lines[line], unset)
   @nodes[@lines[line].node].is_starting = true
   @agenda.release(line)
-}
-
-// The holes that these lines have visited, or that the lines they need have. Filling any other
-// changes nothing that they've done so far.
-pub fn Graph.holes_behind(self, tree: Tree, lines: [LineNumber]) -> Set<HoleId> {
-  needed = @needs.with_needed(lines)
-  Set.of(@visits.firsts(tree, @rows).filter_map(cell => {
-    :hole(hole) = tree.node(cell.node).content.kind else panic("only a hole is visited")
-    if needed.has(@rows.line_of(cell)) { some(hole) } else { none }
-  }))
 }
 
 fn Graph.is_given_up(self, line: LineNumber) -> Bool { @result(@lines[line]) == abandoned }

@@ -77,19 +77,6 @@ fn Graph.kept_faults(self) -> List<Cell> {
   })
 }
 
-// The firsts of this run, in its order.
-fn Graph.firsts(self, tree: Tree) -> List<Cell> {
-  var cells = @visits.firsts(tree, @rows), faults = Map<(LineNumber, NodeId), Cell>()
-  for cell in @faulty {
-    edit first = faults.get_or_insert((@rows.line_of(cell), cell.node), cell)
-    if @rows.comes_first(tree, cell, first) { first = cell }
-  }
-
-  cells.append(faults.values())
-  cells.sort_with((a, b) => @rows.comes_first(tree, a, b))
-  cells
-}
-
 // Copies the firsts of every line in about `room` bytes. A line that's given up may not have got as
 // far as it did in a run before, so those that were kept then are copied again.
 fn Graph.keep_firsts(edit self, earlier: Earlier, room: Int) {

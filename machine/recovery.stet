@@ -31,9 +31,16 @@ fn Runner.excess(self) -> Int {
   @graph.bytes() + max(@paused_bytes - @overshoot(), 0) - @options.max_memory
 }
 
-fn Runner.keep_to_limit(edit self, tree: Tree, types: Types) {
+fn Runner.check_memory(edit self) {
   @graph.measure_cells()
-  while @excess() > 0 { @free_memory(tree, types) }
+  @is_full = @excess() > 0
+  if @is_full { @graph.start_survey() }
+}
+
+fn Runner.recover(edit self, tree: Tree, types: Types, until: Int) {
+  if not @graph.go_on_surveying(tree, until) { return }
+  @free_memory(tree, types)
+  @check_memory()
 }
 
 fn Runner.free_memory(edit self, tree: Tree, types: Types) {

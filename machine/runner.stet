@@ -30,6 +30,8 @@ pub type Runner {
   thread: Thread = Thread.new(),
   paused: Map<Cell, Thread> = Map(),
   paused_bytes: Int = 0,
+  // Whether the memory is over its limit. No other work is done until some has been freed.
+  is_full: Bool = false,
   // For each line, the bytes that starting it and running its code have added to the graph.
   taken: List<Int> = [],
   // The nodes that were filled after this run had reached them, or perhaps compiled them.
@@ -69,20 +71,21 @@ pub fn Runner.run(edit self, edit tree: Tree, types: Types, steps: Size) -> Prog
   while @has_work() {
     // Filling a hole that nothing has reached takes no steps.
     is_free = @edits.first() is some(:filling(hole, _, _)) and @graph.visits.count(hole) == 0
-    if @graph.steps >= until and not is_free { return :paused }
+    if @graph.steps >= until and (@is_full or not is_free) { return :paused }
 
-    if @graph.steps >= @turn_ends and not is_free {
+    if @is_full {
+      @recover(tree, types, until)
+    } else if @graph.steps >= @turn_ends and not is_free {
       @end_turn()
-      @keep_to_limit(tree, types)
     } else if @edits.pop_front() is some(next) {
-      @take_up(edit tree, types, next)
+      @take_up(edit tree, next)
     } else if @graph.has_light_work() {
       @graph.do_light_work(tree, min(until, @turn_ends))
     } else {
       @run_next(tree, min(until, @turn_ends))
     }
 
-    if not @has_work() { @keep_to_limit(tree, types) }
+    if not @has_work() { @check_memory() }
     if not @has_work() { @retry_smallest() }
   }
 
@@ -90,9 +93,9 @@ pub fn Runner.run(edit self, edit tree: Tree, types: Types, steps: Size) -> Prog
   if @given_up.is_empty() { :finished } else { :out_of_memory }
 }
 
-fn Runner.has_work(self) -> Bool { not @edits.is_empty() or @graph.has_work() }
+fn Runner.has_work(self) -> Bool { @graph.has_work() or not @edits.is_empty() or @is_full }
 
-fn Runner.take_up(edit self, edit tree: Tree, types: Types, next: Edit) {
+fn Runner.take_up(edit self, edit tree: Tree, next: Edit) {
   before = @graph.bytes()
   match next {
     :line(line) => {
@@ -107,7 +110,7 @@ fn Runner.take_up(edit self, edit tree: Tree, types: Types, next: Edit) {
       // Old code is still right, and a paused thread needs it.
       if @paused.is_empty() { @compiler = Compiler.new() }
       room = @options.max_memory + @overshoot() - before
-      if not @graph.release(tree, hole, node, room) { @start_over(tree, types) }
+      if not @graph.release(tree, hole, node, room) { @check_memory() }
     }
   }
 }
@@ -139,6 +142,7 @@ fn Runner.unpause(edit self, cell: Cell) -> Thread {
 }
 
 fn Runner.end_turn(edit self) {
+  @check_memory()
   @graph.next_turn()
   @turn_ends = @graph.steps + @options.steps_per_turn
 }

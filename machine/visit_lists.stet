@@ -4,7 +4,7 @@ import ./column { Column }
 import ./ordering
 import ./rows { Rows }
 import ./tree { HoleId, Tree }
-import ./words { Cell, LineNumber, NodeId, RowNumber }
+import ./words { Cell, NodeId, RowNumber }
 
 // The first `checked` rows are known to be in the order of a run from the start.
 type VisitList { node: NodeId = 0, rows: Column = Column.new(), checked: u32 = 0 }
@@ -78,25 +78,15 @@ pub inline fn VisitLists.map<T: Owned>(
   list.rows.map_small(make)
 }
 
-// Each line's earliest visit to each hole. This doesn't sort them, which could take far longer.
-pub fn VisitLists.firsts(self, tree: Tree, rows: Rows) -> List<Cell> {
-  @lists.flat_map(list => list.firsts(tree, rows))
-}
-
-fn VisitList.firsts(self, tree: Tree, rows: Rows) -> List<Cell> {
-  var found = Map<LineNumber, Cell>(), last: (LineNumber, RowNumber)? = none
-  for index in 0..@rows.size {
-    cell = Cell { node: @node, row: @at(index) }
-    line = rows.line_of(cell)
-    is_later = last is some((same, row)) and same == line and rows.is_in_order(@node, row, cell.row)
-    last = (line, cell.row)
-    if is_later { continue }
-
-    edit first = found.get_or_insert(line, cell)
-    if rows.comes_first(tree, cell, first) { first = cell }
+// A hole's visit at this position, unless none from there on can be a line's earliest.
+pub fn VisitLists.candidate(self, rows: Rows, hole: HoleId, index: u32) -> Cell? {
+  list = @lists[hole]
+  if index >= list.rows.size { return none }
+  if index == 1 and list.is_plainly_in_order(rows) {
+    if rows.line_of(list.cell(0)) == rows.line_of(list.cell(list.rows.size - 1)) { return none }
   }
 
-  found.values()
+  list.cell(index)
 }
 
 fn VisitList.put_in_order(edit self, tree: Tree, rows: Rows) {
@@ -108,13 +98,14 @@ fn VisitList.put_in_order(edit self, tree: Tree, rows: Rows) {
 fn VisitList.reordered(self, tree: Tree, rows: Rows) -> Column? {
   claim if result is some(sorted) { is_permutation(sorted.small_words(), @visits()) }
 
-  size = @rows.size
-  if @checked == size { return none }
-  if @rows.counts_from() is not none and rows.is_in_order(@node, @at(0), @at(size - 1)) {
-    return none
-  }
-
+  if @is_plainly_in_order(rows) { return none }
   ordering.reordered(@rows, @checked, (a, b) => comes_first(tree, rows, @node, a, b))
+}
+
+// Whether the visits are known to be in order, without comparing any.
+inline fn VisitList.is_plainly_in_order(self, rows: Rows) -> Bool {
+  @checked == @rows.size
+    or (@rows.counts_from() is not none and rows.is_in_order(@node, @at(0), @at(@rows.size - 1)))
 }
 
 fn comes_first(tree: Tree, rows: Rows, node: NodeId, left: u32, right: u32) -> Bool {
@@ -124,3 +115,5 @@ fn comes_first(tree: Tree, rows: Rows, node: NodeId, left: u32, right: u32) -> B
 }
 
 inline fn VisitList.at(self, index: u32) -> RowNumber { RowNumber(@rows.get(index)) }
+
+fn VisitList.cell(self, index: u32) -> Cell { Cell { node: @node, row: @at(index) } }

@@ -107,6 +107,26 @@ test "a line whose faults fill the memory keeps the earliest, in order among the
   expect m.faults().all(fault => fault.fault == :division_by_zero)
 }
 
+test "finding the earliest visits takes steps, and the program can be edited meanwhile" {
+  var m = small_machine()
+  (n, hole) = (m.variable("n", :number), m.hole())
+  f = m.function([n], :number)
+  m.fill(m.body(f), m.call(f, [hole]))
+  for line in 0..2 { _ = m.line("line", :number, m.call(f, [m.number(line)])) }
+
+  // The visits stop coming once the memory is full, well before they're dropped.
+  var counts = List<Size>()
+  while m.visits(hole).size >= (counts.last() else 0) {
+    counts.push(m.visits(hole).size)
+    _ = m.line("other", :number, m.hole())
+    start = m.steps()
+    expect m.run(100) == :paused and m.steps() - start < 110
+  }
+
+  expect counts.count(count => count == counts.last()) > 20
+  expect m.run() == :out_of_memory and seen(m, hole) == ["n=0", "n=1"]
+}
+
 // A random line fills the memory once its own piece is done. Returns how many visits it kept.
 fn check_kept_visits(seed: Int) -> Int {
   var generator = Generator.new(seed), rng = random.stream(seed, 1), kept = 0
