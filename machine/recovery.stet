@@ -50,9 +50,12 @@ fn Runner.free_memory(edit self, tree: Tree, types: Types) {
     return @give_up(tree, types, usages, count)
   }
 
-  // A filling frees nothing, so a line that's been resumed may take far more than it needs.
+  // A filling frees nothing, so a line that's been resumed may take far more than it needs, and
+  // its usage leaves most of that out. Only another line that takes more than all the rest is sure
+  // to be the largest.
   is_certain = usages.first() is some(largest)
     and @is_over_half(largest)
+    and 2 * largest.total() > @graph.bytes() + @paused_bytes
     and not tree.may_reach(largest.line, line => @graph.line_node(line), @resumed)
 
   if is_certain { @give_up(tree, types, usages, 1) } else { @start_over(tree, types) }

@@ -70,6 +70,20 @@ test "the line that takes the most is given up, and not the one that takes the l
   expect shown(m, large) == "(out of memory)" and m.visits(few).size == 500
 }
 
+test "a filling that multiplies one line's visits gets that line given up first" {
+  var m = small_machine()
+  (i, many, few) = (m.variable("i", :number), m.hole(), m.hole())
+  large = m.line("large", :number, sum(edit m, i, 1100, many))
+  small = m.line("small", :number, sum(edit m, i, 50, few))
+  expect m.run() == :finished
+
+  var filling = m.hole()
+  for _ in 0..200 { filling = m.unary(:negate, filling) }
+  m.fill(few, filling)
+  while m.run(100) == :paused { expect shown(m, large) != "(out of memory)" }
+  expect shown(m, small) == "(out of memory)" and m.visits(many).size == 1100
+}
+
 test "a line that needs one that was given up waits, and its holes before that are visited" {
   var m = small_machine()
   a = m.line("a", :number, hungry_piece(edit m, each(Hunger.all)))
