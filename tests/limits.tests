@@ -1,5 +1,5 @@
 // Random editing sessions that run out of memory, or have a line that never ends.
-import holes { Progress, Variable }
+import holes { Machine, Progress, Value, Variable, Visit }
 import random
 import ./editor { Editor }
 import ./generator { Generator, pick_hole }
@@ -28,9 +28,45 @@ fn fill(edit generator: Generator, edit editor: Editor, edit rng: random.Rng, ho
   editor.fill(generator.source, hole, filling)
 }
 
+// What an editor has read earlier in a session, and how each value was shown if it was whole.
+type Keepsakes { values: List<(Value, Text?)> = [], visits: List<(Visit, List<Text?>)> = [] }
+
+fn Keepsakes.check_and_add(edit self, editor: Editor) {
+  m = editor.machine
+  for (value, before) in @values { check_kept(m, value, before) }
+  for (visit, before) in @visits {
+    bindings = m.variables_at(visit)
+    expect bindings.size == before.size
+    for index, binding in bindings { check_kept(m, binding.value, before[index]) }
+  }
+
+  for value in editor.values() { @values.push((value, if_whole(m, value))) }
+  for hole in m.holes() {
+    for visit in m.visits(hole.piece).first_items(1) {
+      @visits.push((visit, m.variables_at(visit).map(binding => if_whole(m, binding.value))))
+    }
+  }
+}
+
+// A value that was whole is shown as it was, or as missing. Any other only has to be readable.
+fn check_kept(m: Machine, value: Value, before: Text?) {
+  now = m.describe(value)
+  if before is some(whole) and m.view(value) is not :running | :abandoned {
+    expect now == whole or (value.type is :list(_) and if_whole(m, value) is none)
+  }
+}
+
+fn if_whole(m: Machine, value: Value) -> Text? {
+  match m.view(value) {
+    :list(first, rest) if if_whole(m, first) is none or if_whole(m, rest) is none => none
+    :number(_) | :boolean(_) | :text(_) | :empty_list | :list(_, _) => m.describe(value)
+    else => none
+  }
+}
+
 // Returns how each run ended.
 fn check_small_memory(seed: Int) -> List<Progress> {
-  var rng = random.stream(seed, 1), endings = List<Progress>()
+  var rng = random.stream(seed, 1), endings = List<Progress>(), kept = Keepsakes {}
   var generator = starting_program(seed, edit rng)
   max_memory = rng.below(2000 << rng.below(5))
   steps_per_turn = 1 << rng.below(8)
@@ -49,6 +85,7 @@ fn check_small_memory(seed: Int) -> List<Progress> {
 
     check_so_far(report, expected)
     editor.check_descriptions(generator.source, 200)
+    kept.check_and_add(editor)
     if expected.visit_count() > most_visits { break }
 
     if pick_hole(edit rng, expected) is some(hole) {
