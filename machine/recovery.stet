@@ -2,7 +2,7 @@
 // be freed. Instead the run starts over, without the line that took the most.
 //
 // That line is started again when a hole is filled that's to blame. Until one is, the lines that
-// were blamed would take over half the memory on a fresh machine too. It also gets one more
+// were blamed would take over half the memory on a fresh machine too. It also gets another
 // chance when the others are done, since they may only have crowded it out for a while.
 part of runner
 
@@ -13,8 +13,12 @@ const kept_share = 32
 // fail, or just push out another line.
 const spare_share = 16
 
-// What it takes for a line that has been given up to be tried again.
-// That's a filling for one of these holes, or else this much free memory.
+// A line is retried by itself, but meets the others again if the run starts over meanwhile. Without
+// a limit, one that wakes too many recursions at once would be retried for ever.
+const max_retries = 4
+
+// A line that has been given up waits for one of these holes to be filled, or for this much free
+// memory when the others are done.
 data Wait { holes: Frozen<Set<HoleId>>, room: Int? }
 
 // What a line takes, in bytes.
@@ -71,9 +75,7 @@ fn Runner.give_up(edit self, tree: Tree, types: Types, usages: [Usage], count: S
 
   chosen = usages[..count]
   for usage in chosen {
-    // If nothing shows that the program needs over half, the line has to be tried by itself.
-    room = if enough is none { 0 } else { usage.total() + @options.max_memory / spare_share }
-    @given_up[usage.line] = Wait { holes, room: if @retried.has(usage.line) { none } else { room } }
+    @given_up[usage.line] = Wait { holes, room: @room_to_retry(usage, enough is not none) }
   }
 
   if chosen.any(usage => usage.values > 0) { return @start_over(tree, types) }
@@ -82,6 +84,17 @@ fn Runner.give_up(edit self, tree: Tree, types: Types, usages: [Usage], count: S
   for usage in chosen { @graph.give_up(usage.line) }
   @paused.retain((cell, _) => not @given_up.has(@graph.rows.line_of(cell)))
   @paused_bytes = @paused.map((_, thread) => thread.bytes()).sum()
+}
+
+// Returns none if the line has had all its chances.
+fn Runner.room_to_retry(self, usage: Usage, needs_over_half: Bool) -> Int? {
+  retries = @retries.get(usage.line) else 0
+  if needs_over_half {
+    return if retries == 0 { usage.total() + @options.max_memory / spare_share } else { none }
+  }
+
+  // The program may fit, once lines' calls no longer come at the same time.
+  if retries < max_retries { 0 } else { none }
 }
 
 // Starts the lines that filling this hole may have helped.
@@ -97,7 +110,7 @@ fn Runner.retry_smallest(edit self) {
   chances = @given_up.filter_map((line, wait) => wait.room.map(room => (room, line)))
   (room, line) = chances.min() else return
   if room > -@excess() { return }
-  @retried.add(line)
+  @retries.increment(line)
   @retry(line)
 }
 

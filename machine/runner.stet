@@ -37,8 +37,8 @@ pub type Runner {
   // The nodes that were filled after this run had reached them, or perhaps compiled them.
   resumed: Set<NodeId> = Set(),
   given_up: Map<LineNumber, Wait> = Map(),
-  // The lines that have had their second chance since the last edit.
-  retried: Set<LineNumber> = Set(),
+  // How many more chances each line has been given since the last edit.
+  retries: Map<LineNumber, Int> = Map(),
   // How many times the run has started over. Cells, lists and texts belong to one era.
   pub readonly era: u32 = 0,
   options: Options,
@@ -58,12 +58,12 @@ pub fn Runner.make_room(edit self, tree: Tree, new_holes: [NodeId]) {
 pub fn Runner.add_line(edit self, tree: Tree, root: NodeId) {
   @edits.push_back(:line(@graph.add_line(tree, root)))
   @taken.push(0)
-  @retried.clear()
+  @retries.clear()
 }
 
 pub fn Runner.fill(edit self, hole: HoleId, node: NodeId, content: Content) {
   @edits.push_back(:filling(hole, node, content))
-  @retried.clear()
+  @retries.clear()
 }
 
 pub fn Runner.run(edit self, edit tree: Tree, types: Types, steps: Size) -> Progress {

@@ -152,3 +152,7 @@ test "a fixed set of such sessions has many that finish after running out" {
   sessions = List.filled_by(60, seed => check_crowd(seed))
   expect sessions.count(endings => endings.has(:out_of_memory) and endings.last() == :finished) > 15
 }
+
+test "a line that's being retried when the run starts over gets another chance" {
+  _ = check_crowd(27424)
+}
