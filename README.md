@@ -59,13 +59,20 @@ to 18 digits, and division rounds down. [building.stet](building.stet) explains 
   why. Only the editor's mistakes fail, such as using one piece twice, or building one that's nested
   more than 1,000 deep.
 - **`run` takes a number of steps,** and returns `:finished`, `:paused` or `:out_of_memory`. Lines
-  take turns, so an endless loop holds up only its own line and those that need it, unless it fills
-  the memory.
-- **Memory isn't freed until the machine is.** `Options` sets the limit, which is about 256 MiB, or
-  two and a half million visits to a hole in a loop. It counts what suspended work could come to
-  take, which is often far more than it does. If calls reach it, the deepest recursion is given up,
-  which stops its line and those that need it. If values and visits reach it, the whole machine stops,
-  as it does for an endless loop with a hole in it.
+  take turns, so an endless loop holds up only its own line and those that need it.
+- **When the memory fills, the line that takes the most is given up.** It shows `(out of memory)`,
+  and keeps only its earliest visit to each hole. Lines that need it wait, the others go on, and runs
+  end with `:out_of_memory` for as long as some line is given up. `Options` sets the limit, which is
+  about 256 MiB, or two and a half million visits to a hole in a loop. It counts what suspended work
+  could come to take, which is often far more than it does.
+- **A program that fits in half the limit always finishes,** whatever ran out earlier. That is, if a
+  fresh machine with half of `max_memory` would finish it, so does the edited one, with the same
+  results, faults and visits. Memory is checked between turns, so for deep recursions this needs
+  `max_memory` to be over about 128 times `steps_per_turn`. By default it's 100 times more than that.
+- **Freeing memory may repeat work.** A line's result stays good through that. Any other value or
+  visit that the editor has kept may then show `(out of memory)`, so read it again after each run.
+- **Keep `max_text_length` modest.** That's up to the host, since comparing or viewing a text writes it
+  all out, outside `max_memory` and without a pause.
 - **To undo a filling,** keep a `copy` of the machine from before it. For any other edit, build a new
   machine.
 
@@ -78,6 +85,10 @@ are later put there share. A suspended expression is just a node and a row, so f
 more holes costs next to nothing for each visit. Rows and results are kept in
 [columns](machine/column.stet), which take no room for values that go up in equal steps, and are
 [resumed](machine/resuming.stet) many at a time.
+
+Lines share their rows and lists, so memory is freed by [starting the run over](machine/recovery.stet),
+without the lines that have been given up. Their earliest visits are [copied](machine/keeping.stet)
+first, into about a 32nd of the limit. A line that took only calls is dropped without all that.
 
 ## Speed
 
@@ -102,7 +113,7 @@ over. After each edit it runs to the end, and shows every line, hole and fault, 
 ## What's proved, and what's tested
 
 Each proof is about one part of the machine, and about calls that return. None covers a whole run, so
-the six rules in [NOTES.md](NOTES.md) rest on the tests below as well. Apart from its arithmetic and
+the rules in [NOTES.md](NOTES.md) rest on the tests below as well. Apart from its arithmetic and
 its encoding of values, the machine isn't proved not to panic or hang. Indexes are checked as it runs.
 
 | Proved | Where the proof stops, and tests take over |
@@ -126,8 +137,12 @@ always runs from the start. They compare results, marks, faults, and the variabl
   hundreds of passes and of over 65,536, [passes](tests/heavy_loops.tests) that take many steps, and
   [deep or long lines](tests/large_pieces.tests).
 - [Some](tests/limits.tests) run out of memory, or have a line that never ends. All that they show,
-  at the limit and after it, has to be right. [Others](tests/relays.tests) have a long loop that
-  needs a slow or endless line, and mustn't fill the memory while it waits.
+  at the limit and after it, has to be right, and so does what the editor read earlier. Lines that
+  fill the memory have to leave the rest alone, and [keep](tests/keeping.tests) their earliest visits.
+  [Crowded sessions](tests/crowding.tests) have to finish whenever a fresh machine with half the
+  limit does. Nothing about giving up a line or recovering is proved.
+- [Relays](tests/relays.tests) have a long loop that needs a slow or endless line, and mustn't fill
+  the memory while it waits.
 - [Counts of a list](tests/tally.tests) have their items filled in many orders, and have to stay quick
   to resume and to read.
 - [Two kinds](holes.tests) check that no work is repeated. A session has to build just as many lists

@@ -49,8 +49,8 @@ pub fn Thread.run(
   edit graph: Graph,
   until: Int,
 ) -> Stop {
-  // The largest paused thread is given up when memory runs out, so its size has to be for the calls
-  // that it's in now.
+  // The largest line is given up when memory runs out, so a paused thread's size has to be for the
+  // calls that it's in now.
   claim if result is :paused { @bytes() <= 32 * (@base + compiler.code.frame_size) }
 
   loop {

@@ -29,8 +29,8 @@ fn Usage.total(self) -> Int { @values + @calls }
 // The memory is checked between turns, so a run can go over its limit by about this much.
 fn Runner.overshoot(self) -> Int { bytes_per_step * @options.steps_per_turn }
 
-// How many bytes too many there are. Calls get the overshoot on top, so that whether a recursion
-// fits doesn't depend on where its turns happen to end.
+// How many bytes too many there are. Calls get the overshoot on top, since a fresh machine could
+// make that many and return from them within one turn, unseen.
 fn Runner.excess(self) -> Int {
   @graph.bytes() + max(@paused_bytes - @overshoot(), 0) - @options.max_memory
 }

@@ -6,7 +6,8 @@ pub type StepsPerTurn = Int where 1 <= it <= 1 << 20
 pub type MemoryLimit = Int where 0 <= it <= 16 << 30
 
 pub data Options {
-  // About how many bytes a run's values, suspended work and calls may take.
+  // About how many bytes a run's values, suspended work and calls may take. When they take more,
+  // the line that takes the most is given up.
   max_memory: MemoryLimit = 256 << 20,
   // A join that would make more characters than this is a fault. Doubling a text soon gets here.
   // Keep it modest, since comparing or viewing a text writes it all out, whatever `max_memory` is.
