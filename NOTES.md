@@ -1,9 +1,9 @@
 # Notes
 
 ## Open questions
-- Does rule 8 have to hold for a host whose `max_memory` is under about 128 times `steps_per_turn`?
-  There, a fresh machine can go deep into a recursion and come back within one turn, unseen, while
-  the edited one is checked at the bottom. Checking at every call would slow all programs.
+- Has the memory "filled", for rule 11, when it's full of what earlier edits left behind? I took it
+  that it has. Lines share their rows and lists, so a touched line's old work is only freed when the
+  run starts over. With the default limit, that's once in about 25 edits to a loop of 100,000 visits.
 
 ## Rules that must always hold
 1. Filling a hole and resuming gives me exactly what running my program from the start would: the
@@ -17,8 +17,12 @@
 6. No mistake in my program crashes or hangs the editor, or gives me a wrong number.
 7. A line that runs out of memory stops only itself and the lines that need it.
 8. Once my program fits in half the memory, I get just what a run from the start gives, whatever it
-   went through on the way.
+   went through on the way. For deep recursions, this needs the limits that README.md gives.
 9. Running out of memory never shows me a wrong value or a visit that didn't happen.
+10. After any edits, I get just what my program now gives from the start, and never a leftover answer.
+11. An edit never repeats the work of a line that it doesn't touch, unless the memory has filled. It
+    touches a line if it changes a piece or a mark there, or in a function that the line calls at any
+    remove. It also touches every line that uses a touched one.
 
 ## Other rules
 - A variable that's used where it can't be seen is marked, as a piece of the wrong type is.
@@ -27,7 +31,8 @@
 - A function sees only its parameters. If it saw lines too, a filling could make one depend on itself.
 - A text's length counts Unicode code points, and two texts are the same only if those all are.
 - A calculation with a fault never gets a value, so a branch that needs it is never taken.
-- A marked piece isn't run, and the holes in it aren't listed. It's replaced as a whole.
+- A marked piece isn't run, and the holes in it aren't listed. Replacing one of its parts leaves its
+  mark as it is, and repeats no work.
 - A piece is marked even if no run reaches it. If one side of a branch doesn't fit, only that side is.
 - Everything is worked out in order from left to right, even a variable that's never used.
 - A run may go a little over the steps that it was given. The count of steps is only a measure of
@@ -36,7 +41,8 @@
 - A line needs another if it has ever waited for one of its values, itself or through a third line.
 - A line that has been resumed is given up only for what it takes in a run from the start.
 - A given-up line is run again when a hole is filled that it has visited, or that a line it needs has.
-  If it took under half the memory, the holes of the other large lines count too.
+  It's also run again when it's touched. If it took under half the memory, the other large lines
+  count too: filling their holes, touching them or removing them.
 - A given-up line is also tried again when the others are done, if there's clearly room for it. So a
   line that never ends can keep it waiting, and a recursion that needs over half the memory may stay
   given up because of another line.
@@ -47,3 +53,11 @@
 - While work is done again, a line's number or boolean stays on show. Other results show `…`, and
   visits and faults are listed again as they're reached.
 - The program itself, with its written texts, isn't counted against the memory limit.
+- A piece that comes out, or a hole that's filled, is unused again, with its fillings as its parts. If
+  that makes it over 1,000 deep, it can't be used until a part is taken out.
+- A piece in the program can be made any depth by replacing its parts, as it can by filling.
+- Asking for a function's body gives the piece that's there now.
+- A line that's put back with its old variable is the same line, so a result that was read before it
+  was removed follows it again.
+- A removed line's result shows `(gone)`. So does any unfinished value that was kept from a touched
+  line. A visit that was kept from one sees no lines, and its other variables show `(gone)`.
