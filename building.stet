@@ -1,5 +1,5 @@
-// The calls that build a program. A piece can be used in only one place, and nothing is checked
-// for its type or run until it's part of a line.
+// The calls that build a program. A piece can be used in only one place at a time, and nothing
+// is checked for its type or run until it's part of a line.
 part of holes
 
 // Declares a variable for a piece or a function to set. Its name is only for showing, so two
@@ -92,7 +92,7 @@ pub fn Machine.function(edit self, parameters: [Variable], take result: Type) ->
   function
 }
 
-// The hole to fill with the function's body.
+// The function's body as it now stands. At first that's a hole to fill.
 pub fn Machine.body(self, function: Function) -> Piece fails Refusal {
   @program.check_function(function)
   @program.signature(function).body

@@ -68,8 +68,7 @@ pub fn Machine.new(options: Options = Options {}) -> Machine {
 pub fn Machine.line(edit self, name: Str, take type: Type, piece: Piece) -> Variable fails Refusal {
   claim if fails { identical(self, old self) }
 
-  @program.use(piece)
-  variable = @program.declare(name, type)
+  variable = @program.add_line(name, type, piece)
   root = @checker.add_line(@program, edit @tree, variable, piece)
   @make_room()
   @runner.add_line(@tree, root)
@@ -77,12 +76,13 @@ pub fn Machine.line(edit self, name: Str, take type: Type, piece: Piece) -> Vari
 }
 
 // Puts a piece in one of `holes()`, and leaves the work that was waiting for it to the next `run`.
-// The piece may have holes of its own, and if it doesn't fit, it becomes a marked hole.
+// The piece may have holes of its own, and if it doesn't fit, it becomes a marked hole. The
+// blank or marked piece that was there is unused again.
 pub fn Machine.fill(edit self, hole: Piece, piece: Piece) fails Refusal {
   claim if fails { identical(self, old self) }
 
   id = @checker.open.get(hole) else fail :not_a_hole(hole)
-  @program.use(piece)
+  @program.fill(hole, piece)
   content = @checker.fill(@program, edit @tree, id, piece)
   @make_room()
   @runner.fill(id, @checker.blanks[id].node, content)

@@ -44,7 +44,7 @@ pub fn Machine.view(self, value: Value) -> View {
   word = @word_of(value)
   cell = cell_of(word) else return @view_known(word, value.type)
   match @work(cell) {
-    :visit(_) => :hole(@visit_at(cell))
+    :visit(id) => :hole(@visit_at(id, cell))
     :waiting(operator) => :calculation(@view_calculation(cell, operator, false))
     :stuck(operator) => :calculation(@view_calculation(cell, operator, true))
     :branch => {

@@ -1,11 +1,18 @@
 // What each hole could see, each time that the run reached it.
 part of holes
 
+import ./machine/tree { HoleId }
 import ./machine/words { NodeId, RowNumber }
 
 // One time that the run reached a hole. It can still be read after the hole is filled. But once
 // the memory has filled, it may show only that its local variables were dropped.
-pub type Visit { pub readonly hole: Piece, row: u32, era: u32 }
+pub type Visit {
+  pub readonly hole: Piece,
+  // The piece may later be a hole somewhere else.
+  id: HoleId,
+  row: u32,
+  era: u32,
+}
 
 Visit is Equal
 
@@ -19,15 +26,16 @@ pub data Binding { variable: Variable, name: Text, value: Value }
 pub fn Machine.visits(self, hole: Piece) -> List<Visit> {
   id = @checker.open.get(hole) else return []
   era = @runner.era
-  visits = @runner.graph.visits.map(@tree, @runner.graph.rows, id, row => Visit { hole, row, era })
+  visits =
+    @runner.graph.visits.map(@tree, @runner.graph.rows, id, row => Visit { hole, id, row, era })
   kept = @runner.graph.kept_visits(id)
-  if kept.is_empty() { visits } else { @merged(visits, kept) }
+  if kept.is_empty() { visits } else { @merged(id, visits, kept) }
 }
 
 // The variables that a filling could read at this visit, outermost first. A value that depended on
 // another hole shows more once that one is filled.
 pub fn Machine.variables_at(self, visit: Visit) -> List<Binding> {
-  blank = @checker.blank(visit.hole)
+  blank = @checker.blanks[visit.id]
   cell = cell_at(blank.node, visit)
   @checker.scopes.map_visible(blank.scope, (variable, location) => {
     declaration = @program.declaration(variable)
@@ -42,14 +50,14 @@ pub fn Machine.variables_at(self, visit: Visit) -> List<Binding> {
 }
 
 // Puts each kept visit after those of the lines above its own.
-fn Machine.merged(self, visits: [Visit], kept: [Cell]) -> List<Visit> {
+fn Machine.merged(self, id: HoleId, visits: [Visit], kept: [Cell]) -> List<Visit> {
   run = @runner.graph
   var all = List<Visit>(), rest = visits
   for cell in kept {
     (node, line) = (run.node_of(cell), run.line_of(cell))
     above = rest.partition_point(visit => run.line_of(cell_at(node, visit)) < line)
     all.extend(rest[..above])
-    all.push(@visit_at(cell))
+    all.push(@visit_at(id, cell))
     rest = rest[above..]
   }
 
@@ -57,9 +65,9 @@ fn Machine.merged(self, visits: [Visit], kept: [Cell]) -> List<Visit> {
   all
 }
 
-fn Machine.visit_at(self, cell: Cell) -> Visit {
+fn Machine.visit_at(self, id: HoleId, cell: Cell) -> Visit {
   row = if cell.node == graph.copy_node { first_kept_row + cell.row } else { u32(cell.row) }
-  Visit { hole: @piece_of(cell), row, era: @runner.era }
+  Visit { hole: @piece_of(cell), id, row, era: @runner.era }
 }
 
 fn cell_at(node: NodeId, visit: Visit) -> Cell {

@@ -27,15 +27,10 @@ pub type Checker {
   // Every hole that there has been, by its id. A visit can be read after its hole is filled.
   pub readonly blanks: List<Blank> = [],
   pub readonly open: Map<Piece, HoleId> = Map(),
-  filled: Map<Piece, HoleId> = Map(),
   bodies: List<NodeId> = [],
 }
 
 pub fn Checker.new() -> Checker { Checker {} }
-
-pub fn Checker.blank(self, hole: Piece) -> read Blank {
-  @blanks[@open.get(hole) else @filled.get(hole) else panic("the piece is or was a hole")]
-}
 
 // Returns the line's root.
 pub fn Checker.add_line(
@@ -68,7 +63,7 @@ pub fn Checker.fill(
 ) -> Content {
   @blanks[hole].is_filled = true
   blank = @blanks[hole]
-  @filled[blank.piece] = @open.swap_remove(blank.piece) else panic("only an open hole is filled")
+  _ = @open.swap_remove(blank.piece) else panic("only an open hole is filled")
   @check(program, edit tree, blank.node, Part {
     piece,
     expected: blank.expected,

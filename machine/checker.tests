@@ -7,7 +7,7 @@ test "a piece is inert until one of its calculations has no hole left" {
   line = program.declare("line", :number)
   root = checker.add_line(program, edit tree, line, sum)
 
-  nodes = [a, b, c].map(hole => checker.blank(hole).node)
+  nodes = [a, b, c].map(hole => checker.blanks[checker.open[hole]].node)
   in_order = [nodes[0], nodes[1], tree.node(root).content.first_part, nodes[2], root]
   for i, first in in_order {
     for j, second in in_order { expect tree.comes_first(first, second) == (i < j) }

@@ -96,11 +96,16 @@ Refusal is Shown {
   }
 }
 
-pub data Declaration { name: Text, type: Type }
+// A variable has a `piece` while it's that of a line in the program.
+pub data Declaration { name: Text, type: Type, piece: Piece? = none }
 pub data Signature { parameters: List<Variable>, result: Type, body: Piece }
 
-// A piece is used at most once, so that it names one place in the program.
-type Entry { form: Form, height: Int, is_used: Bool = false }
+// A part is known by its position in `Form.parts`.
+pub type Place = part(Piece, u32) | line(Variable) | body(Function)
+
+// A piece has at most one place at a time. Its height is only read while it has none, and is
+// forgotten if its parts may have changed.
+type Entry { form: Form, height: Int?, place: Place? = none }
 
 pub type Program {
   pieces: List<Entry> = [],
@@ -122,9 +127,10 @@ pub fn Program.add_function(edit self, parameters: [Variable], take result: Type
   claim if fails { identical(self, old self) }
 
   for parameter in parameters { @check_variable(parameter) }
-  @pieces.push(Entry { form: :hole, height: 1, is_used: true })
+  function = Function(@functions.size)
+  @pieces.push(Entry { form: :hole, height: 1, place: :body(function) })
   @functions.push(Signature { parameters, result, body: Piece(@pieces.size - 1) })
-  Function(@functions.size - 1)
+  function
 }
 
 pub fn Program.declare(edit self, name: Str, take type: Type) -> Variable {
@@ -143,22 +149,48 @@ pub fn Program.build(edit self, take form: Form) -> Piece fails Refusal {
   for part in parts {
     @check_unused(part)
     if not seen.add(part) { fail :already_used(part) }
-    height = max(height, @pieces[part].height + 1)
+    height = max(height, @height(part) + 1)
   }
 
   if height > max_nesting { fail :nested_too_deeply }
 
-  for part in parts { @pieces[part].is_used = true }
+  piece = Piece(@pieces.size)
+  for index, part in parts { @pieces[part].place = :part(piece, u32(index)) }
   @pieces.push(Entry { form, height })
-  Piece(@pieces.size - 1)
+  piece
 }
 
-// Reserves a piece for a place that isn't inside another piece.
-pub fn Program.use(edit self, piece: Piece) fails Refusal {
+pub fn Program.add_line(edit self, name: Str, take type: Type, piece: Piece) -> Variable
+    fails Refusal {
   claim if fails { identical(self, old self) }
 
-  @check_unused(piece)
-  @pieces[piece].is_used = true
+  @check_usable(piece)
+  variable = @declare(name, type)
+  @put(piece, :line(variable))
+  variable
+}
+
+// Takes a hole that's in a line or a function, and leaves it unused.
+pub fn Program.fill(edit self, hole: Piece, piece: Piece) fails Refusal {
+  claim if fails { identical(self, old self) }
+
+  @check_usable(piece)
+  @put(piece, @take_out(hole))
+}
+
+// Returns the place that the piece had, which still has to be given another.
+fn Program.take_out(edit self, piece: Piece) -> Place {
+  @pieces[piece].height = none
+  @pieces[piece].place.take() else panic("the piece has a place")
+}
+
+fn Program.put(edit self, piece: Piece, place: Place) {
+  @pieces[piece].place = place
+  match place {
+    :part(whole, index) => @pieces[whole].form.set_part(index, piece)
+    :line(variable) => @variables[variable].piece = piece
+    :body(function) => @functions[function].body = piece
+  }
 }
 
 fn Program.check_variable(self, variable: Variable) fails Refusal {
@@ -171,7 +203,24 @@ pub fn Program.check_function(self, function: Function) fails Refusal {
 
 fn Program.check_unused(self, piece: Piece) fails Refusal {
   if Int(piece) >= @pieces.size { fail :unknown_piece(piece) }
-  if @pieces[piece].is_used { fail :already_used(piece) }
+  if @pieces[piece].place is not none { fail :already_used(piece) }
+}
+
+fn Program.check_usable(self, piece: Piece) fails Refusal {
+  @check_unused(piece)
+  if @height(piece) > max_nesting { fail :nested_too_deeply }
+}
+
+// Takes an unused piece.
+fn Program.height(self, piece: Piece) -> Int {
+  if @pieces[piece].height is some(known) { return known }
+  var height = 0, level: List<Piece> = [piece]
+  while not level.is_empty() {
+    level = level.flat_map(each => @form(each).parts())
+    height += 1
+  }
+
+  height
 }
 
 // The type of the value that a piece needs before it can choose what to run.
@@ -196,6 +245,30 @@ fn Form.parts(self) -> List<Piece> {
     :call(_, parts) | :list(parts) => parts
     :split(split) => [split.list, split.if_empty, split.if_items]
     :repeat(cycle) | :for_each(cycle) => [cycle.over, cycle.start, cycle.body]
+  }
+}
+
+fn Form.set_part(edit self, index: u32, piece: Piece) {
+  if edit self is :call(_, parts) | :list(parts) {
+    parts[index] = piece
+    return
+  }
+
+  var parts = @parts()
+  parts[index] = piece
+  self = match self {
+    :unary(operator, _) => :unary(operator, parts[0])
+    :binary(operator, _, _) => :binary(operator, parts[0], parts[1])
+    :prepend(_, _) => :prepend(parts[0], parts[1])
+    :let(variable, _, _) => :let(variable, parts[0], parts[1])
+    :if_else(_, _, _) => :if_else(parts[0], parts[1], parts[2])
+    :both(_, _) => :both(parts[0], parts[1])
+    :either(_, _) => :either(parts[0], parts[1])
+    :split(split) =>
+      :split(Split { ..split, list: parts[0], if_empty: parts[1], if_items: parts[2] })
+    :repeat(cycle) => :repeat(Loop { ..cycle, over: parts[0], start: parts[1], body: parts[2] })
+    :for_each(cycle) => :for_each(Loop { ..cycle, over: parts[0], start: parts[1], body: parts[2] })
+    else => panic("no other piece has parts")
   }
 }
 

@@ -7,8 +7,8 @@ test "a piece can only be in one place" {
   negated = program.build(:unary(:negate, one))
   expect program.build(:unary(:negate, one)) fails :already_used(_)
 
-  program.use(negated)
-  expect program.use(negated) fails :already_used(_)
+  _ = program.add_line("a", :number, negated)
+  expect program.add_line("b", :number, negated) fails :already_used(_)
 }
 
 test "a piece, a variable or a function that was never made is refused" {
@@ -23,4 +23,26 @@ test "nesting stops at its limit" {
   var piece = program.build(:hole)
   for _ in 1..max_nesting { piece = program.build(:unary(:negate, piece)) }
   expect program.build(:unary(:negate, piece)) fails :nested_too_deeply
+}
+
+test "a piece that comes out is as deep as its fillings have made it" {
+  var program = Program.new()
+  (hole, other) = (program.build(:hole), program.build(:hole))
+  outer = program.build(:unary(:negate, hole))
+  _ = program.add_line("a", :number, outer)
+
+  height = each(max_nesting, max_nesting + 1)
+  var filling = program.build(:number(1))
+  for _ in 2..height { filling = program.build(:unary(:negate, filling)) }
+  program.fill(hole, filling)
+  program.fill(outer, other)
+
+  expect program.form(outer) == :unary(:negate, filling)
+  expect program.build(:unary(:negate, outer)) fails :nested_too_deeply
+  if height > max_nesting {
+    expect program.fill(other, outer) fails :nested_too_deeply
+    expect program.add_line("b", :number, outer) fails :nested_too_deeply
+  } else {
+    program.fill(other, outer)
+  }
 }

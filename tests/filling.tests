@@ -1,5 +1,5 @@
 import holes { Hole, Machine }
-import ./helpers { blank, shown }
+import ./helpers { blank, seen, shown }
 
 test "a filling sees the variables around its hole" {
   var m = Machine.new()
@@ -109,4 +109,33 @@ test "a fault that a filling causes is listed in its place" {
   m.fill(hole, m.number(0))
   m.run()
   expect m.faults().map(fault => fault.piece) == [first, second]
+}
+
+test "a blank that has been filled can be used again, and its old visit can still be read" {
+  var m = Machine.new()
+  (k, hole) = (m.variable("k", :number), m.hole())
+  a = m.line("a", :number, m.let(k, m.number(7), hole))
+  m.run()
+  visit = m.visits(hole)[0]
+
+  m.fill(hole, m.get(k))
+  b = m.line("b", :text, hole)
+  expect m.holes() == [Hole { piece: hole, expected: :text, mark: none }]
+  expect m.visits(hole).is_empty()
+
+  m.run()
+  expect shown(m, a) == "7" and shown(m, b) == blank(hole) and seen(m, hole) == ["a=7"]
+  expect m.variables_at(visit).map(binding => m.describe(binding.value)) == ["7"]
+}
+
+test "a marked piece that has been filled fits in a place that suits it" {
+  var m = Machine.new()
+  product = m.binary(m.number(6), :multiply, m.number(7))
+  label = m.line("label", :text, m.binary(m.text("Score:"), :join, product))
+  m.run()
+
+  hole = m.hole()
+  m.fill(product, hole)
+  m.fill(hole, m.unary(:as_text, product))
+  expect m.run() == :finished and shown(m, label) == "\"Score:42\"" and m.holes().is_empty()
 }
