@@ -77,13 +77,33 @@ fn Checker.add_root(edit self, program: Program, edit tree: Tree, root: Part) ->
   node
 }
 
-// allow(may-not-terminate): a piece's parts are older than it, and at most max_nesting deep.
+// Sets the nodes under `top`, and returns its own content. It doesn't recurse, since fillings can
+// nest without limit.
 fn Checker.check(
+  edit self,
+  program: Program,
+  edit tree: Tree,
+  top: NodeId,
+  whole: Part,
+) -> Content {
+  var left = List<(NodeId, Part)>(), checked = List<(NodeId, Content)>()
+  own = @check_one(program, edit tree, top, whole, edit left)
+  while left.pop() is some((node, part)) {
+    checked.push((node, @check_one(program, edit tree, node, part, edit left)))
+  }
+
+  for (node, content) in reverse checked { tree.set(node, content) }
+  own
+}
+
+// Reserves nodes for the piece's parts, and adds those to what's `left` to check.
+fn Checker.check_one(
   edit self,
   program: Program,
   edit tree: Tree,
   node: NodeId,
   whole: Part,
+  edit left: List<(NodeId, Part)>,
 ) -> Content {
   piece = whole.piece
   if whole.answer is some(answer) { return Content { piece, kind: :constant(Int(answer)) } }
@@ -100,11 +120,7 @@ fn Checker.check(
   parts = @parts(program, whole)
   first_part = u32(tree.size())
   for part in parts { tree.reserve(part.piece, node, part.scope.slots) }
-  for index, part in parts {
-    id = first_part + u32(index)
-    tree.set(id, @check(program, edit tree, id, part))
-  }
-
+  for index, part in reverse parts { left.push((first_part + u32(index), part)) }
   Content { piece, kind: @kind(form, whole.scope), first_part, part_count: u32(parts.size) }
 }
 

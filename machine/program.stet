@@ -2,7 +2,7 @@
 import ./numbers { Number }
 import ./words { Word }
 
-// The compiler recurses once for each level of a piece, so this keeps it within the stack.
+// How deep a piece can be when it's built or used. Fillings can then make it deeper.
 pub const max_nesting = 1000
 
 pub type Type = number | boolean | text | list(Type)
