@@ -87,8 +87,7 @@ pub fn Machine.for_each(edit self, cycle: Loop) -> Piece fails Refusal {
 pub fn Machine.function(edit self, parameters: [Variable], take result: Type) -> Function
     fails Refusal {
   function = @program.add_function(parameters, result)
-  @checker.add_function(@program, edit @tree, function)
-  @make_room()
+  @enter([:function(function)])
   function
 }
 

@@ -92,6 +92,7 @@ fn Machine.write_cell(self, edit to: Description, cell: Cell, depth: Int, is_ope
     :branch => @write_branch(edit to, cell, depth)
     :running => to.out.add("…")
     :abandoned => to.out.add("(out of memory)")
+    :gone => to.out.add("(gone)")
   }
 
   if has_parts and is_operand { to.out.push(')') }

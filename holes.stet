@@ -3,11 +3,11 @@
 // An editor builds pieces with the calls in building.stet, and makes lines of them with `line`.
 // `run` works out all that it can, and `result`, `view` and `describe` read what it found. `visits`
 // shows what each hole could see, and after `fill`, the next `run` resumes the work that waited for
-// it.
+// it. The other edits are in editing.stet.
 
 pub module
 
-part building, describing, values, visits
+part building, describing, editing, values, visits
 
 import ./machine/checker { Checker }
 import ./machine/graph { Types }
@@ -15,6 +15,7 @@ import ./machine/marks
 import ./machine/numbers
 import ./machine/operations
 import ./machine/program { Program }
+import ./machine/roots { Root }
 import ./machine/runner { Runner }
 import ./machine/settings
 import ./machine/tree { Tree }
@@ -69,9 +70,8 @@ pub fn Machine.line(edit self, name: Str, take type: Type, piece: Piece) -> Vari
   claim if fails { identical(self, old self) }
 
   variable = @program.add_line(name, type, piece)
-  root = @checker.add_line(@program, edit @tree, variable, piece)
-  @make_room()
-  @runner.add_line(@tree, root)
+  line = @checker.add_line(variable)
+  @enter([:line(line)])
   variable
 }
 
@@ -110,6 +110,15 @@ pub fn Machine.holes(self) -> List<Hole> {
 
   holes.sort_by(hole => Int(hole.piece))
   holes
+}
+
+// Puts lines and functions in the tree, and leaves the lines to be started by the next run.
+fn Machine.enter(edit self, entered: [Root]) {
+  @checker.enter(@program, edit @tree, entered)
+  @make_room()
+  for root in entered {
+    if root is :line(line) { @runner.add_line(@tree, line, @checker.roots.node(root)) }
+  }
 }
 
 // Tells the runner of the nodes and holes that the checker has just added.

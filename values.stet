@@ -5,8 +5,9 @@ import ./machine/graph
 import ./machine/tree { Content }
 import ./machine/words { Cell, LineNumber, Word, cell_of, is_known, pending }
 
-// Refers to a value in a machine. It stays good as holes are filled, and then shows more. But once
-// the memory has filled, one that isn't a line's result may show only that it was dropped.
+// Refers to a value in a machine. It stays good as holes are filled, and then shows more. A line's
+// result follows that line through any edit. Any other may show only that it was dropped, once its
+// line has been touched or the memory has filled.
 pub type Value {
   word: Word,
   pub readonly type: Type,
@@ -30,6 +31,8 @@ pub type View =
   | running
   // Its line didn't fit in `max_memory`, or it was dropped to make room.
   | abandoned
+  // It was kept from before an edit, which did away with it.
+  | gone
 
 // An operator that's waiting for an operand or, if it has a fault, that will never have an answer.
 pub data Calculation { piece: Piece, operator: Operator, operands: List<Value>, fault: Fault? }
@@ -53,6 +56,7 @@ pub fn Machine.view(self, value: Value) -> View {
     }
     :running => :running
     :abandoned => :abandoned
+    :gone => :gone
   }
 }
 
@@ -80,7 +84,10 @@ inline fn Machine.word_of(self, value: Value) -> Word {
   is_plain = value.type is :number | :boolean
   if value.line is some(line) {
     if is_plain and @runner.graph.kept_result(line) is some(result) { return result }
-  } else if value.era != @runner.era and not (is_plain and is_known(value.word)) {
+    return @shown(@runner.graph.line_word(line))
+  }
+
+  if value.era != @runner.era and not (is_plain and is_known(value.word)) {
     return pending(graph.lost)
   }
 
@@ -94,7 +101,12 @@ fn Machine.content_of(self, cell: Cell) -> read Content {
 fn Machine.piece_of(self, cell: Cell) -> Piece { @content_of(cell).piece }
 
 inline fn Machine.shown(self, word: Word) -> Word {
-  if is_known(word) { word } else { @runner.graph.shown(@tree, word) }
+  if is_known(word) { return word }
+  if @runner.graph.is_dropped(word) {
+    pending(graph.gone)
+  } else {
+    @runner.graph.shown(@tree, word)
+  }
 }
 
 // A hole stays in the tree until a run takes up its filling.

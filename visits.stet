@@ -5,7 +5,8 @@ import ./machine/tree { HoleId }
 import ./machine/words { NodeId, RowNumber }
 
 // One time that the run reached a hole. It can still be read after the hole is filled. But once
-// the memory has filled, it may show only that its local variables were dropped.
+// its line has been touched or the memory has filled, it may show only that its local variables
+// were dropped.
 pub type Visit {
   pub readonly hole: Piece,
   // The piece may later be a hole somewhere else.
@@ -33,13 +34,18 @@ pub fn Machine.visits(self, hole: Piece) -> List<Visit> {
 }
 
 // The variables that a filling could read at this visit, outermost first. A value that depended on
-// another hole shows more once that one is filled.
+// another hole shows more once that one is filled. A visit that an edit has done away with sees no
+// lines.
 pub fn Machine.variables_at(self, visit: Visit) -> List<Binding> {
   blank = @checker.blanks[visit.id]
   cell = cell_at(blank.node, visit)
-  @checker.scopes.map_visible(blank.scope, (variable, location) => {
+  is_gone =
+    blank.is_dropped or (visit.era == @runner.era and @runner.graph.is_dropped(pending(cell)))
+  scope = if is_gone { blank.scope.without_lines() } else { blank.scope }
+  @checker.scopes.map_visible(scope, (variable, location) => {
     declaration = @program.declaration(variable)
     value = match location {
+      :local(_) if is_gone => @value(pending(graph.gone), declaration.type)
       :local(_) if visit.era != @runner.era => @value(pending(graph.lost), declaration.type)
       :local(slot) => @value(@runner.graph.local_at(cell, slot), declaration.type)
       :line(line) => @line_value(line, declaration.type)

@@ -98,6 +98,17 @@ pub fn Agenda.halt(edit self, line: LineNumber) {
   own = Line { sleepers: own.sleepers.take(), is_halted: true }
 }
 
+// Leaves these lines with nothing to do. Any line that's asleep on one has to be among them.
+pub fn Agenda.drop_lines(edit self, lines: [LineNumber]) {
+  busy = Set.of(lines.filter(line => @is_busy(line)))
+  if busy.is_empty() { return }
+
+  @busy_lines -= busy.size
+  @turns.retain(line => not busy.has(line))
+  for line in busy { @lines[line] = Line {} }
+  for edit other in @lines { other.sleepers.retain(sleeper => not busy.has(sleeper)) }
+}
+
 // Ends the current line's turns until another line has no ready cells left.
 pub fn Agenda.sleep_on(edit self, busy: LineNumber) {
   require @is_busy(busy)

@@ -3,12 +3,15 @@
 // Every place in a program needs a type that follows from the pieces around it, and never from
 // what's in it or beside it. So a piece gets the same nodes and the same marks whether it was there
 // from the start or filled a hole later.
+//
+// Any other edit leaves a line's or a function's old nodes behind, and checks it all again.
 import ./marks { Mark }
 import ./program { Form, Function, Piece, Program, Type, Variable }
+import ./roots { Root, Roots }
 import ./scopes { Scope, Scopes }
 import ./store { empty_list }
 import ./tree { Content, HoleId, Kind, Tree }
-import ./words { NodeId }
+import ./words { LineNumber, NodeId }
 
 pub data Blank {
   piece: Piece,
@@ -17,6 +20,8 @@ pub data Blank {
   scope: Scope,
   mark: Mark?,
   is_filled: Bool = false,
+  // Whether an edit has taken its line or function out of the tree.
+  is_dropped: Bool = false,
 }
 
 // A piece in its place. The side of an "and" or an "or" that isn't written has an `answer` instead.
@@ -27,30 +32,53 @@ pub type Checker {
   // Every hole that there has been, by its id. A visit can be read after its hole is filled.
   pub readonly blanks: List<Blank> = [],
   pub readonly open: Map<Piece, HoleId> = Map(),
-  bodies: List<NodeId> = [],
+  pub readonly roots: Roots = Roots.new(),
 }
 
 pub fn Checker.new() -> Checker { Checker {} }
 
-// Returns the line's root.
-pub fn Checker.add_line(
-  edit self,
-  program: Program,
-  edit tree: Tree,
-  variable: Variable,
-  piece: Piece,
-) -> NodeId {
-  scope = @scopes.add_line(variable)
-  @add_root(program, edit tree, Part { piece, expected: program.declaration(variable).type, scope })
+// The line or function in which a piece is checked. There's none if it's inside a marked or an
+// unused piece.
+pub fn Checker.root_of(self, program: Program, piece: Piece) -> Root? {
+  var inner = piece
+  loop {
+    match try program.place(inner) {
+      :part(whole, _) if @open.has(whole) => return none
+      :part(whole, _) => inner = whole
+      :line(variable) => return :line(@scopes.line_of(variable) else panic("it's a line"))
+      :body(function) => return :function(function)
+    }
+  }
 }
 
-pub fn Checker.add_function(edit self, program: Program, edit tree: Tree, function: Function) {
-  require Int(function) == @bodies.size
+// The line still has to be entered.
+pub fn Checker.add_line(edit self, variable: Variable) -> LineNumber { @scopes.add_line(variable) }
 
-  signature = program.signature(function)
-  scope = @seeing(Scope.empty(), signature.parameters)
-  body = Part { piece: signature.body, expected: signature.result, scope }
-  @bodies.push(@add_root(program, edit tree, body))
+// Gives new nodes to lines and functions that aren't in the tree.
+pub fn Checker.enter(edit self, program: Program, edit tree: Tree, entered: [Root]) {
+  wholes = entered.map(root => @whole(program, root))
+
+  // Functions may call each other, so each has its node before any is checked.
+  for whole in wholes {
+    @roots.set_node(whole.scope.root, tree.reserve(whole.piece, none, whole.scope.slots))
+  }
+
+  for whole in wholes {
+    node = @roots.node(whole.scope.root)
+    tree.set(node, @check(program, edit tree, node, whole))
+  }
+}
+
+// Takes these lines and functions out of the tree, with all that use them, and returns them all.
+pub fn Checker.take_out(edit self, changed: [Root]) -> List<Root> {
+  touched = @roots.touched_by(changed)
+  for hole in touched.flat_map(root => @roots.leave(root)) {
+    edit blank = @blanks[hole]
+    if not blank.is_filled { _ = @open.swap_remove(blank.piece) }
+    blank.is_dropped = true
+  }
+
+  touched
 }
 
 // Adds the piece's parts to the tree, and returns what's to replace the hole there.
@@ -71,10 +99,19 @@ pub fn Checker.fill(
   })
 }
 
-fn Checker.add_root(edit self, program: Program, edit tree: Tree, root: Part) -> NodeId {
-  node = tree.reserve(root.piece, none, root.scope.slots)
-  tree.set(node, @check(program, edit tree, node, root))
-  node
+fn Checker.whole(edit self, program: Program, root: Root) -> Part {
+  match root {
+    :line(line) => {
+      declaration = program.declaration(@scopes.line_variables[line])
+      piece = declaration.piece else panic("the line is in the program")
+      Part { piece, expected: declaration.type, scope: Scope.of(root) }
+    }
+    :function(function) => {
+      signature = program.signature(function)
+      scope = @seeing(Scope.of(root), signature.parameters)
+      Part { piece: signature.body, expected: signature.result, scope }
+    }
+  }
 }
 
 // Sets the nodes under `top`, and returns its own content. It doesn't recurse, since fillings can
@@ -114,14 +151,19 @@ fn Checker.check_one(
     hole = u32(@blanks.size)
     @blanks.push(Blank { piece, node, expected: whole.expected, scope: whole.scope, mark })
     @open[piece] = hole
+    @roots.add_hole(whole.scope.root, hole)
     return Content { piece, kind: :hole(hole) }
   }
+
+  kind = @kind(form, whole.scope)
+  if kind is :line(line) { @roots.add_use(whole.scope.root, :line(line)) }
+  if form is :call(function, _) { @roots.add_use(whole.scope.root, :function(function)) }
 
   parts = @parts(program, whole)
   first_part = u32(tree.size())
   for part in parts { tree.reserve(part.piece, node, part.scope.slots) }
   for index, part in reverse parts { left.push((first_part + u32(index), part)) }
-  Content { piece, kind: @kind(form, whole.scope), first_part, part_count: u32(parts.size) }
+  Content { piece, kind, first_part, part_count: u32(parts.size) }
 }
 
 fn Checker.mark(self, program: Program, form: Form, part: Part) -> Mark? {
@@ -143,7 +185,7 @@ fn Checker.kind(self, form: Form, scope: Scope) -> Kind {
     :binary(operator, _, _) => :binary(operator)
     :let(_, _, _) => :let
     :if_else(_, _, _) | :both(_, _) | :either(_, _) => :branch
-    :call(function, _) => :call(@bodies[Int(function)])
+    :call(function, _) => :call(@roots.node(:function(function)))
     :list(items) => if items.is_empty() { :constant(empty_list) } else { :list }
     :prepend(_, _) => :prepend
     :split(_) => :split

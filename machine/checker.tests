@@ -4,8 +4,9 @@ test "a piece is inert until one of its calculations has no hole left" {
   var program = Program.new(), checker = Checker.new(), tree = Tree.new()
   [a, b, c] = List.filled_by(3, _ => program.build(:hole)) else panic("there are three")
   sum = program.build(:binary(:add, program.build(:binary(:multiply, a, b)), c))
-  line = program.declare("line", :number)
-  root = checker.add_line(program, edit tree, line, sum)
+  line: Root = :line(checker.add_line(program.add_line("line", :number, sum)))
+  checker.enter(program, edit tree, [line])
+  root = checker.roots.node(line)
 
   nodes = [a, b, c].map(hole => checker.blanks[checker.open[hole]].node)
   in_order = [nodes[0], nodes[1], tree.node(root).content.first_part, nodes[2], root]

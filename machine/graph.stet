@@ -1,6 +1,6 @@
 // The suspended work of a run. Each cell is one small expression: a node of the tree, with a row of
 // saved values. Its operands are the cells of its parts, or else they're in the row.
-part blocks, forwarding, keeping, resuming, survey
+part blocks, dropping, forwarding, keeping, resuming, survey
 
 import ./agenda { Agenda }
 import ./arithmetic { is_number, is_on_numbers }
@@ -41,7 +41,14 @@ const cell_bytes = 24
 const steps_per_measure = 16
 
 // What can be seen of a cell that has no value.
-pub type Work = visit(HoleId) | waiting(Operator) | stuck(Operator) | branch | running | abandoned
+pub type Work =
+  | visit(HoleId)
+  | waiting(Operator)
+  | stuck(Operator)
+  | branch
+  | running
+  | abandoned
+  | gone
 
 // The cells of one node, by row.
 type Cells {
@@ -65,6 +72,7 @@ pub type Graph {
   pub readonly rows: Rows = Rows.new(),
   pub readonly visits: VisitLists = VisitLists.new(),
   nodes: List<Cells> = [],
+  // The cell of each line's root, or `gone` if it has been dropped.
   lines: List<Cell> = [],
   faulty: List<Cell> = [],
   waiters: List<Waiter> = [],
@@ -104,7 +112,7 @@ pub fn Graph.after(earlier: Earlier, room: Int) -> Graph {
   }
 
   graph.make_room(earlier.tree, [])
-  for root in last.lines { _ = graph.add_line(earlier.tree, root.node) }
+  for line, root in last.lines { graph.add_line(earlier.tree, u32(line), root.node) }
   graph.keep_firsts(earlier, room)
   graph.keep_results(earlier)
   graph
@@ -132,16 +140,21 @@ pub fn Graph.make_room(edit self, tree: Tree, new_holes: [NodeId]) {
   for node in new_holes { @visits.add_hole(node) }
 }
 
-// The line is shown as running until it's started. Its root's cell is the same in every run, and
-// isn't counted against the limit, any more than its nodes are.
-pub fn Graph.add_line(edit self, tree: Tree, root: NodeId) -> LineNumber {
-  line = u32(@lines.size)
-  cell = @rows.add(tree, root, false, Origin { word: unset, line }, [])
+// Takes a line that's new, or has been dropped. It's shown as running until it's started. Its
+// root's cell is the same in every run, and isn't counted against the limit, any more than its
+// nodes are.
+pub fn Graph.add_line(edit self, tree: Tree, line: LineNumber, root: NodeId) {
+  @make_room_for_lines(Int(line) + 1)
+  @lines[line] = @rows.add(tree, root, false, Origin { word: unset, line }, [])
   @nodes[root].is_starting = true
-  @lines.push(cell)
-  @agenda.add_line()
-  @needs.add_line()
-  line
+}
+
+fn Graph.make_room_for_lines(edit self, count: Size) {
+  while @lines.size < count {
+    @lines.push(gone)
+    @agenda.add_line()
+    @needs.add_line()
+  }
 }
 
 pub fn Graph.line_node(self, line: LineNumber) -> NodeId { @lines[line].node }

@@ -9,8 +9,11 @@ import ./program { Program, Type }
 // A copy's cell has this in place of a node, and its row is its position among the copies.
 pub const copy_node: NodeId = u32.max_value()
 
-// Stands for a value that was dropped.
+// Stands for a value that was dropped to make room.
 pub const lost = Cell { node: copy_node, row: 0 }
+
+// Stands for one that an edit has done away with.
+pub const gone = Cell { node: copy_node, row: 1 }
 
 // However many values share the room, each gets enough for a few items or operators.
 const least_room = 256
@@ -22,7 +25,10 @@ const pair_bytes = 16
 data Duplicate { node: NodeId, line: LineNumber, work: Work, parts: List<Word> = [] }
 
 type Kept {
-  copies: List<Duplicate> = [Duplicate { node: copy_node, line: 0, work: :abandoned }],
+  copies: List<Duplicate> = [
+    Duplicate { node: copy_node, line: 0, work: :abandoned },
+    Duplicate { node: copy_node, line: 0, work: :gone },
+  ],
   // Each of these lists is in the order of a run from the start.
   firsts: List<Cell> = [],
   visits: Map<HoleId, List<Cell>> = Map(),
@@ -136,7 +142,7 @@ fn Earlier.parts(self, cell: Cell) -> List<(Word, Type)> {
       (@graph.shown_operand(@tree, cell, u32(index)), operator.takes())
     })
     :branch => [(@graph.shown_operand(@tree, cell, 0), @types.program.subject_type(content.piece))]
-    :running | :abandoned => []
+    :running | :abandoned | :gone => []
   }
 }
 

@@ -23,6 +23,11 @@ pub inline fn Needs.add(edit self, line: LineNumber, needed: LineNumber) {
   if @pairs.add((line, needed)) { @lines[line].needs.push(needed) }
 }
 
+// Takes a line that's dropped, as are all that need it.
+pub fn Needs.forget(edit self, line: LineNumber) {
+  for needed in replace(edit @lines[line], Line {}).needs { _ = @pairs.swap_remove((line, needed)) }
+}
+
 // These lines, and all that they need, themselves or through others.
 pub fn Needs.with_needed(self, lines: [LineNumber]) -> Set<LineNumber> {
   var found = Set<LineNumber>(), left = copy lines

@@ -81,6 +81,8 @@ pub type Refusal =
   | unknown_function(Function)
   | already_used(Piece)
   | not_a_hole(Piece)
+  | has_no_place(Piece)
+  | inside_itself(Piece)
   | nested_too_deeply
 
 Refusal is Shown {
@@ -91,6 +93,8 @@ Refusal is Shown {
       :unknown_function(function) => "there's no function {Int(function)}"
       :already_used(piece) => "piece {Int(piece)} is already in use, and can only be in one place"
       :not_a_hole(piece) => "piece {Int(piece)} isn't one of the program's holes"
+      :has_no_place(piece) => "piece {Int(piece)} isn't in use, so there's no place to put another"
+      :inside_itself(piece) => "piece {Int(piece)} can't be put inside itself"
       :nested_too_deeply => "a piece can't be nested more than {max_nesting} deep"
     }
   }
@@ -116,6 +120,8 @@ pub type Program {
 pub fn Program.new() -> Program { Program {} }
 
 pub fn Program.form(self, piece: Piece) -> read Form { @pieces[piece].form }
+
+pub fn Program.place(self, piece: Piece) -> Place? { @pieces[piece].place }
 
 pub fn Program.declaration(self, variable: Variable) -> read Declaration { @variables[variable] }
 
@@ -178,6 +184,22 @@ pub fn Program.fill(edit self, hole: Piece, piece: Piece) fails Refusal {
   @put(piece, @take_out(hole))
 }
 
+// As `fill`, for any piece.
+pub fn Program.replace(edit self, piece: Piece, replacement: Piece) fails Refusal {
+  claim if fails { identical(self, old self) }
+
+  @check_piece(piece)
+  if @place(piece) is none { fail :has_no_place(piece) }
+  @check_usable(replacement)
+
+  var outermost = piece
+  while @place(outermost) is some(:part(whole, _)) { outermost = whole }
+  if outermost == replacement { fail :inside_itself(replacement) }
+
+  @pieces[outermost].height = none
+  @put(replacement, @take_out(piece))
+}
+
 // Returns the place that the piece had, which still has to be given another.
 fn Program.take_out(edit self, piece: Piece) -> Place {
   @pieces[piece].height = none
@@ -201,8 +223,12 @@ pub fn Program.check_function(self, function: Function) fails Refusal {
   if Int(function) >= @functions.size { fail :unknown_function(function) }
 }
 
-fn Program.check_unused(self, piece: Piece) fails Refusal {
+fn Program.check_piece(self, piece: Piece) fails Refusal {
   if Int(piece) >= @pieces.size { fail :unknown_piece(piece) }
+}
+
+fn Program.check_unused(self, piece: Piece) fails Refusal {
+  @check_piece(piece)
   if @pieces[piece].place is not none { fail :already_used(piece) }
 }
 

@@ -117,7 +117,11 @@ fn Runner.retry_smallest(edit self) {
 fn Runner.retry(edit self, line: LineNumber) {
   _ = @given_up.swap_remove(line)
   @graph.take_back(line)
-  @edits.push_back(:line(line))
+  @start_later(line)
+}
+
+fn Runner.start_later(edit self, line: LineNumber) {
+  @edits.push_back(:line(line, @graph.line_node(line)))
 }
 
 // The lines that take any memory, largest first.
@@ -158,6 +162,6 @@ fn Runner.start_over(edit self, tree: Tree, types: Types) {
 
   @edits.retain(next => next is :filling(_, _, _))
   for line in 0..u32(@taken.size) {
-    if @given_up.has(line) { @graph.give_up(line) } else { @edits.push_back(:line(line)) }
+    if @given_up.has(line) { @graph.give_up(line) } else { @start_later(line) }
   }
 }

@@ -81,7 +81,11 @@ pub fn Graph.do_light_work(edit self, tree: Tree, until: Int) {
 fn Graph.advance_waiters(edit self, tree: Tree, until: Int) {
   while @steps < until {
     if @done.pop() is some(cell) { @wake(cell) }
-    if @woken.pop() is some(cell) { @advance(tree, cell) } else if @done.is_empty() { return }
+    if @woken.pop() is some(cell) {
+      if not @rows.is_dropped(cell) { @advance(tree, cell) }
+    } else if @done.is_empty() {
+      return
+    }
   }
 }
 

@@ -51,7 +51,13 @@ type Numbering {
 // What's running as a row is saved.
 pub data Origin { word: Word, line: LineNumber }
 
-pub type Rows { tables: List<Table>, nodes: List<Numbering> = [], count: Int = 0 }
+pub type Rows {
+  tables: List<Table>,
+  nodes: List<Numbering> = [],
+  count: Int = 0,
+  // For each line, how many rows there were when it was last dropped. It's empty until one is.
+  dropped_counts: List<Int> = [],
+}
 
 pub fn Rows.new() -> Rows {
   empty = Table { owner: no_number, first: 0, outer: no_table, width: 0 }
@@ -94,6 +100,20 @@ pub fn Rows.all_saved(self, node: NodeId, rows: [u32], index: u32, edit values: 
 }
 
 pub fn Rows.line_of(self, cell: Cell) -> LineNumber { u32(@stamp(cell) / stamps_per_line) }
+
+// Sets apart the rows that a line has saved so far from those that it goes on to save.
+pub fn Rows.drop_line(edit self, line: LineNumber) {
+  @dropped_counts.grow_to(Int(line) + 1, 0)
+  @dropped_counts[line] = @count
+}
+
+pub fn Rows.has_dropped(self) -> Bool { not @dropped_counts.is_empty() }
+
+pub inline fn Rows.is_dropped(self, cell: Cell) -> Bool {
+  if not @has_dropped() { return false }
+  stamp = @stamp(cell)
+  @dropped_counts.get(stamp / stamps_per_line) is some(count) and stamp % stamps_per_line < count
+}
 
 // Saves a row at a node, and returns the node's cell for it.
 pub inline fn Rows.add(

@@ -1,6 +1,7 @@
 // Does the work that's ready, a limited number of steps at a time.
 part recovery
 
+import ./checker { Checker }
 import ./compiler { Compiler }
 import ./graph { Earlier, Graph, Types }
 import ./interpreter { Thread }
@@ -8,8 +9,9 @@ import ./settings { Options }
 import ./tree { Content, HoleId, Tree }
 import ./words { Cell, LineNumber, NodeId, Word }
 
-// An edit changes no value until the next run takes it up.
-type Edit = line(LineNumber) | filling(HoleId, NodeId, Content)
+// A new line or a filling changes no value until the next run takes it up. By then, a later edit
+// may have dropped its nodes.
+type Edit = line(LineNumber, NodeId) | filling(HoleId, NodeId, Content)
 
 // About the most memory that a step takes.
 const bytes_per_step = 64
@@ -55,10 +57,19 @@ pub fn Runner.make_room(edit self, tree: Tree, new_holes: [NodeId]) {
   @graph.make_room(tree, new_holes)
 }
 
-pub fn Runner.add_line(edit self, tree: Tree, root: NodeId) {
-  @edits.push_back(:line(@graph.add_line(tree, root)))
-  @taken.push(0)
+// Takes a line that's new, or has been dropped.
+pub fn Runner.add_line(edit self, tree: Tree, line: LineNumber, root: NodeId) {
+  @graph.add_line(tree, line, root)
+  @edits.push_back(:line(line, root))
+  @taken.grow_to(Int(line) + 1, 0)
   @retries.clear()
+}
+
+// Every line that uses one of these has to be among them.
+pub fn Runner.drop_lines(edit self, tree: Tree, checker: Checker, lines: [LineNumber]) {
+  @graph.drop_lines(tree, checker, lines)
+  @paused.retain((cell, _) => not @graph.rows.is_dropped(cell))
+  @paused_bytes = @paused.map((_, thread) => thread.bytes()).sum()
 }
 
 pub fn Runner.fill(edit self, hole: HoleId, node: NodeId, content: Content) {
@@ -78,7 +89,7 @@ pub fn Runner.run(edit self, edit tree: Tree, types: Types, steps: Size) -> Prog
     } else if @graph.steps >= @turn_ends and not is_free {
       @end_turn()
     } else if @edits.pop_front() is some(next) {
-      @take_up(edit tree, next)
+      if not @is_dropped(next, types.checker) { @take_up(edit tree, next) }
     } else if @graph.has_light_work() {
       @graph.do_light_work(tree, min(until, @turn_ends))
     } else {
@@ -95,10 +106,17 @@ pub fn Runner.run(edit self, edit tree: Tree, types: Types, steps: Size) -> Prog
 
 fn Runner.has_work(self) -> Bool { @graph.has_work() or not @edits.is_empty() or @is_full }
 
+fn Runner.is_dropped(self, next: Edit, checker: Checker) -> Bool {
+  match next {
+    :line(line, root) => @graph.line_node(line) != root
+    :filling(hole, _, _) => checker.blanks[hole].is_dropped
+  }
+}
+
 fn Runner.take_up(edit self, edit tree: Tree, next: Edit) {
   before = @graph.bytes()
   match next {
-    :line(line) => {
+    :line(line, _) => {
       @graph.start_line(tree, line)
       @taken[line] += @graph.bytes() - before
     }

@@ -1,5 +1,6 @@
 // Which variables can be seen from each place in a program, and where their values are.
 import ./program { Variable }
+import ./roots { Root }
 import ./tree { Slot }
 import ./words { LineNumber }
 
@@ -8,7 +9,8 @@ type Local { variable: Variable, slot: Slot, outer: LocalId? }
 
 // A scope never changes, so a hole can keep its own for when it's filled.
 pub type Scope {
-  innermost: LocalId?,
+  pub readonly root: Root,
+  innermost: LocalId? = none,
   line_count: u32,
   pub readonly slots: u32 = 0,
   // False only if no variable hides another.
@@ -26,20 +28,24 @@ pub type Scopes {
   lines: Map<Variable, LineNumber> = Map(),
 }
 
-pub fn Scope.empty() -> Scope { Scope { innermost: none, line_count: 0 } }
+// A line sees those above it, and a function sees none.
+pub fn Scope.of(root: Root) -> Scope {
+  Scope { root, line_count: if root is :line(line) { line } else { 0 } }
+}
+
+pub fn Scope.without_lines(self) -> Scope { Scope { ..self, line_count: 0 } }
 
 pub fn Scopes.new() -> Scopes { Scopes {} }
 
 pub fn Scopes.line_of(self, variable: Variable) -> LineNumber? { try @lines.get(variable) }
 
-// Returns the new line's scope, which has only the lines above it.
-pub fn Scopes.add_line(edit self, variable: Variable) -> Scope {
+pub fn Scopes.add_line(edit self, variable: Variable) -> LineNumber {
   require not @lines.has(variable)
 
-  line_count = u32(@lines.size)
-  @lines[variable] = line_count
+  line = u32(@lines.size)
+  @lines[variable] = line
   @line_variables.push(variable)
-  Scope { innermost: none, line_count }
+  line
 }
 
 pub fn Scopes.bind(edit self, scope: Scope, variable: Variable) -> Scope {

@@ -3,10 +3,10 @@ import ./program { Program }
 
 test "a scope of any depth shows each variable once, from where it was last set" (seed: Int) {
   var rng = random.new(seed), program = Program.new(), scopes = Scopes.new()
-  var scope = Scope.empty(), plain = List<(Variable, Location)>()
+  var scope = Scope.of(:line(3)), plain = List<(Variable, Location)>()
   for line in 0..4 {
     variable = program.declare("line", :number)
-    scope = scopes.add_line(variable)
+    _ = scopes.add_line(variable)
     if line < 3 { plain.push((variable, :line(u32(line)))) }
   }
 

@@ -131,6 +131,19 @@ pub fn Tree.may_reach(
   false
 }
 
+// The holes under these nodes, and in the functions that they call at any remove.
+pub fn Tree.holes_under(self, tops: [NodeId]) -> List<HoleId> {
+  var left = copy tops, bodies = Set<NodeId>(), holes = List<HoleId>()
+  while left.pop() is some(id) {
+    content = @nodes[id].content
+    for index in 0..content.part_count { left.push(content.first_part + index) }
+    if content.kind is :call(body) and bodies.add(body) { left.push(body) }
+    if content.kind is :hole(hole) { holes.push(hole) }
+  }
+
+  holes
+}
+
 // Whether a run finishes with `a` before `b`, when one pass through the tree reaches both.
 pub fn Tree.comes_first(self, a: NodeId, b: NodeId) -> Bool {
   var left = a, right = b

@@ -43,6 +43,21 @@ pub fn VisitLists.inherit(edit self, hole: HoleId, visits: Column) {
   (list.rows, list.checked) = (visits, visits.size)
 }
 
+pub fn VisitLists.clear(edit self, hole: HoleId) { @lists[hole] = VisitList {} }
+
+// Removes the visits of lines that have been dropped.
+pub fn VisitLists.prune(edit self, rows: Rows, hole: HoleId) {
+  edit list = @lists[hole]
+  var kept = Column.new(), checked = u32(0)
+  for index in 0..list.rows.size {
+    if rows.is_dropped(list.cell(index)) { continue }
+    kept.push(list.at(index))
+    checked += u32(index < list.checked)
+  }
+
+  (list.rows, list.checked) = (kept, checked)
+}
+
 // Removes a hole's visits, and returns them in order.
 pub fn VisitLists.close(edit self, tree: Tree, rows: Rows, hole: HoleId) -> Column {
   claim is_permutation(result.small_words(), (old self).lists[hole].visits())

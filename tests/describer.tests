@@ -54,6 +54,7 @@ fn Describer.write(self, edit out: Text, value: Value, depth: Int) {
     }
     :running => out.add("…")
     :abandoned => out.add("(out of memory)")
+    :gone => out.add("(gone)")
   }
 }
 

@@ -231,6 +231,7 @@ fn Editor.term(self, value: Value, depth: Int, visit_numbers: Map<Visit, Int>) -
       :branch(@node(piece), Frozen.of(@term(subject, depth - 1, visit_numbers)))
     }
     :running | :abandoned => :running
+    :gone => panic("all that's read afresh is the program's as it stands")
   }
 }
 
