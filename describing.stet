@@ -33,10 +33,10 @@ pub fn Machine.describe(self, value: Value, width: Size = usual_width) -> Text {
 fn Machine.prepare_descriptions(edit self) {
   if @checker.open.is_empty() { return }
 
-  // No hole sees the last line.
+  // The newest line is mostly the last, which no hole sees.
   lines = @checker.scopes.line_variables
   for index in 0..min(lines.size - 1, prepared_lines) {
-    text = @describe(@result(lines[index]) else panic("it's a line"))
+    text = @describe(@line_value(u32(index), @program.declaration(lines[index]).type))
     @prepared.push(text)
   }
 }

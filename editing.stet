@@ -15,11 +15,38 @@ pub fn Machine.replace(edit self, piece: Piece, replacement: Piece) fails Refusa
   if @checker.root_of(@program, replacement) is some(root) { @redo([root]) }
 }
 
+// Takes a line out of the program, and marks each use of its variable as out of scope. Returns its
+// piece, which is unused again.
+pub fn Machine.remove_line(edit self, variable: Variable) -> ignorable Piece fails Refusal {
+  claim if fails { identical(self, old self) }
+
+  line = @number_of(variable) else fail :not_a_line(variable)
+  piece = @program.remove_line(variable)
+  @tree.order.remove(line)
+  @redo(@checker.misjudged(@program, @tree, line) + [:line(line)])
+  piece
+}
+
+// As `line`, but with the variable of a line that has been removed, whose uses fit again wherever
+// they can see it. That's how a line is moved, or a removal undone.
+pub fn Machine.restore_line(edit self, variable: Variable, piece: Piece, above: Variable? = none)
+    fails Refusal {
+  claim if fails { identical(self, old self) }
+
+  line = @checker.scopes.line_of(variable) else fail :not_removed(variable)
+  if @tree.order.has(line) { fail :not_removed(variable) }
+  next = @line_below(above)
+  @program.restore_line(variable, piece)
+  @tree.order.insert(line, next)
+  @enter([:line(line)])
+  @redo(@checker.misjudged(@program, @tree, line))
+}
+
 // Checks these roots again, with all that use them, and drops the work of the lines among them.
 fn Machine.redo(edit self, changed: [Root]) {
   touched = @checker.take_out(changed)
   lines = touched.filter_map(root => if root is :line(line) { some(line) } else { none })
   @runner.drop_lines(@tree, @checker, lines)
-  @enter(touched)
+  @enter(touched.filter(root => root is not :line(line) or @tree.order.has(line)))
   @prepared.clear()
 }

@@ -65,12 +65,21 @@ pub fn Machine.new(options: Options = Options {}) -> Machine {
   }
 }
 
-// Adds a line to the end of the program, and returns the variable that the lines below know it by.
-pub fn Machine.line(edit self, name: Str, take type: Type, piece: Piece) -> Variable fails Refusal {
+// Adds a line just above another, or else at the end of the program. Returns the variable that the
+// lines below know it by.
+pub fn Machine.line(
+  edit self,
+  name: Str,
+  take type: Type,
+  piece: Piece,
+  above: Variable? = none,
+) -> Variable fails Refusal {
   claim if fails { identical(self, old self) }
 
+  next = @line_below(above)
   variable = @program.add_line(name, type, piece)
   line = @checker.add_line(variable)
+  @tree.order.insert(line, next)
   @enter([:line(line)])
   variable
 }
@@ -110,6 +119,18 @@ pub fn Machine.holes(self) -> List<Hole> {
 
   holes.sort_by(hole => Int(hole.piece))
   holes
+}
+
+// Returns none unless it's the variable of a line that's in the program.
+fn Machine.number_of(self, variable: Variable) -> LineNumber? {
+  line = try @checker.scopes.line_of(variable)
+  if @tree.order.has(line) { line } else { none }
+}
+
+// The line that one is to be put above, or none if it goes at the end.
+fn Machine.line_below(self, above: Variable?) -> LineNumber? fails Refusal {
+  variable = try above
+  @number_of(variable) else fail :not_a_line(variable)
 }
 
 // Puts lines and functions in the tree, and leaves the lines to be started by the next run.

@@ -37,9 +37,9 @@ pub type View =
 // An operator that's waiting for an operand or, if it has a fault, that will never have an answer.
 pub data Calculation { piece: Piece, operator: Operator, operands: List<Value>, fault: Fault? }
 
-// The value of a line. Returns none for a variable that isn't a line's.
+// The value of a line. Returns none for a variable that isn't a line's, or whose line is removed.
 pub fn Machine.result(self, line: Variable) -> Value? {
-  number = try @checker.scopes.line_of(line)
+  number = try @number_of(line)
   @line_value(number, @program.declaration(line).type)
 }
 

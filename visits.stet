@@ -41,8 +41,8 @@ pub fn Machine.variables_at(self, visit: Visit) -> List<Binding> {
   cell = cell_at(blank.node, visit)
   is_gone =
     blank.is_dropped or (visit.era == @runner.era and @runner.graph.is_dropped(pending(cell)))
-  scope = if is_gone { blank.scope.without_lines() } else { blank.scope }
-  @checker.scopes.map_visible(scope, (variable, location) => {
+  lines = if is_gone { @tree.order.lines[..0] } else { blank.scope.lines(@tree.order) }
+  @checker.scopes.map_visible(blank.scope, lines, (variable, location) => {
     declaration = @program.declaration(variable)
     value = match location {
       :local(_) if is_gone => @value(pending(graph.gone), declaration.type)
@@ -60,8 +60,8 @@ fn Machine.merged(self, id: HoleId, visits: [Visit], kept: [Cell]) -> List<Visit
   run = @runner.graph
   var all = List<Visit>(), rest = visits
   for cell in kept {
-    (node, line) = (run.node_of(cell), run.line_of(cell))
-    above = rest.partition_point(visit => run.line_of(cell_at(node, visit)) < line)
+    (node, position) = (run.node_of(cell), run.position_of(@tree, cell))
+    above = rest.partition_point(visit => run.position_of(@tree, cell_at(node, visit)) < position)
     all.extend(rest[..above])
     all.push(@visit_at(id, cell))
     rest = rest[above..]

@@ -24,6 +24,8 @@ pub data Blank {
   is_dropped: Bool = false,
 }
 
+fn Blank.is_open(self) -> Bool { not @is_filled and not @is_dropped }
+
 // A piece in its place. The side of an "and" or an "or" that isn't written has an `answer` instead.
 data Part { piece: Piece, expected: Type, scope: Scope, answer: Bool? = none }
 
@@ -74,11 +76,21 @@ pub fn Checker.take_out(edit self, changed: [Root]) -> List<Root> {
   touched = @roots.touched_by(changed)
   for hole in touched.flat_map(root => @roots.leave(root)) {
     edit blank = @blanks[hole]
-    if not blank.is_filled { _ = @open.swap_remove(blank.piece) }
+    if blank.is_open() { _ = @open.swap_remove(blank.piece) }
     blank.is_dropped = true
   }
 
   touched
+}
+
+// The roots with a marked use of a line, whose mark is wrong now that the line has come or gone.
+pub fn Checker.misjudged(edit self, program: Program, tree: Tree, line: LineNumber) -> List<Root> {
+  @roots.marked_uses(line).retain(hole => @blanks[hole].is_open())
+  @roots.marked_uses(line).filter_map(hole => {
+    Blank { piece, expected, scope, mark, .. } = @blanks[hole]
+    now = @mark(program, tree, program.form(piece), Part { piece, expected, scope })
+    if now == mark { none } else { some(scope.root) }
+  })
 }
 
 // Adds the piece's parts to the tree, and returns what's to replace the hole there.
@@ -146,16 +158,20 @@ fn Checker.check_one(
   if whole.answer is some(answer) { return Content { piece, kind: :constant(Int(answer)) } }
 
   form = program.form(piece)
-  mark = @mark(program, form, whole)
+  mark = @mark(program, tree, form, whole)
   if form is :hole or mark is not none {
     hole = u32(@blanks.size)
     @blanks.push(Blank { piece, node, expected: whole.expected, scope: whole.scope, mark })
     @open[piece] = hole
     @roots.add_hole(whole.scope.root, hole)
+    if form is :get(variable) and @scopes.line_of(variable) is some(line) {
+      @roots.marked_uses(line).push(hole)
+    }
+
     return Content { piece, kind: :hole(hole) }
   }
 
-  kind = @kind(form, whole.scope)
+  kind = @kind(tree, form, whole.scope)
   if kind is :line(line) { @roots.add_use(whole.scope.root, :line(line)) }
   if form is :call(function, _) { @roots.add_use(whole.scope.root, :function(function)) }
 
@@ -166,18 +182,21 @@ fn Checker.check_one(
   Content { piece, kind, first_part, part_count: u32(parts.size) }
 }
 
-fn Checker.mark(self, program: Program, form: Form, part: Part) -> Mark? {
-  if form is :get(variable) and @scopes.find(part.scope, variable) is none { return :out_of_scope }
+fn Checker.mark(self, program: Program, tree: Tree, form: Form, part: Part) -> Mark? {
+  if form is :get(variable) and @scopes.find(tree.order, part.scope, variable) is none {
+    return :out_of_scope
+  }
+
   marks.mismatch(program, form, part.expected)
 }
 
-fn Checker.kind(self, form: Form, scope: Scope) -> Kind {
+fn Checker.kind(self, tree: Tree, form: Form, scope: Scope) -> Kind {
   match form {
     :hole => panic("check makes holes itself")
     :number(number) => :constant(number)
     :boolean(boolean) => :constant(Int(boolean))
     :text(word) => :constant(word)
-    :get(variable) => match @scopes.find(scope, variable) else panic("it has no mark") {
+    :get(variable) => match @scopes.find(tree.order, scope, variable) else panic("it has no mark") {
       :local(slot) => :local(slot)
       :line(line) => :line(line)
     }

@@ -4,7 +4,8 @@ test "a piece is inert until one of its calculations has no hole left" {
   var program = Program.new(), checker = Checker.new(), tree = Tree.new()
   [a, b, c] = List.filled_by(3, _ => program.build(:hole)) else panic("there are three")
   sum = program.build(:binary(:add, program.build(:binary(:multiply, a, b)), c))
-  line: Root = :line(checker.add_line(program.add_line("line", :number, sum)))
+  tree.order.insert(checker.add_line(program.add_line("line", :number, sum)), none)
+  line: Root = :line(0)
   checker.enter(program, edit tree, [line])
   root = checker.roots.node(line)
 

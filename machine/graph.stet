@@ -112,7 +112,8 @@ pub fn Graph.after(earlier: Earlier, room: Int) -> Graph {
   }
 
   graph.make_room(earlier.tree, [])
-  for line, root in last.lines { graph.add_line(earlier.tree, u32(line), root.node) }
+  graph.make_room_for_lines(last.lines.size)
+  for line in earlier.tree.order.lines { graph.add_line(earlier.tree, line, last.line_node(line)) }
   graph.keep_firsts(earlier, room)
   graph.keep_results(earlier)
   graph
@@ -225,7 +226,7 @@ pub fn Graph.faults(self, tree: Tree) -> List<Cell> {
   var cells = copy @faulty
   cells.sort_with((a, b) => @rows.comes_first(tree, a, b))
   kept = @kept_faults()
-  if kept.is_empty() { cells } else { (cells + kept).sorted_by(cell => @line_of(cell)) }
+  if kept.is_empty() { cells } else { (cells + kept).sorted_by(cell => @position_of(tree, cell)) }
 }
 
 pub fn Graph.order_visits(edit self, tree: Tree) { @visits.put_in_order(tree, @rows) }

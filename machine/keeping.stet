@@ -56,6 +56,11 @@ pub fn Graph.line_of(self, cell: Cell) -> LineNumber {
   if cell.node == copy_node { @kept.copies[cell.row].line } else { @rows.line_of(cell) }
 }
 
+// How far down the program the cell's line is.
+pub fn Graph.position_of(self, tree: Tree, cell: Cell) -> u32 {
+  tree.order.position(@line_of(cell))
+}
+
 // For a reader, one of a cell's operands.
 pub inline fn Graph.shown_operand(self, tree: Tree, cell: Cell, index: u32) -> Word {
   if cell.node == copy_node { return @kept.copies[cell.row].parts[index] }
@@ -69,7 +74,8 @@ pub inline fn Graph.local_at(self, visit: Cell, slot: u32) -> Word {
 
 // The result that a line of numbers or booleans had, if it's being worked out again.
 pub fn Graph.kept_result(self, line: LineNumber) -> Word? {
-  if @is_given_up(line) { none } else { try @kept.results.get(line) }
+  result = try @kept.results.get(line)
+  if @is_given_up(line) { none } else { result }
 }
 
 // The visits to a hole by lines that have been given up, which have no others.
@@ -92,7 +98,7 @@ fn Graph.keep_firsts(edit self, earlier: Earlier, room: Int) {
     not earlier.is_filled(cell) and seen.add((graph.line_of(cell), graph.node_of(cell)))
   })
 
-  firsts.sort_by(cell => graph.line_of(cell))
+  firsts.sort_by(cell => graph.position_of(earlier.tree, cell))
   copies = Map.of(firsts, cell => (cell, @add_copy(earlier, cell, [])))
   share = max(room / max(firsts.sum(cell => earlier.parts(cell).size), 1), least_room)
   for first, cell in copies {
@@ -110,7 +116,7 @@ fn Graph.keep_firsts(edit self, earlier: Earlier, room: Int) {
 }
 
 fn Graph.keep_results(edit self, earlier: Earlier) {
-  for line in 0..u32(@lines.size) {
+  for line in earlier.tree.order.lines {
     word = earlier.graph.shown(earlier.tree, @line_word(line))
     known = if is_known(word) { some(word) } else { earlier.graph.kept_result(line) }
     if known is some(result) { @kept.results[line] = result }

@@ -83,6 +83,8 @@ pub type Refusal =
   | not_a_hole(Piece)
   | has_no_place(Piece)
   | inside_itself(Piece)
+  | not_a_line(Variable)
+  | not_removed(Variable)
   | nested_too_deeply
 
 Refusal is Shown {
@@ -95,6 +97,8 @@ Refusal is Shown {
       :not_a_hole(piece) => "piece {Int(piece)} isn't one of the program's holes"
       :has_no_place(piece) => "piece {Int(piece)} isn't in use, so there's no place to put another"
       :inside_itself(piece) => "piece {Int(piece)} can't be put inside itself"
+      :not_a_line(variable) => "variable {Int(variable)} isn't one of the program's lines"
+      :not_removed(variable) => "variable {Int(variable)} isn't a line that has been removed"
       :nested_too_deeply => "a piece can't be nested more than {max_nesting} deep"
     }
   }
@@ -176,6 +180,21 @@ pub fn Program.add_line(edit self, name: Str, take type: Type, piece: Piece) -> 
   variable
 }
 
+// Takes the variable of a line that has been removed.
+pub fn Program.restore_line(edit self, variable: Variable, piece: Piece) fails Refusal {
+  claim if fails { identical(self, old self) }
+
+  @check_usable(piece)
+  @put(piece, :line(variable))
+}
+
+// Returns the line's piece, which is unused again.
+pub fn Program.remove_line(edit self, variable: Variable) -> Piece {
+  piece = @variables[variable].piece.take() else panic("the line is in the program")
+  _ = @take_out(piece)
+  piece
+}
+
 // Takes a hole that's in a line or a function, and leaves it unused.
 pub fn Program.fill(edit self, hole: Piece, piece: Piece) fails Refusal {
   claim if fails { identical(self, old self) }
@@ -200,7 +219,7 @@ pub fn Program.replace(edit self, piece: Piece, replacement: Piece) fails Refusa
   @put(replacement, @take_out(piece))
 }
 
-// Returns the place that the piece had, which still has to be given another.
+// Returns the place that the piece had, which still refers to it.
 fn Program.take_out(edit self, piece: Piece) -> Place {
   @pieces[piece].height = none
   @pieces[piece].place.take() else panic("the piece has a place")

@@ -161,7 +161,7 @@ fn Runner.start_over(edit self, tree: Tree, types: Types) {
   @era += 1
 
   @edits.retain(next => next is :filling(_, _, _))
-  for line in 0..u32(@taken.size) {
+  for line in tree.order.lines {
     if @given_up.has(line) { @graph.give_up(line) } else { @start_later(line) }
   }
 }

@@ -15,6 +15,8 @@ type Record {
   holes: List<HoleId> = [],
   // The calls or the uses of its variable that fit.
   uses: List<Use> = [],
+  // The uses of a line's variable that have been marked.
+  marked_uses: List<HoleId> = [],
 }
 
 pub type Roots { lines: List<Record> = [], functions: List<Record> = [] }
@@ -39,6 +41,8 @@ pub fn Roots.add_use(edit self, root: Root, used: Root) {
   edit uses = @record(used).uses
   if uses.last() != use { uses.push(use) }
 }
+
+pub fn Roots.marked_uses(self, line: LineNumber) -> edit List<HoleId> { @lines[line].marked_uses }
 
 // These roots, and all that use them at any remove. They all have to leave the tree.
 pub fn Roots.touched_by(edit self, changed: [Root]) -> List<Root> {

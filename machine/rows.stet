@@ -178,8 +178,9 @@ pub inline fn Rows.is_in_order(self, node: NodeId, low: RowNumber, high: RowNumb
   table.first <= low <= high and table.is_ordered(low, high)
 }
 
-// Whether a run from the start would finish with `a` before `b`. The rows of one origin are saved
-// in that order, and are newer than its own, so this climbs until the two have the same origin.
+// Whether a run from the start would finish with `a` before `b`, neither of which has been dropped.
+// The rows of one origin are saved in that order, and are newer than its own, so this climbs until
+// the two have the same origin.
 pub fn Rows.comes_first(self, tree: Tree, a: Cell, b: Cell) -> Bool {
   var left = a, right = b
   loop {
@@ -194,7 +195,13 @@ pub fn Rows.comes_first(self, tree: Tree, a: Cell, b: Cell) -> Bool {
 
     left_origin = @tables[left_id].origin(left)
     right_origin = @tables[right_id].origin(right)
-    if left_origin == right_origin { return @stamp(left) < @stamp(right) }
+    if left_origin == right_origin {
+      if left_origin != unset or @line_of(left) == @line_of(right) {
+        return @stamp(left) < @stamp(right)
+      }
+
+      return tree.order.is_above(@line_of(left), @line_of(right))
+    }
 
     match (cell_of(left_origin), cell_of(right_origin)) {
       (some(outer), none) => left = outer
@@ -204,11 +211,17 @@ pub fn Rows.comes_first(self, tree: Tree, a: Cell, b: Cell) -> Bool {
   }
 }
 
-// One origin's rows are in order, so only a new origin can break a table's order.
+// One origin's rows are in order, so only a new origin can break a table's order. One that has been
+// dropped says nothing about it, since its line may have moved.
 fn Rows.change_origin(edit self, tree: Tree, id: TableId, origin: Word) {
   last = cell_of(replace(edit @tables[id].last_origin, origin))
   if @tables[id].stamps.size == 0 { return }
-  if last is some(a) and cell_of(origin) is some(b) and @comes_first(tree, a, b) { return }
+  if last is some(a)
+      and not @is_dropped(a)
+      and cell_of(origin) is some(b)
+      and @comes_first(tree, a, b) {
+    return
+  }
 
   edit table = @tables[id]
   table.ordered_from = table.end()

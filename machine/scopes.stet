@@ -1,4 +1,5 @@
 // Which variables can be seen from each place in a program, and where their values are.
+import ./line_order { LineOrder }
 import ./program { Variable }
 import ./roots { Root }
 import ./tree { Slot }
@@ -7,11 +8,11 @@ import ./words { LineNumber }
 type LocalId = index of Scopes.locals
 type Local { variable: Variable, slot: Slot, outer: LocalId? }
 
-// A scope never changes, so a hole can keep its own for when it's filled.
+// A scope's locals never change, so a hole can keep its own for when it's filled. The lines in it
+// are those that are now above its root.
 pub type Scope {
   pub readonly root: Root,
   innermost: LocalId? = none,
-  line_count: u32,
   pub readonly slots: u32 = 0,
   // False only if no variable hides another.
   may_hide: Bool = false,
@@ -24,16 +25,16 @@ pub type Location = local(Slot) | line(LineNumber)
 
 pub type Scopes {
   locals: List<Local> = [],
+  // These have every line that there has been, by its number.
   pub readonly line_variables: List<Variable> = [],
   lines: Map<Variable, LineNumber> = Map(),
 }
 
-// A line sees those above it, and a function sees none.
-pub fn Scope.of(root: Root) -> Scope {
-  Scope { root, line_count: if root is :line(line) { line } else { 0 } }
-}
+pub fn Scope.of(root: Root) -> Scope { Scope { root } }
 
-pub fn Scope.without_lines(self) -> Scope { Scope { ..self, line_count: 0 } }
+pub inline fn Scope.lines(self, order: LineOrder) -> [LineNumber] {
+  order.lines[..if @root is :line(line) { order.position(line) } else { 0 }]
+}
 
 pub fn Scopes.new() -> Scopes { Scopes {} }
 
@@ -49,21 +50,30 @@ pub fn Scopes.add_line(edit self, variable: Variable) -> LineNumber {
 }
 
 pub fn Scopes.bind(edit self, scope: Scope, variable: Variable) -> Scope {
-  may_hide = scope.may_hide or scope.slots > searched_slots or @find(scope, variable) is not none
+  // A line that can't be seen from here may be moved to where it can.
+  may_hide = scope.may_hide
+    or scope.slots > searched_slots
+    or @lines.has(variable)
+    or @slot_of(scope, variable) is not none
   @locals.push(Local { variable, slot: scope.slots, outer: scope.innermost })
   Scope { ..scope, innermost: LocalId(@locals.size - 1), slots: scope.slots + 1, may_hide }
 }
 
-pub fn Scopes.find(self, scope: Scope, variable: Variable) -> Location? {
+pub fn Scopes.find(self, order: LineOrder, scope: Scope, variable: Variable) -> Location? {
+  if @slot_of(scope, variable) is some(slot) { return :local(slot) }
+  line = try @line_of(variable)
+  if scope.root is :line(own) and order.is_above(line, own) { :line(line) } else { none }
+}
+
+fn Scopes.slot_of(self, scope: Scope, variable: Variable) -> Slot? {
   var next = scope.innermost
   while next is some(id) {
     local = @locals[id]
-    if local.variable == variable { return :local(local.slot) }
+    if local.variable == variable { return local.slot }
     next = local.outer
   }
 
-  line = try @line_of(variable)
-  if line < scope.line_count { :line(line) } else { none }
+  none
 }
 
 // The variable in each slot, even one that's hidden.
@@ -77,14 +87,16 @@ pub fn Scopes.locals_in(self, scope: Scope) -> List<Variable> {
   found.reversed()
 }
 
-// Makes something of every variable that `find` finds, outermost first.
+// Makes something of these lines and the scope's locals, outermost first, but for any that's
+// hidden.
 pub inline fn Scopes.map_visible<T: Owned>(
   self,
   scope: Scope,
+  lines: [LineNumber],
   make: fn(Variable, Location) -> T,
 ) -> List<T> {
   var found = List<T>(), seen = Set<Variable>(), next = scope.innermost
-  found.reserve_exact(Int(scope.slots) + scope.line_count)
+  found.reserve_exact(Int(scope.slots) + lines.size)
   while next is some(id) {
     local = @locals[id]
     if not scope.may_hide or seen.add(local.variable) {
@@ -94,7 +106,7 @@ pub inline fn Scopes.map_visible<T: Owned>(
     next = local.outer
   }
 
-  for line in reverse 0..scope.line_count {
+  for line in reverse lines {
     variable = @line_variables[line]
     if not scope.may_hide or not seen.has(variable) { found.push(make(variable, :line(line))) }
   }

@@ -2,11 +2,14 @@ import random
 import ./program { Program }
 
 test "a scope of any depth shows each variable once, from where it was last set" (seed: Int) {
-  var rng = random.new(seed), program = Program.new(), scopes = Scopes.new()
+  var rng = random.new(seed)
+  var program = Program.new()
+  var scopes = Scopes.new()
+  var order = LineOrder.new()
   var scope = Scope.of(:line(3)), plain = List<(Variable, Location)>()
   for line in 0..4 {
     variable = program.declare("line", :number)
-    _ = scopes.add_line(variable)
+    order.insert(scopes.add_line(variable), none)
     if line < 3 { plain.push((variable, :line(u32(line)))) }
   }
 
@@ -22,8 +25,9 @@ test "a scope of any depth shows each variable once, from where it was last set"
     scope = scopes.bind(scope, variable)
     plain.retain(((other, _)) => other != variable)
     plain.push((variable, :local(u32(slot))))
-    expect scopes.map_visible(scope, (seen, location) => (seen, location)) == plain
+    expect scopes.map_visible(scope, scope.lines(order), (seen, location) => (seen, location))
+      == plain
   }
 
-  for (variable, location) in plain { expect scopes.find(scope, variable) == location }
+  for (variable, location) in plain { expect scopes.find(order, scope, variable) == location }
 }

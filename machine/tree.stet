@@ -1,5 +1,6 @@
 // The program as it stands, with a node for each place in it. A filling takes over its hole's node,
 // so whatever referred to the hole then refers to the filling.
+import ./line_order { LineOrder }
 import ./program { Binary, Piece, Unary }
 import ./words { LineNumber, NodeId, Word }
 
@@ -50,7 +51,7 @@ pub data Node {
   is_shallow: Bool = true,
 }
 
-pub type Tree { nodes: List<Node> = [] }
+pub type Tree { nodes: List<Node> = [], pub order: LineOrder = LineOrder.new() }
 
 pub fn Tree.new() -> Tree { Tree {} }
 

@@ -6,6 +6,7 @@ test "visits that lines make in any order are listed by line" (arrivals: List<(u
   var tree = Tree.new(), rows = Rows.new(), lists = VisitLists.new()
   hole = tree.reserve(Piece(0), none, 0)
   roots = List.filled_by(5, _ => tree.reserve(Piece(0), none, 0))
+  for root in roots { tree.order.insert(root, none) }
   rows.make_room(tree)
   lists.add_hole(hole)
   lines = roots.map(root => rows.add(tree, root, false, Origin { word: unset, line: root }, []))
