@@ -16,6 +16,7 @@ pub fn Graph.drop_lines(edit self, tree: Tree, checker: Checker, lines: [LineNum
   }
 
   @agenda.drop_lines(lines)
+  @kept.forget(Set.of(lines))
   @faulty.retain(cell => not @rows.is_dropped(cell))
   for hole in holes {
     if checker.blanks[hole].is_dropped { @visits.clear(hole) } else { @visits.prune(@rows, hole) }
@@ -36,5 +37,6 @@ fn Sweep.prune(edit self, rows: Rows) {
 
 // For a reader, who may still hold one of a dropped line's cells.
 pub inline fn Graph.is_dropped(self, word: Word) -> Bool {
-  cell_of(word) is some(cell) and cell.node != copy_node and @rows.is_dropped(cell)
+  cell = cell_of(word) else return false
+  if cell.node == copy_node { @kept.copies[cell.row].work is :gone } else { @rows.is_dropped(cell) }
 }

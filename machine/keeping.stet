@@ -89,6 +89,17 @@ fn Graph.kept_faults(self) -> List<Cell> {
   })
 }
 
+// What was kept of these lines belongs to an older program. The first copy, `lost`, is no line's.
+fn Kept.forget(edit self, lines: Set<LineNumber>) {
+  for line in lines { _ = @results.swap_remove(line) }
+  for edit duplicate in @copies[gone.row..] {
+    if lines.has(duplicate.line) { duplicate.work = :gone }
+  }
+
+  @firsts.retain(cell => @copies[cell.row].work != :gone)
+  for _, edit visits in @visits { visits.retain(cell => @copies[cell.row].work != :gone) }
+}
+
 // Copies the firsts of every line in about `room` bytes. A line that's given up may not have got as
 // far as it did in a run before, so those that were kept then are copied again.
 fn Graph.keep_firsts(edit self, earlier: Earlier, room: Int) {

@@ -1,9 +1,10 @@
 // What happens when the memory fills. Lines share their rows and their lists, so one line's can't
 // be freed. Instead the run starts over, without the line that took the most.
 //
-// That line is started again when a hole is filled that's to blame. Until one is, the lines that
-// were blamed would take over half the memory on a fresh machine too. It also gets another
-// chance when the others are done, since they may only have crowded it out for a while.
+// That line is started again when an edit touches a line that's to blame, or fills a hole that is.
+// Until then, the lines that were blamed would take over half the memory on a fresh machine too. It
+// also gets another chance when the others are done, since they may only have crowded it out for a
+// while.
 part of runner
 
 // What's kept from an earlier run may take this fraction of the limit, on top of it.
@@ -17,9 +18,9 @@ const spare_share = 16
 // a limit, one that wakes too many recursions at once would be retried for ever.
 const max_retries = 4
 
-// A line that has been given up waits for one of these holes to be filled, or for this much free
-// memory when the others are done.
-data Wait { holes: Frozen<Set<HoleId>>, room: Int? }
+// A line that has been given up waits for one of these holes to be filled, for one of the blamed
+// lines to be dropped, or for this much free memory when the others are done.
+data Wait { blamed: Frozen<Set<LineNumber>>, holes: Frozen<Set<HoleId>>, room: Int? }
 
 // What a line takes, in bytes.
 data Usage { line: LineNumber, values: Int, calls: Int = 0 }
@@ -49,16 +50,18 @@ fn Runner.recover(edit self, tree: Tree, types: Types, until: Int) {
 
 fn Runner.free_memory(edit self, tree: Tree, types: Types) {
   usages = @usages()
-  if @resumed.is_empty() {
+  if @resumed.is_empty() and not @graph.rows.has_dropped() {
     count = count_over(usages.map(usage => usage.total()), @excess() - 1) else usages.size
     return @give_up(tree, types, usages, count)
   }
 
   // A filling frees nothing, so a line that's been resumed may take far more than it needs, and
   // its usage leaves most of that out. Only another line that takes more than all the rest is sure
-  // to be the largest.
+  // to be the largest. Nor does an edit free anything, and no line should go for much that one
+  // left.
   is_certain = usages.first() is some(largest)
     and @is_over_half(largest)
+    and @left_behind <= @options.max_memory / spare_share
     and 2 * largest.total() > @graph.bytes() + @paused_bytes
     and not tree.may_reach(largest.line, line => @graph.line_node(line), @resumed)
 
@@ -70,12 +73,12 @@ fn Runner.give_up(edit self, tree: Tree, types: Types, usages: [Usage], count: S
   // Lines' calls don't add up as their values do, since they may come at different times.
   values = usages.map(usage => usage.values)
   enough = if @is_over_half(usages[0]) { some(1) } else { count_over(values, @half()) }
-  blamed = usages[..max(count, enough else usages.size)].map(usage => usage.line)
-  holes = Frozen.of(@graph.holes_behind(tree, blamed))
+  largest = usages[..max(count, enough else usages.size)].map(usage => usage.line)
+  (blamed, holes) = (Frozen.of(Set.of(largest)), Frozen.of(@graph.holes_behind(tree, largest)))
 
   chosen = usages[..count]
   for usage in chosen {
-    @given_up[usage.line] = Wait { holes, room: @room_to_retry(usage, enough is not none) }
+    @given_up[usage.line] = Wait { blamed, holes, room: @room_to_retry(usage, enough is not none) }
   }
 
   if chosen.any(usage => usage.values > 0) { return @start_over(tree, types) }
@@ -97,10 +100,9 @@ fn Runner.room_to_retry(self, usage: Usage, needs_over_half: Bool) -> Int? {
   if retries < max_retries { 0 } else { none }
 }
 
-// Starts the lines that filling this hole may have helped.
-fn Runner.retry_after(edit self, hole: HoleId) {
-  helped =
-    @given_up.filter_map((line, wait) => if wait.holes.has(hole) { some(line) } else { none })
+// Starts the lines that an edit may have helped.
+fn Runner.retry_helped(edit self, is_helped: fn(Wait) -> Bool) {
+  helped = @given_up.filter_map((line, wait) => if is_helped(wait) { some(line) } else { none })
   for line in helped { @retry(line) }
 }
 
@@ -109,7 +111,7 @@ fn Runner.retry_after(edit self, hole: HoleId) {
 fn Runner.retry_smallest(edit self) {
   chances = @given_up.filter_map((line, wait) => wait.room.map(room => (room, line)))
   (room, line) = chances.min() else return
-  if room > -@excess() { return }
+  if room > @left_behind - @excess() { return }
   @retries.increment(line)
   @retry(line)
 }
@@ -157,6 +159,7 @@ fn Runner.start_over(edit self, tree: Tree, types: Types) {
   (@compiler, @thread) = (Compiler.new(), Thread.new())
   (@paused, @paused_bytes) = (Map(), 0)
   @taken.fill(0)
+  @left_behind = 0
   @resumed.clear()
   @era += 1
 

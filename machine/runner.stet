@@ -36,6 +36,8 @@ pub type Runner {
   is_full: Bool = false,
   // For each line, the bytes that starting it and running its code have added to the graph.
   taken: List<Int> = [],
+  // What lines had taken when edits dropped them.
+  left_behind: Int = 0,
   // The nodes that were filled after this run had reached them, or perhaps compiled them.
   resumed: Set<NodeId> = Set(),
   given_up: Map<LineNumber, Wait> = Map(),
@@ -67,9 +69,20 @@ pub fn Runner.add_line(edit self, tree: Tree, line: LineNumber, root: NodeId) {
 
 // Every line that uses one of these has to be among them.
 pub fn Runner.drop_lines(edit self, tree: Tree, checker: Checker, lines: [LineNumber]) {
+  if lines.is_empty() { return }
   @graph.drop_lines(tree, checker, lines)
   @paused.retain((cell, _) => not @graph.rows.is_dropped(cell))
   @paused_bytes = @paused.map((_, thread) => thread.bytes()).sum()
+  for line in lines {
+    @left_behind += replace(edit @taken[line], 0)
+    _ = @given_up.swap_remove(line)
+  }
+
+  @retries.clear()
+  @retry_helped(wait => lines.any(line => wait.blamed.has(line)))
+
+  // The calls that were dropped may be all that had to go, and a survey would have lost its place.
+  if @is_full { @check_memory() }
 }
 
 pub fn Runner.fill(edit self, hole: HoleId, node: NodeId, content: Content) {
@@ -123,7 +136,7 @@ fn Runner.take_up(edit self, edit tree: Tree, next: Edit) {
     :filling(hole, node, content) => {
       tree.fill(node, content)
       if @graph.visits.count(hole) > 0 or not @paused.is_empty() { @resumed.add(node) }
-      @retry_after(hole)
+      @retry_helped(wait => wait.holes.has(hole))
 
       // Old code is still right, and a paused thread needs it.
       if @paused.is_empty() { @compiler = Compiler.new() }

@@ -1,0 +1,123 @@
+// Edits to a program that has filled the memory, and edits that fill it with what they leave.
+import holes { Loop, Machine, Number, Options, Piece, Variable }
+import ./helpers { seen, shown }
+import ./hungry { Hunger, hungry_piece, settle, sum }
+
+// As `sum`, with a piece for the number of passes.
+fn sum_over(edit m: Machine, i: Variable, over: Piece, term: Piece) -> Piece {
+  so_far = m.variable("sum", :number)
+  body = m.binary(m.get(so_far), :add, term)
+  m.repeat(Loop { each: i, over, so_far, start: m.number(0), body })
+}
+
+fn small_machine() -> Machine {
+  Machine.new(Options { max_memory: 200_000, steps_per_turn: 100 })
+}
+
+test "taking out an endless piece and a given-up one lets the run finish" {
+  set_time_limit(120s)
+  var m = Machine.new()
+  (n, i) = (m.variable("n", :number), m.variable("i", :number))
+  f = m.function([n], :number)
+  m.fill(m.body(f), m.call(f, [m.hole()]))
+  a = m.line("a", :number, m.call(f, [m.number(1)]))
+  count = m.number(100_000_000_000_000_000)
+  spin = m.line("spin", :number, sum_over(edit m, i, count, m.get(i)))
+  b = m.line("b", :number, m.binary(m.get(a), :add, m.number(1)))
+  expect m.run(100_000_000) == :paused and shown(m, a) == "(out of memory)"
+
+  m.replace(m.body(f), m.get(n))
+  m.replace(count, m.number(10))
+  expect m.run() == :finished and m.holes().is_empty()
+  expect [a, spin, b].map(line => shown(m, line)) == ["1", "55", "2"]
+}
+
+test "a loop of many visits can be changed a thousand times" {
+  set_time_limit(120s)
+  var m = Machine.new()
+  (i, hole) = (m.variable("i", :number), m.hole())
+  var count = m.number(100_000)
+  total = m.line("total", :number, sum_over(edit m, i, count, hole))
+  expect settle(edit m) == :finished
+  for passes in 100_001..=101_000 {
+    next = m.number(Number(passes))
+    m.replace(count, next)
+    count = next
+    expect settle(edit m) == :finished
+  }
+
+  expect m.visits(hole).size == 101_000
+  m.fill(hole, m.get(i))
+  expect settle(edit m) == :finished and shown(m, total) == "5100550500"
+}
+
+test "a line that fills the memory in any way can be removed at any moment" {
+  var m = small_machine()
+  hole = m.hole()
+  _ = m.line("fits", :number, sum(edit m, m.variable("i", :number), 500, hole))
+  hungry = m.line("hungry", :number, hungry_piece(edit m, each(Hunger.all)))
+  while m.run(97) == :paused {
+    var edited = copy m
+    edited.remove_line(hungry)
+    expect edited.run() == :finished and edited.visits(hole).size == 500
+  }
+
+  m.remove_line(hungry)
+  expect m.run() == :finished and m.visits(hole).size == 500
+}
+
+test "a line that others crowded out comes back once they're removed" {
+  var m = small_machine()
+  (i, hole) = (m.variable("i", :number), m.hole())
+  _ = m.line("largest", :number, sum(edit m, i, each(700, 1200), hole))
+  others = List.filled_by(3, _ => m.line("other", :number, sum(edit m, i, 500, m.hole())))
+  expect m.run() == :out_of_memory
+
+  for other in others { m.remove_line(other) }
+  expect m.run() == :finished and m.visits(hole).size > 1
+}
+
+test "what a given-up line kept goes when it's touched, and stays when another line is" {
+  var m = small_machine()
+  (n, hole, one, zero) = (m.variable("n", :number), m.hole(), m.number(1), m.number(0))
+  f = m.function([n], :number)
+  m.fill(m.body(f), m.let(m.variable("unused", :number), hole, m.call(f, [m.get(n)])))
+  _ = m.line("a", :number, m.binary(m.binary(m.number(1), :divide, zero), :add, m.call(f, [one])))
+  b = m.line("b", :number, m.call(f, [m.number(2)]))
+  expect m.run() == :out_of_memory and seen(m, hole) == ["n=1", "n=2"] and m.faults().size == 1
+  visit = m.visits(hole)[0]
+
+  m.replace(one, m.number(3))
+  m.replace(zero, m.number(1))
+  expect seen(m, hole) == ["n=2"] and m.faults().is_empty() and shown(m, b) == "(out of memory)"
+  expect m.variables_at(visit).map(binding => m.describe(binding.value)) == ["(gone)"]
+  expect m.run() == :out_of_memory and seen(m, hole) == ["n=3", "n=2"] and m.faults().is_empty()
+}
+
+test "a number that's on show while the run starts over goes when its line is touched" {
+  var m = small_machine()
+  one = m.number(1)
+  long = m.line("long", :number, sum(edit m, m.variable("i", :number), 100_000, one))
+  m.run()
+  hungry = m.line("hungry", :number, hungry_piece(edit m, :pairs))
+  while shown(m, hungry) != "(out of memory)" { m.run(100) }
+  expect shown(m, long) == "100000"
+
+  m.replace(one, m.number(2))
+  expect shown(m, long) == "…"
+  expect m.run() == :out_of_memory and shown(m, long) == "200000"
+}
+
+test "a deep recursion isn't given up for what an edit left behind" {
+  var m = small_machine()
+  earlier = m.line("earlier", :number, sum(edit m, m.variable("i", :number), 800, m.hole()))
+  expect m.run() == :finished
+  m.remove_line(earlier)
+
+  n = m.variable("n", :number)
+  f = m.function([n], :number)
+  again = m.binary(m.number(1), :add, m.call(f, [m.binary(m.get(n), :subtract, m.number(1))]))
+  m.fill(m.body(f), m.if_else(m.binary(m.get(n), :equal, m.number(0)), m.number(0), again))
+  deep = m.line("deep", :number, m.call(f, [m.number(10_000)]))
+  expect m.run() == :finished and shown(m, deep) == "10000"
+}
