@@ -1,8 +1,9 @@
-// Random sessions in which a filling has to repeat no work. This file can see the machine's store.
+// Random sessions in which an edit has to repeat no work. This file can see the machine's store.
 import random
 import ./tests/editor { Editor }
 import ./tests/generator { Generator, pick_hole }
-import ./tests/model { Work }
+import ./tests/model { Source, Work }
+import ./tests/rework { Rework }
 import ./tests/tally { Tally }
 
 // Runs the machine, and returns the size of the pairs and texts that it made. None is ever freed or
@@ -31,6 +32,25 @@ test "a session builds just the lists and texts that one run from the start buil
     is_block = rng.chance(0.5)
     filling = if is_block { generator.fill_with_block(hole, false) } else { generator.fill(hole) }
     editor.fill(generator.source, hole, filling)
+  }
+}
+
+fn made_by_fresh_run(source: Source) -> Int {
+  var fresh = Editor.new(source)
+  fresh.machine.made_in(1 << 30)
+}
+
+test "an edit builds just the lists and texts of the lines that it touches" (seed: Int) {
+  set_time_limit(120s)
+  var rng = random.stream(seed, 1), session = Rework.new(seed, 1 << rng.below(10))
+  for _ in 0..20 {
+    session.editor.machine.run()
+    before = copy session.source()
+    untouched = session.make_edit() else before
+    if session.is_large() { break }
+
+    needed = made_by_fresh_run(session.source()) - made_by_fresh_run(untouched)
+    expect session.editor.machine.made_in(1 << 30) == needed
   }
 }
 

@@ -1,13 +1,15 @@
 // Enters the model's programs into a real machine, and reads its state back in the model's terms.
 import holes { Calculation, Function, Loop, Machine, Options, Piece, Split, Value, Variable, Visit }
 import ./describer { Describer }
+import ./helpers { shown }
 import ./model { Blank, Passes, Report, Seen, Source, Term, compared_depth, max_text_length }
 
 pub type Editor {
   pub machine: Machine,
   pieces: Map<Int, Piece> = Map(),
   nodes: Map<Piece, Int> = Map(),
-  variables: List<Variable> = [],
+  variables: Map<Int, Variable> = Map(),
+  variable_numbers: Map<Variable, Int> = Map(),
   functions: List<Function> = [],
   lines: List<Variable> = [],
   // What the model doesn't have, and reports leave out.
@@ -22,8 +24,9 @@ pub fn Editor.new(
 ) -> Editor {
   options = Options { max_memory, max_text_length, steps_per_turn }
   var editor = Editor { machine: Machine.new(options) }
-  for type in source.variables[..source.variables.size - source.lines.size] {
-    editor.variables.push(editor.machine.variable("local", type))
+  for number, type in source.variables {
+    if source.lines.any(line => line.variable == number) { continue }
+    editor.add_variable(number, editor.machine.variable("local", type))
   }
 
   for routine in source.functions {
@@ -41,11 +44,44 @@ pub fn Editor.new(
 }
 
 pub fn Editor.add_new_lines(edit self, source: Source) {
-  for line in source.lines[@lines.size..] {
-    variable = @machine.line("line", source.variables[line.variable], @build(source, line.node))
-    @variables.push(variable)
-    @lines.push(variable)
+  for position in @lines.size..source.lines.size { @insert_line(source, position) }
+}
+
+// Enters the line that the source has just been given, which may be one that was removed.
+pub fn Editor.insert_line(edit self, source: Source, position: Int) {
+  line = source.lines[position]
+  (piece, above) = (@build(source, line.node), @lines.get(position).map(next => copy next))
+  if @variables.get(line.variable) is some(removed) {
+    @machine.restore_line(removed, piece, above)
+  } else {
+    @add_variable(
+      line.variable,
+      @machine.line("line", source.variables[line.variable], piece, above),
+    )
   }
+
+  @lines.insert(position, @variables[line.variable])
+}
+
+pub fn Editor.remove_line(edit self, position: Int) {
+  @machine.remove_line(@lines.remove(position))
+}
+
+// Takes a node that the source has just filled, having moved what was there to the node `loose`.
+pub fn Editor.replace(edit self, source: Source, node: Int, loose: Int) {
+  :filled(filling) = source.nodes[node] else panic("it has been filled")
+  piece = @pieces.swap_remove(node) else panic("it was built")
+  @machine.replace(piece, @build(source, filling))
+  (@pieces[loose], @nodes[piece]) = (piece, loose)
+}
+
+// Each line's result as text, by its variable in the source.
+pub fn Editor.descriptions(self) -> Map<Int, Text> {
+  Map.of(@lines, line => (@variable_numbers[line], shown(@machine, line)))
+}
+
+fn Editor.add_variable(edit self, number: Int, variable: Variable) {
+  (@variables[number], @variable_numbers[variable]) = (variable, number)
 }
 
 pub fn Editor.fill(edit self, source: Source, hole: Int, filling: Int) {
@@ -87,6 +123,7 @@ fn Editor.note_extra_holes(edit self) {
 }
 
 fn Editor.build(edit self, source: Source, node: Int) -> Piece {
+  if source.nodes[node] is not :filled(_) and @pieces.get(node) is some(built) { return built }
   piece = match source.nodes[node] {
     :filled(filling) => return @build(source, filling)
     :hole => @machine.hole()
@@ -209,7 +246,7 @@ pub fn Editor.check_descriptions(self, source: Source, width: Size) {
 fn Editor.seen_at(self, visit: Visit, depth: Int, visit_numbers: Map<Visit, Int>) -> List<Seen> {
   bindings = @machine.variables_at(visit).filter(binding => not @extra_lines.has(binding.variable))
   bindings.map(binding => Seen {
-    variable: @variables.find(binding.variable) else panic("the variable was declared"),
+    variable: @variable_numbers.get(binding.variable) else panic("the variable was declared"),
     term: Frozen.of(@term(binding.value, depth, visit_numbers)),
   })
 }

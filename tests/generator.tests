@@ -206,6 +206,52 @@ pub fn Generator.fill(edit self, hole: Int) -> Int {
   filling
 }
 
+// The nodes that any random piece can replace, wherever they are.
+pub fn Generator.replaceable(self) -> List<Int> {
+  @contexts.keys().filter(node => @source.nodes[node] is not :filled(_))
+}
+
+// Leaves a hole in a node's place, and returns a new node for what was there.
+pub fn Generator.take_out(edit self, node: Int) -> Int {
+  loose = @source.take_out(node)
+  @contexts[loose] = @contexts[node]
+  loose
+}
+
+// Whether every run would still end with an unused piece in this place.
+pub fn Generator.can_move(self, loose: Int, place: Int) -> Bool {
+  @contexts[loose].calls == :forbidden or @contexts[loose].calls == @contexts[place].calls
+}
+
+pub fn Generator.suits(self, loose: Int, place: Int) -> Bool {
+  @contexts[loose].type == @contexts[place].type
+}
+
+// Fills a hole with an unused piece, which is sometimes wrapped in a new one.
+pub fn Generator.fill_with_loose(edit self, hole: Int, loose: Int) {
+  context = copy @contexts[hole]
+  @contexts[loose] = context
+  filling = if @rng.chance(0.7) {
+    loose
+  } else {
+    @add(:if_else(@part(context, :boolean, 1), loose, @piece(context, 0)))
+  }
+
+  @contexts[filling] = context
+  @source.nodes[hole] = :filled(filling)
+}
+
+// Moves the last line up to this position, where some of its variables may be out of scope.
+pub fn Generator.raise_last_line(edit self, position: Int) {
+  @insert_line(position, @remove_line(@source.lines.size - 1))
+}
+
+pub fn Generator.remove_line(edit self, position: Int) -> Line { @source.lines.remove(position) }
+
+pub fn Generator.insert_line(edit self, position: Int, line: Line) {
+  @source.lines.insert(position, line)
+}
+
 fn Generator.piece(edit self, context: Context, depth: Int) -> Int {
   // Now and then, it's made for a place of another type.
   wanted = if @rng.chance(0.03) { Context { ..context, type: @pick(types) } } else { context }

@@ -35,6 +35,44 @@ pub data Source {
   lines: List<Line> = [],
 }
 
+// Empties a node's place, and returns a new node for what was there.
+pub fn Source.take_out(edit self, node: Int) -> Int {
+  @nodes.push(replace(edit @nodes[node], :hole))
+  @nodes.size - 1
+}
+
+pub fn Node.parts(self) -> List<Int> {
+  match self {
+    :hole | :number(_) | :boolean(_) | :text(_) | :get(_) => []
+    :filled(part) | :unary(_, part) => [part]
+    :binary(a, _, b) | :let(_, a, b) | :both(a, b) | :either(a, b) | :prepend(a, b) => [a, b]
+    :if_else(condition, yes, no) => [condition, yes, no]
+    :call(_, parts) | :list(parts) => parts
+    :split(cases) => [cases.list, cases.if_empty, cases.if_items]
+    :repeat(passes) | :for_each(passes) => [passes.over, passes.start, passes.body]
+  }
+}
+
+// Each piece and mark that a line depends on: its own, and those of the functions that it calls and
+// the lines that it uses, at any remove. An edit that leaves these the same doesn't touch it.
+pub fn basis(source: Source, report: Report, line: Line) -> Map<Int, (Node, Mark?)> {
+  var found = Map<Int, (Node, Mark?)>(), left: List<Int> = [line.node]
+  while left.pop() is some(id) {
+    if found.has(id) { continue }
+    (node, mark) = (source.nodes[id], report.blanks.get(id)?.mark)
+    found[id] = (node, mark)
+    if mark is not none { continue }
+
+    left.extend(node.parts())
+    if node is :call(function, _) { left.push(source.functions[function].body) }
+    for other in source.lines {
+      if node == :get(other.variable) { left.push(other.node) }
+    }
+  }
+
+  found
+}
+
 pub type Term =
   | number(Int)
   | boolean(Bool)
