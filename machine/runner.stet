@@ -92,6 +92,9 @@ pub fn Runner.fill(edit self, hole: HoleId, node: NodeId, content: Content) {
 
 pub fn Runner.run(edit self, edit tree: Tree, types: Types, steps: Size) -> Progress {
   until = @graph.steps + steps
+
+  // Removing a line may have made room, and left nothing else to do.
+  if not @has_work() { @retry_smallest() }
   while @has_work() {
     // Filling a hole that nothing has reached takes no steps.
     is_free = @edits.first() is some(:filling(hole, _, _)) and @graph.visits.count(hole) == 0

@@ -69,12 +69,24 @@ test "a line that fills the memory in any way can be removed at any moment" {
 test "a line that others crowded out comes back once they're removed" {
   var m = small_machine()
   (i, hole) = (m.variable("i", :number), m.hole())
-  _ = m.line("largest", :number, sum(edit m, i, each(700, 1200), hole))
+  _ = m.line("largest", :number, sum(edit m, i, 700, hole))
   others = List.filled_by(3, _ => m.line("other", :number, sum(edit m, i, 500, m.hole())))
   expect m.run() == :out_of_memory
 
   for other in others { m.remove_line(other) }
-  expect m.run() == :finished and m.visits(hole).size > 1
+  expect m.run() == :finished and m.visits(hole).size == 700
+}
+
+test "so does one that needs over half the memory, when removing a line is the only edit" {
+  var m = small_machine()
+  (i, hole) = (m.variable("i", :number), m.hole())
+  _ = m.line("largest", :number, sum(edit m, i, 1200, hole))
+  expect m.run() == :finished
+  other = m.line("other", :number, sum(edit m, i, 900, m.hole()))
+  expect m.run() == :out_of_memory and m.visits(hole).size == 1
+
+  m.remove_line(other)
+  expect m.run() == :finished and m.visits(hole).size == 1200
 }
 
 test "what a given-up line kept goes when it's touched, and stays when another line is" {

@@ -15,7 +15,7 @@ const items = 2
 const depth = 3
 const unused = 4
 
-type Crowd { source: Source, rng: random.Rng, holes: List<Int> = [] }
+type Crowd { source: Source, rng: random.Rng, holes: List<Int> = [], removed: List<Line> = [] }
 
 // Function 0 recurses as deep as its argument. Function 1 is a hole that any line may visit.
 fn Crowd.new(seed: Int) -> Crowd {
@@ -78,7 +78,28 @@ fn Crowd.fill(edit self, edit editor: Editor) {
   number = @add(:number(@rng.below(5)))
   filling = if @rng.chance(0.7) { number } else { @add(:binary(number, :add, @hole())) }
   @source.nodes[hole] = :filled(filling)
-  editor.fill(@source, hole, filling)
+
+  // It may be in a piece that has come out.
+  loose = @add(:hole)
+  editor.replace(@source, hole, loose)
+}
+
+// Removes a line, puts one back anywhere, or gives one another load.
+fn Crowd.rework(edit self, edit editor: Editor) {
+  position = @rng.below(@source.lines.size + 1)
+  if position == @source.lines.size or @rng.chance(0.3) {
+    @source.lines.insert(position, @removed.pop() else return)
+    editor.insert_line(@source, position)
+  } else if @rng.chance(0.5) {
+    @removed.push(@source.lines.remove(position))
+    editor.remove_line(position)
+  } else {
+    node = @source.lines[position].node
+    (loose, load) = (@source.take_out(node), @load())
+    @source.nodes[node] = :filled(load)
+    @source.lines[position].node = load
+    editor.replace(@source, node, loose)
+  }
 }
 
 fn Crowd.hole(edit self) -> Int {
@@ -92,12 +113,17 @@ fn Crowd.add(edit self, take node: Node) -> Int {
 }
 
 // Returns how each run ended.
-fn check_crowd(seed: Int) -> List<Progress> {
+fn check_crowd(seed: Int, reworks: Int = 0) -> List<Progress> {
   var crowd = Crowd.new(seed), rng = random.stream(seed, 1), endings = List<Progress>()
   steps_per_turn = 1 << rng.below(9)
   var editor = Editor.new(crowd.source, steps_per_turn, max_memory), lines_left = 2 + rng.below(5)
-  while lines_left > 0 or not crowd.holes.is_empty() {
-    if crowd.holes.is_empty() or (lines_left > 0 and rng.chance(0.7)) {
+  var reworks_left = reworks
+  while lines_left > 0 or reworks_left > 0 or not crowd.holes.is_empty() {
+    is_built = lines_left == 0 and crowd.holes.is_empty()
+    if reworks_left > 0 and (is_built or rng.chance(0.4)) {
+      crowd.rework(edit editor)
+      reworks_left -= 1
+    } else if crowd.holes.is_empty() or (lines_left > 0 and rng.chance(0.7)) {
       crowd.add_line()
       editor.add_new_lines(crowd.source)
       lines_left -= 1
@@ -155,4 +181,15 @@ test "a fixed set of such sessions has many that finish after running out" {
 
 test "a line that's being retried when the run starts over gets another chance" {
   _ = check_crowd(27424)
+}
+
+test "it finishes whatever lines were changed, moved and removed on the way" (seed: Int) {
+  set_time_limit(120s)
+  _ = check_crowd(seed, 12)
+}
+
+test "a fixed set of those has many that finish after running out too" {
+  set_time_limit(120s)
+  sessions = List.filled_by(40, seed => check_crowd(seed, 12))
+  expect sessions.count(endings => endings.has(:out_of_memory) and endings.last() == :finished) > 10
 }
