@@ -49,4 +49,16 @@ fn Machine.redo(edit self, changed: [Root]) {
   @runner.drop_lines(@tree, @checker, lines)
   @enter(touched.filter(root => root is not :line(line) or @tree.order.has(line)))
   @prepared.clear()
+
+  // A new tree is only worth making once it would be half the size.
+  (bytes, old_bytes) = (@checker.roots.bytes, @checker.roots.old_bytes)
+  if old_bytes > bytes and @runner.is_full_with(old_bytes) { @rebuild() }
+}
+
+// Frees the nodes that edits have left behind. Cells refer to nodes, so the run has to start over.
+fn Machine.rebuild(edit self) {
+  @runner = @runner.emptied(@tree)
+  (@tree, @checker) = (@tree.emptied(), @checker.emptied())
+  functions = @program.all_functions().map(function => Root.function(function))
+  @enter(functions + @tree.order.lines.map(line => Root.line(line)))
 }

@@ -2,6 +2,7 @@
 import random
 import ./tests/editor { Editor }
 import ./tests/generator { Generator, pick_hole }
+import ./tests/helpers { seen, shown }
 import ./tests/model { Source, Work }
 import ./tests/rework { Rework }
 import ./tests/tally { Tally }
@@ -175,3 +176,27 @@ test "the memory that's counted covers what cells take, however far apart" (seed
 }
 
 test "it covers them in a fixed set of sessions" { check_counted_memory(each(0..20)) }
+
+test "the nodes that edits leave behind are freed, with or without runs between them" {
+  var m = Machine.new(Options { max_memory: 200_000 })
+  (k, hole) = (m.variable("k", :number), m.hole())
+  other = m.line("other", :number, m.let(k, m.number(7), m.let(k, hole, m.number(5))))
+  sums = [1, 2].map(term => {
+    var sum = m.number(0)
+    for _ in 0..20 { sum = m.binary(sum, :add, m.number(term)) }
+    sum
+  })
+
+  a = m.line("a", :number, sums[0])
+  m.run()
+  (result, visit) = (m.result(a) else panic("it's a line"), m.visits(hole)[0])
+  is_run = each(false, true)
+  for turn in 0..1001 {
+    m.replace(sums[turn % 2], sums[1 - turn % 2])
+    expect m.tree.size() < 600 and shown(m, other) == "5"
+    if is_run { expect m.run() == :finished }
+  }
+
+  expect m.run() == :finished and m.describe(result) == "40" and seen(m, hole) == ["k=7"]
+  expect m.variables_at(visit).is_empty()
+}

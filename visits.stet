@@ -6,7 +6,7 @@ import ./machine/words { NodeId, RowNumber }
 
 // One time that the run reached a hole. It can still be read after the hole is filled. But once
 // its line has been touched or the memory has filled, it may show only that its local variables
-// were dropped.
+// were dropped, or have no variables at all.
 pub type Visit {
   pub readonly hole: Piece,
   // The piece may later be a hole somewhere else.
@@ -37,6 +37,7 @@ pub fn Machine.visits(self, hole: Piece) -> List<Visit> {
 // another hole shows more once that one is filled. A visit that an edit has done away with sees no
 // lines.
 pub fn Machine.variables_at(self, visit: Visit) -> List<Binding> {
+  if visit.era < @runner.first_era { return [] }
   blank = @checker.blanks[visit.id]
   cell = cell_at(blank.node, visit)
   is_gone =

@@ -39,6 +39,11 @@ pub type Checker {
 
 pub fn Checker.new() -> Checker { Checker {} }
 
+// A checker for another tree of the same program, in which the lines keep their numbers.
+pub fn Checker.emptied(self) -> Checker {
+  Checker { scopes: @scopes.emptied(), roots: @roots.emptied() }
+}
+
 // The line or function in which a piece is checked. There's none if it's inside a marked or an
 // unused piece.
 pub fn Checker.root_of(self, program: Program, piece: Piece) -> Root? {
@@ -177,6 +182,7 @@ fn Checker.check_one(
 
   parts = @parts(program, whole)
   first_part = u32(tree.size())
+  @roots.add_nodes(whole.scope.root, parts.size)
   for part in parts { tree.reserve(part.piece, node, part.scope.slots) }
   for index, part in reverse parts { left.push((first_part + u32(index), part)) }
   Content { piece, kind, first_part, part_count: u32(parts.size) }

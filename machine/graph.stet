@@ -103,19 +103,25 @@ pub fn Graph.new(max_text_length: Size) -> Graph { Graph { max_text_length } }
 // the earlier one, which has been surveyed, takes about `room` bytes.
 pub fn Graph.after(earlier: Earlier, room: Int) -> Graph {
   last = earlier.graph
-  var graph = Graph {
-    max_text_length: last.max_text_length,
-    store: last.store.emptied(),
-    visits: last.visits.emptied(),
-    measured_at: last.steps,
-    steps: last.steps,
-  }
-
+  var graph = last.emptied(earlier.tree)
+  graph.visits = last.visits.emptied()
   graph.make_room(earlier.tree, [])
-  graph.make_room_for_lines(last.lines.size)
   for line in earlier.tree.order.lines { graph.add_line(earlier.tree, line, last.line_node(line)) }
   graph.keep_firsts(earlier, room)
-  graph.keep_results(earlier)
+  graph
+}
+
+// A graph with no nodes, which keeps only the steps, the program's texts and the lines' results.
+pub fn Graph.emptied(self, tree: Tree) -> Graph {
+  var graph = Graph {
+    max_text_length: @max_text_length,
+    store: @store.emptied(),
+    measured_at: @steps,
+    steps: @steps,
+  }
+
+  graph.make_room_for_lines(@lines.size)
+  graph.keep_results(self, tree)
   graph
 }
 

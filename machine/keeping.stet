@@ -126,10 +126,10 @@ fn Graph.keep_firsts(edit self, earlier: Earlier, room: Int) {
   @kept.bytes = @store.bytes()
 }
 
-fn Graph.keep_results(edit self, earlier: Earlier) {
-  for line in earlier.tree.order.lines {
-    word = earlier.graph.shown(earlier.tree, @line_word(line))
-    known = if is_known(word) { some(word) } else { earlier.graph.kept_result(line) }
+fn Graph.keep_results(edit self, earlier: Graph, tree: Tree) {
+  for line in tree.order.lines {
+    word = earlier.shown(tree, earlier.line_word(line))
+    known = if is_known(word) { some(word) } else { earlier.kept_result(line) }
     if known is some(result) { @kept.results[line] = result }
   }
 }

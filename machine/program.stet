@@ -131,6 +131,10 @@ pub fn Program.declaration(self, variable: Variable) -> read Declaration { @vari
 
 pub fn Program.signature(self, function: Function) -> read Signature { @functions[function] }
 
+pub fn Program.all_functions(self) -> List<Function> {
+  List.filled_by(@functions.size, index => Function(index))
+}
+
 // The function's body starts as a hole.
 pub fn Program.add_function(edit self, parameters: [Variable], take result: Type) -> Function
     fails Refusal {

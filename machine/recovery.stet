@@ -168,3 +168,19 @@ fn Runner.start_over(edit self, tree: Tree, types: Types) {
     if @given_up.has(line) { @graph.give_up(line) } else { @start_later(line) }
   }
 }
+
+// Whether the memory would be full with this many more bytes.
+pub fn Runner.is_full_with(self, bytes: Int) -> Bool { @excess() + bytes > 0 }
+
+// A runner for another tree of the same program. Every line has to be added to it, even one that
+// was given up here.
+pub fn Runner.emptied(self, tree: Tree) -> Runner {
+  era = @era + 1
+  Runner {
+    graph: @graph.emptied(tree),
+    era,
+    first_era: era,
+    options: @options,
+    turn_ends: @turn_ends,
+  }
+}

@@ -5,13 +5,18 @@ import ./words { LineNumber, NodeId }
 
 pub type Root = line(LineNumber) | function(Function)
 
+// About what each node and each hole takes, with its code and all that a run keeps for it.
+const node_bytes = 400
+const hole_bytes = 200
+
 // A use counts only until its root leaves the tree, which changes the root's version.
 data Use { root: Root, version: Int }
 
 type Record {
   node: NodeId = 0,
   version: Int = 0,
-  // Every hole that it has had in this version.
+  // What this version takes, and every hole that it has had.
+  bytes: Int = 0,
   holes: List<HoleId> = [],
   // The calls or the uses of its variable that fit.
   uses: List<Use> = [],
@@ -19,9 +24,18 @@ type Record {
   marked_uses: List<HoleId> = [],
 }
 
-pub type Roots { lines: List<Record> = [], functions: List<Record> = [] }
+pub type Roots {
+  lines: List<Record> = [],
+  functions: List<Record> = [],
+  // What the roots' current versions take, and what their earlier ones still do.
+  pub readonly bytes: Int = 0,
+  pub readonly old_bytes: Int = 0,
+}
 
 pub fn Roots.new() -> Roots { Roots {} }
+
+// A removed line still needs a record, for the uses of its variable.
+pub fn Roots.emptied(self) -> Roots { Roots { lines: List.filled(@lines.size, Record {}) } }
 
 pub fn Roots.node(self, root: Root) -> NodeId { @record(root).node }
 
@@ -32,9 +46,15 @@ pub fn Roots.set_node(edit self, root: Root, node: NodeId) {
   }
 
   @record(root).node = node
+  @add_nodes(root, 1)
 }
 
-pub fn Roots.add_hole(edit self, root: Root, hole: HoleId) { @record(root).holes.push(hole) }
+pub fn Roots.add_nodes(edit self, root: Root, count: Size) { @add_bytes(root, count * node_bytes) }
+
+pub fn Roots.add_hole(edit self, root: Root, hole: HoleId) {
+  @record(root).holes.push(hole)
+  @add_bytes(root, hole_bytes)
+}
 
 pub fn Roots.add_use(edit self, root: Root, used: Root) {
   use = Use { root, version: @record(root).version }
@@ -58,7 +78,15 @@ pub fn Roots.touched_by(edit self, changed: [Root]) -> List<Root> {
 pub fn Roots.leave(edit self, root: Root) -> List<HoleId> {
   edit record = @record(root)
   record.version += 1
-  record.holes.take()
+  (bytes, holes) = (replace(edit record.bytes, 0), record.holes.take())
+  @bytes -= bytes
+  @old_bytes += bytes
+  holes
+}
+
+fn Roots.add_bytes(edit self, root: Root, bytes: Int) {
+  @record(root).bytes += bytes
+  @bytes += bytes
 }
 
 fn Roots.take_users(edit self, used: Root) -> List<Root> {

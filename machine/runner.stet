@@ -45,6 +45,8 @@ pub type Runner {
   retries: Map<LineNumber, Int> = Map(),
   // How many times the run has started over. Cells, lists and texts belong to one era.
   pub readonly era: u32 = 0,
+  // The first era of this tree. Nodes and holes belong to one tree.
+  pub readonly first_era: u32 = 0,
   options: Options,
   turn_ends: Int,
 }

@@ -55,6 +55,9 @@ pub type Tree { nodes: List<Node> = [], pub order: LineOrder = LineOrder.new() }
 
 pub fn Tree.new() -> Tree { Tree {} }
 
+// A tree with the same order of lines, and no nodes.
+pub fn Tree.emptied(self) -> Tree { Tree { order: @order } }
+
 pub fn Tree.size(self) -> Size { @nodes.size }
 
 pub inline fn Tree.node(self, id: NodeId) -> read Node { @nodes[id] }

@@ -133,3 +133,17 @@ test "a deep recursion isn't given up for what an edit left behind" {
   deep = m.line("deep", :number, m.call(f, [m.number(10_000)]))
   expect m.run() == :finished and shown(m, deep) == "10000"
 }
+
+test "a line can be put back after the memory has filled with old copies of another" {
+  var m = small_machine()
+  (a, b) = (m.line("a", :number, m.hole()), m.line("b", :number, m.number(3)))
+  three = m.remove_line(b)
+  for _ in 0..1000 {
+    _ = m.remove_line(a)
+    m.restore_line(a, m.get(b))
+    expect m.run() == :finished
+  }
+
+  m.restore_line(b, three, above: a)
+  expect m.run() == :finished and shown(m, a) == "3"
+}
