@@ -44,10 +44,13 @@ pub fn Machine.restore_line(edit self, variable: Variable, piece: Piece, above: 
 
 // Checks these roots again, with all that use them, and drops the work of the lines among them.
 fn Machine.redo(edit self, changed: [Root]) {
-  touched = @checker.take_out(changed)
-  lines = touched.filter_map(root => if root is :line(line) { some(line) } else { none })
-  @runner.drop_lines(@tree, @checker, lines)
-  @enter(touched.filter(root => root is not :line(line) or @tree.order.has(line)))
+  touched = @checker.take_out(@tree, changed)
+  dropped = touched.filter_map(root => {
+    if root is :line(line) and not @checker.roots.has_node(root) { some(line) } else { none }
+  })
+
+  @runner.drop_lines(@tree, @checker, dropped)
+  @enter(touched.filter(root => not root.is_removed(@tree.order)))
   @prepared.clear()
 
   // A new tree is only worth making once it would be half the size.
@@ -61,4 +64,7 @@ fn Machine.rebuild(edit self) {
   (@tree, @checker) = (@tree.emptied(), @checker.emptied())
   functions = @program.all_functions().map(function => Root.function(function))
   @enter(functions + @tree.order.lines.map(line => Root.line(line)))
+
+  // The lines' results are still on show, so an edit has to drop them.
+  @checker.settle(@tree)
 }

@@ -102,6 +102,7 @@ pub fn Machine.fill(edit self, hole: Piece, piece: Piece) fails Refusal {
 // editor. The program can be read and edited between runs, whether or not they've finished.
 pub fn Machine.run(edit self, steps: Size = 10_000_000) -> ignorable Progress {
   @prepared.clear()
+  @checker.settle(@tree)
   progress = @runner.run(edit @tree, Types { program: @program, checker: @checker }, steps)
   if progress != :paused { @prepare_descriptions() }
   progress

@@ -4,7 +4,8 @@
 // what's in it or beside it. So a piece gets the same nodes and the same marks whether it was there
 // from the start or filled a hole later.
 //
-// Any other edit leaves a line's or a function's old nodes behind, and checks it all again.
+// Any other edit checks a whole line or function again. If a run may have reached it, that's in new
+// nodes, since the old ones' cells can't be freed.
 import ./marks { Mark }
 import ./program { Form, Function, Piece, Program, Type, Variable }
 import ./roots { Root, Roots }
@@ -58,16 +59,20 @@ pub fn Checker.root_of(self, program: Program, piece: Piece) -> Root? {
   }
 }
 
+// Takes a tree that a run may have reached all of.
+pub fn Checker.settle(edit self, tree: Tree) { @roots.settle(tree.size()) }
+
 // The line still has to be entered.
 pub fn Checker.add_line(edit self, variable: Variable) -> LineNumber { @scopes.add_line(variable) }
 
-// Gives new nodes to lines and functions that aren't in the tree.
+// Checks lines and functions that aren't in the tree, or have been taken out.
 pub fn Checker.enter(edit self, program: Program, edit tree: Tree, entered: [Root]) {
+  for root in entered { @roots.make_room(root) }
   wholes = entered.map(root => @whole(program, root))
 
   // Functions may call each other, so each has its node before any is checked.
   for whole in wholes {
-    @roots.set_node(whole.scope.root, tree.reserve(whole.piece, none, whole.scope.slots))
+    @roots.enter(whole.scope.root, () => tree.reserve(whole.piece, none, whole.scope.slots))
   }
 
   for whole in wholes {
@@ -77,9 +82,9 @@ pub fn Checker.enter(edit self, program: Program, edit tree: Tree, entered: [Roo
 }
 
 // Takes these lines and functions out of the tree, with all that use them, and returns them all.
-pub fn Checker.take_out(edit self, changed: [Root]) -> List<Root> {
+pub fn Checker.take_out(edit self, tree: Tree, changed: [Root]) -> List<Root> {
   touched = @roots.touched_by(changed)
-  for hole in touched.flat_map(root => @roots.leave(root)) {
+  for hole in touched.flat_map(root => @roots.leave(root, root.is_removed(tree.order))) {
     edit blank = @blanks[hole]
     if blank.is_open() { _ = @open.swap_remove(blank.piece) }
     blank.is_dropped = true
@@ -88,14 +93,16 @@ pub fn Checker.take_out(edit self, changed: [Root]) -> List<Root> {
   touched
 }
 
-// The roots with a marked use of a line, whose mark is wrong now that the line has come or gone.
+// The roots with a use of a line that needs another mark, now that the line has come or gone.
 pub fn Checker.misjudged(edit self, program: Program, tree: Tree, line: LineNumber) -> List<Root> {
   @roots.marked_uses(line).retain(hole => @blanks[hole].is_open())
-  @roots.marked_uses(line).filter_map(hole => {
+  remarked = @roots.marked_uses(line).filter_map(hole => {
     Blank { piece, expected, scope, mark, .. } = @blanks[hole]
     now = @mark(program, tree, program.form(piece), Part { piece, expected, scope })
     if now == mark { none } else { some(scope.root) }
   })
+
+  remarked + @roots.take_users(:line(line))
 }
 
 // Adds the piece's parts to the tree, and returns what's to replace the hole there.
@@ -181,11 +188,29 @@ fn Checker.check_one(
   if form is :call(function, _) { @roots.add_use(whole.scope.root, :function(function)) }
 
   parts = @parts(program, whole)
-  first_part = u32(tree.size())
-  @roots.add_nodes(whole.scope.root, parts.size)
-  for part in parts { tree.reserve(part.piece, node, part.scope.slots) }
+  first_part = @nodes_for(edit tree, node, whole, parts)
   for index, part in reverse parts { left.push((first_part + u32(index), part)) }
   Content { piece, kind, first_part, part_count: u32(parts.size) }
+}
+
+// Returns the first of the parts' nodes. If the piece was here before, it still has them.
+fn Checker.nodes_for(
+  edit self,
+  edit tree: Tree,
+  node: NodeId,
+  whole: Part,
+  parts: [Part],
+) -> NodeId {
+  before = tree.node(node).content
+  if before.piece == whole.piece and before.part_count == parts.size {
+    @roots.reuse_nodes(whole.scope.root, parts.size)
+    return before.first_part
+  }
+
+  first = u32(tree.size())
+  @roots.add_nodes(whole.scope.root, parts.size)
+  for part in parts { tree.reserve(part.piece, node, part.scope.slots) }
+  first
 }
 
 fn Checker.mark(self, program: Program, tree: Tree, form: Form, part: Part) -> Mark? {
@@ -261,6 +286,7 @@ fn Checker.inside(edit self, whole: Part, piece: Piece, variables: [Variable]) -
 
 fn Checker.seeing(edit self, outer: Scope, variables: [Variable]) -> Scope {
   var scope = outer
+  @roots.add_locals(outer.root, variables.size)
   for variable in variables { scope = @scopes.bind(scope, variable) }
   scope
 }

@@ -156,6 +156,11 @@ pub fn Graph.add_line(edit self, tree: Tree, line: LineNumber, root: NodeId) {
   @nodes[root].is_starting = true
 }
 
+// Takes a line that has new nodes under its root, and hasn't been started.
+pub fn Graph.renew_line(edit self, tree: Tree, line: LineNumber) {
+  @rows.share(tree, @line_node(line))
+}
+
 fn Graph.make_room_for_lines(edit self, count: Size) {
   while @lines.size < count {
     @lines.push(gone)

@@ -61,8 +61,10 @@ pub fn Runner.make_room(edit self, tree: Tree, new_holes: [NodeId]) {
   @graph.make_room(tree, new_holes)
 }
 
-// Takes a line that's new, or has been dropped.
+// Takes a line that's new, or has been dropped, or has changed since it was added with no run
+// between.
 pub fn Runner.add_line(edit self, tree: Tree, line: LineNumber, root: NodeId) {
+  if line < @taken.size and @graph.line_node(line) == root { return @graph.renew_line(tree, line) }
   @graph.add_line(tree, line, root)
   @edits.push_back(:line(line, root))
   @taken.grow_to(Int(line) + 1, 0)

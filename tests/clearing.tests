@@ -1,7 +1,7 @@
 // Edits to a program that has filled the memory, and edits that fill it with what they leave.
 import holes { Loop, Machine, Number, Options, Piece, Variable }
 import ./helpers { seen, shown }
-import ./hungry { Hunger, hungry_piece, settle, sum }
+import ./hungry { Hunger, add_slow, hungry_piece, settle, sum }
 
 // As `sum`, with a piece for the number of passes.
 fn sum_over(edit m: Machine, i: Variable, over: Piece, term: Piece) -> Piece {
@@ -146,4 +146,29 @@ test "a line can be put back after the memory has filled with old copies of anot
 
   m.restore_line(b, three, above: a)
   expect m.run() == :finished and shown(m, a) == "3"
+}
+
+test "many edits between two runs don't fill the memory, however much uses what they change" {
+  var m = Machine.new(Options { max_memory: 10_000_000 })
+  slow = add_slow(edit m)
+  var number = m.number(0), deep = number
+  for _ in 0..100 { deep = m.unary(:negate, deep) }
+  f = m.function([], :number)
+  m.fill(m.body(f), deep)
+  var last = m.line("first", :number, m.call(f, []))
+  for _ in 0..1000 {
+    last = m.line("next", :number, m.binary(m.get(last), :add, m.number(1)))
+  }
+
+  expect settle(edit m) == :finished
+
+  start = m.steps()
+  for value in 1..=10_000 {
+    next = m.number(Number(value))
+    m.replace(number, next)
+    number = next
+  }
+
+  expect shown(m, last) == "…" and m.run() == :finished and shown(m, last) == "11000"
+  expect shown(m, slow) == "832040" and m.steps() - start < 10_000
 }
