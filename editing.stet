@@ -61,7 +61,8 @@ fn Machine.redo(edit self, changed: [Root]) {
 // Frees the nodes that edits have left behind. Cells refer to nodes, so the run has to start over.
 fn Machine.rebuild(edit self) {
   @runner = @runner.emptied(@tree)
-  (@tree, @checker) = (@tree.emptied(), @checker.emptied())
+  @tree.clear()
+  @checker.clear()
   functions = @program.all_functions().map(function => Root.function(function))
   @enter(functions + @tree.order.lines.map(line => Root.line(line)))
 

@@ -40,9 +40,10 @@ pub type Checker {
 
 pub fn Checker.new() -> Checker { Checker {} }
 
-// A checker for another tree of the same program, in which the lines keep their numbers.
-pub fn Checker.emptied(self) -> Checker {
-  Checker { scopes: @scopes.emptied(), roots: @roots.emptied() }
+// Leaves every line and function to be entered in an empty tree.
+pub fn Checker.clear(edit self) {
+  @scopes.clear()
+  (@blanks, @open, @roots) = ([], Map(), @roots.emptied())
 }
 
 // The line or function in which a piece is checked. There's none if it's inside a marked or an

@@ -38,7 +38,8 @@ pub inline fn Scope.lines(self, order: LineOrder) -> [LineNumber] {
 
 pub fn Scopes.new() -> Scopes { Scopes {} }
 
-pub fn Scopes.emptied(self) -> Scopes { Scopes { line_variables: @line_variables, lines: @lines } }
+// Ends every scope. The lines keep their numbers.
+pub fn Scopes.clear(edit self) { @locals = [] }
 
 pub fn Scopes.line_of(self, variable: Variable) -> LineNumber? { try @lines.get(variable) }
 

@@ -55,8 +55,8 @@ pub type Tree { nodes: List<Node> = [], pub order: LineOrder = LineOrder.new() }
 
 pub fn Tree.new() -> Tree { Tree {} }
 
-// A tree with the same order of lines, and no nodes.
-pub fn Tree.emptied(self) -> Tree { Tree { order: @order } }
+// Frees the nodes, and keeps the order of the lines.
+pub fn Tree.clear(edit self) { @nodes = [] }
 
 pub fn Tree.size(self) -> Size { @nodes.size }
 
