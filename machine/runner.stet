@@ -97,8 +97,8 @@ pub fn Runner.fill(edit self, hole: HoleId, node: NodeId, content: Content) {
 pub fn Runner.run(edit self, edit tree: Tree, types: Types, steps: Size) -> Progress {
   until = @graph.steps + steps
 
-  // Removing a line may have made room, and left nothing else to do.
-  if not @has_work() { @retry_smallest() }
+  // Removing a line may have ended the work that the last run left.
+  @wind_up()
   while @has_work() {
     // Filling a hole that nothing has reached takes no steps.
     is_free = @edits.first() is some(:filling(hole, _, _)) and @graph.visits.count(hole) == 0
@@ -116,8 +116,7 @@ pub fn Runner.run(edit self, edit tree: Tree, types: Types, steps: Size) -> Prog
       @run_next(tree, min(until, @turn_ends))
     }
 
-    if not @has_work() { @check_memory() }
-    if not @has_work() { @retry_smallest() }
+    @wind_up()
   }
 
   @graph.order_visits(tree)
@@ -125,6 +124,12 @@ pub fn Runner.run(edit self, edit tree: Tree, types: Types, steps: Size) -> Prog
 }
 
 fn Runner.has_work(self) -> Bool { @graph.has_work() or not @edits.is_empty() or @is_full }
+
+// Once there's no work left, the memory may have too much in it, or have room for another line.
+inline fn Runner.wind_up(edit self) {
+  if not @has_work() { @check_memory() }
+  if not @has_work() { @retry_smallest() }
+}
 
 fn Runner.is_dropped(self, next: Edit, checker: Checker) -> Bool {
   match next {

@@ -193,3 +193,5 @@ test "a fixed set of those has many that finish after running out too" {
   sessions = List.filled_by(40, seed => check_crowd(seed, 12))
   expect sessions.count(endings => endings.has(:out_of_memory) and endings.last() == :finished) > 10
 }
+
+test "the memory is checked when a removal ends a paused run's work" { _ = check_crowd(10056, 12) }
