@@ -2,6 +2,7 @@
 import holes { Machine, Progress, Value, Visit }
 import random
 import ./editor { Editor }
+import ./helpers { if_whole }
 import ./model { Source }
 import ./partial { check_so_far }
 import ./rework { Rework }
@@ -38,9 +39,7 @@ fn Keepsakes.add(edit self, m: Machine, value: Value, is_result: Bool) {
   }
 
   for kept in if is_result { parts } else { parts + [value] } {
-    text = m.describe(kept)
-    is_whole = not ["?", "!", "…", "("].any(sign => text.contains(sign))
-    @values.push((kept, if is_whole { some(text) } else { none }))
+    @values.push((kept, if_whole(m, kept)))
   }
 }
 
@@ -129,4 +128,8 @@ test "a fixed set of those has many that both finish and run out" {
   set_time_limit(120s)
   sessions = List.filled_by(60, seed => check_small_memory(seed))
   expect sessions.count(endings => endings.has(:out_of_memory) and endings.has(:finished)) > 10
+}
+
+test "an operand that was kept while its run was paused may go on to show its answer" {
+  check_edits(each(2371, 4380), false)
 }

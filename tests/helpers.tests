@@ -1,4 +1,4 @@
-import holes { Machine, Piece, Variable }
+import holes { Machine, Piece, Value, Variable }
 
 // A line's result as text.
 pub fn shown(machine: Machine, line: Variable) -> Text {
@@ -14,4 +14,13 @@ pub fn seen(machine: Machine, hole: Piece) -> List<Text> {
     bindings = machine.variables_at(visit)
     bindings.map(binding => "{binding.name}={machine.describe(binding.value)}").join(" ")
   })
+}
+
+// A value as text, if no part of it is missing or still to be worked out.
+pub fn if_whole(m: Machine, value: Value) -> Text? {
+  match m.view(value) {
+    :list(first, rest) if if_whole(m, first) is none or if_whole(m, rest) is none => none
+    :number(_) | :boolean(_) | :text(_) | :empty_list | :list(_, _) => m.describe(value)
+    else => none
+  }
 }

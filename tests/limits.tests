@@ -3,7 +3,7 @@ import holes { Machine, Progress, Value, Variable, Visit }
 import random
 import ./editor { Editor }
 import ./generator { Generator, pick_hole }
-import ./helpers { shown }
+import ./helpers { if_whole, shown }
 import ./hungry { Hunger, hungry_piece, settle }
 import ./model
 import ./partial { check_so_far }
@@ -53,14 +53,6 @@ fn check_kept(m: Machine, value: Value, before: Text?) {
   now = m.describe(value)
   if before is some(whole) and m.view(value) is not :running | :abandoned {
     expect now == whole or (value.type is :list(_) and if_whole(m, value) is none)
-  }
-}
-
-fn if_whole(m: Machine, value: Value) -> Text? {
-  match m.view(value) {
-    :list(first, rest) if if_whole(m, first) is none or if_whole(m, rest) is none => none
-    :number(_) | :boolean(_) | :text(_) | :empty_list | :list(_, _) => m.describe(value)
-    else => none
   }
 }
 
