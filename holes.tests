@@ -43,7 +43,7 @@ fn made_by_fresh_run(source: Source) -> Int {
 
 test "an edit builds just the lists and texts of the lines that it touches" (seed: Int) {
   set_time_limit(120s)
-  var rng = random.stream(seed, 1), session = Rework.new(seed, 1 << rng.below(10))
+  var rng = random.stream(seed, 1), session = Rework.new(seed, :small, 1 << rng.below(10))
   for _ in 0..20 {
     session.editor.machine.run()
     before = copy session.source()

@@ -1,5 +1,5 @@
 // Edits to a program that has filled the memory, and edits that fill it with what they leave.
-import holes { Loop, Machine, Number, Options, Piece, Variable }
+import holes { Loop, Machine, Number, Options, Piece, Variable, max_number }
 import ./helpers { seen, shown }
 import ./hungry { Hunger, add_slow, hungry_piece, settle, sum }
 
@@ -66,6 +66,18 @@ test "a line that fills the memory in any way can be removed at any moment" {
   expect m.run() == :finished and m.visits(hole).size == 500
 }
 
+test "so can one whose visits are being searched for the earliest" {
+  var m = small_machine()
+  (i, f) = (m.variable("i", :number), m.function([m.variable("n", :number)], :number))
+  _ = m.line("fits", :number, sum(edit m, i, 300, m.call(f, [m.get(i)])))
+  hungry = m.line("hungry", :number, sum(edit m, i, max_number, m.call(f, [m.get(i)])))
+  while m.run(300) == :paused {
+    var edited = copy m
+    edited.remove_line(hungry)
+    expect edited.run() == :finished and edited.visits(m.body(f)).size == 300
+  }
+}
+
 test "a line that others crowded out comes back once they're removed" {
   var m = small_machine()
   (i, hole) = (m.variable("i", :number), m.hole())
@@ -73,8 +85,15 @@ test "a line that others crowded out comes back once they're removed" {
   others = List.filled_by(3, _ => m.line("other", :number, sum(edit m, i, 500, m.hole())))
   expect m.run() == :out_of_memory
 
+  // It doesn't wait for the others to be done.
+  is_endless = each(false, true)
+  if is_endless {
+    _ = m.line("endless", :number, sum(edit m, i, max_number, m.number(0)))
+  }
+
   for other in others { m.remove_line(other) }
-  expect m.run() == :finished and m.visits(hole).size == 700
+  expect m.run(100_000) == if is_endless { :paused } else { :finished }
+  expect m.visits(hole).size == 700
 }
 
 test "so does one that needs over half the memory, when removing a line is the only edit" {
@@ -171,4 +190,17 @@ test "many edits between two runs don't fill the memory, however much uses what 
 
   expect shown(m, last) == "…" and m.run() == :finished and shown(m, last) == "11000"
   expect shown(m, slow) == "832040" and m.steps() - start < 10_000
+}
+
+test "a number that's on show after such copies were freed goes when its line is touched" {
+  var m = small_machine()
+  (one, two) = (m.number(1), m.number(2))
+  (a, b) = (m.line("a", :number, m.hole()), m.line("b", :number, m.unary(:negate, one)))
+  for _ in 0..1000 {
+    m.run()
+    m.restore_line(a, m.remove_line(a))
+    var edited = copy m
+    edited.replace(one, two)
+    expect shown(m, b) == "-1" and shown(edited, b) == "…"
+  }
 }

@@ -5,7 +5,7 @@ import ./editor { Editor }
 import ./helpers { if_whole }
 import ./model { Source }
 import ./partial { check_so_far }
-import ./rework { Rework }
+import ./rework { Rework, Start }
 
 // What an editor has read earlier in a session, with how it was shown if nothing was missing.
 type Keepsakes { values: List<(Value, Text?)> = [], visits: List<Visit> = [] }
@@ -52,11 +52,11 @@ fn check_untouched(editor: Editor, untouched: Source) {
   }
 }
 
-fn check_edits(seed: Int, has_long_loop: Bool) {
+fn check_edits(seed: Int, start: Start) {
   var rng = random.stream(seed, 1), kept = Keepsakes {}
-  var session = Rework.new(seed, 1 << rng.below(10), has_long_loop: has_long_loop)
+  var session = Rework.new(seed, start, 1 << rng.below(10))
   run_chance = [0.2, 0.6, 1.0][rng.below(3)]
-  for _ in 0..(if has_long_loop { 12 } else { 25 }) {
+  for _ in 0..(if start == :long_loop { 12 } else { 25 }) {
     if session.is_large() { break }
     expected = copy session.expected.report
     check_so_far(session.editor.report(expected.depth), expected)
@@ -83,21 +83,28 @@ fn check_edits(seed: Int, has_long_loop: Bool) {
 
 test "after any edits, a machine agrees with the model and shows nothing left over" (seed: Int) {
   set_time_limit(120s)
-  check_edits(seed, false)
+  check_edits(seed, :small)
 }
 
 test "it does with a long loop too" (seed: Int) {
   set_time_limit(120s)
-  check_edits(seed, true)
+  check_edits(seed, :long_loop)
 }
 
-test "it does in a fixed set of sessions" { check_edits(each(0..60), false) }
+test "it does when the lines all visit one function's holes" (seed: Int) {
+  set_time_limit(120s)
+  check_edits(seed, :shared_function)
+}
+
+test "it does in a fixed set of sessions" {
+  check_edits(each(0..60), each(Start.small, :shared_function))
+}
 
 // Returns how each run ended.
-fn check_small_memory(seed: Int) -> List<Progress> {
+fn check_small_memory(seed: Int, start: Start) -> List<Progress> {
   var rng = random.stream(seed, 1), endings = List<Progress>(), kept = Keepsakes {}
   (steps_per_turn, max_memory) = (1 << rng.below(8), rng.below(1000 << rng.below(6)))
-  var session = Rework.new(seed, steps_per_turn, max_memory)
+  var session = Rework.new(seed, start, steps_per_turn, max_memory)
   for _ in 0..25 {
     if session.is_large() { break }
     expected = copy session.expected.report
@@ -121,15 +128,15 @@ fn check_small_memory(seed: Int) -> List<Progress> {
 
 test "edits with little memory show nothing wrong, and finish if half of it would do" (seed: Int) {
   set_time_limit(120s)
-  _ = check_small_memory(seed)
+  _ = check_small_memory(seed, each(Start.small, :shared_function))
 }
 
 test "a fixed set of those has many that both finish and run out" {
   set_time_limit(120s)
-  sessions = List.filled_by(60, seed => check_small_memory(seed))
+  sessions = List.filled_by(60, seed => check_small_memory(seed, :small))
   expect sessions.count(endings => endings.has(:out_of_memory) and endings.has(:finished)) > 10
 }
 
 test "an operand that was kept while its run was paused may go on to show its answer" {
-  check_edits(each(2371, 4380), false)
+  check_edits(each(2371, 4380), :small)
 }

@@ -116,6 +116,31 @@ pub fn Generator.add_long_loop(edit self, passes: Int, may_call: Bool) {
   @source.variables.push(type)
 }
 
+// Adds a function whose body is a hole, for many lines to visit.
+pub fn Generator.add_shared_function(edit self, passes: Int) {
+  @long_passes = passes
+  body = @add(:hole)
+  @contexts[body] = Context { type: :number, scope: [counter], calls: :forbidden }
+  @source.functions.push(Routine { parameters: [counter], result: :number, body })
+}
+
+// Adds a loop that calls that function. It often waits for a hole, or for a line above.
+pub fn Generator.add_sharing_line(edit self) {
+  scope = @source.lines.map(line => line.variable)
+  context = Context { type: :number, scope, calls: :forbidden }
+  @hole_chance = 0.3
+  so_far = @local_of(:number)
+  argument = @add(:binary(@add(:get(counter)), :add, @piece(context, 0)))
+  call = @add(:call(@source.functions.size - 1, [argument]))
+  body = @add(:binary(@add(:get(so_far)), :add, call))
+  over = @add(:number(1 + @rng.below(@long_passes else panic("the function was added"))))
+  cycle = @add(:repeat(Passes { each: counter, over, so_far, start: @add(:number(0)), body }))
+  is_wanted = @with_number(@piece(context, 0), :not_equal, 1)
+  node = @add(:if_else(is_wanted, cycle, @piece(context, 0)))
+  @source.lines.push(Line { variable: @source.variables.size, node })
+  @source.variables.push(:number)
+}
+
 pub fn Generator.can_fill(self, hole: Int) -> Bool { @contexts.has(hole) }
 
 // Fills a hole in a long loop. It's often with a number or a condition that changes from pass to

@@ -1,7 +1,7 @@
 // Lines can be removed, and inserted anywhere.
-import holes { Machine }
+import holes { Machine, max_number }
 import ./helpers { seen, shown }
-import ./hungry { add_slow, settle }
+import ./hungry { add_slow, settle, sum }
 
 test "a removed line's uses are marked until it's put back where they can see it" {
   var m = Machine.new()
@@ -103,4 +103,49 @@ test "only a line that's in the program can be named, and only a removed one put
 
   m.restore_line(b, two)
   expect m.run() == :finished and shown(m, b) == "2"
+}
+
+test "a removed line does nothing more, whatever it was waiting for or in the middle of" {
+  var m = Machine.new()
+  (n, i, condition) = (m.variable("n", :number), m.variable("i", :number), m.hole())
+  (f, inner) = (m.function([n], :number), m.hole())
+  is_ready = m.line("is_ready", :boolean, condition)
+  waiting =
+    m.line("waiting", :number, m.if_else(m.get(is_ready), m.call(f, [m.number(0)]), m.hole()))
+  resumed = m.line("resumed", :number, sum(edit m, i, 1000, m.call(f, [m.get(i)])))
+  _ = m.line("kept", :number, m.call(f, [m.number(-1)]))
+  expect m.run() == :finished
+
+  m.fill(m.body(f), m.let(i, m.binary(m.get(n), :divide, m.number(0)), inner))
+  expect m.run(each(10, 500, 3000)) == :paused
+  m.remove_line(waiting)
+  m.remove_line(resumed)
+  m.fill(condition, m.boolean(true))
+  expect m.run() == :finished and seen(m, inner) == ["n=-1 i=-1 / 0"] and m.faults().size == 1
+}
+
+test "visits are in order when a line's come after those of one that has since been moved" {
+  var m = Machine.new()
+  f = m.function([m.variable("n", :number)], :number)
+  first = m.line("first", :number, m.call(f, [m.number(1)]))
+  moved = m.line("moved", :number, m.call(f, [m.number(2)]))
+  m.run()
+
+  m.restore_line(moved, m.remove_line(moved), above: first)
+  m.run()
+  expect seen(m, m.body(f)) == ["n=2", "n=1"]
+}
+
+test "a line isn't held up by an endless one that it needed before an edit" {
+  var m = Machine.new()
+  (i, hole) = (m.variable("i", :number), m.hole())
+  spin = m.line("spin", :number, hole)
+  use = m.get(spin)
+  relay = m.line("relay", :number, m.binary(use, :add, m.number(1)))
+  m.run()
+
+  m.replace(use, m.hole())
+  m.fill(hole, sum(edit m, i, max_number, m.number(0)))
+  last = m.line("last", :number, m.let(i, m.binary(m.get(relay), :add, m.number(1)), m.number(5)))
+  expect m.run(100_000) == :paused and shown(m, last) == "5"
 }

@@ -161,3 +161,14 @@ test "what was kept from a touched line shows what it was, or that it's gone" {
     == [("k", true)]
   expect m.visits(hole).size == 1 and not m.visits(hole).has(visit)
 }
+
+test "a line can be changed again before it has been run" {
+  var m = Machine.new()
+  (one, hole) = (m.number(1), m.hole())
+  a = m.line("a", :number, one)
+  m.replace(one, m.binary(hole, :add, m.number(2)))
+  expect m.run() == :finished and shown(m, a) == "{blank(hole)} + 2"
+
+  m.fill(hole, sum(edit m, m.variable("i", :number), 3, m.number(1)))
+  expect m.run() == :finished and shown(m, a) == "5"
+}

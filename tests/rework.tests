@@ -5,6 +5,9 @@ import ./editor { Editor }
 import ./generator { Generator, pick_hole }
 import ./model { Line, Run, Source }
 
+// What a session starts with.
+pub type Start = small | long_loop | shared_function
+
 pub type Rework {
   pub editor: Editor,
   // The model's run of the program as it stands.
@@ -14,25 +17,30 @@ pub type Rework {
   // The pieces and the lines that have come out, and haven't been used again.
   loose: List<Int> = [],
   removed: List<Line> = [],
-  has_long_loop: Bool,
+  start: Start,
   depth: Int,
 }
 
 pub fn Rework.new(
   seed: Int,
+  start: Start,
   steps_per_turn: Int,
   max_memory: Int = Options {}.max_memory,
-  has_long_loop: Bool = false,
 ) -> Rework {
   var generator = Generator.new(seed), rng = random.stream(seed, 2)
-  for _ in 0..3 { generator.add_line() }
-  if has_long_loop { generator.add_long_loop(300, true) }
-  if not has_long_loop and rng.chance(0.7) { generator.add_empty_loop(1 + rng.below(20)) }
+  if start == :shared_function {
+    generator.add_shared_function(20)
+    for _ in 0..4 { generator.add_sharing_line() }
+  } else {
+    for _ in 0..3 { generator.add_line() }
+    if start == :long_loop { generator.add_long_loop(300, true) }
+    if start == :small and rng.chance(0.7) { generator.add_empty_loop(1 + rng.below(20)) }
+  }
 
-  depth = if has_long_loop { 2 } else { 5 }
+  depth = if start == :small { 5 } else { 2 }
   editor = Editor.new(generator.source, steps_per_turn, max_memory)
   expected = model.run_counting(generator.source, depth)
-  Rework { editor, expected, generator, rng, has_long_loop, depth }
+  Rework { editor, expected, generator, rng, start, depth }
 }
 
 pub fn Rework.source(self) -> read Source { @generator.source }
@@ -98,7 +106,7 @@ fn Rework.put_in(edit self, node: Int) {
   if @rng.chance(0.4) and @rng.choice(reusable) is some(loose) {
     @loose.retain(other => other != loose)
     @generator.fill_with_loose(node, loose)
-  } else if @has_long_loop {
+  } else if @start != :small {
     _ = @generator.fill_in_long_loop(node, @rng.chance(0.5))
   } else if @rng.chance(0.5) {
     _ = @generator.fill_with_block(node, @rng.chance(0.5))
@@ -123,7 +131,7 @@ fn Rework.move_line(edit self) {
   if not @removed.is_empty() and @rng.chance(0.8) {
     @generator.insert_line(position, @removed.swap_remove(@rng.below(@removed.size)))
   } else {
-    @generator.add_line()
+    if @start == :shared_function { @generator.add_sharing_line() } else { @generator.add_line() }
     @generator.raise_last_line(position)
   }
 
