@@ -47,9 +47,15 @@ pub fn VisitLists.clear(edit self, hole: HoleId) { @lists[hole] = VisitList {} }
 
 // Removes the visits of lines that have been dropped.
 pub fn VisitLists.prune(edit self, rows: Rows, hole: HoleId) {
+  spec before = (old self).lists[hole]
+
+  claim @lists[hole].visits() == before.not_dropped(rows, before.rows.size)
+
   edit list = @lists[hole]
   var kept = Column.new(), checked = u32(0)
   for index in 0..list.rows.size {
+    invariant kept.small_words() == before.not_dropped(rows, index)
+
     if rows.is_dropped(list.cell(index)) { continue }
     kept.push(list.at(index))
     checked += u32(index < list.checked)
@@ -79,6 +85,11 @@ spec fn VisitLists.has_same_visits(self, other: VisitLists) -> Bool {
 }
 
 spec fn VisitList.visits(self) -> [u32] { @rows.small_words() }
+
+// Those of the first `count` visits that haven't been dropped, in the same order.
+spec fn VisitList.not_dropped(self, rows: Rows, count: Int) -> [u32] {
+  @visits()[..count].filter(row => not rows.is_dropped(Cell { node: @node, row: RowNumber(row) }))
+}
 
 // Makes something of each visit to a hole, in order.
 pub inline fn VisitLists.map<T: Owned>(
