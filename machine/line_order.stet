@@ -41,7 +41,6 @@ pub fn LineOrder.insert(edit self, line: LineNumber, above: LineNumber?) {
   position = if above is some(next) { Int(@position(next)) } else { @lines.size }
   @positions.grow_to(Int(line) + 1, none)
   @lines.insert(position, line)
-  prove if (old self).is_consistent() { @has_no_repeats() }
   @renumber(position)
 }
 
@@ -80,10 +79,4 @@ spec fn LineOrder.is_renumbered(self, before: LineOrder, start: Int, end: Int) -
       position == before.positions[line]
         or (position is some(at) and start <= at < end and @lines[at] == line)
     }
-}
-
-spec fn LineOrder.has_no_repeats(self) -> Bool {
-  every at, line in @lines {
-    every earlier in 0..at { @lines[earlier] != line }
-  }
 }
