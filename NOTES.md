@@ -3,7 +3,8 @@
 ## Open questions
 - Has the memory "filled", for rule 11, when it's full of what earlier edits left behind? I took it
   that it has. Lines share their rows and lists, so a touched line's old work is only freed when the
-  run starts over. With the default limit, that's once in about 25 edits to a loop of 100,000 visits.
+  run starts over, and so are its old nodes. With the default limit, that's once in about 25 edits to
+  a loop of 100,000 visits, or 300 to a line of 2,000 pieces.
 
 ## Rules that must always hold
 1. Filling a hole and resuming gives me exactly what running my program from the start would: the
@@ -52,12 +53,17 @@
   `(out of memory)`.
 - While work is done again, a line's number or boolean stays on show. Other results show `…`, and
   visits and faults are listed again as they're reached.
-- The program itself, with its written texts, isn't counted against the memory limit.
+- The program itself, with its written texts, isn't counted against the memory limit, and nor are
+  its unused pieces.
 - A piece that comes out, or a hole that's filled, is unused again, with its fillings as its parts. If
   that makes it over 1,000 deep, it can't be used until a part is taken out.
 - A piece in the program can be made any depth by replacing its parts, as it can by filling.
 - Asking for a function's body gives the piece that's there now.
 - A line that's put back with its old variable is the same line, so a result that was read before it
   was removed follows it again.
-- A removed line's result shows `(gone)`. So does any unfinished value that was kept from a touched
-  line. A visit that was kept from one sees no lines, and its other variables show `(gone)`.
+- A removed line's result shows `(gone)`. So does a value that was kept from a touched line, if it was
+  still waiting when it was saved or read. A visit that was kept from one sees no lines, and its other
+  variables show `(gone)`.
+- Only a removed line's variable can be put back as a line. A new line always gets a new variable.
+- When old copies of edited lines fill the memory, every line is run again, even a given-up one, and
+  each visit that was kept has no variables left.

@@ -3,7 +3,8 @@
 A bytecode machine that runs children's unfinished programs. An editor builds a program by calls,
 with holes where pieces are missing or don't fit. The machine works out all that it can, keeps the
 rest as small suspended expressions, and saves the variables that each visit to a hole could see.
-Filling a hole resumes only the work that waited for it.
+Filling a hole resumes only the work that waited for it, and any other edit reruns only the lines
+that it touches.
 
 Add it to a Stet project with `stet add PATH school/holes`.
 
@@ -50,14 +51,22 @@ to 18 digits, and division rounds down. [building.stet](building.stet) explains 
 | Calculate | `prepend`; `unary` with `:negate`, `:is_not`, `:length` or `:as_text`; `binary` with `:add`, `:subtract`, `:multiply`, `:divide`, `:remainder`, `:less`, `:at_most`, `:equal`, `:not_equal`, `:at_least`, `:greater`, `:join` or `:same_text` |
 | Choose and loop | `if_else`, `both`, `either`, `split`, `repeat`, `for_each` |
 | Name things | `variable`, `let`, `function` (then fill its `body`), `call`, `line` |
-| Run and edit | `run`, `fill`, `steps` |
+| Run | `run`, `steps` |
+| Edit | `fill`, `replace`, `remove_line`; `line` or `restore_line`, with `above:` to insert |
 | Read results | `result`, then `view` for one layer as data, or `describe` for text; `faults` |
 | Read holes | `holes`, `visits`, `variables_at` |
 
 - **A child's mistake is never refused.** A piece that doesn't fit becomes a marked hole, which is
   visited and filled like any other. A calculation such as `1 / 0` stays as it is, and `faults` says
-  why. Only the editor's mistakes fail, such as using one piece twice, or building one that's nested
-  more than 1,000 deep.
+  why. Only the editor's mistakes fail, such as using a piece that already has a place, or one that's
+  nested more than 1,000 deep.
+- **Any piece that has a place can be [replaced](editing.stet),** even inside a marked or an unused
+  one. What comes out is unused again, with its fillings, and so is a hole that has been filled or a
+  removed line's piece. To move a line, call `m.restore_line(line, m.remove_line(line), above: other)`.
+- **An edit touches a line** if it changes a piece or a mark there or in a function that it calls, or
+  if the line uses a touched one. Touched lines show `…` until they're run again, and the rest keep
+  all their work. A line's result follows that line. Any other value or visit that the editor has kept
+  from a touched line may show `(gone)`, which is `:gone` in a view.
 - **`run` takes a number of steps,** and returns `:finished`, `:paused` or `:out_of_memory`. Lines
   take turns, so an endless loop holds up only its own line and those that need it.
 - **When the memory fills, the line that takes the most is given up.** It shows `(out of memory)`,
@@ -70,11 +79,15 @@ to 18 digits, and division rounds down. [building.stet](building.stet) explains 
   results, faults and visits. Memory is checked between turns, so for deep recursions this needs
   `max_memory` to be over about 128 times `steps_per_turn`. By default it's 100 times more than that.
 - **Freeing memory may repeat work.** A line's result stays good through that. Any other value or
-  visit that the editor has kept may then show `(out of memory)`, so read it again after each run.
+  visit that the editor has kept may then show `(out of memory)`, and a visit may have no variables
+  left, so read it again after each run or edit.
+- **Edits fill the memory too, in time.** A touched line's old work and old nodes stay until the
+  memory is full, and then every line is run again. With the default limit, that's once in about 25
+  edits to a loop of 100,000 visits, 300 to a line of 2,000 pieces, or 100,000 to a small one. Old
+  nodes are only checked against the limit at an edit, so with a run they can come to twice that.
 - **Keep `max_text_length` modest.** That's up to the host, since comparing or viewing a text writes it
   all out, outside `max_memory` and without a pause.
-- **To undo a filling,** keep a `copy` of the machine from before it. For any other edit, build a new
-  machine.
+- **To undo an edit,** put back what came out, or keep a `copy` of the machine from before it.
 
 ## How it works
 
@@ -85,6 +98,10 @@ are later put there share. A suspended expression is just a node and a row, so f
 more holes costs next to nothing for each visit. Rows and results are kept in
 [columns](machine/column.stet), which take no room for values that go up in equal steps, and are
 [resumed](machine/resuming.stet) many at a time.
+
+Any other edit checks each [touched](machine/roots.stet) line and function again, into new nodes. The
+touched lines' old cells are [dropped](machine/dropping.stet) where they lie, and never resumed
+again. When old nodes fill the memory, the tree is made afresh.
 
 Lines share their rows and lists, so memory is freed by [starting the run over](machine/recovery.stet),
 without the lines that have been given up. Their earliest visits are [copied](machine/keeping.stet)
@@ -110,6 +127,17 @@ over. After each edit it runs to the end, and shows every line, hole and fault, 
 | A loop that visits a hole a million times | 0.06 ms | 30 ms |
 | 100,000 lines that all need one hole | 80 ms | 9 ms |
 
+[bench/edits.stet](bench/edits.stet) makes many edits, with a run after each.
+
+| Edit | Time for each, with its run | Peak memory |
+|-|-:|-:|
+| The count of a loop of 100,000 visits, 1,000 times | 0.06 ms | 13 MB |
+| A number in a small line, a million times | 0.002 ms | 325 MB |
+| A number in a line of 2,000 pieces, 10,000 times | 0.3 ms | 235 MB |
+| A line that 100,000 others need, 20 times | 140 ms | 615 MB |
+| Inserting or removing the first of up to 20,000 lines | 0.005 ms | 19 MB |
+| A line that shares a hole with a million visits by another | 11 ms | 19 MB |
+
 ## What's proved, and what's tested
 
 Each proof is about one part of the machine, and about calls that return. None covers a whole run, so
@@ -127,7 +155,9 @@ its encoding of values, the machine isn't proved not to panic or hang. Indexes a
 | Sorting a hole's visits loses and repeats none. It leaves them in order, if the comparison is consistent and those that were sorted before are still in order. | Both of those conditions, that the comparison gives the order of a run from the start, and the shortcuts that skip the sort. |
 | A paused line's calls count against the limit as at most four times the memory that the unfinished ones need. | Which line is given up when memory runs out. |
 | The encoding of a suspended value is never that of a number. | |
-| If `line` or `fill` is refused, the machine is unchanged. | When they're refused. |
+| Inserting or removing a line leaves the others in their order, and keeps each one's position right. | That scopes, visits and faults go by those positions. |
+| Taking dropped visits off a hole's list leaves just the others, in the same order. | Which lines an edit touches, which visits count as dropped, and which holes' lists are looked at. |
+| If `line`, `fill`, `replace`, `remove_line` or `restore_line` is refused, the machine is unchanged. | When they're refused. |
 
 Random editing sessions, with pauses, are compared with a [plain interpreter](tests/model.tests) that
 always runs from the start. They compare results, marks, faults, and the variables and order of visits.
@@ -141,16 +171,23 @@ always runs from the start. They compare results, marks, faults, and the variabl
   fill the memory have to leave the rest alone, and [keep](tests/keeping.tests) their earliest visits.
   [Crowded sessions](tests/crowding.tests) have to finish whenever a fresh machine with half the
   limit does. Nothing about giving up a line or recovering is proved.
+- [Every kind of edit](tests/editing.tests) is made at random, with pauses and with little memory,
+  and in the crowded sessions. Nothing that's read afresh may be left over from the old program, and
+  lines that the plain interpreter finds untouched have to keep what they show. That an edit gives a
+  fresh machine's answers, and repeats no untouched work, isn't proved.
 - [Relays](tests/relays.tests) have a long loop that needs a slow or endless line, and mustn't fill
   the memory while it waits.
 - [Counts of a list](tests/tally.tests) have their items filled in many orders, and have to stay quick
   to resume and to read.
 - [Two kinds](holes.tests) check that no work is repeated. A session has to build just as many lists
-  and texts as a fresh run, and a filling's steps are limited by the work that's new or waiting. That
-  limit allows eight steps for a piece, so it would miss a little repeated arithmetic.
+  and texts as a fresh run, or after another edit as the touched lines need. A filling's steps are
+  limited by the work that's new or waiting. That limit allows eight steps for a piece, so it would
+  miss a little repeated arithmetic. That a line paused halfway isn't rerun for an edit to another has
+  only an example test.
 
 The lesson is compared with the plain interpreter at a small size. At its full size, all that it shows
 is checked against what the machine showed before it was tuned ([test/sessions.sh](test/sessions.sh)).
-[test/outside.sh](test/outside.sh) runs the example above and the demo from another project. Random
+[test/outside.sh](test/outside.sh) runs the example above and the demo from another project, and
+[test/edits.sh](test/edits.sh) checks the answers of the long sessions of edits. Random
 sessions check that the memory that's counted covers what suspended results take. How far a run can go
 over its steps or its memory has only example tests.

@@ -32,7 +32,7 @@ data Part { piece: Piece, expected: Type, scope: Scope, answer: Bool? = none }
 
 pub type Checker {
   pub readonly scopes: Scopes = Scopes.new(),
-  // Every hole that there has been, by its id. A visit can be read after its hole is filled.
+  // Every hole that the tree has had, by its id. A visit can be read after its hole is filled.
   pub readonly blanks: List<Blank> = [],
   pub readonly open: Map<Piece, HoleId> = Map(),
   pub readonly roots: Roots = Roots.new(),

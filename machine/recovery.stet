@@ -57,8 +57,7 @@ fn Runner.free_memory(edit self, tree: Tree, types: Types) {
 
   // A filling frees nothing, so a line that's been resumed may take far more than it needs, and
   // its usage leaves most of that out. Only another line that takes more than all the rest is sure
-  // to be the largest. Nor does an edit free anything, and no line should go for much that one
-  // left.
+  // to be the largest. And if dropped lines have left much behind, it may fit once that's freed.
   is_certain = usages.first() is some(largest)
     and @is_over_half(largest)
     and @left_behind <= @options.max_memory / spare_share

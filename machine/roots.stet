@@ -1,8 +1,8 @@
 // The lines and functions that are in the tree, and which of them use which.
 //
 // A root is new until the next run. Nothing has been worked out from a new one, so an edit can
-// check it again in the nodes that it has, and needn't touch those that use it. So any number of
-// edits between two runs leave little behind.
+// check it again in the nodes that it has, and needn't touch those that use it. So edits that
+// come between the same two runs mostly leave little behind.
 import ./line_order { LineOrder }
 import ./program { Function }
 import ./tree { HoleId }
