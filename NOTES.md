@@ -1,10 +1,10 @@
 # Notes
 
 ## Open questions
-- Has the memory "filled", for rule 11, when it's full of what earlier edits left behind? I took it
-  that it has. Lines share their rows and lists, so a touched line's old work is only freed when the
-  run starts over, and so are its old nodes. With the default limit, that's once in about 25 edits to
-  a loop of 100,000 visits, or 300 to a line of 2,000 pieces.
+- What should a short form show for a total of more than 18 digits? I took it to be the exact total,
+  or `…` if that runs further past the width than a number could. But `sum + sum` in a loop can make
+  a total of a million digits, and working that out would hang the editor, against rule 6. So a total
+  is also `…` if adding it up goes past 1,000 digits, even if later terms would bring it back down.
 
 ## Rules that must always hold
 1. Filling a hole and resuming gives me exactly what running my program from the start would: the
@@ -23,7 +23,10 @@
 10. After any edits, I get just what my program now gives from the start, and never a leftover answer.
 11. An edit never repeats the work of a line that it doesn't touch, unless the memory has filled. It
     touches a line if it changes a piece or a mark there, or in a function that the line calls at any
-    remove. It also touches every line that uses a touched one.
+    remove. It also touches every line that uses a touched one. Memory that's full of what earlier
+    edits left behind has filled.
+12. Asking for a short form changes nothing. My results, visits, faults and steps are what they'd
+    have been without it.
 
 ## Other rules
 - A variable that's used where it can't be seen is marked, as a piece of the wrong type is.
@@ -67,3 +70,7 @@
 - Only a removed line's variable can be put back as a line. A new line always gets a new variable.
 - When old copies of edited lines fill the memory, every line is run again, even a given-up one, and
   each visit that was kept has no variables left.
+- An addition whose sides are both known isn't a sum, so a short form leaves it as it is. Either it
+  has a fault, or a paused run hasn't got to it and it may yet have one.
+- A sum's term that's still running, out of memory or gone counts as one of its other terms.
+- Past the width, each of a sum's first three other terms is cut as an operand is, to `…` or `(…)`.
