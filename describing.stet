@@ -2,6 +2,7 @@
 part of holes
 
 import ./machine/store { Pair, empty_list }
+import ./machine/terms { written_terms }
 
 // Suspended work can be millions of cells deep, and only its last few steps are worth reading.
 const shown_depth = 6
@@ -14,7 +15,7 @@ const prepared_lines = 16
 
 const escaped = ascii_set("\\\"\n")
 
-type Description { out: Text = "", width: Size }
+type Description { out: Text = "", width: Size, is_short: Bool = false }
 
 // Writes a value, as in `(6 * ?3) + 1`. A hole is `?` and its piece's number, or `!` if it's
 // marked. What's nested deeply, or comes after about `width` bytes, is written as `…`.
@@ -27,6 +28,15 @@ pub fn Machine.describe(self, value: Value, width: Size = usual_width) -> Text {
   word = @word_of(value)
   if value.type is :text | :list(_) or cell_of(word) is not none { description.out.reserve(96) }
   @write(edit description, word, value.type, 0)
+  take description.out
+}
+
+// Writes a value as `describe` does, but with each waiting sum gathered up, so `(1 + ?3) + 2` is
+// `3 + ?3`. The total of its known numbers comes first, and then up to three other terms. This
+// reads the whole of each sum that it writes.
+pub fn Machine.short_form(self, value: Value, width: Size = usual_width) -> Text {
+  var description = Description { width, is_short: true }
+  @write(edit description, @word_of(value), value.type, 0)
   take description.out
 }
 
@@ -77,6 +87,9 @@ fn Machine.write_cell(self, edit to: Description, cell: Cell, depth: Int, is_ope
       to.out.push(if blank.mark is none { '?' } else { '!' })
       to.out.add_int(Int(blank.piece))
     }
+    :waiting(_) if to.is_short and @sides_of_sum(pending(cell)) is not none => {
+      @write_sum(edit to, cell, depth)
+    }
     :waiting(operator) | :stuck(operator) => match operator {
       :unary(unary) => {
         to.out.add(unary.symbol)
@@ -96,6 +109,17 @@ fn Machine.write_cell(self, edit to: Description, cell: Cell, depth: Int, is_ope
   }
 
   if has_parts and is_operand { to.out.push(')') }
+}
+
+fn Machine.write_sum(self, edit to: Description, cell: Cell, depth: Int) {
+  sum = @gather(pending(cell))
+  if sum.total is :exact(total) { to.out.add("{total} + ") }
+  for index, term in sum.others.first_items(written_terms) {
+    if index > 0 { to.out.add(" + ") }
+    @write(edit to, term, :number, depth + 1, is_operand: true)
+  }
+
+  if sum.others.size > written_terms { to.out.add(" + …") }
 }
 
 fn Machine.write_branch(self, edit to: Description, cell: Cell, depth: Int) {

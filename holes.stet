@@ -1,13 +1,13 @@
 // A bytecode machine that runs unfinished programs around their holes.
 //
 // An editor builds pieces with the calls in building.stet, and makes lines of them with `line`.
-// `run` works out all that it can, and `result`, `view` and `describe` read what it found. `visits`
-// shows what each hole could see, and after `fill`, the next `run` resumes the work that waited for
-// it. The other edits are in editing.stet.
+// `run` works out all that it can, and `result`, `view`, `describe` and `short_form` read what it
+// found. `visits` shows what each hole could see, and after `fill`, the next `run` resumes the work
+// that waited for it. The other edits are in editing.stet.
 
 pub module
 
-part building, describing, editing, values, visits
+part building, describing, editing, gathering, values, visits
 
 import ./machine/checker { Checker }
 import ./machine/graph { Types }

@@ -5,6 +5,11 @@ pub fn shown(machine: Machine, line: Variable) -> Text {
   machine.describe(machine.result(line) else panic("the line has no result"))
 }
 
+// The short form of a line's result.
+pub fn short(machine: Machine, line: Variable, width: Size = 200) -> Text {
+  machine.short_form(machine.result(line) else panic("the line has no result"), width)
+}
+
 // How an unmarked hole is shown.
 pub fn blank(hole: Piece) -> Text { "?{Int(hole)}" }
 
