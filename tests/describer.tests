@@ -1,4 +1,4 @@
-// A plain version of `describe`, which reads a value only through `view`.
+// A plain version of `describe` and `short_form`, which reads a value only through `view`.
 import holes { Machine, Piece, Value }
 
 const shown_depth = 6
@@ -9,6 +9,7 @@ pub data Describer {
   phrases: Map<Piece, (Text, Text)>,
   marked: List<Piece>,
   width: Size,
+  is_short: Bool = false,
 }
 
 pub fn Describer.describe(self, value: Value) -> Text {
@@ -35,6 +36,7 @@ fn Describer.write(self, edit out: Text, value: Value, depth: Int) {
     :empty_list => out.add("[]")
     :list(first, rest) => @write_list(edit out, first, rest, depth)
     :hole(visit) => out.add("{if @marked.has(visit.hole) { "!" } else { "?" }}{Int(visit.hole)}")
+    :calculation(_) if @is_short and @sides(value) is not none => @write_sum(edit out, value, depth)
     :calculation(calculation) => match calculation.operator {
       :unary(operator) => {
         out.add(operator.symbol)
@@ -55,6 +57,32 @@ fn Describer.write(self, edit out: Text, value: Value, depth: Int) {
     :running => out.add("…")
     :abandoned => out.add("(out of memory)")
     :gone => out.add("(gone)")
+  }
+}
+
+// A sum is an addition that's waiting for a side.
+fn Describer.sides(self, value: Value) -> List<Value>? {
+  :calculation(calculation) = @machine.view(value) else return none
+  is_waiting = calculation.operands.any(side => @number(side) is none)
+  if calculation.operator == :binary(:add) and is_waiting { calculation.operands } else { none }
+}
+
+fn Describer.number(self, value: Value) -> i128? {
+  if @machine.view(value) is :number(number) { i128(number) } else { none }
+}
+
+fn Describer.terms(self, value: Value) -> List<Value> {
+  (@sides(value) else return [value]).flat_map(side => @terms(side))
+}
+
+fn Describer.write_sum(self, edit out: Text, sum: Value, depth: Int) {
+  (terms, start) = (@terms(sum), out.size)
+  numbers = terms.filter_map(term => @number(term))
+  if not numbers.is_empty() { out.add("{numbers.sum()}") }
+  for index, term in terms.filter(term => @number(term) is none) {
+    if out.size > start { out.add(" + ") }
+    if index == 3 { return out.add("…") }
+    @write_operand(edit out, term, depth)
   }
 }
 

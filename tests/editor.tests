@@ -238,7 +238,9 @@ pub fn Editor.check_descriptions(self, source: Source, width: Size) {
 
   marked = @machine.holes().filter_map(hole => hole.mark.map(_ => hole.piece))
   plain = Describer { machine: @machine, phrases, marked, width }
+  short = Describer { ..plain, is_short: true }
   for value in @values() {
+    expect @machine.short_form(value, width) == short.describe(value)
     expect @machine.describe(value, width) == plain.describe(value)
   }
 }

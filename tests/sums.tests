@@ -1,0 +1,74 @@
+// Random programs that are mostly additions, and whose lines use each other many times over.
+import holes { Binary, max_number }
+import random
+import ./editor { Editor }
+import ./model { Line, Node, Passes, Source }
+
+// The loops' variables, by their positions in the Source.
+const pass = 0
+const so_far = 1
+
+type Sums { source: Source = Source { variables: [:number, :number] }, rng: random.Rng }
+
+fn Sums.add_line(edit self) {
+  lines = @source.lines.map(line => line.variable)
+  var node = @piece(lines, 2)
+  if @rng.chance(0.3) {
+    sides = [@add(:get(so_far)), @piece(lines.first_items(1) + [pass], 1)]
+    left = @rng.below(2)
+    body = @add(:binary(sides[left], :add, sides[1 - left]))
+    over = @add(:number(@rng.below(20)))
+    node = @add(:repeat(Passes { each: pass, over, so_far, start: node, body }))
+  }
+
+  @source.lines.push(Line { variable: @source.variables.size, node })
+  @source.variables.push(:number)
+}
+
+fn Sums.piece(edit self, visible: [Int], depth: Int) -> Int {
+  if depth > 0 and @rng.chance(0.8) {
+    operator: Binary = if @rng.chance(0.9) { :add } else { :divide }
+    return @add(:binary(@piece(visible, depth - 1), operator, @piece(visible, depth - 1)))
+  }
+
+  if @rng.chance(0.4) and @rng.choice(visible) is some(variable) { return @add(:get(variable)) }
+  if @rng.chance(0.3) { return @add(:hole) }
+  @add(:number(if @rng.chance(0.05) { max_number } else { @rng.below(19) - 9 }))
+}
+
+fn Sums.add(edit self, take node: Node) -> Int {
+  @source.nodes.push(node)
+  @source.nodes.size - 1
+}
+
+// One editor asks for short forms all the time, and the other never does.
+fn check_sums(seed: Int) {
+  var sums = Sums { rng: random.new(seed) }, rng = random.stream(seed, 1)
+  for _ in 0..6 { sums.add_line() }
+
+  var asking = Editor.new(sums.source, 1 << rng.below(6))
+  var quiet = copy asking
+  for _ in 0..4 {
+    for steps in [0, rng.below(10), rng.below(100), 1 << 30] {
+      expect asking.machine.run(steps) == quiet.machine.run(steps)
+      asking.check_descriptions(sums.source, if rng.chance(0.7) { 200 } else { rng.below(30) })
+      expect asking.machine.steps() == quiet.machine.steps()
+    }
+
+    expect asking.report(2) == quiet.report(2)
+    (hole, _) = rng.choice(asking.visit_counts()) else break
+    filling = sums.piece([], rng.below(2))
+    asking.fill(sums.source, hole, filling)
+    quiet.fill(sums.source, hole, filling)
+  }
+}
+
+test "short forms agree with the plain version, and asking changes nothing" (seed: Int) {
+  set_time_limit(120s)
+  check_sums(seed)
+}
+
+test "they do in a fixed set of sessions" {
+  set_time_limit(120s)
+  check_sums(each(0..100))
+}
