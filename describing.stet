@@ -2,7 +2,7 @@
 part of holes
 
 import ./machine/store { Pair, empty_list }
-import ./machine/terms { written_terms }
+import ./machine/terms { Total, written_terms }
 
 // Suspended work can be millions of cells deep, and only its last few steps are worth reading.
 const shown_depth = 6
@@ -15,7 +15,16 @@ const prepared_lines = 16
 
 const escaped = ascii_set("\\\"\n")
 
-type Description { out: Text = "", width: Size, is_short: Bool = false }
+// A number is never cut, so it can run this far past the width.
+const longest_number = "{-max_number}".size
+
+type Description {
+  out: Text = "",
+  width: Size,
+  is_short: Bool = false,
+  // The items of a list often share their sums.
+  remembered: Map<Word, Terms> = Map(),
+}
 
 // Writes a value, as in `(6 * ?3) + 1`. A hole is `?` and its piece's number, or `!` if it's
 // marked. What's nested deeply, or comes after about `width` bytes, is written as `…`.
@@ -112,8 +121,8 @@ fn Machine.write_cell(self, edit to: Description, cell: Cell, depth: Int, is_ope
 }
 
 fn Machine.write_sum(self, edit to: Description, cell: Cell, depth: Int) {
-  sum = @gather(pending(cell))
-  if sum.total is :exact(total) { to.out.add("{total} + ") }
+  sum = @gather(pending(cell), edit to.remembered)
+  to.write_total(sum.total)
   for index, term in sum.others.first_items(written_terms) {
     if index > 0 { to.out.add(" + ") }
     @write(edit to, term, :number, depth + 1, is_operand: true)
@@ -195,6 +204,18 @@ fn write_escaped(edit out: Text, letters: Str) {
   }
 
   out.add(rest)
+}
+
+// A total that's too long is left out whole, so the terms after it still have room.
+fn Description.write_total(edit self, total: Total) {
+  digits: Text = match total {
+    :no_numbers => return
+    :exact(number) => number.decimal()
+    :too_long => "…"
+  }
+
+  @out.add(if @out.size + digits.size - longest_number <= @width { digits } else { "…" })
+  @out.add(" + ")
 }
 
 fn Description.is_full(self) -> Bool { @out.size > @width }
