@@ -21,9 +21,8 @@ const longest_number = "{-max_number}".size
 type Description {
   out: Text = "",
   width: Size,
-  is_short: Bool = false,
-  // The items of a list often share their sums.
-  remembered: Map<Word, Terms> = Map(),
+  // Only a short form has this. It lasts for the whole value, since a list's items may share sums.
+  remembered: Map<Word, Terms>? = none,
 }
 
 // Writes a value, as in `(6 * ?3) + 1`. A hole is `?` and its piece's number, or `!` if it's
@@ -44,7 +43,7 @@ pub fn Machine.describe(self, value: Value, width: Size = usual_width) -> Text {
 // `3 + ?3`. The total of its known numbers comes first, and then up to three other terms. This
 // reads the whole of each sum that it writes.
 pub fn Machine.short_form(self, value: Value, width: Size = usual_width) -> Text {
-  var description = Description { width, is_short: true }
+  var description = Description { width, remembered: Map<Word, Terms>() }
   @write(edit description, @word_of(value), value.type, 0)
   take description.out
 }
@@ -96,14 +95,12 @@ fn Machine.write_cell(self, edit to: Description, cell: Cell, depth: Int, is_ope
       to.out.push(if blank.mark is none { '?' } else { '!' })
       to.out.add_int(Int(blank.piece))
     }
-    :waiting(_) if to.is_short and @sides_of_sum(pending(cell)) is not none => {
-      @write_sum(edit to, cell, depth)
-    }
     :waiting(operator) | :stuck(operator) => match operator {
       :unary(unary) => {
         to.out.add(unary.symbol)
         @write_operand(edit to, cell, 0, unary.takes, depth)
       }
+      :binary(_) if to.remembered is not none and @is_sum(cell) => @write_sum(edit to, cell, depth)
       :binary(binary) => {
         takes = binary.takes
         @write_operand(edit to, cell, 0, takes, depth)
@@ -121,7 +118,8 @@ fn Machine.write_cell(self, edit to: Description, cell: Cell, depth: Int, is_ope
 }
 
 fn Machine.write_sum(self, edit to: Description, cell: Cell, depth: Int) {
-  sum = @gather(pending(cell), edit to.remembered)
+  edit remembered = to.remembered else panic("it's a short form")
+  sum = @gather(pending(cell), edit remembered)
   to.write_total(sum.total)
   for index, term in sum.others.first_items(written_terms) {
     if index > 0 { to.out.add(" + ") }

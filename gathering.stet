@@ -10,6 +10,8 @@ const remembered_every = 8
 
 type Unread = side(Word) | end_of(Word)
 
+fn Machine.is_sum(self, cell: Cell) -> Bool { @sides_of_sum(pending(cell)) is not none }
+
 // The sides of a sum, or none for any other value. Takes a word that `shown` has followed.
 inline fn Machine.sides_of_sum(self, word: Word) -> (Word, Word)? {
   cell = try cell_of(word)
