@@ -53,7 +53,7 @@ to 18 digits, and division rounds down. [building.stet](building.stet) explains 
 | Name things | `variable`, `let`, `function` (then fill its `body`), `call`, `line` |
 | Run | `run`, `steps` |
 | Edit | `fill`, `replace`, `remove_line`; `line` or `restore_line`, with `above:` to insert |
-| Read results | `result`, then `view` for one layer as data, or `describe` for text; `faults` |
+| Read results | `result`, then `view` for one layer as data, or `describe` or `short_form` for text; `faults` |
 | Read holes | `holes`, `visits`, `variables_at` |
 
 - **A child's mistake is never refused.** A piece that doesn't fit becomes a marked hole, which is
@@ -67,6 +67,12 @@ to 18 digits, and division rounds down. [building.stet](building.stet) explains 
   if the line uses a touched one. Touched lines show `…` until they're run again, and the rest keep
   all their work. A line's result follows that line. Any other value or visit that the editor has kept
   from a touched line may show `(gone)`, which is `:gone` in a view.
+- **`short_form` shows what each waiting sum comes to so far.** It's the description, with the total
+  of a sum's known numbers first, and then up to three other terms, as in `5000 + ?3` or
+  `10 + ?3 + ?3 + ?3 + …`. The total is exact even past 18 digits. It's written as `…` if it would run
+  further past the width than a number can, or if adding it up goes past 1,000 digits. Each call reads
+  the whole of the sums that it writes, outside `max_memory` and without a pause, so ask only for the
+  values that are on show.
 - **`run` takes a number of steps,** and returns `:finished`, `:paused` or `:out_of_memory`. Lines
   take turns, so an endless loop holds up only its own line and those that need it.
 - **When the memory fills, the line that takes the most is given up.** It shows `(out of memory)`,
@@ -107,6 +113,9 @@ Lines share their rows and lists, so memory is freed by [starting the run over](
 without the lines that have been given up. Their earliest visits are [copied](machine/keeping.stet)
 first, into about a 32nd of the limit. A line that took only calls is dropped without all that.
 
+A short form [gathers](gathering.stet) a sum by walking its cells. It remembers some of the sums that
+it has read, so the time goes by the number of cells, however often each is used.
+
 ## Speed
 
 These are rough times on one core of a shared x86-64 machine.
@@ -138,6 +147,17 @@ over. After each edit it runs to the end, and shows every line, hole and fault, 
 | Inserting or removing the first of up to 20,000 lines | 0.005 ms | 19 MB |
 | A line that shares a hole with a million visits by another | 11 ms | 19 MB |
 
+[bench/sums.stet](bench/sums.stet) asks for the short form of a loop that starts from a blank. All but
+the first nearly fill the default memory.
+
+| The loop's body | Passes | Time | Peak memory |
+|-|-:|-:|-:|
+| `sum + i` | 100,000 | 6 ms | 13 MB |
+| `sum + i` | 3 million | 0.25 s | 110 MB |
+| `(i + ?) + sum` | 2 million | 0.2 s | 110 MB |
+| `sum + sum` | 3 million | 1 to 2 s | 320 MB |
+| `first + sum`, with totals of about 1,000 digits | 3 million | 0.4 s | 240 MB |
+
 ## What's proved, and what's tested
 
 Each proof is about one part of the machine, and about calls that return. None covers a whole run, so
@@ -158,11 +178,12 @@ its encoding of values, the machine isn't proved not to panic or hang. Indexes a
 | Inserting or removing a line leaves the others in their order, and keeps each one's position right. | That scopes, visits and faults go by those positions. |
 | Taking dropped visits off a hole's list leaves just the others, in the same order. | Which lines an edit touches, which visits count as dropped, and which holes' lists are looked at. |
 | If `line`, `fill`, `replace`, `remove_line` or `restore_line` is refused, the machine is unchanged. | When they're refused. |
+| When a short form adds a term, or another sum's terms, it keeps the first four that aren't numbers, in order. The total stays exact until it reaches the limit, and is then never a number again. | Finding a sum's terms, writing them, and that the limit is 1,000 digits. |
 
 Random editing sessions, with pauses, are compared with a [plain interpreter](tests/model.tests) that
 always runs from the start. They compare results, marks, faults, and the variables and order of visits.
 - [Small programs](tests/resuming.tests) use the whole language. They're also compared with a fresh
-  machine, and while they're paused. `describe` is compared with a plain version.
+  machine, and while they're paused. `describe` and `short_form` are compared with a plain version.
 - Others cross the sizes at which the machine changes its ways: [loops](tests/long_loops.tests) of
   hundreds of passes and of over 65,536, [passes](tests/heavy_loops.tests) that take many steps, and
   [deep or long lines](tests/large_pieces.tests).
@@ -175,6 +196,9 @@ always runs from the start. They compare results, marks, faults, and the variabl
   and in the crowded sessions. Nothing that's read afresh may be left over from the old program, and
   lines that the plain interpreter finds untouched have to keep what they show. That an edit gives a
   fresh machine's answers, and repeats no untouched work, isn't proved.
+- [Programs of sums](tests/sums.tests) have their short forms compared with the plain version, and
+  their results, visits, faults and steps with a machine that's never asked for one. The compiler also
+  checks that `short_form` only reads the machine.
 - [Relays](tests/relays.tests) have a long loop that needs a slow or endless line, and mustn't fill
   the memory while it waits.
 - [Counts of a list](tests/tally.tests) have their items filled in many orders, and have to stay quick
@@ -187,7 +211,8 @@ always runs from the start. They compare results, marks, faults, and the variabl
 
 The lesson is compared with the plain interpreter at a small size. At its full size, all that it shows
 is checked against what the machine showed before it was tuned ([test/sessions.sh](test/sessions.sh)).
-[test/outside.sh](test/outside.sh) runs the example above and the demo from another project, and
-[test/edits.sh](test/edits.sh) checks the answers of the long sessions of edits. Random
+[test/outside.sh](test/outside.sh) runs the example above and the demo from another project.
+[test/edits.sh](test/edits.sh) checks the answers of the long sessions of edits, and
+[test/sums.sh](test/sums.sh) the short forms of the largest sums. Random
 sessions check that the memory that's counted covers what suspended results take. How far a run can go
 over its steps or its memory has only example tests.
