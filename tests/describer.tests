@@ -78,7 +78,12 @@ fn Describer.terms(self, value: Value) -> List<Value> {
 fn Describer.write_sum(self, edit out: Text, sum: Value, depth: Int) {
   (terms, start) = (@terms(sum), out.size)
   numbers = terms.filter_map(term => @number(term))
-  if not numbers.is_empty() { out.add("{numbers.sum()}") }
+  if not numbers.is_empty() {
+    // A total may go past the width only as far as a number can, which is by a sign and 18 digits.
+    total = "{numbers.sum()}"
+    out.add(if start + total.size > @width + 19 { "…" } else { total })
+  }
+
   for index, term in terms.filter(term => @number(term) is none) {
     if out.size > start { out.add(" + ") }
     if index == 3 { return out.add("…") }

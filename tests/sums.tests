@@ -72,3 +72,5 @@ test "they do in a fixed set of sessions" {
   set_time_limit(120s)
   check_sums(each(0..100))
 }
+
+test "they do for a total of 21 digits that has no room" { check_sums(38654705675) }
