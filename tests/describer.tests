@@ -1,4 +1,5 @@
 // A plain version of `describe` and `short_form`, which reads a value only through `view`.
+import big { Integer }
 import holes { Machine, Piece, Value }
 
 const shown_depth = 6
@@ -11,6 +12,8 @@ pub data Describer {
   width: Size,
   is_short: Bool = false,
 }
+
+data Terms { total: Integer? = none, others: List<Value> = [] }
 
 pub fn Describer.describe(self, value: Value) -> Text {
   var out = ""
@@ -63,28 +66,37 @@ fn Describer.write(self, edit out: Text, value: Value, depth: Int) {
 // A sum is an addition that's waiting for a side.
 fn Describer.sides(self, value: Value) -> List<Value>? {
   :calculation(calculation) = @machine.view(value) else return none
-  is_waiting = calculation.operands.any(side => @number(side) is none)
+  is_waiting = calculation.operands.any(side => @machine.view(side) is not :number(_))
   if calculation.operator == :binary(:add) and is_waiting { calculation.operands } else { none }
 }
 
-fn Describer.number(self, value: Value) -> i128? {
-  if @machine.view(value) is :number(number) { i128(number) } else { none }
-}
+// Generated loops can double a sum, and then its terms are too many to list. So each value is
+// gathered once, and only the first few other terms are kept.
+fn Describer.terms(self, value: Value, edit known: Map<Value, Terms>) -> Terms {
+  if known.get(value) is some(terms) { return terms }
+  if @machine.view(value) is :number(number) { return Terms { total: Integer.from_int(number) } }
+  sides = @sides(value) else return Terms { others: [value] }
 
-fn Describer.terms(self, value: Value) -> List<Value> {
-  (@sides(value) else return [value]).flat_map(side => @terms(side))
+  (left, right) = (@terms(sides[0], edit known), @terms(sides[1], edit known))
+  total = match (left.total, right.total) {
+    (some(a), some(b)) => some(a.add(b))
+    else => left.total else right.total
+  }
+
+  known[value] = Terms { total, others: (left.others + right.others).first_items(10) }
+  known[value]
 }
 
 fn Describer.write_sum(self, edit out: Text, sum: Value, depth: Int) {
-  (terms, start) = (@terms(sum), out.size)
-  numbers = terms.filter_map(term => @number(term))
-  if not numbers.is_empty() {
+  var known = Map<Value, Terms>()
+  (terms, start) = (@terms(sum, edit known), out.size)
+  if terms.total is some(total) {
     // A total may go past the width only as far as a number can, which is by a sign and 18 digits.
-    total = "{numbers.sum()}"
-    out.add(if start + total.size > @width + 19 { "…" } else { total })
+    digits = "{total}"
+    out.add(if start + digits.size > @width + 19 { "…" } else { digits })
   }
 
-  for index, term in terms.filter(term => @number(term) is none) {
+  for index, term in terms.others {
     if out.size > start { out.add(" + ") }
     if index == 3 { return out.add("…") }
     @write_operand(edit out, term, depth)
