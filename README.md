@@ -160,25 +160,28 @@ the first nearly fill the default memory.
 
 ## What's proved, and what's tested
 
-Each proof is about one part of the machine, and about calls that return. None covers a whole run, so
-the rules in [NOTES.md](NOTES.md) rest on the tests below as well. Apart from its arithmetic and
-its encoding of values, the machine isn't proved not to panic or hang. Indexes are checked as it runs.
+Each proof is about one part of the machine, and none covers a whole run. So the rules in
+[NOTES.md](NOTES.md), such as that resuming gives what a run from the start does, are tested but not
+proved. [REVIEWS.md](REVIEWS.md) has cases that break the rules on running out of memory. Only the
+basic arithmetic and the encoding of values are proved never to panic or hang. The other proofs are
+about calls that return, and indexes are checked as the machine runs.
 
-| Proved | Where the proof stops, and tests take over |
+| Proved | Only tested |
 |-|-|
-| Adding, subtracting and multiplying give the exact answer, or none just when it has more than 18 digits. Division and remainder have no answer only for 0. | Operations on texts, and which fault is reported. |
-| Each operator on two numbers gives [the same answer](machine/arithmetic.stet) in the interpreter, in one resumed cell and in a block of them. None gives an answer from an operand that isn't known. | Fetching the right operands, and storing the answer in the right cell. |
-| The instruction that's chosen for a calculation or a condition gives that answer, even with a constant, a shortcut for a power of two, or two calculations in one. | That the operands are in the registers that it reads, and that a branch's sides are laid out the right way round. |
-| The hot loop [does what's defined](machine/effects.stet) for calculations, tests, jumps and calls, and a joined instruction does what its two halves would. | Instructions that make or split lists or count passes, and the return to a caller's frame. |
-| In the hot loop, a test, a split or the start of a loop whose operand isn't known stops, and changes nothing. | Suspending that branch, and taking the right side when it's resumed. |
-| A column gives back what was put in it, at any size and in every layout. So does the pair that's made by putting an item on the front of a list, which changes no other list. | That a visit saves the right variables, and reads them from the right row. |
+| Adding, subtracting and multiplying give the exact answer, unless it has more than 18 digits, and then they give none. Division rounds down. It and remainder have no answer only when dividing by 0. | Operations on texts, and which fault is reported. |
+| Each operator on two numbers gives [the same answer](machine/arithmetic.stet) whether it's run at once or resumed later, alone or with many others. None gives an answer from an operand that isn't known. | Fetching the right operands, and storing the answer in the right place. |
+| The instruction that's chosen for a calculation on numbers or a condition gives that same answer, even when it takes a shortcut, such as doing two calculations in one. | That the operands are in the registers that it reads, and that a branch's sides are laid out the right way round. |
+| The interpreter's inner loop [does what's defined](machine/effects.stet) for calculations, tests, jumps and calls. Two instructions that are joined into one do what they would apart. | Instructions that make or split lists or count passes, and returning from a call. |
+| That inner loop stops, and changes nothing, at a condition, a split or the start of a loop that needs a value that isn't known. | Suspending that branch, and taking the right side when it's resumed. |
+| The columns that hold saved variables and results give back what was put in them, at any size. | That a visit saves the right variables, and reads them from the right row. |
+| Putting an item on the front of a list stores just that item and that list, and changes no other list. | Making a list that's written out, such as `[1, 2, 3]`. |
 | Sorting a hole's visits loses and repeats none. It leaves them in order, if the comparison is consistent and those that were sorted before are still in order. | Both of those conditions, that the comparison gives the order of a run from the start, and the shortcuts that skip the sort. |
-| A paused line's calls count against the limit as at most four times the memory that the unfinished ones need. | Which line is given up when memory runs out. |
-| The encoding of a suspended value is never that of a number. | |
+| A paused line's calls count as at most four times the memory that the unfinished ones need, taking the newest to be as large as any line's call. | Adding up the memory that's in use, and choosing which line to give up. |
+| A suspended value is never encoded as a number is. | |
 | Inserting or removing a line leaves the others in their order, and keeps each one's position right. | That scopes, visits and faults go by those positions. |
 | Taking dropped visits off a hole's list leaves just the others, in the same order. | Which lines an edit touches, which visits count as dropped, and which holes' lists are looked at. |
-| If `line`, `fill`, `replace`, `remove_line` or `restore_line` is refused, the machine is unchanged. | When they're refused. |
-| When a short form adds a term, or another sum's terms, it keeps the first four that aren't numbers, in order. The total stays exact until it reaches the limit, and is then never a number again. | Finding a sum's terms, writing them, and that the limit is 1,000 digits. |
+| If `line`, `fill`, `replace`, `remove_line` or `restore_line` is refused, the machine is unchanged. | Which calls are refused. |
+| As a short form takes in a sum's terms, it keeps the first unknown ones in order, and the total exact. A total that reaches the limit is given up, and never becomes a wrong number. | Finding all of a sum's terms, reusing sums that it has already read, writing the text, and that the limit is 1,000 digits. |
 
 Random editing sessions, with pauses, are compared with a [plain interpreter](tests/model.tests) that
 always runs from the start. They compare results, marks, faults, and the variables and order of visits.
