@@ -1,10 +1,7 @@
 # Notes
 
 ## Open questions
-- What should a short form show for a total of more than 18 digits? I took it to be the exact total,
-  or `…` if that runs further past the width than a number could. But `sum + sum` in a loop can make
-  a total of a million digits, and working that out would hang the editor, against rule 6. So a total
-  is also `…` if adding it up goes past 1,000 digits, even if later terms would bring it back down.
+None.
 
 ## Rules that must always hold
 1. Filling a hole and resuming gives me exactly what running my program from the start would: the
@@ -72,5 +69,7 @@
   each visit that was kept has no variables left.
 - An addition whose sides are both known isn't a sum, so a short form leaves it as it is. Either it
   has a fault, or a paused run hasn't got to it and it may yet have one.
+- A short form's total is exact past 18 digits. It's `…` if it runs further past the width than a
+  number could, or passes 1,000 digits on the way, even if later terms would bring it back down.
 - A sum's term that's still running, out of memory or gone counts as one of its other terms.
 - Past the width, each of a sum's first three other terms is cut as an operand is, to `…` or `(…)`.
