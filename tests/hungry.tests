@@ -1,5 +1,5 @@
 // Pieces that take much memory, and a way to run them.
-import holes { Loop, Machine, Number, Piece, Progress, Variable, max_number }
+import holes { Function, Loop, Machine, Number, Piece, Progress, Variable, max_number }
 
 // Each fills any memory, in its own way.
 pub type Hunger = calls | visits | passes | branches | pairs | texts | calls_and_visits
@@ -63,4 +63,19 @@ pub fn add_slow(edit m: Machine) -> Variable {
   is_small = m.binary(m.get(n), :less, m.number(2))
   m.fill(m.body(fib), m.if_else(is_small, m.get(n), m.binary(calls[0], :add, calls[1])))
   m.line("slow", :number, m.call(fib, [m.number(30)]))
+}
+
+// Adds `total(n) = if n < 1 then 0 else n + total(n - 1)`, whose calls take 16 bytes each.
+pub fn add_total(edit m: Machine) -> Function {
+  n = m.variable("n", :number)
+  total = m.function([n], :number)
+  rest = m.call(total, [m.binary(m.get(n), :subtract, m.number(1))])
+  is_done = m.binary(m.get(n), :less, m.number(1))
+  m.fill(m.body(total), m.if_else(is_done, m.number(0), m.binary(m.get(n), :add, rest)))
+  total
+}
+
+// Adds a line that's a `sum`.
+pub fn add_sum(edit m: Machine, passes: Number, term: Piece) -> ignorable Variable {
+  m.line("total", :number, sum(edit m, m.variable("i", :number), passes, term))
 }

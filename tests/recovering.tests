@@ -1,7 +1,7 @@
 // An edit that makes the program fit brings the answers, whatever ran out of memory before.
 import holes { Function, Machine, Options, Piece, Variable }
 import ./helpers { seen, shown }
-import ./hungry { Hunger, hungry_piece, settle, sum }
+import ./hungry { Hunger, add_sum, add_total, hungry_piece, settle, sum }
 
 test "a long loop gets its answer once its marked piece is replaced" {
   set_time_limit(120s)
@@ -192,4 +192,21 @@ test "nor is one that's the largest whenever it wakes several recursions" {
   a = m.line("a", :number, m.let(x, sum(edit m, i, 800, m.hole()), m.number(5000)))
   for _ in 0..3 { _ = m.line("needy", :number, m.call(f, [m.get(a)])) }
   expect m.run() == :out_of_memory and shown(m, a) == "(out of memory)"
+}
+
+test "deep recursions all end once the oversized loops below them are removed" {
+  set_time_limit(120s)
+  var m = Machine.new()
+  (total, hole, has_loop) = (add_total(edit m), m.hole(), each(false, true))
+  deep = List.filled_by(if has_loop { 2 } else { 3 }, _ => {
+    m.line("deep", :number, m.call(total, [m.number(6_000_000)]))
+  })
+
+  oversized = List.filled_by(4, _ => add_sum(edit m, 3_000_000, m.hole()))
+  if has_loop { add_sum(edit m, 1_200_000, hole) }
+  expect settle(edit m) == :out_of_memory
+
+  for line in oversized { m.remove_line(line) }
+  expect settle(edit m) == :finished and deep.all(line => shown(m, line) == "18000003000000")
+  expect not has_loop or m.visits(hole).size == 1_200_000
 }
