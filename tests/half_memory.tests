@@ -1,0 +1,43 @@
+// Random programs of many recursions and loops, which fit in half the memory once their oversized
+// lines are gone.
+import random
+import ./hungry { Hunger, settle }
+import ./loads { Load, Loads, Need, Recursion, max_memory }
+
+// Returns whether a fresh machine with half the memory finished what was left.
+fn check_survivors(seed: Int) -> Bool {
+  var rng = random.new(seed), loads = List<Load>()
+  (first_bytes, loop_bytes) = (rng.below(max_memory / 3), rng.below(max_memory / 8))
+  (bytes, need) = (max_memory * 45 / 100 - first_bytes - loop_bytes, Need.all[rng.below(3)])
+  for place in 0..2 + rng.below(8) {
+    loads.push(:recursion(Recursion { bytes, delay: place * bytes / 8 * (seed & 1), need }))
+  }
+
+  loads.push(:visits(loop_bytes))
+  for _ in 0..rng.below(8) { loads.push(:hungry(Hunger.all[rng.below(Hunger.all.size)])) }
+  rng.shuffle(edit loads)
+
+  var program = Loads.new(first_bytes, 1 << (4 + rng.below(6)))
+  for load in loads { program.add(load) }
+  _ = settle(edit program.machine)
+  while program.lines.find_where(line => line.load is :hungry(_)) is some(position) {
+    if rng.chance(0.5) { program.remove(position) } else { program.mend(position) }
+    if rng.chance(0.2) { program.machine.run(1 << rng.below(20)) }
+  }
+
+  ending = settle(edit program.machine)
+  var half = program.afresh(program.lines, max_memory / 2)
+  fits = settle(edit half) == :finished
+  expect not fits or ending == :finished
+  fits
+}
+
+test "what fits in half the memory finishes, however many lines crowded it out" (seed: Int) {
+  set_time_limit(120s)
+  _ = check_survivors(seed)
+}
+
+test "it does in a fixed set of programs, most of which fit" {
+  set_time_limit(120s)
+  expect List.filled_by(100, seed => check_survivors(seed)).count(fits => fits) > 50
+}
