@@ -47,6 +47,8 @@ None.
 - A given-up line is also tried again when the others are done, if there's clearly room for it. So a
   line that never ends can keep it waiting, and a recursion that needs over half the memory may stay
   given up because of another line.
+- Before a run ends out of memory, the whole program is run once from the start, unless some of its
+  lines are known to take over half the memory.
 - A given-up line keeps its earliest fault at each piece, as it does its earliest visit to each hole.
   It keeps them even if a later filling stops it before it gets there.
 - What's too large to keep of such a visit's values, and any other visit in them, shows

@@ -5,6 +5,9 @@
 // Until then, the lines that were blamed would take over half the memory on a fresh machine too. It
 // also gets another chance when the others are done, since they may only have crowded it out for a
 // while.
+//
+// A run only ends out of memory if the program is known not to fit in half of it. Either some lines
+// take over half, or a run of the whole program from the start has filled it.
 part of runner
 
 // What's kept from an earlier run may take this fraction of the limit, on top of it.
@@ -18,9 +21,16 @@ const spare_share = 16
 // a limit, one that wakes too many recursions at once would be retried for ever.
 const max_retries = 4
 
-// A line that has been given up waits for one of these holes to be filled, for one of the blamed
-// lines to be dropped, or for this much free memory when the others are done.
-data Wait { blamed: Frozen<Set<LineNumber>>, holes: Frozen<Set<HoleId>>, room: Int? }
+// The lines that filled the memory. They'd do so again, unless one of them is dropped or one of
+// these holes is filled.
+data Blame { lines: Set<LineNumber>, holes: Set<HoleId>, is_over_half: Bool }
+
+// A line that has been given up waits for an edit to what's blamed, or for this much free memory
+// when the others are done.
+data Wait { blame: Frozen<Blame>, room: Int? }
+
+// A run of every line from the start. A failure counts until there's an edit to what's blamed.
+type FreshRun = untried | started | failed(Frozen<Blame>)
 
 // What a line takes, in bytes.
 data Usage { line: LineNumber, values: Int, calls: Int = 0 }
@@ -73,11 +83,13 @@ fn Runner.give_up(edit self, tree: Tree, types: Types, usages: [Usage], count: S
   values = usages.map(usage => usage.values)
   enough = if @is_over_half(usages[0]) { some(1) } else { count_over(values, @half()) }
   largest = usages[..max(count, enough else usages.size)].map(usage => usage.line)
-  (blamed, holes) = (Frozen.of(Set.of(largest)), Frozen.of(@graph.holes_behind(tree, largest)))
+  holes = @graph.holes_behind(tree, largest)
+  blame = Frozen.of(Blame { lines: Set.of(largest), holes, is_over_half: enough is not none })
+  if @fresh_run is :started { @fresh_run = :failed(blame) }
 
   chosen = usages[..count]
   for usage in chosen {
-    @given_up[usage.line] = Wait { blamed, holes, room: @room_to_retry(usage, enough is not none) }
+    @given_up[usage.line] = Wait { blame, room: @room_to_retry(usage, blame.is_over_half) }
   }
 
   if chosen.any(usage => usage.values > 0) { return @start_over(tree, types) }
@@ -99,9 +111,16 @@ fn Runner.room_to_retry(self, usage: Usage, needs_over_half: Bool) -> Int? {
   if retries < max_retries { 0 } else { none }
 }
 
+fn Runner.note_edit(edit self) {
+  @retries.clear()
+  if @fresh_run is :started { @fresh_run = :untried }
+}
+
 // Starts the lines that an edit may have helped.
-fn Runner.retry_helped(edit self, is_helped: fn(Wait) -> Bool) {
-  helped = @given_up.filter_map((line, wait) => if is_helped(wait) { some(line) } else { none })
+fn Runner.retry_helped(edit self, is_helped: fn(Blame) -> Bool) {
+  if @fresh_run is :failed(blame) and is_helped(blame) { @fresh_run = :untried }
+  helped =
+    @given_up.filter_map((line, wait) => if is_helped(wait.blame) { some(line) } else { none })
   for line in helped { @retry(line) }
 }
 
@@ -113,6 +132,19 @@ fn Runner.retry_smallest(edit self) {
   if room > @left_behind - @excess() { return }
   @retries.increment(line)
   @retry(line)
+}
+
+// Calls that came together here may come at different times on a fresh machine.
+fn Runner.may_fit_afresh(self) -> Bool {
+  not @given_up.is_empty()
+    and @fresh_run is :untried
+    and not @given_up.any((_, wait) => wait.blame.is_over_half)
+}
+
+fn Runner.run_afresh(edit self, tree: Tree, types: Types) {
+  @given_up.clear()
+  @start_over_unsurveyed(tree, types)
+  (@fresh_run, @turn_ends) = (:started, @graph.steps + @options.steps_per_turn)
 }
 
 fn Runner.retry(edit self, line: LineNumber) {
@@ -166,6 +198,13 @@ fn Runner.start_over(edit self, tree: Tree, types: Types) {
   for line in tree.order.lines {
     if @given_up.has(line) { @graph.give_up(line) } else { @start_later(line) }
   }
+}
+
+// With no line about to be given up, there's nothing new to keep. What an earlier survey found may
+// have been dropped since.
+fn Runner.start_over_unsurveyed(edit self, tree: Tree, types: Types) {
+  @graph.start_survey()
+  @start_over(tree, types)
 }
 
 // Whether the memory would be full with this many more bytes.

@@ -43,6 +43,7 @@ pub type Runner {
   given_up: Map<LineNumber, Wait> = Map(),
   // How many more chances each line has been given since the last edit.
   retries: Map<LineNumber, Int> = Map(),
+  fresh_run: FreshRun = :untried,
   // How many times the run has started over. Cells, lists and texts belong to one era.
   pub readonly era: u32 = 0,
   // The first era of this tree. Nodes and holes belong to one tree.
@@ -68,7 +69,7 @@ pub fn Runner.add_line(edit self, tree: Tree, line: LineNumber, root: NodeId) {
   @graph.add_line(tree, line, root)
   @edits.push_back(:line(line, root))
   @taken.grow_to(Int(line) + 1, 0)
-  @retries.clear()
+  @note_edit()
 }
 
 // Every line that uses one of these has to be among them.
@@ -82,8 +83,8 @@ pub fn Runner.drop_lines(edit self, tree: Tree, checker: Checker, lines: [LineNu
     _ = @given_up.swap_remove(line)
   }
 
-  @retries.clear()
-  @retry_helped(wait => lines.any(line => wait.blamed.has(line)))
+  @note_edit()
+  @retry_helped(blame => lines.any(line => blame.lines.has(line)))
 
   // The calls that were dropped may be all that had to go, and a survey would have lost its place.
   if @is_full { @check_memory() }
@@ -91,14 +92,14 @@ pub fn Runner.drop_lines(edit self, tree: Tree, checker: Checker, lines: [LineNu
 
 pub fn Runner.fill(edit self, hole: HoleId, node: NodeId, content: Content) {
   @edits.push_back(:filling(hole, node, content))
-  @retries.clear()
+  @note_edit()
 }
 
 pub fn Runner.run(edit self, edit tree: Tree, types: Types, steps: Size) -> Progress {
   until = @graph.steps + steps
 
   // Removing a line may have ended the work that the last run left.
-  @wind_up()
+  @wind_up(tree, types)
   while @has_work() {
     // Filling a hole that nothing has reached takes no steps.
     is_free = @edits.first() is some(:filling(hole, _, _)) and @graph.visits.count(hole) == 0
@@ -116,7 +117,7 @@ pub fn Runner.run(edit self, edit tree: Tree, types: Types, steps: Size) -> Prog
       @run_next(tree, min(until, @turn_ends))
     }
 
-    @wind_up()
+    @wind_up(tree, types)
   }
 
   @graph.order_visits(tree)
@@ -126,9 +127,10 @@ pub fn Runner.run(edit self, edit tree: Tree, types: Types, steps: Size) -> Prog
 fn Runner.has_work(self) -> Bool { @graph.has_work() or not @edits.is_empty() or @is_full }
 
 // Once there's no work left, the memory may have too much in it, or have room for another line.
-inline fn Runner.wind_up(edit self) {
+inline fn Runner.wind_up(edit self, tree: Tree, types: Types) {
   if not @has_work() { @check_memory() }
   if not @has_work() { @retry_smallest() }
+  if not @has_work() and @may_fit_afresh() { @run_afresh(tree, types) }
 }
 
 fn Runner.is_dropped(self, next: Edit, checker: Checker) -> Bool {
@@ -148,7 +150,7 @@ fn Runner.take_up(edit self, edit tree: Tree, next: Edit) {
     :filling(hole, node, content) => {
       tree.fill(node, content)
       if @graph.visits.count(hole) > 0 or not @paused.is_empty() { @resumed.add(node) }
-      @retry_helped(wait => wait.holes.has(hole))
+      @retry_helped(blame => blame.holes.has(hole))
 
       // Old code is still right, and a paused thread needs it.
       if @paused.is_empty() { @compiler = Compiler.new() }
