@@ -23,7 +23,7 @@ pub data Loaded { load: Load, variable: Variable, piece: Piece, blank: Piece }
 pub type Loads {
   pub machine: Machine,
   pub readonly lines: List<Loaded> = [],
-  first: Variable,
+  pub readonly first: Variable,
   first_bytes: Int,
   steps_per_turn: Int,
 }
@@ -64,6 +64,10 @@ pub fn Loads.mend(edit self, position: Int) {
   if @lines[position].load is not :visits(1..) { return @change(position, :visits(0)) }
   @machine.fill(@lines[position].blank, @machine.number(2))
   @lines[position].load = :visits(0)
+}
+
+pub fn Loads.is_given_up(self, line: Variable) -> Bool {
+  shown(@machine, line) == "(out of memory)"
 }
 
 fn Loads.build(edit self, load: Load, blank: Piece) -> Piece {
