@@ -79,7 +79,8 @@ to 18 digits, and division rounds down. [building.stet](building.stet) explains 
   and keeps only its earliest visit to each hole. Lines that need it wait, the others go on, and runs
   end with `:out_of_memory` for as long as some line is given up. `Options` sets the limit, which is
   about 256 MiB, or two and a half million visits to a hole in a loop. It counts what suspended work
-  could come to take, which is often far more than it does.
+  could come to take, which is often far more than it does. A run may go a 16th over the limit on the
+  way, but has to end within it.
 - **A program that fits in half the limit always finishes,** whatever ran out earlier. That is, if a
   fresh machine with half of `max_memory` would finish it, so does the edited one, with the same
   results, faults and visits. Memory is checked between turns, so for deep recursions this needs

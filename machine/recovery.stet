@@ -21,6 +21,9 @@ const spare_share = 16
 // a limit, one that wakes too many recursions at once would be retried for ever.
 const max_retries = 4
 
+// A run that's under way may go this fraction of the limit over it.
+const leeway_share = 16
+
 // The lines that filled the memory. They'd do so again, unless one of them is dropped or one of
 // these holes is filled.
 data Blame { lines: Set<LineNumber>, holes: Set<HoleId>, is_over_half: Bool }
@@ -37,7 +40,7 @@ data Usage { line: LineNumber, values: Int, calls: Int = 0 }
 
 fn Usage.total(self) -> Int { @values + @calls }
 
-// The memory is checked between turns, so a run can go over its limit by about this much.
+// The memory is checked between turns, so a run can take about this much more unseen.
 fn Runner.overshoot(self) -> Int { bytes_per_step * @options.steps_per_turn }
 
 // How many bytes too many there are. Calls get the overshoot on top, since a fresh machine could
@@ -46,9 +49,13 @@ fn Runner.excess(self) -> Int {
   @graph.bytes() + max(@paused_bytes - @overshoot(), 0) - @options.max_memory
 }
 
+// With this, a line is only given up once it has taken all that it needs, or clearly more than
+// there is. So it isn't tried again in vain just because a small edit frees a little.
+fn Runner.leeway(self) -> Int { @options.max_memory / leeway_share }
+
 fn Runner.check_memory(edit self) {
   @graph.measure_cells()
-  @is_full = @excess() > 0
+  @is_full = @excess() > if @is_under_way() { @leeway() } else { 0 }
   if @is_full { @graph.start_survey() }
 }
 
@@ -166,11 +173,14 @@ fn Runner.usages(self) -> List<Usage> {
   usages
 }
 
+// What the line would count for against the limit, if it were alone.
+fn Runner.counted(self, usage: Usage) -> Int { usage.values + max(usage.calls - @overshoot(), 0) }
+
 fn Runner.half(self) -> Int { @options.max_memory / 2 }
 
 // Whether the line alone would fill a machine with half the limit.
 fn Runner.is_over_half(self, usage: Usage) -> Bool {
-  usage.values + max(usage.calls - @overshoot(), 0) > @half()
+  usage.values > @half() or @counted(usage) > @half() + @leeway() / 2
 }
 
 // How many of the first sizes it takes to come to more than `amount`, if they ever do.

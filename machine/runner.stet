@@ -124,7 +124,9 @@ pub fn Runner.run(edit self, edit tree: Tree, types: Types, steps: Size) -> Prog
   if @given_up.is_empty() { :finished } else { :out_of_memory }
 }
 
-fn Runner.has_work(self) -> Bool { @graph.has_work() or not @edits.is_empty() or @is_full }
+fn Runner.is_under_way(self) -> Bool { @graph.has_work() or not @edits.is_empty() }
+
+fn Runner.has_work(self) -> Bool { @is_under_way() or @is_full }
 
 // Once there's no work left, the memory may have too much in it, or have room for another line.
 inline fn Runner.wind_up(edit self, tree: Tree, types: Types) {
@@ -154,7 +156,7 @@ fn Runner.take_up(edit self, edit tree: Tree, next: Edit) {
 
       // Old code is still right, and a paused thread needs it.
       if @paused.is_empty() { @compiler = Compiler.new() }
-      room = @options.max_memory + @overshoot() - before
+      room = @options.max_memory + @leeway() + @overshoot() - before
       if not @graph.release(tree, hole, node, room) { @check_memory() }
     }
   }

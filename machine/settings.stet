@@ -7,7 +7,7 @@ pub type MemoryLimit = Int where 0 <= it <= 16 << 30
 
 pub data Options {
   // About how many bytes a run's values, suspended work and calls may take. When they take more,
-  // the line that takes the most is given up.
+  // the line that takes the most is given up. Until the run ends, they get a 16th more.
   max_memory: MemoryLimit = 256 << 20,
   // A join that would make more characters than this is a fault. Doubling a text soon gets here.
   // Keep it modest, since comparing or viewing a text writes it all out, whatever `max_memory` is.
