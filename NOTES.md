@@ -24,6 +24,8 @@ None.
     edits left behind has filled.
 12. Asking for a short form changes nothing. My results, visits, faults and steps are what they'd
     have been without it.
+13. A line that was given up to make room for others is tried again once they no longer need that
+    room. Trying again comes to an end, and small edits beside a line that can't fit stay quick.
 
 ## Other rules
 - A variable that's used where it can't be seen is marked, as a piece of the wrong type is.
@@ -44,9 +46,10 @@ None.
 - A given-up line is run again when a hole is filled that it has visited, or that a line it needs has.
   It's also run again when it's touched. If it took under half the memory, the other large lines
   count too: filling their holes, touching them or removing them.
-- A given-up line is also tried again when the others are done, if there's clearly room for it. So a
-  line that never ends can keep it waiting, and a recursion that needs over half the memory may stay
-  given up because of another line.
+- A given-up line is also tried again when the others are done, if they leave room for what it had
+  taken. So a line that never ends can keep it waiting. If trying it has filled the memory twice since
+  the last edit, it also needs room for the lines that it wakes.
+- If what edits and fillings have left behind may be all that keeps a line out, the run starts over.
 - Before a run ends out of memory, the whole program is run once from the start, unless some of its
   lines are known to take over half the memory.
 - A given-up line keeps its earliest fault at each piece, as it does its earliest visit to each hole.

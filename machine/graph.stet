@@ -130,6 +130,9 @@ pub fn Graph.bytes(self) -> Int {
   @bytes_in_rows + @bytes_in_cells + @store.bytes() - @kept.bytes
 }
 
+// The most that one cell counts for in that, with its row.
+pub fn Graph.most_cell_bytes(self) -> Int { cell_bytes + row_bytes + saved_bytes * @rows.widest }
+
 // Raises the estimate if the cells have outgrown it.
 pub fn Graph.measure_cells(edit self) {
   if @steps < @measured_at + steps_per_measure * @nodes.size { return }

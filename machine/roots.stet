@@ -107,6 +107,16 @@ pub fn Roots.touched_by(edit self, changed: [Root]) -> List<Root> {
   found.keys()
 }
 
+// These roots, and all that use them at any remove.
+pub fn Roots.with_users(self, used: [Root]) -> Set<Root> {
+  var found = Set<Root>(), left = copy used
+  while left.pop() is some(root) {
+    if found.add(root) { left.append(@users(root)) }
+  }
+
+  found
+}
+
 // Forgets what a root uses, and returns the holes that it had.
 pub fn Roots.leave(edit self, root: Root, is_removed: Bool) -> List<HoleId> {
   if is_removed or not @is_new(root) { @record(root).node = none }
@@ -127,8 +137,13 @@ fn Roots.add_bytes(edit self, root: Root, bytes: Int) {
 
 // The roots that use this one, which all have to leave the tree.
 pub fn Roots.take_users(edit self, used: Root) -> List<Root> {
-  uses = @record(used).uses.take()
-  uses.filter(use => use.version == @record(use.root).version).map(use => use.root)
+  users = @users(used)
+  @record(used).uses = []
+  users
+}
+
+fn Roots.users(self, used: Root) -> List<Root> {
+  @record(used).uses.filter(use => use.version == @record(use.root).version).map(use => use.root)
 }
 
 fn Roots.record(self, root: Root) -> edit Record {

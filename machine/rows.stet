@@ -55,6 +55,8 @@ pub type Rows {
   tables: List<Table>,
   nodes: List<Numbering> = [],
   count: Int = 0,
+  // The most words that any row has.
+  pub readonly widest: Size = 0,
   // For each line, how many rows there were when it was last dropped. It's empty until one is.
   dropped_counts: List<Int> = [],
 }
@@ -234,6 +236,7 @@ fn Rows.add_table(edit self, tree: Tree, node: NodeId, is_stalled: Bool, width: 
   outer = numbering.reached
   first = @tables[outer].end()
   @tables.push(Table { owner: node, first, outer, width: u32(width) })
+  @widest = max(@widest, width)
 
   numbering.own_from = min(numbering.own_from, first)
   if is_stalled {

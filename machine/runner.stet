@@ -1,5 +1,5 @@
 // Does the work that's ready, a limited number of steps at a time.
-part recovery
+part recovery, retrying
 
 import ./checker { Checker }
 import ./compiler { Compiler }
@@ -38,11 +38,14 @@ pub type Runner {
   taken: List<Int> = [],
   // What lines had taken when edits dropped them.
   left_behind: Int = 0,
-  // The nodes that were filled after this run had reached them, or perhaps compiled them.
-  resumed: Set<NodeId> = Set(),
+  // The holes that were filled after this run had reached them, or perhaps compiled them.
+  resumed: List<HoleId> = [],
+  // Those fillings have taken at most this many cells further.
+  resumed_cells: Int = 0,
   given_up: Map<LineNumber, Wait> = Map(),
-  // How many more chances each line has been given since the last edit.
-  retries: Map<LineNumber, Int> = Map(),
+  trial: Trial? = none,
+  // The trials that have filled the memory since the last edit.
+  failures: Map<LineNumber, Failures> = Map(),
   fresh_run: FreshRun = :untried,
   // How many times the run has started over. Cells, lists and texts belong to one era.
   pub readonly era: u32 = 0,
@@ -112,7 +115,9 @@ pub fn Runner.run(edit self, edit tree: Tree, types: Types, steps: Size) -> Prog
     } else if @edits.pop_front() is some(next) {
       if not @is_dropped(next, types.checker) { @take_up(edit tree, next) }
     } else if @graph.has_light_work() {
+      start = @graph.steps
       @graph.do_light_work(tree, min(until, @turn_ends))
+      @resumed_cells += @graph.steps - start
     } else {
       @run_next(tree, min(until, @turn_ends))
     }
@@ -131,8 +136,7 @@ fn Runner.has_work(self) -> Bool { @is_under_way() or @is_full }
 // Once there's no work left, the memory may have too much in it, or have room for another line.
 inline fn Runner.wind_up(edit self, tree: Tree, types: Types) {
   if not @has_work() { @check_memory() }
-  if not @has_work() { @retry_smallest() }
-  if not @has_work() and @may_fit_afresh() { @run_afresh(tree, types) }
+  if not @has_work() { @try_again(tree, types) }
 }
 
 fn Runner.is_dropped(self, next: Edit, checker: Checker) -> Bool {
@@ -151,7 +155,8 @@ fn Runner.take_up(edit self, edit tree: Tree, next: Edit) {
     }
     :filling(hole, node, content) => {
       tree.fill(node, content)
-      if @graph.visits.count(hole) > 0 or not @paused.is_empty() { @resumed.add(node) }
+      if @graph.visits.count(hole) > 0 or not @paused.is_empty() { @resumed.push(hole) }
+      if tree.node(node).status != :inert { @resumed_cells += @graph.visits.count(hole) }
       @retry_helped(blame => blame.holes.has(hole))
 
       // Old code is still right, and a paused thread needs it.
@@ -172,7 +177,11 @@ fn Runner.run_next(edit self, tree: Tree, until: Int) {
   }
 
   match @thread.run(tree, edit @compiler, edit @graph, until) {
-    :finished(value) => @graph.finish(tree, cell, value)
+    :finished(value) => {
+      start = @graph.steps
+      @graph.finish(tree, cell, value)
+      @resumed_cells += 1 + @graph.steps - start
+    }
     :paused => {
       @paused_bytes += @thread.bytes()
       @paused[cell] = replace(edit @thread, Thread.new())

@@ -116,25 +116,6 @@ pub fn Tree.unfinished_under(self, id: NodeId) -> List<NodeId> {
   found
 }
 
-// Whether one of these nodes is in a line, or in a function or a line that it uses at any remove.
-pub fn Tree.may_reach(
-  self,
-  line: LineNumber,
-  root_of: fn(LineNumber) -> NodeId,
-  wanted: Set<NodeId>,
-) -> Bool {
-  var left: List<NodeId> = [root_of(line)], roots = Set<NodeId>()
-  while left.pop() is some(id) {
-    if wanted.has(id) { return true }
-    content = @nodes[id].content
-    for index in 0..content.part_count { left.push(content.first_part + index) }
-    if content.kind is :call(body) and roots.add(body) { left.push(body) }
-    if content.kind is :line(used) and roots.add(root_of(used)) { left.push(root_of(used)) }
-  }
-
-  false
-}
-
 // The holes under these nodes, and in the functions that they call at any remove.
 pub fn Tree.holes_under(self, tops: [NodeId]) -> List<HoleId> {
   var left = copy tops, bodies = Set<NodeId>(), holes = List<HoleId>()

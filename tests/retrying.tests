@@ -91,9 +91,17 @@ fn random_load(edit rng: random.Rng) -> Load {
   }
 }
 
+// Every line is run again once old copies of edited ones outweigh the program. With this function,
+// which nothing calls, they never do.
+fn add_ballast(edit m: Machine) {
+  f = m.function([], :list(:number))
+  m.fill(m.body(f), m.list(List.filled_by(1000, _ => m.number(0))))
+}
+
 fn check_retries(seed: Int) {
   var rng = random.new(seed)
   var program = Loads.new(rng.below(max_memory * 2 / 3), 1 << (2 + rng.below(6)))
+  add_ballast(edit program.machine)
   for _ in 0..16 {
     position = rng.below(max(program.lines.size, 1))
     match if program.lines.is_empty() { 0 } else { rng.below(6) } {

@@ -1,0 +1,119 @@
+// When a line that has been given up is started again.
+//
+// That's at once if an edit touches a line that's to blame, or fills a hole that is. Otherwise it's
+// when the others are done, if they leave room for what it had taken.
+//
+// A run only ends out of memory if the program is known not to fit in half of it. Either some lines
+// take over half, or a run of the whole program from the start has filled it.
+part of runner
+
+// The lines that filled the memory. They'd do so again, unless one of them is dropped or one of
+// these holes is filled.
+data Blame { lines: Set<LineNumber>, holes: Set<HoleId>, is_over_half: Bool }
+
+// A line that has been given up waits for an edit to what's blamed, or for this much free memory
+// when the others are done.
+data Wait { blame: Frozen<Blame>, room: Int }
+
+// A line that's being tried by itself, and the memory that was free when it started.
+data Trial { line: LineNumber, room: Int }
+
+// `added` is what the latest of a line's failed trials took, with the lines that it woke.
+data Failures { count: Int = 0, added: Int = 0 }
+
+// A run of every line from the start. A failure counts until there's an edit to what's blamed.
+type FreshRun = untried | started | failed(Frozen<Blame>)
+
+// Takes the first few of `usages`, which are being given up.
+fn Runner.make_wait(edit self, tree: Tree, usages: [Usage], chosen: [Usage]) {
+  if @trial.take() is some(trial) {
+    added = trial.room + @excess()
+    edit failures = @failures.get_or_insert(trial.line, Failures {})
+    failures = Failures { count: failures.count + 1, added }
+  }
+
+  blame = Frozen.of(@blame(tree, usages, chosen))
+  if @fresh_run is :started { @fresh_run = :failed(blame) }
+  for usage in chosen {
+    @given_up[usage.line] = Wait { blame, room: @room_to_retry(usage) }
+  }
+}
+
+// A line may fit only while those that need it wait, and would then be tried for ever. So it needs
+// room for them too once it has failed twice. The first time may have got one of them given up.
+fn Runner.room_to_retry(self, usage: Usage) -> Int {
+  failures = @failures.get(usage.line) else Failures {}
+  max(@counted(usage), if failures.count >= 2 { failures.added } else { 0 })
+}
+
+// Blames as few lines as it can, so that edits to the others stay quick.
+fn Runner.blame(self, tree: Tree, usages: [Usage], chosen: [Usage]) -> Blame {
+  // Lines' calls don't add up as their values do, since they may come at different times.
+  values = usages.map(usage => usage.values)
+  over_half = if @is_over_half(usages[0]) { some(1) } else { count_over(values, @half()) }
+  var count = max(chosen.size, over_half else usages.size)
+
+  // The lines that one of these woke take nothing while they wait, so editing them frees no room.
+  if chosen.any(usage => @room_to_retry(usage) > @counted(usage)) {
+    totals = usages.map(usage => usage.total())
+    count = max(count, count_over(totals, @options.max_memory) else usages.size)
+  }
+
+  lines = usages[..count].map(usage => usage.line)
+  holes = @graph.holes_behind(tree, lines)
+  Blame { lines: Set.of(lines), holes, is_over_half: over_half is not none }
+}
+
+// What was tried before an edit says nothing of the program after it.
+fn Runner.note_edit(edit self) {
+  @trial = none
+  @failures.clear()
+  if @fresh_run is :started { @fresh_run = :untried }
+}
+
+// Starts the lines that an edit may have helped.
+fn Runner.retry_helped(edit self, is_helped: fn(Blame) -> Bool) {
+  if @fresh_run is :failed(blame) and is_helped(blame) { @fresh_run = :untried }
+  helped =
+    @given_up.filter_map((line, wait) => if is_helped(wait.blame) { some(line) } else { none })
+  for line in helped { @retry(line) }
+}
+
+// Takes a run with no work left, and gives it some if a given-up line may fit. The smallest goes
+// first, so that one that turns out to be endless is the largest by the time it fills the memory.
+fn Runner.try_again(edit self, tree: Tree, types: Types) {
+  (needed, line) = @given_up.map((line, wait) => (wait.room, line)).min() else return
+  if needed > @room() and @may_free(types.checker, needed - @room()) {
+    @start_over_unsurveyed(tree, types)
+    if @has_work() { return }
+  }
+
+  if needed <= @room() {
+    @trial = Trial { line, room: @room() }
+    @retry(line)
+  } else if @fresh_run is :untried and not @given_up.any((_, wait) => wait.blame.is_over_half) {
+    // Calls that came together here may come at different times on a fresh machine.
+    @given_up.clear()
+    @start_over_unsurveyed(tree, types)
+    (@fresh_run, @turn_ends) = (:started, @graph.steps + @options.steps_per_turn)
+  }
+}
+
+fn Runner.room(self) -> Int { -@excess() }
+
+// Whether starting over may free this many bytes that edits and fillings have left behind. Each
+// line would take what it has taken again, apart from the cells that have been resumed.
+fn Runner.may_free(self, checker: Checker, bytes: Int) -> Bool {
+  if bytes > @graph.bytes() or not @has_leftovers() { return false }
+  from_resumed = bytes - (@graph.bytes() - @taken.sum())
+  if from_resumed > @resumed_cells * @graph.most_cell_bytes() { return false }
+
+  roots = @resumed_roots(checker).keys()
+  from_resumed <= roots.sum(root => if root is :line(line) { @taken[line] } else { 0 })
+}
+
+fn Runner.retry(edit self, line: LineNumber) {
+  _ = @given_up.swap_remove(line)
+  @graph.take_back(line)
+  @start_later(line)
+}
