@@ -50,8 +50,8 @@ None.
   taken. So a line that never ends can keep it waiting. If trying it has filled the memory twice since
   the last edit, it also needs room for the lines that it wakes.
 - If what edits and fillings have left behind may be all that keeps a line out, the run starts over.
-- Before a run ends out of memory, the whole program is run once from the start, unless some of its
-  lines are known to take over half the memory.
+- Before a run ends out of memory, the whole program is run a line at a time, unless it's known not to
+  fit in half the memory. The lines that had finished go first.
 - A given-up line keeps its earliest fault at each piece, as it does its earliest visit to each hole.
   It keeps them even if a later filling stops it before it gets there.
 - What's too large to keep of such a visit's values, and any other visit in them, shows

@@ -339,6 +339,9 @@ pub fn Graph.take_back(edit self, line: LineNumber) {
   @agenda.release(line)
 }
 
+// Whether a line has code to run, even if it's asleep or has been given up.
+pub fn Graph.is_busy(self, line: LineNumber) -> Bool { @agenda.is_busy(line) }
+
 fn Graph.is_given_up(self, line: LineNumber) -> Bool { @result(@lines[line]) == abandoned }
 
 // If another line is still at work on this value, which has been followed, or on what it may be

@@ -124,6 +124,7 @@ fn Runner.start_over(edit self, tree: Tree, types: Types) {
   @resumed.clear()
   @era += 1
 
+  @unstarted.clear()
   @edits.retain(next => next is :filling(_, _, _))
   for line in tree.order.lines {
     if @given_up.has(line) { @graph.give_up(line) } else { @start_later(line) }

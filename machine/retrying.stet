@@ -3,8 +3,9 @@
 // That's at once if an edit touches a line that's to blame, or fills a hole that is. Otherwise it's
 // when the others are done, if they leave room for what it had taken.
 //
-// A run only ends out of memory if the program is known not to fit in half of it. Either some lines
-// take over half, or a run of the whole program from the start has filled it.
+// The last resort is to run the whole program a line at a time. If a machine with half the limit
+// can finish it, then its values take at most half, and so do any one line's calls. So this
+// finishes.
 part of runner
 
 // The lines that filled the memory. They'd do so again, unless one of them is dropped or one of
@@ -21,22 +22,24 @@ data Trial { line: LineNumber, room: Int }
 // `added` is what the latest of a line's failed trials took, with the lines that it woke.
 data Failures { count: Int = 0, added: Int = 0 }
 
-// A run of every line from the start. A failure counts until there's an edit to what's blamed.
-type FreshRun = untried | started | failed(Frozen<Blame>)
+// A failure counts until there's an edit to what's blamed.
+type LastResort = untried | started | failed(Frozen<Blame>)
 
 // Takes the first few of `usages`, which are being given up.
 fn Runner.make_wait(edit self, tree: Tree, usages: [Usage], chosen: [Usage]) {
-  if @trial.take() is some(trial) {
+  if @trial is some(trial) {
     added = trial.room + @excess()
     edit failures = @failures.get_or_insert(trial.line, Failures {})
     failures = Failures { count: failures.count + 1, added }
   }
 
   blame = Frozen.of(@blame(tree, usages, chosen))
-  if @fresh_run is :started { @fresh_run = :failed(blame) }
+  if @last_resort is :started { @last_resort = :failed(blame) }
   for usage in chosen {
     @given_up[usage.line] = Wait { blame, room: @room_to_retry(usage) }
   }
+
+  @trial = none
 }
 
 // A line may fit only while those that need it wait, and would then be tried for ever. So it needs
@@ -61,19 +64,28 @@ fn Runner.blame(self, tree: Tree, usages: [Usage], chosen: [Usage]) -> Blame {
 
   lines = usages[..count].map(usage => usage.line)
   holes = @graph.holes_behind(tree, lines)
-  Blame { lines: Set.of(lines), holes, is_over_half: over_half is not none }
+  is_over_half = over_half is not none or @is_trial_over_half(usages)
+  Blame { lines: Set.of(lines), holes, is_over_half }
+}
+
+// Whether the line on trial, with one that it has woken, would fill a machine with half the limit.
+fn Runner.is_trial_over_half(self, usages: [Usage]) -> Bool {
+  trial = @trial else return false
+  both = usages.filter(usage => usage.line == trial.line or usage.line == @graph.running.line)
+  both.sum(usage => @counted(usage)) > @half() + @leeway() / 2
 }
 
 // What was tried before an edit says nothing of the program after it.
 fn Runner.note_edit(edit self) {
   @trial = none
   @failures.clear()
-  if @fresh_run is :started { @fresh_run = :untried }
+  while @unstarted.pop_front() is some(next) { @edits.push_back(next) }
+  if @last_resort is :started { @last_resort = :untried }
 }
 
 // Starts the lines that an edit may have helped.
 fn Runner.retry_helped(edit self, is_helped: fn(Blame) -> Bool) {
-  if @fresh_run is :failed(blame) and is_helped(blame) { @fresh_run = :untried }
+  if @last_resort is :failed(blame) and is_helped(blame) { @last_resort = :untried }
   helped =
     @given_up.filter_map((line, wait) => if is_helped(wait.blame) { some(line) } else { none })
   for line in helped { @retry(line) }
@@ -82,8 +94,13 @@ fn Runner.retry_helped(edit self, is_helped: fn(Blame) -> Bool) {
 // Takes a run with no work left, and gives it some if a given-up line may fit. The smallest goes
 // first, so that one that turns out to be endless is the largest by the time it fills the memory.
 fn Runner.try_again(edit self, tree: Tree, types: Types) {
+  if not @unstarted.is_empty() { return }
   (needed, line) = @given_up.map((line, wait) => (wait.room, line)).min() else return
-  if needed > @room() and @may_free(types.checker, needed - @room()) {
+  has_last_resort =
+    @last_resort is :untried and not @given_up.any((_, wait) => wait.blame.is_over_half)
+  if needed > @room()
+      and @has_leftovers()
+      and (has_last_resort or @may_free(types.checker, needed - @room())) {
     @start_over_unsurveyed(tree, types)
     if @has_work() { return }
   }
@@ -91,12 +108,19 @@ fn Runner.try_again(edit self, tree: Tree, types: Types) {
   if needed <= @room() {
     @trial = Trial { line, room: @room() }
     @retry(line)
-  } else if @fresh_run is :untried and not @given_up.any((_, wait) => wait.blame.is_over_half) {
-    // Calls that came together here may come at different times on a fresh machine.
-    @given_up.clear()
-    @start_over_unsurveyed(tree, types)
-    (@fresh_run, @turn_ends) = (:started, @graph.steps + @options.steps_per_turn)
+  } else if has_last_resort {
+    @start_one_by_one(tree, types)
   }
+}
+
+// The lines that are done go first, since any of the others may turn out never to end.
+fn Runner.start_one_by_one(edit self, tree: Tree, types: Types) {
+  lines = tree.order.lines.sorted_by(line => @graph.is_busy(line))
+  @given_up.clear()
+  @start_over_unsurveyed(tree, types)
+  @edits.clear()
+  for line in lines { @unstarted.push_back(:line(line, @graph.line_node(line))) }
+  @last_resort = :started
 }
 
 fn Runner.room(self) -> Int { -@excess() }
@@ -104,7 +128,7 @@ fn Runner.room(self) -> Int { -@excess() }
 // Whether starting over may free this many bytes that edits and fillings have left behind. Each
 // line would take what it has taken again, apart from the cells that have been resumed.
 fn Runner.may_free(self, checker: Checker, bytes: Int) -> Bool {
-  if bytes > @graph.bytes() or not @has_leftovers() { return false }
+  if bytes > @graph.bytes() { return false }
   from_resumed = bytes - (@graph.bytes() - @taken.sum())
   if from_resumed > @resumed_cells * @graph.most_cell_bytes() { return false }
 

@@ -46,7 +46,9 @@ pub type Runner {
   trial: Trial? = none,
   // The trials that have filled the memory since the last edit.
   failures: Map<LineNumber, Failures> = Map(),
-  fresh_run: FreshRun = :untried,
+  last_resort: LastResort = :untried,
+  // The lines that it has still to start.
+  unstarted: Deque<Edit> = Deque(),
   // How many times the run has started over. Cells, lists and texts belong to one era.
   pub readonly era: u32 = 0,
   // The first era of this tree. Nodes and holes belong to one tree.
@@ -137,6 +139,7 @@ fn Runner.has_work(self) -> Bool { @is_under_way() or @is_full }
 inline fn Runner.wind_up(edit self, tree: Tree, types: Types) {
   if not @has_work() { @check_memory() }
   if not @has_work() { @try_again(tree, types) }
+  if not @has_work() and @unstarted.pop_front() is some(next) { @edits.push_back(next) }
 }
 
 fn Runner.is_dropped(self, next: Edit, checker: Checker) -> Bool {

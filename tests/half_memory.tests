@@ -27,8 +27,11 @@ fn check_survivors(seed: Int) -> Bool {
 
   ending = settle(edit program.machine)
   var half = program.afresh(program.lines, max_memory / 2)
-  fits = settle(edit half) == :finished
-  expect not fits or ending == :finished
+  fits = settle(edit half.machine) == :finished
+  if fits {
+    expect ending == :finished and program.outcomes() == half.outcomes()
+  }
+
   fits
 }
 

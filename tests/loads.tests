@@ -1,6 +1,6 @@
 // Programs of many lines, each of which takes a chosen part of the memory.
 import holes { Function, Machine, Number, Options, Piece, Variable }
-import ./helpers { shown }
+import ./helpers { if_whole, shown }
 import ./hungry { Hunger, hungry_piece, sum }
 
 pub const max_memory = 100_000
@@ -36,10 +36,10 @@ pub fn Loads.new(first_bytes: Int, steps_per_turn: Int, limit: Int = max_memory)
 }
 
 // A new machine with the first line and these.
-pub fn Loads.afresh(self, lines: [Loaded], limit: Int) -> Machine {
+pub fn Loads.afresh(self, lines: [Loaded], limit: Int) -> Loads {
   var fresh = Loads.new(@first_bytes, @steps_per_turn, limit)
   for line in lines { fresh.add(line.load) }
-  fresh.machine
+  fresh
 }
 
 pub fn Loads.add(edit self, load: Load) {
@@ -64,6 +64,14 @@ pub fn Loads.mend(edit self, position: Int) {
   if @lines[position].load is not :visits(1..) { return @change(position, :visits(0)) }
   @machine.fill(@lines[position].blank, @machine.number(2))
   @lines[position].load = :visits(0)
+}
+
+// How many times each line has visited its blank, and its result if that's known.
+pub fn Loads.outcomes(self) -> List<(Size, Text?)> {
+  @lines.map(line => {
+    result = @machine.result(line.variable) else panic("it's a line")
+    (@machine.visits(line.blank).size, if_whole(@machine, result))
+  })
 }
 
 pub fn Loads.is_given_up(self, line: Variable) -> Bool {

@@ -126,13 +126,13 @@ fn check_no_room(program: Loads) {
   on_show = program.lines.filter(line => not program.is_given_up(line.variable))
   if program.is_given_up(program.first) {
     var fresh = program.afresh(on_show, max_memory)
-    expect settle(edit fresh) == :out_of_memory
+    expect settle(edit fresh.machine) == :out_of_memory
     return
   }
 
   for line in program.lines.filter(line => program.is_given_up(line.variable)) {
     var fresh = program.afresh(on_show + [line], max_memory)
-    expect settle(edit fresh) == :out_of_memory
+    expect settle(edit fresh.machine) == :out_of_memory
   }
 }
 
