@@ -1,5 +1,5 @@
 // A line that was given up to make room for others comes back once they no longer need it.
-import holes { Machine, Number, Piece, Variable }
+import holes { Machine, Number, Options, Piece, Variable }
 import random
 import ./helpers { shown }
 import ./hungry { Hunger, add_slow, add_sum, settle, sum }
@@ -59,6 +59,10 @@ test "it comes back when the oversized lines beside it are removed" {
   expect settle(edit m) == :finished and m.visits(blank).size == 1_200_000
 }
 
+fn small_machine() -> Machine {
+  Machine.new(Options { max_memory: 200_000, steps_per_turn: 100 })
+}
+
 // Takes a machine with a line that can't fit.
 fn steps_to_settle(edit m: Machine) -> Int {
   start = m.steps()
@@ -80,6 +84,68 @@ test "small edits beside a line that can't fit take a few steps" {
   expect steps_to_settle(edit m) < 100 and shown(m, small) == "3"
   m.remove_line(small)
   expect steps_to_settle(edit m) < 100
+}
+
+test "filling or removing a smaller loop doesn't rerun a line that can't fit even alone" {
+  var m = small_machine()
+  blank = m.hole()
+  smaller = add_sum(edit m, 80, blank)
+  add_sum(edit m, 3000, m.hole())
+  expect settle(edit m) == :out_of_memory
+
+  if each(true, false) { m.fill(blank, m.number(1)) } else { m.remove_line(smaller) }
+  expect steps_to_settle(edit m) < 200
+}
+
+test "but one that only just fits alone comes back when a tiny loop goes" {
+  var m = small_machine()
+  (few, many) = (m.hole(), m.hole())
+  tiny = add_sum(edit m, 5, few)
+  add_sum(edit m, 1920, many)
+  expect settle(edit m) == :out_of_memory
+
+  if each(true, false) { m.fill(few, m.number(1)) } else { m.remove_line(tiny) }
+  expect settle(edit m) == :finished and m.visits(many).size == 1920
+}
+
+test "fillings that can't have freed enough room don't start the run over" {
+  var m = small_machine()
+  (many, one) = (m.hole(), m.hole())
+  large = m.binary(sum(edit m, m.variable("i", :number), 800, many), :add, one)
+  _ = m.line("large", :number, large)
+  add_sum(edit m, 3000, m.hole())
+  expect settle(edit m) == :out_of_memory
+
+  // These resume much work between them, but only in lines that have been added since.
+  var other = copy m
+  for _ in 0..5 {
+    blank = other.hole()
+    add_sum(edit other, 100, blank)
+    expect steps_to_settle(edit other) < 1000
+    other.fill(blank, other.number(1))
+    expect steps_to_settle(edit other) < 1000
+  }
+
+  // These are in the line that has the room, but resume little.
+  m.fill(one, m.number(1))
+  expect steps_to_settle(edit m) < 10
+  m.fill(many, m.unary(:negate, m.hole()))
+  expect steps_to_settle(edit m) < 10
+}
+
+test "trying 30 lines that share a blank comes to an end, and filling it brings them all" {
+  set_time_limit(300s)
+  var m = Machine.new()
+  (n, blank) = (m.variable("n", :number), m.hole())
+  fib = m.function([n], :number)
+  calls = [1, 2].map(back => m.call(fib, [m.binary(m.get(n), :subtract, m.number(back))]))
+  is_small = m.binary(m.get(n), :less, m.number(2))
+  m.fill(m.body(fib), m.if_else(is_small, blank, m.binary(calls[0], :add, calls[1])))
+  lines = List.filled_by(30, _ => m.line("line", :number, m.call(fib, [m.number(25)])))
+  expect steps_to_settle(edit m) < 500_000_000
+
+  m.fill(blank, m.get(n))
+  expect settle(edit m) == :finished and lines.all(line => shown(m, line) == "75025")
 }
 
 fn random_load(edit rng: random.Rng) -> Load {
