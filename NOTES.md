@@ -22,8 +22,8 @@ None.
     touches a line if it changes a piece or a mark there, or in a function that the line calls at any
     remove. It also touches every line that uses a touched one. Memory that's full of what earlier
     edits left behind has filled.
-12. Asking for a short form changes nothing. My results, visits, faults and steps are what they'd
-    have been without it.
+12. Showing my results never hangs the editor, even in a paused run, and changes nothing. My
+    results, visits, faults and steps are what they'd have been without it.
 13. A line that was given up to make room for others is tried again once they no longer need that
     room. Trying again comes to an end, and small edits beside a line that can't fit stay quick.
 
@@ -40,7 +40,8 @@ None.
 - Everything is worked out in order from left to right, even a variable that's never used.
 - A run may go a little over the steps that it was given. The count of steps is only a measure of
   work, and can differ with how a run was paused.
-- While a run is paused, small calculations later in a line may already show their answers.
+- While a run is paused, small calculations later in a line may already show their answers. A value
+  that has still to be handed on through more than a few of a loop's passes shows `…`.
 - A line needs another if it has ever waited for one of its values, itself or through a third line.
 - A line that has been resumed is given up only for what it takes in a run from the start.
 - A given-up line is run again when a hole is filled that it has visited, or that a line it needs has.

@@ -40,6 +40,10 @@ const cell_bytes = 24
 // done once in this many steps for each node.
 const steps_per_measure = 16
 
+// A reader goes through this many cells that were filled with a variable and haven't been resumed,
+// and takes the next to be running. In a paused loop each may lead to the one before.
+const max_read_ahead = 8
+
 // What can be seen of a cell that has no value.
 pub type Work =
   | visit(HoleId)
@@ -190,7 +194,7 @@ pub inline fn Graph.follow(self, word: Word) -> Word {
 
 // Follows a word for a reader, who may hold a cell whose value is only passed on to its parent.
 pub fn Graph.shown(self, tree: Tree, word: Word) -> Word {
-  var current = word
+  var current = word, leaves = 0
   while cell_of(current) is some(cell) and cell.node != copy_node {
     result = @result(cell)
     node = tree.node(cell.node)
@@ -198,8 +202,9 @@ pub fn Graph.shown(self, tree: Tree, word: Word) -> Word {
       current = result
     } else if result == chose_yes or result == chose_no {
       current = pending(chosen_side(cell, node, result))
-    } else if node.status == :leaf {
+    } else if node.status == :leaf and leaves < max_read_ahead {
       current = @part_value(tree, cell)
+      leaves += 1
     } else {
       break
     }
