@@ -55,7 +55,7 @@ fn check_pauses(
   var done = copy m, worst = 0s
   while done.run() == :paused {}
   usual = max(before, least_time(() => read_run(done)))
-  limit = 20 * usual + 200ms
+  limit = 10 * usual + 200ms
   while worst <= limit and m.run(steps) == :paused {
     worst = max(worst, least_time(() => read_run(m)))
   }

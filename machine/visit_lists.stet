@@ -6,6 +6,9 @@ import ./rows { Rows }
 import ./tree { HoleId, Tree }
 import ./words { Cell, NodeId, RowNumber }
 
+// Up to this fraction of a hole's visits are quicker to merge with the rest than to group by line.
+const few_unchecked = 8
+
 // The first `checked` rows are known to be in the order of a run from the start.
 type VisitList { node: NodeId = 0, rows: Column = Column.new(), checked: u32 = 0 }
 
@@ -100,8 +103,16 @@ pub inline fn VisitLists.map<T: Owned>(
   make: fn(u32) -> T,
 ) -> List<T> {
   list = @lists[hole]
-  if list.reordered(tree, rows) is some(reordered) { return reordered.map_small(make) }
-  list.rows.map_small(make)
+  if list.is_plainly_in_order(rows) { return list.rows.map_small(make) }
+
+  // Only a paused run gets here.
+  var sorted = copy list
+  if list.rows.size - list.checked > list.rows.size / few_unchecked {
+    sorted.group_by_line(tree, rows)
+  }
+
+  sorted.put_in_order(tree, rows)
+  sorted.rows.map_small(make)
 }
 
 // A hole's visit at this position, unless none from there on can be a line's earliest.
@@ -113,6 +124,24 @@ pub fn VisitLists.candidate(self, rows: Rows, hole: HoleId, index: u32) -> Cell?
   }
 
   list.cell(index)
+}
+
+// Lines take turns, so their visits are shuffled together. This undoes that without comparing any.
+fn VisitList.group_by_line(edit self, tree: Tree, rows: Rows) {
+  claim is_permutation(@visits(), (old self).visits())
+
+  var all = @rows.map_small(row => row), grouped = Column.new()
+  all.sort_by_int(row => {
+    tree.order.position(rows.line_of(Cell { node: @node, row: RowNumber(row) }))
+  })
+
+  for index, row in all {
+    invariant grouped.small_words() == all[..index]
+
+    grouped.push(row)
+  }
+
+  (@rows, @checked) = (grouped, 0)
 }
 
 fn VisitList.put_in_order(edit self, tree: Tree, rows: Rows) {
