@@ -55,14 +55,14 @@ pub fn hungry_piece(edit m: Machine, hunger: Hunger) -> Piece {
   }
 }
 
-// Adds a line for Fibonacci of 30, which is 832040 and takes about eight million steps.
-pub fn add_slow(edit m: Machine) -> Variable {
+// Adds a line for a Fibonacci number. The 30th is 832040 and takes about eight million steps.
+pub fn add_slow(edit m: Machine, which: Number = 30) -> Variable {
   n = m.variable("n", :number)
   fib = m.function([n], :number)
   calls = [1, 2].map(back => m.call(fib, [m.binary(m.get(n), :subtract, m.number(back))]))
   is_small = m.binary(m.get(n), :less, m.number(2))
   m.fill(m.body(fib), m.if_else(is_small, m.get(n), m.binary(calls[0], :add, calls[1])))
-  m.line("slow", :number, m.call(fib, [m.number(30)]))
+  m.line("slow", :number, m.call(fib, [m.number(which)]))
 }
 
 // Adds `total(n) = if n < 1 then 0 else n + total(n - 1)`, whose calls take 16 bytes each.
