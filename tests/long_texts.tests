@@ -1,5 +1,6 @@
 // Comparing long texts takes only the steps that it needs, and other lines go on meanwhile.
-import holes { Loop, Machine, Number, Piece }
+import holes { Loop, Machine, Number, Options, Piece, Variable }
+import random
 import ./helpers { shown }
 import ./hungry { add_slow }
 
@@ -38,4 +39,70 @@ test "an endless loop that compares long texts doesn't hold up another line" {
   // It takes 90 million steps by itself.
   slow = add_slow(edit m, 35)
   expect m.run(200_000_000) == :paused and shown(m, slow) == "9227465"
+}
+
+// How a loop adds two stars to a text.
+type Growth = at_end | at_start | at_both_ends
+
+// A piece for this many stars, made in any way.
+fn random_stars(edit m: Machine, edit rng: random.Rng, count: Int) -> Piece {
+  if rng.chance(0.2) { return m.text("★".repeat(count)) }
+  if rng.chance(0.3) {
+    left = rng.below(count + 1)
+    sides = [left, count - left].map(part => random_stars(edit m, edit rng, part))
+    return m.binary(sides[0], :join, sides[1])
+  }
+
+  (each, so_far) = (m.variable("i", :number), m.variable("t", :text))
+  body = match Growth.all[rng.below(3)] {
+    :at_end => m.binary(m.get(so_far), :join, m.text("★★"))
+    :at_start => m.binary(m.text("★★"), :join, m.get(so_far))
+    :at_both_ends => m.binary(m.binary(m.text("★"), :join, m.get(so_far)), :join, m.text("★"))
+  }
+
+  (over, start) = (m.number(Number(count / 2)), m.text("★".repeat(count % 2)))
+  m.repeat(Loop { each, over, so_far, start, body })
+}
+
+// Adds a line of 20,000 stars, with one more letter after `before` of them.
+fn add_text(edit m: Machine, edit rng: random.Rng, before: Int, letter: Str) -> Variable {
+  sides = [before, 20_000 - before].map(count => random_stars(edit m, edit rng, count))
+  m.line("text", :text, m.binary(sides[0], :join, m.binary(m.text(letter), :join, sides[1])))
+}
+
+test "a comparison is exact, and its steps go by where the texts first differ" (seed: Int) {
+  var rng = random.new(seed), m = Machine.new()
+  (before, other) = (rng.below(20_000 >> rng.below(15)), ["★", "☆", "a"][rng.below(3)])
+  texts = ["★", other].map(letter => add_text(edit m, edit rng, before, letter))
+  blank = m.hole()
+  is_same = m.line("is_same", :boolean, m.binary(m.get(texts[0]), :same_text, blank))
+  if rng.chance(0.5) { m.run() }
+  m.fill(blank, m.get(texts[1]))
+
+  var without = copy m
+  without.remove_line(is_same)
+  without.run()
+  while m.run(1 << (8 + rng.below(12))) == :paused {}
+  expect shown(m, is_same) == "{other == "★"}"
+  expect m.steps() - without.steps() < 500 + 30 * if other == "★" { 20_000 } else { before }
+}
+
+test "a line gets every second turn, however another compares texts" (seed: Int, is_resumed: Bool) {
+  var rng = random.new(seed), m = Machine.new(Options { steps_per_turn: 1 << (8 + rng.below(5)) })
+  texts = [0, 1].map(_ => add_text(edit m, edit rng, rng.below(20_000), "★"))
+  m.run()
+
+  (each, so_far) = (m.variable("i", :number), m.variable("is_same", :boolean))
+  (left, right, blank) = (m.variable("s", :text), m.variable("t", :text), m.hole())
+  body = m.binary(m.get(left), :same_text, blank)
+  cycle = m.repeat(Loop { each, over: m.number(500), so_far, start: m.boolean(true), body })
+  piece = m.let(left, m.get(texts[0]), m.let(right, m.get(texts[1]), cycle))
+  _ = m.line("comparing", :boolean, piece)
+  if is_resumed { m.run() }
+  m.fill(blank, m.get(right))
+
+  // It takes 66,000 steps by itself.
+  slow = add_slow(edit m, 20)
+  m.run(160_000)
+  expect shown(m, slow) == "6765"
 }
