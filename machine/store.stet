@@ -5,9 +5,6 @@ import ./words { Word }
 // Above this a list is one of the small pairs, and below it one of the large ones.
 pub const empty_list: Word = 0
 
-// This many bytes at the start of a text can be read without going through all its joins.
-const opening_size = 256
-
 const text_bytes = 64
 
 // Either half may be pending, so a list can be used before all of it is known.
@@ -21,8 +18,17 @@ type Rope =
   | letters(Size, Size)  // Where they start and end.
   | joined(u32, u32)
 
-// `opening` is a text with the same first `opening_size` bytes, and may be this one.
-type StoredText { length: Int, opening: u32, rope: Rope }
+// A loop that adds to a text leaves its first letter a million left halves down. So each join has a
+// shortcut to the text that's 2^rank - 1 of them down, as in a skew-binary list.
+type StoredText { length: Int, rope: Rope, shortcut: u32 = 0, rank: u8 = 0 }
+
+type Unread = all_of(u32) | past_shortcut(u32)
+
+// Bytes that lie together on a shelf.
+data Span { shelf: u32 = 0, start: Size = 0, end: Size = 0 }
+
+// A place in a text. What's left is `span`, and then `later` from its end.
+type Cursor { span: Span = Span {}, later: List<Unread>, opened: Int = 0 }
 
 type Shelf { texts: List<StoredText> = [], letters: Text = "" }
 
@@ -98,7 +104,7 @@ pub fn Store.add_digits(edit self, number: Int) -> Word {
   start = letters.size
   letters.add_int(number)
   end = letters.size
-  @add_rope(made, end - start, :letters(start, end))
+  @add_stored(made, StoredText { length: end - start, rope: :letters(start, end) })
 }
 
 // In characters.
@@ -107,12 +113,19 @@ pub fn Store.length(self, text: Word) -> Int { @stored(text).length }
 pub fn Store.join(edit self, left: Word, right: Word) -> Word {
   if @length(left) == 0 { return right }
   if @length(right) == 0 { return left }
-  joined = @add_rope(made, @length(left) + @length(right), :joined(u32(left), u32(right)))
-  if @length(left) >= opening_size {
-    @shelves[made].texts[joined >> 1].opening = @stored(left).opening
+  var joined = StoredText {
+    length: @length(left) + @length(right),
+    rope: :joined(u32(left), u32(right)),
+    shortcut: u32(left),
+    rank: 1,
   }
 
-  joined
+  near = @stored(left)
+  if near.rank > 0 and near.rank == @stored(near.shortcut).rank {
+    (joined.shortcut, joined.rank) = (@stored(near.shortcut).shortcut, near.rank + 1)
+  }
+
+  @add_stored(made, joined)
 }
 
 pub fn Store.text(self, text: Word) -> Text {
@@ -129,7 +142,7 @@ pub fn Store.text(self, text: Word) -> Text {
 // time. Returns whether that was all of it.
 pub fn Store.read_start(self, text: Word, size: Size, use: fn(Str)) -> Bool {
   var room = size
-  @read(if size < opening_size { @stored(text).opening } else { text }, letters => {
+  @read(text, letters => {
     fitting = letters.first_bytes(room)
     use(fitting)
     room -= fitting.size
@@ -139,16 +152,45 @@ pub fn Store.read_start(self, text: Word, size: Size, use: fn(Str)) -> Bool {
 
 // Passes on each run of a text's letters, and returns false as soon as `wants_more` does.
 fn Store.read(self, text: Word, wants_more: fn(Str) -> Bool) -> ignorable Bool {
-  var next = u32(text), later = List<u32>()
+  var cursor = Cursor.new(text)
+  while @move_on(edit cursor) {
+    Span { shelf, start, end } = cursor.span
+    if not wants_more(@shelves[shelf].letters[start..end]) { return false }
+  }
+
+  true
+}
+
+fn Cursor.new(text: Word) -> Cursor { Cursor { later: [:all_of(u32(text))] } }
+
+// Moves to the next run of letters, or returns false at the end. The joins that it opens on the way
+// go by the logarithm of the text's length.
+inline fn Store.move_on(self, edit cursor: Cursor) -> ignorable Bool {
+  var next = cursor.later.pop() else return false
   loop {
-    match @stored(next).rope {
-      :letters(start, end) => {
-        if not wants_more(@shelves[next & 1].letters[start..end]) { return false }
-        next = later.pop() else return true
+    cursor.opened += 1
+    match next {
+      :all_of(text) => {
+        stored = @stored(text)
+        if stored.rope is :letters(start, end) {
+          cursor.span = Span { shelf: text & 1, start, end }
+          return true
+        }
+
+        cursor.later.push(:past_shortcut(text))
+        next = :all_of(stored.shortcut)
       }
-      :joined(left, right) => {
-        later.push(right)
-        next = left
+      :past_shortcut(text) => {
+        stored = @stored(text)
+        :joined(left, right) = stored.rope else panic("only a join has a shortcut")
+        next = :all_of(right)
+
+        // The shortcut goes to the left half, and then takes two more.
+        if stored.rank > 1 {
+          cursor.later.push(next)
+          cursor.later.push(:past_shortcut(left))
+          next = :past_shortcut(@stored(left).shortcut)
+        }
       }
     }
   }
@@ -159,12 +201,12 @@ inline fn Store.stored(self, text: Word) -> read StoredText { @shelves[text & 1]
 fn Store.add_letters(edit self, shelf: Int, text: Str) -> Word {
   start = @shelves[shelf].letters.size
   @shelves[shelf].letters.add(text)
-  @add_rope(shelf, text.char_count(), :letters(start, start + text.size))
+  rope = Rope.letters(start, start + text.size)
+  @add_stored(shelf, StoredText { length: text.char_count(), rope })
 }
 
-fn Store.add_rope(edit self, shelf: Int, length: Int, rope: Rope) -> Word {
+fn Store.add_stored(edit self, shelf: Int, text: StoredText) -> Word {
   edit texts = @shelves[shelf].texts
-  word = 2 * texts.size + shelf
-  texts.push(StoredText { length, opening: u32(word), rope })
-  word
+  texts.push(text)
+  2 * (texts.size - 1) + shelf
 }

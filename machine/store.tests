@@ -8,7 +8,7 @@ test "a pair of any size is read back as it was made" (halves: List<(Int, Int)>)
 
 test "the start of a text is the same however it was joined" (seed: Int) {
   var store = Store.new(), rng = random.new(seed)
-  var texts: List<Text> = ["", "a", "é€", "b".repeat(opening_size - 1), "c".repeat(opening_size)]
+  var texts: List<Text> = ["", "a", "é€", "b".repeat(255), "c".repeat(256)]
   var words = texts.map(text => store.add_text(text))
   for _ in 0..12 {
     (left, right) = (rng.below(texts.size), rng.below(texts.size))
@@ -18,12 +18,30 @@ test "the start of a text is the same however it was joined" (seed: Int) {
 
   for index, text in texts {
     expect store.text(words[index]) == text
-    for size in [0, 3, opening_size - 1, opening_size, opening_size + 1, text.size] {
+    for size in [0, 3, 255, 256, 257, text.size] {
       var start = ""
       is_whole = store.read_start(words[index], size, letters => start.add(letters))
       expect start == text.first_bytes(size) and is_whole == (text.size <= size)
     }
   }
+}
+
+test "a text that grew a letter at a time is read in order, with few joins opened for each" {
+  var store = Store.new(), text = "", rng = random.new(1)
+  var word = store.add_text("")
+  chance_at_end = each(1.0, 0.99, 0.5, 0.0)
+  for number in 0..5000 {
+    digit = store.add_digits(number % 7)
+    (word, text) = if rng.chance(chance_at_end) {
+      (store.join(word, digit), "{text}{number % 7}")
+    } else {
+      (store.join(digit, word), "{number % 7}{text}")
+    }
+  }
+
+  expect store.text(word) == text
+  var cursor = Cursor.new(word)
+  while store.move_on(edit cursor) { expect replace(edit cursor.opened, 0) < 40 }
 }
 
 test "an emptied store has the program's texts, and nothing that a run made" (texts: List<Text>) {
