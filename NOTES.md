@@ -26,6 +26,7 @@ None.
     results, visits, faults and steps are what they'd have been without it.
 13. A line that was given up to make room for others is tried again once they no longer need that
     room. Trying again comes to an end, and small edits beside a line that can't fit stay quick.
+14. A slow or endless line doesn't starve the lines that don't need it.
 
 ## Other rules
 - A variable that's used where it can't be seen is marked, as a piece of the wrong type is.
@@ -33,6 +34,7 @@ None.
 - A call with too many or too few arguments is marked as a whole.
 - A function sees only its parameters. If it saw lines too, a filling could make one depend on itself.
 - A text's length counts Unicode code points, and two texts are the same only if those all are.
+- Comparing two texts takes steps by how far in they first differ, and can be paused partway.
 - A calculation with a fault never gets a value, so a branch that needs it is never taken.
 - A marked piece isn't run, and the holes in it aren't listed. Replacing one of its parts leaves its
   mark as it is, and repeats no work.

@@ -92,8 +92,8 @@ to 18 digits, and division rounds down. [building.stet](building.stet) explains 
   memory is full, and then every line is run again. With the default limit, that's once in about 25
   edits to a loop of 100,000 visits, 300 to a line of 2,000 pieces, or 100,000 to a small one. Old
   nodes are only checked against the limit at an edit, so with a run they can come to twice that.
-- **Keep `max_text_length` modest.** That's up to the host, since comparing or viewing a text writes it
-  all out, outside `max_memory` and without a pause.
+- **Keep `max_text_length` modest.** That's up to the host, since viewing a text writes it all out,
+  outside `max_memory` and without a pause.
 - **To undo an edit,** put back what came out, or keep a `copy` of the machine from before it.
 
 ## How it works

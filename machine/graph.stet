@@ -312,6 +312,14 @@ pub fn Graph.calculate(edit self, tree: Tree, node: NodeId, left: Word, right: W
   pending(cell)
 }
 
+// Whether a calculation is ready, and may take so long that it has to be paused.
+pub inline fn Graph.is_slow(self, node: Node, left: Word, right: Word) -> Bool {
+  node.content.kind is :binary(:same_text)
+    and is_known(left)
+    and is_known(right)
+    and @store.is_slow_to_compare(left, right)
+}
+
 pub fn Graph.has_work(self) -> Bool { @has_light_work() or not @agenda.is_empty() }
 
 // Chooses the first ready cell as the one that's running. It stays on the agenda until `finish`.

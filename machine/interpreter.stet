@@ -4,6 +4,7 @@ part hot_loop
 import ./bytecode { Address, Code, Register, Site, finish_address }
 import ./compiler { Compiler, Entry }
 import ./graph { Graph }
+import ./store { Comparison }
 import ./tree { Tree }
 import ./words { Cell, NodeId, Word, is_known }
 
@@ -17,11 +18,17 @@ pub type Thread {
   next: Address = 0,
   // Where a row is put together.
   row: List<Word> = [],
+  // How far the next instruction has got, if it was paused while comparing texts.
+  comparison: Comparison? = none,
 }
 
 pub fn Thread.new() -> Thread { Thread {} }
 
-pub fn Thread.bytes(self) -> Int { 8 * @registers.size }
+pub fn Thread.bytes(self) -> Int {
+  @call_bytes() + (@comparison.map(paused => paused.bytes()) else 0)
+}
+
+fn Thread.call_bytes(self) -> Int { 8 * @registers.size }
 
 pub fn Thread.start(edit self, tree: Tree, edit compiler: Compiler, graph: Graph, cell: Cell) {
   node = tree.node(cell.node)
@@ -30,7 +37,10 @@ pub fn Thread.start(edit self, tree: Tree, edit compiler: Compiler, graph: Graph
   @base = 1
   @make_room(compiler.code)
   @registers[0] = return_link(finish_address, 0)
-  for slot in 0..node.slots {
+
+  // A calculation that has its operands needs no variables, and its row may have none.
+  needed_slots = if has_operands and node.content.kind is :binary(_) { 0 } else { node.slots }
+  for slot in 0..needed_slots {
     @registers[1 + slot] = graph.follow(graph.rows.saved(cell, slot))
   }
 
@@ -51,7 +61,7 @@ pub fn Thread.run(
 ) -> Stop {
   // The largest line is given up when memory runs out, so a paused thread's size has to be for the
   // calls that it's in now.
-  claim if result is :paused { @bytes() <= 32 * (@base + compiler.code.frame_size) }
+  claim if result is :paused { @call_bytes() <= 32 * (@base + compiler.code.frame_size) }
 
   loop {
     @make_room(compiler.code)
@@ -105,7 +115,7 @@ fn Thread.run_unusual(
       compiler.expand(tree, @next)
     }
     :defer => @suspend(tree, compiler.code, edit graph, until)
-    else => return @run_site(tree, compiler.code, edit graph)
+    else => return @run_site(tree, compiler.code, edit graph, until)
   }
 
   true
@@ -127,7 +137,7 @@ fn Thread.suspend(edit self, tree: Tree, code: Code, edit graph: Graph, until: I
 }
 
 // Does what a calculation or a test stands for, when an input is pending or there's a fault.
-fn Thread.run_site(edit self, tree: Tree, code: Code, edit graph: Graph) -> Bool {
+fn Thread.run_site(edit self, tree: Tree, code: Code, edit graph: Graph, until: Int) -> Bool {
   site = code.sites[@next]
   for input in site.inputs {
     // A register may refer to a cell that's since been done. If so, the hot loop tries again.
@@ -144,6 +154,10 @@ fn Thread.run_site(edit self, tree: Tree, code: Code, edit graph: Graph) -> Bool
 
   content = tree.node(site.node).content
   if content.kind is :unary(_) | :binary(_) {
+    if content.kind is :binary(:same_text) and @compare_slowly(tree, edit graph, site, until) {
+      return true
+    }
+
     @set(site.place.to, @work_out(tree, edit graph, site, site.node), site.end)
     return true
   }
@@ -155,6 +169,22 @@ fn Thread.run_site(edit self, tree: Tree, code: Code, edit graph: Graph) -> Bool
   }
 
   @set(site.place.to, graph.stall(tree, site.node, @row), site.end)
+  true
+}
+
+// Takes a comparison of texts further, and ends its instruction once there's an answer. Returns
+// false if it isn't a slow one.
+fn Thread.compare_slowly(edit self, tree: Tree, edit graph: Graph, site: Site, until: Int) -> Bool {
+  left = @registers[@base + site.inputs[0].register]
+  right = @registers[@base + site.inputs[1].register]
+  if not graph.is_slow(tree.node(site.node), left, right) { return false }
+
+  var comparison = @comparison.take() else Comparison.new(left, right, edit graph.steps)
+  match comparison.go_on(graph.store, edit graph.steps, until) {
+    some(is_same) => @set(site.place.to, Int(is_same), site.end)
+    none => @comparison = comparison
+  }
+
   true
 }
 

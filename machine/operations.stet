@@ -42,7 +42,7 @@ pub inline fn binary(
   match operator {
     :join if store.length(left) + store.length(right) > max_text_length => none
     :join => store.join(left, right)
-    :same_text => Int(is_same_text(left, right, store))
+    :same_text => Int(store.is_same_text(left, right))
     else => Int(try on_numbers(operator, Number(left), Number(right)))
   }
 }
@@ -55,12 +55,11 @@ pub fn fault_of(operator: Operator, right: Word) -> Fault {
 
 // The steps that `binary` takes beyond the first.
 pub fn extra_steps(operator: Binary, left: Word, right: Word, store: Store) -> Int {
-  is_compared = operator == :same_text and store.length(left) == store.length(right)
-  if is_compared { store.length(left) } else { 0 }
-}
-
-fn is_same_text(left: Word, right: Word, store: Store) -> Bool {
-  store.length(left) == store.length(right) and store.text(left) == store.text(right)
+  if operator == :same_text and store.may_differ_inside(left, right) {
+    store.length(left)
+  } else {
+    0
+  }
 }
 
 // False is 0, and true is 1. Returns none for a fault, or an operator that isn't for numbers.

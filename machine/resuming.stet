@@ -1,5 +1,5 @@
 // Takes cells further after an edit. A calculation, a choice of side or a pair is light work, which
-// is done here at once and in any order. Anything that might not end goes on the agenda.
+// is done here at once and in any order. Anything that might take long goes on the agenda.
 part of graph
 
 import ./store { empty_list }
@@ -186,6 +186,11 @@ inline fn Graph.answer(edit self, tree: Tree, cell: Cell, node: Node) -> Word? {
 
   last = node.content.part_count - 1
   (left, right) = (@operand(tree, cell, 0), @operand(tree, cell, last))
+  if @is_slow(node, left, right) {
+    @schedule(tree, cell, resuming)
+    return none
+  }
+
   if is_known(left) and is_known(right) {
     answer = @apply(node, left, right)
     if answer is none { @add_fault(cell) }

@@ -10,7 +10,7 @@ pub data Options {
   // the line that takes the most is given up. Until the run ends, they get a 16th more.
   max_memory: MemoryLimit = 256 << 20,
   // A join that would make more characters than this is a fault. Doubling a text soon gets here.
-  // Keep it modest, since comparing or viewing a text writes it all out, whatever `max_memory` is.
+  // Keep it modest, since viewing a text writes it all out, whatever `max_memory` is.
   max_text_length: Size = 1_000_000,
   // How long one line runs before the next has its turn. It changes no run that finishes.
   steps_per_turn: StepsPerTurn = 20_000,

@@ -1,5 +1,7 @@
 // The lists and texts of a run. A word of one of those types is a position here. Nothing is freed
 // while the run lasts, since any saved variable may refer to it.
+part comparing
+
 import ./words { Word }
 
 // Above this a list is one of the small pairs, and below it one of the large ones.

@@ -44,6 +44,26 @@ test "a text that grew a letter at a time is read in order, with few joins opene
   while store.move_on(edit cursor) { expect replace(edit cursor.opened, 0) < 40 }
 }
 
+test "two texts are the same just if their letters are, however they were joined" (seed: Int) {
+  var store = Store.new(), rng = random.new(seed), steps = 0
+  var texts: List<Text> = ["", "", "a", "a", "aa", "😀", "😀😀", "😁"]
+  var words = texts.map(text => store.add_text(text))
+  for _ in 0..30 {
+    (left, right) = (rng.below(texts.size), rng.below(texts.size))
+    texts.extend([texts[left] + texts[right], texts[left] + texts[right]])
+    words.extend([store.join(words[left], words[right]), store.add_text(texts[texts.size - 1])])
+  }
+
+  for index, left in words {
+    for other, right in words {
+      is_same = texts[index] == texts[other]
+      var comparison = Comparison.new(left, right, edit steps)
+      expect comparison.go_on(store, edit steps, Int.max_value()) == is_same
+      expect store.is_slow_to_compare(left, right) or store.is_same_text(left, right) == is_same
+    }
+  }
+}
+
 test "an emptied store has the program's texts, and nothing that a run made" (texts: List<Text>) {
   var store = Store.new()
   words = texts.map(text => {

@@ -41,6 +41,22 @@ test "an endless loop that compares long texts doesn't hold up another line" {
   expect m.run(200_000_000) == :paused and shown(m, slow) == "9227465"
 }
 
+test "a comparison that waited among many variables is resumed a step at a time" {
+  var m = Machine.new()
+  (s, blank, last) = (m.variable("s", :text), m.hole(), each("*", "+"))
+  var piece = m.let(s, blank, m.binary(stars(edit m, 100), :same_text, m.get(s)))
+  for _ in 0..5 {
+    piece = m.let(m.variable("other", :number), m.number(1), piece)
+  }
+
+  is_same = m.line("is_same", :boolean, piece)
+  expect m.run() == :finished
+
+  m.fill(blank, m.text("*".repeat(99) + last))
+  while m.run(1) == :paused { expect shown(m, is_same) != "{last != "*"}" }
+  expect shown(m, is_same) == "{last == "*"}"
+}
+
 // How a loop adds two stars to a text.
 type Growth = at_end | at_start | at_both_ends
 
