@@ -48,6 +48,11 @@ pub fn Machine.short_form(self, value: Value, width: Size = usual_width) -> Text
   take description.out
 }
 
+// The short form of each of these values.
+pub fn Machine.short_forms(self, values: [Value], width: Size = usual_width) -> List<Text> {
+  values.map(value => @short_form(value, width))
+}
+
 fn Machine.prepare_descriptions(edit self) {
   if @checker.open.is_empty() { return }
 
