@@ -239,7 +239,10 @@ pub fn Editor.check_descriptions(self, source: Source, width: Size) {
   marked = @machine.holes().filter_map(hole => hole.mark.map(_ => hole.piece))
   plain = Describer { machine: @machine, phrases, marked, width }
   short = Describer { ..plain, is_short: true }
-  for value in @values() {
+  values = @values()
+  together = @machine.short_forms(values, width)
+  for index, value in values {
+    expect together[index] == @machine.short_form(value, width)
     expect @machine.short_form(value, width) == short.describe(value)
     expect @machine.describe(value, width) == plain.describe(value)
   }

@@ -1,6 +1,7 @@
 // Short forms of sums that have far more terms than cells, or totals that aren't Numbers.
 import big { Integer }
 import holes { Loop, Machine, Number, Piece, Variable, max_number }
+import random
 import ./helpers { blank, short }
 import ./hungry { settle, sum }
 
@@ -71,4 +72,26 @@ test "a wide list of running totals doesn't read their shared sum again for each
   line = m.line("totals", :list(:number), m.call(f, [m.number(100_001), a]))
   items = List.filled_by(100_000, index => "{index + 1} + {blank(a)}").join(", ")
   expect settle(edit m) == :finished and short(m, line, 1 << 30) == "[{blank(a)}, {items}]"
+}
+
+// Every line adds up copies of 2^3319 and its negative, and is modeled by their signs, in order.
+// Seven of them have 1,000 digits, and eight have more.
+test "a total is left out just if it passes 1,000 digits on the way, however it's asked for" {
+  var m = Machine.new(), rng = random.new(each(0..8))
+  var signs: List<List<Int>> = [[1], [-1]]
+  var lines = signs.map(sign => add_doubling(edit m, Number(sign[0]), m.hole(), 3319))
+  for _ in 0..60 {
+    (left, right) = (rng.below(lines.size), rng.below(lines.size))
+    lines.push(m.line("line", :number, m.binary(m.get(lines[left]), :add, m.get(lines[right]))))
+    signs.push(signs[left] + signs[right])
+  }
+
+  expect settle(edit m) == :finished
+  together = m.short_forms(lines.filter_map(line => m.result(line)), 2000)
+  for index, terms in signs {
+    is_too_long = any count in 0..=terms.size { terms[..count].sum().abs() >= 8 }
+    total = Integer.from_int(2).pow(3319).mul_int(terms.sum())
+    expect together[index].starts_with(if is_too_long { "… + " } else { "{total} + " })
+    expect together[index] == short(m, lines[index], 2000)
+  }
 }
