@@ -78,6 +78,7 @@ None.
 - An addition whose sides are both known isn't a sum, so a short form leaves it as it is. Either it
   has a fault, or a paused run hasn't got to it and it may yet have one.
 - A short form's total is exact past 18 digits. It's `…` if it runs further past the width than a
-  number could, or passes 1,000 digits on the way, even if later terms would bring it back down.
+  number could, or passes 1,000 digits on the way from left to right, even if later terms would
+  bring it back down.
 - A sum's term that's still running, out of memory or gone counts as one of its other terms.
 - Past the width, each of a sum's first three other terms is cut as an operand is, to `…` or `(…)`.

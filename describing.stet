@@ -2,7 +2,8 @@
 part of holes
 
 import ./machine/store { Pair, empty_list }
-import ./machine/terms { Total, written_terms }
+import ./machine/terms { written_terms }
+import ./machine/totals { Total }
 
 // Suspended work can be millions of cells deep, and only its last few steps are worth reading.
 const shown_depth = 6
@@ -125,7 +126,7 @@ fn Machine.write_cell(self, edit to: Description, cell: Cell, depth: Int, is_ope
 fn Machine.write_sum(self, edit to: Description, cell: Cell, depth: Int) {
   edit remembered = to.remembered else panic("it's a short form")
   sum = @gather(pending(cell), edit remembered)
-  to.write_total(sum.total)
+  to.write_total(sum.known.total())
   for index, term in sum.others.first_items(written_terms) {
     if index > 0 { to.out.add(" + ") }
     @write(edit to, term, :number, depth + 1, is_operand: true)
