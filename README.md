@@ -9,7 +9,7 @@ that it touches.
 Add it to a Stet project with `stet add PATH school/holes`.
 
 ```stet
-import school/holes { Machine }
+import school/holes { Machine, Piece }
 
 fn main() {
   var m = Machine.new()
@@ -36,6 +36,16 @@ fn main() {
 }
 ```
 
+To show many short forms at once, collect their values first:
+
+```stet
+// The short forms of the variables at a blank's first 100 visits.
+pub fn screenful(m: Machine, blank: Piece) -> List<Text> {
+  seen = m.visits(blank).first_items(100).flat_map(visit => m.variables_at(visit))
+  m.short_forms(seen.map(variable => variable.value))
+}
+```
+
 [demo/main.stet](demo/main.stet) is a longer session, with a loop, a branch and a marked hole. Build
 it with `stet build demo/main.stet -o tmp/demo`.
 
@@ -53,7 +63,7 @@ to 18 digits, and division rounds down. [building.stet](building.stet) explains 
 | Name things | `variable`, `let`, `function` (then fill its `body`), `call`, `line` |
 | Run | `run`, `steps` |
 | Edit | `fill`, `replace`, `remove_line`; `line` or `restore_line`, with `above:` to insert |
-| Read results | `result`, then `view` for one layer as data, or `describe` or `short_form` for text; `faults` |
+| Read results | `result`, then `view` for one layer as data, or `describe`, `short_form` or `short_forms` for text; `faults` |
 | Read holes | `holes`, `visits`, `variables_at` |
 
 - **A child's mistake is never refused.** A piece that doesn't fit becomes a marked hole, which is
@@ -73,6 +83,8 @@ to 18 digits, and division rounds down. [building.stet](building.stet) explains 
   further past the width than a number can, or if adding it up goes past 1,000 digits. Each call reads
   the whole of the sums that it writes, outside `max_memory` and without a pause, so ask only for the
   values that are on show.
+- **Ask for a screenful in one call to `short_forms`,** as in the example above. It gives the same
+  texts, and reads each sum once, however many of the values use it.
 - **`run` takes a number of steps,** and returns `:finished`, `:paused` or `:out_of_memory`. Lines
   take turns, so an endless loop holds up only its own line and those that need it.
 - **When the memory fills, the line that takes the most is given up.** It shows `(out of memory)`,

@@ -22,7 +22,7 @@ const longest_number = "{-max_number}".size
 type Description {
   out: Text = "",
   width: Size,
-  // Only a short form has this. It lasts for the whole value, since a list's items may share sums.
+  // Only a short form has this. It lasts for the whole call, since values may share sums.
   remembered: Map<Word, Terms>? = none,
 }
 
@@ -42,16 +42,18 @@ pub fn Machine.describe(self, value: Value, width: Size = usual_width) -> Text {
 
 // Writes a value as `describe` does, but with each waiting sum gathered up, so `(1 + ?3) + 2` is
 // `3 + ?3`. The total of its known numbers comes first, and then up to three other terms. This
-// reads the whole of each sum that it writes.
+// reads the whole of each sum that it writes, so use `short_forms` for more than one value.
 pub fn Machine.short_form(self, value: Value, width: Size = usual_width) -> Text {
-  var description = Description { width, remembered: Map<Word, Terms>() }
-  @write(edit description, @word_of(value), value.type, 0)
-  take description.out
+  @short_forms([value], width)[0]
 }
 
-// The short form of each of these values.
+// The short form of each of these values. The sums that they share are read only once.
 pub fn Machine.short_forms(self, values: [Value], width: Size = usual_width) -> List<Text> {
-  values.map(value => @short_form(value, width))
+  var description = Description { width, remembered: Map<Word, Terms>() }
+  values.map(value => {
+    @write(edit description, @word_of(value), value.type, 0)
+    replace(edit description.out, "")
+  })
 }
 
 fn Machine.prepare_descriptions(edit self) {

@@ -23,7 +23,7 @@ inline fn Machine.sides_of_sum(self, word: Word) -> (Word, Word)? {
 }
 
 // A sum can be millions of cells deep, so this doesn't recurse. `remembered` has the terms of some
-// of the sums that this description has read.
+// of the sums that have been read so far.
 fn Machine.gather(self, sum: Word, edit remembered: Map<Word, Terms>) -> Terms {
   var terms = Terms.new(), outer = List<Terms>(), unread: List<Unread> = [:side(sum)], opened = 0
   while unread.pop() is some(next) {

@@ -112,6 +112,8 @@ pub spec fn Added.low(self) -> Int { min(value_or_zero(@lowest), @end()) }
 
 pub spec fn Added.high(self) -> Int { max(value_or_zero(@highest), @end()) }
 
-spec fn value_or_zero(point: Frozen<Integer>?) -> Int { if point is some(number) { number.value() } else { 0 } }
+spec fn value_or_zero(point: Frozen<Integer>?) -> Int {
+  if point is some(number) { number.value() } else { 0 }
+}
 
 spec fn limit() -> Int { too_long_from.value() }
