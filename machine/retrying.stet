@@ -9,7 +9,7 @@
 part of runner
 
 // The lines that filled the memory. They'd do so again, unless one of them is dropped or one of
-// these holes is filled.
+// these holes is filled. `is_over_half` is set if no machine with half the limit could finish them.
 data Blame { lines: Set<LineNumber>, holes: Set<HoleId>, is_over_half: Bool }
 
 // A line that has been given up waits for an edit to what's blamed, or for this much free memory
@@ -25,7 +25,7 @@ data Failures { count: Int = 0, added: Int = 0 }
 // A failure counts until there's an edit to what's blamed.
 type LastResort = untried | started | failed(Frozen<Blame>)
 
-// Takes the first few of `usages`, which are being given up.
+// `chosen` is the first few of `usages`, which are being given up.
 fn Runner.make_wait(edit self, tree: Tree, usages: [Usage], chosen: [Usage]) {
   if @trial is some(trial) {
     added = trial.room + @excess()
@@ -95,6 +95,7 @@ fn Runner.retry_helped(edit self, is_helped: fn(Blame) -> Bool) {
 // first, so that one that turns out to be endless is the largest by the time it fills the memory.
 fn Runner.try_again(edit self, tree: Tree, types: Types) {
   if not @unstarted.is_empty() { return }
+
   (needed, line) = @given_up.map((line, wait) => (wait.room, line)).min() else return
   has_last_resort =
     @last_resort is :untried and not @given_up.any((_, wait) => wait.blame.is_over_half)

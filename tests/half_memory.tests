@@ -44,3 +44,22 @@ test "it does in a fixed set of programs, most of which fit" {
   set_time_limit(120s)
   expect List.filled_by(100, seed => check_survivors(seed)).count(fits => fits) > 50
 }
+
+// They wait for the first line with all their calls made, and leave it no room.
+test "recursions that shut out a line they need all end, whenever the program is edited" {
+  var program = Loads.new(max_memory / 4, 64)
+  for _ in 0..9 {
+    program.add(:recursion(Recursion { bytes: max_memory / 10, delay: 0, need: :at_deepest }))
+  }
+
+  while program.machine.run(500) == :paused {
+    var edited = copy program
+    edited.remove(4)
+    edited.add(:visits(1040))
+    expect settle(edit edited.machine) == :finished
+    outcomes = edited.outcomes()
+    expect outcomes[..8].all(((_, result)) => result == "1") and outcomes[8].0 == 10
+  }
+
+  expect program.outcomes().all(((_, result)) => result == "1")
+}
