@@ -1,7 +1,9 @@
 # Notes
 
 ## Open questions
-None.
+- May a run go a 16th over `max_memory` on the way? I let it, though it has to end within the limit.
+  Without that margin, either a line that only just fits stays given up, or a small edit reruns one
+  that can't fit. So a recursion that needs slightly more than the limit now finishes.
 
 ## Rules that must always hold
 1. Filling a hole and resuming gives me exactly what running my program from the start would: the
@@ -54,7 +56,8 @@ None.
   the last edit, it also needs room for the lines that it wakes.
 - If what edits and fillings have left behind may be all that keeps a line out, the run starts over.
 - Before a run ends out of memory, the whole program is run a line at a time, unless it's known not to
-  fit in half the memory. The lines that had finished go first.
+  fit in half the memory. The lines that had finished go first. Each waits for those before it, even a
+  slow one, until the next edit: rule 8 comes before rule 14 here.
 - A given-up line keeps its earliest fault at each piece, as it does its earliest visit to each hole.
   It keeps them even if a later filling stops it before it gets there.
 - What's too large to keep of such a visit's values, and any other visit in them, shows

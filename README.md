@@ -86,13 +86,17 @@ to 18 digits, and division rounds down. [building.stet](building.stet) explains 
 - **Ask for a screenful in one call to `short_forms`,** as in the example above. It gives the same
   texts, and reads each sum once, however many of the values use it.
 - **`run` takes a number of steps,** and returns `:finished`, `:paused` or `:out_of_memory`. Lines
-  take turns, so an endless loop holds up only its own line and those that need it.
+  take turns, so an endless loop holds up only its own line and those that need it. A paused run is
+  about as quick to read as a finished one.
 - **When the memory fills, the line that takes the most is given up.** It shows `(out of memory)`,
   and keeps only its earliest visit to each hole. Lines that need it wait, the others go on, and runs
   end with `:out_of_memory` for as long as some line is given up. `Options` sets the limit, which is
   about 256 MiB, or two and a half million visits to a hole in a loop. It counts what suspended work
   could come to take, which is often far more than it does. A run may go a 16th over the limit on the
   way, but has to end within it.
+- **A given-up line is tried again** when the others are done, if they now leave room for what it had
+  taken, whether they've been given up, filled, changed or removed. A line that never ends can keep it
+  waiting.
 - **A program that fits in half the limit always finishes,** whatever ran out earlier. That is, if a
   fresh machine with half of `max_memory` would finish it, so does the edited one, with the same
   results, faults and visits. Memory is checked between turns, so for deep recursions this needs
@@ -125,6 +129,10 @@ again. When old nodes fill the memory, the tree is made afresh.
 Lines share their rows and lists, so memory is freed by [starting the run over](machine/recovery.stet),
 without the lines that have been given up. Their earliest visits are [copied](machine/keeping.stet)
 first, into about a 32nd of the limit. A line that took only calls is dropped without all that.
+Given-up lines are [tried again](machine/retrying.stet) one by one, smallest first.
+
+A text is a tree of joins, with [shortcuts](machine/store.stet) to its start. Two are
+[compared](machine/comparing.stet) only up to their first difference, and that can be paused.
 
 A short form [gathers](gathering.stet) a sum by walking its cells. It remembers some of the sums that
 it has read, so the time goes by the number of cells, however often each is used.
@@ -166,16 +174,27 @@ the first nearly fill the default memory.
 | The loop's body | Passes | Time | Peak memory |
 |-|-:|-:|-:|
 | `sum + i` | 100,000 | 6 ms | 13 MB |
-| `sum + i` | 3 million | 0.25 s | 110 MB |
-| `(i + ?) + sum` | 2 million | 0.2 s | 110 MB |
-| `sum + sum` | 3 million | 1 to 2 s | 320 MB |
-| `first + sum`, with totals of about 1,000 digits | 3 million | 0.4 s | 240 MB |
+| `sum + i` | 3 million | 0.25 s | 120 MB |
+| `(i + ?) + sum` | 2 million | 0.2 s | 125 MB |
+| `sum + sum` | 3 million | 1 to 2 s | 360 MB |
+| `first + sum`, with totals of about 1,000 digits | 3 million | 0.4 s | 250 MB |
+
+[bench/waits.stet](bench/waits.stet) has long texts and a screenful, and
+[bench/pauses.stet](bench/pauses.stet) reads runs at each of their pauses.
+
+| Work | Time |
+|-|-:|
+| Comparing two growing texts a million times, if their first letters differ | 0.3 s |
+| Fibonacci of 35, beside endless comparisons of a million stars | 0.8 s |
+| Running a sum of 3 million passes, and `short_forms` of 100 visits that see it | 0.55 s |
+| The short form of 100,000 terms, at the worst pause and after the run | 20 and 8 ms |
+| Listing a million visits by two lines, at the worst pause and after the run | 80 and 10 ms |
 
 ## What's proved, and what's tested
 
 Each proof is about one part of the machine, and none covers a whole run. So the rules in
 [NOTES.md](NOTES.md), such as that resuming gives what a run from the start does, are tested but not
-proved. [REVIEWS.md](REVIEWS.md) has cases that break the rules on running out of memory. Only the
+proved. [REVIEWS.md](REVIEWS.md) has what reviews have tried, and some known gaps. Only the
 basic arithmetic and the encoding of values are proved never to panic or hang. The other proofs are
 about calls that return, and indexes are checked as the machine runs.
 
@@ -194,7 +213,7 @@ about calls that return, and indexes are checked as the machine runs.
 | Inserting or removing a line leaves the others in their order, and keeps each one's position right. | That scopes, visits and faults go by those positions. |
 | Taking dropped visits off a hole's list leaves just the others, in the same order. | Which lines an edit touches, which visits count as dropped, and which holes' lists are looked at. |
 | If `line`, `fill`, `replace`, `remove_line` or `restore_line` is refused, the machine is unchanged. | Which calls are refused. |
-| As a short form takes in a sum's terms, it keeps the first unknown ones in order, and the total exact. A total that reaches the limit is given up, and never becomes a wrong number. | Finding all of a sum's terms, reusing sums that it has already read, writing the text, and that the limit is 1,000 digits. |
+| As a short form takes in a sum's terms, it keeps the first unknown ones in order, and the total exact. It also keeps the lowest and highest that the total has been. A total is left out if one of those reaches the limit, and never becomes a wrong number. | Finding all of a sum's terms, reusing sums that it has already read, writing the text, and that the limit is 1,000 digits. That `short_forms` gives what `short_form` does. |
 
 Random editing sessions, with pauses, are compared with a [plain interpreter](tests/model.tests) that
 always runs from the start. They compare results, marks, faults, and the variables and order of visits.
@@ -207,7 +226,9 @@ always runs from the start. They compare results, marks, faults, and the variabl
   at the limit and after it, has to be right, and so does what the editor read earlier. Lines that
   fill the memory have to leave the rest alone, and [keep](tests/keeping.tests) their earliest visits.
   [Crowded sessions](tests/crowding.tests) have to finish whenever a fresh machine with half the
-  limit does. Nothing about giving up a line or recovering is proved.
+  limit does, as do [programs of many recursions](tests/half_memory.tests).
+  [Others](tests/retrying.tests) may leave a line given up only if it doesn't fit beside those on
+  show. Nothing about giving up a line or recovering is proved.
 - [Every kind of edit](tests/editing.tests) is made at random, with pauses and with little memory,
   and in the crowded sessions. Nothing that's read afresh may be left over from the old program, and
   lines that the plain interpreter finds untouched have to keep what they show. That an edit gives a
@@ -215,6 +236,10 @@ always runs from the start. They compare results, marks, faults, and the variabl
 - [Programs of sums](tests/sums.tests) have their short forms compared with the plain version, and
   their results, visits, faults and steps with a machine that's never asked for one. The compiler also
   checks that `short_form` only reads the machine.
+- [Long texts](tests/long_texts.tests) of many shapes have to compare exactly, in steps that go by
+  where they differ, and leave other lines their turns.
+- [Screenfuls](tests/screenfuls.tests) and [paused runs](tests/paused_reading.tests) have to be read
+  within a test's time limit.
 - [Relays](tests/relays.tests) have a long loop that needs a slow or endless line, and mustn't fill
   the memory while it waits.
 - [Counts of a list](tests/tally.tests) have their items filled in many orders, and have to stay quick
@@ -229,6 +254,7 @@ The lesson is compared with the plain interpreter at a small size. At its full s
 is checked against what the machine showed before it was tuned ([test/sessions.sh](test/sessions.sh)).
 [test/outside.sh](test/outside.sh) runs the example above and the demo from another project.
 [test/edits.sh](test/edits.sh) checks the answers of the long sessions of edits, and
-[test/sums.sh](test/sums.sh) the short forms of the largest sums. Random
+[test/sums.sh](test/sums.sh) the short forms of the largest sums. [test/waits.sh](test/waits.sh) and
+[test/pauses.sh](test/pauses.sh) put generous limits on the times of their benchmarks. Random
 sessions check that the memory that's counted covers what suspended results take. How far a run can go
 over its steps or its memory has only example tests.

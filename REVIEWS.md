@@ -1,5 +1,8 @@
 # Reviews
 
+Of the bugs below, only bug 3 is still open. Short forms of many visits are quick with `short_forms`,
+and a long comparison can be paused. The other known gaps remain.
+
 ## 2027-01-08, at 573f20b
 
 Three bugs, all in what happens after the memory fills. None was found in short forms.
