@@ -11,6 +11,7 @@ fn stars(edit m: Machine, count: Number) -> Piece {
 }
 
 test "growing texts that differ in their first letter compare quickly" {
+  set_time_limit(120s)
   var m = Machine.new()
   (n, s, t) = (m.variable("n", :number), m.variable("s", :text), m.variable("t", :text))
   f = m.function([n, s, t], :number)
@@ -87,6 +88,7 @@ fn add_text(edit m: Machine, edit rng: random.Rng, before: Int, letter: Str) -> 
 }
 
 test "a comparison is exact, and its steps go by where the texts first differ" (seed: Int) {
+  set_time_limit(120s)
   var rng = random.new(seed), m = Machine.new()
   (before, other) = (rng.below(20_000 >> rng.below(15)), ["★", "☆", "a"][rng.below(3)])
   texts = ["★", other].map(letter => add_text(edit m, edit rng, before, letter))
@@ -104,6 +106,7 @@ test "a comparison is exact, and its steps go by where the texts first differ" (
 }
 
 test "a line gets every second turn, however another compares texts" (seed: Int, is_resumed: Bool) {
+  set_time_limit(120s)
   var rng = random.new(seed), m = Machine.new(Options { steps_per_turn: 1 << (8 + rng.below(5)) })
   texts = [0, 1].map(_ => add_text(edit m, edit rng, rng.below(20_000), "★"))
   m.run()

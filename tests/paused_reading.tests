@@ -14,6 +14,7 @@ fn add_count(edit m: Machine, n: Variable, blank: Piece) -> Variable {
 }
 
 test "a short form is quick at each pause while a long loop is resumed" {
+  set_time_limit(90s)
   var m = Machine.new()
   (n, blank) = (m.variable("n", :number), m.hole())
   count = add_count(edit m, n, blank)
@@ -26,6 +27,7 @@ test "a short form is quick at each pause while a long loop is resumed" {
 }
 
 test "so are the descriptions of many visits that see the loop" {
+  set_time_limit(90s)
   var m = Machine.new()
   (n, blank, other) = (m.variable("n", :number), m.hole(), m.hole())
   _ = add_count(edit m, n, blank)

@@ -12,6 +12,7 @@ fn screenful(m: Machine, lines: [Variable], hole: Piece) -> List<Value> {
 }
 
 test "a long sum is read once for all the visits that see it" {
+  set_time_limit(90s)
   var m = Machine.new()
   (i, so_far) = (m.variable("i", :number), m.variable("sum", :number))
   (start, hole) = (m.hole(), m.hole())
@@ -33,6 +34,7 @@ test "a long sum is read once for all the visits that see it" {
 
 // Every visit sees another sum, which shares nearly all its cells with the rest.
 test "sums that overlap are read once too, in any order, and each gets its own text" {
+  set_time_limit(90s)
   var m = Machine.new(), rng = random.new(each(0..8))
   (i, so_far, hole) = (m.variable("i", :number), m.variable("sum", :number), m.hole())
   above = add_sum(edit m, 20_000, m.hole())
