@@ -215,7 +215,7 @@ about calls that return, and indexes are checked as the machine runs.
 | If `line`, `fill`, `replace`, `remove_line` or `restore_line` is refused, the machine is unchanged. | Which calls are refused. |
 | As a short form takes in a sum's terms, it keeps the first unknown ones in order, and the total exact. It also keeps the lowest and highest that the total has been. A total is left out if one of those reaches the limit, and never becomes a wrong number. | Finding all of a sum's terms, reusing sums that it has already read, writing the text, and that the limit is 1,000 digits. That `short_forms` gives what `short_form` does. |
 
-Random editing sessions, with pauses, are compared with a [plain interpreter](tests/model.tests) that
+Random editing sessions, with pauses, are compared with a [plain interpreter](tests/helpers/model.tests) that
 always runs from the start. They compare results, marks, faults, and the variables and order of visits.
 - [Small programs](tests/resuming.tests) use the whole language. They're also compared with a fresh
   machine, and while they're paused. `describe` and `short_form` are compared with a plain version.

@@ -1,11 +1,11 @@
 // Random sessions in which an edit has to repeat no work. This file can see the machine's store.
 import random
-import ./tests/editor { Editor }
-import ./tests/generator { Generator, pick_hole }
-import ./tests/helpers { seen, shown }
-import ./tests/model { Source, Work }
-import ./tests/rework { Rework }
-import ./tests/tally { Tally }
+import ./tests/helpers/editor { Editor }
+import ./tests/helpers/generator { Generator, pick_hole }
+import ./tests/helpers/model { Source, Work }
+import ./tests/helpers/reading { seen, shown }
+import ./tests/helpers/rework { Rework }
+import ./tests/helpers/tally { Tally }
 
 // Runs the machine, and returns the size of the pairs and texts that it made. None is ever freed or
 // shared, so this counts the times that it built a list or a text.

@@ -1,7 +1,7 @@
 // Edits to a program that has filled the memory, and edits that fill it with what they leave.
 import holes { Loop, Machine, Number, Options, Piece, Variable, max_number }
-import ./helpers { seen, shown }
-import ./hungry { Hunger, add_slow, hungry_piece, settle, sum }
+import ./helpers/hungry { Hunger, add_slow, hungry_piece, settle, sum }
+import ./helpers/reading { seen, shown }
 
 // As `sum`, with a piece for the number of passes.
 fn sum_over(edit m: Machine, i: Variable, over: Piece, term: Piece) -> Piece {

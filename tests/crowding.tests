@@ -1,10 +1,10 @@
 // Random sessions whose lines each take a good part of the memory, until their holes are filled.
 import holes { Progress, Type }
 import random
-import ./editor { Editor }
-import ./hungry { settle }
-import ./model { Line, Node, Passes, Routine, Source }
-import ./partial { check_so_far }
+import ./helpers/editor { Editor }
+import ./helpers/hungry { settle }
+import ./helpers/model { Line, Node, Passes, Routine, Source }
+import ./helpers/partial { check_so_far }
 
 const max_memory = 30_000
 

@@ -1,11 +1,11 @@
 // Random sessions with every kind of edit, which have to give what a run from the start gives.
 import holes { Machine, Progress, Value, Visit }
 import random
-import ./editor { Editor }
-import ./helpers { if_whole }
-import ./model { Source }
-import ./partial { check_so_far }
-import ./rework { Rework, Start }
+import ./helpers/editor { Editor }
+import ./helpers/model { Source }
+import ./helpers/partial { check_so_far }
+import ./helpers/reading { if_whole }
+import ./helpers/rework { Rework, Start }
 
 // What an editor has read earlier in a session, with how it was shown if nothing was missing.
 type Keepsakes { values: List<(Value, Text?)> = [], visits: List<Visit> = [] }

@@ -1,5 +1,5 @@
 import holes { Hole, Machine }
-import ./helpers { blank, seen, shown }
+import ./helpers/reading { blank, seen, shown }
 
 test "a filling sees the variables around its hole" {
   var m = Machine.new()

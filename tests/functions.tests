@@ -1,5 +1,5 @@
 import holes { Function, Hole, Machine, Piece, Variable }
-import ./helpers { blank, seen, shown }
+import ./helpers/reading { blank, seen, shown }
 
 // f(n) = if n == 0 then `base` else n + f(n - 1)
 fn add_sum(edit m: Machine, n: Variable, base: Piece) -> Function {

@@ -1,7 +1,7 @@
 // A line that fills the memory is given up, and the others go on.
 import holes { Machine, Options }
-import ./helpers { seen, shown }
-import ./hungry { Hunger, endless_list, endless_visits, hungry_piece, settle, sum }
+import ./helpers/hungry { Hunger, endless_list, endless_visits, hungry_piece, settle, sum }
+import ./helpers/reading { seen, shown }
 
 test "a line that fills the memory with visits stops no line above or below it" {
   set_time_limit(120s)

@@ -2,8 +2,8 @@
 // has to put some off. The loop is in a function, which more lines call as the session goes on.
 import holes { Binary }
 import random
-import ./editor { Editor }
-import ./model { Line, Node, Passes, Routine, Source }
+import ./helpers/editor { Editor }
+import ./helpers/model { Line, Node, Passes, Routine, Source }
 
 // The variables and the functions, by their positions in the Source.
 const counter = 0

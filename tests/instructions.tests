@@ -1,8 +1,8 @@
 // Each shape that has an instruction of its own, at the edges, compared with the model.
 import holes { Binary, max_number }
 import random
-import ./editor { Editor }
-import ./model { Line, Node, Source }
+import ./helpers/editor { Editor }
+import ./helpers/model { Line, Node, Source }
 
 const edges: List<Int> = [0, 1, -1, 2, 3, -4, 1 << 31, 1 << 59, max_number, -max_number]
 

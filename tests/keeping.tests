@@ -1,12 +1,12 @@
 // What a line that has been given up still shows.
 import holes { Loop, Machine, Options, Piece, Type }
 import random
-import ./editor { Editor }
-import ./generator { Generator }
-import ./helpers { blank, seen, shown }
-import ./hungry { Hunger, hungry_piece, settle, sum }
-import ./model { Term }
-import ./partial { check_so_far }
+import ./helpers/editor { Editor }
+import ./helpers/generator { Generator }
+import ./helpers/hungry { Hunger, hungry_piece, settle, sum }
+import ./helpers/model { Term }
+import ./helpers/partial { check_so_far }
+import ./helpers/reading { blank, seen, shown }
 
 fn small_machine() -> Machine {
   Machine.new(Options { max_memory: 200_000, steps_per_turn: 100 })

@@ -1,6 +1,6 @@
 // Sizes that the random sessions never reach.
 import holes { Loop, Machine, max_nesting }
-import ./helpers { shown }
+import ./helpers/reading { shown }
 
 test "the deepest piece that can be built is run, and its hole can take another as deep" {
   var m = Machine.new()

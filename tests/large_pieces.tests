@@ -2,10 +2,10 @@
 // 64 deep or comes after 256 instructions, and searches only 16 nodes of a call's arguments.
 import holes { Machine, Split }
 import random
-import ./editor { Editor }
-import ./generator { Generator, pick_hole }
-import ./helpers { seen, shown }
-import ./model
+import ./helpers/editor { Editor }
+import ./helpers/generator { Generator, pick_hole }
+import ./helpers/model
+import ./helpers/reading { seen, shown }
 
 fn check_buried_lines(seed: Int) {
   var generator = Generator.new(seed), rng = random.stream(seed, 1)

@@ -2,8 +2,8 @@
 import big { Integer }
 import holes { Loop, Machine, Number, Piece, Variable, max_number }
 import random
-import ./helpers { blank, short }
-import ./hungry { settle, sum }
+import ./helpers/hungry { settle, sum }
+import ./helpers/reading { blank, short }
 
 // Adds a line that starts `sum` at `number + rest`, and has this many passes of `sum + sum`.
 fn add_doubling(edit m: Machine, number: Number, rest: Piece, passes: Number) -> Variable {

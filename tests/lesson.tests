@@ -1,8 +1,8 @@
 // The benchmark's lesson, at a small size, built a block at a time and compared with the model.
 import random
 import ../bench/lesson { Block, Name, Shape, Sizes }
-import ./editor { Editor }
-import ./model { Cases, Line, Node, Passes, Routine, Source }
+import ./helpers/editor { Editor }
+import ./helpers/model { Cases, Line, Node, Passes, Routine, Source }
 
 const small = Sizes { passes: 7, fibonacci: 4, collatz: 3, primes: 9, items: 4, verses: 3 }
 

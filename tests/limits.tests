@@ -1,12 +1,12 @@
 // Random editing sessions that run out of memory, or have a line that never ends.
 import holes { Machine, Progress, Value, Variable, Visit }
 import random
-import ./editor { Editor }
-import ./generator { Generator, pick_hole }
-import ./helpers { if_whole, shown }
-import ./hungry { Hunger, hungry_piece, settle }
-import ./model
-import ./partial { check_so_far }
+import ./helpers/editor { Editor }
+import ./helpers/generator { Generator, pick_hole }
+import ./helpers/hungry { Hunger, hungry_piece, settle }
+import ./helpers/model
+import ./helpers/partial { check_so_far }
+import ./helpers/reading { if_whole, shown }
 
 // Nested loops multiply visits, so a session ends once the model would be slow.
 const most_visits = 2000

@@ -1,5 +1,5 @@
 import holes { Hole, Machine, Piece, Split }
-import ./helpers { blank, shown }
+import ./helpers/reading { blank, shown }
 
 // The first number of a list, or 0.
 fn first_of(edit m: Machine, list: Piece) -> Piece {

@@ -1,9 +1,9 @@
 // Random sessions on loops that are long enough for the machine to change its ways: it resumes 256
 // rows at a time, a column's layout follows its words, and a column is tried again at 65,536.
 import random
-import ./editor { Editor }
-import ./generator { Generator }
-import ./model { Report }
+import ./helpers/editor { Editor }
+import ./helpers/generator { Generator }
+import ./helpers/model { Report }
 
 // Terms are compared less deeply than in the small sessions, since there are far more of them.
 data Scale { passes: List<Int>, edits: Int, depth: Int, compares_every: Int, may_call: Bool }

@@ -1,8 +1,8 @@
 // Comparing long texts takes only the steps that it needs, and other lines go on meanwhile.
 import holes { Loop, Machine, Number, Options, Piece, Variable }
 import random
-import ./helpers { shown }
-import ./hungry { add_slow }
+import ./helpers/hungry { add_slow }
+import ./helpers/reading { shown }
 
 fn stars(edit m: Machine, count: Number) -> Piece {
   (each, so_far) = (m.variable("i", :number), m.variable("t", :text))

@@ -1,5 +1,5 @@
 import holes { Loop, Machine, Piece, Variable }
-import ./helpers { blank, seen, shown }
+import ./helpers/reading { blank, seen, shown }
 
 // A loop that adds up `term`.
 fn summing(edit m: Machine, each: Variable, over: Piece, term: Piece) -> Loop {

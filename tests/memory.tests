@@ -1,5 +1,5 @@
 import holes { Loop, Machine, Number, Options, Piece }
-import ./helpers { seen, shown }
+import ./helpers/reading { seen, shown }
 
 fn small_machine() -> Machine {
   Machine.new(Options { max_memory: 200_000, steps_per_turn: 100 })

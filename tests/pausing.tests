@@ -1,5 +1,5 @@
 import holes { Loop, Machine, Number, Piece }
-import ./helpers { shown }
+import ./helpers/reading { shown }
 
 // A piece that comes to 0, after counting down from `start`. From below 0, it practically never
 // ends.

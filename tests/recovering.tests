@@ -1,7 +1,7 @@
 // An edit that makes the program fit brings the answers, whatever ran out of memory before.
 import holes { Function, Machine, Options, Piece, Variable }
-import ./helpers { seen, shown }
-import ./hungry { Hunger, add_sum, add_total, hungry_piece, settle, sum }
+import ./helpers/hungry { Hunger, add_sum, add_total, hungry_piece, settle, sum }
+import ./helpers/reading { seen, shown }
 
 test "a long loop gets its answer once its marked piece is replaced" {
   set_time_limit(120s)

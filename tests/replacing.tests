@@ -1,7 +1,7 @@
 // Any piece that has a place can be replaced, and only the lines that this touches are run again.
 import holes { Hole, Machine, max_nesting }
-import ./helpers { blank, seen, shown }
-import ./hungry { add_slow, settle, sum }
+import ./helpers/hungry { add_slow, settle, sum }
+import ./helpers/reading { blank, seen, shown }
 
 test "replacing a number reruns its line and those that use it, and no other" {
   var m = Machine.new()

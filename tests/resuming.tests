@@ -1,10 +1,10 @@
 // Random editing sessions, in which resuming has to give what a run from the start gives.
 import holes { Machine, Value }
 import random
-import ./editor { Editor }
-import ./generator { Generator, pick_hole }
-import ./model
-import ./partial { check_so_far }
+import ./helpers/editor { Editor }
+import ./helpers/generator { Generator, pick_hole }
+import ./helpers/model
+import ./helpers/partial { check_so_far }
 
 fn check_session(seed: Int) {
   var generator = Generator.new(seed), rng = random.stream(seed, 1)

@@ -1,9 +1,9 @@
 // A line that was given up to make room for others comes back once they no longer need it.
 import holes { Machine, Number, Options, Piece, Variable }
 import random
-import ./helpers { shown }
-import ./hungry { Hunger, add_slow, add_sum, settle, sum }
-import ./loads { Load, Loads, Need, Recursion, max_memory }
+import ./helpers/hungry { Hunger, add_slow, add_sum, settle, sum }
+import ./helpers/loads { Load, Loads, Need, Recursion, max_memory }
+import ./helpers/reading { shown }
 
 // Adds the sum of `i * blank`.
 fn add_products(edit m: Machine, passes: Number, blank: Piece) -> ignorable Variable {

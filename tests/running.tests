@@ -1,5 +1,5 @@
 import holes { Machine, max_number }
-import ./helpers { blank, shown }
+import ./helpers/reading { blank, shown }
 
 test "a finished program gives its results" {
   var m = Machine.new()

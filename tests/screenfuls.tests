@@ -2,8 +2,8 @@
 // the machine's steps, so these tests rely on stet's own limit on a test's time.
 import holes { Loop, Machine, Piece, Value, Variable }
 import random
-import ./helpers { blank }
-import ./hungry { add_sum, settle }
+import ./helpers/hungry { add_sum, settle }
+import ./helpers/reading { blank }
 
 // The results of these lines, and then the variables at each visit to a hole.
 fn screenful(m: Machine, lines: [Variable], hole: Piece) -> List<Value> {

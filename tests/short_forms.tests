@@ -1,7 +1,7 @@
 // A value's short form is its description, with each waiting sum gathered up.
 import holes { Loop, Machine, Number, Options, Piece, max_number }
-import ./helpers { blank, short, shown }
-import ./hungry { settle, sum }
+import ./helpers/hungry { settle, sum }
+import ./helpers/reading { blank, short, shown }
 
 // Adds a line, runs it, and returns its short form.
 fn run_short(edit m: Machine, piece: Piece) -> Text {

@@ -1,8 +1,8 @@
 // Random programs that are mostly additions, and whose lines use each other many times over.
 import holes { Binary, max_number }
 import random
-import ./editor { Editor }
-import ./model { Line, Node, Passes, Source }
+import ./helpers/editor { Editor }
+import ./helpers/model { Line, Node, Passes, Source }
 
 // The loops' variables, by their positions in the Source.
 const pass = 0

@@ -1,5 +1,5 @@
 import holes { Loop, Machine }
-import ./helpers { blank, shown }
+import ./helpers/reading { blank, shown }
 
 test "a text is joined up to its hole" {
   var m = Machine.new()

@@ -1,5 +1,5 @@
 import holes { Machine }
-import ./helpers { blank, seen }
+import ./helpers/reading { blank, seen }
 
 test "a visit sees the lines above and the lets around it, but nothing that's hidden or over" {
   var m = Machine.new()

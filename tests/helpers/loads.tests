@@ -1,7 +1,7 @@
 // Programs of many lines, each of which takes a chosen part of the memory.
 import holes { Function, Machine, Number, Options, Piece, Variable }
-import ./helpers { if_whole, shown }
 import ./hungry { Hunger, hungry_piece, sum }
+import ./reading { if_whole, shown }
 
 pub const max_memory = 100_000
 

@@ -1,3 +1,4 @@
+// Reads a machine, mostly as text that a test can compare.
 import holes { Machine, Piece, Value, Variable }
 
 // A line's result as text.

@@ -1,8 +1,8 @@
 // Enters the model's programs into a real machine, and reads its state back in the model's terms.
 import holes { Calculation, Function, Loop, Machine, Options, Piece, Split, Value, Variable, Visit }
 import ./describer { Describer }
-import ./helpers { shown }
 import ./model { Blank, Passes, Report, Seen, Source, Term, compared_depth, max_text_length }
+import ./reading { shown }
 
 pub type Editor {
   pub machine: Machine,
