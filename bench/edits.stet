@@ -1,6 +1,7 @@
 // Times long sessions of edits at the default limits. It takes the name of one, so that each can
 // have its peak memory measured, or else runs them all.
-import holes { Loop, Machine, Number, Piece, Variable }
+import holes { Machine, Number, Piece, Variable }
+import ../samples/pieces { sum, summing }
 
 type Session = long_loop | small_line | large_line | many_users | many_lines | shared_hole
 
@@ -26,7 +27,7 @@ fn main() {
 // Changes the count of a loop of 100,000 visits a thousand times.
 fn long_loop(edit m: Machine) -> Variable {
   (i, hole, count) = (m.variable("i", :number), m.hole(), m.number(100_000))
-  line = m.line("total", :number, sum(edit m, i, count, hole))
+  line = m.line("total", :number, m.repeat(summing(edit m, i, count, hole)))
   count_up(edit m, count, 100_001, 101_000)
   m.fill(hole, m.get(i))
   finish(edit m)
@@ -68,7 +69,7 @@ fn shared_hole(edit m: Machine) -> Variable {
   (n, i, argument) = (m.variable("n", :number), m.variable("i", :number), m.number(0))
   f = m.function([n], :number)
   line = m.line("once", :number, m.call(f, [argument]))
-  _ = m.line("often", :number, sum(edit m, i, m.number(1_000_000), m.call(f, [m.get(i)])))
+  _ = m.line("often", :number, sum(edit m, i, 1_000_000, m.call(f, [m.get(i)])))
   count_up(edit m, argument, 1, 100)
   m.fill(m.body(f), m.get(n))
   finish(edit m)
@@ -85,12 +86,6 @@ fn count_up(edit m: Machine, piece: Piece, first: Int, last: Int) {
     current = next
     finish(edit m)
   }
-}
-
-fn sum(edit m: Machine, each: Variable, over: Piece, term: Piece) -> Piece {
-  so_far = m.variable("sum", :number)
-  body = m.binary(m.get(so_far), :add, term)
-  m.repeat(Loop { each, over, so_far, start: m.number(0), body })
 }
 
 fn finish(edit m: Machine) {

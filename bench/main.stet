@@ -1,5 +1,6 @@
 // Times the machine on programs that are far larger than a child's. Build it with optimization.
-import holes { Loop, Machine, Number, Piece, Variable, max_number }
+import holes { Machine, Piece, Variable, max_number }
+import ../samples/pieces { add_slow, repeated_sum, sum }
 
 const passes = 1_000_000
 
@@ -15,12 +16,7 @@ fn main() {
 
 fn fibonacci() {
   var m = Machine.new()
-  n = m.variable("n", :number)
-  f = m.function([n], :number)
-  calls = [1, 2].map(back => m.call(f, [m.binary(m.get(n), :subtract, m.number(back))]))
-  is_small = m.binary(m.get(n), :less, m.number(2))
-  m.fill(m.body(f), m.if_else(is_small, m.get(n), m.binary(calls[0], :add, calls[1])))
-  time("fibonacci(35)", edit m, m.line("a", :number, m.call(f, [m.number(35)])))
+  time("fibonacci(35)", edit m, add_slow(edit m, 35))
 }
 
 fn arithmetic() {
@@ -72,7 +68,7 @@ fn endless_recursion() {
 
 fn endless_visits() {
   var m = Machine.new()
-  line = m.line("a", :number, sum(edit m, m.variable("i", :number), max_number, m.hole()))
+  line = m.line("a", :number, repeated_sum(edit m, max_number, m.hole()))
   time("filling the memory with visits", edit m, line)
 }
 
@@ -81,12 +77,6 @@ fn term(edit m: Machine, i: Variable) -> Piece {
   is_third = m.binary(m.binary(m.get(i), :remainder, m.number(3)), :equal, m.number(0))
   doubled = m.binary(m.get(i), :multiply, m.number(2))
   m.if_else(is_third, doubled, m.binary(m.get(i), :subtract, m.number(1)))
-}
-
-fn sum(edit m: Machine, each: Variable, times: Number, piece: Piece) -> Piece {
-  so_far = m.variable("total", :number)
-  body = m.binary(m.get(so_far), :add, piece)
-  m.repeat(Loop { each, over: m.number(times), so_far, start: m.number(0), body })
 }
 
 fn time(title: Str, edit m: Machine, line: Variable) {

@@ -1,6 +1,7 @@
 // Times each way of reading a run while long loops are resumed, and fails if it's far slower at
 // some pause than it is before or after.
-import holes { Loop, Machine, Number, Piece, Value, Variable }
+import holes { Loop, Machine, Piece, Value, Variable }
+import ../samples/pieces { add_sum }
 
 const passes = 30_000
 
@@ -121,11 +122,4 @@ fn add_body(
 
   fillings.push((blank, m.get(so_far)))
   body
-}
-
-fn add_sum(edit m: Machine, count: Number, term: Piece) -> ignorable Variable {
-  (each, so_far) = (m.variable("i", :number), m.variable("sum", :number))
-  body = m.binary(m.get(so_far), :add, term)
-  cycle = Loop { each, over: m.number(count), so_far, start: m.number(0), body }
-  m.line("total", :number, m.repeat(cycle))
 }

@@ -1,18 +1,9 @@
 // Edits to a program that has filled the memory, and edits that fill it with what they leave.
-import holes { Loop, Machine, Number, Options, Piece, Variable, max_number }
-import ./helpers/hungry { Hunger, add_slow, hungry_piece, settle, sum }
+import holes { Machine, Number, Options, max_number }
+import ../samples/pieces { add_depth, add_slow, repeated_sum, sum, summing }
+import ./helpers/hungry { Hunger, hungry_piece }
+import ./helpers/machines { settle, small_machine }
 import ./helpers/reading { seen, shown }
-
-// As `sum`, with a piece for the number of passes.
-fn sum_over(edit m: Machine, i: Variable, over: Piece, term: Piece) -> Piece {
-  so_far = m.variable("sum", :number)
-  body = m.binary(m.get(so_far), :add, term)
-  m.repeat(Loop { each: i, over, so_far, start: m.number(0), body })
-}
-
-fn small_machine() -> Machine {
-  Machine.new(Options { max_memory: 200_000, steps_per_turn: 100 })
-}
 
 test "taking out an endless piece and a given-up one lets the run finish" {
   set_time_limit(120s)
@@ -22,7 +13,7 @@ test "taking out an endless piece and a given-up one lets the run finish" {
   m.fill(m.body(f), m.call(f, [m.hole()]))
   a = m.line("a", :number, m.call(f, [m.number(1)]))
   count = m.number(100_000_000_000_000_000)
-  spin = m.line("spin", :number, sum_over(edit m, i, count, m.get(i)))
+  spin = m.line("spin", :number, m.repeat(summing(edit m, i, count, m.get(i))))
   b = m.line("b", :number, m.binary(m.get(a), :add, m.number(1)))
   expect m.run(100_000_000) == :paused and shown(m, a) == "(out of memory)"
 
@@ -37,7 +28,7 @@ test "a loop of many visits can be changed a thousand times" {
   var m = Machine.new()
   (i, hole) = (m.variable("i", :number), m.hole())
   var count = m.number(100_000)
-  total = m.line("total", :number, sum_over(edit m, i, count, hole))
+  total = m.line("total", :number, m.repeat(summing(edit m, i, count, hole)))
   expect settle(edit m) == :finished
   for passes in 100_001..=101_000 {
     next = m.number(Number(passes))
@@ -54,7 +45,7 @@ test "a loop of many visits can be changed a thousand times" {
 test "a line that fills the memory in any way can be removed at any moment" {
   var m = small_machine()
   hole = m.hole()
-  _ = m.line("fits", :number, sum(edit m, m.variable("i", :number), 500, hole))
+  _ = m.line("fits", :number, repeated_sum(edit m, 500, hole))
   hungry = m.line("hungry", :number, hungry_piece(edit m, each(Hunger.all)))
   while m.run(97) == :paused {
     var edited = copy m
@@ -128,7 +119,7 @@ test "what a given-up line kept goes when it's touched, and stays when another l
 test "a number that's on show while the run starts over goes when its line is touched" {
   var m = small_machine()
   one = m.number(1)
-  long = m.line("long", :number, sum(edit m, m.variable("i", :number), 100_000, one))
+  long = m.line("long", :number, repeated_sum(edit m, 100_000, one))
   m.run()
   hungry = m.line("hungry", :number, hungry_piece(edit m, :pairs))
   while shown(m, hungry) != "(out of memory)" { m.run(100) }
@@ -141,14 +132,11 @@ test "a number that's on show while the run starts over goes when its line is to
 
 test "a deep recursion isn't given up for what an edit left behind" {
   var m = small_machine()
-  earlier = m.line("earlier", :number, sum(edit m, m.variable("i", :number), 800, m.hole()))
+  earlier = m.line("earlier", :number, repeated_sum(edit m, 800, m.hole()))
   expect m.run() == :finished
   m.remove_line(earlier)
 
-  n = m.variable("n", :number)
-  f = m.function([n], :number)
-  again = m.binary(m.number(1), :add, m.call(f, [m.binary(m.get(n), :subtract, m.number(1))]))
-  m.fill(m.body(f), m.if_else(m.binary(m.get(n), :equal, m.number(0)), m.number(0), again))
+  f = add_depth(edit m, m.number(0))
   deep = m.line("deep", :number, m.call(f, [m.number(10_000)]))
   expect m.run() == :finished and shown(m, deep) == "10000"
 }

@@ -1,9 +1,9 @@
 // Random sessions whose lines each take a good part of the memory, until their holes are filled.
-import holes { Progress, Type }
+import holes { Progress }
 import random
 import ./helpers/editor { Editor }
-import ./helpers/hungry { settle }
-import ./helpers/model { Line, Node, Passes, Routine, Source }
+import ./helpers/machines { settle }
+import ./helpers/model { Line, Passes, Routine, Source }
 import ./helpers/partial { check_so_far }
 
 const max_memory = 30_000
@@ -19,12 +19,12 @@ type Crowd { source: Source, rng: random.Rng, holes: List<Int> = [], removed: Li
 
 // Function 0 recurses as deep as its argument. Function 1 is a hole that any line may visit.
 fn Crowd.new(seed: Int) -> Crowd {
-  variables: List<Type> = [:number, :number, :list(:number), :number, :number]
-  var crowd = Crowd { source: Source { variables }, rng: random.new(seed) }
-  less = crowd.add(:binary(crowd.add(:get(depth)), :subtract, crowd.add(:number(1))))
-  deeper = crowd.add(:unary(:negate, crowd.add(:call(0, [less]))))
-  is_last = crowd.add(:binary(crowd.add(:get(depth)), :at_most, crowd.add(:number(0))))
-  recursion = crowd.add(:if_else(is_last, crowd.add(:number(1)), deeper))
+  var source = Source { variables: [:number, :number, :list(:number), :number, :number] }
+  less = source.add(:binary(source.add(:get(depth)), :subtract, source.add(:number(1))))
+  deeper = source.add(:unary(:negate, source.add(:call(0, [less]))))
+  is_last = source.add(:binary(source.add(:get(depth)), :at_most, source.add(:number(0))))
+  recursion = source.add(:if_else(is_last, source.add(:number(1)), deeper))
+  var crowd = Crowd { source, rng: random.new(seed) }
   for body in [recursion, crowd.hole()] {
     crowd.source.functions.push(Routine { parameters: [depth], result: :number, body })
   }
@@ -34,53 +34,55 @@ fn Crowd.new(seed: Int) -> Crowd {
 
 fn Crowd.add_line(edit self) {
   var node = @load()
-  if @rng.chance(0.3) { node = @add(:binary(@above(), :add, node)) }
-  if @rng.chance(0.2) { node = @add(:let(unused, node, @add(:number(5)))) }
+  if @rng.chance(0.3) { node = @source.add(:binary(@above(), :add, node)) }
   if @rng.chance(0.2) {
-    node = @add(:let(unused, @sum(@rng.below(2000), @add(:number(1))), node))
+    node = @source.add(:let(unused, node, @source.add(:number(5))))
   }
 
-  @source.lines.push(Line { variable: @source.variables.size, node })
-  @source.variables.push(:number)
+  if @rng.chance(0.2) {
+    node = @source.add(:let(unused, @sum(@rng.below(2000), @source.add(:number(1))), node))
+  }
+
+  @source.add_line(:number, node)
 }
 
 // A piece that takes up to a little over all the memory.
 fn Crowd.load(edit self) -> Int {
   bytes = max_memory * [1, 10, 20, 30, 45, 60, 120][@rng.below(7)] / 100
   match @rng.below(8) {
-    0 | 1 => @add(:call(0, [@add(:number(bytes / 16))]))
+    0 | 1 => @source.add(:call(0, [@source.add(:number(bytes / 16))]))
     2 => @sum(bytes / 80, @above())
-    3 => @sum(bytes / 150, @add(:call(1, [@add(:get(each_pass))])))
+    3 => @sum(bytes / 150, @source.add(:call(1, [@source.add(:get(each_pass))])))
     4 if bytes < max_memory / 4 => {
-      body = @add(:prepend(@add(:get(each_pass)), @add(:get(items))))
-      (over, start) = (@add(:number(bytes / 16)), @add(:list([])))
-      list = @add(:repeat(Passes { each: each_pass, over, so_far: items, start, body }))
-      @add(:let(items, list, @add(:number(1))))
+      body = @source.add(:prepend(@source.add(:get(each_pass)), @source.add(:get(items))))
+      (over, start) = (@source.add(:number(bytes / 16)), @source.add(:list([])))
+      list = @source.add(:repeat(Passes { each: each_pass, over, so_far: items, start, body }))
+      @source.add(:let(items, list, @source.add(:number(1))))
     }
     else => @sum(bytes / 104, @hole())
   }
 }
 
 fn Crowd.sum(edit self, passes: Int, term: Int) -> Int {
-  body = @add(:binary(@add(:get(so_far)), :add, term))
-  (over, start) = (@add(:number(passes)), @add(:number(0)))
-  @add(:repeat(Passes { each: each_pass, over, so_far, start, body }))
+  body = @source.add(:binary(@source.add(:get(so_far)), :add, term))
+  (over, start) = (@source.add(:number(passes)), @source.add(:number(0)))
+  @source.add(:repeat(Passes { each: each_pass, over, so_far, start, body }))
 }
 
 fn Crowd.above(edit self) -> Int {
   line = @rng.choice(@source.lines) else return @hole()
-  @add(:binary(@add(:get(line.variable)), :remainder, @add(:number(7))))
+  @source.add(:binary(@source.add(:get(line.variable)), :remainder, @source.add(:number(7))))
 }
 
 // Most fillings are a number, and the rest have a hole of their own.
 fn Crowd.fill(edit self, edit editor: Editor) {
   hole = @holes.swap_remove(@rng.below(@holes.size))
-  number = @add(:number(@rng.below(5)))
-  filling = if @rng.chance(0.7) { number } else { @add(:binary(number, :add, @hole())) }
+  number = @source.add(:number(@rng.below(5)))
+  filling = if @rng.chance(0.7) { number } else { @source.add(:binary(number, :add, @hole())) }
   @source.nodes[hole] = :filled(filling)
 
   // It may be in a piece that has come out.
-  loose = @add(:hole)
+  loose = @source.add(:hole)
   editor.replace(@source, hole, loose)
 }
 
@@ -103,12 +105,7 @@ fn Crowd.rework(edit self, edit editor: Editor) {
 }
 
 fn Crowd.hole(edit self) -> Int {
-  @holes.push(@add(:hole))
-  @source.nodes.size - 1
-}
-
-fn Crowd.add(edit self, take node: Node) -> Int {
-  @source.nodes.push(node)
+  @holes.push(@source.add(:hole))
   @source.nodes.size - 1
 }
 

@@ -2,7 +2,7 @@ import holes { Function, Hole, Machine, Piece, Variable }
 import ./helpers/reading { blank, seen, shown }
 
 // f(n) = if n == 0 then `base` else n + f(n - 1)
-fn add_sum(edit m: Machine, n: Variable, base: Piece) -> Function {
+fn add_recursive_sum(edit m: Machine, n: Variable, base: Piece) -> Function {
   f = m.function([n], :number)
   rest = m.call(f, [m.binary(m.get(n), :subtract, m.number(1))])
   is_zero = m.binary(m.get(n), :equal, m.number(0))
@@ -27,7 +27,7 @@ test "a function with no body yet shows the arguments of each call" {
 test "a recursion runs down to its missing base case" {
   var m = Machine.new()
   base = m.hole()
-  f = add_sum(edit m, m.variable("n", :number), base)
+  f = add_recursive_sum(edit m, m.variable("n", :number), base)
   a = m.line("a", :number, m.call(f, [m.number(2)]))
   m.run()
   expect shown(m, a) == "2 + (1 + {blank(base)})" and seen(m, base) == ["n=0"]
@@ -36,7 +36,7 @@ test "a recursion runs down to its missing base case" {
 test "a deep recursion suspends and resumes without using the host's stack" {
   var m = Machine.new()
   base = m.hole()
-  f = add_sum(edit m, m.variable("n", :number), base)
+  f = add_recursive_sum(edit m, m.variable("n", :number), base)
   a = m.line("a", :number, m.call(f, [m.number(100_000)]))
   m.run()
   m.fill(base, m.number(0))

@@ -1,6 +1,8 @@
 // A line that fills the memory is given up, and the others go on.
-import holes { Machine, Options }
-import ./helpers/hungry { Hunger, endless_list, endless_visits, hungry_piece, settle, sum }
+import holes { Machine }
+import ../samples/pieces { sum }
+import ./helpers/hungry { Hunger, endless_list, endless_visits, hungry_piece }
+import ./helpers/machines { settle, small_machine }
 import ./helpers/reading { seen, shown }
 
 test "a line that fills the memory with visits stops no line above or below it" {
@@ -52,10 +54,6 @@ test "a list that grows without end stops only its own line" {
 
   later = m.line("later", :number, m.binary(m.number(1), :add, m.number(1)))
   expect settle(edit m) == :out_of_memory and shown(m, later) == "2"
-}
-
-fn small_machine() -> Machine {
-  Machine.new(Options { max_memory: 200_000, steps_per_turn: 100 })
 }
 
 test "the line that takes the most is given up, and not the one that takes the last byte" {

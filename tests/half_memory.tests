@@ -1,8 +1,9 @@
 // Random programs of many recursions and loops, which fit in half the memory once their oversized
 // lines are gone.
 import random
-import ./helpers/hungry { Hunger, settle }
+import ./helpers/hungry { Hunger }
 import ./helpers/loads { Load, Loads, Need, Recursion, max_memory }
+import ./helpers/machines { settle }
 
 // Returns whether a fresh machine with half the memory finished what was left.
 fn check_survivors(seed: Int) -> Bool {

@@ -3,7 +3,7 @@
 import holes { Binary }
 import random
 import ./helpers/editor { Editor }
-import ./helpers/model { Line, Node, Passes, Routine, Source }
+import ./helpers/model { Passes, Routine, Source }
 
 // The variables and the functions, by their positions in the Source.
 const counter = 0
@@ -19,13 +19,13 @@ type Builder { source: Source, rng: random.Rng }
 fn Builder.new(seed: Int) -> Builder {
   source = Source { variables: [:number, :number, :number] }
   var builder = Builder { source, rng: random.new(seed) }
-  builder.add_function(builder.add(:hole))
+  builder.add_function(builder.source.add(:hole))
 
-  (over, start) = (builder.add(:get(given)), builder.add(:number(0)))
+  (over, start) = (builder.source.add(:get(given)), builder.source.add(:number(0)))
   body = builder.piece(builder.rng.below(4), 0.7)
-  cycle = builder.add(:repeat(Passes { each: counter, over, so_far: total, start, body }))
-  after = builder.add(:call(watched, [builder.add(:get(given))]))
-  builder.add_function(builder.add(:binary(cycle, :add, after)))
+  cycle = builder.source.add(:repeat(Passes { each: counter, over, so_far: total, start, body }))
+  after = builder.source.add(:call(watched, [builder.source.add(:get(given))]))
+  builder.add_function(builder.source.add(:binary(cycle, :add, after)))
   builder
 }
 
@@ -35,14 +35,13 @@ fn Builder.add_function(edit self, body: Int) {
 
 fn Builder.add_line(edit self) {
   passes = [1, 1, 5, 9, 30][@rng.below(5)]
-  node = @add(:call(looping, [@add(:number(passes))]))
-  @source.lines.push(Line { variable: @source.variables.size, node })
-  @source.variables.push(:number)
+  node = @source.add(:call(looping, [@source.add(:number(passes))]))
+  @source.add_line(:number, node)
 }
 
 fn Builder.piece(edit self, depth: Int, hole_chance: F64) -> Int {
   if depth == 0 {
-    return @add(if @rng.chance(hole_chance) { :hole } else { :get(@rng.below(3)) })
+    return @source.add(if @rng.chance(hole_chance) { :hole } else { :get(@rng.below(3)) })
   }
 
   var first = @piece(depth - 1, hole_chance)
@@ -51,23 +50,20 @@ fn Builder.piece(edit self, depth: Int, hole_chance: F64) -> Int {
       for _ in 0..28 + @rng.below(100) { first = @with_number(first, :add, 1) }
       first
     }
-    2 => @add(:binary(first, :subtract, @piece(depth - 1, hole_chance)))
+    2 => @source.add(:binary(first, :subtract, @piece(depth - 1, hole_chance)))
     3 | 4 => {
       condition = @with_number(@with_number(first, :remainder, 3), :less, @rng.below(4))
-      @add(:if_else(condition, @piece(depth - 1, hole_chance), @piece(depth - 1, hole_chance)))
+      @source.add(
+        :if_else(condition, @piece(depth - 1, hole_chance), @piece(depth - 1, hole_chance))
+      )
     }
-    5 | 6 => @add(:let(given, first, @piece(depth - 1, hole_chance)))
-    else => @add(:call(watched, [first]))
+    5 | 6 => @source.add(:let(given, first, @piece(depth - 1, hole_chance)))
+    else => @source.add(:call(watched, [first]))
   }
 }
 
 fn Builder.with_number(edit self, left: Int, operator: Binary, right: Int) -> Int {
-  @add(:binary(left, operator, @add(:number(right))))
-}
-
-fn Builder.add(edit self, take node: Node) -> Int {
-  @source.nodes.push(node)
-  @source.nodes.size - 1
+  @source.add(:binary(left, operator, @source.add(:number(right))))
 }
 
 fn check_heavy_loop(seed: Int) {

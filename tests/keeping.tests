@@ -1,16 +1,14 @@
 // What a line that has been given up still shows.
-import holes { Loop, Machine, Options, Piece, Type }
+import holes { Loop, Machine, Piece, Type }
 import random
+import ../samples/pieces { sum }
 import ./helpers/editor { Editor }
 import ./helpers/generator { Generator }
-import ./helpers/hungry { Hunger, hungry_piece, settle, sum }
+import ./helpers/hungry { Hunger, hungry_piece }
+import ./helpers/machines { settle, small_machine }
 import ./helpers/model { Term }
 import ./helpers/partial { check_so_far }
 import ./helpers/reading { blank, seen, shown }
-
-fn small_machine() -> Machine {
-  Machine.new(Options { max_memory: 200_000, steps_per_turn: 100 })
-}
 
 // Names a value, reaches a hole, and then fills the memory. Returns that hole.
 fn add_line_that_sees(edit m: Machine, take type: Type, value: Piece) -> Piece {

@@ -1,5 +1,6 @@
 // Sizes that the random sessions never reach.
 import holes { Loop, Machine, max_nesting }
+import ../samples/pieces { add_sum, summing }
 import ./helpers/reading { shown }
 
 test "the deepest piece that can be built is run, and its hole can take another as deep" {
@@ -22,11 +23,8 @@ test "the deepest piece that can be built is run, and its hole can take another 
 test "a list of many holes takes a few steps for each" {
   var m = Machine.new()
   holes = List.filled_by(5000, _ => m.hole())
-  so_far = m.variable("total", :number)
-  each = m.variable("x", :number)
-  body = m.binary(m.get(so_far), :add, m.get(each))
-  adding = Loop { each, over: m.list(holes), so_far, start: m.number(0), body }
-  a = m.line("a", :number, m.for_each(adding))
+  x = m.variable("x", :number)
+  a = m.line("a", :number, m.for_each(summing(edit m, x, m.list(holes), m.get(x))))
   m.run()
   for hole in reverse holes {
     m.fill(hole, m.number(2))
@@ -72,14 +70,7 @@ test "filling the items of a list that's counted takes a few steps for each" {
     body: m.if_else(m.binary(compared, :equal, m.number(size)), one_more, m.get(total)),
   }))
 
-  sum = m.line("sum", :number, m.repeat(Loop {
-    each: i,
-    over: m.number(size),
-    so_far: total,
-    start: m.number(0),
-    body: m.binary(m.get(total), :add, m.get(count)),
-  }))
-
+  sum = add_sum(edit m, size, m.get(count))
   m.run()
   m.fill(compared, m.get(i))
   m.run()

@@ -2,7 +2,8 @@
 import big { Integer }
 import holes { Loop, Machine, Number, Piece, Variable, max_number }
 import random
-import ./helpers/hungry { settle, sum }
+import ../samples/pieces { sum }
+import ./helpers/machines { settle }
 import ./helpers/reading { blank, short }
 
 // Adds a line that starts `sum` at `number + rest`, and has this many passes of `sum + sum`.

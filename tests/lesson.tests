@@ -2,14 +2,9 @@
 import random
 import ../bench/lesson { Block, Name, Shape, Sizes }
 import ./helpers/editor { Editor }
-import ./helpers/model { Cases, Line, Node, Passes, Routine, Source }
+import ./helpers/model { Cases, Node, Passes, Routine, Source }
 
 const small = Sizes { passes: 7, fibonacci: 4, collatz: 3, primes: 9, items: 4, verses: 3 }
-
-fn add_hole(edit source: Source) -> Int {
-  source.nodes.push(:hole)
-  source.nodes.size - 1
-}
 
 fn node_of(shape: Shape, parts: [Int]) -> Node {
   match shape {
@@ -47,26 +42,25 @@ test "the lesson agrees with the model after every block" {
   var gaps = List<(Int, Block)>()
   for line in lesson.lines(small) {
     if line.helper is some(helper) {
-      body = add_hole(edit source)
+      body = source.add(:hole)
       parameters = helper.parameters.map(name => Int(name))
       source.functions.push(Routine { parameters, result: helper.result, body })
       gaps.push((body, helper.body))
     }
 
-    node = add_hole(edit source)
-    source.lines.push(Line { variable: source.variables.size, node })
-    source.variables.push(line.type)
+    node = source.add(:hole)
+    source.add_line(line.type, node)
     gaps.push((node, line.block))
   }
 
   var editor = Editor.new(source)
   while not gaps.is_empty() {
     (hole, block) = gaps.swap_remove(rng.below(gaps.size))
-    parts = block.parts.map(_ => add_hole(edit source))
+    parts = block.parts.map(_ => source.add(:hole))
     for index, part in block.parts { gaps.push((parts[index], part)) }
-    source.nodes.push(node_of(block.shape, parts))
-    source.nodes[hole] = :filled(source.nodes.size - 1)
-    editor.fill(source, hole, source.nodes.size - 1)
+    filling = source.add(node_of(block.shape, parts))
+    source.nodes[hole] = :filled(filling)
+    editor.fill(source, hole, filling)
     expect editor.machine.run() == :finished
     expect editor.report() == model.run(source)
     editor.check_descriptions(source, 200)

@@ -3,7 +3,8 @@ import holes { Machine, Progress, Value, Variable, Visit }
 import random
 import ./helpers/editor { Editor }
 import ./helpers/generator { Generator, pick_hole }
-import ./helpers/hungry { Hunger, hungry_piece, settle }
+import ./helpers/hungry { Hunger, hungry_piece }
+import ./helpers/machines { settle }
 import ./helpers/model
 import ./helpers/partial { check_so_far }
 import ./helpers/reading { if_whole, shown }

@@ -1,26 +1,13 @@
 // Comparing long texts takes only the steps that it needs, and other lines go on meanwhile.
 import holes { Loop, Machine, Number, Options, Piece, Variable }
 import random
-import ./helpers/hungry { add_slow }
+import ../samples/pieces { add_growing_comparisons, add_slow, stars }
 import ./helpers/reading { shown }
-
-fn stars(edit m: Machine, count: Number) -> Piece {
-  (each, so_far) = (m.variable("i", :number), m.variable("t", :text))
-  body = m.binary(m.get(so_far), :join, m.text("*"))
-  m.repeat(Loop { each, over: m.number(count), so_far, start: m.text(""), body })
-}
 
 test "growing texts that differ in their first letter compare quickly" {
   set_time_limit(120s)
   var m = Machine.new()
-  (n, s, t) = (m.variable("n", :number), m.variable("s", :text), m.variable("t", :text))
-  f = m.function([n, s, t], :number)
-  same = m.if_else(m.binary(m.get(s), :same_text, m.get(t)), m.number(1), m.number(0))
-  longer = [s, t].map(text => m.binary(m.get(text), :join, m.text("*")))
-  rest = m.call(f, [m.binary(m.get(n), :subtract, m.number(1))] + longer)
-  is_done = m.binary(m.get(n), :less, m.number(1))
-  m.fill(m.body(f), m.if_else(is_done, m.number(0), m.binary(same, :add, rest)))
-
+  f = add_growing_comparisons(edit m)
   differing = m.line("differing", :number, m.call(f, [m.number(100_000), m.text("a"), m.text("b")]))
   expect m.run(20_000_000) == :finished and shown(m, differing) == "0"
 

@@ -1,11 +1,6 @@
-import holes { Loop, Machine, Piece, Variable }
+import holes { Machine }
+import ../samples/pieces { summing }
 import ./helpers/reading { blank, seen, shown }
-
-// A loop that adds up `term`.
-fn summing(edit m: Machine, each: Variable, over: Piece, term: Piece) -> Loop {
-  total = m.variable("total", :number)
-  Loop { each, over, so_far: total, start: m.number(0), body: m.binary(m.get(total), :add, term) }
-}
 
 test "a hole in a loop is visited on each pass, and each visit is resumed with its own variables" {
   var m = Machine.new()
@@ -14,7 +9,7 @@ test "a hole in a loop is visited on each pass, and each visit is resumed with i
   a = m.line("a", :number, m.repeat(summing(edit m, i, m.number(3), hole)))
   m.run()
   h = blank(hole)
-  expect seen(m, hole) == ["total=0 i=1", "total=0 + {h} i=2", "total=(0 + {h}) + {h} i=3"]
+  expect seen(m, hole) == ["sum=0 i=1", "sum=0 + {h} i=2", "sum=(0 + {h}) + {h} i=3"]
 
   m.fill(hole, m.binary(m.get(i), :multiply, m.get(i)))
   m.run()
@@ -41,7 +36,7 @@ test "a loop goes as far as its list is known, and carries on from there" {
   term = m.hole()
   a = m.line("a", :number, m.for_each(summing(edit m, x, m.prepend(m.number(5), rest), term)))
   m.run()
-  expect shown(m, a) == "for each x in {blank(rest)} …" and seen(m, term) == ["total=0 x=5"]
+  expect shown(m, a) == "for each x in {blank(rest)} …" and seen(m, term) == ["sum=0 x=5"]
 
   m.fill(term, m.get(x))
   m.fill(rest, m.list([m.number(6), m.number(7)]))

@@ -1,6 +1,7 @@
 // Lines can be removed, and inserted anywhere.
 import holes { Machine, max_number }
-import ./helpers/hungry { add_slow, settle, sum }
+import ../samples/pieces { add_slow, sum }
+import ./helpers/machines { settle }
 import ./helpers/reading { seen, shown }
 
 test "a removed line's uses are marked until it's put back where they can see it" {

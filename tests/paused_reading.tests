@@ -1,7 +1,8 @@
 // Reading a paused run is as quick as reading any other. Reading takes none of the machine's steps,
 // so these tests rely on stet's own limit on a test's time.
 import holes { Loop, Machine, Piece, Variable }
-import ./helpers/hungry { add_sum, settle }
+import ../samples/pieces { add_sum }
+import ./helpers/machines { settle }
 import ./helpers/reading { seen, short, shown }
 
 // Adds a line that counts the divisors of 360. Its blank is to be filled with `n`.

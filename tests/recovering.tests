@@ -1,6 +1,8 @@
 // An edit that makes the program fit brings the answers, whatever ran out of memory before.
-import holes { Function, Machine, Options, Piece, Variable }
-import ./helpers/hungry { Hunger, add_sum, add_total, hungry_piece, settle, sum }
+import holes { Function, Machine, Piece, Variable }
+import ../samples/pieces { add_depth, add_fibonacci, add_sum, add_total, repeated_sum, sum }
+import ./helpers/hungry { Hunger, hungry_piece }
+import ./helpers/machines { settle, small_machine }
 import ./helpers/reading { seen, shown }
 
 test "a long loop gets its answer once its marked piece is replaced" {
@@ -23,12 +25,8 @@ test "a long loop gets its answer once its marked piece is replaced" {
 }
 
 // Adds a line for Fibonacci of 32, whose base case is this hole.
-fn add_fibonacci(edit m: Machine, n: Variable, hole: Piece) -> Variable {
-  fib = m.function([n], :number)
-  calls = [1, 2].map(back => m.call(fib, [m.binary(m.get(n), :subtract, m.number(back))]))
-  is_small = m.binary(m.get(n), :less, m.number(2))
-  m.fill(m.body(fib), m.if_else(is_small, hole, m.binary(calls[0], :add, calls[1])))
-  m.line("a", :number, m.call(fib, [m.number(32)]))
+fn add_fibonacci_line(edit m: Machine, n: Variable, hole: Piece) -> Variable {
+  m.line("a", :number, m.call(add_fibonacci(edit m, n, hole), [m.number(32)]))
 }
 
 test "Fibonacci gets its answer once its base case is filled, in long runs or short ones" {
@@ -36,7 +34,7 @@ test "Fibonacci gets its answer once its base case is filled, in long runs or sh
   steps = each(10_000_000, 100_000)
   var m = Machine.new()
   (n, hole) = (m.variable("n", :number), m.hole())
-  a = add_fibonacci(edit m, n, hole)
+  a = add_fibonacci_line(edit m, n, hole)
   expect settle(edit m, steps) == :out_of_memory
 
   m.fill(hole, m.get(n))
@@ -65,7 +63,7 @@ test "another line's hole has just one visit after that, which sees the answer" 
   set_time_limit(120s)
   var m = Machine.new()
   (n, hole) = (m.variable("n", :number), m.hole())
-  _ = add_fibonacci(edit m, n, hole)
+  _ = add_fibonacci_line(edit m, n, hole)
   (k, other) = (m.variable("k", :number), m.hole())
   _ = m.line("b", :number, m.let(k, m.number(7), m.binary(m.get(k), :add, other)))
   expect settle(edit m) == :out_of_memory
@@ -74,16 +72,12 @@ test "another line's hole has just one visit after that, which sees the answer" 
   expect settle(edit m) == :finished and seen(m, other) == ["a=2178309 k=7"]
 }
 
-fn small_machine() -> Machine {
-  Machine.new(Options { max_memory: 200_000, steps_per_turn: 100 })
-}
-
 test "filling another line's hole brings the answer of a loop that needed it" {
   var m = small_machine()
   hole = m.hole()
   source = m.line("source", :number, hole)
   relay = m.line("relay", :number, m.binary(m.get(source), :add, m.number(1)))
-  total = m.line("total", :number, sum(edit m, m.variable("i", :number), 10_000, m.get(relay)))
+  total = m.line("total", :number, repeated_sum(edit m, 10_000, m.get(relay)))
   expect m.run() == :out_of_memory
 
   m.fill(hole, m.number(2))
@@ -121,7 +115,7 @@ test "a line that fits comes back once those that crowded it out have been given
   var m = small_machine()
   holes = [m.hole(), m.hole()]
   for index, passes in [770, 580] {
-    _ = m.line("fits", :number, sum(edit m, m.variable("i", :number), passes, holes[index]))
+    _ = m.line("fits", :number, repeated_sum(edit m, passes, holes[index]))
   }
 
   expect m.run() == :finished
@@ -134,12 +128,7 @@ test "a line that fits comes back once those that crowded it out have been given
 
 // Recurses as deep as its argument, and takes 5,000 passes of a loop there.
 fn add_recursion(edit m: Machine) -> Function {
-  n = m.variable("n", :number)
-  f = m.function([n], :number)
-  again = m.binary(m.number(1), :add, m.call(f, [m.binary(m.get(n), :subtract, m.number(1))]))
-  bottom = sum(edit m, m.variable("i", :number), 5000, m.number(0))
-  m.fill(m.body(f), m.if_else(m.binary(m.get(n), :equal, m.number(0)), bottom, again))
-  f
+  add_depth(edit m, repeated_sum(edit m, 5000, m.number(0)))
 }
 
 test "recursions that fit one after another all end, though a filling starts them together" {
@@ -147,7 +136,7 @@ test "recursions that fit one after another all end, though a filling starts the
   (f, hole) = (add_recursion(edit m), m.hole())
   depth = m.line("depth", :number, hole)
   lines = List.filled_by(4, place => {
-    delay = sum(edit m, m.variable("i", :number), 100_000 * place, m.number(0))
+    delay = repeated_sum(edit m, 100_000 * place, m.number(0))
     is_deep = m.binary(m.binary(delay, :add, m.get(depth)), :greater, m.number(0))
     m.line("line", :number, m.if_else(is_deep, m.call(f, [m.get(depth)]), m.number(0)))
   })

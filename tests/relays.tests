@@ -1,7 +1,8 @@
 // Random programs in which one hole's value reaches a long loop by way of other lines. There's
 // memory for a few visits, but not for suspending the loop, which a run from the start never does.
-import holes { Loop, Machine, Number, Options, Piece, Progress, Split, Variable }
+import holes { Machine, Number, Options, Piece, Progress, Split, Variable }
 import random
+import ../samples/pieces { repeated_sum, summing }
 
 type Filling = slow | endless_loop | endless_recursion
 
@@ -19,7 +20,8 @@ fn Relay.new(seed: Int, filling: Filling?) -> Relay {
 
   // The loop reads a line, or a variable that its own line has suspended.
   value = relay.m.variable("value", :number)
-  cycle = sum(edit relay.m, passes, relay.m.get(value))
+  i = relay.m.variable("i", :number)
+  cycle = relay.m.repeat(summing(edit relay.m, i, passes, relay.m.get(value)))
   relay.add_line(relay.m.let(value, relay.passing_on(), cycle))
   relay
 }
@@ -36,7 +38,7 @@ fn Relay.passing_on(edit self) -> Piece {
     1 => @m.binary(last, :add, other)
     2 => @m.binary(other, :add, last)
     3 => @m.if_else(@m.binary(last, :greater, @m.number(0)), other, @m.number(1))
-    4 => sum(edit @m, @m.binary(last, :remainder, @m.number(7)), other)
+    4 => @m.repeat(summing(edit @m, x, @m.binary(last, :remainder, @m.number(7)), other))
     5 => {
       f = @m.function([x], :number)
       @m.fill(@m.body(f), @m.unary(:negate, @m.get(x)))
@@ -52,7 +54,7 @@ fn Relay.passing_on(edit self) -> Piece {
 // Runs it, and then sees whether a new line that needs no other is still worked out.
 fn Relay.outcome(edit self) -> (Progress, List<Number?>) {
   @m.run(100_000)
-  @add_line(sum(edit @m, @m.number(100), @m.number(1)))
+  @add_line(repeated_sum(edit @m, 100, @m.number(1)))
   progress = @m.run(10_000)
   numbers = @lines.map(line => {
     result = @m.result(line) else panic("it's a line")
@@ -63,18 +65,12 @@ fn Relay.outcome(edit self) -> (Progress, List<Number?>) {
 }
 
 fn piece_for(edit m: Machine, filling: Filling) -> Piece {
-  if filling == :slow { return sum(edit m, m.number(3000), m.number(1)) }
+  if filling == :slow { return repeated_sum(edit m, 3000, m.number(1)) }
 
   f = m.function([], :number)
   again = m.call(f, [])
   m.fill(m.body(f), if filling == :endless_loop { again } else { m.unary(:negate, again) })
   m.call(f, [])
-}
-
-fn sum(edit m: Machine, over: Piece, term: Piece) -> Piece {
-  (each, so_far) = (m.variable("i", :number), m.variable("total", :number))
-  body = m.binary(m.get(so_far), :add, term)
-  m.repeat(Loop { each, over, so_far, start: m.number(0), body })
 }
 
 fn check_relay(seed: Int, filling: Filling) {

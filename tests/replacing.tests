@@ -1,6 +1,7 @@
 // Any piece that has a place can be replaced, and only the lines that this touches are run again.
 import holes { Hole, Machine, max_nesting }
-import ./helpers/hungry { add_slow, settle, sum }
+import ../samples/pieces { add_slow, repeated_sum }
+import ./helpers/machines { settle }
 import ./helpers/reading { blank, seen, shown }
 
 test "replacing a number reruns its line and those that use it, and no other" {
@@ -131,7 +132,7 @@ test "a line of any depth can be changed, but what comes out has to be within th
 test "a line that's paused halfway goes on from there" {
   var m = Machine.new()
   one = m.number(1)
-  a = m.line("a", :number, sum(edit m, m.variable("i", :number), 10, one))
+  a = m.line("a", :number, repeated_sum(edit m, 10, one))
   slow = add_slow(edit m)
   var undisturbed = copy m
   expect settle(edit undisturbed) == :finished
@@ -169,6 +170,6 @@ test "a line can be changed again before it has been run" {
   m.replace(one, m.binary(hole, :add, m.number(2)))
   expect m.run() == :finished and shown(m, a) == "{blank(hole)} + 2"
 
-  m.fill(hole, sum(edit m, m.variable("i", :number), 3, m.number(1)))
+  m.fill(hole, repeated_sum(edit m, 3, m.number(1)))
   expect m.run() == :finished and shown(m, a) == "5"
 }

@@ -1,8 +1,10 @@
 // A line that was given up to make room for others comes back once they no longer need it.
-import holes { Machine, Number, Options, Piece, Variable }
+import holes { Machine, Number, Piece, Variable }
 import random
-import ./helpers/hungry { Hunger, add_slow, add_sum, settle, sum }
+import ../samples/pieces { add_fibonacci, add_slow, add_sum, repeated_sum, sum }
+import ./helpers/hungry { Hunger }
 import ./helpers/loads { Load, Loads, Need, Recursion, max_memory }
+import ./helpers/machines { settle, small_machine }
 import ./helpers/reading { shown }
 
 // Adds the sum of `i * blank`.
@@ -59,10 +61,6 @@ test "it comes back when the oversized lines beside it are removed" {
   expect settle(edit m) == :finished and m.visits(blank).size == 1_200_000
 }
 
-fn small_machine() -> Machine {
-  Machine.new(Options { max_memory: 200_000, steps_per_turn: 100 })
-}
-
 // Takes a machine with a line that can't fit.
 fn steps_to_settle(edit m: Machine) -> Int {
   start = m.steps()
@@ -111,7 +109,7 @@ test "but one that only just fits alone comes back when a tiny loop goes" {
 test "fillings that can't have freed enough room don't start the run over" {
   var m = small_machine()
   (many, one) = (m.hole(), m.hole())
-  large = m.binary(sum(edit m, m.variable("i", :number), 800, many), :add, one)
+  large = m.binary(repeated_sum(edit m, 800, many), :add, one)
   _ = m.line("large", :number, large)
   add_sum(edit m, 3000, m.hole())
   expect settle(edit m) == :out_of_memory
@@ -137,10 +135,7 @@ test "trying 30 lines that share a blank comes to an end, and filling it brings 
   set_time_limit(300s)
   var m = Machine.new()
   (n, blank) = (m.variable("n", :number), m.hole())
-  fib = m.function([n], :number)
-  calls = [1, 2].map(back => m.call(fib, [m.binary(m.get(n), :subtract, m.number(back))]))
-  is_small = m.binary(m.get(n), :less, m.number(2))
-  m.fill(m.body(fib), m.if_else(is_small, blank, m.binary(calls[0], :add, calls[1])))
+  fib = add_fibonacci(edit m, n, blank)
   lines = List.filled_by(30, _ => m.line("line", :number, m.call(fib, [m.number(25)])))
   expect steps_to_settle(edit m) < 500_000_000
 

@@ -2,7 +2,8 @@
 // the machine's steps, so these tests rely on stet's own limit on a test's time.
 import holes { Loop, Machine, Piece, Value, Variable }
 import random
-import ./helpers/hungry { add_sum, settle }
+import ../samples/pieces { add_sum, summing }
+import ./helpers/machines { settle }
 import ./helpers/reading { blank }
 
 // The results of these lines, and then the variables at each visit to a hole.
@@ -14,10 +15,8 @@ fn screenful(m: Machine, lines: [Variable], hole: Piece) -> List<Value> {
 test "a long sum is read once for all the visits that see it" {
   set_time_limit(90s)
   var m = Machine.new()
-  (i, so_far) = (m.variable("i", :number), m.variable("sum", :number))
-  (start, hole) = (m.hole(), m.hole())
-  body = m.binary(m.get(so_far), :add, m.get(i))
-  cycle = Loop { each: i, over: m.number(2_000_000), so_far, start, body }
+  (i, start, hole) = (m.variable("i", :number), m.hole(), m.hole())
+  cycle = summing(edit m, i, m.number(2_000_000), m.get(i), start)
   lines = [m.line("a", :number, m.repeat(cycle)), add_sum(edit m, 100, hole)]
   expect settle(edit m) == :finished
 

@@ -1,6 +1,7 @@
 // A value's short form is its description, with each waiting sum gathered up.
-import holes { Loop, Machine, Number, Options, Piece, max_number }
-import ./helpers/hungry { settle, sum }
+import holes { Machine, Number, Options, Piece, max_number }
+import ../samples/pieces { sum, summing }
+import ./helpers/machines { settle, small_machine }
 import ./helpers/reading { blank, short, shown }
 
 // Adds a line, runs it, and returns its short form.
@@ -42,12 +43,9 @@ test "a total comes first even if it's 0 or negative, but not if there are no nu
 
 test "a loop's sum is gathered at any length, in its own line and in those that use it" {
   var m = Machine.new()
-  (i, so_far) = (m.variable("i", :number), m.variable("sum", :number))
-  (a, count) = (m.hole(), m.number(100))
+  (i, a, count) = (m.variable("i", :number), m.hole(), m.number(100))
   term = m.if_else(m.binary(m.get(i), :equal, m.number(50)), a, m.get(i))
-  body = m.binary(m.get(so_far), :add, term)
-  cycle = m.repeat(Loop { each: i, over: count, so_far, start: m.number(0), body })
-  total = m.line("total", :number, cycle)
+  total = m.line("total", :number, m.repeat(summing(edit m, i, count, term)))
   more = m.line("more", :number, m.binary(m.get(total), :add, m.number(7)))
   mean = m.line("mean", :number, m.binary(m.get(total), :divide, m.number(100)))
   list = m.line("list", :list(:number), m.list([m.get(total), m.number(1)]))
@@ -145,7 +143,7 @@ test "a sum that was kept from a touched line is gone" {
 }
 
 test "what a given-up line couldn't keep of a sum is one of its terms" {
-  var m = Machine.new(Options { max_memory: 200_000, steps_per_turn: 100 })
+  var m = small_machine()
   (i, late) = (m.variable("i", :number), m.hole())
   later = m.if_else(m.binary(m.get(i), :equal, m.number(800)), late, m.number(1))
   term = m.if_else(m.binary(m.get(i), :equal, m.number(1)), m.hole(), later)

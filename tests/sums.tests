@@ -2,7 +2,7 @@
 import holes { Binary, max_number }
 import random
 import ./helpers/editor { Editor }
-import ./helpers/model { Line, Node, Passes, Source }
+import ./helpers/model { Passes, Source }
 
 // The loops' variables, by their positions in the Source.
 const pass = 0
@@ -14,31 +14,28 @@ fn Sums.add_line(edit self) {
   lines = @source.lines.map(line => line.variable)
   var node = @piece(lines, 2)
   if @rng.chance(0.3) {
-    sides = [@add(:get(so_far)), @piece(lines.first_items(1) + [pass], 1)]
+    sides = [@source.add(:get(so_far)), @piece(lines.first_items(1) + [pass], 1)]
     left = @rng.below(2)
-    body = @add(:binary(sides[left], :add, sides[1 - left]))
-    over = @add(:number(@rng.below(20)))
-    node = @add(:repeat(Passes { each: pass, over, so_far, start: node, body }))
+    body = @source.add(:binary(sides[left], :add, sides[1 - left]))
+    over = @source.add(:number(@rng.below(20)))
+    node = @source.add(:repeat(Passes { each: pass, over, so_far, start: node, body }))
   }
 
-  @source.lines.push(Line { variable: @source.variables.size, node })
-  @source.variables.push(:number)
+  @source.add_line(:number, node)
 }
 
 fn Sums.piece(edit self, visible: [Int], depth: Int) -> Int {
   if depth > 0 and @rng.chance(0.8) {
     operator: Binary = if @rng.chance(0.9) { :add } else { :divide }
-    return @add(:binary(@piece(visible, depth - 1), operator, @piece(visible, depth - 1)))
+    return @source.add(:binary(@piece(visible, depth - 1), operator, @piece(visible, depth - 1)))
   }
 
-  if @rng.chance(0.4) and @rng.choice(visible) is some(variable) { return @add(:get(variable)) }
-  if @rng.chance(0.3) { return @add(:hole) }
-  @add(:number(if @rng.chance(0.05) { max_number } else { @rng.below(19) - 9 }))
-}
+  if @rng.chance(0.4) and @rng.choice(visible) is some(variable) {
+    return @source.add(:get(variable))
+  }
 
-fn Sums.add(edit self, take node: Node) -> Int {
-  @source.nodes.push(node)
-  @source.nodes.size - 1
+  if @rng.chance(0.3) { return @source.add(:hole) }
+  @source.add(:number(if @rng.chance(0.05) { max_number } else { @rng.below(19) - 9 }))
 }
 
 // One editor asks for short forms all the time, and the other never does.

@@ -46,16 +46,16 @@ pub fn Generator.new(seed: Int) -> Generator {
 fn Generator.add_functions(edit self) {
   for _ in 0..2 {
     parameters = [countdown] + List.filled_by(@rng.below(3), _ => @rng.below(local_count))
-    body = @add(:hole)
+    body = @source.add(:hole)
     @source.functions.push(Routine { parameters, result: @pick(types), body })
   }
 
   for function in copy @source.functions {
     context = Context { type: function.result, scope: function.parameters, calls: :forbidden }
-    is_last = @add(:binary(@add(:get(countdown)), :at_most, @add(:number(0))))
+    is_last = @source.add(:binary(@source.add(:get(countdown)), :at_most, @source.add(:number(0))))
     last = @piece(context, 1)
     other = @piece(Context { ..context, calls: :counting_down }, 3)
-    @source.nodes[function.body] = :filled(@add(:if_else(is_last, last, other)))
+    @source.nodes[function.body] = :filled(@source.add(:if_else(is_last, last, other)))
   }
 }
 
@@ -63,16 +63,15 @@ pub fn Generator.add_line(edit self) {
   type = @pick(types)
   scope = @source.lines.map(line => line.variable)
   node = @piece(Context { type, scope, calls: :from_line }, 4)
-  @source.lines.push(Line { variable: @source.variables.size, node })
-  @source.variables.push(type)
+  @source.add_line(type, node)
 }
 
 // Puts the last line's piece inside some lets, each of which makes a list of this many items.
 pub fn Generator.bury_last_line(edit self, lets: Int, items: Int) {
   last = @source.lines.size - 1
   for _ in 0..lets {
-    list = @add(:list(List.filled_by(items, item => @add(:number(item)))))
-    node = @add(:let(@local_of(:list(:number)), list, @source.lines[last].node))
+    list = @source.add(:list(List.filled_by(items, item => @source.add(:number(item)))))
+    node = @source.add(:let(@local_of(:list(:number)), list, @source.lines[last].node))
     @source.lines[last].node = node
   }
 }
@@ -82,10 +81,9 @@ pub fn Generator.add_empty_loop(edit self, passes: Int = 5) {
   @hole_chance = 0.75
   type = @pick(types)
   context = Context { type, scope: @source.lines.map(line => line.variable), calls: :from_line }
-  node = @add(:repeat(@passes(context, :number, @add(:number(passes)), 0)))
+  node = @source.add(:repeat(@passes(context, :number, @source.add(:number(passes)), 0)))
   @contexts[node] = context
-  @source.lines.push(Line { variable: @source.variables.size, node })
-  @source.variables.push(type)
+  @source.add_line(type, node)
 }
 
 // Adds a loop of this many passes around a hole. No other piece of a line sets `counter`, so all of
@@ -98,28 +96,29 @@ pub fn Generator.add_long_loop(edit self, passes: Int, may_call: Bool) {
   so_far = @local_of(type)
   @hole_chance = 0.1
   start = @piece(context, 0)
-  hole = @add(:hole)
+  hole = @source.add(:hole)
   @contexts[hole] = context.seeing([so_far, counter])
 
   // Each pass's value has to show somewhere: in a total, or at a hole that's never filled.
   body = if type == :number and @rng.chance(0.5) {
-    @add(:binary(@add(:get(so_far)), :add, hole))
+    @source.add(:binary(@source.add(:get(so_far)), :add, hole))
   } else if @rng.chance(0.8) {
-    @add(:let(@local_of(if type == :text { :boolean } else { :text }), @add(:hole), hole))
+    @source.add(
+      :let(@local_of(if type == :text { :boolean } else { :text }), @source.add(:hole), hole)
+    )
   } else {
     hole
   }
 
-  over = @add(:number(passes))
-  node = @add(:repeat(Passes { each: counter, over, so_far, start, body }))
-  @source.lines.push(Line { variable: @source.variables.size, node })
-  @source.variables.push(type)
+  over = @source.add(:number(passes))
+  node = @source.add(:repeat(Passes { each: counter, over, so_far, start, body }))
+  @source.add_line(type, node)
 }
 
 // Adds a function whose body is a hole, for many lines to visit.
 pub fn Generator.add_shared_function(edit self, passes: Int) {
   @long_passes = passes
-  body = @add(:hole)
+  body = @source.add(:hole)
   @contexts[body] = Context { type: :number, scope: [counter], calls: :forbidden }
   @source.functions.push(Routine { parameters: [counter], result: :number, body })
 }
@@ -130,15 +129,15 @@ pub fn Generator.add_sharing_line(edit self) {
   context = Context { type: :number, scope, calls: :forbidden }
   @hole_chance = 0.3
   so_far = @local_of(:number)
-  argument = @add(:binary(@add(:get(counter)), :add, @piece(context, 0)))
-  call = @add(:call(@source.functions.size - 1, [argument]))
-  body = @add(:binary(@add(:get(so_far)), :add, call))
-  over = @add(:number(1 + @rng.below(@long_passes else panic("the function was added"))))
-  cycle = @add(:repeat(Passes { each: counter, over, so_far, start: @add(:number(0)), body }))
+  argument = @source.add(:binary(@source.add(:get(counter)), :add, @piece(context, 0)))
+  call = @source.add(:call(@source.functions.size - 1, [argument]))
+  body = @source.add(:binary(@source.add(:get(so_far)), :add, call))
+  over = @source.add(:number(1 + @rng.below(@long_passes else panic("the function was added"))))
+  start = @source.add(:number(0))
+  cycle = @source.add(:repeat(Passes { each: counter, over, so_far, start, body }))
   is_wanted = @with_number(@piece(context, 0), :not_equal, 1)
-  node = @add(:if_else(is_wanted, cycle, @piece(context, 0)))
-  @source.lines.push(Line { variable: @source.variables.size, node })
-  @source.variables.push(:number)
+  node = @source.add(:if_else(is_wanted, cycle, @piece(context, 0)))
+  @source.add_line(:number, node)
 }
 
 pub fn Generator.can_fill(self, hole: Int) -> Bool { @contexts.has(hole) }
@@ -155,15 +154,15 @@ pub fn Generator.fill_in_long_loop(edit self, hole: Int, is_leaf: Bool) -> Int {
     :number if is_leaf => @changing_number()
     :boolean => @changing_condition()
     _ if is_leaf => return @fill_with_block(hole, true)
-    :number if @rng.chance(0.4) => @add(@binary(context, @pick(arithmetic), :number, 0))
+    :number if @rng.chance(0.4) => @source.add(@binary(context, @pick(arithmetic), :number, 0))
     _ if @rng.chance(0.4) => {
       variable = @local_of(:number)
       value = if @rng.chance(0.6) { @changing_number() } else { @part(context, :number, 0) }
-      @add(:let(variable, value, @piece(context.seeing([variable]), 0)))
+      @source.add(:let(variable, value, @piece(context.seeing([variable]), 0)))
     }
     else => {
       condition = if @rng.chance(0.4) { @changing_condition() } else { @part(context, :boolean, 0) }
-      @add(:if_else(condition, @piece(context, 0), @piece(context, 0)))
+      @source.add(:if_else(condition, @piece(context, 0), @piece(context, 0)))
     }
   }
 
@@ -175,24 +174,26 @@ pub fn Generator.fill_in_long_loop(edit self, hole: Int, is_leaf: Bool) -> Int {
 
 // Between them, these need each of a column's layouts, and make it change them partway.
 fn Generator.changing_number(edit self) -> Int {
-  count = @add(:get(counter))
+  count = @source.add(:get(counter))
   match @rng.below(6) {
     0 => @with_number(count, :multiply, @pick([-1, 3, 1 << 23, -(1 << 23), 1 << 50]))
     1 => @with_number(count, @pick([Binary.remainder, :divide]), @pick([2, 7, 17, 64, 100]))
-    2 => @add(:binary(count, :multiply, @add(:get(counter))))
-    3 => @add(:binary(@add(:number(9999)), :divide, @with_number(count, :subtract, @some_pass())))
+    2 => @source.add(:binary(count, :multiply, @source.add(:get(counter))))
+    3 => @source.add(
+      :binary(@source.add(:number(9999)), :divide, @with_number(count, :subtract, @some_pass()))
+    )
     4 => {
-      square = @add(:binary(count, :multiply, @add(:get(counter))))
+      square = @source.add(:binary(count, :multiply, @source.add(:get(counter))))
       ragged = @with_number(square, :remainder, 7)
-      is_early = @with_number(@add(:get(counter)), :less, @pick([150, 1000]))
-      @add(:if_else(is_early, ragged, @add(:get(counter))))
+      is_early = @with_number(@source.add(:get(counter)), :less, @pick([150, 1000]))
+      @source.add(:if_else(is_early, ragged, @source.add(:get(counter))))
     }
-    else => @add(:if_else(@changing_condition(), @changing_number(), count))
+    else => @source.add(:if_else(@changing_condition(), @changing_number(), count))
   }
 }
 
 fn Generator.changing_condition(edit self) -> Int {
-  count = @add(:get(counter))
+  count = @source.add(:get(counter))
   if @rng.chance(0.5) { return @with_number(count, @pick(comparisons), @some_pass()) }
   left_over = @with_number(count, :remainder, @pick([2, 3, 19, 64, 97]))
   @with_number(left_over, @pick(comparisons), @rng.below(2))
@@ -205,7 +206,7 @@ fn Generator.some_pass(edit self) -> Int {
 }
 
 fn Generator.with_number(edit self, left: Int, operator: Binary, right: Int) -> Int {
-  @add(:binary(left, operator, @add(:number(right))))
+  @source.add(:binary(left, operator, @source.add(:number(right))))
 }
 
 // Fills a hole with one block, and returns its node.
@@ -215,7 +216,7 @@ pub fn Generator.fill_with_block(edit self, hole: Int, is_leaf: Bool) -> Int {
   filling = if is_leaf or @rng.chance(0.6) {
     @piece(context, Int(not is_leaf))
   } else {
-    @add(@operation(context, 0))
+    @source.add(@operation(context, 0))
   }
 
   @contexts[filling] = context
@@ -259,7 +260,7 @@ pub fn Generator.fill_with_loose(edit self, hole: Int, loose: Int) {
   filling = if @rng.chance(0.7) {
     loose
   } else {
-    @add(:if_else(@part(context, :boolean, 1), loose, @piece(context, 0)))
+    @source.add(:if_else(@part(context, :boolean, 1), loose, @piece(context, 0)))
   }
 
   @contexts[filling] = context
@@ -281,7 +282,7 @@ fn Generator.piece(edit self, context: Context, depth: Int) -> Int {
   // Now and then, it's made for a place of another type.
   wanted = if @rng.chance(0.03) { Context { ..context, type: @pick(types) } } else { context }
   is_leaf = depth == 0 or @rng.chance(0.1)
-  node = @add(if is_leaf { @leaf(wanted) } else { @compound(wanted, depth - 1) })
+  node = @source.add(if is_leaf { @leaf(wanted) } else { @compound(wanted, depth - 1) })
   @contexts[node] = context
   node
 }
@@ -340,7 +341,7 @@ fn Generator.call(edit self, context: Context, depth: Int) -> Node {
   count = if context.calls == :from_line {
     @small_number(context, depth)
   } else {
-    @add(:binary(@add(:get(countdown)), :subtract, @add(:number(1))))
+    @source.add(:binary(@source.add(:get(countdown)), :subtract, @source.add(:number(1))))
   }
 
   var arguments: List<Int> = [count]
@@ -348,14 +349,14 @@ fn Generator.call(edit self, context: Context, depth: Int) -> Node {
     arguments.push(@part(context, copy @source.variables[parameter], depth))
   }
 
-  if @rng.chance(0.03) { arguments.push(@add(:hole)) }
+  if @rng.chance(0.03) { arguments.push(@source.add(:hole)) }
   :call(function, arguments)
 }
 
 // A piece that comes to 0, 1, 2 or 3, whatever fills its holes.
 fn Generator.small_number(edit self, context: Context, depth: Int) -> Int {
-  if @rng.chance(0.6) { return @add(:number(@rng.below(4))) }
-  @add(:binary(@part(context, :number, depth), :remainder, @add(:number(4))))
+  if @rng.chance(0.6) { return @source.add(:number(@rng.below(4))) }
+  @source.add(:binary(@part(context, :number, depth), :remainder, @source.add(:number(4))))
 }
 
 fn Generator.operation(edit self, context: Context, depth: Int) -> Node {
@@ -393,11 +394,6 @@ fn Generator.local_of(edit self, type: Type) -> Int {
   @pick(
     List.filled_by(local_count, index => index).filter(local => @source.variables[local] == type)
   )
-}
-
-fn Generator.add(edit self, take node: Node) -> Int {
-  @source.nodes.push(node)
-  @source.nodes.size - 1
 }
 
 fn Generator.pick<T: Copy>(edit self, items: [T]) -> T { items[@rng.below(items.size)] }

@@ -1,6 +1,7 @@
 // Programs of many lines, each of which takes a chosen part of the memory.
 import holes { Function, Machine, Number, Options, Piece, Variable }
-import ./hungry { Hunger, hungry_piece, sum }
+import ../../samples/pieces { repeated_sum }
+import ./hungry { Hunger, hungry_piece }
 import ./reading { if_whole, shown }
 
 pub const max_memory = 100_000
@@ -87,14 +88,14 @@ fn Loads.build(edit self, load: Load, blank: Piece) -> Piece {
 }
 
 fn visiting(edit m: Machine, bytes: Int, blank: Piece) -> Piece {
-  sum(edit m, m.variable("i", :number), Number(bytes / 104), blank)
+  repeated_sum(edit m, Number(bytes / 104), blank)
 }
 
 fn recursing(edit m: Machine, recursion: Recursion, first: Variable) -> Piece {
   var depth = m.number(Number(recursion.bytes / 24))
   if recursion.need == :at_start { depth = m.binary(depth, :add, m.get(first)) }
   last = if recursion.need == :at_deepest { m.get(first) } else { m.number(0) }
-  delay = sum(edit m, m.variable("i", :number), Number(recursion.delay), m.number(0))
+  delay = repeated_sum(edit m, Number(recursion.delay), m.number(0))
   m.let(m.variable("unused", :number), delay, m.call(add_descent(edit m), [depth, last]))
 }
 

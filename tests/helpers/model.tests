@@ -35,11 +35,20 @@ pub data Source {
   lines: List<Line> = [],
 }
 
-// Empties a node's place, and returns a new node for what was there.
-pub fn Source.take_out(edit self, node: Int) -> Int {
-  @nodes.push(replace(edit @nodes[node], :hole))
+// Returns the new node's position.
+pub fn Source.add(edit self, take node: Node) -> Int {
+  @nodes.push(node)
   @nodes.size - 1
 }
+
+// Adds a last line, with a new variable.
+pub fn Source.add_line(edit self, take type: Type, node: Int) {
+  @lines.push(Line { variable: @variables.size, node })
+  @variables.push(type)
+}
+
+// Empties a node's place, and returns a new node for what was there.
+pub fn Source.take_out(edit self, node: Int) -> Int { @add(replace(edit @nodes[node], :hole)) }
 
 pub fn Node.parts(self) -> List<Int> {
   match self {

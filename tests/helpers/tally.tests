@@ -1,7 +1,7 @@
 // Makes random programs in which many suspended pieces only pass on the value of another, and
 // random orders in which they find that out.
 import random
-import ./model { Line, Node, Passes, Routine, Source }
+import ./model { Node, Passes, Routine, Source }
 
 // The variables and the function, by their positions in the Source.
 const item = 0
@@ -16,7 +16,7 @@ pub type Tally { pub source: Source, pub readonly fillings: List<(Int, Int)> = [
 pub fn Tally.new(seed: Int, size: Int) -> Tally {
   source = Source { variables: [:number, :number] }
   var tally = Tally { source, rng: random.new(seed) }
-  body = tally.add(:get(total))
+  body = tally.source.add(:get(total))
   tally.source.functions.push(Routine { parameters: [total], result: :number, body })
   tally.add_count(size)
   tally.add_use(size)
@@ -24,28 +24,28 @@ pub fn Tally.new(seed: Int, size: Int) -> Tally {
 }
 
 fn Tally.add_count(edit self, size: Int) {
-  is_zero = @add(:binary(@now_or_later(:get(item)), :equal, @add(:number(0))))
+  is_zero = @source.add(:binary(@now_or_later(:get(item)), :equal, @source.add(:number(0))))
   unchanged = @now_or_later(match @rng.below(4) {
-    0 => :call(same, [@add(:get(total))])
-    1 => :if_else(@add(:boolean(true)), @add(:get(total)), @add(:number(0)))
+    0 => :call(same, [@source.add(:get(total))])
+    1 => :if_else(@source.add(:boolean(true)), @source.add(:get(total)), @source.add(:number(0)))
     else => :get(total)
   })
 
-  one_more = @add(:binary(@add(:get(total)), :add, @add(:number(1))))
-  body = @add(:if_else(is_zero, unchanged, one_more))
-  items = List.filled_by(size, _ => @add(:hole))
+  one_more = @source.add(:binary(@source.add(:get(total)), :add, @source.add(:number(1))))
+  body = @source.add(:if_else(is_zero, unchanged, one_more))
+  items = List.filled_by(size, _ => @source.add(:hole))
   for at in @order(size) {
-    number = @add(:number(Int(@rng.below(size) == 0)))
+    number = @source.add(:number(Int(@rng.below(size) == 0)))
     @fillings.push((items[at], number))
   }
 
-  (over, start) = (@add(:list(items)), @now_or_later(:number(0)))
+  (over, start) = (@source.add(:list(items)), @now_or_later(:number(0)))
   @add_line(:for_each(Passes { each: item, over, so_far: total, start, body }))
 }
 
 fn Tally.add_use(edit self, size: Int) {
-  (over, start) = (@add(:number(size)), @add(:number(0)))
-  body = @add(:binary(@add(:get(total)), :add, @add(:get(count))))
+  (over, start) = (@source.add(:number(size)), @source.add(:number(0)))
+  body = @source.add(:binary(@source.add(:get(total)), :add, @source.add(:get(count))))
   @add_line(:repeat(Passes { each: item, over, so_far: total, start, body }))
 }
 
@@ -60,20 +60,11 @@ fn Tally.order(edit self, size: Int) -> List<Int> {
 }
 
 fn Tally.now_or_later(edit self, take node: Node) -> Int {
-  piece = @add(node)
+  piece = @source.add(node)
   if @rng.chance(0.5) { return piece }
-  hole = @add(:hole)
+  hole = @source.add(:hole)
   @fillings.push((hole, piece))
   hole
 }
 
-fn Tally.add_line(edit self, take node: Node) {
-  line = Line { variable: @source.variables.size, node: @add(node) }
-  @source.lines.push(line)
-  @source.variables.push(:number)
-}
-
-fn Tally.add(edit self, take node: Node) -> Int {
-  @source.nodes.push(node)
-  @source.nodes.size - 1
-}
+fn Tally.add_line(edit self, take node: Node) { @source.add_line(:number, @source.add(node)) }
