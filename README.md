@@ -222,7 +222,7 @@ always runs from the start. They compare results, marks, faults, and the variabl
 - Others cross the sizes at which the machine changes its ways: [loops](tests/long_loops.tests) of
   hundreds of passes and of over 65,536, [passes](tests/heavy_loops.tests) that take many steps, and
   [deep or long lines](tests/large_pieces.tests).
-- [Some](tests/limits.tests) run out of memory, or have a line that never ends. All that they show,
+- [Some](tests/memory/random_sessions.tests) run out of memory, or have a line that never ends. All that they show,
   at the limit and after it, has to be right, and so does what the editor read earlier. Lines that
   fill the memory have to leave the rest alone, and [keep](tests/keeping.tests) their earliest visits.
   [Crowded sessions](tests/crowding.tests) have to finish whenever a fresh machine with half the

@@ -210,9 +210,11 @@ pub fn Editor.visit_counts(self) -> List<(Int, Int)> {
   counts.filter(((_, count)) => count > 0)
 }
 
+pub fn Editor.results(self) -> List<Value> { @lines.filter_map(line => @machine.result(line)) }
+
 // The values of the lines, and of the variables at each hole's last visit.
 pub fn Editor.values(self) -> List<Value> {
-  var values = @lines.filter_map(line => @machine.result(line))
+  var values = @results()
   for hole in @machine.holes() {
     for visit in @machine.visits(hole.piece).last_items(1) {
       values.append(@machine.variables_at(visit).map(binding => binding.value))

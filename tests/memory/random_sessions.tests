@@ -1,13 +1,16 @@
-// Random editing sessions that run out of memory, or have a line that never ends.
-import holes { Machine, Progress, Value, Variable, Visit }
+// Random programs of every kind, compared with the model while the memory fills or a line goes on
+// for ever.
+import holes { Options, Progress, Variable }
 import random
-import ./helpers/editor { Editor }
-import ./helpers/generator { Generator, pick_hole }
-import ./helpers/hungry { Hunger, hungry_piece }
-import ./helpers/machines { settle }
-import ./helpers/model
-import ./helpers/partial { check_so_far }
-import ./helpers/reading { if_whole, shown }
+import ../helpers/editor { Editor }
+import ../helpers/generator { Generator, pick_hole }
+import ../helpers/hungry { Hunger, hungry_piece }
+import ../helpers/keepsakes { Keepsakes }
+import ../helpers/machines { settle }
+import ../helpers/model { Report, Source }
+import ../helpers/partial { check_so_far }
+import ../helpers/reading { shown }
+import ../helpers/rework { Rework, Start }
 
 // Nested loops multiply visits, so a session ends once the model would be slow.
 const most_visits = 2000
@@ -29,37 +32,22 @@ fn fill(edit generator: Generator, edit editor: Editor, edit rng: random.Rng, ho
   editor.fill(generator.source, hole, filling)
 }
 
-// What an editor has read earlier in a session, and how each value was shown if it was whole.
-type Keepsakes { values: List<(Value, Text?)> = [], visits: List<(Visit, List<Text?>)> = [] }
-
-fn Keepsakes.check_and_add(edit self, editor: Editor) {
-  m = editor.machine
-  for (value, before) in @values { check_kept(m, value, before) }
-  for (visit, before) in @visits {
-    bindings = m.variables_at(visit)
-    expect bindings.size == before.size
-    for index, binding in bindings { check_kept(m, binding.value, before[index]) }
-  }
-
-  for value in editor.values() { @values.push((value, if_whole(m, value))) }
-  for hole in m.holes() {
-    for visit in m.visits(hole.piece).first_items(1) {
-      @visits.push((visit, m.variables_at(visit).map(binding => if_whole(m, binding.value))))
-    }
-  }
-}
-
-// A value that was whole is shown as it was, or as missing. Any other only has to be readable.
-fn check_kept(m: Machine, value: Value, before: Text?) {
-  now = m.describe(value)
-  if before is some(whole) and m.view(value) is not :running | :abandoned {
-    expect now == whole or (value.type is :list(_) and if_whole(m, value) is none)
+// Takes an editor whose run has just ended this way. It has to show nothing wrong, and to have run
+// out of memory only if a fresh machine with half the limit would too.
+fn check_run(editor: Editor, ending: Progress, source: Source, expected: Report, options: Options) {
+  report = editor.report(expected.depth)
+  check_so_far(report, expected)
+  editor.check_descriptions(source, 200)
+  if ending == :finished { expect report == expected }
+  if ending == :out_of_memory {
+    var half = Editor.new(source, options.steps_per_turn, options.max_memory / 2)
+    expect editor.has_given_up() and half.machine.run() == :out_of_memory
   }
 }
 
 // Returns how each run ended.
-fn check_small_memory(seed: Int) -> List<Progress> {
-  var rng = random.stream(seed, 1), endings = List<Progress>(), kept = Keepsakes {}
+fn check_fillings(seed: Int) -> List<Progress> {
+  var rng = random.stream(seed, 1), endings = List<Progress>(), kept = Keepsakes.new(:fillings)
   var generator = starting_program(seed, edit rng)
   max_memory = rng.below(2000 << rng.below(5))
   steps_per_turn = 1 << rng.below(8)
@@ -67,17 +55,10 @@ fn check_small_memory(seed: Int) -> List<Progress> {
   for _ in 0..20 {
     expected = model.run(generator.source)
     editor.machine.run(rng.below(20))
-    if rng.chance(0.8) { endings.push(editor.machine.run()) } else { endings.push(:paused) }
+    ending: Progress = if rng.chance(0.8) { editor.machine.run() } else { :paused }
+    endings.push(ending)
 
-    report = editor.report()
-    if endings.last() == :finished { expect report == expected }
-    if endings.last() == :out_of_memory {
-      var half = Editor.new(generator.source, steps_per_turn, max_memory / 2)
-      expect editor.has_given_up() and half.machine.run() == :out_of_memory
-    }
-
-    check_so_far(report, expected)
-    editor.check_descriptions(generator.source, 200)
+    check_run(editor, ending, generator.source, expected, Options { max_memory, steps_per_turn })
     kept.check_and_add(editor)
     if expected.visit_count() > most_visits { break }
 
@@ -92,15 +73,48 @@ fn check_small_memory(seed: Int) -> List<Progress> {
   endings
 }
 
-test "a machine with little memory shows nothing wrong, at its limit or after" (seed: Int) {
-  _ = check_small_memory(seed)
+test "fillings with little memory show nothing wrong, at the limit or after" (seed: Int) {
+  set_time_limit(120s)
+  _ = check_fillings(seed)
 }
 
-test "a fixed set of such sessions has many that reach the limit midway, and many that never do" {
+test "fixed sessions of fillings show nothing wrong, and many run out midway while many never do" {
   set_time_limit(120s)
-  sessions = List.filled_by(100, seed => check_small_memory(seed))
+  sessions = List.filled_by(100, seed => check_fillings(seed))
   expect sessions.count(endings => endings.has(:finished) and endings.has(:out_of_memory)) > 15
   expect sessions.count(endings => not endings.has(:out_of_memory)) > 15
+}
+
+// Returns how each run ended.
+fn check_edits(seed: Int, start: Start) -> List<Progress> {
+  var rng = random.stream(seed, 1), endings = List<Progress>(), kept = Keepsakes.new(:of_any_kind)
+  (steps_per_turn, max_memory) = (1 << rng.below(8), rng.below(1000 << rng.below(6)))
+  options = Options { max_memory, steps_per_turn }
+  var session = Rework.new(seed, start, steps_per_turn, max_memory)
+  for _ in 0..25 {
+    if session.is_large() { break }
+    expected = copy session.expected.report
+    check_so_far(session.editor.report(expected.depth), expected)
+    ending = session.editor.machine.run(if rng.chance(0.7) { 1 << 30 } else { rng.below(200) })
+    endings.push(ending)
+
+    check_run(session.editor, ending, session.source(), expected, options)
+    kept.check_and_add(session.editor)
+    _ = session.make_edit()
+  }
+
+  endings
+}
+
+test "edits with little memory show nothing wrong, and finish if half of it would do" (seed: Int) {
+  set_time_limit(120s)
+  _ = check_edits(seed, each(Start.small, :shared_function))
+}
+
+test "fixed sessions of edits show nothing wrong, and many both finish and run out of memory" {
+  set_time_limit(120s)
+  sessions = List.filled_by(60, seed => check_edits(seed, :small))
+  expect sessions.count(endings => endings.has(:out_of_memory) and endings.has(:finished)) > 10
 }
 
 // The endless line is paused at every edit, so the other lines go on with code from before it.
