@@ -224,10 +224,10 @@ always runs from the start. They compare results, marks, faults, and the variabl
   [deep or long lines](tests/large_pieces.tests).
 - [Some](tests/memory/random_sessions.tests) run out of memory, or have a line that never ends. All that they show,
   at the limit and after it, has to be right, and so does what the editor read earlier. Lines that
-  fill the memory have to leave the rest alone, and [keep](tests/keeping.tests) their earliest visits.
-  [Crowded sessions](tests/crowding.tests) have to finish whenever a fresh machine with half the
-  limit does, as do [programs of many recursions](tests/half_memory.tests).
-  [Others](tests/retrying.tests) may leave a line given up only if it doesn't fit beside those on
+  fill the memory have to leave the rest alone, and [keep](tests/memory/still_shown.tests) their earliest visits.
+  [Crowded sessions](tests/memory/half_limit_sessions.tests) have to finish whenever a fresh machine with half the
+  limit does, as do [programs of many recursions](tests/memory/half_limit_recursions.tests).
+  [Others](tests/memory/coming_back_sessions.tests) may leave a line given up only if it doesn't fit beside those on
   show. Nothing about giving up a line or recovering is proved.
 - [Every kind of edit](tests/editing.tests) is made at random, with pauses and with little memory,
   and in the crowded sessions. Nothing that's read afresh may be left over from the old program, and
@@ -240,7 +240,7 @@ always runs from the start. They compare results, marks, faults, and the variabl
   where they differ, and leave other lines their turns.
 - [Screenfuls](tests/screenfuls.tests) and [paused runs](tests/paused_reading.tests) have to be read
   within a test's time limit.
-- [Relays](tests/relays.tests) have a long loop that needs a slow or endless line, and mustn't fill
+- [Relays](tests/memory/taking_none.tests) have a long loop that needs a slow or endless line, and mustn't fill
   the memory while it waits.
 - [Counts of a list](tests/tally.tests) have their items filled in many orders, and have to stay quick
   to resume and to read.

@@ -1,6 +1,6 @@
-// Pieces that fill the memory.
-import holes { Machine, Piece, max_number }
-import ../../samples/pieces { sum }
+// Pieces that take much memory, or fill it.
+import holes { Function, Machine, Piece, max_number }
+import ../../samples/pieces { add_depth, repeated_sum, sum }
 
 // Each fills any memory, in its own way.
 pub type Hunger = calls | visits | passes | branches | pairs | texts | calls_and_visits
@@ -39,4 +39,9 @@ pub fn hungry_piece(edit m: Machine, hunger: Hunger) -> Piece {
       m.call(f, [])
     }
   }
+}
+
+// Recurses as deep as its argument, and takes 5,000 passes of a loop there.
+pub fn add_recursion(edit m: Machine) -> Function {
+  add_depth(edit m, repeated_sum(edit m, 5000, m.number(0)))
 }

@@ -13,3 +13,10 @@ pub fn settle(edit m: Machine, steps: Size = 10_000_000) -> Progress {
     if progress != :paused { return progress }
   }
 }
+
+// Takes a machine with a line that can't fit.
+pub fn steps_to_settle(edit m: Machine) -> Int {
+  start = m.steps()
+  expect settle(edit m) == :out_of_memory
+  m.steps() - start
+}

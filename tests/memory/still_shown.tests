@@ -1,14 +1,14 @@
-// What a line that has been given up still shows.
+// What can still be read once the memory has filled, above all of a line that has been given up.
 import holes { Loop, Machine, Piece, Type }
 import random
-import ../samples/pieces { sum }
-import ./helpers/editor { Editor }
-import ./helpers/generator { Generator }
-import ./helpers/hungry { Hunger, hungry_piece }
-import ./helpers/machines { settle, small_machine }
-import ./helpers/model { Term }
-import ./helpers/partial { check_so_far }
-import ./helpers/reading { blank, seen, shown }
+import ../../samples/pieces { repeated_sum, sum }
+import ../helpers/editor { Editor }
+import ../helpers/generator { Generator }
+import ../helpers/hungry { Hunger, hungry_piece }
+import ../helpers/machines { settle, small_machine }
+import ../helpers/model { Term }
+import ../helpers/partial { check_so_far }
+import ../helpers/reading { blank, seen, shown }
 
 // Names a value, reaches a hole, and then fills the memory. Returns that hole.
 fn add_line_that_sees(edit m: Machine, take type: Type, value: Piece) -> Piece {
@@ -123,6 +123,67 @@ test "finding the earliest visits takes steps, and the program can be edited mea
 
   expect counts.count(count => count == counts.last()) > 20
   expect m.run() == :out_of_memory and seen(m, hole) == ["n=0", "n=1"]
+}
+
+test "what the editor kept from before the memory filled shows nothing untrue" {
+  var m = small_machine()
+  (k, name) = (m.variable("k", :number), m.variable("name", :text))
+  hole = m.hole()
+  joined = m.binary(m.text("a"), :join, m.text("b"))
+  line = m.line("line", :number, m.let(k, m.number(7), m.let(name, joined, hole)))
+  m.run()
+  result = m.result(line) else panic("it's a line")
+  visit = m.visits(hole)[0]
+  values = m.variables_at(visit).map(binding => binding.value)
+
+  _ = m.line("hungry", :number, hungry_piece(edit m, :texts))
+  expect m.run() == :out_of_memory and seen(m, hole) == ["k=7 name=\"ab\""]
+  expect values.map(value => m.describe(value)) == ["7", "(out of memory)"]
+  expect m.variables_at(visit).all(binding => m.view(binding.value) is :abandoned)
+
+  m.fill(hole, m.get(k))
+  expect m.run() == :out_of_memory and m.describe(result) == "7"
+}
+
+test "a number that was worked out stays on show while the run starts over" {
+  var m = small_machine()
+  i = m.variable("i", :number)
+  long = m.line("long", :number, sum(edit m, i, 100_000, m.get(i)))
+  m.run()
+
+  for hunger in Hunger.all { _ = m.line("hungry", :number, hungry_piece(edit m, hunger)) }
+  while m.run(500) == :paused { expect shown(m, long) == "5000050000" }
+}
+
+test "what a given-up line kept goes when it's touched, and stays when another line is" {
+  var m = small_machine()
+  (n, hole, one, zero) = (m.variable("n", :number), m.hole(), m.number(1), m.number(0))
+  f = m.function([n], :number)
+  m.fill(m.body(f), m.let(m.variable("unused", :number), hole, m.call(f, [m.get(n)])))
+  _ = m.line("a", :number, m.binary(m.binary(m.number(1), :divide, zero), :add, m.call(f, [one])))
+  b = m.line("b", :number, m.call(f, [m.number(2)]))
+  expect m.run() == :out_of_memory and seen(m, hole) == ["n=1", "n=2"] and m.faults().size == 1
+  visit = m.visits(hole)[0]
+
+  m.replace(one, m.number(3))
+  m.replace(zero, m.number(1))
+  expect seen(m, hole) == ["n=2"] and m.faults().is_empty() and shown(m, b) == "(out of memory)"
+  expect m.variables_at(visit).map(binding => m.describe(binding.value)) == ["(gone)"]
+  expect m.run() == :out_of_memory and seen(m, hole) == ["n=3", "n=2"] and m.faults().is_empty()
+}
+
+test "a number that's on show while the run starts over goes when its line is touched" {
+  var m = small_machine()
+  one = m.number(1)
+  long = m.line("long", :number, repeated_sum(edit m, 100_000, one))
+  m.run()
+  hungry = m.line("hungry", :number, hungry_piece(edit m, :pairs))
+  while shown(m, hungry) != "(out of memory)" { m.run(100) }
+  expect shown(m, long) == "100000"
+
+  m.replace(one, m.number(2))
+  expect shown(m, long) == "…"
+  expect m.run() == :out_of_memory and shown(m, long) == "200000"
 }
 
 // A random line fills the memory once its own piece is done. Returns how many visits it kept.

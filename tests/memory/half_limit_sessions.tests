@@ -1,10 +1,11 @@
-// Random sessions whose lines each take a good part of the memory, until their holes are filled.
+// A program that fits in half the memory finishes, after random sessions whose lines each take a
+// good part of it until their holes are filled.
 import holes { Progress }
 import random
-import ./helpers/editor { Editor }
-import ./helpers/machines { settle }
-import ./helpers/model { Line, Passes, Routine, Source }
-import ./helpers/partial { check_so_far }
+import ../helpers/editor { Editor }
+import ../helpers/machines { settle }
+import ../helpers/model { Line, Passes, Routine, Source }
+import ../helpers/partial { check_so_far }
 
 const max_memory = 30_000
 

@@ -1,10 +1,57 @@
-// Random programs of many recursions and loops, which fit in half the memory once their oversized
-// lines are gone.
+// A program that fits in half the memory finishes, even if its recursions fit only one at a time.
+import holes { Machine }
 import random
-import ./helpers/hungry { Hunger }
-import ./helpers/loads { Load, Loads, Need, Recursion, max_memory }
-import ./helpers/machines { settle }
+import ../../samples/pieces { add_sum, add_total, repeated_sum }
+import ../helpers/hungry { Hunger, add_recursion }
+import ../helpers/loads { Load, Loads, Need, Recursion, max_memory }
+import ../helpers/machines { settle, small_machine }
+import ../helpers/reading { shown }
 
+test "recursions that fit one after another all end, though a filling starts them together" {
+  var m = small_machine()
+  (f, hole) = (add_recursion(edit m), m.hole())
+  depth = m.line("depth", :number, hole)
+  lines = List.filled_by(4, place => {
+    delay = repeated_sum(edit m, 100_000 * place, m.number(0))
+    is_deep = m.binary(m.binary(delay, :add, m.get(depth)), :greater, m.number(0))
+    m.line("line", :number, m.if_else(is_deep, m.call(f, [m.get(depth)]), m.number(0)))
+  })
+
+  expect m.run() == :finished
+
+  m.fill(hole, m.number(5000))
+  expect m.run() == :finished and lines.all(line => shown(m, line) == "5000")
+}
+
+test "so do those that are added one by one, each while the last is at its deepest" {
+  var m = small_machine()
+  f = add_recursion(edit m)
+  lines = List.filled_by(4, _ => {
+    m.run(5000)
+    m.line("line", :number, m.call(f, [m.number(5000)]))
+  })
+
+  expect m.run() == :finished and lines.all(line => shown(m, line) == "5000")
+}
+
+test "deep recursions all end once the oversized loops below them are removed" {
+  set_time_limit(120s)
+  var m = Machine.new()
+  (total, hole, has_loop) = (add_total(edit m), m.hole(), each(false, true))
+  deep = List.filled_by(if has_loop { 2 } else { 3 }, _ => {
+    m.line("deep", :number, m.call(total, [m.number(6_000_000)]))
+  })
+
+  oversized = List.filled_by(4, _ => add_sum(edit m, 3_000_000, m.hole()))
+  if has_loop { add_sum(edit m, 1_200_000, hole) }
+  expect settle(edit m) == :out_of_memory
+
+  for line in oversized { m.remove_line(line) }
+  expect settle(edit m) == :finished and deep.all(line => shown(m, line) == "18000003000000")
+  expect not has_loop or m.visits(hole).size == 1_200_000
+}
+
+// Runs a random program of many recursions and loops, and then takes away its oversized lines.
 // Returns whether a fresh machine with half the memory finished what was left.
 fn check_survivors(seed: Int) -> Bool {
   var rng = random.new(seed), loads = List<Load>()

@@ -1,9 +1,57 @@
-// Random programs in which one hole's value reaches a long loop by way of other lines. There's
-// memory for a few visits, but not for suspending the loop, which a run from the start never does.
+// Work that mustn't fill the memory, such as waiting for a value that's on its way.
 import holes { Machine, Number, Options, Piece, Progress, Split, Variable }
 import random
-import ../samples/pieces { repeated_sum, summing }
+import ../../samples/pieces { repeated_sum, summing }
+import ../helpers/machines { small_machine }
+import ../helpers/reading { shown }
 
+test "a call that's its function's last work takes no memory" {
+  var m = small_machine()
+  f = m.function([], :number)
+  m.fill(m.body(f), m.call(f, []))
+  _ = m.line("endless", :number, m.call(f, []))
+  expect m.run(200_000) == :paused
+}
+
+test "work isn't suspended on a value that another line is about to have" {
+  var m = small_machine()
+  slow = m.line("slow", :number, repeated_sum(edit m, 10_000, m.number(1)))
+  a = m.line("a", :number, repeated_sum(edit m, 10_000, m.get(slow)))
+  expect m.run() == :finished and shown(m, a) == "100000000"
+}
+
+test "resumed work isn't suspended on a value that an earlier part of its line is about to have" {
+  var m = small_machine()
+  x = m.variable("x", :number)
+  outer = m.hole()
+  inner = m.hole()
+  later = m.hole()
+  a = m.line("a", :number, m.let(x, outer, later))
+  m.run()
+  m.fill(outer, m.binary(inner, :add, m.number(1)))
+  m.run()
+
+  // The visit to `inner` is the newer one, and is filled last, but has to run first.
+  m.fill(later, repeated_sum(edit m, 10_000, m.get(x)))
+  m.fill(inner, m.number(1))
+  expect m.run() == :finished and shown(m, a) == "20000"
+}
+
+test "work isn't suspended on a value that's waiting for a slow line" {
+  var m = small_machine()
+  hole = m.hole()
+  slow = m.line("slow", :number, hole)
+  next = m.line("next", :number, m.binary(m.get(slow), :add, m.number(1)))
+  m.run()
+
+  m.fill(hole, repeated_sum(edit m, 10_000, m.number(1)))
+  a = m.line("a", :number, repeated_sum(edit m, 10_000, m.get(next)))
+  expect m.run() == :finished and shown(m, a) == "100010000"
+}
+
+// A Relay is a random program in which one hole's value reaches a long loop by way of other lines.
+// There's memory for a few visits, but not for suspending the loop, which a run from the start
+// never does.
 type Filling = slow | endless_loop | endless_recursion
 
 // The two holes are the first line's value, and the number of the long loop's passes.

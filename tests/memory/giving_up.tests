@@ -1,9 +1,9 @@
-// A line that fills the memory is given up, and the others go on.
+// Which line is given up when the memory fills, and that the others go on.
 import holes { Machine }
-import ../samples/pieces { sum }
-import ./helpers/hungry { Hunger, endless_list, endless_visits, hungry_piece }
-import ./helpers/machines { settle, small_machine }
-import ./helpers/reading { seen, shown }
+import ../../samples/pieces { add_depth, repeated_sum, sum }
+import ../helpers/hungry { Hunger, endless_list, endless_visits, hungry_piece }
+import ../helpers/machines { settle, small_machine }
+import ../helpers/reading { seen, shown }
 
 test "a line that fills the memory with visits stops no line above or below it" {
   set_time_limit(120s)
@@ -92,26 +92,6 @@ test "a line that needs one that was given up waits, and its holes before that a
   expect seen(m, before) == ["a=(out of memory)"] and m.visits(after).is_empty()
 }
 
-test "what the editor kept from before the memory filled shows nothing untrue" {
-  var m = small_machine()
-  (k, name) = (m.variable("k", :number), m.variable("name", :text))
-  hole = m.hole()
-  joined = m.binary(m.text("a"), :join, m.text("b"))
-  line = m.line("line", :number, m.let(k, m.number(7), m.let(name, joined, hole)))
-  m.run()
-  result = m.result(line) else panic("it's a line")
-  visit = m.visits(hole)[0]
-  values = m.variables_at(visit).map(binding => binding.value)
-
-  _ = m.line("hungry", :number, hungry_piece(edit m, :texts))
-  expect m.run() == :out_of_memory and seen(m, hole) == ["k=7 name=\"ab\""]
-  expect values.map(value => m.describe(value)) == ["7", "(out of memory)"]
-  expect m.variables_at(visit).all(binding => m.view(binding.value) is :abandoned)
-
-  m.fill(hole, m.get(k))
-  expect m.run() == :out_of_memory and m.describe(result) == "7"
-}
-
 test "giving up a recursion repeats no other line's work" {
   var m = small_machine()
   i = m.variable("i", :number)
@@ -123,12 +103,67 @@ test "giving up a recursion repeats no other line's work" {
   expect m.run() == :out_of_memory and m.steps() - start < 50_000
 }
 
-test "a number that was worked out stays on show while the run starts over" {
+test "recursions with no way out are given up, and other lines can still be edited" {
   var m = small_machine()
-  i = m.variable("i", :number)
-  long = m.line("long", :number, sum(edit m, i, 100_000, m.get(i)))
+  f = m.function([], :number)
+  m.fill(m.body(f), m.binary(m.number(1), :add, m.call(f, [])))
+  endless = List.filled_by(3, _ => m.line("endless", :number, m.call(f, [])))
+  hole = m.hole()
+  other = m.line("other", :number, m.binary(hole, :add, m.number(1)))
+  expect m.run() == :out_of_memory
+  expect endless.all(line => shown(m, line) == "(out of memory)")
+
+  m.fill(hole, repeated_sum(edit m, 1000, m.number(2)))
+  expect m.run() == :out_of_memory and shown(m, other) == "2001"
+}
+
+test "a line with too much suspended work is given up" {
+  var m = small_machine()
+  hole = m.hole()
+  long = m.line("long", :number, repeated_sum(edit m, 1_000_000, hole))
+  other = m.line("other", :number, m.number(1))
+  expect m.run() == :out_of_memory and m.run() == :out_of_memory
+  expect shown(m, other) == "1" and shown(m, long) == "(out of memory)"
+  expect seen(m, hole) == ["sum=0 i=1"]
+}
+
+test "a filling that would multiply the visits past the limit gets its line given up" {
+  var m = small_machine()
+  hole = m.hole()
+  a = m.line("a", :number, repeated_sum(edit m, 1000, hole))
+  expect m.run() == :finished
+
+  inner = m.hole()
+  var filling = inner
+  for _ in 0..20 { filling = m.binary(filling, :add, m.hole()) }
+  m.fill(hole, filling)
+  expect m.run() == :out_of_memory and m.run() == :out_of_memory
+  expect shown(m, a) == "(out of memory)" and seen(m, inner) == ["sum=0 i=1"]
+}
+
+test "a recursion with no way out doesn't stop the machine through the lines that need it" {
+  var m = small_machine()
+  f = m.function([], :number)
+  endless = m.line("endless", :number, m.call(f, []))
+  next = m.line("next", :number, m.binary(m.get(endless), :add, m.number(1)))
   m.run()
 
-  for hunger in Hunger.all { _ = m.line("hungry", :number, hungry_piece(edit m, hunger)) }
-  while m.run(500) == :paused { expect shown(m, long) == "5000050000" }
+  m.fill(m.body(f), m.binary(m.number(1), :add, m.call(f, [])))
+  _ = m.line("a", :number, repeated_sum(edit m, 10_000, m.get(next)))
+  m.run()
+
+  other = m.line("other", :number, repeated_sum(edit m, 1000, m.number(2)))
+  expect m.run() == :out_of_memory and shown(m, other) == "2000"
+}
+
+test "a deep recursion that has ended doesn't get a later line given up" {
+  var m = small_machine()
+  f = add_depth(edit m, m.number(0))
+  deep = m.line("deep", :number, m.call(f, [m.number(8000)]))
+  expect m.run() == :finished and shown(m, deep) == "8000"
+
+  plain = m.line("plain", :number, repeated_sum(edit m, 50_000, m.number(1)))
+  endless = m.line("endless", :number, m.call(f, [m.number(-1)]))
+  expect m.run() == :out_of_memory and shown(m, endless) == "(out of memory)"
+  expect shown(m, plain) == "50000"
 }
