@@ -217,7 +217,7 @@ about calls that return, and indexes are checked as the machine runs.
 
 Random editing sessions, with pauses, are compared with a [plain interpreter](tests/helpers/model.tests) that
 always runs from the start. They compare results, marks, faults, and the variables and order of visits.
-- [Small programs](tests/resuming.tests) use the whole language. They're also compared with a fresh
+- [Small programs](tests/filling_sessions.tests) use the whole language. They're also compared with a fresh
   machine, and while they're paused. `describe` and `short_form` are compared with a plain version.
 - Others cross the sizes at which the machine changes its ways: [loops](tests/long_loops.tests) of
   hundreds of passes and of over 65,536, [passes](tests/heavy_loops.tests) that take many steps, and
@@ -229,11 +229,11 @@ always runs from the start. They compare results, marks, faults, and the variabl
   limit does, as do [programs of many recursions](tests/memory/half_limit_recursions.tests).
   [Others](tests/memory/coming_back_sessions.tests) may leave a line given up only if it doesn't fit beside those on
   show. Nothing about giving up a line or recovering is proved.
-- [Every kind of edit](tests/editing.tests) is made at random, with pauses and with little memory,
+- [Every kind of edit](tests/editing_sessions.tests) is made at random, with pauses and with little memory,
   and in the crowded sessions. Nothing that's read afresh may be left over from the old program, and
   lines that the plain interpreter finds untouched have to keep what they show. That an edit gives a
   fresh machine's answers, and repeats no untouched work, isn't proved.
-- [Programs of sums](tests/sums.tests) have their short forms compared with the plain version, and
+- [Programs of sums](tests/sum_sessions.tests) have their short forms compared with the plain version, and
   their results, visits, faults and steps with a machine that's never asked for one. The compiler also
   checks that `short_form` only reads the machine.
 - [Long texts](tests/long_texts.tests) of many shapes have to compare exactly, in steps that go by

@@ -109,7 +109,9 @@ test "values that are passed on stay quick to resume and to read, in any order" 
   check_tally(seed)
 }
 
-test "they do in a fixed set of sessions too" { check_tally(each(0..40)) }
+test "values that are passed on stay quick to resume and to read in fixed sessions" {
+  check_tally(each(0..40))
+}
 
 // Adds a loop with a branch that only one pass in `gap` takes. Returns the hole on that side, and
 // the loop's counter.
@@ -175,7 +177,9 @@ test "the memory that's counted covers what cells take, however far apart" (seed
   check_counted_memory(seed)
 }
 
-test "it covers them in a fixed set of sessions" { check_counted_memory(each(0..20)) }
+test "the memory that's counted covers what cells take in fixed sessions" {
+  check_counted_memory(each(0..20))
+}
 
 test "the nodes that edits leave behind are freed, with or without runs between them" {
   var m = Machine.new(Options { max_memory: 200_000 })

@@ -92,7 +92,7 @@ fn check_heavy_loop(seed: Int) {
 
 test "loops with heavy passes agree with the model" (seed: Int) { check_heavy_loop(seed) }
 
-test "a fixed set of heavy loops agrees too" {
+test "a fixed set of loops with heavy passes agrees with the model" {
   set_time_limit(120s)
   check_heavy_loop(each(0..300))
 }

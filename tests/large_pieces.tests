@@ -33,7 +33,7 @@ fn check_buried_lines(seed: Int) {
 
 test "lines that are deep or long agree with the model" (seed: Int) { check_buried_lines(seed) }
 
-test "a fixed set of such lines agrees too" { check_buried_lines(each(0..50)) }
+test "a fixed set of deep or long lines agrees with the model" { check_buried_lines(each(0..50)) }
 
 test "a call that's its function's last work can have many long arguments" (seed: Int) {
   var m = Machine.new(), rng = random.new(seed)

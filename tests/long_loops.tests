@@ -72,7 +72,9 @@ test "loops of a few blocks of passes agree with the model" (seed: Int) {
   check_long_loops(seed, some_blocks)
 }
 
-test "a fixed set of them agrees too" { check_long_loops(each(0..100), some_blocks) }
+test "a fixed set of loops of a few blocks of passes agrees with the model" {
+  check_long_loops(each(0..100), some_blocks)
+}
 
 test "loops of over 65,536 passes agree with the model" {
   set_time_limit(5m)

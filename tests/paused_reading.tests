@@ -27,7 +27,7 @@ test "a short form is quick at each pause while a long loop is resumed" {
   expect shown(m, count) == "24" and short(m, total) == "2400000"
 }
 
-test "so are the descriptions of many visits that see the loop" {
+test "the descriptions of many visits that see a long loop are quick at each pause" {
   set_time_limit(90s)
   var m = Machine.new()
   (n, blank, other) = (m.variable("n", :number), m.hole(), m.hole())

@@ -32,7 +32,7 @@ test "a long sum is read once for all the visits that see it" {
 }
 
 // Every visit sees another sum, which shares nearly all its cells with the rest.
-test "sums that overlap are read once too, in any order, and each gets its own text" {
+test "sums that overlap are read once, in any order, and each gets its own text" {
   set_time_limit(90s)
   var m = Machine.new(), rng = random.new(each(0..8))
   (i, so_far, hole) = (m.variable("i", :number), m.variable("sum", :number), m.hole())

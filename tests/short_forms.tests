@@ -61,7 +61,7 @@ test "a loop's sum is gathered at any length, in its own line and in those that 
   expect settle(edit m) == :finished and short(m, total) == "5000050000"
 }
 
-test "only three other terms are written, in a result or at a visit" {
+test "a short form has only three terms besides its total, in a result or at a visit" {
   var m = Machine.new()
   (i, hole, passes) = (m.variable("i", :number), m.hole(), each(3, 4))
   a = blank(hole)
@@ -72,7 +72,7 @@ test "only three other terms are written, in a result or at a visit" {
   expect so_far.name == "sum" and m.short_form(so_far.value) == "3 + {a} + {a}"
 }
 
-test "other operators aren't gathered, but the sums inside them are" {
+test "a short form gathers only additions, even those inside other operators" {
   var m = Machine.new()
   (a, b, c) = (m.hole(), m.hole(), m.hole())
   left = between(edit m, 1, m.binary(a, :multiply, m.number(2)), 3)
@@ -83,7 +83,7 @@ test "other operators aren't gathered, but the sums inside them are" {
   expect run_short(edit m, m.binary(doubled, :add, m.number(5))) == "5 + ((3 + {blank(c)}) * 2)"
 }
 
-test "a fault and a marked piece are terms like any other" {
+test "a fault and a marked piece are terms of a short form like any other" {
   var m = Machine.new()
   quotient = m.binary(m.number(1), :divide, m.number(0))
   expect run_short(edit m, between(edit m, 1, quotient, 2)) == "3 + (1 / 0)"
@@ -124,7 +124,7 @@ test "a gathered sum is one level of nesting" {
   expect run_short(edit m, piece) == "3 + (-(3 + (-(3 + (-(3 + …))))))"
 }
 
-test "what comes after the width is left out" {
+test "a short form leaves out what comes after the width" {
   var m = Machine.new()
   (a, b) = (m.hole(), m.hole())
   line = m.line("line", :number, m.binary(between(edit m, 10, a, 20), :add, m.unary(:negate, b)))

@@ -59,7 +59,7 @@ test "a loop whose body is built an operator at a time gets its answer" {
   expect settle(edit m) == :finished and shown(m, total) == "4000005000000"
 }
 
-test "another line's hole has just one visit after that, which sees the answer" {
+test "once a given-up line comes back, a hole below it has one visit, which sees its answer" {
   set_time_limit(120s)
   var m = Machine.new()
   (n, hole) = (m.variable("n", :number), m.hole())
@@ -117,7 +117,7 @@ test "a line that fills the memory in any way can be removed at any moment" {
   expect m.run() == :finished and m.visits(hole).size == 500
 }
 
-test "so can one whose visits are being searched for the earliest" {
+test "a line can be removed while its visits are being searched for the earliest" {
   var m = small_machine()
   (i, f) = (m.variable("i", :number), m.function([m.variable("n", :number)], :number))
   _ = m.line("fits", :number, sum(edit m, i, 300, m.call(f, [m.get(i)])))
@@ -177,7 +177,7 @@ test "a line that others crowded out comes back once they're removed" {
   expect m.visits(hole).size == 700
 }
 
-test "so does one that needs over half the memory, when removing a line is the only edit" {
+test "a line of over half the memory comes back when removing another is the only edit" {
   var m = small_machine()
   (i, hole) = (m.variable("i", :number), m.hole())
   _ = m.line("largest", :number, sum(edit m, i, 1200, hole))
@@ -231,7 +231,7 @@ test "a line of over half the memory comes back when another's blank is filled" 
   expect m.visits(first).size == 1_200_000
 }
 
-test "it comes back when the oversized lines beside it are removed" {
+test "a line of over half the memory comes back when the oversized lines beside it are removed" {
   set_time_limit(120s)
   var m = Machine.new()
   blank = m.hole()
@@ -243,7 +243,7 @@ test "it comes back when the oversized lines beside it are removed" {
   expect settle(edit m) == :finished and m.visits(blank).size == 1_200_000
 }
 
-test "but one that only just fits alone comes back when a tiny loop goes" {
+test "a line that only just fits alone comes back when a tiny loop is filled or removed" {
   var m = small_machine()
   (few, many) = (m.hole(), m.hole())
   tiny = add_sum(edit m, 5, few)

@@ -76,7 +76,7 @@ test "a line stays given up only while there's no room, and small edits stay sma
   check_retries(seed)
 }
 
-test "that's so in a fixed set of sessions" {
+test "in fixed sessions, a line stays given up only without room, and small edits stay small" {
   set_time_limit(120s)
   check_retries(each(0..50))
 }

@@ -86,7 +86,7 @@ test "a line isn't tried for ever if it fits only while those that need it wait"
   expect m.run() == :finished and m.visits(holes[1]).size == 650
 }
 
-test "nor is one that's the largest whenever it wakes several recursions" {
+test "a line isn't tried for ever if it's the largest whenever it wakes several recursions" {
   var m = small_machine()
   (f, i, x) = (add_recursion(edit m), m.variable("i", :number), m.variable("x", :number))
   a = m.line("a", :number, m.let(x, sum(edit m, i, 800, m.hole()), m.number(5000)))

@@ -23,7 +23,7 @@ test "recursions that fit one after another all end, though a filling starts the
   expect m.run() == :finished and lines.all(line => shown(m, line) == "5000")
 }
 
-test "so do those that are added one by one, each while the last is at its deepest" {
+test "recursions all end if they're added one by one, each while the last is at its deepest" {
   var m = small_machine()
   f = add_recursion(edit m)
   lines = List.filled_by(4, _ => {
@@ -88,7 +88,7 @@ test "what fits in half the memory finishes, however many lines crowded it out" 
   _ = check_survivors(seed)
 }
 
-test "it does in a fixed set of programs, most of which fit" {
+test "fixed programs of many recursions finish if they fit in half the memory, as most do" {
   set_time_limit(120s)
   expect List.filled_by(100, seed => check_survivors(seed)).count(fits => fits) > 50
 }

@@ -171,7 +171,7 @@ test "a program that fits in half the memory finishes, whatever ran out on the w
   _ = check_crowd(seed)
 }
 
-test "a fixed set of such sessions has many that finish after running out" {
+test "fixed sessions of fillings finish if half the memory would do, many after running out" {
   set_time_limit(120s)
   sessions = List.filled_by(60, seed => check_crowd(seed))
   expect sessions.count(endings => endings.has(:out_of_memory) and endings.last() == :finished) > 15
@@ -181,12 +181,12 @@ test "a line that's being retried when the run starts over gets another chance" 
   _ = check_crowd(27424)
 }
 
-test "it finishes whatever lines were changed, moved and removed on the way" (seed: Int) {
+test "what fits in half the memory finishes, however lines were changed or moved" (seed: Int) {
   set_time_limit(120s)
   _ = check_crowd(seed, 12)
 }
 
-test "a fixed set of those has many that finish after running out too" {
+test "fixed sessions of edits finish if half the memory would do, many after running out" {
   set_time_limit(120s)
   sessions = List.filled_by(40, seed => check_crowd(seed, 12))
   expect sessions.count(endings => endings.has(:out_of_memory) and endings.last() == :finished) > 10

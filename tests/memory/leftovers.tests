@@ -73,7 +73,7 @@ test "many edits between two runs don't fill the memory, however much uses what 
   expect shown(m, slow) == "832040" and m.steps() - start < 10_000
 }
 
-test "a number that's on show after such copies were freed goes when its line is touched" {
+test "a number that's on show after old copies of a line were freed goes when its line is touched" {
   var m = small_machine()
   (one, two) = (m.number(1), m.number(2))
   (a, b) = (m.line("a", :number, m.hole()), m.line("b", :number, m.unary(:negate, one)))

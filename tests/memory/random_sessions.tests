@@ -186,7 +186,7 @@ test "lines that fill the memory in any way change nothing that the others show"
   _ = check_hungry_lines(seed)
 }
 
-test "they change nothing in a fixed set of sessions" {
+test "lines that fill the memory change nothing that the others show in fixed sessions" {
   set_time_limit(120s)
   expect List.filled_by(30, seed => check_hungry_lines(seed)).sum() > 100
 }

@@ -232,7 +232,7 @@ test "any line that's given up keeps its earliest visit to each hole" (seed: Int
   _ = check_kept_visits(seed)
 }
 
-test "those of a fixed set keep many" {
+test "given-up lines keep their earliest visits in fixed sessions, and there are many" {
   set_time_limit(120s)
   expect List.filled_by(50, seed => check_kept_visits(seed)).sum() > 50
 }

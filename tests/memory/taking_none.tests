@@ -134,4 +134,6 @@ test "a value that's on its way fills no memory, by any route" (seed: Int, filli
   check_relay(seed, filling)
 }
 
-test "it fills none in a fixed set of programs" { check_relay(each(0..40), each(Filling.all)) }
+test "a value that's on its way fills no memory in a fixed set of programs" {
+  check_relay(each(0..40), each(Filling.all))
+}

@@ -40,7 +40,7 @@ fn check_session(seed: Int) {
 
 test "resuming, a fresh run and the model agree after each edit" (seed: Int) { check_session(seed) }
 
-test "they agree on a fixed set of sessions" { check_session(each(0..100)) }
+test "resuming, a fresh run and the model agree in fixed sessions" { check_session(each(0..100)) }
 
 // Builds loops from the top down, so each filling takes over several visits.
 fn check_blocks(seed: Int) {
@@ -89,4 +89,6 @@ test "a program that's built a block at a time agrees with the model" (seed: Int
   check_blocks(seed)
 }
 
-test "it agrees on a fixed set of sessions too" { check_blocks(each(0..50)) }
+test "programs built a block at a time agree with the model in fixed sessions" {
+  check_blocks(each(0..50))
+}

@@ -65,9 +65,11 @@ test "short forms agree with the plain version, and asking changes nothing" (see
   check_sums(seed)
 }
 
-test "they do in a fixed set of sessions" {
+test "short forms agree with the plain version in fixed sessions" {
   set_time_limit(120s)
   check_sums(each(0..100))
 }
 
-test "they do for a total of 21 digits that has no room" { check_sums(38654705675) }
+test "short forms agree with the plain version on a total of 21 digits that has no room" {
+  check_sums(38654705675)
+}

@@ -49,17 +49,17 @@ test "after any edits, a machine agrees with the model and shows nothing left ov
   check_edits(seed, :small)
 }
 
-test "it does with a long loop too" (seed: Int) {
+test "after any edits around a long loop, a machine agrees with the model" (seed: Int) {
   set_time_limit(120s)
   check_edits(seed, :long_loop)
 }
 
-test "it does when the lines all visit one function's holes" (seed: Int) {
+test "after any edits to lines that share a function's holes, the model agrees" (seed: Int) {
   set_time_limit(120s)
   check_edits(seed, :shared_function)
 }
 
-test "it does in a fixed set of sessions" {
+test "a machine agrees with the model in fixed sessions with every kind of edit" {
   check_edits(each(0..60), each(Start.small, :shared_function))
 }
 
