@@ -83,3 +83,9 @@ pub fn add_growing_comparisons(edit m: Machine) -> Function {
   m.fill(m.body(f), m.if_else(is_done, m.number(0), m.binary(same, :add, rest)))
   f
 }
+
+// Adds a line that compares `stars ++ "a"` with `stars ++ last`, each with stars of its own.
+pub fn add_comparison(edit m: Machine, count: Number, last: Piece) -> Variable {
+  sides = [m.text("a"), last].map(letter => m.binary(stars(edit m, count), :join, letter))
+  m.line("same", :boolean, m.binary(sides[0], :same_text, sides[1]))
+}

@@ -1,7 +1,8 @@
 // Comparing long texts takes only the steps that it needs, and other lines go on meanwhile.
 import holes { Loop, Machine, Number, Options, Piece, Variable }
 import random
-import ../samples/pieces { add_growing_comparisons, add_slow, stars }
+import ../samples/pieces { add_comparison, add_growing_comparisons, add_slow, stars }
+import ./helpers/machines { settle }
 import ./helpers/reading { shown }
 
 test "growing texts that differ in their first letter compare quickly" {
@@ -43,6 +44,36 @@ test "a comparison that waited among many variables is resumed a step at a time"
   m.fill(blank, m.text("*".repeat(99) + last))
   while m.run(1) == :paused { expect shown(m, is_same) != "{last != "*"}" }
   expect shown(m, is_same) == "{last == "*"}"
+}
+
+test "at any pause of a long comparison, its line can be changed or another added" {
+  var m = Machine.new()
+  last = m.text("a")
+  same = add_comparison(edit m, 1000, last)
+  while m.run(100) == :paused {
+    var changed = copy m, longer = copy m
+    changed.replace(last, changed.text("b"))
+    expect settle(edit changed) == :finished and shown(changed, same) == "false"
+
+    two = longer.line("two", :number, longer.binary(longer.number(1), :add, longer.number(1)))
+    expect settle(edit longer) == :finished
+    expect shown(longer, same) == "true" and shown(longer, two) == "2"
+  }
+
+  expect shown(m, same) == "true"
+}
+
+// Texts of up to eight characters are compared at once, and each of these takes four bytes.
+test "emoji compare exactly at the longest short text and just past it, at once or resumed" {
+  var m = Machine.new()
+  (count, last, is_resumed, hole) = (each(8, 9), each("😀", "😁"), each(false, true), m.hole())
+  joined = m.binary(m.text("😀".repeat(count - 1)), :join, m.text(last))
+  right = if is_resumed { hole } else { joined }
+  same = m.line("same", :boolean, m.binary(m.text("😀".repeat(count)), :same_text, right))
+  expect settle(edit m) == :finished
+
+  if is_resumed { m.fill(hole, joined) }
+  expect settle(edit m) == :finished and shown(m, same) == "{last == "😀"}"
 }
 
 // How a loop adds two stars to a text.

@@ -173,3 +173,15 @@ test "a line can be changed again before it has been run" {
   m.fill(hole, repeated_sum(edit m, 3, m.number(1)))
   expect m.run() == :finished and shown(m, a) == "5"
 }
+
+test "a touched line that has nothing to work out shows its value before the next run" {
+  var m = Machine.new()
+  (one, two) = (m.number(1), m.number(2))
+  a = m.line("a", :number, one)
+  b = m.line("b", :number, m.get(a))
+  c = m.line("c", :number, m.unary(:negate, m.get(a)))
+  expect settle(edit m) == :finished
+
+  m.replace(one, two)
+  expect [a, b, c].map(line => shown(m, line)) == ["2", "2", "…"]
+}

@@ -151,3 +151,15 @@ test "what a given-up line couldn't keep of a sum is one of its terms" {
   expect settle(edit m) == :out_of_memory and short(m, line) == "(out of memory)"
   expect m.short_form(m.variables_at(m.visits(late)[0])[0].value) == "17 + (out of memory)"
 }
+
+test "each of several short forms has the whole width to itself, and there may be none" {
+  var m = Machine.new()
+  expect m.short_forms([]).is_empty()
+
+  a = m.hole()
+  t = m.line("t", :text, m.text("hello world"))
+  s = m.line("s", :number, between(edit m, 1, a, 2))
+  expect settle(edit m) == :finished
+  values = [t, s, t].map(line => m.result(line) else panic("it's a line"))
+  expect m.short_forms(values, 5) == [`"hello…"`, "3 + {blank(a)}", `"hello…"`]
+}

@@ -1,4 +1,5 @@
-import holes { Machine }
+import holes { Machine, Number }
+import ./helpers/machines { settle }
 import ./helpers/reading { blank, seen }
 
 test "a visit sees the lines above and the lets around it, but nothing that's hidden or over" {
@@ -67,4 +68,27 @@ test "a line is shown as running from a filling until the next run" {
   m.fill(first, m.number(1))
   expect seen(m, second) == ["a=… + 1"] and m.run(0) == :paused
   expect m.run() == :finished and seen(m, second) == ["a=2"]
+}
+
+// The first 16 lines are described ahead, when a run ends.
+test "a visit that sees 20 lines follows each as it's replaced or removed" {
+  var m = Machine.new()
+  var numbers = List.filled_by(20, index => index + 1)
+  pieces = numbers.map(number => m.number(Number(number)))
+  lines = pieces.map(piece => m.line("n", :number, piece))
+  hole = m.hole()
+  _ = m.line("last", :number, hole)
+  expect settle(edit m) == :finished and seen(m, hole) == [numbers.map(n => "n={n}").join(" ")]
+  kept = m.result(lines[0]) else panic("it's a line")
+
+  for index in [15, 16] {
+    m.replace(pieces[index], m.number(0))
+    numbers[index] = 0
+  }
+
+  expect settle(edit m) == :finished and seen(m, hole) == [numbers.map(n => "n={n}").join(" ")]
+
+  m.remove_line(lines[0])
+  expect settle(edit m) == :finished and m.describe(kept) == "(gone)"
+  expect seen(m, hole) == [numbers[1..].map(n => "n={n}").join(" ")]
 }

@@ -1,6 +1,6 @@
 // Which line is given up when the memory fills, and that the others go on.
-import holes { Machine }
-import ../../samples/pieces { add_depth, repeated_sum, sum }
+import holes { Machine, Options }
+import ../../samples/pieces { add_comparison, add_depth, add_sum, add_total, repeated_sum, sum }
 import ../helpers/hungry { Hunger, endless_list, endless_visits, hungry_piece }
 import ../helpers/machines { settle, small_machine }
 import ../helpers/reading { seen, shown }
@@ -166,4 +166,46 @@ test "a deep recursion that has ended doesn't get a later line given up" {
   endless = m.line("endless", :number, m.call(f, [m.number(-1)]))
   expect m.run() == :out_of_memory and shown(m, endless) == "(out of memory)"
   expect shown(m, plain) == "50000"
+}
+
+test "a comparison of long texts gets its answer, at whichever pause another line fills the memory" {
+  var m = small_machine()
+  same = add_comparison(edit m, 500, m.text("a"))
+  while m.run(100) == :paused {
+    var edited = copy m
+    hole = edited.hole()
+    long = add_sum(edit edited, 1_000_000, hole)
+    expect settle(edit edited) == :out_of_memory and shown(edited, long) == "(out of memory)"
+    expect shown(edited, same) == "true" and seen(edited, hole) == ["same=true sum=0 i=1"]
+  }
+}
+
+test "a loop is given up for one visit too many, since a run has to end within the limit" {
+  var m = small_machine()
+  (hole, fits) = (m.hole(), each(true, false))
+  add_sum(edit m, if fits { 1923 } else { 1924 }, hole)
+  expect settle(edit m) == if fits { :finished } else { :out_of_memory }
+  expect m.visits(hole).size == if fits { 1923 } else { 1 }
+}
+
+test "a recursion may go a little over the limit on the way, but is given up past that" {
+  var m = small_machine()
+  (total, fits) = (add_total(edit m), each(true, false))
+  deep = m.line("deep", :number, m.call(total, [m.number(if fits { 13_000 } else { 14_000 })]))
+  expect settle(edit m) == if fits { :finished } else { :out_of_memory }
+  expect shown(m, deep) == if fits { "84506500" } else { "(out of memory)" }
+}
+
+test "with no memory at all, only a line that has to suspend work is given up" {
+  var m = Machine.new(Options { max_memory: 0 })
+  two = m.line("two", :number, m.binary(m.number(1), :add, m.number(1)))
+  expect settle(edit m) == :finished and shown(m, two) == "2"
+
+  hole = m.hole()
+  total = add_sum(edit m, 3, hole)
+  expect settle(edit m) == :out_of_memory and shown(m, total) == "(out of memory)"
+  expect seen(m, hole) == ["two=2 sum=0 i=1"]
+
+  m.fill(hole, m.number(5))
+  expect settle(edit m) == :finished and shown(m, two) == "2" and shown(m, total) == "15"
 }
