@@ -4,33 +4,14 @@ part of runner
 
 import ./roots { Root }
 
-// What's kept from an earlier run may take this fraction of the limit, on top of it.
-const kept_share = 32
-
-// A run that's under way may go this fraction of the limit over it.
-const leeway_share = 16
-
-// What a line takes, in bytes.
-data Usage { line: LineNumber, values: Int, calls: Int = 0 }
-
-fn Usage.total(self) -> Int { @values + @calls }
-
-// The memory is checked between turns, so a run can take about this much more unseen.
-fn Runner.overshoot(self) -> Int { bytes_per_step * @options.steps_per_turn }
-
-// How many bytes too many there are. Calls get the overshoot on top, since a fresh machine could
-// make that many and return from them within one turn, unseen.
+// How many bytes too many there are.
 fn Runner.excess(self) -> Int {
-  @graph.bytes() + max(@paused_bytes - @overshoot(), 0) - @options.max_memory
+  @budget.counted(@graph.bytes(), @paused.bytes) - @budget.limit
 }
-
-// With this, a line is only given up once it has taken all that it needs, or clearly more than
-// there is. So it isn't tried again in vain just because a small edit frees a little.
-fn Runner.leeway(self) -> Int { @options.max_memory / leeway_share }
 
 fn Runner.check_memory(edit self) {
   @graph.measure_cells()
-  @is_full = @excess() > if @is_under_way() { @leeway() } else { 0 }
+  @is_full = @excess() > if @is_under_way() { @budget.leeway() } else { 0 }
   if @is_full { @graph.start_survey() }
 }
 
@@ -51,9 +32,9 @@ fn Runner.free_memory(edit self, tree: Tree, types: Types) {
   // its usage leaves most of that out. Only another line that takes more than all the rest is sure
   // to be the largest. And if dropped lines have left much behind, it may fit once that's freed.
   is_certain = usages.first() is some(largest)
-    and @is_over_half(largest)
-    and @left_behind <= @leeway()
-    and 2 * largest.total() > @graph.bytes() + @paused_bytes
+    and @budget.halved().is_too_small_for(largest)
+    and @left_behind <= @budget.leeway()
+    and 2 * largest.total() > @graph.bytes() + @paused.bytes
     and not @resumed_roots(types.checker).has(:line(largest.line))
 
   if is_certain { @give_up(tree, types, usages, 1) } else { @start_over(tree, types) }
@@ -76,8 +57,7 @@ fn Runner.give_up(edit self, tree: Tree, types: Types, usages: [Usage], count: S
 
   // Calls can be freed by themselves, so the other lines needn't notice.
   for usage in chosen { @graph.give_up(usage.line) }
-  @paused.retain((cell, _) => not @given_up.has(@graph.rows.line_of(cell)))
-  @paused_bytes = @paused.map((_, thread) => thread.bytes()).sum()
+  @paused.retain(cell => not @given_up.has(@graph.rows.line_of(cell)))
 }
 
 fn Runner.start_later(edit self, line: LineNumber) {
@@ -87,38 +67,16 @@ fn Runner.start_later(edit self, line: LineNumber) {
 // The lines that take any memory, largest first.
 fn Runner.usages(self) -> List<Usage> {
   var usages = List.filled_by(@taken.size, line => Usage { line: u32(line), values: @taken[line] })
-  for cell, thread in @paused { usages[@graph.rows.line_of(cell)].calls += thread.bytes() }
+  for cell, thread in @paused.threads { usages[@graph.rows.line_of(cell)].calls += thread.bytes() }
   usages.retain(usage => usage.total() > 0)
   usages.sort_by(usage => -usage.total())
   usages
 }
 
-// What the line would count for against the limit, if it were alone.
-fn Runner.counted(self, usage: Usage) -> Int { usage.values + max(usage.calls - @overshoot(), 0) }
-
-fn Runner.half(self) -> Int { @options.max_memory / 2 }
-
-// Whether the line alone would fill a machine with half the limit.
-fn Runner.is_over_half(self, usage: Usage) -> Bool {
-  usage.values > @half() or @counted(usage) > @half() + @leeway() / 2
-}
-
-// How many of the first sizes it takes to come to more than `amount`, if they ever do.
-fn count_over(sizes: [Int], amount: Int) -> Size? {
-  var sum = 0
-  for index, size in sizes {
-    sum += size
-    if sum > amount { return index + 1 }
-  }
-
-  none
-}
-
 // Drops what has been worked out, and leaves the lines to be started as on a fresh machine.
 fn Runner.start_over(edit self, tree: Tree, types: Types) {
-  @graph = Graph.after(Earlier { graph: @graph, tree, types }, @options.max_memory / kept_share)
-  (@compiler, @thread) = (Compiler.new(), Thread.new())
-  (@paused, @paused_bytes) = (Map(), 0)
+  @graph = Graph.after(Earlier { graph: @graph, tree, types }, @budget.room_for_copies())
+  (@compiler, @thread, @paused) = (Compiler.new(), Thread.new(), PausedThreads.new())
   @taken.fill(0)
   (@left_behind, @resumed_cells, @trial) = (0, 0, none)
   @resumed.clear()
@@ -149,7 +107,8 @@ pub fn Runner.emptied(self, tree: Tree) -> Runner {
     graph: @graph.emptied(tree),
     era,
     first_era: era,
-    options: @options,
+    budget: @budget,
+    steps_per_turn: @steps_per_turn,
     turn_ends: @turn_ends,
   }
 }

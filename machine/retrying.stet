@@ -46,20 +46,25 @@ fn Runner.make_wait(edit self, tree: Tree, usages: [Usage], chosen: [Usage]) {
 // room for them too once it has failed twice. The first time may have got one of them given up.
 fn Runner.room_to_retry(self, usage: Usage) -> Int {
   failures = @failures.get(usage.line) else Failures {}
-  max(@counted(usage), if failures.count >= 2 { failures.added } else { 0 })
+  max(@budget.counted_alone(usage), if failures.count >= 2 { failures.added } else { 0 })
 }
 
 // Blames as few lines as it can, so that edits to the others stay quick.
 fn Runner.blame(self, tree: Tree, usages: [Usage], chosen: [Usage]) -> Blame {
   // Lines' calls don't add up as their values do, since they may come at different times.
-  values = usages.map(usage => usage.values)
-  over_half = if @is_over_half(usages[0]) { some(1) } else { count_over(values, @half()) }
+  (values, half) = (usages.map(usage => usage.values), @budget.halved())
+  over_half = if half.is_too_small_for(usages[0]) {
+    some(1)
+  } else {
+    count_over(values, half.limit)
+  }
+
   var count = max(chosen.size, over_half else usages.size)
 
   // The lines that one of these woke take nothing while they wait, so editing them frees no room.
-  if chosen.any(usage => @room_to_retry(usage) > @counted(usage)) {
+  if chosen.any(usage => @room_to_retry(usage) > @budget.counted_alone(usage)) {
     totals = usages.map(usage => usage.total())
-    count = max(count, count_over(totals, @options.max_memory) else usages.size)
+    count = max(count, count_over(totals, @budget.limit) else usages.size)
   }
 
   lines = usages[..count].map(usage => usage.line)
@@ -72,7 +77,7 @@ fn Runner.blame(self, tree: Tree, usages: [Usage], chosen: [Usage]) -> Blame {
 fn Runner.is_trial_over_half(self, usages: [Usage]) -> Bool {
   trial = @trial else return false
   both = usages.filter(usage => usage.line == trial.line or usage.line == @graph.running.line)
-  both.sum(usage => @counted(usage)) > @half() + @leeway() / 2
+  @budget.halved().is_past_peak(both)
 }
 
 // What was tried before an edit says nothing of the program after it.

@@ -1,20 +1,19 @@
 // Does the work that's ready, a limited number of steps at a time.
 part recovery, retrying
 
+import ./budget { Budget, Usage, count_over }
 import ./checker { Checker }
 import ./compiler { Compiler }
 import ./graph { Earlier, Graph, Types }
 import ./interpreter { Thread }
+import ./paused_threads { PausedThreads }
 import ./settings { Options }
 import ./tree { Content, HoleId, Tree }
-import ./words { Cell, LineNumber, NodeId, Word }
+import ./words { LineNumber, NodeId, Word }
 
 // A new line or a filling changes no value until the next run takes it up. By then, a later edit
 // may have dropped its nodes.
 type Edit = line(LineNumber, NodeId) | filling(HoleId, NodeId, Content)
-
-// About the most memory that a step takes.
-const bytes_per_step = 64
 
 pub type Progress =
   // All that's left is waiting for a hole or stuck on a fault.
@@ -30,8 +29,7 @@ pub type Runner {
   edits: Deque<Edit> = Deque(),
   // Most cells finish without a pause, so they all reuse this thread's memory.
   thread: Thread = Thread.new(),
-  paused: Map<Cell, Thread> = Map(),
-  paused_bytes: Int = 0,
+  paused: PausedThreads = PausedThreads.new(),
   // Whether the memory is over its limit. No other work is done until some has been freed.
   is_full: Bool = false,
   // For each line, the bytes that starting it and running its code have added to the graph.
@@ -53,12 +51,18 @@ pub type Runner {
   pub readonly era: u32 = 0,
   // The first era of this tree. Nodes and holes belong to one tree.
   pub readonly first_era: u32 = 0,
-  options: Options,
+  budget: Budget,
+  steps_per_turn: Int,
   turn_ends: Int,
 }
 
 pub fn Runner.new(options: Options) -> Runner {
-  Runner { graph: Graph.new(options.max_text_length), options, turn_ends: options.steps_per_turn }
+  Runner {
+    graph: Graph.new(options.max_text_length),
+    budget: Budget.new(options),
+    steps_per_turn: options.steps_per_turn,
+    turn_ends: options.steps_per_turn,
+  }
 }
 
 pub fn Runner.add_text(edit self, text: Str) -> Word { @graph.store.add_text(text) }
@@ -81,8 +85,7 @@ pub fn Runner.add_line(edit self, tree: Tree, line: LineNumber, root: NodeId) {
 pub fn Runner.drop_lines(edit self, tree: Tree, checker: Checker, lines: [LineNumber]) {
   if lines.is_empty() { return }
   @graph.drop_lines(tree, checker, lines)
-  @paused.retain((cell, _) => not @graph.rows.is_dropped(cell))
-  @paused_bytes = @paused.map((_, thread) => thread.bytes()).sum()
+  @paused.retain(cell => not @graph.rows.is_dropped(cell))
   for line in lines {
     @left_behind += replace(edit @taken[line], 0)
     _ = @given_up.swap_remove(line)
@@ -164,7 +167,7 @@ fn Runner.take_up(edit self, edit tree: Tree, next: Edit) {
 
       // Old code is still right, and a paused thread needs it.
       if @paused.is_empty() { @compiler = Compiler.new() }
-      room = @options.max_memory + @leeway() + @overshoot() - before
+      room = @budget.peak() + @budget.one_turn - before
       if not @graph.release(tree, hole, node, room) { @check_memory() }
     }
   }
@@ -173,8 +176,8 @@ fn Runner.take_up(edit self, edit tree: Tree, next: Edit) {
 fn Runner.run_next(edit self, tree: Tree, until: Int) {
   cell = @graph.start_next(tree)
   before = @graph.bytes()
-  if not @paused.is_empty() and @paused.has(cell) {
-    @thread = @unpause(cell)
+  if @paused.has(cell) {
+    @thread = @paused.remove(cell)
   } else {
     @thread.start(tree, edit @compiler, @graph, cell)
   }
@@ -185,23 +188,14 @@ fn Runner.run_next(edit self, tree: Tree, until: Int) {
       @graph.finish(tree, cell, value)
       @resumed_cells += 1 + @graph.steps - start
     }
-    :paused => {
-      @paused_bytes += @thread.bytes()
-      @paused[cell] = replace(edit @thread, Thread.new())
-    }
+    :paused => @paused.add(cell, replace(edit @thread, Thread.new()))
   }
 
   @taken[@graph.running.line] += @graph.bytes() - before
 }
 
-fn Runner.unpause(edit self, cell: Cell) -> Thread {
-  thread = @paused.swap_remove(cell) else panic("the cell was paused")
-  @paused_bytes -= thread.bytes()
-  thread
-}
-
 fn Runner.end_turn(edit self) {
   @check_memory()
   @graph.next_turn()
-  @turn_ends = @graph.steps + @options.steps_per_turn
+  @turn_ends = @graph.steps + @steps_per_turn
 }
