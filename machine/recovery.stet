@@ -2,8 +2,6 @@
 // be freed. Instead the run starts over, without the line that took the most.
 part of runner
 
-import ./roots { Root }
-
 // How many bytes too many there are.
 fn Runner.excess(self) -> Int {
   @budget.counted(@graph.bytes(), @paused.bytes) - @budget.limit
@@ -21,33 +19,38 @@ fn Runner.recover(edit self, tree: Tree, types: Types, until: Int) {
   @check_memory()
 }
 
+// Gives up the largest lines, unless it takes a run from the start to tell which those are.
 fn Runner.free_memory(edit self, tree: Tree, types: Types) {
   usages = @usages()
   if not @has_leftovers() {
+    // It takes as many as will free the whole excess.
     count = count_over(usages.map(usage => usage.total()), @excess() - 1) else usages.size
-    return @give_up(tree, types, usages, count)
+    @give_up(tree, types, usages, count)
+  } else if usages.first() is some(largest) and @is_surely_too_large(types.checker, largest) {
+    @give_up(tree, types, usages, 1)
+  } else {
+    @start_over(tree, types)
   }
+}
 
-  // A filling frees nothing, so a line that's been resumed may take far more than it needs, and
-  // its usage leaves most of that out. Only another line that takes more than all the rest is sure
-  // to be the largest. And if dropped lines have left much behind, it may fit once that's freed.
-  is_certain = usages.first() is some(largest)
-    and @budget.halved().is_too_small_for(largest)
-    and @left_behind <= @budget.leeway()
-    and 2 * largest.total() > @graph.bytes() + @paused.bytes
-    and not @resumed_roots(types.checker).has(:line(largest.line))
+// Whether the largest line can be given up at once, though there are leftovers in the memory.
+fn Runner.is_surely_too_large(self, checker: Checker, largest: Usage) -> Bool {
+  // A line that fits in half the memory is never given up on a guess.
+  if not @budget.halved().is_too_small_for(largest) { return false }
 
-  if is_certain { @give_up(tree, types, usages, 1) } else { @start_over(tree, types) }
+  // If dropped lines have left much behind, it may fit once that's freed.
+  if @ledger.left_behind > @budget.leeway() { return false }
+
+  // Usages leave out most of what fillings have added, so a line is only sure to be the largest if
+  // it takes more than all the rest.
+  if 2 * largest.total() <= @graph.bytes() + @paused.bytes { return false }
+
+  // A filling frees nothing, so a line that's been resumed may take far more than it needs.
+  not @ledger.resumed_roots(checker).has(:line(largest.line))
 }
 
 // Whether the memory may hold work that a run from the start wouldn't.
-fn Runner.has_leftovers(self) -> Bool { not @resumed.is_empty() or @graph.rows.has_dropped() }
-
-// The lines and functions that use a resumed filling, at any remove.
-fn Runner.resumed_roots(self, checker: Checker) -> Set<Root> {
-  holes = @resumed.filter(hole => not checker.blanks[hole].is_dropped)
-  checker.roots.with_users(holes.map(hole => checker.blanks[hole].scope.root))
-}
+fn Runner.has_leftovers(self) -> Bool { @ledger.has_resumed() or @graph.rows.has_dropped() }
 
 // Gives up this many of the largest lines.
 fn Runner.give_up(edit self, tree: Tree, types: Types, usages: [Usage], count: Size) {
@@ -66,7 +69,8 @@ fn Runner.start_later(edit self, line: LineNumber) {
 
 // The lines that take any memory, largest first.
 fn Runner.usages(self) -> List<Usage> {
-  var usages = List.filled_by(@taken.size, line => Usage { line: u32(line), values: @taken[line] })
+  taken = @ledger.taken
+  var usages = List.filled_by(taken.size, line => Usage { line: u32(line), values: taken[line] })
   for cell, thread in @paused.threads { usages[@graph.rows.line_of(cell)].calls += thread.bytes() }
   usages.retain(usage => usage.total() > 0)
   usages.sort_by(usage => -usage.total())
@@ -77,9 +81,8 @@ fn Runner.usages(self) -> List<Usage> {
 fn Runner.start_over(edit self, tree: Tree, types: Types) {
   @graph = Graph.after(Earlier { graph: @graph, tree, types }, @budget.room_for_copies())
   (@compiler, @thread, @paused) = (Compiler.new(), Thread.new(), PausedThreads.new())
-  @taken.fill(0)
-  (@left_behind, @resumed_cells, @trial) = (0, 0, none)
-  @resumed.clear()
+  @ledger = @ledger.emptied()
+  @trial = none
   @era += 1
 
   @unstarted.clear()

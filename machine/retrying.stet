@@ -106,7 +106,7 @@ fn Runner.try_again(edit self, tree: Tree, types: Types) {
     @last_resort is :untried and not @given_up.any((_, wait) => wait.blame.is_over_half)
   if needed > @room()
       and @has_leftovers()
-      and (has_last_resort or @may_free(types.checker, needed - @room())) {
+      and (has_last_resort or @ledger.may_free(@graph, types.checker, needed - @room())) {
     @start_over_unsurveyed(tree, types)
     if @has_work() { return }
   }
@@ -130,17 +130,6 @@ fn Runner.start_one_by_one(edit self, tree: Tree, types: Types) {
 }
 
 fn Runner.room(self) -> Int { -@excess() }
-
-// Whether starting over may free this many bytes that edits and fillings have left behind. Each
-// line would take what it has taken again, apart from the cells that have been resumed.
-fn Runner.may_free(self, checker: Checker, bytes: Int) -> Bool {
-  if bytes > @graph.bytes() { return false }
-  from_resumed = bytes - (@graph.bytes() - @taken.sum())
-  if from_resumed > @resumed_cells * @graph.most_cell_bytes() { return false }
-
-  roots = @resumed_roots(checker).keys()
-  from_resumed <= roots.sum(root => if root is :line(line) { @taken[line] } else { 0 })
-}
 
 fn Runner.retry(edit self, line: LineNumber) {
   _ = @given_up.swap_remove(line)

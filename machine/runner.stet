@@ -6,6 +6,7 @@ import ./checker { Checker }
 import ./compiler { Compiler }
 import ./graph { Earlier, Graph, Types }
 import ./interpreter { Thread }
+import ./ledger { Ledger }
 import ./paused_threads { PausedThreads }
 import ./settings { Options }
 import ./tree { Content, HoleId, Tree }
@@ -32,14 +33,7 @@ pub type Runner {
   paused: PausedThreads = PausedThreads.new(),
   // Whether the memory is over its limit. No other work is done until some has been freed.
   is_full: Bool = false,
-  // For each line, the bytes that starting it and running its code have added to the graph.
-  taken: List<Int> = [],
-  // What lines had taken when edits dropped them.
-  left_behind: Int = 0,
-  // The holes that were filled after this run had reached them, or perhaps compiled them.
-  resumed: List<HoleId> = [],
-  // Those fillings have taken at most this many cells further.
-  resumed_cells: Int = 0,
+  ledger: Ledger = Ledger.new(),
   given_up: Map<LineNumber, Wait> = Map(),
   trial: Trial? = none,
   // The trials that have filled the memory since the last edit.
@@ -74,10 +68,13 @@ pub fn Runner.make_room(edit self, tree: Tree, new_holes: [NodeId]) {
 // Takes a line that's new, or has been dropped, or has changed since it was added with no run
 // between.
 pub fn Runner.add_line(edit self, tree: Tree, line: LineNumber, root: NodeId) {
-  if line < @taken.size and @graph.line_node(line) == root { return @graph.renew_line(tree, line) }
+  if @ledger.has_line(line) and @graph.line_node(line) == root {
+    return @graph.renew_line(tree, line)
+  }
+
   @graph.add_line(tree, line, root)
   @edits.push_back(:line(line, root))
-  @taken.grow_to(Int(line) + 1, 0)
+  @ledger.add_line(line)
   @note_edit()
 }
 
@@ -87,7 +84,7 @@ pub fn Runner.drop_lines(edit self, tree: Tree, checker: Checker, lines: [LineNu
   @graph.drop_lines(tree, checker, lines)
   @paused.retain(cell => not @graph.rows.is_dropped(cell))
   for line in lines {
-    @left_behind += replace(edit @taken[line], 0)
+    @ledger.drop_line(line)
     _ = @given_up.swap_remove(line)
   }
 
@@ -122,7 +119,7 @@ pub fn Runner.run(edit self, edit tree: Tree, types: Types, steps: Size) -> Prog
     } else if @graph.has_light_work() {
       start = @graph.steps
       @graph.do_light_work(tree, min(until, @turn_ends))
-      @resumed_cells += @graph.steps - start
+      @ledger.add_resumed_cells(@graph.steps - start)
     } else {
       @run_next(tree, min(until, @turn_ends))
     }
@@ -157,12 +154,12 @@ fn Runner.take_up(edit self, edit tree: Tree, next: Edit) {
   match next {
     :line(line, _) => {
       @graph.start_line(tree, line)
-      @taken[line] += @graph.bytes() - before
+      @ledger.charge(line, @graph.bytes() - before)
     }
     :filling(hole, node, content) => {
       tree.fill(node, content)
-      if @graph.visits.count(hole) > 0 or not @paused.is_empty() { @resumed.push(hole) }
-      if tree.node(node).status != :inert { @resumed_cells += @graph.visits.count(hole) }
+      if @graph.visits.count(hole) > 0 or not @paused.is_empty() { @ledger.add_resumed_hole(hole) }
+      if tree.node(node).status != :inert { @ledger.add_resumed_cells(@graph.visits.count(hole)) }
       @retry_helped(blame => blame.holes.has(hole))
 
       // Old code is still right, and a paused thread needs it.
@@ -186,12 +183,12 @@ fn Runner.run_next(edit self, tree: Tree, until: Int) {
     :finished(value) => {
       start = @graph.steps
       @graph.finish(tree, cell, value)
-      @resumed_cells += 1 + @graph.steps - start
+      @ledger.add_resumed_cells(1 + @graph.steps - start)
     }
     :paused => @paused.add(cell, replace(edit @thread, Thread.new()))
   }
 
-  @taken[@graph.running.line] += @graph.bytes() - before
+  @ledger.charge(@graph.running.line, @graph.bytes() - before)
 }
 
 fn Runner.end_turn(edit self) {
