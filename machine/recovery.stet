@@ -7,6 +7,8 @@ fn Runner.excess(self) -> Int {
   @budget.counted(@graph.bytes(), @paused.bytes) - @budget.limit
 }
 
+fn Runner.free_bytes(self) -> Int { -@excess() }
+
 fn Runner.check_memory(edit self) {
   @graph.measure_cells()
   @is_full = @excess() > if @is_under_way() { @budget.leeway() } else { 0 }
@@ -60,11 +62,7 @@ fn Runner.give_up(edit self, tree: Tree, types: Types, usages: [Usage], count: S
 
   // Calls can be freed by themselves, so the other lines needn't notice.
   for usage in chosen { @graph.give_up(usage.line) }
-  @paused.retain(cell => not @given_up.has(@graph.rows.line_of(cell)))
-}
-
-fn Runner.start_later(edit self, line: LineNumber) {
-  @edits.push_back(:line(line, @graph.line_node(line)))
+  @paused.retain(cell => not @waitlist.has(@graph.rows.line_of(cell)))
 }
 
 // The lines that take any memory, largest first.
@@ -77,26 +75,22 @@ fn Runner.usages(self) -> List<Usage> {
   usages
 }
 
-// Drops what has been worked out, and leaves the lines to be started as on a fresh machine.
+// Leaves the lines that haven't been given up to be started, as on a fresh machine.
 fn Runner.start_over(edit self, tree: Tree, types: Types) {
-  @graph = Graph.after(Earlier { graph: @graph, tree, types }, @budget.room_for_copies())
-  (@compiler, @thread, @paused) = (Compiler.new(), Thread.new(), PausedThreads.new())
-  @ledger = @ledger.emptied()
-  @trial = none
-  @era += 1
-
-  @unstarted.clear()
-  @edits.retain(next => next is :filling(_, _, _))
+  @discard_run(tree, types)
   for line in tree.order.lines {
-    if @given_up.has(line) { @graph.give_up(line) } else { @start_later(line) }
+    if @waitlist.has(line) { @graph.give_up(line) } else { @start_later(line) }
   }
 }
 
-// With no line about to be given up, there's nothing new to keep. What an earlier survey found may
-// have been dropped since.
-fn Runner.start_over_unsurveyed(edit self, tree: Tree, types: Types) {
-  @graph.start_survey()
-  @start_over(tree, types)
+// Frees all that has been worked out, apart from what's kept for readers, and starts no line.
+fn Runner.discard_run(edit self, tree: Tree, types: Types) {
+  @graph = Graph.after(Earlier { graph: @graph, tree, types }, @budget.room_for_copies())
+  (@compiler, @thread, @paused) = (Compiler.new(), Thread.new(), PausedThreads.new())
+  @ledger = @ledger.emptied()
+  @waitlist.end_attempt()
+  @edits.retain(next => next is :filling(_, _, _))
+  @era += 1
 }
 
 // Whether the memory would be full with this many more bytes.

@@ -10,11 +10,12 @@ import ./ledger { Ledger }
 import ./paused_threads { PausedThreads }
 import ./settings { Options }
 import ./tree { Content, HoleId, Tree }
+import ./waitlist { Blame, Start, Waitlist }
 import ./words { LineNumber, NodeId, Word }
 
 // A new line or a filling changes no value until the next run takes it up. By then, a later edit
 // may have dropped its nodes.
-type Edit = line(LineNumber, NodeId) | filling(HoleId, NodeId, Content)
+type Edit = line(Start) | filling(HoleId, NodeId, Content)
 
 pub type Progress =
   // All that's left is waiting for a hole or stuck on a fault.
@@ -34,13 +35,7 @@ pub type Runner {
   // Whether the memory is over its limit. No other work is done until some has been freed.
   is_full: Bool = false,
   ledger: Ledger = Ledger.new(),
-  given_up: Map<LineNumber, Wait> = Map(),
-  trial: Trial? = none,
-  // The trials that have filled the memory since the last edit.
-  failures: Map<LineNumber, Failures> = Map(),
-  last_resort: LastResort = :untried,
-  // The lines that it has still to start.
-  unstarted: Deque<Edit> = Deque(),
+  waitlist: Waitlist = Waitlist.new(),
   // How many times the run has started over. Cells, lists and texts belong to one era.
   pub readonly era: u32 = 0,
   // The first era of this tree. Nodes and holes belong to one tree.
@@ -73,7 +68,7 @@ pub fn Runner.add_line(edit self, tree: Tree, line: LineNumber, root: NodeId) {
   }
 
   @graph.add_line(tree, line, root)
-  @edits.push_back(:line(line, root))
+  @edits.push_back(:line(Start { line, root }))
   @ledger.add_line(line)
   @note_edit()
 }
@@ -85,7 +80,7 @@ pub fn Runner.drop_lines(edit self, tree: Tree, checker: Checker, lines: [LineNu
   @paused.retain(cell => not @graph.rows.is_dropped(cell))
   for line in lines {
     @ledger.drop_line(line)
-    _ = @given_up.swap_remove(line)
+    @waitlist.remove(line)
   }
 
   @note_edit()
@@ -128,7 +123,7 @@ pub fn Runner.run(edit self, edit tree: Tree, types: Types, steps: Size) -> Prog
   }
 
   @graph.order_visits(tree)
-  if @given_up.is_empty() { :finished } else { :out_of_memory }
+  if @waitlist.is_empty() { :finished } else { :out_of_memory }
 }
 
 fn Runner.is_under_way(self) -> Bool { @graph.has_work() or not @edits.is_empty() }
@@ -138,13 +133,13 @@ fn Runner.has_work(self) -> Bool { @is_under_way() or @is_full }
 // Once there's no work left, the memory may have too much in it, or have room for another line.
 inline fn Runner.wind_up(edit self, tree: Tree, types: Types) {
   if not @has_work() { @check_memory() }
-  if not @has_work() { @try_again(tree, types) }
-  if not @has_work() and @unstarted.pop_front() is some(next) { @edits.push_back(next) }
+  if not @has_work() and not @waitlist.has_unstarted() { @try_again(tree, types) }
+  if not @has_work() and @waitlist.take_unstarted() is some(next) { @edits.push_back(:line(next)) }
 }
 
 fn Runner.is_dropped(self, next: Edit, checker: Checker) -> Bool {
   match next {
-    :line(line, root) => @graph.line_node(line) != root
+    :line(start) => @graph.line_node(start.line) != start.root
     :filling(hole, _, _) => checker.blanks[hole].is_dropped
   }
 }
@@ -152,7 +147,7 @@ fn Runner.is_dropped(self, next: Edit, checker: Checker) -> Bool {
 fn Runner.take_up(edit self, edit tree: Tree, next: Edit) {
   before = @graph.bytes()
   match next {
-    :line(line, _) => {
+    :line(Start { line, .. }) => {
       @graph.start_line(tree, line)
       @ledger.charge(line, @graph.bytes() - before)
     }
@@ -196,3 +191,7 @@ fn Runner.end_turn(edit self) {
   @graph.next_turn()
   @turn_ends = @graph.steps + @steps_per_turn
 }
+
+fn Runner.start_of(self, line: LineNumber) -> Start { Start { line, root: @graph.line_node(line) } }
+
+fn Runner.start_later(edit self, line: LineNumber) { @edits.push_back(:line(@start_of(line))) }
