@@ -131,7 +131,7 @@ without the lines that have been given up. Their earliest visits are [copied](ma
 first, into about a 32nd of the limit. A line that took only calls is dropped without all that.
 Given-up lines are [tried again](machine/retrying.stet) one by one, smallest first.
 
-A text is a tree of joins, with [shortcuts](machine/store.stet) to its start. Two are
+A text is a tree of joins, with [shortcuts](machine/texts.stet) to its start. Two are
 [compared](machine/comparing.stet) only up to their first difference, and that can be paused.
 
 A short form [gathers](gathering.stet) a sum by walking its cells. It remembers some of the sums that

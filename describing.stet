@@ -1,7 +1,7 @@
 // Writing a value as text for a child to read.
 part of holes
 
-import ./machine/store { Pair, empty_list }
+import ./machine/lists { Pair, empty_list }
 import ./machine/terms { written_terms }
 import ./machine/totals { Total }
 
@@ -83,7 +83,7 @@ fn Machine.write(
     :number => to.out.add_int(word)
     :boolean => to.out.add(if word == 0 { "false" } else { "true" })
     :text => @write_text(edit to, word)
-    :list(item) => match @runner.graph.store.pair(word) {
+    :list(item) => match @runner.graph.store.lists.pair(word) {
       none => to.out.add("[]")
       some(_) if depth > shown_depth => to.out.add("…")
       some(pair) => @write_list(edit to, pair, item, depth)
@@ -186,7 +186,7 @@ fn Machine.write_list(self, edit to: Description, first: Pair, item: Type, depth
       break
     }
 
-    pair = @runner.graph.store.pair(rest) else panic("the rest isn't empty")
+    pair = @runner.graph.store.lists.pair(rest) else panic("the rest isn't empty")
   }
 
   to.out.push(']')
@@ -196,7 +196,7 @@ fn Machine.write_text(self, edit to: Description, text: Word) {
   room = to.width - to.out.size
   to.out.push('"')
   is_whole =
-    @runner.graph.store.read_start(text, room, letters => write_escaped(edit to.out, letters))
+    @runner.graph.store.texts.read_start(text, room, letters => write_escaped(edit to.out, letters))
   to.out.add(if is_whole { "\"" } else { "…\"" })
 }
 

@@ -123,9 +123,9 @@ fn Machine.view_known(self, word: Word, type: Type) -> View {
   match type {
     :number => :number(word)
     :boolean => :boolean(word != 0)
-    :text => :text(@runner.graph.store.text(word))
+    :text => :text(@runner.graph.store.texts.text(word))
     :list(item) => {
-      pair = @runner.graph.store.pair(word) else return :empty_list
+      pair = @runner.graph.store.lists.pair(word) else return :empty_list
       :list(@value(pair.first, item), @value(pair.rest, type))
     }
   }

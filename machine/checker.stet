@@ -6,11 +6,12 @@
 //
 // Any other edit checks a whole line or function again. If a run may have reached it, that's in new
 // nodes, since the old ones' cells can't be freed.
+
+import ./lists { empty_list }
 import ./marks { Mark }
 import ./program { Form, Function, Piece, Program, Type, Variable }
 import ./roots { Root, Roots }
 import ./scopes { Scope, Scopes }
-import ./store { empty_list }
 import ./tree { Content, HoleId, Kind, Tree }
 import ./words { LineNumber, NodeId }
 

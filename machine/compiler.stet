@@ -3,8 +3,8 @@
 part selecting
 
 import ./bytecode { Address, Code, Halves, Input, Instruction, Locals, Place, Register, Site }
+import ./lists { empty_list }
 import ./peephole
-import ./store { empty_list }
 import ./tree { Content, Kind, Tree }
 import ./words { NodeId }
 

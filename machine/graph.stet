@@ -72,7 +72,7 @@ data Waiter { cell: Cell, earlier: Word }
 
 pub type Graph {
   max_text_length: Size,
-  pub store: Store = Store.new(),
+  pub store: Store = Store {},
   pub readonly rows: Rows = Rows.new(),
   pub readonly visits: VisitLists = VisitLists.new(),
   nodes: List<Cells> = [],
@@ -317,7 +317,7 @@ pub inline fn Graph.is_slow(self, node: Node, left: Word, right: Word) -> Bool {
   node.content.kind is :binary(:same_text)
     and is_known(left)
     and is_known(right)
-    and @store.is_slow_to_compare(left, right)
+    and @store.texts.is_slow_to_compare(left, right)
 }
 
 pub fn Graph.has_work(self) -> Bool { @has_light_work() or not @agenda.is_empty() }
@@ -399,10 +399,10 @@ fn Graph.add_row(edit self, tree: Tree, node: NodeId, is_stalled: Bool, saved: [
 
 inline fn Graph.apply(edit self, node: Node, left: Word, right: Word) -> Word? {
   match node.content.kind {
-    :unary(operator) => operations.unary(operator, left, edit @store)
+    :unary(operator) => operations.unary(operator, left, edit @store.texts)
     :binary(operator) => {
-      @steps += operations.extra_steps(operator, left, right, @store)
-      operations.binary(operator, left, right, edit @store, @max_text_length)
+      @steps += operations.extra_steps(operator, left, right, @store.texts)
+      operations.binary(operator, left, right, edit @store.texts, @max_text_length)
     }
     else => panic("no other node is a calculation")
   }

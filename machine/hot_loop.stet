@@ -3,15 +3,15 @@ part of interpreter
 
 import ./bytecode { is_among }
 import ./effects { Effect, Write, effect_of, written }
+import ./lists { Lists, empty_list }
 import ./numbers { Number }
-import ./store { Store, empty_list }
 
 // Why the hot loop stopped, or left the frame that it was in.
 type Exit = finished | out_of_steps | out_of_room | unusual | new_frame
 
 // Stops at any unusual instruction, having counted its step. Returns why it stopped, and how many
 // steps are left.
-fn Thread.run_known(edit self, code: Code, edit store: Store, steps: Int) -> (Exit, Int) {
+fn Thread.run_known(edit self, code: Code, edit lists: Lists, steps: Int) -> (Exit, Int) {
   instructions = code.instructions[..]
   edit registers = @registers[..]
   last_base = registers.size - code.frame_size
@@ -96,12 +96,12 @@ fn Thread.run_known(edit self, code: Code, edit store: Store, steps: Int) -> (Ex
           if not is_known(left) { break }
           frame[to] = left >> bits
         }
-        :prepend(o) => { frame[o.to] = store.prepend(frame[o.left], frame[o.right]) }
+        :prepend(o) => { frame[o.to] = lists.prepend(frame[o.left], frame[o.right]) }
         :append(register) => {
           list = Int(register)
           is_first = frame[list] == empty_list
           last = if is_first { empty_list } else { frame[list + 1] }
-          frame[list + 1] = store.append(last, frame[list + 2])
+          frame[list + 1] = lists.append(last, frame[list + 2])
           if is_first { frame[list] = frame[list + 1] }
         }
         :jump(target) => {
@@ -166,7 +166,7 @@ fn Thread.run_known(edit self, code: Code, edit store: Store, steps: Int) -> (Ex
         :split(halves, otherwise) => {
           list = frame[halves.list]
           if not is_known(list) { break }
-          pair = store.pair(list) else {
+          pair = lists.pair(list) else {
             at = otherwise
             continue
           }
@@ -229,7 +229,7 @@ fn Thread.run_known(edit self, code: Code, edit store: Store, steps: Int) -> (Ex
           break
         }
         :give_back_pair(first, rest) => {
-          list = store.prepend(frame[first], frame[rest])
+          list = lists.prepend(frame[first], frame[rest])
           (at, base) = give_back(edit registers, base, list)
           exit = :new_frame
           break

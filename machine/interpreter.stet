@@ -4,7 +4,7 @@ part hot_loop
 import ./bytecode { Address, Code, Register, Site, finish_address }
 import ./compiler { Compiler, Entry }
 import ./graph { Graph }
-import ./store { Comparison }
+import ./texts { Comparison }
 import ./tree { Tree }
 import ./words { Cell, NodeId, Word, is_known }
 
@@ -65,7 +65,7 @@ pub fn Thread.run(
 
   loop {
     @make_room(compiler.code)
-    (exit, steps_left) = @run_known(compiler.code, edit graph.store, until - graph.steps)
+    (exit, steps_left) = @run_known(compiler.code, edit graph.store.lists, until - graph.steps)
     graph.steps = until - steps_left
     match exit {
       :finished => return :finished(@registers[0])
@@ -180,7 +180,7 @@ fn Thread.compare_slowly(edit self, tree: Tree, edit graph: Graph, site: Site, u
   if not graph.is_slow(tree.node(site.node), left, right) { return false }
 
   var comparison = @comparison.take() else Comparison.new(left, right, edit graph.steps)
-  match comparison.go_on(graph.store, edit graph.steps, until) {
+  match comparison.go_on(graph.store.texts, edit graph.steps, until) {
     some(is_same) => @set(site.place.to, Int(is_same), site.end)
     none => @comparison = comparison
   }

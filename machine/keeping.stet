@@ -4,6 +4,7 @@
 part of graph
 
 import ./checker { Checker }
+import ./lists { pair_bytes }
 import ./program { Program, Type }
 
 // A copy's cell has this in place of a node, and its row is its position among the copies.
@@ -19,7 +20,6 @@ pub const gone = Cell { node: copy_node, row: 1 }
 const least_room = 256
 const max_copied_depth = 16
 const copy_bytes = 64
-const pair_bytes = 16
 
 // `parts` are a visit's local variables, or else the operands.
 data Duplicate { node: NodeId, line: LineNumber, work: Work, parts: List<Word> = [] }
@@ -170,7 +170,7 @@ fn Copier.copy_value(edit self, edit to: Graph, value: Word, type: Type, depth: 
   if depth > max_copied_depth { return pending(lost) }
   if cell_of(word) is some(cell) { return @copy_cell(edit to, cell, depth) }
   if type is :list(item) { return @copy_list(edit to, word, item, depth) }
-  to.store.copy_text(@earlier.graph.store, word, edit @room) else pending(lost)
+  to.store.texts.copy_text(@earlier.graph.store.texts, word, edit @room) else pending(lost)
 }
 
 // allow(may-not-terminate): as for copy_value.
@@ -200,7 +200,7 @@ fn Copier.copy_cell(edit self, edit to: Graph, cell: Cell, depth: Int) -> Word {
 fn Copier.copy_list(edit self, edit to: Graph, list: Word, item: Type, depth: Int) -> Word {
   graph = @earlier.graph
   var items = List<Word>(), rest = list
-  while is_known(rest) and graph.store.pair(rest) is some(pair) {
+  while is_known(rest) and graph.store.lists.pair(rest) is some(pair) {
     if @room < pair_bytes {
       rest = pending(lost)
       break
@@ -212,6 +212,6 @@ fn Copier.copy_list(edit self, edit to: Graph, list: Word, item: Type, depth: In
   }
 
   if cell_of(rest) is some(cell) { rest = @copy_cell(edit to, cell, depth + 1) }
-  for first in reverse items { rest = to.store.prepend(first, rest) }
+  for first in reverse items { rest = to.store.lists.prepend(first, rest) }
   rest
 }

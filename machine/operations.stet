@@ -1,8 +1,9 @@
 // What each operator makes of operands that are known.
+
 import ./arithmetic { answer, is_on_numbers }
 import ./numbers { Number }
 import ./program { Binary, Type, Unary }
-import ./store { Store }
+import ./texts { Texts }
 import ./words { Word }
 
 pub type Operator = unary(Unary) | binary(Binary)
@@ -17,15 +18,15 @@ pub fn Operator.takes(self) -> Type {
   }
 }
 
-pub fn unary(operator: Unary, operand: Word, edit store: Store) -> Word {
+pub fn unary(operator: Unary, operand: Word, edit texts: Texts) -> Word {
   claim if operator == :negate { result == -operand }
   claim if operator == :is_not and 0 <= operand <= 1 { result == Int(operand == 0) }
 
   match operator {
     :negate => -operand
     :is_not => 1 - operand
-    :length => store.length(operand)
-    :as_text => store.add_digits(operand)
+    :length => texts.length(operand)
+    :as_text => texts.add_digits(operand)
   }
 }
 
@@ -34,15 +35,15 @@ pub inline fn binary(
   operator: Binary,
   left: Word,
   right: Word,
-  edit store: Store,
+  edit texts: Texts,
   max_text_length: Size,
 ) -> Word? {
   claim if is_on_numbers(operator) { result == answer(operator, left, right) }
 
   match operator {
-    :join if store.length(left) + store.length(right) > max_text_length => none
-    :join => store.join(left, right)
-    :same_text => Int(store.is_same_text(left, right))
+    :join if texts.length(left) + texts.length(right) > max_text_length => none
+    :join => texts.join(left, right)
+    :same_text => Int(texts.is_same_text(left, right))
     else => Int(try on_numbers(operator, Number(left), Number(right)))
   }
 }
@@ -54,9 +55,9 @@ pub fn fault_of(operator: Operator, right: Word) -> Fault {
 }
 
 // The steps that `binary` takes beyond the first.
-pub fn extra_steps(operator: Binary, left: Word, right: Word, store: Store) -> Int {
-  if operator == :same_text and store.may_differ_inside(left, right) {
-    store.length(left)
+pub fn extra_steps(operator: Binary, left: Word, right: Word, texts: Texts) -> Int {
+  if operator == :same_text and texts.may_differ_inside(left, right) {
+    texts.length(left)
   } else {
     0
   }

@@ -2,7 +2,7 @@
 // is done here at once and in any order. Anything that might take long goes on the agenda.
 part of graph
 
-import ./store { empty_list }
+import ./lists { empty_list }
 import ./words { RowNumber }
 
 // The cells that a filling has left to be looked at.
@@ -219,11 +219,11 @@ inline fn Graph.subject(edit self, tree: Tree, cell: Cell, node: Node) -> Word? 
 fn Graph.other_value(edit self, tree: Tree, cell: Cell, node: Node) -> Word? {
   match node.content.kind {
     :constant(_) | :local(_) | :line(_) => return @part_value(tree, cell)
-    :prepend => return @store.prepend(@operand(tree, cell, 0), @operand(tree, cell, 1))
+    :prepend => return @store.lists.prepend(@operand(tree, cell, 0), @operand(tree, cell, 1))
     :list => {
       var list = empty_list
       for index in reverse 0..node.content.part_count {
-        list = @store.prepend(@operand(tree, cell, index), list)
+        list = @store.lists.prepend(@operand(tree, cell, index), list)
       }
 
       @steps += node.content.part_count

@@ -54,7 +54,7 @@ pub fn Runner.new(options: Options) -> Runner {
   }
 }
 
-pub fn Runner.add_text(edit self, text: Str) -> Word { @graph.store.add_text(text) }
+pub fn Runner.add_text(edit self, text: Str) -> Word { @graph.store.texts.add_text(text) }
 
 pub fn Runner.make_room(edit self, tree: Tree, new_holes: [NodeId]) {
   @graph.make_room(tree, new_holes)
