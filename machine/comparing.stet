@@ -1,36 +1,46 @@
-// Compares two long texts from their starts. That can take millions of steps, so it can be paused.
+// Tells whether two texts are the same, and counts the steps that it takes.
+//
+// Most comparisons are short, and Graph.apply does them at once like any other calculation. A long
+// one can take millions of steps, so it's left to a Thread, which holds a Comparison and can pause.
 part of texts
 
 // Texts of up to this many characters are compared at once.
 const short_length = 8
 
-// These make a step take about as long as an instruction does, so that turns are fair.
+// These make a step of a long comparison take about as long as an instruction does, so that turns
+// are fair.
 const steps_to_start = 40
 const steps_per_join = 2
 const steps_per_span = 3
-const bytes_per_step = 32
+const bytes_compared_per_step = 32
 
 // At most this many bytes are compared between two chances to pause.
 const longest_span = 256
 
 data ShortText { bytes: [u8; 4 * short_length] = [0; 4 * short_length], size: Size = 0 }
 
+// How far a long comparison has got. It reads both texts from their starts.
 pub type Comparison { left: Cursor, right: Cursor }
 
-// Whether it takes a Comparison to tell if two texts are the same.
-pub fn Texts.is_slow_to_compare(self, left: Word, right: Word) -> Bool {
-  @may_differ_inside(left, right) and @length(left) > short_length
+// Whether both texts are known, and it takes a Comparison to tell if they're the same.
+pub inline fn Texts.is_long_comparison(self, left: Word, right: Word) -> Bool {
+  is_known(left)
+    and is_known(right)
+    and @may_differ_inside(left, right)
+    and @length(left) > short_length
 }
 
 // Whether two texts have to be read to compare them.
-pub fn Texts.may_differ_inside(self, left: Word, right: Word) -> Bool {
+fn Texts.may_differ_inside(self, left: Word, right: Word) -> Bool {
   left != right and 0 < @length(left) and @length(left) == @length(right)
 }
 
-pub fn Texts.is_same_text(self, left: Word, right: Word) -> Bool {
-  require not @is_slow_to_compare(left, right)
+// Whether two known texts are the same. It takes a step for each character, if it has to read them.
+pub fn Texts.compare_short(self, left: Word, right: Word, edit steps: Int) -> Bool {
+  require not @is_long_comparison(left, right)
 
   if not @may_differ_inside(left, right) { return @length(left) == @length(right) }
+  steps += @length(left)
   var first = ShortText {}, second = ShortText {}
   @spell_out(left, edit first)
   @spell_out(right, edit second)
@@ -56,7 +66,7 @@ pub fn Comparison.new(left: Word, right: Word, edit steps: Int) -> Comparison {
   Comparison { left: Cursor.new(left), right: Cursor.new(right) }
 }
 
-pub fn Comparison.bytes(self) -> Int { 8 * (@left.later.size + @right.later.size) }
+pub fn Comparison.bytes(self) -> Int { unread_bytes * (@left.later.size + @right.later.size) }
 
 // Returns whether the texts are the same, or none if the steps reach `until` first. It always gets
 // a little further.
@@ -66,7 +76,7 @@ pub fn Comparison.go_on(edit self, texts: Texts, edit steps: Int, until: Int) ->
     if @right.span.size() == 0 { texts.move_on(edit @right) }
     size = min(min(@left.span.size(), @right.span.size()), longest_span)
     opened = replace(edit @left.opened, 0) + replace(edit @right.opened, 0)
-    steps += steps_per_join * opened + steps_per_span + size / bytes_per_step
+    steps += steps_per_join * opened + steps_per_span + size / bytes_compared_per_step
 
     if size == 0 { return @left.span.size() == @right.span.size() }
     if texts.first_bytes(@left.span, size) != texts.first_bytes(@right.span, size) { return false }

@@ -97,7 +97,8 @@ pub type Graph {
   bytes_in_rows: Int = 0,
   bytes_in_cells: Int = 0,
   measured_at: Int = 0,
-  // Counts instructions, cells that are looked at, saved words and compared characters.
+  // Counts instructions, cells that are looked at and saved words. Comparing texts adds steps too,
+  // at the rates in comparing.stet.
   pub steps: Int = 0,
 }
 
@@ -292,7 +293,8 @@ pub fn Graph.stall(edit self, tree: Tree, node: NodeId, saved: [Word]) -> Word {
 }
 
 // Returns the answer if there is one yet, and otherwise a cell for it. The operands have been
-// followed, and a unary operator has the same one on both sides.
+// followed, and a unary operator has the same one on both sides. A long comparison of texts is the
+// caller's job.
 pub fn Graph.calculate(edit self, tree: Tree, node: NodeId, left: Word, right: Word) -> Word {
   claim if tree.node(node).content.kind is :binary(operator) and is_on_numbers(operator) {
     if arithmetic.answer(operator, left, right) is some(answer) {
@@ -310,14 +312,6 @@ pub fn Graph.calculate(edit self, tree: Tree, node: NodeId, left: Word, right: W
   if is_ready { @add_fault(cell) } else { @wait(cell, awaited_of(left, right)) }
 
   pending(cell)
-}
-
-// Whether a calculation is ready, and may take so long that it has to be paused.
-pub inline fn Graph.is_slow(self, node: Node, left: Word, right: Word) -> Bool {
-  node.content.kind is :binary(:same_text)
-    and is_known(left)
-    and is_known(right)
-    and @store.texts.is_slow_to_compare(left, right)
 }
 
 pub fn Graph.has_work(self) -> Bool { @has_light_work() or not @agenda.is_empty() }
@@ -397,13 +391,13 @@ fn Graph.add_row(edit self, tree: Tree, node: NodeId, is_stalled: Bool, saved: [
   @rows.add(tree, node, is_stalled, @running, saved)
 }
 
+// Takes known operands, which mustn't make a long comparison of texts. Returns none for a fault.
 inline fn Graph.apply(edit self, node: Node, left: Word, right: Word) -> Word? {
   match node.content.kind {
     :unary(operator) => operations.unary(operator, left, edit @store.texts)
-    :binary(operator) => {
-      @steps += operations.extra_steps(operator, left, right, @store.texts)
+    :binary(:same_text) => Int(@store.texts.compare_short(left, right, edit @steps))
+    :binary(operator) =>
       operations.binary(operator, left, right, edit @store.texts, @max_text_length)
-    }
     else => panic("no other node is a calculation")
   }
 }

@@ -153,11 +153,13 @@ fn Thread.run_site(edit self, tree: Tree, code: Code, edit graph: Graph, until: 
   }
 
   content = tree.node(site.node).content
-  if content.kind is :unary(_) | :binary(_) {
-    if content.kind is :binary(:same_text) and @compare_slowly(tree, edit graph, site, until) {
-      return true
-    }
+  if content.kind is :binary(:same_text)
+      and graph.store.texts.is_long_comparison(@input(site, 0), @input(site, 1)) {
+    @compare_long_texts(edit graph, site, until)
+    return true
+  }
 
+  if content.kind is :unary(_) | :binary(_) {
     @set(site.place.to, @work_out(tree, edit graph, site, site.node), site.end)
     return true
   }
@@ -172,20 +174,18 @@ fn Thread.run_site(edit self, tree: Tree, code: Code, edit graph: Graph, until: 
   true
 }
 
-// Takes a comparison of texts further, and ends its instruction once there's an answer. Returns
-// false if it isn't a slow one.
-fn Thread.compare_slowly(edit self, tree: Tree, edit graph: Graph, site: Site, until: Int) -> Bool {
-  left = @registers[@base + site.inputs[0].register]
-  right = @registers[@base + site.inputs[1].register]
-  if not graph.is_slow(tree.node(site.node), left, right) { return false }
-
-  var comparison = @comparison.take() else Comparison.new(left, right, edit graph.steps)
+// Takes a long comparison further, and ends its instruction once there's an answer.
+fn Thread.compare_long_texts(edit self, edit graph: Graph, site: Site, until: Int) {
+  var comparison =
+    @comparison.take() else Comparison.new(@input(site, 0), @input(site, 1), edit graph.steps)
   match comparison.go_on(graph.store.texts, edit graph.steps, until) {
     some(is_same) => @set(site.place.to, Int(is_same), site.end)
     none => @comparison = comparison
   }
+}
 
-  true
+inline fn Thread.input(self, site: Site, index: Int) -> Word {
+  @registers[@base + site.inputs[index].register]
 }
 
 // The value of one of the nodes that an instruction stands for.

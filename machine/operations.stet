@@ -30,7 +30,7 @@ pub fn unary(operator: Unary, operand: Word, edit texts: Texts) -> Word {
   }
 }
 
-// Returns none for a fault.
+// Returns none for a fault. Comparing texts takes steps of its own, so that's in comparing.stet.
 pub inline fn binary(
   operator: Binary,
   left: Word,
@@ -38,12 +38,12 @@ pub inline fn binary(
   edit texts: Texts,
   max_text_length: Size,
 ) -> Word? {
+  require operator != :same_text
   claim if is_on_numbers(operator) { result == answer(operator, left, right) }
 
   match operator {
     :join if texts.length(left) + texts.length(right) > max_text_length => none
     :join => texts.join(left, right)
-    :same_text => Int(texts.is_same_text(left, right))
     else => Int(try on_numbers(operator, Number(left), Number(right)))
   }
 }
@@ -52,15 +52,6 @@ pub inline fn binary(
 pub fn fault_of(operator: Operator, right: Word) -> Fault {
   if operator is :binary(:join) { return :text_too_long }
   if right == 0 { :division_by_zero } else { :number_too_big }
-}
-
-// The steps that `binary` takes beyond the first.
-pub fn extra_steps(operator: Binary, left: Word, right: Word, texts: Texts) -> Int {
-  if operator == :same_text and texts.may_differ_inside(left, right) {
-    texts.length(left)
-  } else {
-    0
-  }
 }
 
 // False is 0, and true is 1. Returns none for a fault, or an operator that isn't for numbers.

@@ -186,7 +186,9 @@ inline fn Graph.answer(edit self, tree: Tree, cell: Cell, node: Node) -> Word? {
 
   last = node.content.part_count - 1
   (left, right) = (@operand(tree, cell, 0), @operand(tree, cell, last))
-  if @is_slow(node, left, right) {
+
+  // Light work can't be paused.
+  if node.content.kind is :binary(:same_text) and @store.texts.is_long_comparison(left, right) {
     @schedule(tree, cell, resuming)
     return none
   }

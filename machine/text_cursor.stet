@@ -3,6 +3,8 @@ part of texts
 
 type Unread = all_of(u32) | past_shortcut(u32)
 
+const unread_bytes = 8
+
 // Bytes that lie together on a shelf.
 data Span { shelf: u32 = 0, start: Size = 0, end: Size = 0 }
 

@@ -1,7 +1,7 @@
 // The texts of a program and of its run. A text's word is its position on one of two shelves.
 part comparing, text_cursor
 
-import ./words { Word }
+import ./words { Word, is_known }
 
 // What a text that the run has made counts for, which allows for the digits of a number.
 const text_bytes = 64
@@ -35,7 +35,7 @@ pub fn Texts.bytes(self) -> Int { text_bytes * @shelves[made].texts.size }
 // Adds a text that's written in the program.
 pub fn Texts.add_text(edit self, text: Str) -> Word { @add_letters(written, text) }
 
-// Copies a text from the texts that these were emptied from, if it fits in what's left of `room`.
+// Copies a text from an earlier run of the same program, if it fits in what's left of `room`.
 pub fn Texts.copy_text(edit self, from: Texts, text: Word, edit room: Int) -> Word? {
   if text & 1 == written { return text }
   if text_bytes + from.length(text) > room { return none }

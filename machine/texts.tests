@@ -53,7 +53,8 @@ test "two texts are the same just if their letters are, however they were joined
       is_same = plain[index] == plain[other]
       var comparison = Comparison.new(left, right, edit steps)
       expect comparison.go_on(texts, edit steps, Int.max_value()) == is_same
-      expect texts.is_slow_to_compare(left, right) or texts.is_same_text(left, right) == is_same
+      expect texts.is_long_comparison(left, right)
+        or texts.compare_short(left, right, edit steps) == is_same
     }
   }
 }
