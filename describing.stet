@@ -92,7 +92,7 @@ fn Machine.write(
 }
 
 fn Machine.write_cell(self, edit to: Description, cell: Cell, depth: Int, is_operand: Bool) {
-  work = @work(cell)
+  work = @shown_work(cell)
   has_parts = work is :waiting(_) | :stuck(_) | :branch
   if has_parts and depth > shown_depth { return to.out.add("…") }
   if has_parts and is_operand { to.out.push('(') }
@@ -167,7 +167,7 @@ inline fn Machine.write_operand(
   type: Type,
   depth: Int,
 ) {
-  @write(edit to, @shown(@operand(cell, index)), type, depth + 1, is_operand: true)
+  @write(edit to, @shown_operand(cell, index), type, depth + 1, is_operand: true)
 }
 
 // A rest that isn't known is written after two dots, as in `[1, 2, ..?5]`.

@@ -15,8 +15,8 @@ fn Machine.is_sum(self, cell: Cell) -> Bool { @sides_of_sum(pending(cell)) is no
 // The sides of a sum, or none for any other value. Takes a word that `shown` has followed.
 inline fn Machine.sides_of_sum(self, word: Word) -> (Word, Word)? {
   cell = try cell_of(word)
-  if @work(cell) is not :waiting(:binary(:add)) { return none }
-  (left, right) = (@shown(@operand(cell, 0)), @shown(@operand(cell, 1)))
+  if @shown_work(cell) is not :waiting(:binary(:add)) { return none }
+  (left, right) = (@shown_operand(cell, 0), @shown_operand(cell, 1))
 
   // With both sides known it's only waiting for a paused run, which may find that it has a fault.
   if is_known(left) and is_known(right) { none } else { (left, right) }

@@ -1,13 +1,13 @@
-// Reading the values of a run, which may be unfinished.
+// Reading the values of a run, which may be unfinished. machine/reading.stet tells apart the ways
+// in which one can go missing.
 part of holes
 
-import ./machine/graph
 import ./machine/tree { Content }
 import ./machine/words { Cell, LineNumber, Word, cell_of, is_known, pending }
 
 // Refers to a value in a machine. It stays good as holes are filled, and then shows more. A line's
-// result follows that line through any edit. Any other may show only that it was dropped, once its
-// line has been touched or the memory has filled.
+// result follows that line through any edit. Any other may be viewed as :gone once its line has
+// been touched, or as :abandoned once the memory has filled.
 pub type Value {
   word: Word,
   pub readonly type: Type,
@@ -29,7 +29,7 @@ pub type View =
   | branch(Piece, Value)
   // Nothing is missing, but the machine hasn't got to the end of it.
   | running
-  // Its line didn't fit in `max_memory`, or it was dropped to make room.
+  // Its line didn't fit in `max_memory`, or it was lost in making room.
   | abandoned
   // It was kept from before an edit, which did away with it.
   | gone
@@ -46,13 +46,13 @@ pub fn Machine.result(self, line: Variable) -> Value? {
 pub fn Machine.view(self, value: Value) -> View {
   word = @word_of(value)
   cell = cell_of(word) else return @view_known(word, value.type)
-  match @work(cell) {
+  match @shown_work(cell) {
     :visit(id) => :hole(@visit_at(id, cell))
     :waiting(operator) => :calculation(@view_calculation(cell, operator, false))
     :stuck(operator) => :calculation(@view_calculation(cell, operator, true))
     :branch => {
       piece = @piece_of(cell)
-      :branch(piece, @value(@operand(cell, 0), @program.subject_type(piece)))
+      :branch(piece, @operand_value(cell, 0, @program.subject_type(piece)))
     }
     :running => :running
     :abandoned => :abandoned
@@ -64,7 +64,7 @@ pub fn Machine.view(self, value: Value) -> View {
 // may hold one too deep to be worth showing, so this is how to tell the child where it went wrong.
 pub fn Machine.faults(self) -> List<Calculation> {
   @runner.graph.faults(@tree).map(cell => {
-    :stuck(operator) = @work(cell) else panic("a stuck cell stays stuck")
+    :stuck(operator) = @shown_work(cell) else panic("a stuck cell stays stuck")
     @view_calculation(cell, operator, true)
   })
 }
@@ -100,23 +100,30 @@ fn Machine.content_of(self, cell: Cell) -> read Content {
 
 fn Machine.piece_of(self, cell: Cell) -> Piece { @content_of(cell).piece }
 
+// What an editor is shown for a word of this era: a known value, or a cell that has none yet.
 inline fn Machine.shown(self, word: Word) -> Word {
   if is_known(word) { return word }
   if @runner.graph.is_dropped(word) {
     pending(graph.gone)
   } else {
-    @runner.graph.shown(@tree, word)
+    @runner.graph.follow_ahead(@tree, word)
   }
 }
 
-// A hole stays in the tree until a run takes up its filling.
-inline fn Machine.work(self, cell: Cell) -> graph.Work {
-  work = @runner.graph.work(@tree, cell)
+// Takes a cell that `shown` gave. A hole stays in the tree until a run takes up its filling, but
+// is no longer shown as one.
+inline fn Machine.shown_work(self, cell: Cell) -> graph.Work {
+  work = @runner.graph.recorded_work(@tree, cell)
   if work is :visit(hole) and @checker.blanks[hole].is_filled { :running } else { work }
 }
 
-fn Machine.operand(self, cell: Cell, index: u32) -> Word {
-  @runner.graph.shown_operand(@tree, cell, index)
+inline fn Machine.shown_operand(self, cell: Cell, index: u32) -> Word {
+  @shown(@runner.graph.recorded_operand(@tree, cell, index))
+}
+
+// An operand for the editor to keep. It's followed each time that it's read.
+fn Machine.operand_value(self, cell: Cell, index: u32, take type: Type) -> Value {
+  @value(@runner.graph.recorded_operand(@tree, cell, index), type)
 }
 
 fn Machine.view_known(self, word: Word, type: Type) -> View {
@@ -134,7 +141,7 @@ fn Machine.view_known(self, word: Word, type: Type) -> View {
 fn Machine.view_calculation(self, cell: Cell, operator: Operator, is_stuck: Bool) -> Calculation {
   content = @content_of(cell)
   operands = List.filled_by(content.part_count, index => {
-    @value(@operand(cell, u32(index)), operator.takes())
+    @operand_value(cell, u32(index), operator.takes())
   })
 
   fault = if is_stuck { some(operations.fault_of(operator, operands[1].word)) } else { none }

@@ -1,24 +1,21 @@
 // What each hole could see, each time that the run reached it.
 part of holes
 
+import ./machine/graph { PackedCell, pack, unpack }
 import ./machine/tree { HoleId }
-import ./machine/words { NodeId, RowNumber }
 
 // One time that the run reached a hole. It can still be read after the hole is filled. But once
-// its line has been touched or the memory has filled, it may show only that its local variables
-// were dropped, or have no variables at all.
+// its line has been touched or the memory has filled, its local variables may be missing, or it
+// may have no variables at all.
 pub type Visit {
   pub readonly hole: Piece,
   // The piece may later be a hole somewhere else.
   id: HoleId,
-  row: u32,
+  cell: PackedCell,
   era: u32,
 }
 
 Visit is Equal
-
-// A visit that was kept from an earlier run is a copy, and its row is counted from here.
-const first_kept_row: u32 = 1 << 31
 
 pub data Binding { variable: Variable, name: Text, value: Value }
 
@@ -28,7 +25,7 @@ pub fn Machine.visits(self, hole: Piece) -> List<Visit> {
   id = @checker.open.get(hole) else return []
   era = @runner.era
   visits =
-    @runner.graph.visits.map(@tree, @runner.graph.rows, id, row => Visit { hole, id, row, era })
+    @runner.graph.visits.map(@tree, @runner.graph.rows, id, cell => Visit { hole, id, cell, era })
   kept = @runner.graph.kept_visits(id)
   if kept.is_empty() { visits } else { @merged(id, visits, kept) }
 }
@@ -39,7 +36,7 @@ pub fn Machine.visits(self, hole: Piece) -> List<Visit> {
 pub fn Machine.variables_at(self, visit: Visit) -> List<Binding> {
   if visit.era < @runner.first_era { return [] }
   blank = @checker.blanks[visit.id]
-  cell = cell_at(blank.node, visit)
+  cell = unpack(visit.cell, blank.node)
   is_gone =
     blank.is_dropped or (visit.era == @runner.era and @runner.graph.is_dropped(pending(cell)))
   lines = if is_gone { @tree.order.lines[..0] } else { blank.scope.lines(@tree.order) }
@@ -62,7 +59,8 @@ fn Machine.merged(self, id: HoleId, visits: [Visit], kept: [Cell]) -> List<Visit
   var all = List<Visit>(), rest = visits
   for cell in kept {
     (node, position) = (run.node_of(cell), run.position_of(@tree, cell))
-    above = rest.partition_point(visit => run.position_of(@tree, cell_at(node, visit)) < position)
+    above =
+      rest.partition_point(visit => run.position_of(@tree, unpack(visit.cell, node)) < position)
     all.extend(rest[..above])
     all.push(@visit_at(id, cell))
     rest = rest[above..]
@@ -73,11 +71,5 @@ fn Machine.merged(self, id: HoleId, visits: [Visit], kept: [Cell]) -> List<Visit
 }
 
 fn Machine.visit_at(self, id: HoleId, cell: Cell) -> Visit {
-  row = if cell.node == graph.copy_node { first_kept_row + cell.row } else { u32(cell.row) }
-  Visit { hole: @piece_of(cell), id, row, era: @runner.era }
-}
-
-fn cell_at(node: NodeId, visit: Visit) -> Cell {
-  if visit.row < first_kept_row { return Cell { node, row: RowNumber(visit.row) } }
-  Cell { node: graph.copy_node, row: RowNumber(visit.row - first_kept_row) }
+  Visit { hole: @piece_of(cell), id, cell: pack(cell), era: @runner.era }
 }

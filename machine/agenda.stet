@@ -85,7 +85,7 @@ pub fn Agenda.next_turn(edit self) {
   if @turns.pop_front() is some(line) { @turns.push_back(line) }
 }
 
-// Drops a line's ready cells, and ends its turns until it's released.
+// Discards a line's ready cells, and ends its turns until it's released.
 pub fn Agenda.halt(edit self, line: LineNumber) {
   if @is_busy(line) {
     @turns.retain(other => other != line)

@@ -34,9 +34,3 @@ fn Sweep.prune(edit self, rows: Rows) {
 
   (@rows, @next) = (left, 0)
 }
-
-// For a reader, who may still hold one of a dropped line's cells.
-pub inline fn Graph.is_dropped(self, word: Word) -> Bool {
-  cell = cell_of(word) else return false
-  if cell.node == copy_node { @kept.copies[cell.row].work is :gone } else { @rows.is_dropped(cell) }
-}

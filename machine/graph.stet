@@ -1,6 +1,6 @@
 // The suspended work of a run. Each cell is one small expression: a node of the tree, with a row of
 // saved values. Its operands are the cells of its parts, or else they're in the row.
-part blocks, dropping, forwarding, keeping, resuming, survey
+part blocks, dropping, forwarding, keeping, reading, resuming, survey
 
 import ./agenda { Agenda }
 import ./arithmetic { is_number, is_on_numbers }
@@ -28,7 +28,7 @@ const resuming = unset + 4
 const stuck = unset + 5
 
 // The root of a line that has been given up.
-const abandoned = unset + 6
+const given_up = unset + 6
 
 // What's counted against the memory limit. Regular values take far less, but only until a filling
 // gives each cell a result of its own, or an editor lists the visits.
@@ -39,20 +39,6 @@ const cell_bytes = 24
 // Cells whose rows are far apart take more than that, so their columns are measured too. That's
 // done once in this many steps for each node.
 const steps_per_measure = 16
-
-// A reader goes through this many cells that were filled with a variable and haven't been resumed,
-// and takes the next to be running. In a paused loop each may lead to the one before.
-const max_read_ahead = 8
-
-// What can be seen of a cell that has no value.
-pub type Work =
-  | visit(HoleId)
-  | waiting(Operator)
-  | stuck(Operator)
-  | branch
-  | running
-  | abandoned
-  | gone
 
 // The cells of one node, by row.
 type Cells {
@@ -193,44 +179,6 @@ pub inline fn Graph.follow(self, word: Word) -> Word {
   current
 }
 
-// Follows a word for a reader, who may hold a cell whose value is only passed on to its parent.
-pub fn Graph.shown(self, tree: Tree, word: Word) -> Word {
-  var current = word, leaves = 0
-  while cell_of(current) is some(cell) and cell.node != copy_node {
-    result = @result(cell)
-    node = tree.node(cell.node)
-    if not is_note(result) {
-      current = result
-    } else if result == chose_yes or result == chose_no {
-      current = pending(chosen_side(cell, node, result))
-    } else if node.status == :leaf and leaves < max_read_ahead {
-      current = @part_value(tree, cell)
-      leaves += 1
-    } else {
-      break
-    }
-  }
-
-  current
-}
-
-// Takes a cell that `shown` stopped at.
-pub fn Graph.work(self, tree: Tree, cell: Cell) -> Work {
-  if cell.node == copy_node { return @kept.copies[cell.row].work }
-  note = @result(cell)
-  if note == abandoned { return :abandoned }
-  if note != stuck and (note != unset or @nodes[cell.node].is_starting) { return :running }
-  operator: Operator = match tree.node(cell.node).content.kind {
-    :hole(hole) => return :visit(hole)
-    :unary(unary) => :unary(unary)
-    :binary(binary) => :binary(binary)
-    :branch | :split | :repeat | :for_each => return :branch
-    :constant(_) | :local(_) | :line(_) | :call(_) | :list | :prepend | :let => return :running
-  }
-
-  if note == stuck { :stuck(operator) } else { :waiting(operator) }
-}
-
 pub inline fn Graph.operand(self, tree: Tree, cell: Cell, index: u32) -> Word {
   node = tree.node(cell.node)
   if @rows.is_stalled(cell) {
@@ -335,7 +283,7 @@ pub fn Graph.next_turn(edit self) { @agenda.next_turn() }
 
 // Takes a line that has added nothing to the graph.
 pub fn Graph.give_up(edit self, line: LineNumber) {
-  @set_result(@lines[line], abandoned)
+  @set_result(@lines[line], given_up)
   @agenda.halt(line)
 }
 
@@ -349,7 +297,7 @@ pub fn Graph.take_back(edit self, line: LineNumber) {
 // Whether a line has code to run, even if it's asleep or has been given up.
 pub fn Graph.is_busy(self, line: LineNumber) -> Bool { @agenda.is_busy(line) }
 
-fn Graph.is_given_up(self, line: LineNumber) -> Bool { @result(@lines[line]) == abandoned }
+fn Graph.is_given_up(self, line: LineNumber) -> Bool { @result(@lines[line]) == given_up }
 
 // If another line is still at work on this value, which has been followed, or on what it may be
 // waiting for, puts the running line to sleep and returns true. That costs nothing, where

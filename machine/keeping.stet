@@ -7,15 +7,6 @@ import ./checker { Checker }
 import ./lists { pair_bytes }
 import ./program { Program, Type }
 
-// A copy's cell has this in place of a node, and its row is its position among the copies.
-pub const copy_node: NodeId = u32.max_value()
-
-// Stands for a value that was dropped to make room.
-pub const lost = Cell { node: copy_node, row: 0 }
-
-// Stands for one that an edit has done away with.
-pub const gone = Cell { node: copy_node, row: 1 }
-
 // However many values share the room, each gets enough for a few items or operators.
 const least_room = 256
 const max_copied_depth = 16
@@ -25,6 +16,7 @@ const copy_bytes = 64
 data Duplicate { node: NodeId, line: LineNumber, work: Work, parts: List<Word> = [] }
 
 type Kept {
+  // These start with `lost` and `gone`.
   copies: List<Duplicate> = [
     Duplicate { node: copy_node, line: 0, work: :abandoned },
     Duplicate { node: copy_node, line: 0, work: :gone },
@@ -41,36 +33,11 @@ type Kept {
 // What it takes to know the type of a word.
 pub data Types { program: read Program, checker: read Checker }
 
-// The run that's being dropped.
+// The run that's being discarded.
 pub data Earlier { graph: read Graph, tree: read Tree, types: Types }
 
 // Copies one value of a line. `firsts` has the copy of each first.
 data Copier { earlier: Earlier, firsts: read Map<Cell, Cell>, line: LineNumber, room: Int }
-
-// The node and the line of a cell, even a copy.
-pub inline fn Graph.node_of(self, cell: Cell) -> NodeId {
-  if cell.node == copy_node { @kept.copies[cell.row].node } else { cell.node }
-}
-
-pub fn Graph.line_of(self, cell: Cell) -> LineNumber {
-  if cell.node == copy_node { @kept.copies[cell.row].line } else { @rows.line_of(cell) }
-}
-
-// How far down the program the cell's line is.
-pub fn Graph.position_of(self, tree: Tree, cell: Cell) -> u32 {
-  tree.order.position(@line_of(cell))
-}
-
-// For a reader, one of a cell's operands.
-pub inline fn Graph.shown_operand(self, tree: Tree, cell: Cell, index: u32) -> Word {
-  if cell.node == copy_node { return @kept.copies[cell.row].parts[index] }
-  @operand(tree, cell, index)
-}
-
-pub inline fn Graph.local_at(self, visit: Cell, slot: u32) -> Word {
-  if visit.node == copy_node { return @kept.copies[visit.row].parts[slot] }
-  @rows.saved(visit, slot)
-}
 
 // The result that a line of numbers or booleans had, if it's being worked out again.
 pub fn Graph.kept_result(self, line: LineNumber) -> Word? {
@@ -120,7 +87,9 @@ fn Graph.keep_firsts(edit self, earlier: Earlier, room: Int) {
 
     @kept.copies[cell.row].parts = parts
     @kept.firsts.push(cell)
-    if earlier.work(first) is :visit(hole) { @kept.visits.get_or_insert(hole, []).push(cell) }
+    if earlier.recorded_work(first) is :visit(hole) {
+      @kept.visits.get_or_insert(hole, []).push(cell)
+    }
   }
 
   @kept.bytes = @store.bytes()
@@ -128,7 +97,7 @@ fn Graph.keep_firsts(edit self, earlier: Earlier, room: Int) {
 
 fn Graph.keep_results(edit self, earlier: Graph, tree: Tree) {
   for line in tree.order.lines {
-    word = earlier.shown(tree, earlier.line_word(line))
+    word = earlier.follow_ahead(tree, earlier.line_word(line))
     known = if is_known(word) { some(word) } else { earlier.kept_result(line) }
     if known is some(result) { @kept.results[line] = result }
   }
@@ -136,19 +105,19 @@ fn Graph.keep_results(edit self, earlier: Graph, tree: Tree) {
 
 fn Graph.add_copy(edit self, earlier: Earlier, cell: Cell, take parts: List<Word>) -> Cell {
   (node, line) = (earlier.graph.node_of(cell), earlier.graph.line_of(cell))
-  @kept.copies.push(Duplicate { node, line, work: earlier.work(cell), parts })
-  Cell { node: copy_node, row: RowNumber(@kept.copies.size - 1) }
+  @kept.copies.push(Duplicate { node, line, work: earlier.recorded_work(cell), parts })
+  copy_at(@kept.copies.size - 1)
 }
 
-fn Earlier.work(self, cell: Cell) -> Work { @graph.work(@tree, cell) }
+fn Earlier.recorded_work(self, cell: Cell) -> Work { @graph.recorded_work(@tree, cell) }
 
 fn Earlier.is_filled(self, cell: Cell) -> Bool {
-  @work(cell) is :visit(hole) and @types.checker.blanks[hole].is_filled
+  @recorded_work(cell) is :visit(hole) and @types.checker.blanks[hole].is_filled
 }
 
 fn Earlier.parts(self, cell: Cell) -> List<(Word, Type)> {
   content = @tree.node(@graph.node_of(cell)).content
-  match @work(cell) {
+  match @recorded_work(cell) {
     :visit(hole) => {
       locals = @types.checker.scopes.locals_in(@types.checker.blanks[hole].scope)
       List.filled_by(locals.size, slot => {
@@ -156,16 +125,18 @@ fn Earlier.parts(self, cell: Cell) -> List<(Word, Type)> {
       })
     }
     :waiting(operator) | :stuck(operator) => List.filled_by(content.part_count, index => {
-      (@graph.shown_operand(@tree, cell, u32(index)), operator.takes())
+      (@graph.recorded_operand(@tree, cell, u32(index)), operator.takes())
     })
-    :branch => [(@graph.shown_operand(@tree, cell, 0), @types.program.subject_type(content.piece))]
+    :branch => [
+      (@graph.recorded_operand(@tree, cell, 0), @types.program.subject_type(content.piece)),
+    ]
     :running | :abandoned | :gone => []
   }
 }
 
 // allow(may-not-terminate): each call is one level deeper, up to max_copied_depth.
 fn Copier.copy_value(edit self, edit to: Graph, value: Word, type: Type, depth: Int) -> Word {
-  word = @earlier.graph.shown(@earlier.tree, value)
+  word = @earlier.graph.follow_ahead(@earlier.tree, value)
   if is_known(word) and type is :number | :boolean { return word }
   if depth > max_copied_depth { return pending(lost) }
   if cell_of(word) is some(cell) { return @copy_cell(edit to, cell, depth) }
@@ -180,11 +151,11 @@ fn Copier.copy_cell(edit self, edit to: Graph, cell: Cell, depth: Int) -> Word {
 
   // Another line's result is worked out again, and so shows more as its holes are filled.
   line = graph.line_of(cell)
-  if line != @line and graph.shown(@earlier.tree, graph.line_word(line)) == pending(cell) {
+  if line != @line and graph.follow_ahead(@earlier.tree, graph.line_word(line)) == pending(cell) {
     return graph.line_word(line)
   }
 
-  match @earlier.work(cell) {
+  match @earlier.recorded_work(cell) {
     :visit(_) if line == @line => pending(@firsts.get(cell) else lost)
     :waiting(_) | :stuck(_) | :branch if @room >= copy_bytes => {
       @room -= copy_bytes
@@ -208,7 +179,7 @@ fn Copier.copy_list(edit self, edit to: Graph, list: Word, item: Type, depth: In
 
     @room -= pair_bytes
     items.push(@copy_value(edit to, pair.first, item, depth + 1))
-    rest = graph.shown(@earlier.tree, pair.rest)
+    rest = graph.follow_ahead(@earlier.tree, pair.rest)
   }
 
   if cell_of(rest) is some(cell) { rest = @copy_cell(edit to, cell, depth + 1) }
