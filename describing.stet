@@ -22,8 +22,10 @@ const longest_number = "{-max_number}".size
 type Description {
   out: Text = "",
   width: Size,
-  // Only a short form has this. It lasts for the whole call, since values may share sums.
-  remembered: Map<Word, Terms>? = none,
+  // Whether waiting sums are gathered up, as they are in a short form.
+  is_short: Bool = false,
+  // The terms of sums that have been gathered. Values share sums, so this lasts the whole call.
+  remembered: Map<Word, Terms> = Map(),
 }
 
 // Writes a value, as in `(6 * ?3) + 1`. A hole is `?` and its piece's number, or `!` if it's
@@ -49,7 +51,7 @@ pub fn Machine.short_form(self, value: Value, width: Size = usual_width) -> Text
 
 // The short form of each of these values. The sums that they share are read only once.
 pub fn Machine.short_forms(self, values: [Value], width: Size = usual_width) -> List<Text> {
-  var description = Description { width, remembered: Map<Word, Terms>() }
+  var description = Description { width, is_short: true }
   values.map(value => {
     @write(edit description, @word_of(value), value.type, 0)
     replace(edit description.out, "")
@@ -108,7 +110,7 @@ fn Machine.write_cell(self, edit to: Description, cell: Cell, depth: Int, is_ope
         to.out.add(unary.symbol)
         @write_operand(edit to, cell, 0, unary.takes, depth)
       }
-      :binary(_) if to.remembered is not none and @is_sum(cell) => @write_sum(edit to, cell, depth)
+      :binary(_) if to.is_short and @is_sum(cell) => @write_sum(edit to, cell, depth)
       :binary(binary) => {
         takes = binary.takes
         @write_operand(edit to, cell, 0, takes, depth)
@@ -126,8 +128,7 @@ fn Machine.write_cell(self, edit to: Description, cell: Cell, depth: Int, is_ope
 }
 
 fn Machine.write_sum(self, edit to: Description, cell: Cell, depth: Int) {
-  edit remembered = to.remembered else panic("it's a short form")
-  sum = @gather(pending(cell), edit remembered)
+  sum = @gather(pending(cell), edit to.remembered)
   to.write_total(sum.known.total())
   for index, term in sum.others.first_items(written_terms) {
     if index > 0 { to.out.add(" + ") }

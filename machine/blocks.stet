@@ -95,7 +95,7 @@ fn Graph.find_outcomes(self, tree: Tree, id: NodeId, rows: [u32], edit outcomes:
   if outcomes.count(other => other == note) < rows.size { return false }
 
   if note == chose_yes or note == chose_no {
-    @read_parts(tree, content.first_part + u32(note - unset), rows, edit outcomes)
+    @read_parts(tree, content.first_part + chosen_part(note), rows, edit outcomes)
     for edit outcome in outcomes { outcome = outcome_of(outcome) }
   } else if note != unset {
     return false
@@ -124,7 +124,7 @@ fn Graph.work_out(self, tree: Tree, id: NodeId, depth: Int, rows: [u32], edit va
   if node.content.kind is not :branch { return values.fill(unusual) }
   @find_operands(tree, first, depth, rows, edit values)
   for edit value in values {
-    value = if is_known(value) { chose_no - value } else { outcome_of(value) }
+    value = if is_known(value) { choice_for(value) } else { outcome_of(value) }
   }
 
   @take_side(tree, first + 1, chose_yes, depth + 1, rows, edit values)

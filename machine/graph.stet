@@ -218,7 +218,13 @@ pub fn Graph.suspend_passes(
 ) -> (Word, u32) {
   (steps, in_rows, in_cells) = (@steps, @bytes_in_rows, @bytes_in_cells)
   word = @suspend(tree, body, variables)
-  if variables[variables.size - 2] != word - 1 or not @rows.has_columns(body) { return (word, 0) }
+
+  // The last two variables are the loop's value so far and its count. More passes can only be added
+  // in bulk if both go up by one each time, and a node's consecutive rows have consecutive words.
+  // So the value so far has to be the body's cell in the row just before.
+  so_far = variables[variables.size - 2]
+  follows_last_row = so_far == word - 1
+  if not follows_last_row or not @rows.has_columns(body) { return (word, 0) }
 
   // Each pass costs what it would have by itself, with its two instructions.
   steps_each = @steps - steps + 2
@@ -416,6 +422,14 @@ fn part_of(cell: Cell, node: Node, index: u32) -> Cell {
   Cell { ..cell, node: node.content.first_part + index }
 }
 
+// The note for a branch whose condition is known. False is 0.
+fn choice_for(condition: Word) -> Word {
+  if condition == 0 { chose_no } else { chose_yes }
+}
+
+// Which of a branch's parts a note has chosen.
+fn chosen_part(note: Word) -> u32 { u32(note - unset) }
+
 fn chosen_side(branch: Cell, node: Node, note: Word) -> Cell {
-  part_of(branch, node, u32(note - unset))
+  part_of(branch, node, chosen_part(note))
 }

@@ -102,14 +102,23 @@ fn Graph.sweep(edit self, tree: Tree, edit sweep: Sweep, most: Size) {
 fn Graph.first_to_advance(self, tree: Tree, filled: NodeId) -> NodeId? {
   node = tree.node(filled)
   parent = tree.node(node.parent)
-  if node.status == :inert { return none }
-  if node.status == :active or @rows.has_own(filled) or not parent.content.kind.is_strict() {
-    return filled
-  }
 
+  // The filling is waiting for holes of its own.
+  if node.status == :inert { return none }
+
+  // A leaf needs no result, if all its rows are shared with a calculation or a branch, which reads
+  // it directly. Any other filling has to be worked out in its own cells.
+  is_read_by_parent =
+    node.status == :leaf and not @rows.has_own(filled) and parent.content.kind.is_strict()
+  if not is_read_by_parent { return filled }
+
+  // The parent still needs another hole, and filling that one will advance it.
   if parent.inert_operands > 0 { return none }
+
+  // The other operand has no result in any row yet, and will tell the parent whenever it gets one.
   if parent.content.kind is :binary(_) {
-    other = parent.content.first_part + u32(filled == parent.content.first_part)
+    first = parent.content.first_part
+    other = if filled == first { first + 1 } else { first }
     if tree.node(other).status == :active and @nodes[other].results.size == 0 { return none }
   }
 
@@ -153,7 +162,7 @@ fn Graph.advance(edit self, tree: Tree, start: Cell) {
       value = @answer(tree, cell, node) else return
     } else if node.content.kind is :branch and not @rows.is_stalled(cell) {
       condition = @subject(tree, cell, node) else return
-      choice = if condition == 0 { chose_no } else { chose_yes }
+      choice = choice_for(condition)
       side = chosen_side(cell, node, choice)
       if tree.node(side.node).status != :leaf {
         @set_result(cell, choice)
