@@ -14,7 +14,7 @@ pub fn PausedThreads.is_empty(self) -> Bool { @threads.is_empty() }
 // Most runs have none, and then this saves hashing the cell.
 pub inline fn PausedThreads.has(self, cell: Cell) -> Bool { not @is_empty() and @threads.has(cell) }
 
-pub fn PausedThreads.add(edit self, cell: Cell, take thread: Thread) {
+pub inline fn PausedThreads.add(edit self, cell: Cell, take thread: Thread) {
   @bytes += thread.bytes()
   @threads[cell] = thread
 }

@@ -43,7 +43,7 @@ pub fn Waitlist.is_empty(self) -> Bool { @waits.is_empty() }
 
 pub fn Waitlist.has(self, line: LineNumber) -> Bool { @waits.has(line) }
 
-pub fn Waitlist.remove(edit self, line: LineNumber) { _ = @waits.swap_remove(line) }
+pub inline fn Waitlist.remove(edit self, line: LineNumber) { _ = @waits.swap_remove(line) }
 
 // The least memory that any line is waiting for, and that line.
 pub fn Waitlist.smallest(self) -> (Int, LineNumber)? {
@@ -123,6 +123,6 @@ pub fn Waitlist.has_unstarted(self) -> Bool {
 }
 
 // The next line for the last resort to start.
-pub fn Waitlist.take_unstarted(edit self) -> Start? {
+pub inline fn Waitlist.take_unstarted(edit self) -> Start? {
   if edit @attempt is :last_resort(unstarted) { unstarted.pop_front() } else { none }
 }
