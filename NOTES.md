@@ -58,7 +58,8 @@
   or read. A visit that was kept from one sees no lines, and its other variables show `(gone)`.
 
 ### A full memory
-- The program itself, with its written texts and its unused pieces, isn't counted against the limit.
+- The limit counts what suspended work could come to take, which is often far more than it does. The
+  program itself, with its written texts and its unused pieces, isn't counted.
 - A line needs another if it has ever waited for one of its values, itself or through a third line.
 - A line that has been resumed is given up only for what it takes in a run from the start. If what
   edits and fillings have left behind may be all that keeps a line out, the run starts over.
@@ -71,18 +72,21 @@
 - Otherwise it's tried again when the others are done, if they leave room for what it had taken. If
   trying it has filled the memory twice since the last edit, it also needs room for the lines that it
   wakes.
-- The last resort, before a run ends out of memory, is to run the whole program a line at a time,
-  unless it's known not to fit in half the memory. The lines that had finished go first. Each waits
-  for those before it, even a slow one, until the next edit.
+- Before a run ends out of memory, the last resort of a line at a time is tried, unless the program is
+  known not to fit in half the memory. The lines that had finished go first, and any edit ends it.
 - While work is done again, a line's number or boolean stays on show. Other results show `…`, and
   visits and faults are listed again as they're reached.
-- When old copies of edited lines fill the memory, every line is run again, even a given-up one, and
-  each visit that was kept has no variables left.
+- A touched line's old work and old nodes stay until the memory is full, and then every line is run
+  again. With the default limit, that's once in about 25 edits to a loop of 100,000 visits, 300 to a
+  line of 2,000 pieces, or 100,000 to a small one.
+- Old nodes are only checked against the limit at an edit, so with a run they can come to twice that.
+  When they fill the memory, even a given-up line is run again, and each visit that was kept has no
+  variables left.
 
 ### Short forms
 - An addition whose sides are both known isn't a sum, so a short form leaves it as it is. Either it
   has a fault, or a paused run hasn't got to it and it may yet have one.
-- A total is `…` if it passes 1,000 digits on the way from left to right, even if later terms would
-  bring it back down.
+- A total is exact past 18 digits. It's `…` if it runs further past the width than a number could, or
+  passes 1,000 digits on the way from left to right, even if later terms would bring it back down.
 - A sum's term that's still running, out of memory or gone counts as one of its other terms.
 - Past the width, each of a sum's first three other terms is cut as an operand is, to `…` or `(…)`.
