@@ -2,7 +2,8 @@
 //
 // An edit touches each line in which it changes a piece or a mark, or that calls a function in
 // which it does, and each line that uses a touched one. Those are worked out again by the next
-// `run`, and show as running until then. The other lines keep all their work.
+// `run`, and show as running until then, unless they have nothing to work out. The other lines keep
+// all their work.
 part of holes
 
 // Puts an unused piece in the place of another, which may be anywhere, even inside a marked or an
